@@ -1,0 +1,13 @@
+// Why a call gave no answer. A number is a position in the list that the caller passed.
+pub type Problem = bad_frequency | bad_position(Int) | bad_source(Int) | out_of_range
+
+Problem is Shown {
+  fn text(self) -> Text {
+    match self {
+      :bad_frequency => "the frequency isn't a finite number above zero"
+      :bad_position(at) => "the position of dish {at} isn't finite"
+      :bad_source(at) => "source {at} isn't on the sky, or its flux isn't finite"
+      :out_of_range => "the numbers are too large or too small for 64-bit floats to work with"
+    }
+  }
+}
