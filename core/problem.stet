@@ -1,5 +1,11 @@
 // Why a call gave no answer. A number is a position in the list that the caller passed.
-pub type Problem = bad_frequency | bad_position(Int) | bad_source(Int) | out_of_range
+pub type Problem =
+  | bad_frequency
+  | bad_position(Int)
+  | bad_source(Int)
+  | no_such_dish(Int)
+  | bad_measurement(Int)
+  | out_of_range
 
 Problem is Shown {
   fn text(self) -> Text {
@@ -7,6 +13,8 @@ Problem is Shown {
       :bad_frequency => "the frequency isn't a finite number above zero"
       :bad_position(at) => "the position of dish {at} isn't finite"
       :bad_source(at) => "source {at} isn't on the sky, or its flux isn't finite"
+      :no_such_dish(at) => "measurement {at} names a dish that isn't in the list"
+      :bad_measurement(at) => "measurement {at} isn't flagged, but is too large or not a number"
       :out_of_range => "the numbers are too large or too small for 64-bit floats to work with"
     }
   }

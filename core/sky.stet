@@ -9,6 +9,10 @@ import ./problem { Problem }
 
 const speed_of_light = 299_792_458.0
 
+// Where sources cancel to less than this share of their total flux, the phase of what's left is
+// mostly rounding error.
+const faintest_share = 1e-6
+
 // A tile of pairs is `lanes` dishes by `lanes` dishes, and is given `batch` sources at a time.
 const lanes = 8
 const batch = 32
@@ -21,7 +25,7 @@ pub data Position { u: F64, v: F64, w: F64 }
 pub data Source { l: F64, m: F64, flux: F64 }
 
 // What every pair would measure if the dishes were perfect.
-pub type Prediction { pub readonly dish_count: Size, values: List<Complex> }
+pub type Prediction { pub readonly dish_count: Size, values: List<Complex>, faintest_power: F64 }
 
 type Row = [F64; lanes]
 
@@ -48,7 +52,8 @@ pub fn predict(dishes: [Position], sources: [Source], frequency: F64) -> Predict
   tiles = sum_sources(grouped(dishes, frequency), sources)
   values = untiled(tiles, dishes.size)
   if values.any(value => not value.power().is_finite()) { fail Problem.out_of_range }
-  Prediction { dish_count: dishes.size, values }
+  faintest = sources.sum(source => source.flux.abs() * faintest_share)
+  Prediction { dish_count: dishes.size, values, faintest_power: faintest * faintest }
 }
 
 // What one pair should see. Swapping the dishes gives the conjugate.
@@ -56,6 +61,13 @@ pub fn Prediction.at(self, first: Int, second: Int) -> Complex {
   require 0 <= first < @dish_count, 0 <= second < @dish_count
 
   @values[first * @dish_count + second]
+}
+
+// Whether the pair should see enough of the sources to tell anything about its dishes.
+internal fn Prediction.has_signal(self, first: Int, second: Int) -> Bool {
+  require 0 <= first < @dish_count, 0 <= second < @dish_count
+
+  @at(first, second).power() > @faintest_power
 }
 
 fn Position.is_valid(self) -> Bool { @u.is_finite() and @v.is_finite() and @w.is_finite() }

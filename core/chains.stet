@@ -1,0 +1,44 @@
+// Finds the dishes that a chain of pairs links to the reference dish.
+
+import ./measurement { Measurement }
+
+// Whether the chain that reached a dish has an even or an odd number of pairs.
+type Reach = unreached | even | odd
+
+internal data Chains {
+  // The reference comes first, and each other dish shares a pair with one that's before it.
+  dishes: List<Int>,
+
+  // Without a loop of an odd number of pairs, every pair joins an even dish to an odd one. Doubling
+  // the even gains and halving the odd ones then changes nothing, so they can't be worked out.
+  has_odd_loop: Bool,
+}
+
+// With few flags, this stops after the pairs of the first dish or two.
+internal fn follow(pairs: [Measurement], dish_count: Size, reference: Int) -> Chains {
+  require 0 <= reference < dish_count
+
+  var reach = List.filled(dish_count, Reach.unreached), dishes: List<Int> = [reference]
+  reach[reference] = :even
+  while dishes.size < dish_count {
+    decreases dish_count - dishes.size
+
+    size_before = dishes.size
+    for pair in pairs {
+      (first, second) = (reach[pair.first], reach[pair.second])
+      if (first is :unreached) == (second is :unreached) { continue }
+      dish = if first is :unreached { pair.first } else { pair.second }
+      reach[dish] = if first is :even or second is :even { :odd } else { :even }
+      dishes.push(dish)
+      if dishes.size == dish_count { break }
+    }
+
+    if dishes.size == size_before { break }
+  }
+
+  has_odd_loop = pairs.any(pair => {
+    reach[pair.first] is not :unreached and reach[pair.first] == reach[pair.second]
+  })
+
+  Chains { dishes, has_odd_loop }
+}

@@ -1,0 +1,33 @@
+// Decides which measurements may take part in a solution. The solver is given no others.
+
+import ./complex { Complex }
+import ./problem { Problem }
+import ./sky { Prediction }
+
+// What the dishes at two positions in the list of dishes measured. The bits of `flags` mean
+// whatever the caller likes, and the measurement is flagged if any of them is set.
+pub data Measurement { first: Int, second: Int, value: Complex, flags: u32 = 0 }
+
+internal fn Measurement.is_within(self, dish_count: Int) -> Bool {
+  0 <= @first < dish_count and 0 <= @second < dish_count
+}
+
+// A flagged measurement may hold any value at all.
+internal fn check(measurements: [Measurement], dish_count: Size) {
+  for at, measurement in measurements {
+    if not measurement.is_within(dish_count) { fail Problem.no_such_dish(at) }
+    if measurement.flags == 0 and not measurement.value.power().is_finite() {
+      fail Problem.bad_measurement(at)
+    }
+  }
+}
+
+// A dish that's paired with itself mostly measures its own noise. An exact zero comes from a dead
+// dish or a lost packet, and has no phase to pass along a chain.
+internal fn Measurement.is_usable(self, prediction: Prediction) -> Bool {
+  @flags == 0
+    and @is_within(prediction.dish_count)
+    and @first != @second
+    and @value.power() > 0.0
+    and prediction.has_signal(@first, @second)
+}
