@@ -4,7 +4,10 @@
 pub module
 
 import ./core/complex
+import ./core/measurement
 import ./core/problem
+import ./core/solver
+import ./core/verdicts
 import ./core/sky
 
 pub type Complex = complex.Complex
@@ -12,8 +15,43 @@ pub type Problem = problem.Problem
 pub type Position = sky.Position
 pub type Source = sky.Source
 pub type Prediction = sky.Prediction
+pub type Measurement = measurement.Measurement
+pub type Options = verdicts.Options
+pub type OptionName = problem.OptionName
+pub type Verdict = verdicts.Verdict
+pub type Reason = verdicts.Reason
+pub type Solution = solver.Solution
+
+pub data Calibration {
+  // A verdict on each dish, in the order that the dishes were given.
+  dishes: List<Verdict>,
+}
 
 // Predicts what every pair of dishes should see of the sources, at a frequency in hertz.
 pub fn predict(dishes: [Position], sources: [Source], frequency: F64) -> Prediction fails Problem {
   sky.predict(dishes, sources, frequency)
+}
+
+// Solves for the dishes' gains. The measurements may come in any order, and a pair may be missing,
+// swapped or repeated.
+pub fn calibrate(
+  prediction: Prediction,
+  measurements: [Measurement],
+  options: Options = Options {},
+) -> Calibration fails Problem {
+  measurement.check(measurements, prediction.dish_count)
+  usable = measurements.filter(each => each.is_usable(prediction))
+  Calibration { dishes: verdicts.judge(usable, prediction, options) }
+}
+
+// The dishes whose gains couldn't be worked out, in rising order.
+pub fn Calibration.unsolved(self) -> List<Int> { @dishes_where(verdict => verdict is :unsolved(_)) }
+
+fn Calibration.dishes_where(self, matches: fn(Verdict) -> Bool) -> List<Int> {
+  var found = List<Int>()
+  for dish, verdict in @dishes {
+    if matches(verdict) { found.push(dish) }
+  }
+
+  found
 }

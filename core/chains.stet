@@ -7,7 +7,7 @@ type Reach = unreached | even | odd
 
 internal data Chains {
   // The reference comes first, and each other dish shares a pair with one that's before it.
-  dishes: List<Int>,
+  dishes: List<Size>,
 
   // Without a loop of an odd number of pairs, every pair joins an even dish to an odd one. Doubling
   // the even gains and halving the odd ones then changes nothing, so they can't be worked out.
@@ -18,7 +18,7 @@ internal data Chains {
 internal fn follow(pairs: [Measurement], dish_count: Size, reference: Int) -> Chains {
   require 0 <= reference < dish_count
 
-  var reach = List.filled(dish_count, Reach.unreached), dishes: List<Int> = [reference]
+  var reach = List.filled(dish_count, Reach.unreached), dishes: List<Size> = [reference]
   reach[reference] = :even
   while dishes.size < dish_count {
     decreases dish_count - dishes.size

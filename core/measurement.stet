@@ -13,7 +13,7 @@ internal fn Measurement.is_within(self, dish_count: Int) -> Bool {
 }
 
 // A flagged measurement may hold any value at all.
-internal fn check(measurements: [Measurement], dish_count: Size) {
+pub fn check(measurements: [Measurement], dish_count: Size) {
   for at, measurement in measurements {
     if not measurement.is_within(dish_count) { fail Problem.no_such_dish(at) }
     if measurement.flags == 0 and not measurement.value.power().is_finite() {
@@ -24,7 +24,7 @@ internal fn check(measurements: [Measurement], dish_count: Size) {
 
 // A dish that's paired with itself mostly measures its own noise. An exact zero comes from a dead
 // dish or a lost packet, and has no phase to pass along a chain.
-internal fn Measurement.is_usable(self, prediction: Prediction) -> Bool {
+pub fn Measurement.is_usable(self, prediction: Prediction) -> Bool {
   @flags == 0
     and @is_within(prediction.dish_count)
     and @first != @second

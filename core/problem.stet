@@ -5,7 +5,11 @@ pub type Problem =
   | bad_source(Int)
   | no_such_dish(Int)
   | bad_measurement(Int)
+  | bad_option(OptionName)
+  | not_settled
   | out_of_range
+
+pub type OptionName = reference | tolerance | max_rounds
 
 Problem is Shown {
   fn text(self) -> Text {
@@ -15,6 +19,8 @@ Problem is Shown {
       :bad_source(at) => "source {at} isn't on the sky, or its flux isn't finite"
       :no_such_dish(at) => "measurement {at} names a dish that isn't in the list"
       :bad_measurement(at) => "measurement {at} isn't flagged, but is too large or not a number"
+      :bad_option(option) => "the option {option.name} is outside its range"
+      :not_settled => "the gains were still moving after max_rounds rounds"
       :out_of_range => "the numbers are too large or too small for 64-bit floats to work with"
     }
   }

@@ -1,7 +1,9 @@
 // Made-up telescopes and skies, for the tests and the benchmark.
 
-import dishcal { Position, Source }
+import dishcal { Calibration, Complex, Measurement, Options, Position, Source, Verdict }
+import math { pi }
 import random { Rng }
+import ./plain
 
 pub const frequency = 1.4e9
 
@@ -23,4 +25,93 @@ pub fn sources(edit rng: Rng, count: Size) -> List<Source> {
     m: within(edit rng, 0.015),
     flux: 10.0 / F64(rank + 1),
   })
+}
+
+// What a telescope measured, and the true gains that calibration should find.
+pub data Observation {
+  dishes: List<Position>,
+  sources: List<Source>,
+  gains: List<Complex>,
+  measurements: List<Measurement>,
+}
+
+// Measures each pair once. The noise is in the units of flux, and comes before the gains.
+pub fn observe(
+  edit rng: Rng,
+  dish_count: Size,
+  source_count: Size = 3,
+  noise: F64 = 0.0,
+) -> Observation {
+  positions = dishes(edit rng, dish_count)
+  sky = sources(edit rng, source_count)
+  gains =
+    List.filled_by(dish_count, _ => plain.polar(within(edit rng, 1.0).exp2(), within(edit rng, pi)))
+  var measurements = List<Measurement>()
+  for first in 0..dish_count {
+    for second in first + 1..dish_count {
+      clean = plain.predict(positions[first], positions[second], sky, frequency)
+      noisy = plain.add(clean, hiss(edit rng, noise))
+      measurements.push(Measurement {
+        first,
+        second,
+        value: plain.distort(gains[first], gains[second], noisy),
+      })
+    }
+  }
+
+  Observation { dishes: positions, sources: sky, gains, measurements }
+}
+
+pub fn hiss(edit rng: Rng, size: F64) -> Complex {
+  Complex { re: size * rng.normal(), im: size * rng.normal() }
+}
+
+pub fn Observation.flag_where(edit self, matches: fn(Int, Int) -> Bool) {
+  for edit measurement in @measurements {
+    if matches(measurement.first, measurement.second) { measurement.flags = 1 }
+  }
+}
+
+pub fn Observation.calibrate(self, options: Options = Options {}) -> Calibration {
+  dishcal.calibrate(dishcal.predict(@dishes, @sources, frequency), @measurements, options)
+}
+
+pub fn Observation.calibrate_plainly(self, reference: Int = 0) -> List<Verdict> {
+  plain.calibrate(@dishes, @sources, frequency, @measurements, reference)
+}
+
+// Whether each solved dish's gain is within some share of its true one.
+pub fn Observation.is_recovered(self, verdicts: [Verdict], share: F64, reference: Int = 0) -> Bool {
+  turn = plain.polar(1.0, -@gains[reference].im.atan2(@gains[reference].re))
+  for dish, verdict in verdicts {
+    if verdict is :solved(solution)
+        and not is_near(solution.gain, plain.multiply(@gains[dish], turn), share) {
+      return false
+    }
+  }
+
+  true
+}
+
+pub fn is_near(found: Complex, expected: Complex, share: F64) -> Bool {
+  plain.distance(found, expected) <= share * plain.square(expected).sqrt()
+}
+
+// Whether the package reached the plain version's verdicts, within the tolerance that README.md
+// states.
+pub fn agree(found: [Verdict], expected: [Verdict]) -> Bool {
+  if found.size != expected.size { return false }
+  for dish, verdict in found {
+    is_same = match (verdict, expected[dish]) {
+      (:solved(a), :solved(b)) => {
+        correction = plain.divide(Complex { re: 1.0, im: 0.0 }, b.gain)
+        is_near(a.correction(), correction, 1e-6) and a.misfit.is_near(b.misfit, 1e-6)
+      }
+      else => verdict == expected[dish]
+    }
+
+    if not is_same { return false }
+  }
+
+  true
 }

@@ -1,0 +1,233 @@
+// Fits a gain to each dish, so that gain[p] * predicted * conjugate(gain[q]) is as near as it can
+// be to what each pair (p, q) measured, by weighted least squares.
+//
+// A pair's weight is weight[p] * weight[q]. Those are chosen first, so that each dish's weighted
+// pairs hold as much power as its predictions do. Without them, one loud and broken dish would
+// outvote all the others, and be the only one that seemed to fit.
+//
+// Both searches visit the dishes in turn, and give each its best value for the others' latest ones.
+// That never makes the fit worse, so it needs no damping.
+
+import ./complex { Complex }
+import ./measurement { Measurement }
+import ./sky { Prediction }
+
+const lanes = 8
+
+type Row = [F64; lanes]
+
+// Totals over one dish's measurements with a group of dishes, which have a lane each.
+type Block {
+  cross_re: Row,  // The cross term is measured * conjugate(predicted).
+  cross_im: Row,
+  predicted_power: Row,
+  measured_power: Row,
+}
+
+// The dish-by-dish matrix. It's zero where a pair has no usable measurement.
+internal type Sums { group_count: Size, blocks: List<Block> }
+
+// What a group of dishes brings to the others' updates: weight * gain, and weight * |gain|^2. It's
+// zero for a dish that's left out.
+type Votes { re: Row, im: Row, power: Row }
+
+// How long to search. A search has settled when a round moves nothing by more than the tolerance.
+internal data Effort { tolerance: F64, max_rounds: Int }
+
+// A dish's misfit is the root-mean-square error of its pairs as a share of their own size. It's 0
+// if the gains explain them fully, and 1 if they explain nothing.
+pub data Solution { gain: Complex, misfit: F64 }
+
+// What to multiply the dish's signal by, which is 1 / gain.
+pub fn Solution.correction(self) -> Complex { @gain.conjugate().scaled(1.0 / @gain.power()) }
+
+// There's a solution for each dish that was asked for, in the same order.
+internal data Fit { solutions: List<Solution>, has_settled: Bool }
+
+internal fn Sums.of(pairs: [Measurement], prediction: Prediction) -> Sums {
+  zeros = [0.0; lanes]
+  empty = Block { cross_re: zeros, cross_im: zeros, predicted_power: zeros, measured_power: zeros }
+  group_count = prediction.dish_count.ceil_div(lanes)
+  var sums = Sums { group_count, blocks: List.filled(prediction.dish_count * group_count, empty) }
+  for pair in pairs {
+    predicted = prediction.at(pair.first, pair.second)
+    cross = pair.value.times(predicted.conjugate())
+    sums.add(pair.first, pair.second, cross, predicted.power(), pair.value.power())
+    sums.add(pair.second, pair.first, cross.conjugate(), predicted.power(), pair.value.power())
+  }
+
+  sums
+}
+
+inline fn Sums.add(
+  edit self,
+  dish: Size,
+  other: Size,
+  cross: Complex,
+  predicted: F64,
+  measured: F64,
+) {
+  edit block = @blocks[dish * @group_count + other / lanes]
+  block.cross_re[other % lanes] += cross.re
+  block.cross_im[other % lanes] += cross.im
+  block.predicted_power[other % lanes] += predicted
+  block.measured_power[other % lanes] += measured
+}
+
+inline fn Sums.row(self, dish: Size) -> [Block] { @blocks[dish * @group_count..][..@group_count] }
+
+// Fits the given dishes to the pairs among them, and ignores all other pairs. Each dish after the
+// first has to share a pair with one before it.
+internal simd fn Sums.fit(self, dishes: [Size], effort: Effort) -> Fit {
+  var weights = List.filled(@group_count, [0.0; lanes])
+  have_weights_settled = @balance(dishes, edit weights, effort)
+  var votes =
+    List.filled(@group_count, Votes { re: [0.0; lanes], im: [0.0; lanes], power: [0.0; lanes] })
+  var gains = @first_guesses(dishes, weights, edit votes)
+  have_gains_settled = @refine(dishes, weights, edit votes, edit gains, effort)
+
+  var solutions = List<Solution>()
+  for at, dish in dishes {
+    (pull, stiffness) = weigh_votes(@row(dish), votes)
+    explained = best_gain(pull, stiffness).times(pull.conjugate()).re
+    unexplained = 1.0 - explained / measured_power(@row(dish), weights)
+
+    // Rounding can take a perfect fit just below zero.
+    misfit = if unexplained < 0.0 { 0.0 } else { unexplained.sqrt() }
+    solutions.push(Solution { gain: gains[at], misfit })
+  }
+
+  Fit { solutions, has_settled: have_weights_settled and have_gains_settled }
+}
+
+// Finds the weights, which start at zero, and returns whether they settled.
+simd fn Sums.balance(self, dishes: [Size], edit weights: [Row], effort: Effort) -> Bool {
+  var ones = copy weights
+  for dish in dishes { ones[dish / lanes][dish % lanes] = 1.0 }
+  var targets = List<F64>()
+  for dish in dishes {
+    target = predicted_power(@row(dish), ones)
+    weights[dish / lanes][dish % lanes] = target.sqrt() / measured_power(@row(dish), ones).sqrt()
+    targets.push(target)
+  }
+
+  for _ in 0..effort.max_rounds {
+    var has_moved = false
+    for at, dish in dishes {
+      weight = targets[at] / measured_power(@row(dish), weights)
+      step = weight - replace(edit weights[dish / lanes][dish % lanes], weight)
+      has_moved |= step.abs() > effort.tolerance * weight
+    }
+
+    if not has_moved { return true }
+  }
+
+  false
+}
+
+// Takes each amplitude from the dish's weight, and each phase from the dishes before it. That's
+// exact for data without noise. Starting all the phases at zero could leave a ring of dishes stuck
+// with a whole extra turn spread around it.
+simd fn Sums.first_guesses(
+  self,
+  dishes: [Size],
+  weights: [Row],
+  edit votes: [Votes],
+) -> List<Complex> {
+  var gains = List<Complex>()
+  for dish in dishes {
+    weight = weights[dish / lanes][dish % lanes]
+    (pull, stiffness) = weigh_votes(@row(dish), votes)
+    toward = best_gain(pull, stiffness)
+    direction = if toward.power() > 0.0 { toward } else { Complex { re: 1.0, im: 0.0 } }
+    gain = direction.scaled(1.0 / (direction.power() * weight).sqrt())
+    cast_vote(edit votes, dish, weight, gain)
+    gains.push(gain)
+  }
+
+  gains
+}
+
+// Improves the gains, and returns whether they settled.
+simd fn Sums.refine(
+  self,
+  dishes: [Size],
+  weights: [Row],
+  edit votes: [Votes],
+  edit gains: [Complex],
+  effort: Effort,
+) -> Bool {
+  for _ in 0..effort.max_rounds {
+    var has_moved = false
+    for at, dish in dishes {
+      weight = weights[dish / lanes][dish % lanes]
+      (pull, stiffness) = weigh_votes(@row(dish), votes)
+      gain = best_gain(pull, stiffness)
+      cast_vote(edit votes, dish, weight, gain)
+
+      // A dish that fits has weight * |gain|^2 near 1, so this measures a relative step.
+      step = gain.minus(replace(edit gains[at], gain))
+      has_moved |= step.power() * weight > effort.tolerance * effort.tolerance
+    }
+
+    if not has_moved { return true }
+  }
+
+  false
+}
+
+// With no votes, nothing pulls the gain away from zero.
+inline fn best_gain(pull: Complex, stiffness: F64) -> Complex {
+  pull.scaled(if stiffness == 0.0 { 0.0 } else { 1.0 / stiffness })
+}
+
+inline fn cast_vote(edit votes: [Votes], dish: Size, weight: F64, gain: Complex) {
+  edit group = votes[dish / lanes]
+  group.re[dish % lanes] = weight * gain.re
+  group.im[dish % lanes] = weight * gain.im
+  group.power[dish % lanes] = weight * gain.power()
+}
+
+// Returns the two sides of one dish's least-squares equation, pull = stiffness * gain.
+inline fn weigh_votes(row: [Block], votes: [Votes]) -> (Complex, F64) {
+  require votes.size == row.size
+
+  var re = [0.0; lanes], im = [0.0; lanes], stiffness = [0.0; lanes]
+  for at, block in row {
+    vote = votes[at]
+    for k in 0..lanes {
+      re[k] += block.cross_re[k].mul_add(vote.re[k], -block.cross_im[k] * vote.im[k])
+      im[k] += block.cross_re[k].mul_add(vote.im[k], block.cross_im[k] * vote.re[k])
+      stiffness[k] += block.predicted_power[k] * vote.power[k]
+    }
+  }
+
+  (Complex { re: total(re), im: total(im) }, total(stiffness))
+}
+
+inline fn measured_power(row: [Block], weights: [Row]) -> F64 {
+  require weights.size == row.size
+
+  var power = [0.0; lanes]
+  for at, block in row {
+    for k in 0..lanes { power[k] += block.measured_power[k] * weights[at][k] }
+  }
+
+  total(power)
+}
+
+inline fn predicted_power(row: [Block], weights: [Row]) -> F64 {
+  require weights.size == row.size
+
+  var power = [0.0; lanes]
+  for at, block in row {
+    for k in 0..lanes { power[k] += block.predicted_power[k] * weights[at][k] }
+  }
+
+  total(power)
+}
+
+// Adds in halves, so that the additions needn't wait for each other.
+inline fn total(row: Row) -> F64 {
+  ((row[0] + row[4]) + (row[2] + row[6])) + ((row[1] + row[5]) + (row[3] + row[7]))
+}
