@@ -4,6 +4,7 @@
 pub module
 
 import ./core/complex
+import ./core/correcting
 import ./core/measurement
 import ./core/problem
 import ./core/solver
@@ -21,10 +22,15 @@ pub type OptionName = problem.OptionName
 pub type Verdict = verdicts.Verdict
 pub type Reason = verdicts.Reason
 pub type Solution = solver.Solution
+pub type Calibrated = correcting.Calibrated
+pub type Corrected = correcting.Corrected
 
 pub data Calibration {
   // A verdict on each dish, in the order that the dishes were given.
   dishes: List<Verdict>,
+
+  // Each measurement, in the order that they were given.
+  measurements: List<Calibrated>,
 }
 
 // Predicts what every pair of dishes should see of the sources, at a frequency in hertz.
@@ -32,8 +38,8 @@ pub fn predict(dishes: [Position], sources: [Source], frequency: F64) -> Predict
   sky.predict(dishes, sources, frequency)
 }
 
-// Solves for the dishes' gains. The measurements may come in any order, and a pair may be missing,
-// swapped or repeated.
+// Solves for the dishes' gains, and corrects the measurements. The measurements may come in any
+// order, and a pair may be missing, swapped or repeated.
 pub fn calibrate(
   prediction: Prediction,
   measurements: [Measurement],
@@ -41,7 +47,8 @@ pub fn calibrate(
 ) -> Calibration fails Problem {
   measurement.check(measurements, prediction.dish_count)
   usable = measurements.filter(each => each.is_usable(prediction))
-  Calibration { dishes: verdicts.judge(usable, prediction, options) }
+  dishes = verdicts.judge(usable, prediction, options)
+  Calibration { dishes, measurements: correcting.correct(measurements, dishes, prediction) }
 }
 
 // The dishes whose gains couldn't be worked out, in rising order.

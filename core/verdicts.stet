@@ -25,6 +25,11 @@ pub type Verdict = solved(Solution) | unsolved(Reason)
 // well.
 pub type Reason = no_chain | ambiguous
 
+// What to multiply the dish's signal by, or none if it wasn't solved.
+pub fn Verdict.correction(self) -> Complex? {
+  if self is :solved(solution) { solution.correction() } else { none }
+}
+
 // All of the pairs have to be usable.
 pub fn judge(pairs: [Measurement], prediction: Prediction, options: Options) -> List<Verdict> {
   options.check(prediction.dish_count)
