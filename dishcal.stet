@@ -51,6 +51,9 @@ pub fn calibrate(
   Calibration { dishes, measurements: correcting.correct(measurements, dishes, prediction) }
 }
 
+// The dishes that fit too badly to trust, in rising order.
+pub fn Calibration.faulty(self) -> List<Int> { @dishes_where(verdict => verdict is :faulty(_)) }
+
 // The dishes whose gains couldn't be worked out, in rising order.
 pub fn Calibration.unsolved(self) -> List<Int> { @dishes_where(verdict => verdict is :unsolved(_)) }
 

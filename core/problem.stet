@@ -6,10 +6,11 @@ pub type Problem =
   | no_such_dish(Int)
   | bad_measurement(Int)
   | bad_option(OptionName)
+  | poor_fit
   | not_settled
   | out_of_range
 
-pub type OptionName = reference | tolerance | max_rounds
+pub type OptionName = reference | max_misfit | tolerance | max_rounds
 
 Problem is Shown {
   fn text(self) -> Text {
@@ -20,6 +21,7 @@ Problem is Shown {
       :no_such_dish(at) => "measurement {at} names a dish that isn't in the list"
       :bad_measurement(at) => "measurement {at} isn't flagged, but is too large or not a number"
       :bad_option(option) => "the option {option.name} is outside its range"
+      :poor_fit => "half of the dishes reach max_misfit, so suspect the sources or the noise"
       :not_settled => "the gains were still moving after max_rounds rounds"
       :out_of_range => "the numbers are too large or too small for 64-bit floats to work with"
     }

@@ -11,6 +11,10 @@ pub data Options {
   // The dish whose phase is taken to be zero.
   reference: Int = 0,
 
+  // A dish is faulty if its misfit is this or more. Noise alone gives a misfit of about the noise's
+  // share of a measurement, so set this above that. It can be at most 1.
+  max_misfit: F64 = 0.3,
+
   // Solving stops when a round changes no gain by more than about this share of itself.
   tolerance: F64 = 1e-10,
 
@@ -18,7 +22,8 @@ pub data Options {
   max_rounds: Int = 100_000,
 }
 
-pub type Verdict = solved(Solution) | unsolved(Reason)
+// A faulty dish comes with the misfit that it had when it was set aside.
+pub type Verdict = solved(Solution) | faulty(F64) | unsolved(Reason)
 
 // `no_chain`: no chain of usable pairs leads to the reference dish.
 // `ambiguous`: one does, but those pairs have no odd loop, so they fit many amplitudes equally
@@ -30,24 +35,50 @@ pub fn Verdict.correction(self) -> Complex? {
   if self is :solved(solution) { solution.correction() } else { none }
 }
 
-// All of the pairs have to be usable.
-pub fn judge(pairs: [Measurement], prediction: Prediction, options: Options) -> List<Verdict> {
+// All of the pairs have to be usable. A faulty dish makes its partners fit badly too, so only the
+// worst dish is set aside each time, and the rest are then solved afresh.
+pub fn judge(
+  take pairs: List<Measurement>,
+  prediction: Prediction,
+  options: Options,
+) -> List<Verdict> {
   options.check(prediction.dish_count)
+  effort = Effort { tolerance: options.tolerance, max_rounds: options.max_rounds }
+  sums = Sums.of(pairs, prediction)
   var verdicts = List.filled(prediction.dish_count, Verdict.unsolved(:no_chain))
-  linked = chains.follow(pairs, prediction.dish_count, options.reference)
-  if not linked.has_odd_loop {
-    for dish in linked.dishes { verdicts[dish] = :unsolved(:ambiguous) }
-    return verdicts
+  var linked = chains.follow(pairs, prediction.dish_count, options.reference)
+  var faulty_count = 0
+  linked_at_first = linked.dishes.size
+
+  while linked.has_odd_loop {
+    decreases linked_at_first - faulty_count
+
+    fit = sums.fit(linked.dishes, effort)
+    if not fit.solutions.all(each => each.misfit.is_finite()) { fail Problem.out_of_range }
+    worst = fit.solutions.find_max_by(each => each.misfit) else panic("the reference is linked")
+    if fit.solutions[worst].misfit < options.max_misfit {
+      for at, solution in referenced(fit) { verdicts[linked.dishes[at]] = :solved(solution) }
+      return verdicts
+    }
+
+    // A few dishes will fit almost anything, so going on would end by trusting nonsense.
+    faulty_count += 1
+    if 2 * faulty_count >= linked_at_first { fail Problem.poor_fit }
+
+    dish = linked.dishes[worst]
+    verdicts[dish] = :faulty(fit.solutions[worst].misfit)
+    if dish == options.reference { return verdicts }
+    pairs.retain(pair => pair.first != dish and pair.second != dish)
+    linked = chains.follow(pairs, prediction.dish_count, options.reference)
   }
 
-  effort = Effort { tolerance: options.tolerance, max_rounds: options.max_rounds }
-  fit = Sums.of(pairs, prediction).fit(linked.dishes, effort)
-  for at, solution in referenced(fit) { verdicts[linked.dishes[at]] = :solved(solution) }
+  for dish in linked.dishes { verdicts[dish] = :unsolved(:ambiguous) }
   verdicts
 }
 
 fn Options.check(self, dish_count: Size) {
   if not (0 <= @reference < dish_count) { fail Problem.bad_option(:reference) }
+  if not (0.0 < @max_misfit <= 1.0) { fail Problem.bad_option(:max_misfit) }
   if not (0.0 < @tolerance < 1.0) { fail Problem.bad_option(:tolerance) }
   if @max_rounds < 1 { fail Problem.bad_option(:max_rounds) }
 }

@@ -51,25 +51,45 @@ pub fn predict(first: Position, second: Position, sources: [Source], frequency: 
 // A usable measurement, from the side of one of its two dishes.
 data Link { dish: Int, other: Int, measured: Complex, predicted: Complex }
 
+// Returns none if half of the linked dishes are faulty.
 pub fn calibrate(
   dishes: [Position],
   sources: [Source],
   frequency: F64,
   measurements: [Measurement],
   reference: Int = 0,
-) -> List<Verdict> {
-  links = usable_links(dishes, sources, frequency, measurements)
+  max_misfit: F64 = 0.3,
+) -> List<Verdict>? {
+  var links = usable_links(dishes, sources, frequency, measurements)
+  var verdicts = judge(links, dishes.size, reference), faulty = Map<Int, F64>()
+  linked_count = verdicts.count(verdict => verdict is not :unsolved(:no_chain))
+  loop {
+    misfits =
+      verdicts.map(verdict => if verdict is :solved(solution) { solution.misfit } else { 0.0 })
+    worst = try misfits.find_max_by(misfit => misfit)
+    if misfits[worst] < max_misfit {
+      for dish, misfit in faulty { verdicts[dish] = :faulty(misfit) }
+      return verdicts
+    }
+
+    faulty[worst] = misfits[worst]
+    if 2 * faulty.size >= linked_count { return none }
+    links.retain(link => link.dish != worst and link.other != worst)
+    verdicts = judge(links, dishes.size, reference)
+  }
+}
+
+// Solves every dish that can be solved, however badly it fits.
+fn judge(links: [Link], dish_count: Size, reference: Int) -> List<Verdict> {
   walks = walks_from(reference, links)
-  linked = List.filled_by(dishes.size, dish => walks.has((dish, true)) or walks.has((dish, false)))
+  linked = List.filled_by(dish_count, dish => walks.has((dish, true)) or walks.has((dish, false)))
   if not walks.has((reference, true)) {
     return linked.map(is_linked => Verdict.unsolved(if is_linked { :ambiguous } else { :no_chain }))
   }
 
-  solutions = solve(links.filter(link => linked[link.dish]), dishes.size, reference)
-  List.filled_by(dishes.size, dish => if linked[dish] {
-    Verdict.solved(solutions[dish])
-  } else {
-    :unsolved(:no_chain)
+  solutions = solve(links.filter(link => linked[link.dish]), dish_count, reference)
+  List.filled_by(dish_count, dish => {
+    if linked[dish] { Verdict.solved(solutions[dish]) } else { :unsolved(:no_chain) }
   })
 }
 

@@ -72,12 +72,28 @@ pub fn Observation.flag_where(edit self, matches: fn(Int, Int) -> Bool) {
   }
 }
 
+// What can go wrong with a dish, beyond what a gain describes.
+pub type Fault = only_hiss | loud_hiss | quiet_hiss | drifting_phase
+
+pub fn Observation.break_dish(edit self, edit rng: Rng, dish: Int, fault: Fault) {
+  for edit measurement in @measurements {
+    if measurement.first != dish and measurement.second != dish { continue }
+    measurement.value = match fault {
+      :only_hiss => hiss(edit rng, 5.0)
+      :loud_hiss => hiss(edit rng, 1e7)
+      :quiet_hiss => hiss(edit rng, 1e-7)
+      :drifting_phase => plain.multiply(measurement.value, plain.polar(1.0, within(edit rng, 2.0)))
+    }
+  }
+}
+
 pub fn Observation.calibrate(self, options: Options = Options {}) -> Calibration {
   dishcal.calibrate(dishcal.predict(@dishes, @sources, frequency), @measurements, options)
 }
 
 pub fn Observation.calibrate_plainly(self, reference: Int = 0) -> List<Verdict> {
   plain.calibrate(@dishes, @sources, frequency, @measurements, reference)
+    else panic("most dishes should fit")
 }
 
 // Whether each solved dish's gain is within some share of its true one.
@@ -107,6 +123,7 @@ pub fn agree(found: [Verdict], expected: [Verdict]) -> Bool {
         correction = plain.divide(Complex { re: 1.0, im: 0.0 }, b.gain)
         is_near(a.correction(), correction, 1e-6) and a.misfit.is_near(b.misfit, 1e-6)
       }
+      (:faulty(a), :faulty(b)) => a.is_near(b, 1e-6)
       else => verdict == expected[dish]
     }
 
