@@ -31,8 +31,12 @@ internal type Sums { group_count: Size, blocks: List<Block> }
 // zero for a dish that's left out.
 type Votes { re: Row, im: Row, power: Row }
 
-// How long to search. A search has settled when a round moves nothing by more than the tolerance.
+// How long to search.
 internal data Effort { tolerance: F64, max_rounds: Int }
+
+// The largest relative step that counts as settled. A slow search is still far from its end when
+// its steps are small, so the tolerance has to cover as many rounds again.
+fn Effort.settled_step(self, round: Int) -> F64 { @tolerance / F64(round + 1) }
 
 // A dish's misfit is the root-mean-square error of its pairs as a share of their own size. It's 0
 // if the gains explain them fully, and 1 if they explain nothing.
@@ -111,12 +115,13 @@ simd fn Sums.balance(self, dishes: [Size], edit weights: [Row], effort: Effort) 
     targets.push(target)
   }
 
-  for _ in 0..effort.max_rounds {
+  for round in 0..effort.max_rounds {
+    settled_step = effort.settled_step(round)
     var has_moved = false
     for at, dish in dishes {
       weight = targets[at] / measured_power(@row(dish), weights)
       step = weight - replace(edit weights[dish / lanes][dish % lanes], weight)
-      has_moved |= step.abs() > effort.tolerance * weight
+      has_moved |= step.abs() > settled_step * weight
     }
 
     if not has_moved { return true }
@@ -157,7 +162,8 @@ simd fn Sums.refine(
   edit gains: [Complex],
   effort: Effort,
 ) -> Bool {
-  for _ in 0..effort.max_rounds {
+  for round in 0..effort.max_rounds {
+    settled_step = effort.settled_step(round)
     var has_moved = false
     for at, dish in dishes {
       weight = weights[dish / lanes][dish % lanes]
@@ -167,7 +173,7 @@ simd fn Sums.refine(
 
       // A dish that fits has weight * |gain|^2 near 1, so this measures a relative step.
       step = gain.minus(replace(edit gains[at], gain))
-      has_moved |= step.power() * weight > effort.tolerance * effort.tolerance
+      has_moved |= step.power() * weight > settled_step * settled_step
     }
 
     if not has_moved { return true }

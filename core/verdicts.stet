@@ -15,8 +15,8 @@ pub data Options {
   // share of a measurement, so set this above that. It can be at most 1.
   max_misfit: F64 = 0.3,
 
-  // Solving stops when a round changes no gain by more than about this share of itself.
-  tolerance: F64 = 1e-10,
+  // Solving stops when each gain is estimated to be within this share of its best value.
+  tolerance: F64 = 1e-9,
 
   // A full array needs about 15 rounds, and a long thin chain of pairs can need many thousands.
   max_rounds: Int = 100_000,

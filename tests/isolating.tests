@@ -1,7 +1,7 @@
 import dishcal { Complex, Options }
 import random
 import ./plain
-import ./simulation { Fault, agree, observe }
+import ./simulation { Fault, observe }
 
 test "faulty dishes are found, and the rest come out just as if those had been flagged" (
   seed: u32,
@@ -29,7 +29,7 @@ test "it sets aside the same dishes as the plain version" (seed: u32, faults: [F
   var seen = observe(edit rng, 12, noise: 0.2)
   for fault in faults { seen.break_dish(edit rng, rng.below(12), fault) }
   seen.flag_where((_, _) => rng.chance(0.1))
-  expect agree(seen.calibrate().dishes, seen.calibrate_plainly())
+  expect seen.matches_plain()
 }
 
 test "a dish that's only loud or quiet isn't faulty" {

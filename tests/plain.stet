@@ -1,11 +1,8 @@
 // The plain version, which follows the textbook formulas. It shares the package's data types, and
 // must call none of its code, not even its complex arithmetic.
 
-import dishcal { Complex, Measurement, Position, Solution, Source, Verdict }
+import dishcal { Complex, Measurement, Options, Position, Problem, Solution, Source, Verdict }
 import math { tau }
-
-const most_rounds = 100_000
-const tolerance = 1e-11
 
 pub fn polar(amplitude: F64, phase: F64) -> Complex {
   Complex { re: amplitude * phase.cos(), im: amplitude * phase.sin() }
@@ -51,46 +48,56 @@ pub fn predict(first: Position, second: Position, sources: [Source], frequency: 
 // A usable measurement, from the side of one of its two dishes.
 data Link { dish: Int, other: Int, measured: Complex, predicted: Complex }
 
-// Returns none if half of the linked dishes are faulty.
+// The input has to be valid.
 pub fn calibrate(
   dishes: [Position],
   sources: [Source],
   frequency: F64,
   measurements: [Measurement],
-  reference: Int = 0,
-  max_misfit: F64 = 0.3,
-) -> List<Verdict>? {
+  options: Options,
+) -> List<Verdict> {
   var links = usable_links(dishes, sources, frequency, measurements)
-  var verdicts = judge(links, dishes.size, reference), faulty = Map<Int, F64>()
+  var (verdicts, has_settled) = judge(links, dishes.size, options)
+  var faulty = Map<Int, F64>()
   linked_count = verdicts.count(verdict => verdict is not :unsolved(:no_chain))
   loop {
     misfits =
       verdicts.map(verdict => if verdict is :solved(solution) { solution.misfit } else { 0.0 })
-    worst = try misfits.find_max_by(misfit => misfit)
-    if misfits[worst] < max_misfit {
+    worst = misfits.find_max_by(misfit => misfit) else panic("there are no dishes")
+    if misfits[worst] < options.max_misfit {
+      if not has_settled { fail Problem.not_settled }
       for dish, misfit in faulty { verdicts[dish] = :faulty(misfit) }
       return verdicts
     }
 
     faulty[worst] = misfits[worst]
-    if 2 * faulty.size >= linked_count { return none }
+    if 2 * faulty.size >= linked_count { fail Problem.poor_fit }
     links.retain(link => link.dish != worst and link.other != worst)
-    verdicts = judge(links, dishes.size, reference)
+    (verdicts, has_settled) = judge(links, dishes.size, options)
   }
 }
 
-// Solves every dish that can be solved, however badly it fits.
-fn judge(links: [Link], dish_count: Size, reference: Int) -> List<Verdict> {
-  walks = walks_from(reference, links)
+// Solves every dish that can be solved, however badly it fits, and says whether the search settled.
+fn judge(links: [Link], dish_count: Size, options: Options) -> (List<Verdict>, Bool) {
+  walks = walks_from(options.reference, links)
   linked = List.filled_by(dish_count, dish => walks.has((dish, true)) or walks.has((dish, false)))
-  if not walks.has((reference, true)) {
-    return linked.map(is_linked => Verdict.unsolved(if is_linked { :ambiguous } else { :no_chain }))
+  var verdicts =
+    linked.map(is_linked => Verdict.unsolved(if is_linked { :ambiguous } else { :no_chain }))
+  if not walks.has((options.reference, true)) { return (verdicts, true) }
+
+  own_links = links.filter(link => linked[link.dish])
+  (weights, have_weights_settled) = balanced_weights(own_links, dish_count, options)
+  (gains, have_gains_settled) = best_gains(own_links, weights, options)
+  turn = polar(1.0, -gains[options.reference].im.atan2(gains[options.reference].re))
+  for dish, gain in gains {
+    if not linked[dish] { continue }
+    verdicts[dish] = :solved(Solution {
+      gain: multiply(gain, turn),
+      misfit: misfit_of(dish, own_links, weights, gains),
+    })
   }
 
-  solutions = solve(links.filter(link => linked[link.dish]), dish_count, reference)
-  List.filled_by(dish_count, dish => {
-    if linked[dish] { Verdict.solved(solutions[dish]) } else { :unsolved(:no_chain) }
-  })
+  (verdicts, have_weights_settled and have_gains_settled)
 }
 
 fn usable_links(
@@ -133,11 +140,10 @@ fn walks_from(start: Int, links: [Link]) -> Set<(Int, Bool)> {
 }
 
 // StEFCal (Salvini and Wijnholds, 2014): update all the dishes at once, and go half of the way.
-// What it returns for a dish that has no links means nothing.
-fn solve(links: [Link], dish_count: Size, reference: Int) -> List<Solution> {
-  weights = balanced_weights(links, dish_count)
+fn best_gains(links: [Link], weights: [F64], options: Options) -> (List<Complex>, Bool) {
+  dish_count = weights.size
   var gains = weights.map(weight => Complex { re: 1.0 / weight.sqrt(), im: 0.0 })
-  for _ in 0..most_rounds {
+  for round in 1..=options.max_rounds {
     var pulls = List.filled(dish_count, Complex { re: 0.0, im: 0.0 })
     var stiffnesses = List.filled(dish_count, 0.0)
     for link in links {
@@ -151,31 +157,35 @@ fn solve(links: [Link], dish_count: Size, reference: Int) -> List<Solution> {
     for dish, edit gain in gains {
       if stiffnesses[dish] == 0.0 { continue }
       best = scale(pulls[dish], 1.0 / stiffnesses[dish])
-      if distance(best, gain) * weights[dish].sqrt() > tolerance { has_moved = true }
+      if distance(best, gain) * weights[dish].sqrt() * F64(round) > options.tolerance {
+        has_moved = true
+      }
+
       gain = scale(add(gain, best), 0.5)
     }
 
-    if not has_moved { break }
+    if not has_moved { return (gains, true) }
   }
 
-  var errors = List.filled(dish_count, 0.0), powers = List.filled(dish_count, 0.0)
+  (gains, false)
+}
+
+fn misfit_of(dish: Int, links: [Link], weights: [F64], gains: [Complex]) -> F64 {
+  var errors = 0.0, powers = 0.0
   for link in links {
-    error = distance(link.measured, distort(gains[link.dish], gains[link.other], link.predicted))
-    errors[link.dish] += error * error * weights[link.other]
-    powers[link.dish] += square(link.measured) * weights[link.other]
+    if link.dish != dish { continue }
+    error = distance(link.measured, distort(gains[dish], gains[link.other], link.predicted))
+    errors += error * error * weights[link.other]
+    powers += square(link.measured) * weights[link.other]
   }
 
-  turn = polar(1.0, -gains[reference].im.atan2(gains[reference].re))
-  List.filled_by(dish_count, dish => Solution {
-    gain: multiply(gains[dish], turn),
-    misfit: (errors[dish] / powers[dish]).sqrt(),
-  })
+  (errors / powers).sqrt()
 }
 
 // The weights with which each dish's measurements hold as much power as its predictions.
-fn balanced_weights(links: [Link], dish_count: Size) -> List<F64> {
+fn balanced_weights(links: [Link], dish_count: Size, options: Options) -> (List<F64>, Bool) {
   var weights = List.filled(dish_count, 1.0)
-  for _ in 0..most_rounds {
+  for round in 1..=options.max_rounds {
     var measured = List.filled(dish_count, 0.0), predicted = List.filled(dish_count, 0.0)
     for link in links {
       measured[link.dish] += square(link.measured) * weights[link.dish] * weights[link.other]
@@ -186,12 +196,12 @@ fn balanced_weights(links: [Link], dish_count: Size) -> List<F64> {
     for dish, edit weight in weights {
       if predicted[dish] == 0.0 { continue }
       ratio = predicted[dish] / measured[dish]
-      if (ratio - 1.0).abs() > tolerance { has_moved = true }
+      if (ratio - 1.0).abs() * F64(round) > options.tolerance { has_moved = true }
       weight *= ratio.sqrt()
     }
 
-    if not has_moved { break }
+    if not has_moved { return (weights, true) }
   }
 
-  weights
+  (weights, false)
 }

@@ -91,9 +91,22 @@ pub fn Observation.calibrate(self, options: Options = Options {}) -> Calibration
   dishcal.calibrate(dishcal.predict(@dishes, @sources, frequency), @measurements, options)
 }
 
-pub fn Observation.calibrate_plainly(self, reference: Int = 0) -> List<Verdict> {
-  plain.calibrate(@dishes, @sources, frequency, @measurements, reference)
-    else panic("most dishes should fit")
+pub fn Observation.calibrate_plainly(self, options: Options = Options {}) -> List<Verdict> {
+  plain.calibrate(@dishes, @sources, frequency, @measurements, options)
+}
+
+// Whether both versions reach the same verdicts, or both fail in the same way. The plain one takes
+// more rounds, so it gets more when it has an answer to match.
+pub fn Observation.matches_plain(self, options: Options = Options {}) -> Bool {
+  result = @calibrate(options) catch problem {
+    _ = @calibrate_plainly(options) catch plain_problem { return problem == plain_problem }
+    return false
+  }
+
+  agree(result.dishes, @calibrate_plainly(Options {
+    ..options,
+    max_rounds: 30 * options.max_rounds,
+  }))
 }
 
 // Whether each solved dish's gain is within some share of its true one.

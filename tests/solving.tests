@@ -19,7 +19,31 @@ test "it matches the plain version on noisy data with flags" (seed: u32) {
   flagged_share = 0.4 * rng.float()
   seen.flag_where((_, _) => rng.chance(flagged_share))
   reference = rng.below(seen.dishes.size)
-  expect agree(seen.calibrate(Options { reference }).dishes, seen.calibrate_plainly(reference))
+  expect seen.matches_plain(Options { reference })
+}
+
+// The test above found this. The only odd loop has a faint pair that's mostly noise,
+// so the fit keeps improving as some gains grow and their partners' shrink.
+test "neither version gives an answer where there's no best one" {
+  var rng = random.new(4_285_241_691)
+  var seen = observe(edit rng, rng.between(1, 14), rng.between(1, 6), noise: 0.3)
+  flagged_share = 0.4 * rng.float()
+  seen.flag_where((_, _) => rng.chance(flagged_share))
+  options = Options { reference: 1, max_rounds: 5000 }
+  expect seen.calibrate(options) fails :not_settled
+  expect seen.calibrate_plainly(options) fails :not_settled
+}
+
+test "a search that creeps along a thin chain still ends within the tolerance" {
+  var rng = random.new(10)
+  var seen = observe(edit rng, 24, 1, noise: 0.3)
+  seen.flag_where((first, second) => second - first != 1 and second != 2)
+  rough = seen.calibrate(Options { tolerance: 1e-5 })
+  for dish, verdict in seen.calibrate().dishes {
+    expect verdict is :solved(best)
+      and rough.dishes[dish] is :solved(found)
+      and simulation.is_near(found.gain, best.gain, 1e-5)
+  }
 }
 
 test "pairs may be shuffled, swapped, repeated, or of a dish with itself" {
