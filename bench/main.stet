@@ -1,0 +1,63 @@
+// Times the package on full-size arrays, and checks its answers against the plain version's.
+
+import dishcal
+import random
+import extra/timing
+import ../tests/simulation { Observation, frequency }
+
+// Returns whether the answers were right.
+fn run(name: Str, dish_count: Size, source_count: Size) -> Bool {
+  var rng = random.new(1)
+  healthy = simulation.observe(edit rng, dish_count, source_count, noise: 0.2)
+  var broken = copy healthy
+  broken.break_dish(edit rng, 5, :loud_hiss)
+  broken.break_dish(edit rng, 41, :drifting_phase)
+  broken.flag_where((_, _) => rng.chance(0.1))
+
+  start = Clock.monotonic()
+  expected = healthy.calibrate_plainly()
+  plain_time = Clock.monotonic() - start
+
+  Console.print("{name}: {dish_count} dishes and {source_count} sources")
+  Console.print(times(healthy, broken))
+  Console.print("The plain version takes {plain_time.ms()} ms to predict and calibrate.\n")
+
+  result = broken.calibrate()
+  simulation.agree(healthy.calibrate().dishes, expected)
+    and broken.matches_plain()
+    and result.faulty() == [5, 41]
+    and result.unsolved() == []
+    and broken.is_recovered(result.dishes, 0.02)
+}
+
+fn times(healthy: Observation, broken: Observation) -> Text {
+  prediction = dishcal.predict(healthy.dishes, healthy.sources, frequency)
+  frequencies = timing.inputs([frequency])
+  (good, bad) = (timing.inputs([healthy.measurements]), timing.inputs([broken.measurements]))
+  report = timing.run(timing.Options { time_per_case: 300ms, rounds: 15 }, (edit bench) => {
+    bench.time(
+      "predict",
+      frequencies,
+      hertz => dishcal.predict(healthy.dishes, healthy.sources, hertz).at(0, 1),
+    )
+    bench.time("calibrate", good, measurements => dishcal.calibrate(prediction, measurements))
+    bench.time(
+      "calibrate, 2 faulty",
+      bad,
+      measurements => dishcal.calibrate(prediction, measurements),
+    )
+  })
+
+  report.text()
+}
+
+fn main() -> u8 {
+  are_right = [run("MeerKAT", 64, 1000), run("SKA-Mid", 197, 10_000)]
+  if are_right.has(false) {
+    Log.line("the package's answers were wrong")
+    return 1
+  }
+
+  Console.print("The answers match the plain version's.")
+  0
+}
