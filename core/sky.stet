@@ -3,6 +3,7 @@
 // A pair's phase is the difference of its two dishes' phases. So a sine and a cosine are needed
 // only for each dish and source, and the sum over sources for all pairs is then a matrix product.
 
+import hint
 import math { tau }
 import ./complex { Complex }
 import ./problem { Problem }
@@ -175,6 +176,10 @@ const sine_series = [
 
 // Adds `first` times the conjugate of `second`, by three real products in place of the usual four.
 simd fn Tile.add(edit self, first: Phasors, second: Phasors) {
+  // If this were inlined, each number of `first` would be spread over a vector on the stack before
+  // the loop over tiles. Those overflow the cache, and the whole prediction takes twice as long.
+  hint.no_inline()
+
   re_im = product(first.re, second.im)
   im_re = product(first.im, second.re)
   all_four = product(first.re_plus_im, second.re_plus_im)
