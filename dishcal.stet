@@ -45,9 +45,29 @@ pub fn calibrate(
   measurements: [Measurement],
   options: Options = Options {},
 ) -> Calibration fails Problem {
+  claim if succeeds {
+    result.dishes.size == prediction.dish_count and result.measurements.size == measurements.size
+  }
+
+  // Each measurement comes back in its place, with its own dishes and flags.
+  claim if succeeds {
+    every at, given in measurements {
+      result.measurements[at].first == given.first
+        and result.measurements[at].second == given.second
+        and result.measurements[at].flags == given.flags
+    }
+  }
+
+  // It has a corrected value exactly when both of its dishes were solved.
+  claim if succeeds {
+    every at, given in measurements {
+      (result.measurements[at].corrected is not none)
+        == (result.dishes[given.first] is :solved(_) and result.dishes[given.second] is :solved(_))
+    }
+  }
+
   measurement.check(measurements, prediction.dish_count)
-  usable = measurements.filter(each => each.is_usable(prediction))
-  dishes = verdicts.judge(usable, prediction, options)
+  dishes = verdicts.judge(measurement.usable(measurements, prediction), prediction, options)
   Calibration { dishes, measurements: correcting.correct(measurements, dishes, prediction) }
 }
 

@@ -14,6 +14,10 @@ internal fn Measurement.is_within(self, dish_count: Int) -> Bool {
 
 // A flagged measurement may hold any value at all.
 pub fn check(measurements: [Measurement], dish_count: Size) {
+  claim if succeeds {
+    every each in measurements { each.is_within(dish_count) }
+  }
+
   for at, measurement in measurements {
     if not measurement.is_within(dish_count) { fail Problem.no_such_dish(at) }
     if measurement.flags == 0 and not measurement.value.power().is_finite() {
@@ -30,4 +34,8 @@ pub fn Measurement.is_usable(self, prediction: Prediction) -> Bool {
     and @first != @second
     and @value.power() > 0.0
     and prediction.has_signal(@first, @second)
+}
+
+pub fn usable(measurements: [Measurement], prediction: Prediction) -> List<Measurement> {
+  measurements.filter(each => each.is_usable(prediction))
 }

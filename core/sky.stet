@@ -27,6 +27,7 @@ pub data Source { l: F64, m: F64, flux: F64 }
 
 // What every pair would measure if the dishes were perfect.
 pub type Prediction { pub readonly dish_count: Size, values: List<Complex>, faintest_power: F64 }
+  where values.size == dish_count * dish_count
 
 type Row = [F64; lanes]
 

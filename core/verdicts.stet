@@ -42,6 +42,8 @@ pub fn judge(
   prediction: Prediction,
   options: Options,
 ) -> List<Verdict> {
+  claim if succeeds { result.size == prediction.dish_count }
+
   options.check(prediction.dish_count)
   effort = Effort { tolerance: options.tolerance, max_rounds: options.max_rounds }
   sums = Sums.of(pairs, prediction)
