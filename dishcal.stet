@@ -66,6 +66,19 @@ pub fn calibrate(
     }
   }
 
+  // A dish with no chain of usable pairs to the reference is unsolved.
+  claim if succeeds {
+    verdicts.leaves_islands_unsolved(
+      result.dishes,
+      measurements.filter(each => each.is_usable(prediction)),
+      options.reference,
+    )
+  }
+
+  claim if succeeds {
+    every verdict in result.dishes { verdict.is_earned(options.max_misfit) }
+  }
+
   measurement.check(measurements, prediction.dish_count)
   dishes = verdicts.judge(measurement.usable(measurements, prediction), prediction, options)
   Calibration { dishes, measurements: correcting.correct(measurements, dishes, prediction) }

@@ -14,17 +14,46 @@ internal data Chains {
   has_odd_loop: Bool,
 }
 
+// Whether no pair joins a dish in the set to one outside it, which is where the reference is. A
+// dish has no chain to the reference exactly if it's in such a set.
+pub spec fn is_cut_off(island: Set<Int>, pairs: [Measurement], reference: Int) -> Bool {
+  not island.has(reference)
+    and every pair in pairs { island.has(pair.first) == island.has(pair.second) }
+}
+
 // With few flags, this stops after the pairs of the first dish or two.
 internal fn follow(pairs: [Measurement], dish_count: Size, reference: Int) -> Chains {
   require 0 <= reference < dish_count
+
+  claim result.dishes.size >= 1 and result.dishes[0] == reference
+  claim every island: Set<Int> {
+    if is_cut_off(island, pairs, reference) {
+      every dish in result.dishes { not island.has(dish) }
+    }
+  }
 
   var reach = List.filled(dish_count, Reach.unreached), dishes: List<Size> = [reference]
   reach[reference] = :even
   while dishes.size < dish_count {
     decreases dish_count - dishes.size
+    invariant every island: Set<Int> {
+      if is_cut_off(island, pairs, reference) {
+        every dish, each in reach { each is :unreached or not island.has(dish) }
+      }
+    }
+
+    invariant every dish in dishes { dish < dish_count and reach[dish] is not :unreached }
 
     size_before = dishes.size
     for pair in pairs {
+      invariant every island: Set<Int> {
+        if is_cut_off(island, pairs, reference) {
+          every dish, each in reach { each is :unreached or not island.has(dish) }
+        }
+      }
+
+      invariant every dish in dishes { dish < dish_count and reach[dish] is not :unreached }
+
       (first, second) = (reach[pair.first], reach[pair.second])
       if (first is :unreached) == (second is :unreached) { continue }
       dish = if first is :unreached { pair.first } else { pair.second }

@@ -43,6 +43,13 @@ pub fn judge(
   options: Options,
 ) -> List<Verdict> {
   claim if succeeds { result.size == prediction.dish_count }
+  claim if succeeds {
+    every verdict in result { verdict.is_earned(options.max_misfit) }
+  }
+
+  claim if succeeds {
+    leaves_islands_unsolved(result, old pairs, options.reference)
+  }
 
   options.check(prediction.dish_count)
   effort = Effort { tolerance: options.tolerance, max_rounds: options.max_rounds }
@@ -54,6 +61,17 @@ pub fn judge(
 
   while linked.has_odd_loop {
     decreases linked_at_first - faulty_count
+    invariant every verdict in verdicts { verdict.is_earned(options.max_misfit) }
+    invariant leaves_islands_unsolved(verdicts, old pairs, options.reference)
+    invariant every pair in pairs {
+      any given in old pairs { identical(pair, given) }
+    }
+
+    invariant every island: Set<Int> {
+      if chains.is_cut_off(island, old pairs, options.reference) {
+        every dish in linked.dishes { not island.has(dish) }
+      }
+    }
 
     fit = sums.fit(linked.dishes, effort)
     if not fit.solutions.all(each => each.misfit.is_finite()) { fail Problem.out_of_range }
@@ -98,3 +116,28 @@ fn referenced(fit: Fit) -> List<Solution> {
 }
 
 fn is_invertible(gain: Complex) -> Bool { F64.smallest_normal() <= gain.power() <= F64.max_value() }
+
+// A solved dish fits within the limit and has a gain that can be divided by, and a faulty one
+// doesn't fit.
+pub spec fn Verdict.is_earned(self, max_misfit: F64) -> Bool {
+  match self {
+    :solved(solution) =>
+      solution.misfit < max_misfit and 0.0 < solution.gain.power() < F64.infinity()
+    :faulty(misfit) => misfit >= max_misfit
+    :unsolved(_) => true
+  }
+}
+
+pub spec fn leaves_islands_unsolved(
+  verdicts: [Verdict],
+  pairs: [Measurement],
+  reference: Int,
+) -> Bool {
+  every island: Set<Int> {
+    if chains.is_cut_off(island, pairs, reference) {
+      every dish, verdict in verdicts {
+        if island.has(dish) { verdict is :unsolved(:no_chain) }
+      }
+    }
+  }
+}
