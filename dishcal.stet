@@ -66,13 +66,15 @@ pub fn calibrate(
     }
   }
 
-  // A dish with no chain of usable pairs to the reference is unsolved.
+  // A dish with no chain of usable pairs to the reference is unsolved, and no other is said to lack
+  // one.
+  spec usable = measurements.filter(each => each.is_usable(prediction))
   claim if succeeds {
-    verdicts.leaves_islands_unsolved(
-      result.dishes,
-      measurements.filter(each => each.is_usable(prediction)),
-      options.reference,
-    )
+    verdicts.leaves_islands_unsolved(result.dishes, usable, options.reference)
+  }
+
+  claim if succeeds {
+    verdicts.follows_every_chain(result.dishes, usable, options.reference)
   }
 
   claim if succeeds {

@@ -24,8 +24,17 @@ pub spec fn is_cut_off(island: Set<Int>, pairs: [Measurement], reference: Int) -
 // With few flags, this stops after the pairs of the first dish or two.
 internal fn follow(pairs: [Measurement], dish_count: Size, reference: Int) -> Chains {
   require 0 <= reference < dish_count
+  proved require every pair in pairs { pair.is_within(dish_count) }
 
   claim result.dishes.size >= 1 and result.dishes[0] == reference
+  claim every dish in result.dishes {
+    dish == reference or any pair in pairs { dish == pair.first or dish == pair.second }
+  }
+
+  claim every pair in pairs {
+    result.dishes.has(pair.first) == result.dishes.has(pair.second)
+  }
+
   claim every island: Set<Int> {
     if is_cut_off(island, pairs, reference) {
       every dish in result.dishes { not island.has(dish) }
@@ -43,9 +52,16 @@ internal fn follow(pairs: [Measurement], dish_count: Size, reference: Int) -> Ch
     }
 
     invariant every dish in dishes { dish < dish_count and reach[dish] is not :unreached }
+    invariant every dish, each in reach { each is :unreached or dishes.has(dish) }
+    invariant dishes.size == reach.count(each => each is not :unreached)
 
     size_before = dishes.size
-    for pair in pairs {
+    for at, pair in pairs {
+      invariant dishes.size >= size_before
+      invariant if dishes.size == size_before {
+        every done in pairs[..at] { dishes.has(done.first) == dishes.has(done.second) }
+      }
+
       invariant every island: Set<Int> {
         if is_cut_off(island, pairs, reference) {
           every dish, each in reach { each is :unreached or not island.has(dish) }
@@ -53,6 +69,8 @@ internal fn follow(pairs: [Measurement], dish_count: Size, reference: Int) -> Ch
       }
 
       invariant every dish in dishes { dish < dish_count and reach[dish] is not :unreached }
+      invariant every dish, each in reach { each is :unreached or dishes.has(dish) }
+      invariant dishes.size == reach.count(each => each is not :unreached)
 
       (first, second) = (reach[pair.first], reach[pair.second])
       if (first is :unreached) == (second is :unreached) { continue }

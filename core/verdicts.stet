@@ -42,11 +42,14 @@ pub fn judge(
   prediction: Prediction,
   options: Options,
 ) -> List<Verdict> {
+  proved require every pair in pairs { pair.is_within(prediction.dish_count) }
+
   claim if succeeds { result.size == prediction.dish_count }
   claim if succeeds {
     every verdict in result { verdict.is_earned(options.max_misfit) }
   }
 
+  claim if succeeds { follows_every_chain(result, old pairs, options.reference) }
   claim if succeeds {
     leaves_islands_unsolved(result, old pairs, options.reference)
   }
@@ -62,6 +65,26 @@ pub fn judge(
   while linked.has_odd_loop {
     decreases linked_at_first - faulty_count
     invariant every verdict in verdicts { verdict.is_earned(options.max_misfit) }
+    invariant every verdict in verdicts { verdict is :faulty(_) | :unsolved(:no_chain) }
+    invariant every pair in old pairs {
+      verdicts[pair.first] is :faulty(_)
+        or verdicts[pair.second] is :faulty(_)
+        or any kept in pairs { identical(pair, kept) }
+    }
+
+    invariant linked.dishes.has(options.reference)
+    invariant every dish in linked.dishes {
+      dish < verdicts.size and verdicts[dish] is not :faulty(_)
+    }
+
+    invariant every pair in pairs {
+      verdicts[pair.first] is not :faulty(_) and verdicts[pair.second] is not :faulty(_)
+    }
+
+    invariant every pair in pairs {
+      linked.dishes.has(pair.first) == linked.dishes.has(pair.second)
+    }
+
     invariant leaves_islands_unsolved(verdicts, old pairs, options.reference)
     invariant every pair in pairs {
       any given in old pairs { identical(pair, given) }
@@ -77,7 +100,7 @@ pub fn judge(
     if not fit.solutions.all(each => each.misfit.is_finite()) { fail Problem.out_of_range }
     worst = fit.solutions.find_max_by(each => each.misfit) else panic("the reference is linked")
     if fit.solutions[worst].misfit < options.max_misfit {
-      for at, solution in referenced(fit) { verdicts[linked.dishes[at]] = :solved(solution) }
+      record(edit verdicts, linked.dishes, referenced(fit).map(each => Verdict.solved(each)))
       return verdicts
     }
 
@@ -92,8 +115,23 @@ pub fn judge(
     linked = chains.follow(pairs, prediction.dish_count, options.reference)
   }
 
-  for dish in linked.dishes { verdicts[dish] = :unsolved(:ambiguous) }
+  record(edit verdicts, linked.dishes, linked.dishes.map(_ => Verdict.unsolved(:ambiguous)))
   verdicts
+}
+
+// Gives each of the dishes the verdict that's at the same position in `reached`.
+fn record(edit verdicts: [Verdict], dishes: [Size], reached: [Verdict]) {
+  require reached.size == dishes.size
+
+  claim every dish, verdict in verdicts {
+    if dishes.has(dish) {
+      any each in reached { identical(verdict, each) }
+    } else {
+      identical(verdict, (old verdicts)[dish])
+    }
+  }
+
+  for at, dish in dishes { verdicts[dish] = reached[at] }
 }
 
 fn Options.check(self, dish_count: Size) {
@@ -140,4 +178,15 @@ pub spec fn leaves_islands_unsolved(
       }
     }
   }
+}
+
+// Unless the reference is faulty, it has a chain, and a pair of sound dishes passes a chain on.
+pub spec fn follows_every_chain(verdicts: [Verdict], pairs: [Measurement], reference: Int) -> Bool {
+  verdicts[reference] is :faulty(_)
+    or (verdicts[reference] is not :unsolved(:no_chain) and every pair in pairs {
+      verdicts[pair.first] is :faulty(_)
+        or verdicts[pair.second] is :faulty(_)
+        or (verdicts[pair.first] is :unsolved(:no_chain))
+          == (verdicts[pair.second] is :unsolved(:no_chain))
+    })
 }
