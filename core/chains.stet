@@ -45,11 +45,6 @@ internal fn follow(pairs: [Measurement], dish_count: Size, reference: Int) -> Ch
   reach[reference] = :even
   while dishes.size < dish_count {
     decreases dish_count - dishes.size
-    invariant every island: Set<Int> {
-      if is_cut_off(island, pairs, reference) {
-        every dish, each in reach { each is :unreached or not island.has(dish) }
-      }
-    }
 
     invariant every dish in dishes { dish < dish_count and reach[dish] is not :unreached }
     invariant every dish, each in reach { each is :unreached or dishes.has(dish) }
@@ -57,19 +52,10 @@ internal fn follow(pairs: [Measurement], dish_count: Size, reference: Int) -> Ch
 
     size_before = dishes.size
     for at, pair in pairs {
-      invariant dishes.size >= size_before
       invariant if dishes.size == size_before {
         every done in pairs[..at] { dishes.has(done.first) == dishes.has(done.second) }
       }
 
-      invariant every island: Set<Int> {
-        if is_cut_off(island, pairs, reference) {
-          every dish, each in reach { each is :unreached or not island.has(dish) }
-        }
-      }
-
-      invariant every dish in dishes { dish < dish_count and reach[dish] is not :unreached }
-      invariant every dish, each in reach { each is :unreached or dishes.has(dish) }
       invariant dishes.size == reach.count(each => each is not :unreached)
 
       (first, second) = (reach[pair.first], reach[pair.second])
