@@ -3,7 +3,6 @@
 // A pair's phase is the difference of its two dishes' phases. So a sine and a cosine are needed
 // only for each dish and source, and the sum over sources for all pairs is then a matrix product.
 
-import hint
 import math { tau }
 import ./complex { Complex }
 import ./problem { Problem }
@@ -36,6 +35,8 @@ type Rows = [Row; batch]
 
 // The positions of a group of dishes, in wavelengths.
 type Group { u: Row, v: Row, w: Row }
+
+type Batch { l: [F64; batch], m: [F64; batch], n_minus_one: [F64; batch], flux: [F64; batch] }
 
 // The phases at which a batch of sources reaches a group of dishes, as complex numbers.
 type Phasors { re: Rows, im: Rows, re_plus_im: Rows }
@@ -93,7 +94,11 @@ fn grouped(dishes: [Position], frequency: F64) -> List<Group> {
 }
 
 // Returns a triangle of tiles, with one for each group against itself and each earlier group.
-simd fn sum_sources(groups: [Group], sources: [Source]) -> List<List<Tile>> {
+//
+// This mustn't be a `simd fn`. `Tile.add` would then be inlined, and each number of `with_flux`
+// spread over a vector before the loop. Those overflow the cache, and a prediction takes twice as
+// long.
+fn sum_sources(groups: [Group], sources: [Source]) -> List<List<Tile>> {
   empty_tile = Tile { re: [[0.0; lanes]; lanes], im: [[0.0; lanes]; lanes] }
   no_rows = [[0.0; lanes]; batch]
   var tiles = List.filled_by(groups.size, at => List.filled(at + 1, empty_tile))
@@ -101,32 +106,43 @@ simd fn sum_sources(groups: [Group], sources: [Source]) -> List<List<Tile>> {
   var phasors = List.filled(groups.size, with_flux)
 
   for start in 0..sources.size by batch {
-    // The last batch is filled up with sources that have no flux.
-    var l = [0.0; batch], m = [0.0; batch], n_minus_one = [0.0; batch], flux = [0.0; batch]
-    for at, source in sources[start..].first_items(batch) {
-      offset = source.l * source.l + source.m * source.m
-      (l[at], m[at], flux[at]) = (source.l, source.m, source.flux)
-      n_minus_one[at] = -offset / (1.0 + (1.0 - offset).sqrt())
-    }
-
+    sky = Batch.of(sources[start..].first_items(batch))
     for first, group in groups {
-      edit own = phasors[first]
-      for at in 0..batch {
-        var re = [0.0; lanes], im = [0.0; lanes]
-        for k in 0..lanes {
-          turns = group.u[k].mul_add(l[at], group.v[k].mul_add(m[at], group.w[k] * n_minus_one[at]))
-          (re[k], im[k]) = cosine_and_sine(-turns)
-        }
-
-        own.set(at, re, im, 1.0)
-        with_flux.set(at, re, im, flux[at])
-      }
-
+      find_phasors(group, sky, edit phasors[first], edit with_flux)
       for second, edit tile in tiles[first] { tile.add(with_flux, phasors[second]) }
     }
   }
 
   tiles
+}
+
+// A short batch is filled up with sources that have no flux.
+simd fn Batch.of(sources: [Source]) -> Batch {
+  require sources.size <= batch
+
+  zeros = [0.0; batch]
+  var sky = Batch { l: zeros, m: zeros, n_minus_one: zeros, flux: zeros }
+  for at, source in sources {
+    offset = source.l * source.l + source.m * source.m
+    (sky.l[at], sky.m[at], sky.flux[at]) = (source.l, source.m, source.flux)
+    sky.n_minus_one[at] = -offset / (1.0 + (1.0 - offset).sqrt())
+  }
+
+  sky
+}
+
+simd fn find_phasors(group: Group, sky: Batch, edit phasors: Phasors, edit with_flux: Phasors) {
+  for at in 0..batch {
+    (l, m, n_minus_one) = (sky.l[at], sky.m[at], sky.n_minus_one[at])
+    var re = [0.0; lanes], im = [0.0; lanes]
+    for k in 0..lanes {
+      turns = group.u[k].mul_add(l, group.v[k].mul_add(m, group.w[k] * n_minus_one))
+      (re[k], im[k]) = cosine_and_sine(-turns)
+    }
+
+    phasors.set(at, re, im, 1.0)
+    with_flux.set(at, re, im, sky.flux[at])
+  }
 }
 
 inline fn Phasors.set(edit self, at: Int, re: Row, im: Row, factor: F64) {
@@ -177,10 +193,6 @@ const sine_series = [
 
 // Adds `first` times the conjugate of `second`, by three real products in place of the usual four.
 simd fn Tile.add(edit self, first: Phasors, second: Phasors) {
-  // If this were inlined, each number of `first` would be spread over a vector on the stack before
-  // the loop over tiles. Those overflow the cache, and the whole prediction takes twice as long.
-  hint.no_inline()
-
   re_im = product(first.re, second.im)
   im_re = product(first.im, second.re)
   all_four = product(first.re_plus_im, second.re_plus_im)
