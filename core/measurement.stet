@@ -27,12 +27,13 @@ pub fn check(measurements: [Measurement], dish_count: Size) {
 }
 
 // A dish that's paired with itself mostly measures its own noise. An exact zero comes from a dead
-// dish or a lost packet, and has no phase to pass along a chain.
+// dish or a lost packet, and has no phase to pass along a chain. A value so small that its square
+// loses digits counts as zero.
 pub fn Measurement.is_usable(self, prediction: Prediction) -> Bool {
   @flags == 0
     and @is_within(prediction.dish_count)
     and @first != @second
-    and @value.power() > 0.0
+    and @value.power() >= F64.smallest_normal()
     and prediction.has_signal(@first, @second)
 }
 

@@ -23,6 +23,18 @@ test "a zero, a dish with itself and a pair that should see nothing are unusable
   expect not Measurement { ..good, second: 2 }.is_usable(prediction)
 }
 
+test "a value or a prediction that's too small to square is unusable" {
+  expect Measurement { ..good, value: Complex { re: 1e-153, im: 0.0 } }.is_usable(three_dishes())
+  expect not Measurement { ..good, value: Complex { re: 1e-160, im: 0.0 } }.is_usable(
+    three_dishes()
+  )
+
+  here = Position { u: 0.0, v: 0.0, w: 0.0 }
+  expect not good.is_usable(
+    sky.predict([here, here], [Source { l: 0.0, m: 0.0, flux: 1e-160 }], 1e9)
+  )
+}
+
 test "a dish that doesn't exist is refused, flagged or not" {
   (dish, flags) = (each(-1, 3), each(u32(0), 1))
   expect check([good, Measurement { ..good, first: dish, flags }], 3) fails :no_such_dish(1)

@@ -56,7 +56,11 @@ pub fn predict(dishes: [Position], sources: [Source], frequency: F64) -> Predict
   values = untiled(tiles, dishes.size)
   if values.any(value => not value.power().is_finite()) { fail Problem.out_of_range }
   faintest = sources.sum(source => source.flux.abs() * faintest_share)
-  Prediction { dish_count: dishes.size, values, faintest_power: faintest * faintest }
+  Prediction {
+    dish_count: dishes.size,
+    values,
+    faintest_power: max(faintest * faintest, F64.smallest_normal()),
+  }
 }
 
 // What one pair should see. Swapping the dishes gives the conjugate.

@@ -106,10 +106,10 @@ fn usable_links(
   frequency: F64,
   measurements: [Measurement],
 ) -> List<Link> {
-  faintest = 1e-6 * sources.sum(source => source.flux.abs())
+  faintest = max(1e-6 * sources.sum(source => source.flux.abs()), F64.smallest_normal().sqrt())
   var links = List<Link>()
   for Measurement { first, second, value, flags } in measurements {
-    if flags != 0 or first == second or square(value) == 0.0 { continue }
+    if flags != 0 or first == second or square(value) < F64.smallest_normal() { continue }
     predicted = predict(dishes[first], dishes[second], sources, frequency)
     if square(predicted).sqrt() <= faintest { continue }
     links.push(Link { dish: first, other: second, measured: value, predicted })
