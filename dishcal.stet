@@ -7,9 +7,9 @@ import ./core/complex
 import ./core/correcting
 import ./core/measurement
 import ./core/problem
+import ./core/sky
 import ./core/solver
 import ./core/verdicts
-import ./core/sky
 
 pub type Complex = complex.Complex
 pub type Problem = problem.Problem
@@ -77,6 +77,7 @@ pub fn calibrate(
     verdicts.follows_every_chain(result.dishes, usable, options.reference)
   }
 
+  // A dish that fits too badly gets no correction, and one that fits isn't called faulty.
   claim if succeeds {
     every verdict in result.dishes { verdict.is_earned(options.max_misfit) }
   }
@@ -87,10 +88,18 @@ pub fn calibrate(
 }
 
 // The dishes that fit too badly to trust, in rising order.
-pub fn Calibration.faulty(self) -> List<Int> { @dishes_where(verdict => verdict is :faulty(_)) }
+pub fn Calibration.faulty(self) -> List<Int> {
+  claim every dish, verdict in @dishes { result.has(dish) == (verdict is :faulty(_)) }
+
+  @dishes_where(verdict => verdict is :faulty(_))
+}
 
 // The dishes whose gains couldn't be worked out, in rising order.
-pub fn Calibration.unsolved(self) -> List<Int> { @dishes_where(verdict => verdict is :unsolved(_)) }
+pub fn Calibration.unsolved(self) -> List<Int> {
+  claim every dish, verdict in @dishes { result.has(dish) == (verdict is :unsolved(_)) }
+
+  @dishes_where(verdict => verdict is :unsolved(_))
+}
 
 fn Calibration.dishes_where(self, matches: fn(Verdict) -> Bool) -> List<Int> {
   var found = List<Int>()

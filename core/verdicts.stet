@@ -18,7 +18,7 @@ pub data Options {
   // Solving stops when each gain is estimated to be within this share of its best value.
   tolerance: F64 = 1e-9,
 
-  // A full array needs about 15 rounds, and a long thin chain of pairs can need many thousands.
+  // A full array needs about 20 rounds, and a long thin chain of pairs can need many thousands.
   max_rounds: Int = 100_000,
 }
 
