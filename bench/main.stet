@@ -24,7 +24,9 @@ fn run(name: Str, dish_count: Size, source_count: Size) -> Bool {
 
   result = broken.calibrate()
   simulation.agree(healthy.calibrate().dishes, expected)
+    and healthy.matches_plain(method: :stefcal)
     and broken.matches_plain()
+    and broken.matches_plain(method: :stefcal)
     and result.faulty() == [5, 41]
     and result.unsolved() == []
     and broken.is_recovered(result.dishes, 0.02)

@@ -1,7 +1,7 @@
 import dishcal { Complex, Options }
 import random
 import ./plain
-import ./simulation { Fault, observe }
+import ./simulation { Fault, Observation, observe }
 
 test "faulty dishes are found, and the rest come out just as if those had been flagged" (
   seed: u32,
@@ -30,6 +30,25 @@ test "it sets aside the same dishes as the plain version" (seed: u32, faults: [F
   for fault in faults { seen.break_dish(edit rng, rng.below(12), fault) }
   seen.flag_where((_, _) => rng.chance(0.1))
   expect seen.matches_plain()
+}
+
+// An array of 5 to 25 dishes, with up to two of them broken and many pairs flagged.
+fn battered_array(seed: u32) -> Observation {
+  var rng = random.new(seed)
+  var seen = observe(edit rng, rng.between(5, 25), rng.between(1, 5), noise: 0.2)
+  for _ in 0..2 {
+    (dish, fault) = (rng.below(seen.dishes.size), Fault.all[rng.below(Fault.all.size)])
+    seen.break_dish(edit rng, dish, fault)
+  }
+
+  seen.flag_where((_, _) => rng.chance(0.3))
+  seen
+}
+
+// A long random search found these. StEFCal ends elsewhere on each of them.
+test "it matches the plain version where faults leave several best fits, or none" {
+  seen = battered_array(each(133, 179, 443, 598, 748))
+  expect seen.matches_plain(Options { max_rounds: 2000 })
 }
 
 test "a dish that's only loud or quiet isn't faulty" {

@@ -24,6 +24,8 @@ pub fn mirror(a: Complex) -> Complex { Complex { re: a.re, im: -a.im } }
 
 pub fn square(a: Complex) -> F64 { a.re * a.re + a.im * a.im }
 
+fn angle(a: Complex) -> F64 { a.im.atan2(a.re) }
+
 // What a pair measures, given its dishes' gains and what it should see.
 pub fn distort(first: Complex, second: Complex, predicted: Complex) -> Complex {
   multiply(multiply(first, predicted), mirror(second))
@@ -48,6 +50,11 @@ pub fn predict(first: Position, second: Position, sources: [Source], frequency: 
 // A usable measurement, from the side of one of its two dishes.
 data Link { dish: Int, other: Int, measured: Complex, predicted: Complex }
 
+// `in_turn` is the package's method, which gives one dish after another its best value.
+// `stefcal` (Salvini and Wijnholds, 2014) moves them all at once, half of the way. It ends at the
+// same gains unless there are several locally best fits or none, as a faulty dish can cause.
+pub type Method = in_turn | stefcal
+
 // The input has to be valid.
 pub fn calibrate(
   dishes: [Position],
@@ -55,9 +62,10 @@ pub fn calibrate(
   frequency: F64,
   measurements: [Measurement],
   options: Options,
+  method: Method,
 ) -> List<Verdict> {
   var links = usable_links(dishes, sources, frequency, measurements)
-  var (verdicts, has_settled) = judge(links, dishes.size, options)
+  var (verdicts, has_settled) = judge(links, dishes.size, options, method)
   var faulty = Map<Int, F64>()
   linked_count = verdicts.count(verdict => verdict is not :unsolved(:no_chain))
   loop {
@@ -73,27 +81,35 @@ pub fn calibrate(
     faulty[worst] = misfits[worst]
     if 2 * faulty.size >= linked_count { fail Problem.poor_fit }
     links.retain(link => link.dish != worst and link.other != worst)
-    (verdicts, has_settled) = judge(links, dishes.size, options)
+    (verdicts, has_settled) = judge(links, dishes.size, options, method)
   }
 }
 
 // Solves every dish that can be solved, however badly it fits, and says whether the search settled.
-fn judge(links: [Link], dish_count: Size, options: Options) -> (List<Verdict>, Bool) {
-  walks = walks_from(options.reference, links)
-  linked = List.filled_by(dish_count, dish => walks.has((dish, true)) or walks.has((dish, false)))
-  var verdicts =
-    linked.map(is_linked => Verdict.unsolved(if is_linked { :ambiguous } else { :no_chain }))
-  if not walks.has((options.reference, true)) { return (verdicts, true) }
+fn judge(
+  links: [Link],
+  dish_count: Size,
+  options: Options,
+  method: Method,
+) -> (List<Verdict>, Bool) {
+  linked = linked_to(options.reference, links)
+  var verdicts = List.filled_by(
+    dish_count,
+    dish => Verdict.unsolved(if linked.has(dish) { :ambiguous } else { :no_chain }),
+  )
+  if not walks_from(options.reference, links).has((options.reference, true)) {
+    return (verdicts, true)
+  }
 
-  own_links = links.filter(link => linked[link.dish])
-  (weights, have_weights_settled) = balanced_weights(own_links, dish_count, options)
-  (gains, have_gains_settled) = best_gains(own_links, weights, options)
-  turn = polar(1.0, -gains[options.reference].im.atan2(gains[options.reference].re))
-  for dish, gain in gains {
-    if not linked[dish] { continue }
+  links_of = List.filled_by(dish_count, dish => links.filter(link => link.dish == dish))
+  search = Search { linked, links_of, options, method }
+  (weights, have_weights_settled) = search.balanced_weights()
+  (gains, have_gains_settled) = search.best_gains(weights)
+  turn = polar(1.0, -angle(gains[options.reference]))
+  for dish in linked {
     verdicts[dish] = :solved(Solution {
-      gain: multiply(gain, turn),
-      misfit: misfit_of(dish, own_links, weights, gains),
+      gain: multiply(gains[dish], turn),
+      misfit: misfit_of(search.links_of[dish], weights, gains),
     })
   }
 
@@ -139,29 +155,63 @@ fn walks_from(start: Int, links: [Link]) -> Set<(Int, Bool)> {
   }
 }
 
-// StEFCal (Salvini and Wijnholds, 2014): update all the dishes at once, and go half of the way.
-fn best_gains(links: [Link], weights: [F64], options: Options) -> (List<Complex>, Bool) {
-  dish_count = weights.size
-  var gains = weights.map(weight => Complex { re: 1.0 / weight.sqrt(), im: 0.0 })
-  for round in 1..=options.max_rounds {
-    var pulls = List.filled(dish_count, Complex { re: 0.0, im: 0.0 })
-    var stiffnesses = List.filled(dish_count, 0.0)
+// The dishes that have a chain to the start, in the order that the links reach them.
+fn linked_to(start: Int, links: [Link]) -> List<Int> {
+  var linked = Set.of([start])
+  loop {
+    size_before = linked.size
     for link in links {
-      seen = multiply(link.predicted, mirror(gains[link.other]))
-      pull = scale(multiply(link.measured, mirror(seen)), weights[link.other])
-      pulls[link.dish] = add(pulls[link.dish], pull)
-      stiffnesses[link.dish] += square(seen) * weights[link.other]
+      if linked.has(link.dish) { linked.add(link.other) }
     }
 
-    var has_moved = false
-    for dish, edit gain in gains {
-      if stiffnesses[dish] == 0.0 { continue }
-      best = scale(pulls[dish], 1.0 / stiffnesses[dish])
-      if distance(best, gain) * weights[dish].sqrt() * F64(round) > options.tolerance {
-        has_moved = true
-      }
+    if linked.size == size_before { return linked.keys() }
+  }
+}
 
-      gain = scale(add(gain, best), 0.5)
+type Search { linked: List<Int>, links_of: List<List<Link>>, options: Options, method: Method }
+
+// The weights with which each dish's measurements hold as much power as its predictions.
+fn Search.balanced_weights(self) -> (List<F64>, Bool) {
+  ones = List.filled(@links_of.size, 1.0)
+  var weights = copy ones
+  for dish in @linked { weights[dish] = best_weight(@links_of[dish], ones).sqrt() }
+  for round in 1..=@options.max_rounds {
+    before = copy weights
+    var has_moved = false
+    for dish in @linked {
+      best = best_weight(@links_of[dish], if @method is :in_turn { weights } else { before })
+      has_moved |= (before[dish] / best - 1.0).abs() * F64(round) > @options.tolerance
+      weights[dish] = if @method is :in_turn { best } else { (before[dish] * best).sqrt() }
+    }
+
+    if not has_moved { return (weights, true) }
+  }
+
+  (weights, false)
+}
+
+// Takes the links of one dish, as best_gain and misfit_of do.
+fn best_weight(links: [Link], weights: [F64]) -> F64 {
+  links.sum(link => square(link.predicted))
+    / links.sum(link => square(link.measured) * weights[link.other])
+}
+
+// Each dish starts at the phase that suits the dishes before it.
+fn Search.best_gains(self, weights: [F64]) -> (List<Complex>, Bool) {
+  var gains = List.filled(weights.size, Complex { re: 0.0, im: 0.0 })
+  for dish in @linked {
+    phase = angle(best_gain(@links_of[dish], weights, gains))
+    gains[dish] = polar(1.0 / weights[dish].sqrt(), phase)
+  }
+
+  for round in 1..=@options.max_rounds {
+    before = copy gains
+    var has_moved = false
+    for dish in @linked {
+      best = best_gain(@links_of[dish], weights, if @method is :in_turn { gains } else { before })
+      step = distance(best, before[dish]) * weights[dish].sqrt()
+      has_moved |= step * F64(round) > @options.tolerance
+      gains[dish] = if @method is :in_turn { best } else { scale(add(before[dish], best), 0.5) }
     }
 
     if not has_moved { return (gains, true) }
@@ -170,38 +220,27 @@ fn best_gains(links: [Link], weights: [F64], options: Options) -> (List<Complex>
   (gains, false)
 }
 
-fn misfit_of(dish: Int, links: [Link], weights: [F64], gains: [Complex]) -> F64 {
+// A dish's least-squares gain, given its partners'. It's zero while all of theirs are.
+fn best_gain(links: [Link], weights: [F64], gains: [Complex]) -> Complex {
+  var pull = Complex { re: 0.0, im: 0.0 }, stiffness = 0.0
+  for link in links {
+    seen = multiply(link.predicted, mirror(gains[link.other]))
+    pull = add(pull, scale(multiply(link.measured, mirror(seen)), weights[link.other]))
+    stiffness += square(seen) * weights[link.other]
+  }
+
+  if stiffness == 0.0 { pull } else { scale(pull, 1.0 / stiffness) }
+}
+
+// What's left unexplained when a dish has its best gain.
+fn misfit_of(links: [Link], weights: [F64], gains: [Complex]) -> F64 {
+  gain = best_gain(links, weights, gains)
   var errors = 0.0, powers = 0.0
   for link in links {
-    if link.dish != dish { continue }
-    error = distance(link.measured, distort(gains[dish], gains[link.other], link.predicted))
+    error = distance(link.measured, distort(gain, gains[link.other], link.predicted))
     errors += error * error * weights[link.other]
     powers += square(link.measured) * weights[link.other]
   }
 
   (errors / powers).sqrt()
-}
-
-// The weights with which each dish's measurements hold as much power as its predictions.
-fn balanced_weights(links: [Link], dish_count: Size, options: Options) -> (List<F64>, Bool) {
-  var weights = List.filled(dish_count, 1.0)
-  for round in 1..=options.max_rounds {
-    var measured = List.filled(dish_count, 0.0), predicted = List.filled(dish_count, 0.0)
-    for link in links {
-      measured[link.dish] += square(link.measured) * weights[link.dish] * weights[link.other]
-      predicted[link.dish] += square(link.predicted)
-    }
-
-    var has_moved = false
-    for dish, edit weight in weights {
-      if predicted[dish] == 0.0 { continue }
-      ratio = predicted[dish] / measured[dish]
-      if (ratio - 1.0).abs() * F64(round) > options.tolerance { has_moved = true }
-      weight *= ratio.sqrt()
-    }
-
-    if not has_moved { return (weights, true) }
-  }
-
-  (weights, false)
 }

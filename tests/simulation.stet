@@ -3,7 +3,7 @@
 import dishcal { Calibration, Complex, Measurement, Options, Position, Source, Verdict }
 import math { pi }
 import random { Rng }
-import ./plain
+import ./plain { Method }
 
 pub const frequency = 1.4e9
 
@@ -91,22 +91,28 @@ pub fn Observation.calibrate(self, options: Options = Options {}) -> Calibration
   dishcal.calibrate(dishcal.predict(@dishes, @sources, frequency), @measurements, options)
 }
 
-pub fn Observation.calibrate_plainly(self, options: Options = Options {}) -> List<Verdict> {
-  plain.calibrate(@dishes, @sources, frequency, @measurements, options)
+pub fn Observation.calibrate_plainly(
+  self,
+  options: Options = Options {},
+  method: Method = :in_turn,
+) -> List<Verdict> {
+  plain.calibrate(@dishes, @sources, frequency, @measurements, options, method)
 }
 
-// Whether both versions reach the same verdicts, or both fail in the same way. The plain one takes
-// more rounds, so it gets more when it has an answer to match.
-pub fn Observation.matches_plain(self, options: Options = Options {}) -> Bool {
+// Whether both versions reach the same verdicts, or both fail in the same way. StEFCal takes more
+// rounds, so it gets more when it has an answer to match.
+pub fn Observation.matches_plain(
+  self,
+  options: Options = Options {},
+  method: Method = :in_turn,
+) -> Bool {
   result = @calibrate(options) catch problem {
-    _ = @calibrate_plainly(options) catch plain_problem { return problem == plain_problem }
+    _ = @calibrate_plainly(options, method) catch plain_problem { return problem == plain_problem }
     return false
   }
 
-  agree(result.dishes, @calibrate_plainly(Options {
-    ..options,
-    max_rounds: 30 * options.max_rounds,
-  }))
+  max_rounds = if method is :stefcal { 30 * options.max_rounds } else { options.max_rounds }
+  agree(result.dishes, @calibrate_plainly(Options { ..options, max_rounds }, method))
 }
 
 // Whether each solved dish's gain is within some share of its true one.

@@ -1,6 +1,6 @@
 import dishcal { Complex, Measurement, Options, Verdict }
 import random
-import ./plain
+import ./plain { Method }
 import ./simulation { agree, observe }
 
 test "it finds the true gains, with a dish or two on either side of a full vector" {
@@ -19,7 +19,7 @@ test "it matches the plain version on noisy data with flags" (seed: u32) {
   flagged_share = 0.4 * rng.float()
   seen.flag_where((_, _) => rng.chance(flagged_share))
   reference = rng.below(seen.dishes.size)
-  expect seen.matches_plain(Options { reference })
+  expect seen.matches_plain(Options { reference }, each(Method.all))
 }
 
 // The test above found this. The only odd loop has a faint pair that's mostly noise,
@@ -31,7 +31,7 @@ test "neither version gives an answer where there's no best one" {
   seen.flag_where((_, _) => rng.chance(flagged_share))
   options = Options { reference: 1, max_rounds: 5000 }
   expect seen.calibrate(options) fails :not_settled
-  expect seen.calibrate_plainly(options) fails :not_settled
+  expect seen.calibrate_plainly(options, each(Method.all)) fails :not_settled
 }
 
 test "a search that creeps along a thin chain still ends within the tolerance" {
@@ -58,7 +58,7 @@ test "pairs may be shuffled, swapped, repeated, or of a dish with itself" {
   rng.shuffle(edit seen.measurements)
   result = seen.calibrate()
   expect result.unsolved() == []
-  expect agree(result.dishes, seen.calibrate_plainly())
+  expect agree(result.dishes, seen.calibrate_plainly(method: each(Method.all)))
 }
 
 test "the units don't matter, even if each dish has its own" (seed: u32) {
@@ -82,6 +82,16 @@ test "a ring of dishes doesn't get stuck with an extra turn of phase" (seed: u32
   result = seen.calibrate()
   expect result.unsolved() == []
   expect seen.is_recovered(result.dishes, 1e-8)
+}
+
+// The plain version used to start every phase at zero, and got stuck on these.
+test "it matches the plain version on a noisy ring" {
+  var rng = random.new(each(11, 29, 53))
+  dish_count = rng.between(5, 25)
+  var seen = observe(edit rng, dish_count, rng.between(1, 5), noise: 0.2)
+  seen.flag_where((first, second) => second - first != 1 and second - first != dish_count - 1)
+  expect seen.calibrate().unsolved() == []
+  expect seen.matches_plain(method: each(Method.all))
 }
 
 test "an island of dishes is unsolved, however well its own pairs fit" {
