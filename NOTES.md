@@ -3,6 +3,7 @@
 ## Open questions
 - **Is a chain to the reference dish enough to be solved?** SPEC.md only says that a dish without one is unsolved. If the linked dishes have no loop of an odd number of pairs (a line, a star or a square, say), every other dish could be twice as loud and the rest half as loud, with the same measurements. We report those dishes as unsolved too, and don't guess a gain.
 - **What if the reference dish is itself faulty?** It's listed as faulty. No chain to it is then usable, so the rest are unsolved, and the caller picks another reference. We never switch the reference unasked.
+- **What if too few pairs are left to tell which dish is faulty?** We still set aside the one that fits worst, and that may be a sound one. README.md says how often.
 - **How bad is "too badly to trust"?** SPEC.md gives no number. We use a misfit of 0.3 or more, which the caller can change.
 - **One number for each pair** is read as one polarization, at one frequency and one moment. There are no weights.
 
@@ -11,5 +12,16 @@
 2. Every measurement comes back in its place, with its own pair of dishes and exactly its own flags.
 3. A dish with no usable chain of pairs to the reference dish is reported as unsolved, and gets no correction.
 4. A dish that fits too badly is never given a correction, and doesn't spoil the other dishes' corrections.
-5. Corrections match the plain version's to within one part in a million.
+5. With the default tolerance, corrections match the plain version's to within one part in a million.
 6. A call that can't find the answer says so. It never returns a gain that's zero, infinite or still moving.
+
+## Other rules
+- A pair is usable if it isn't flagged, joins two different dishes, measured something, and should see something.
+- A measurement of zero, or under about 1e-154, counts as missing. So a dish that gives only zeros is unsolved, and one that gives only noise is faulty.
+- A pair should see something if its prediction is over a millionth of the sum of the fluxes' sizes, and over about 1e-154. With no sources, every dish is unsolved.
+- A measurement that's flagged or otherwise unusable is still corrected if both of its dishes were solved. No flag is ever added.
+- An unflagged value that's NaN, infinite or over about 1e154 fails the call. A flagged one may hold anything, but its dishes have to exist.
+- Only whole dishes are set aside. One wild value that nobody flagged costs one of its two dishes.
+- A search that runs out of rounds can still show a dish to be faulty. Only the last search, whose gains are returned, has to settle.
+- Once the reference is found faulty, no more dishes are examined. So a wrong list of sources ends either that way or in `:poor_fit`.
+- A flux may be negative.
