@@ -42,13 +42,14 @@ test "every phase around the circle is right" {
 
 test "it matches the plain version on either side of a full tile and a full batch" {
   var rng = random.new(1)
-  dishes = simulation.dishes(edit rng, each(1, 7, 8, 9, 17))
-  expect worst_error(dishes, simulation.sources(edit rng, each(1, 31, 32, 33, 70))) < 1e-10
+  dishes = simulation.dishes(edit rng, each(1, 7, 8, 9, 16, 17, 25, 33))
+  expect worst_error(dishes, simulation.sources(edit rng, each(1, 31, 32, 33, 47, 48, 49, 70)))
+    < 1e-10
 }
 
 test "sources may be anywhere on the sky, and have negative flux" (seed: u32) {
   var rng = random.new(seed)
-  dishes = simulation.dishes(edit rng, 10)
+  dishes = simulation.dishes(edit rng, each(10, 19))
   sources = simulation.sources(edit rng, 5).map(source => {
     Source { l: source.l * 45.0, m: source.m * 45.0, flux: source.flux - 4.0 }
   })

@@ -1,0 +1,30 @@
+// Dishes are taken in groups, so that one vector holds a number for each dish of a group.
+
+pub const lanes = 8
+
+pub type Row = [F64; lanes]
+
+// A complex number in each lane.
+pub data ComplexRow { re: Row, im: Row }
+
+// Half of a dish-by-dish matrix. A block holds one dish's pairs with a group of dishes, and a dish
+// has blocks for its own group and each later one.
+pub type Triangle<Block: Plain> { pub readonly group_count: Size, blocks: List<Block> }
+
+// The last group's spare lanes get rows too.
+pub fn Triangle.filled(group_count: Size, block: Block) -> Triangle<Block> {
+  Triangle { group_count, blocks: List.filled(lanes * group_count * (group_count + 1) / 2, block) }
+}
+
+// The blocks of one dish, starting with its own group's.
+pub inline fn Triangle.row(self, dish: Size) -> edit [Block] {
+  group = dish / lanes
+  size = @group_count - group
+  start = dish * size + lanes / 2 * group * (group + 1)
+  @blocks[start..start + size]
+}
+
+// The block that holds a pair, which is in the lane `second % lanes`.
+pub inline fn Triangle.block(self, first: Size, second: Size) -> edit Block {
+  @row(first)[second / lanes - first / lanes]
+}
