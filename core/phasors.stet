@@ -1,6 +1,5 @@
 // Works out the phase at which each source reaches each dish, as a complex number.
 
-import math { tau }
 import ./rows { Row, lanes }
 import ./sky { Source }
 
@@ -46,65 +45,67 @@ pub simd fn Batch.of(sources: [Source]) -> Batch {
   Batch { trio_count: (sources.size + 2) / 3, l, m, n_minus_one, amplitude }
 }
 
+// A phasor is amplitude * exp(-2 pi i turns), and is right to within 3e-13 of its amplitude. A
+// quarter of the angle is small enough for a short series, and is then doubled twice, so no lane
+// needs a branch.
+//
+// Each step waits for the one before, so two trios go through the steps side by side.
 pub simd fn Phasors.find(edit self, group: Group, sky: Batch) {
   (u, v, w) = (group.u, group.v, group.w)
-  for trio in 0..sky.trio_count {
-    for member in 0..3 {
-      at = 3 * trio + member
+  for pass in 0..(sky.trio_count + 1) / 2 {
+    var angle = [[0.0; lanes]; 6], square = [[0.0; lanes]; 6]
+    for j in 0..6 {
+      at = 6 * pass + j
       (l, m, n_minus_one) = (sky.l[at], sky.m[at], sky.n_minus_one[at])
-      amplitude = sky.amplitude[at]
-      var re = [0.0; lanes], im = [0.0; lanes]
       for k in 0..lanes {
-        (re[k], im[k]) = phasor(u[k].mul_add(l, v[k].mul_add(m, w[k] * n_minus_one)), amplitude)
+        turns = u[k].mul_add(l, v[k].mul_add(m, w[k] * n_minus_one))
+        angle[j][k] = turns.round_half_even() - turns
+        square[j][k] = angle[j][k] * angle[j][k]
+      }
+    }
+
+    (sine, cosine) = (sum_series(sine_series, square), sum_series(cosine_series, square))
+    for j in 0..6 {
+      amplitude = sky.amplitude[6 * pass + j]
+      var re = [0.0; lanes], im = [0.0; lanes], re_plus_im = [0.0; lanes]
+      for k in 0..lanes {
+        (re[k], im[k]) = quadrupled(cosine[j][k], sine[j][k] * angle[j][k], amplitude)
+        re_plus_im[k] = re[k] + im[k]
       }
 
-      for k in 0..lanes { @re[trio][member][k] = re[k] }
-      for k in 0..lanes { @im[trio][member][k] = im[k] }
-      for k in 0..lanes { @re_plus_im[trio][member][k] = re[k] + im[k] }
+      trio = 2 * pass + j / 3
+      (@re[trio][j % 3], @im[trio][j % 3], @re_plus_im[trio][j % 3]) = (re, im, re_plus_im)
     }
   }
 }
 
-// Returns amplitude * exp(-2 pi i turns).
-inline fn phasor(turns: F64, amplitude: F64) -> (F64, F64) {
-  (cosine, sine) = cosine_and_sine(-turns)
-  (amplitude * cosine, amplitude * sine)
+// Takes the cosine and the sine of an angle, each times sqrt(2), which saves two multiplications.
+// Returns those of four times the angle, each times the amplitude.
+inline fn quadrupled(cosine: F64, sine: F64, amplitude: F64) -> (F64, F64) {
+  (doubled_cosine, doubled_sine) = ((-sine).mul_add(sine, 1.0), sine * cosine)
+  factor = (amplitude + amplitude) * doubled_sine
+  ((-factor).mul_add(doubled_sine, amplitude), factor * doubled_cosine)
 }
 
-// Takes an angle in turns, and is right to within 1e-12. A quarter of the angle is small enough for
-// a short Taylor series, and is then doubled twice, so no lane needs a branch.
-inline fn cosine_and_sine(turns: F64) -> (F64, F64) {
-  angle = (turns - turns.round_half_even()) * (tau / 4.0)
-  square = angle * angle
-  var cosine = cosine_series[0], sine = sine_series[0]
-  for term in 1..cosine_series.size { cosine = cosine.mul_add(square, cosine_series[term]) }
-  for term in 1..sine_series.size { sine = sine.mul_add(square, sine_series[term]) }
-  sine *= angle
-  for _ in 0..2 {
-    (cosine, sine) = ((-2.0 * sine).mul_add(sine, 1.0), 2.0 * sine * cosine)
+inline fn sum_series(series: [F64; 6], x: [Row; 6]) -> [Row; 6] {
+  var sums = [[series[0]; lanes]; 6]
+  for term in 1..series.size {
+    for j in 0..6 {
+      for k in 0..lanes { sums[j][k] = sums[j][k].mul_add(x[j][k], series[term]) }
+    }
   }
 
-  (cosine, sine)
+  sums
 }
 
-// The highest power comes first.
+// The polynomials in x^2 that are nearest, by Remez's method, to sqrt(2) * cos(pi x / 2) and to
+// sqrt(2) * sin(pi x / 2) / x, for x from -1/2 to 1/2. The highest power comes first.
 const cosine_series = [
-  -1.0 / 87_178_291_200.0,
-  1.0 / 479_001_600.0,
-  -1.0 / 3_628_800.0,
-  1.0 / 40_320.0,
-  -1.0 / 720.0,
-  1.0 / 24.0,
-  -1.0 / 2.0,
-  1.0,
+  -3.510565035497182e-5, 0.0012998642310057497, -0.029505392714018388, 0.3587428566449466,
+  -1.7447160498543677, 1.4142135623726073,
 ]
 
 const sine_series = [
-  1.0 / 6_227_020_800.0,
-  -1.0 / 39_916_800.0,
-  1.0 / 362_880.0,
-  -1.0 / 5040.0,
-  1.0 / 120.0,
-  -1.0 / 6.0,
-  1.0,
+  -5.024517260823732e-6, 0.0002268778236591864, -0.0066209971557518585, 0.11270239263708505,
+  -0.9135311874925155, 2.2214414690791213,
 ]
