@@ -9,6 +9,7 @@ import ./core/measurement
 import ./core/problem
 import ./core/sky
 import ./core/solver
+import ./core/sums
 import ./core/verdicts
 
 pub type Complex = complex.Complex
@@ -82,8 +83,8 @@ pub fn calibrate(
     every verdict in result.dishes { verdict.is_earned(options.max_misfit) }
   }
 
-  measurement.check(measurements, prediction.dish_count)
-  dishes = verdicts.judge(measurement.usable(measurements, prediction), prediction, options)
+  totals = sums.add_up(measurements, prediction)
+  dishes = verdicts.judge(measurement.usable(measurements, prediction), totals, prediction, options)
   Calibration { dishes, measurements: correcting.correct(measurements, dishes, prediction) }
 }
 

@@ -4,12 +4,18 @@ pub const lanes = 8
 
 pub type Row = [F64; lanes]
 
+// Adds in halves, so that the additions needn't wait for each other.
+pub inline fn total(row: Row) -> F64 {
+  ((row[0] + row[4]) + (row[2] + row[6])) + ((row[1] + row[5]) + (row[3] + row[7]))
+}
+
 // A complex number in each lane.
 pub data ComplexRow { re: Row, im: Row }
 
 // Half of a dish-by-dish matrix. A block holds one dish's pairs with a group of dishes, and a dish
 // has blocks for its own group and each later one.
 pub type Triangle<Block: Plain> { pub readonly group_count: Size, blocks: List<Block> }
+  where blocks.size == lanes * group_count * (group_count + 1) / 2
 
 // The last group's spare lanes get rows too.
 pub fn Triangle.filled(group_count: Size, block: Block) -> Triangle<Block> {

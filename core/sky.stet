@@ -26,8 +26,8 @@ pub data Source { l: F64, m: F64, flux: F64 }
 pub type Prediction {
   pub readonly dish_count: Size,
   values: Triangle<ComplexRow>,
-  faintest_power: F64,
-}
+  internal readonly faintest_power: F64,
+} where values.group_count == dish_count.ceil_div(lanes)
 
 // Predicts every pair at a frequency in hertz. The pair (first, second) sees the sum, over sources,
 // of flux * exp(-2 pi i (u l + v m + w (n - 1))). There (u, v, w) is first's position minus
@@ -58,6 +58,9 @@ inline fn Prediction.stored(self, first: Size, second: Size) -> Complex {
   block = @values.block(first, second)
   Complex { re: block.re[second % lanes], im: block.im[second % lanes] }
 }
+
+// What a dish should see with its own group of dishes, and with each later group.
+internal inline fn Prediction.row(self, dish: Size) -> [ComplexRow] { @values.row(dish) }
 
 // Whether the pair should see enough of the sources to tell anything about its dishes.
 internal fn Prediction.has_signal(self, first: Int, second: Int) -> Bool {

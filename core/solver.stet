@@ -9,23 +9,11 @@
 // That never makes the fit worse, so it needs no damping.
 
 import ./complex { Complex }
-import ./measurement { Measurement }
-import ./sky { Prediction }
+import ./rows { Row, lanes, total }
+import ./sums { Block, Sums, empty_block }
 
-const lanes = 8
-
-type Row = [F64; lanes]
-
-// Totals over one dish's measurements with a group of dishes, which have a lane each.
-type Block {
-  cross_re: Row,  // The cross term is measured * conjugate(predicted).
-  cross_im: Row,
-  predicted_power: Row,
-  measured_power: Row,
-}
-
-// The dish-by-dish matrix. It's zero where a pair has no usable measurement.
-internal type Sums { group_count: Size, blocks: List<Block> }
+// The whole dish-by-dish matrix, which has each pair in the rows of both of its dishes.
+internal type Matrix { group_count: Size, blocks: List<Block> }
 
 // What a group of dishes brings to the others' updates: weight * gain, and weight * |gain|^2. It's
 // zero for a dish that's left out.
@@ -48,41 +36,30 @@ pub fn Solution.correction(self) -> Complex { @gain.conjugate().scaled(1.0 / @ga
 // There's a solution for each dish that was asked for, in the same order.
 internal data Fit { solutions: List<Solution>, has_settled: Bool }
 
-internal fn Sums.of(pairs: [Measurement], prediction: Prediction) -> Sums {
-  zeros = [0.0; lanes]
-  empty = Block { cross_re: zeros, cross_im: zeros, predicted_power: zeros, measured_power: zeros }
-  group_count = prediction.dish_count.ceil_div(lanes)
-  var sums = Sums { group_count, blocks: List.filled(prediction.dish_count * group_count, empty) }
-  for pair in pairs {
-    predicted = prediction.at(pair.first, pair.second)
-    cross = pair.value.times(predicted.conjugate())
-    sums.add(pair.first, pair.second, cross, predicted.power(), pair.value.power())
-    sums.add(pair.second, pair.first, cross.conjugate(), predicted.power(), pair.value.power())
+internal fn Matrix.of(halves: Sums, dish_count: Size) -> Matrix {
+  group_count = halves.group_count
+  var blocks = List.filled(dish_count * group_count, empty_block)
+  for first in reverse 0..dish_count {
+    (row, group, lane) = (halves.row(first), first / lanes, first % lanes)
+    blocks.chunk(first, group_count)[group..].copy_from(row)
+    for second in first + 1..dish_count {
+      (block, k) = (row[second / lanes - group], second % lanes)
+      edit mirror = blocks[second * group_count + group]
+      mirror.cross_re[lane] = block.cross_re[k]
+      mirror.cross_im[lane] = -block.cross_im[k]
+      mirror.predicted_power[lane] = block.predicted_power[k]
+      mirror.measured_power[lane] = block.measured_power[k]
+    }
   }
 
-  sums
+  Matrix { group_count, blocks }
 }
 
-inline fn Sums.add(
-  edit self,
-  dish: Size,
-  other: Size,
-  cross: Complex,
-  predicted: F64,
-  measured: F64,
-) {
-  edit block = @blocks[dish * @group_count + other / lanes]
-  block.cross_re[other % lanes] += cross.re
-  block.cross_im[other % lanes] += cross.im
-  block.predicted_power[other % lanes] += predicted
-  block.measured_power[other % lanes] += measured
-}
-
-inline fn Sums.row(self, dish: Size) -> [Block] { @blocks[dish * @group_count..][..@group_count] }
+inline fn Matrix.row(self, dish: Size) -> [Block] { @blocks[dish * @group_count..][..@group_count] }
 
 // Fits the given dishes to the pairs among them, and ignores all other pairs. Each dish after the
 // first has to share a pair with one before it.
-internal simd fn Sums.fit(self, dishes: [Size], effort: Effort) -> Fit {
+internal simd fn Matrix.fit(self, dishes: [Size], effort: Effort) -> Fit {
   var weights = List.filled(@group_count, [0.0; lanes])
   have_weights_settled = @balance(dishes, edit weights, effort)
   var votes =
@@ -105,7 +82,7 @@ internal simd fn Sums.fit(self, dishes: [Size], effort: Effort) -> Fit {
 }
 
 // Finds the weights, which start at zero, and returns whether they settled.
-simd fn Sums.balance(self, dishes: [Size], edit weights: [Row], effort: Effort) -> Bool {
+simd fn Matrix.balance(self, dishes: [Size], edit weights: [Row], effort: Effort) -> Bool {
   var ones = copy weights
   for dish in dishes { ones[dish / lanes][dish % lanes] = 1.0 }
   var targets = List<F64>()
@@ -133,7 +110,7 @@ simd fn Sums.balance(self, dishes: [Size], edit weights: [Row], effort: Effort) 
 // Takes each amplitude from the dish's weight, and each phase from the dishes before it. That's
 // exact for data without noise. Starting all the phases at zero could leave a ring of dishes stuck
 // with a whole extra turn spread around it.
-simd fn Sums.first_guesses(
+simd fn Matrix.first_guesses(
   self,
   dishes: [Size],
   weights: [Row],
@@ -154,7 +131,7 @@ simd fn Sums.first_guesses(
 }
 
 // Improves the gains, and returns whether they settled.
-simd fn Sums.refine(
+simd fn Matrix.refine(
   self,
   dishes: [Size],
   weights: [Row],
@@ -231,9 +208,4 @@ inline fn predicted_power(row: [Block], weights: [Row]) -> F64 {
   }
 
   total(power)
-}
-
-// Adds in halves, so that the additions needn't wait for each other.
-inline fn total(row: Row) -> F64 {
-  ((row[0] + row[4]) + (row[2] + row[6])) + ((row[1] + row[5]) + (row[3] + row[7]))
 }

@@ -5,7 +5,8 @@ import ./complex { Complex }
 import ./measurement { Measurement }
 import ./problem { Problem }
 import ./sky { Prediction }
-import ./solver { Effort, Fit, Solution, Sums }
+import ./solver { Effort, Fit, Matrix, Solution }
+import ./sums { Sums }
 
 pub data Options {
   // The dish whose phase is taken to be zero.
@@ -39,6 +40,7 @@ pub fn Verdict.correction(self) -> Complex? {
 // worst dish is set aside each time, and the rest are then solved afresh.
 pub fn judge(
   take pairs: List<Measurement>,
+  totals: Sums,
   prediction: Prediction,
   options: Options,
 ) -> List<Verdict> {
@@ -56,7 +58,7 @@ pub fn judge(
 
   options.check(prediction.dish_count)
   effort = Effort { tolerance: options.tolerance, max_rounds: options.max_rounds }
-  sums = Sums.of(pairs, prediction)
+  matrix = Matrix.of(totals, prediction.dish_count)
   var verdicts = List.filled(prediction.dish_count, Verdict.unsolved(:no_chain))
   var linked = chains.follow(pairs, prediction.dish_count, options.reference)
   var faulty_count = 0
@@ -96,7 +98,7 @@ pub fn judge(
       }
     }
 
-    fit = sums.fit(linked.dishes, effort)
+    fit = matrix.fit(linked.dishes, effort)
     if not fit.solutions.all(each => each.misfit.is_finite()) { fail Problem.out_of_range }
     worst = fit.solutions.find_max_by(each => each.misfit) else panic("the reference is linked")
     if fit.solutions[worst].misfit < options.max_misfit {

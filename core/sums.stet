@@ -1,0 +1,146 @@
+// Adds up the usable measurements of each pair. The solvers see no others, and only these sums.
+
+import ./measurement { Measurement }
+import ./rows { ComplexRow, Row, Triangle, lanes }
+import ./sky { Prediction }
+
+// Totals over one dish's measurements with a group of dishes, which have a lane each.
+pub data Block {
+  cross_re: Row,  // The cross term is measured * conjugate(predicted).
+  cross_im: Row,
+  predicted_power: Row,
+  measured_power: Row,
+}
+
+pub const empty_block = Block {
+  cross_re: [0.0; lanes],
+  cross_im: [0.0; lanes],
+  predicted_power: [0.0; lanes],
+  measured_power: [0.0; lanes],
+}
+
+// A pair is in the row of its earlier dish. All else is zero, as is a pair with no usable
+// measurement.
+pub type Sums = Triangle<Block>
+
+// Fails as `measurement.check` does.
+//
+// A correlator usually lists a dish's pairs with each later dish in turn. The measurements that
+// fill a block in that way are a run, and are added at once. Any others are added one by one. Both
+// ways have to round alike, or leaving out a flagged measurement could change a gain's last bit.
+pub simd fn add_up(measurements: [Measurement], prediction: Prediction) -> Sums {
+  dish_count = prediction.dish_count
+  var sums = Triangle.filled(dish_count.ceil_div(lanes), empty_block)
+  var total_power = [0.0; lanes], at: Size = 0
+  while at < measurements.size {
+    decreases measurements.size - at
+
+    each = measurements[at]
+    if not each.is_within(dish_count) { break }
+    start = at
+    if each.first < each.second {
+      (first, skipped) = (each.first, each.second / lanes - each.first / lanes)
+      edit blocks = sums.row(first)[skipped..]
+      var second: Size = each.second
+      for offset, predicted in prediction.row(first)[skipped..] {
+        lead = second % lanes
+        end = min(lanes, dish_count - second + lead)
+        window = measurements.slice(at - lead, at - lead + lanes) else break
+        if not is_run(window, lead, end, first, second - lead) { break }
+        power = blocks[offset].add_run(window, lead, end, predicted, prediction.faintest_power)
+        for k in 0..lanes { total_power[k] += power[k] }
+        at += end - lead
+        second += end - lead
+      }
+    }
+
+    if at == start {
+      if each.flags == 0 and not each.value.power().is_finite() { break }
+      if each.is_usable(prediction) { add_one(edit sums, each, prediction) }
+      at += 1
+    }
+  }
+
+  if at < measurements.size or not rows.total(total_power).is_finite() {
+    measurement.check(measurements, dish_count)
+  }
+
+  sums
+}
+
+// Whether each lane k from `lead` up to `end` has the pair of `first` with `group_start + k`.
+inline fn is_run(
+  window: [Measurement],
+  lead: Size,
+  end: Int,
+  first: Int,
+  group_start: Size,
+) -> Bool {
+  require window.size == lanes, end <= lanes
+
+  var differences = 0
+  if end - lead == lanes {
+    for k in 0..lanes {
+      differences |= (window[k].first ^ first) | (window[k].second ^ (group_start + k))
+    }
+  } else {
+    for k in lead..end {
+      differences |= (window[k].first ^ first) | (window[k].second ^ (group_start + k))
+    }
+  }
+
+  differences == 0
+}
+
+const lane_numbers = [0, 1, 2, 3, 4, 5, 6, 7]
+
+// Adds the usable measurements of a run, and returns the powers of its unflagged ones.
+inline fn Block.add_run(
+  edit self,
+  window: [Measurement],
+  lead: Size,
+  end: Int,
+  predicted: ComplexRow,
+  faintest_power: F64,
+) -> Row {
+  require window.size == lanes
+
+  var re = [0.0; lanes], im = [0.0; lanes], power = [0.0; lanes]
+  var flags = [u32(0); lanes], wide_flags = [0; lanes]
+  for k in 0..lanes { re[k] = window[k].value.re }
+  for k in 0..lanes { im[k] = window[k].value.im }
+  for k in 0..lanes { flags[k] = window[k].flags }
+  for k in 0..lanes { wide_flags[k] = Int(flags[k]) }
+  for k in 0..lanes {
+    is_wanted = (lane_numbers[k] >= lead) & (lane_numbers[k] < end) & (wide_flags[k] == 0)
+    power[k] = if is_wanted { re[k] * re[k] + im[k] * im[k] } else { 0.0 }
+  }
+
+  (seen_re, seen_im) = (predicted.re, predicted.im)
+  var cross_re = @cross_re, cross_im = @cross_im
+  var predicted_power = @predicted_power, measured_power = @measured_power
+  for k in 0..lanes {
+    seen_power = seen_re[k] * seen_re[k] + seen_im[k] * seen_im[k]
+    is_usable = (power[k] >= F64.smallest_normal()) & (seen_power > faintest_power)
+    cross_re[k] += if is_usable { re[k] * seen_re[k] + im[k] * seen_im[k] } else { 0.0 }
+    cross_im[k] += if is_usable { im[k] * seen_re[k] - re[k] * seen_im[k] } else { 0.0 }
+    predicted_power[k] += if is_usable { seen_power } else { 0.0 }
+    measured_power[k] += if is_usable { power[k] } else { 0.0 }
+  }
+
+  (@cross_re, @cross_im) = (cross_re, cross_im)
+  (@predicted_power, @measured_power) = (predicted_power, measured_power)
+  power
+}
+
+inline fn add_one(edit sums: Sums, pair: Measurement, prediction: Prediction) {
+  (first, second) = (min(pair.first, pair.second), max(pair.first, pair.second))
+  value = if pair.first < pair.second { pair.value } else { pair.value.conjugate() }
+  predicted = prediction.at(first, second)
+  cross = value.times(predicted.conjugate())
+  edit block = sums.block(first, second)
+  block.cross_re[second % lanes] += cross.re
+  block.cross_im[second % lanes] += cross.im
+  block.predicted_power[second % lanes] += predicted.power()
+  block.measured_power[second % lanes] += value.power()
+}
