@@ -4,9 +4,32 @@ pub const lanes = 8
 
 pub type Row = [F64; lanes]
 
+pub type Lane = Int where 0 <= it < lanes
+
+pub inline fn row_of(number_in: fn(Lane) -> F64) -> Row {
+  var row = [0.0; lanes]
+  for k in 0..lanes { row[k] = number_in(k) }
+  row
+}
+
 // Adds in halves, so that the additions needn't wait for each other.
 pub inline fn total(row: Row) -> F64 {
   ((row[0] + row[4]) + (row[2] + row[6])) + ((row[1] + row[5]) + (row[3] + row[7]))
+}
+
+// Adds the total of each row of the square to one lane.
+pub inline fn plus_totals(start: Row, square: [Row; lanes]) -> Row {
+  var given = [[0.0; lanes]; lanes], turned = [[0.0; lanes]; lanes], sum = start
+  for i in 0..lanes { given[i] = square[i] }
+  for i in 0..lanes {
+    for k in 0..lanes { turned[i][k] = given[k][i] }
+  }
+
+  for i in 0..lanes {
+    for k in 0..lanes { sum[k] += turned[i][k] }
+  }
+
+  sum
 }
 
 // A complex number in each lane.

@@ -10,14 +10,10 @@
 
 import ./complex { Complex }
 import ./rows { Row, lanes, total }
-import ./sums { Block, Sums, empty_block }
+import ./sums { Block, Sums, Votes, empty_block }
 
 // The whole dish-by-dish matrix, which has each pair in the rows of both of its dishes.
 internal type Matrix { group_count: Size, blocks: List<Block> }
-
-// What a group of dishes brings to the others' updates: weight * gain, and weight * |gain|^2. It's
-// zero for a dish that's left out.
-type Votes { re: Row, im: Row, power: Row }
 
 // How long to search.
 internal data Effort { tolerance: F64, max_rounds: Int }
@@ -114,7 +110,7 @@ simd fn Matrix.first_guesses(
   self,
   dishes: [Size],
   weights: [Row],
-  edit votes: [Votes],
+  edit votes: [Votes<F64>],
 ) -> List<Complex> {
   var gains = List<Complex>()
   for dish in dishes {
@@ -135,7 +131,7 @@ simd fn Matrix.refine(
   self,
   dishes: [Size],
   weights: [Row],
-  edit votes: [Votes],
+  edit votes: [Votes<F64>],
   edit gains: [Complex],
   effort: Effort,
 ) -> Bool {
@@ -164,7 +160,7 @@ inline fn best_gain(pull: Complex, stiffness: F64) -> Complex {
   pull.scaled(if stiffness == 0.0 { 0.0 } else { 1.0 / stiffness })
 }
 
-inline fn cast_vote(edit votes: [Votes], dish: Size, weight: F64, gain: Complex) {
+inline fn cast_vote(edit votes: [Votes<F64>], dish: Size, weight: F64, gain: Complex) {
   edit group = votes[dish / lanes]
   group.re[dish % lanes] = weight * gain.re
   group.im[dish % lanes] = weight * gain.im
@@ -172,7 +168,7 @@ inline fn cast_vote(edit votes: [Votes], dish: Size, weight: F64, gain: Complex)
 }
 
 // Returns the two sides of one dish's least-squares equation, pull = stiffness * gain.
-inline fn weigh_votes(row: [Block], votes: [Votes]) -> (Complex, F64) {
+inline fn weigh_votes(row: [Block], votes: [Votes<F64>]) -> (Complex, F64) {
   require votes.size == row.size
 
   var re = [0.0; lanes], im = [0.0; lanes], stiffness = [0.0; lanes]

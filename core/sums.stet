@@ -1,7 +1,7 @@
 // Adds up the usable measurements of each pair. The solvers see no others, and only these sums.
 
 import ./measurement { Measurement }
-import ./rows { ComplexRow, Row, Triangle, lanes }
+import ./rows { ComplexRow, Row, Triangle, lanes, plus_totals, row_of, total }
 import ./sky { Prediction }
 
 // Totals over one dish's measurements with a group of dishes, which have a lane each.
@@ -22,6 +22,21 @@ pub const empty_block = Block {
 // A pair is in the row of its earlier dish. All else is zero, as is a pair with no usable
 // measurement.
 pub type Sums = Triangle<Block>
+
+// What a group of dishes brings to the others' updates: weight * gain, and weight * |gain|^2. It's
+// zero for a dish that's left out.
+pub data Votes<T: Plain> { re: [T; lanes], im: [T; lanes], power: [T; lanes] }
+
+// The two sides of each dish's least-squares equation, pull = stiffness * gain.
+pub data Pulls<T: Plain> { re: [T; lanes], im: [T; lanes], stiffness: [T; lanes] }
+
+pub const no_pulls = Pulls { re: [0.0; lanes], im: [0.0; lanes], stiffness: [0.0; lanes] }
+
+// For each dish, the total predicted power of its pairs with the dishes that have a weight, and the
+// total of their measured power times that weight.
+pub data Powers { predicted: Row, measured: Row }
+
+pub const no_powers = Powers { predicted: [0.0; lanes], measured: [0.0; lanes] }
 
 // Fails as `measurement.check` does.
 //
@@ -61,7 +76,7 @@ pub simd fn add_up(measurements: [Measurement], prediction: Prediction) -> Sums 
     }
   }
 
-  if at < measurements.size or not rows.total(total_power).is_finite() {
+  if at < measurements.size or not total(total_power).is_finite() {
     measurement.check(measurements, dish_count)
   }
 
@@ -143,4 +158,71 @@ inline fn add_one(edit sums: Sums, pair: Measurement, prediction: Prediction) {
   block.cross_im[second % lanes] += cross.im
   block.predicted_power[second % lanes] += predicted.power()
   block.measured_power[second % lanes] += value.power()
+}
+
+pub simd fn weigh_powers(sums: Sums, weights: [Row]) -> List<Powers> {
+  var powers = List.filled(sums.group_count, no_powers)
+  var all_predicted = [[0.0; lanes]; lanes], all_measured = copy all_predicted
+  for dish in 0..sums.group_count * lanes {
+    (group, lane) = (dish / lanes, dish % lanes)
+    weight = weights[group][lane]
+    presence = if weight == 0.0 { 0.0 } else { 1.0 }
+
+    // Each block counts for its row's dish, and for each of its lanes' dishes.
+    var predicted = [0.0; lanes], measured = [0.0; lanes]
+    for offset, block in sums.row(dish) {
+      (theirs, before) = (weights[group + offset], powers[group + offset])
+      predicted =
+        row_of(k => predicted[k] + (if theirs[k] == 0.0 { 0.0 } else { block.predicted_power[k] }))
+      measured = row_of(k => block.measured_power[k].mul_add(theirs[k], measured[k]))
+      powers[group + offset] = Powers {
+        predicted: row_of(k => block.predicted_power[k].mul_add(presence, before.predicted[k])),
+        measured: row_of(k => block.measured_power[k].mul_add(weight, before.measured[k])),
+      }
+    }
+
+    (all_predicted[lane], all_measured[lane]) = (predicted, measured)
+    if lane == lanes - 1 {
+      powers[group] = Powers {
+        predicted: plus_totals(powers[group].predicted, all_predicted),
+        measured: plus_totals(powers[group].measured, all_measured),
+      }
+    }
+  }
+
+  powers
+}
+
+pub simd fn weigh_votes(sums: Sums, votes: [Votes<F64>]) -> List<Pulls<F64>> {
+  var pulls = List.filled(sums.group_count, no_pulls)
+  var all_re = [[0.0; lanes]; lanes], all_im = copy all_re, all_stiffness = copy all_re
+  for dish in 0..sums.group_count * lanes {
+    (group, lane) = (dish / lanes, dish % lanes)
+    (own_re, own_im, own_power) =
+      (votes[group].re[lane], votes[group].im[lane], votes[group].power[lane])
+    var re = [0.0; lanes], im = [0.0; lanes], stiffness = [0.0; lanes]
+    for offset, block in sums.row(dish) {
+      (theirs, before) = (votes[group + offset], pulls[group + offset])
+      (a, b, power) = (block.cross_re, block.cross_im, block.predicted_power)
+      re = row_of(k => a[k].mul_add(theirs.re[k], (-b[k]).mul_add(theirs.im[k], re[k])))
+      im = row_of(k => a[k].mul_add(theirs.im[k], b[k].mul_add(theirs.re[k], im[k])))
+      stiffness = row_of(k => power[k].mul_add(theirs.power[k], stiffness[k]))
+      pulls[group + offset] = Pulls {
+        re: row_of(k => a[k].mul_add(own_re, b[k].mul_add(own_im, before.re[k]))),
+        im: row_of(k => a[k].mul_add(own_im, (-b[k]).mul_add(own_re, before.im[k]))),
+        stiffness: row_of(k => power[k].mul_add(own_power, before.stiffness[k])),
+      }
+    }
+
+    (all_re[lane], all_im[lane], all_stiffness[lane]) = (re, im, stiffness)
+    if lane == lanes - 1 {
+      pulls[group] = Pulls {
+        re: plus_totals(pulls[group].re, all_re),
+        im: plus_totals(pulls[group].im, all_im),
+        stiffness: plus_totals(pulls[group].stiffness, all_stiffness),
+      }
+    }
+  }
+
+  pulls
 }
