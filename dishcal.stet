@@ -9,7 +9,6 @@ import ./core/measurement
 import ./core/problem
 import ./core/sky
 import ./core/solver
-import ./core/sums
 import ./core/verdicts
 
 pub type Complex = complex.Complex
@@ -70,11 +69,11 @@ pub fn calibrate(
   // A dish with no chain of usable pairs to the reference is unsolved, and no other is said to lack
   // one.
   spec usable = measurements.filter(each => each.is_usable(prediction))
-  claim if succeeds {
+  tested claim if succeeds {
     verdicts.leaves_islands_unsolved(result.dishes, usable, options.reference)
   }
 
-  claim if succeeds {
+  tested claim if succeeds {
     verdicts.follows_every_chain(result.dishes, usable, options.reference)
   }
 
@@ -83,8 +82,7 @@ pub fn calibrate(
     every verdict in result.dishes { verdict.is_earned(options.max_misfit) }
   }
 
-  totals = sums.add_up(measurements, prediction)
-  dishes = verdicts.judge(measurement.usable(measurements, prediction), totals, prediction, options)
+  dishes = verdicts.judge(measurements, prediction, options)
   Calibration { dishes, measurements: correcting.correct(measurements, dishes, prediction) }
 }
 

@@ -114,6 +114,12 @@ pub simd fn Coarse.set_aside(edit self, dish: Size) {
   for edit row in @measured_power.chunk(strip, size) { row[lane] = 0.0 }
 }
 
+// The cross terms of one dish's pairs with a group of dishes, as real and imaginary parts.
+pub inline fn Coarse.cross_terms(self, dish: Size, group: Size) -> (CoarseRow, CoarseRow) {
+  at = group / 2 * @strip_count * strip_lanes + dish
+  (half(@cross_re[at], group % 2), half(@cross_im[at], group % 2))
+}
+
 // For each dish, adds up its pairs' predicted power times its partners' weights.
 pub fn Coarse.weigh_predicted(self, weights: [CoarseRow], edit totals: [CoarseRow]) {
   weigh_powers(@predicted_power, @strip_count, weights, edit totals)

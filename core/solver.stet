@@ -29,8 +29,13 @@ pub data Solution { gain: Complex, misfit: F64 }
 // What to multiply the dish's signal by, which is 1 / gain.
 pub fn Solution.correction(self) -> Complex { @gain.conjugate().scaled(1.0 / @gain.power()) }
 
-// There's a solution for each dish that was asked for, in the same order.
-internal data Fit { solutions: List<Solution>, has_settled: Bool }
+// Rounding can take a perfect fit's unexplained share of power just below zero.
+internal inline fn misfit_of(unexplained: F64) -> F64 {
+  if unexplained < 0.0 { 0.0 } else { unexplained.sqrt() }
+}
+
+// There's a solution for each of the dishes, in the same order. The reference comes first.
+internal data Fit { dishes: List<Size>, solutions: List<Solution>, has_settled: Bool }
 
 internal fn Matrix.of(halves: Sums, dish_count: Size) -> Matrix {
   group_count = halves.group_count
@@ -68,13 +73,10 @@ internal simd fn Matrix.fit(self, dishes: [Size], effort: Effort) -> Fit {
     (pull, stiffness) = weigh_votes(@row(dish), votes)
     explained = best_gain(pull, stiffness).times(pull.conjugate()).re
     unexplained = 1.0 - explained / measured_power(@row(dish), weights)
-
-    // Rounding can take a perfect fit just below zero.
-    misfit = if unexplained < 0.0 { 0.0 } else { unexplained.sqrt() }
-    solutions.push(Solution { gain: gains[at], misfit })
+    solutions.push(Solution { gain: gains[at], misfit: misfit_of(unexplained) })
   }
 
-  Fit { solutions, has_settled: have_weights_settled and have_gains_settled }
+  Fit { dishes, solutions, has_settled: have_weights_settled and have_gains_settled }
 }
 
 // Finds the weights, which start at zero, and returns whether they settled.

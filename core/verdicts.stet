@@ -1,9 +1,11 @@
 // Reaches a verdict on each dish.
 
 import ./chains
+import ./coarse { Coarse }
 import ./complex { Complex }
 import ./measurement { Measurement }
 import ./problem { Problem }
+import ./quick
 import ./sky { Prediction }
 import ./solver { Effort, Fit, Matrix, Solution }
 import ./sums { Sums }
@@ -36,89 +38,107 @@ pub fn Verdict.correction(self) -> Complex? {
   if self is :solved(solution) { solution.correction() } else { none }
 }
 
-// All of the pairs have to be usable. A faulty dish makes its partners fit badly too, so only the
-// worst dish is set aside each time, and the rest are then solved afresh.
+// What one look at the dishes that are linked to the reference finds.
+internal type Finding = fit(Fit) | culprit(Culprit) | ambiguous(List<Size>)
+
+// The dish that fits worst, and the number of linked dishes that it's the worst of.
+internal data Culprit { dish: Size, misfit: F64, linked_count: Size }
+
+// A faulty dish makes its partners fit badly too, so only the worst dish is set aside each time,
+// and the rest are then solved afresh.
 pub fn judge(
-  take pairs: List<Measurement>,
-  totals: Sums,
+  measurements: [Measurement],
   prediction: Prediction,
   options: Options,
 ) -> List<Verdict> {
-  proved require every pair in pairs { pair.is_within(prediction.dish_count) }
-
   claim if succeeds { result.size == prediction.dish_count }
   claim if succeeds {
     every verdict in result { verdict.is_earned(options.max_misfit) }
   }
 
-  claim if succeeds { follows_every_chain(result, old pairs, options.reference) }
-  claim if succeeds {
-    leaves_islands_unsolved(result, old pairs, options.reference)
+  exact = sums.add_up(measurements, prediction)
+  options.check(prediction.dish_count)
+  var coarse = if quick.is_worth_trying(prediction, options.effort()) {
+    some(Coarse.of(exact))
+  } else {
+    none
   }
 
-  options.check(prediction.dish_count)
-  effort = Effort { tolerance: options.tolerance, max_rounds: options.max_rounds }
-  matrix = Matrix.of(totals, prediction.dish_count)
+  var general: General? = none
   var verdicts = List.filled(prediction.dish_count, Verdict.unsolved(:no_chain))
-  var linked = chains.follow(pairs, prediction.dish_count, options.reference)
-  var faulty_count = 0
-  linked_at_first = linked.dishes.size
+  var faulty_count = 0, linked_at_first = prediction.dish_count
 
-  while linked.has_odd_loop {
-    decreases linked_at_first - faulty_count
+  while faulty_count < prediction.dish_count {
+    decreases prediction.dish_count - faulty_count
     invariant every verdict in verdicts { verdict.is_earned(options.max_misfit) }
-    invariant every verdict in verdicts { verdict is :faulty(_) | :unsolved(:no_chain) }
-    invariant every pair in old pairs {
-      verdicts[pair.first] is :faulty(_)
-        or verdicts[pair.second] is :faulty(_)
-        or any kept in pairs { identical(pair, kept) }
+
+    found_quickly = if coarse is some(matrix) {
+      quick.examine(exact, matrix, options)
+    } else {
+      none
     }
 
-    invariant linked.dishes.has(options.reference)
-    invariant every dish in linked.dishes {
-      dish < verdicts.size and verdicts[dish] is not :faulty(_)
+    finding = found_quickly else {
+      if general is none { general = General.of(measurements, prediction, exact) }
+      edit array = general else panic("it was just made")
+      array.examine(verdicts, options)
     }
 
-    invariant every pair in pairs {
-      verdicts[pair.first] is not :faulty(_) and verdicts[pair.second] is not :faulty(_)
-    }
-
-    invariant every pair in pairs {
-      linked.dishes.has(pair.first) == linked.dishes.has(pair.second)
-    }
-
-    invariant leaves_islands_unsolved(verdicts, old pairs, options.reference)
-    invariant every pair in pairs {
-      any given in old pairs { identical(pair, given) }
-    }
-
-    invariant every island: Set<Int> {
-      if chains.is_cut_off(island, old pairs, options.reference) {
-        every dish in linked.dishes { not island.has(dish) }
+    culprit = match finding {
+      :culprit(found) => found
+      :fit(fit) => worst_of(fit, options.max_misfit) else {
+        record(edit verdicts, fit.dishes, referenced(fit).map(each => Verdict.solved(each)))
+        return verdicts
+      }
+      :ambiguous(dishes) => {
+        record(edit verdicts, dishes, dishes.map(_ => Verdict.unsolved(:ambiguous)))
+        return verdicts
       }
     }
 
-    fit = matrix.fit(linked.dishes, effort)
-    if not fit.solutions.all(each => each.misfit.is_finite()) { fail Problem.out_of_range }
-    worst = fit.solutions.find_max_by(each => each.misfit) else panic("the reference is linked")
-    if fit.solutions[worst].misfit < options.max_misfit {
-      record(edit verdicts, linked.dishes, referenced(fit).map(each => Verdict.solved(each)))
-      return verdicts
-    }
-
     // A few dishes will fit almost anything, so going on would end by trusting nonsense.
+    if faulty_count == 0 { linked_at_first = culprit.linked_count }
     faulty_count += 1
     if 2 * faulty_count >= linked_at_first { fail Problem.poor_fit }
 
-    dish = linked.dishes[worst]
-    verdicts[dish] = :faulty(fit.solutions[worst].misfit)
-    if dish == options.reference { return verdicts }
-    pairs.retain(pair => pair.first != dish and pair.second != dish)
-    linked = chains.follow(pairs, prediction.dish_count, options.reference)
+    verdicts[culprit.dish] = :faulty(culprit.misfit)
+    if culprit.dish == options.reference { return verdicts }
+    if edit coarse is some(matrix) { matrix.set_aside(culprit.dish) }
   }
 
-  record(edit verdicts, linked.dishes, linked.dishes.map(_ => Verdict.unsolved(:ambiguous)))
-  verdicts
+  panic("fewer than half of the dishes are ever set aside")
+}
+
+// What solver.stet needs to fit any array. It's only made once the quick way has given up.
+type General { pairs: List<Measurement>, matrix: Matrix }
+
+fn General.of(measurements: [Measurement], prediction: Prediction, exact: Sums) -> General {
+  General {
+    pairs: measurement.usable(measurements, prediction),
+    matrix: Matrix.of(exact, prediction.dish_count),
+  }
+}
+
+// Leaves out the dishes that the verdicts call faulty.
+fn General.examine(edit self, verdicts: [Verdict], options: Options) -> Finding {
+  if verdicts.any(verdict => verdict is :faulty(_)) {
+    @pairs.retain(
+      pair => verdicts[pair.first] is not :faulty(_) and verdicts[pair.second] is not :faulty(_)
+    )
+  }
+
+  linked = chains.follow(@pairs, verdicts.size, options.reference)
+  if not linked.has_odd_loop { return :ambiguous(linked.dishes) }
+  :fit(@matrix.fit(linked.dishes, options.effort()))
+}
+
+// Returns none if every dish fits well enough.
+fn worst_of(fit: Fit, max_misfit: F64) -> Culprit? {
+  if not fit.solutions.all(each => each.misfit.is_finite()) { fail Problem.out_of_range }
+  at = fit.solutions.find_max_by(each => each.misfit) else panic("the reference is linked")
+  misfit = fit.solutions[at].misfit
+  if misfit < max_misfit { return none }
+  Culprit { dish: fit.dishes[at], misfit, linked_count: fit.dishes.size }
 }
 
 // Gives each of the dishes the verdict that's at the same position in `reached`.
@@ -142,6 +162,8 @@ fn Options.check(self, dish_count: Size) {
   if not (0.0 < @tolerance < 1.0) { fail Problem.bad_option(:tolerance) }
   if @max_rounds < 1 { fail Problem.bad_option(:max_rounds) }
 }
+
+fn Options.effort(self) -> Effort { Effort { tolerance: @tolerance, max_rounds: @max_rounds } }
 
 // Turns all the gains together until the first, which is the reference's, has no phase.
 fn referenced(fit: Fit) -> List<Solution> {
