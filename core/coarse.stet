@@ -79,7 +79,7 @@ inline fn Coarse.set(edit self, dish: Size, strip: Size, low: Block, high: Block
 }
 
 inline fn joined(low: Row, high: Row) -> StripRow {
-  var a = [F32(0); lanes], b = [F32(0); lanes], both = zeros
+  var a = [F32(0); lanes], b = [F32(0); lanes], both = [F32(0); strip_lanes]
   for k in 0..lanes { a[k] = F32(low[k]) }
   for k in 0..lanes { b[k] = F32(high[k]) }
   for k in 0..strip_lanes {
@@ -129,66 +129,100 @@ pub fn Coarse.weigh_measured(self, weights: [CoarseRow], edit totals: [CoarseRow
   weigh_powers(@measured_power, @strip_count, weights, edit totals)
 }
 
+// Two strips at a time share the loads of the weights, and an odd last strip is done twice.
 simd fn weigh_powers(
   powers: [StripRow],
   strip_count: Size,
   weights: [CoarseRow],
   edit totals: [CoarseRow],
 ) {
-  for strip in 0..strip_count {
-    own = powers[strip * strip_count * strip_lanes..][..weights.size * lanes]
+  size = weights.size * lanes
+  for left in 0..strip_count by 2 {
+    right = min(left + 1, strip_count - 1)
+    on_left = powers[left * strip_count * strip_lanes..][..size]
+    on_right = powers[right * strip_count * strip_lanes..][..size]
 
-    // With a single sum, each addition would wait for the last.
-    var parts = [zeros; 4]
+    // With a single sum for each strip, each addition would wait for the last.
+    var a = [zeros; 4], b = [zeros; 4]
     for group, weight in weights {
       for i in 0..lanes {
-        add_times(edit parts[i % 4], own[group * lanes + i], weight[i])
+        add_times(edit a[i % 4], on_left[group * lanes + i], weight[i])
+        add_times(edit b[i % 4], on_right[group * lanes + i], weight[i])
       }
     }
 
-    sum = plus(plus(parts[0], parts[1]), plus(parts[2], parts[3]))
-    totals[2 * strip] = half(sum, 0)
-    if 2 * strip + 1 < totals.size { totals[2 * strip + 1] = half(sum, 1) }
+    store_totals(edit totals, left, a)
+    store_totals(edit totals, right, b)
   }
 }
 
-// Works out the two sides of each dish's least-squares equation.
-pub simd fn Coarse.weigh_votes(self, votes: [Votes<F32>], edit pulls: [Pulls<F32>]) {
-  for strip in 0..@strip_count {
-    (start, size) = (strip * @strip_count * strip_lanes, votes.size * lanes)
-    (cross_re, cross_im) = (@cross_re[start..][..size], @cross_im[start..][..size])
-    predicted = @predicted_power[start..][..size]
-    var re = [zeros; 4], im = [zeros; 4], stiffness = [zeros; 2]
+inline fn store_totals(edit totals: [CoarseRow], strip: Size, parts: [StripRow; 4]) {
+  sum = plus(plus(parts[0], parts[1]), plus(parts[2], parts[3]))
+  totals[2 * strip] = half(sum, 0)
+  if 2 * strip + 1 < totals.size { totals[2 * strip + 1] = half(sum, 1) }
+}
+
+// Works out the two sides of each dish's least-squares equation. The direction doesn't change them,
+// but a product that starts where the last one ended finds much of the matrix still in the cache.
+pub simd fn Coarse.weigh_votes(
+  self,
+  votes: [Votes<F32>],
+  edit pulls: [Pulls<F32>],
+  is_backward: Bool = false,
+) {
+  pass_count = @strip_count.ceil_div(2)
+  for pass in 0..pass_count {
+    left = 2 * (if is_backward { pass_count - 1 - pass } else { pass })
+    right = min(left + 1, @strip_count - 1)
+    (on_left, on_right) = (@strip(left, votes.size * lanes), @strip(right, votes.size * lanes))
+    var a = [zeros; 5], b = [zeros; 5]
     for group, vote in votes {
       for i in 0..lanes {
-        (at, j) = (group * lanes + i, i % 2)
-
-        // The row is the voter's, so its cross terms are the conjugates of the lanes' own.
-        add_times(edit re[j], cross_re[at], vote.re[i])
-        add_times(edit im[j], cross_re[at], vote.im[i])
-        add_times(edit re[j + 2], cross_im[at], vote.im[i])
-        add_times(edit im[j + 2], cross_im[at], vote.re[i])
-        add_times(edit stiffness[j], predicted[at], vote.power[i])
+        on_left.add_vote(edit a, group * lanes + i, vote.re[i], vote.im[i], vote.power[i])
+        on_right.add_vote(edit b, group * lanes + i, vote.re[i], vote.im[i], vote.power[i])
       }
     }
 
-    all_re = plus(plus(re[0], re[1]), plus(re[2], re[3]))
-    var all_im = plus(im[0], im[1])
-    add_times(edit all_im, plus(im[2], im[3]), -1.0)
-    all_stiffness = plus(stiffness[0], stiffness[1])
-    pulls[2 * strip] = Pulls {
-      re: half(all_re, 0),
-      im: half(all_im, 0),
-      stiffness: half(all_stiffness, 0),
-    }
+    store_pulls(edit pulls, left, a)
+    store_pulls(edit pulls, right, b)
+  }
+}
 
-    if 2 * strip + 1 < pulls.size {
-      pulls[2 * strip + 1] = Pulls {
-        re: half(all_re, 1),
-        im: half(all_im, 1),
-        stiffness: half(all_stiffness, 1),
-      }
-    }
+// Each dish's row with one strip.
+type Strip { cross_re: [StripRow], cross_im: [StripRow], predicted_power: [StripRow] }
+
+inline fn Coarse.strip(self, strip: Size, dish_count: Size) -> Strip {
+  start = strip * @strip_count * strip_lanes
+  Strip {
+    cross_re: @cross_re[start..][..dish_count],
+    cross_im: @cross_im[start..][..dish_count],
+    predicted_power: @predicted_power[start..][..dish_count],
+  }
+}
+
+inline fn Strip.add_vote(
+  self,
+  edit parts: [StripRow; 5],
+  dish: Size,
+  re: F32,
+  im: F32,
+  power: F32,
+) {
+  add_times(edit parts[0], @cross_re[dish], re)
+  add_times(edit parts[1], @cross_im[dish], im)
+  add_times(edit parts[2], @cross_re[dish], im)
+  add_times(edit parts[3], @cross_im[dish], re)
+  add_times(edit parts[4], @predicted_power[dish], power)
+}
+
+// The rows were the voters', so their cross terms are the conjugates of the lanes' own.
+inline fn store_pulls(edit pulls: [Pulls<F32>], strip: Size, parts: [StripRow; 5]) {
+  re = plus(parts[0], parts[1])
+  var im = zeros
+  for k in 0..strip_lanes { im[k] = parts[2][k] - parts[3][k] }
+  pulls[2 * strip] = Pulls { re: half(re, 0), im: half(im, 0), stiffness: half(parts[4], 0) }
+  if 2 * strip + 1 < pulls.size {
+    pulls[2 * strip + 1] = Pulls { re: half(re, 1), im: half(im, 1), stiffness: half(parts[4], 1) }
   }
 }
 

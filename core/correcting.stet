@@ -2,6 +2,7 @@
 
 import ./complex { Complex }
 import ./measurement { Measurement }
+import ./rows { ComplexRow }
 import ./sky { Prediction }
 import ./verdicts { Verdict }
 
@@ -19,27 +20,40 @@ pub data Calibrated {
 // The residual is the error that remains, which is the corrected value minus the predicted one.
 pub data Corrected { value: Complex, residual: Complex }
 
-pub fn correct(
+// All that correcting needs to know about a dish. It's worked out once, and not for each pair.
+type Dish { is_solved: Bool, correction: Complex, predictions: [ComplexRow] }
+
+pub simd fn correct(
   measurements: [Measurement],
   verdicts: [Verdict],
   prediction: Prediction,
 ) -> List<Calibrated> {
-  corrections = verdicts.map(verdict => verdict.correction())
+  dishes = List.filled_by(verdicts.size, dish => Dish {
+    is_solved: verdicts[dish] is :solved(_),
+    correction: verdicts[dish].correction() else Complex { re: 0.0, im: 0.0 },
+    predictions: prediction.row(dish),
+  })
+
   measurements.map(each => Calibrated {
     first: each.first,
     second: each.second,
     flags: each.flags,
-    corrected: corrected(each, corrections, prediction),
+    corrected: corrected(each, dishes[each.first], dishes[each.second]),
   })
 }
 
-fn corrected(
-  measurement: Measurement,
-  corrections: [Complex?],
-  prediction: Prediction,
-) -> Corrected? {
-  first = try corrections[measurement.first]
-  second = try corrections[measurement.second]
-  value = first.times(measurement.value).times(second.conjugate())
-  Corrected { value, residual: value.minus(prediction.at(measurement.first, measurement.second)) }
+inline fn corrected(pair: Measurement, first: Dish, second: Dish) -> Corrected? {
+  if not (first.is_solved and second.is_solved) { return none }
+  value = fused_product(fused_product(first.correction, pair.value), second.correction.conjugate())
+  predicted = if pair.first <= pair.second {
+    rows.complex_at(first.predictions, pair.first, pair.second)
+  } else {
+    rows.complex_at(second.predictions, pair.second, pair.first).conjugate()
+  }
+
+  Corrected { value, residual: value.minus(predicted) }
+}
+
+inline fn fused_product(a: Complex, b: Complex) -> Complex {
+  Complex { re: (-b.im).mul_add(a.im, a.re * b.re), im: a.re.mul_add(b.im, a.im * b.re) }
 }

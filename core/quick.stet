@@ -224,7 +224,12 @@ simd fn Balance.is_in_range(self) -> Bool {
 }
 
 // The search for the gains.
-type Search { groups: List<Gains>, changes: List<Votes<F32>>, products: List<Pulls<F32>> }
+type Search {
+  groups: List<Gains>,
+  changes: List<Votes<F32>>,
+  products: List<Pulls<F32>>,
+  is_backward: Bool = false,
+}
 
 type Gains {
   gain: ComplexRow = ComplexRow { re: zeros, im: zeros },
@@ -326,7 +331,8 @@ simd fn Search.weigh(edit self, balance: Balance, matrix: Coarse) {
     change.power = narrowed(k => votes.power[k] - anchor.power[k])
   }
 
-  matrix.weigh_votes(@changes, edit @products)
+  matrix.weigh_votes(@changes, edit @products, @is_backward)
+  @is_backward = not @is_backward
   for at, edit group in @groups {
     change = @products[at]
     group.pulls.re = widened(change.re, group.anchor_pulls.re)
@@ -378,22 +384,19 @@ simd fn Search.survey(self, balance: Balance) -> Survey {
   }
 }
 
-fn Search.exact_misfit(self, balance: Balance, exact: Sums, dish: Size) -> F64 {
-  var pull_re = 0.0, pull_im = 0.0, stiffness = 0.0, power = 0.0
+simd fn Search.exact_misfit(self, balance: Balance, exact: Sums, dish: Size) -> F64 {
+  var re = zeros, im = zeros, stiffness = zeros, power = zeros
   for at, group in @groups {
-    for k, weight in balance.groups[at].weight {
-      other = at * lanes + k
-      (block, lane) = (exact.block(min(dish, other), max(dish, other)), max(dish, other) % lanes)
-      cross = Complex { re: block.cross_re[lane], im: block.cross_im[lane] }
-      gain = Complex { re: group.gain.re[k], im: group.gain.im[k] }
-      pull = (if dish < other { cross } else { cross.conjugate() }).times(gain)
-      (pull_re, pull_im) = (pull_re + weight * pull.re, pull_im + weight * pull.im)
-      stiffness += block.predicted_power[lane] * weight * gain.power()
-      power += block.measured_power[lane] * weight
-    }
+    weight = balance.groups[at].weight
+    (pairs, votes) = (sums.pairs_of(exact, dish, at), group.votes(weight))
+    re = row_of(k => re[k] + pairs.cross_re[k] * votes.re[k] - pairs.cross_im[k] * votes.im[k])
+    im = row_of(k => im[k] + pairs.cross_re[k] * votes.im[k] + pairs.cross_im[k] * votes.re[k])
+    stiffness = row_of(k => stiffness[k] + pairs.predicted_power[k] * votes.power[k])
+    power = row_of(k => power[k] + pairs.measured_power[k] * weight[k])
   }
 
-  solver.misfit_of(1.0 - (pull_re * pull_re + pull_im * pull_im) / (stiffness * power))
+  pull = Complex { re: total(re), im: total(im) }
+  solver.misfit_of(1.0 - pull.power() / (total(stiffness) * total(power)))
 }
 
 simd fn Search.fit(self, balance: Balance, reference: Size) -> Fit {

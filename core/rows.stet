@@ -1,5 +1,7 @@
 // Dishes are taken in groups, so that one vector holds a number for each dish of a group.
 
+import ./complex { Complex }
+
 pub const lanes = 8
 
 pub type Row = [F64; lanes]
@@ -56,4 +58,10 @@ pub inline fn Triangle.row(self, dish: Size) -> edit [Block] {
 // The block that holds a pair, which is in the lane `second % lanes`.
 pub inline fn Triangle.block(self, first: Size, second: Size) -> edit Block {
   @row(first)[second / lanes - first / lanes]
+}
+
+// A pair's number, from the blocks of its earlier dish.
+pub inline fn complex_at(row: [ComplexRow], first: Size, second: Size) -> Complex {
+  block = row[second / lanes - first / lanes]
+  Complex { re: block.re[second % lanes], im: block.im[second % lanes] }
 }

@@ -51,12 +51,8 @@ pub fn predict(dishes: [Position], sources: [Source], frequency: F64) -> Predict
 pub fn Prediction.at(self, first: Int, second: Int) -> Complex {
   require 0 <= first < @dish_count, 0 <= second < @dish_count
 
-  if first <= second { @stored(first, second) } else { @stored(second, first).conjugate() }
-}
-
-inline fn Prediction.stored(self, first: Size, second: Size) -> Complex {
-  block = @values.block(first, second)
-  Complex { re: block.re[second % lanes], im: block.im[second % lanes] }
+  if first <= second { return rows.complex_at(@row(first), first, second) }
+  rows.complex_at(@row(second), second, first).conjugate()
 }
 
 // What a dish should see with its own group of dishes, and with each later group.

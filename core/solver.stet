@@ -37,20 +37,12 @@ internal inline fn misfit_of(unexplained: F64) -> F64 {
 // There's a solution for each of the dishes, in the same order. The reference comes first.
 internal data Fit { dishes: List<Size>, solutions: List<Solution>, has_settled: Bool }
 
-internal fn Matrix.of(halves: Sums, dish_count: Size) -> Matrix {
+internal simd fn Matrix.of(halves: Sums, dish_count: Size) -> Matrix {
   group_count = halves.group_count
-  var blocks = List.filled(dish_count * group_count, empty_block)
-  for first in reverse 0..dish_count {
-    (row, group, lane) = (halves.row(first), first / lanes, first % lanes)
-    blocks.chunk(first, group_count)[group..].copy_from(row)
-    for second in first + 1..dish_count {
-      (block, k) = (row[second / lanes - group], second % lanes)
-      edit mirror = blocks[second * group_count + group]
-      mirror.cross_re[lane] = block.cross_re[k]
-      mirror.cross_im[lane] = -block.cross_im[k]
-      mirror.predicted_power[lane] = block.predicted_power[k]
-      mirror.measured_power[lane] = block.measured_power[k]
-    }
+  var blocks = List<Block>()
+  blocks.reserve_exact(dish_count * group_count)
+  for dish in 0..dish_count {
+    for group in 0..group_count { blocks.push(sums.pairs_of(halves, dish, group)) }
   }
 
   Matrix { group_count, blocks }

@@ -160,6 +160,25 @@ inline fn add_one(edit sums: Sums, pair: Measurement, prediction: Prediction) {
   block.measured_power[second % lanes] += value.power()
 }
 
+// All of a dish's pairs with a group of dishes, from its own side, whichever rows they're in.
+pub inline fn pairs_of(sums: Sums, dish: Size, group: Size) -> Block {
+  if group > dish / lanes { return sums.block(dish, group * lanes) }
+  own = if group == dish / lanes { sums.block(dish, dish) } else { empty_block }
+  var re = [0.0; lanes], im = [0.0; lanes], predicted = [0.0; lanes], measured = [0.0; lanes]
+  for k in 0..lanes {
+    (theirs, lane) = (sums.block(group * lanes + k, dish), dish % lanes)
+    (re[k], im[k]) = (theirs.cross_re[lane], theirs.cross_im[lane])
+    (predicted[k], measured[k]) = (theirs.predicted_power[lane], theirs.measured_power[lane])
+  }
+
+  Block {
+    cross_re: row_of(k => own.cross_re[k] + re[k]),
+    cross_im: row_of(k => own.cross_im[k] - im[k]),
+    predicted_power: row_of(k => own.predicted_power[k] + predicted[k]),
+    measured_power: row_of(k => own.measured_power[k] + measured[k]),
+  }
+}
+
 pub simd fn weigh_powers(sums: Sums, weights: [Row]) -> List<Powers> {
   var powers = List.filled(sums.group_count, no_powers)
   var all_predicted = [[0.0; lanes]; lanes], all_measured = copy all_predicted
