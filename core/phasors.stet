@@ -5,7 +5,7 @@ import ./sky { Source }
 
 // Sources are taken in threes, which suits the matrix product, and a batch of those at a time,
 // which suits the cache.
-pub const trios_per_batch = 16
+const trios_per_batch = 16
 pub const batch_size = 3 * trios_per_batch
 
 pub type TrioCount = Int where 0 <= it <= trios_per_batch
@@ -26,6 +26,9 @@ pub type Batch {
 pub type Panel = [[Row; 3]; trios_per_batch]
 
 pub data Phasors { re: Panel, im: Panel, re_plus_im: Panel }
+
+const no_panel = [[[0.0; lanes]; 3]; trios_per_batch]
+pub const no_phasors = Phasors { re: no_panel, im: no_panel, re_plus_im: no_panel }
 
 // The last trio is filled up with sources that have no flux.
 pub simd fn Batch.of(sources: [Source]) -> Batch {

@@ -8,8 +8,8 @@
 // The real part of p * conjugate(q) is then -half(p, q) - half(q, p), and the imaginary part is
 // half(p, q) - half(q, p).
 
-import ./phasors { Batch, Group, Panel, Phasors, TrioCount, batch_size, trios_per_batch }
-import ./rows { ComplexRow, Row, Triangle, lanes }
+import ./phasors { Batch, Group, Panel, Phasors, TrioCount, batch_size, no_phasors }
+import ./rows { ComplexRow, Row, Triangle, lanes, row_of }
 import ./sky { Source }
 
 // The pairs of one group's dishes with two groups' dishes. With only one, the processor would wait
@@ -31,44 +31,89 @@ type Totals { couple_count: Size, spare_count: Size, squares: List<Square>, exce
 
 const no_tile = [[[0.0; lanes]; 2]; lanes]
 
+// A part of the sources is worth a thread from this many pairs times sources, which take about as
+// long as a thread does to wake and to hand back its answer.
+const least_work = 500_000
+
+// Each part has totals of its own, so more parts would need more memory.
+const most_parts = 4
+
+// How the sources are shared out among threads depends only on the input, so the answer is the same
+// on any number of cores.
 pub fn sum_sources(groups: [Group], sources: [Source]) -> Triangle<ComplexRow> {
-  Totals.of(groups, sources).values()
+  least_sources = least_work / max(lanes * lanes * groups.size * groups.size / 2, 1)
+  part_count = (sources.size / max(least_sources, batch_size)).clamp(1, most_parts)
+
+  // The calling thread is awake already, so its part is longer.
+  sum_in_parts(groups, sources, part_count, min(least_sources / 2, sources.size))
 }
 
+fn sum_in_parts(
+  groups: [Group],
+  sources: [Source],
+  part_count: Size,
+  head_start: Size,
+) -> Triangle<ComplexRow> {
+  require part_count >= 1, head_start <= sources.size
+
+  // These are made here because memory is slow to be reused if another thread frees it.
+  nothing = ComplexRow { re: [0.0; lanes], im: [0.0; lanes] }
+  var parts = List.filled_by(part_count, _ => Triangle.filled(groups.size, nothing))
+  part_size = (sources.size - head_start) / part_count
+  parts.parallel_each((at, edit values) => {
+    end = sources.size - (part_count - 1 - at) * part_size
+    start = if at == 0 { 0 } else { end - part_size }
+    add_sources(edit values, groups, sources[start..end])
+  })
+
+  var sum = parts.remove(0)
+  for values in parts { add_values(edit sum, values) }
+  sum
+}
+
+fn add_sources(edit values: Triangle<ComplexRow>, groups: [Group], sources: [Source]) {
+  // An amplitude has no sign, so negative fluxes are added up apart.
+  if sources.any(source => source.flux < 0.0) {
+    Totals.of(groups, sources.filter(source => source.flux >= 0.0)).add_to(edit values, 1.0)
+    Totals.of(groups, sources.filter(source => source.flux < 0.0)).add_to(edit values, -1.0)
+  } else {
+    Totals.of(groups, sources).add_to(edit values, 1.0)
+  }
+}
+
+simd fn add_values(edit sum: Triangle<ComplexRow>, values: Triangle<ComplexRow>) {
+  for dish in 0..lanes * sum.group_count {
+    more = values.row(dish)
+    for at, edit block in sum.row(dish) {
+      block.re = row_of(k => block.re[k] + more[at].re[k])
+      block.im = row_of(k => block.im[k] + more[at].im[k])
+    }
+  }
+}
+
+// Takes each flux as positive.
 fn Totals.of(groups: [Group], sources: [Source]) -> Totals {
-  couple_count = groups.size.ceil_div(2)
+  (couple_count, spare_count) = (groups.size.ceil_div(2), groups.size % 2)
   var totals = Totals {
     couple_count,
-    spare_count: groups.size % 2,
+    spare_count,
     squares: List.filled(couple_count * couple_count, [no_tile; 2]),
     excess: List.filled(groups.size, Excess { as_first: [0.0; lanes], as_second: [0.0; lanes] }),
   }
 
-  // An amplitude has no sign, so the negative fluxes are added up first, and then turned over.
-  if sources.any(source => source.flux < 0.0) {
-    totals.add(groups, sources.filter(source => source.flux < 0.0))
-    totals.negate()
-    totals.add(groups, sources.filter(source => source.flux >= 0.0))
-  } else {
-    totals.add(groups, sources)
-  }
-
-  totals
-}
-
-fn Totals.add(edit self, groups: [Group], sources: [Source]) {
-  blank = [[[0.0; lanes]; 3]; trios_per_batch]
-  var panels = List.filled(2 * @couple_count, Phasors { re: blank, im: blank, re_plus_im: blank })
+  var panels = List.filled(2 * couple_count, no_phasors)
   for some_sources in sources.chunks(batch_size) {
     sky = Batch.of(some_sources)
     for at, group in groups {
-      edit own = panels[at + @spare_count]
+      edit own = panels[at + spare_count]
       own.find(group, sky)
-      @excess[at].add(own, sky.trio_count)
+      totals.excess[at].add(own, sky.trio_count)
     }
 
-    for own in reverse @spare_count..panels.size { @add_pairs_of(own, panels, sky.trio_count) }
+    for own in reverse spare_count..panels.size { totals.add_pairs_of(own, panels, sky.trio_count) }
   }
+
+  totals
 }
 
 // Adds a batch to the pairs of one group with its own couple and each later one.
@@ -161,18 +206,15 @@ fn negated(take row: Row) -> Row {
   row
 }
 
-simd fn Totals.values(self) -> Triangle<ComplexRow> {
-  var values = Triangle.filled(@excess.size, ComplexRow { re: [0.0; lanes], im: [0.0; lanes] })
+simd fn Totals.add_to(self, edit values: Triangle<ComplexRow>, sign: F64) {
   for dish in 0..lanes * @excess.size {
     (group, i) = (dish / lanes, dish % lanes)
     for offset, edit block in values.row(dish) {
       (forward, backward) = @halves(group, i, group + offset)
-      for k in 0..lanes { block.re[k] = 0.0 - forward[k] - backward[k] }
-      for k in 0..lanes { block.im[k] = forward[k] - backward[k] }
+      block.re = row_of(k => block.re[k] - sign * (forward[k] + backward[k]))
+      block.im = row_of(k => block.im[k] + sign * (forward[k] - backward[k]))
     }
   }
-
-  values
 }
 
 // Returns half(p, q) and half(q, p), for the dish p in lane i of one group and each q of another.
