@@ -1,4 +1,4 @@
-// Decides which measurements may take part in a solution. The solver is given no others.
+// Decides which measurements may take part in a solution.
 
 import ./complex { Complex }
 import ./problem { Problem }
@@ -28,7 +28,7 @@ pub fn check(measurements: [Measurement], dish_count: Size) {
 
 // A dish that's paired with itself mostly measures its own noise. An exact zero comes from a dead
 // dish or a lost packet, and has no phase to pass along a chain. A value so small that its square
-// loses digits counts as zero.
+// loses digits counts as zero. sums.stet has this rule too, and its tests compare the two.
 pub fn Measurement.is_usable(self, prediction: Prediction) -> Bool {
   @flags == 0
     and @is_within(prediction.dish_count)

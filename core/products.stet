@@ -189,23 +189,6 @@ inline fn add_excess(edit total: Row, trio: [Row; 3]) {
   for k in 0..lanes { total[k] = trio[0][k].mul_add(trio[1][k], total[k]) }
 }
 
-fn Totals.negate(edit self) {
-  for edit square in @squares {
-    for edit tile in square {
-      for edit pairs in tile { pairs = [negated(pairs[0]), negated(pairs[1])] }
-    }
-  }
-
-  for edit excess in @excess {
-    excess = Excess { as_first: negated(excess.as_first), as_second: negated(excess.as_second) }
-  }
-}
-
-fn negated(take row: Row) -> Row {
-  for edit number in row { number = -number }
-  row
-}
-
 simd fn Totals.add_to(self, edit values: Triangle<ComplexRow>, sign: F64) {
   for dish in 0..lanes * @excess.size {
     (group, i) = (dish / lanes, dish % lanes)

@@ -164,6 +164,7 @@ simd fn Balance.settle(edit self, matrix: Coarse, tolerance: F64) -> Bool {
   for _ in 0..patience {
     pace.record(@step())
     if pace.is_within(tolerance) { return true }
+    if pace.step.is_nan() { break }
     @weigh(matrix)
   }
 
@@ -203,7 +204,7 @@ simd fn Balance.anchor(edit self, exact: Sums) {
   powers = sums.weigh_powers(exact, @groups.map(group => group.weight))
   for at, edit group in @groups {
     // The exact sums still have the pairs of the dishes that were set aside.
-    group.target = row_of(k => if group.weight[k] == 0.0 { 0.0 } else { powers[at].predicted[k] })
+    group.target = row_of(k => group.weight[k].sign() * powers[at].predicted[k])
     group.power = powers[at].measured
     (group.anchor_weight, group.anchor_power) = (group.weight, powers[at].measured)
   }
@@ -288,6 +289,7 @@ simd fn Search.settle(edit self, balance: Balance, matrix: Coarse, tolerance: F6
   for _ in 0..patience {
     pace.record(@step(balance))
     if pace.is_within(tolerance) { return true }
+    if pace.step.is_nan() { break }
     @weigh(balance, matrix)
   }
 

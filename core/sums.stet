@@ -53,7 +53,7 @@ pub simd fn add_up(measurements: [Measurement], prediction: Prediction) -> Sums 
     each = measurements[at]
     if not each.is_within(dish_count) { break }
     start = at
-    if each.first < each.second {
+    if each.first < each.second and may_start_run(measurements, at) {
       (first, skipped) = (each.first, each.second / lanes - each.first / lanes)
       edit blocks = sums.row(first)[skipped..]
       var second: Size = each.second
@@ -71,7 +71,7 @@ pub simd fn add_up(measurements: [Measurement], prediction: Prediction) -> Sums 
 
     if at == start {
       if each.flags == 0 and not each.value.power().is_finite() { break }
-      if each.is_usable(prediction) { add_one(edit sums, each, prediction) }
+      add_one(edit sums, each, prediction)
       at += 1
     }
   }
@@ -81,6 +81,11 @@ pub simd fn add_up(measurements: [Measurement], prediction: Prediction) -> Sums 
   }
 
   sums
+}
+
+// A cheap first look, so that a list in some other order doesn't pay for a search at every step.
+inline fn may_start_run(measurements: [Measurement], at: Size) -> Bool {
+  measurements.get(at + 1) is some(next) and next.first == measurements[at].first
 }
 
 // Whether each lane k from `lead` up to `end` has the pair of `first` with `group_start + k`.
@@ -148,10 +153,14 @@ inline fn Block.add_run(
   power
 }
 
+// Adds a measurement if it's usable.
 inline fn add_one(edit sums: Sums, pair: Measurement, prediction: Prediction) {
   (first, second) = (min(pair.first, pair.second), max(pair.first, pair.second))
   value = if pair.first < pair.second { pair.value } else { pair.value.conjugate() }
-  predicted = prediction.at(first, second)
+  predicted = rows.complex_at(prediction.row(first), first, second)
+  if pair.flags != 0 or first == second or value.power() < F64.smallest_normal() { return }
+  if not (predicted.power() > prediction.faintest_power) { return }
+
   cross = value.times(predicted.conjugate())
   edit block = sums.block(first, second)
   block.cross_re[second % lanes] += cross.re

@@ -40,7 +40,12 @@ test "runs add up, to the bit, as their measurements do one by one" (seed: u32) 
 
   var expected = Triangle.filled(prediction.dish_count.ceil_div(lanes), empty_block)
   for pair in measurement.usable(pairs, prediction) { add_one(edit expected, pair, prediction) }
-  expect add_up(pairs, prediction) == expected
+  found = add_up(pairs, prediction)
+  expect found == expected
+  for Measurement { first, second, .. } in measurement.usable(pairs, prediction) {
+    later = max(first, second)
+    expect found.block(min(first, second), later).predicted_power[later % lanes] > 0.0
+  }
 }
 
 test "the first bad measurement is the one that's reported, in a run or not" (seed: u32) {
