@@ -110,10 +110,12 @@ pub fn judge(
 }
 
 // What solver.stet needs to fit any array. It's only made once the quick way has given up.
-type General { pairs: List<Measurement>, matrix: Matrix }
+type General { dish_count: Size, pairs: List<Measurement>, matrix: Matrix }
+  claim every pair in @pairs { pair.is_within(@dish_count) }
 
 fn General.of(measurements: [Measurement], prediction: Prediction, exact: Sums) -> General {
   General {
+    dish_count: prediction.dish_count,
     pairs: measurement.usable(measurements, prediction),
     matrix: Matrix.of(exact, prediction.dish_count),
   }
@@ -127,7 +129,7 @@ fn General.examine(edit self, verdicts: [Verdict], options: Options) -> Finding 
     )
   }
 
-  linked = chains.follow(@pairs, verdicts.size, options.reference)
+  linked = chains.follow(@pairs, @dish_count, options.reference)
   if not linked.has_odd_loop { return :ambiguous(linked.dishes) }
   :fit(@matrix.fit(linked.dishes, options.effort()))
 }
