@@ -4,6 +4,7 @@
 - **Is a chain to the reference dish enough to be solved?** SPEC.md only says that a dish without one is unsolved. If the linked dishes have no loop of an odd number of pairs (a line, a star or a square, say), every other dish could be twice as loud and the rest half as loud, with the same measurements. We report those dishes as unsolved too, and don't guess a gain.
 - **What if the reference dish is itself faulty?** It's listed as faulty. No chain to it is then usable, so the rest are unsolved, and the caller picks another reference. We never switch the reference unasked.
 - **What if too few pairs are left to tell which dish is faulty?** We still set aside the one that fits worst, and that may be a sound one. README.md says how often.
+- **Should a search that never settles be allowed to blame a dish?** It is now. On data that's nearly all noise, a change in the 13th digit of a measurement can then change which dishes are listed, or whether the call fails.
 - **How bad is "too badly to trust"?** SPEC.md gives no number. We use a misfit of 0.3 or more, which the caller can change.
 - **One number for each pair** is read as one polarization, at one frequency and one moment. There are no weights.
 
@@ -24,4 +25,5 @@
 - Only whole dishes are set aside. One wild value that nobody flagged costs one of its two dishes.
 - A search that runs out of rounds can still show a dish to be faulty. Only the last search, whose gains are returned, has to settle.
 - Once the reference is found faulty, no more dishes are examined. So a wrong list of sources ends either that way or in `:poor_fit`.
+- A faulty dish's misfit is right to about six decimal places, whatever the tolerance.
 - A flux may be negative.

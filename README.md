@@ -1,6 +1,6 @@
 # dishcal
 
-A Stet package that works out each radio dish's gain and phase error from the signals of all dish pairs, and isolates the faulty dishes. It returns the corrected measurements, the errors that remain, and a verdict on each dish. It reaches nothing outside itself, and runs on the calling thread.
+A Stet package that works out each radio dish's gain and phase error from the signals of all dish pairs, and isolates the faulty dishes. It returns the corrected measurements, the errors that remain, and a verdict on each dish. It reaches nothing outside itself. A large prediction uses up to four threads, and its answer is the same on any number of cores.
 
 ## Using it
 Add it to your program with `stet add PATH/TO/THIS/FOLDER radio/dishcal`.
@@ -64,28 +64,35 @@ A misfit isn't an error bar. A dish with few pairs fits well whatever it measure
 Both calls fail with a `Problem` that prints its reason. Apart from bad input, that's `:poor_fit` if half of the linked dishes would be faulty, `:not_settled` if the rounds run out, and `:out_of_range` if 64-bit floats can't hold the numbers. NOTES.md has the finer rules.
 
 ## Speed
-Both the sum over sources and the dish-by-dish updates are vector code on 64-bit floats. These times are for one core of an AMD EPYC with AVX-512. With only AVX2, `predict` takes about twice as long. To time your own machine, run `stet build bench/main.stet -o tmp/bench`, and then `tmp/bench`.
+Both the sum over sources and the dish-by-dish updates are vector code. bench/observation.stet times two whole observations, with a prediction and 8 sets of measurements at each frequency. Each set has noise, flags and two faulty dishes. These are its times for a call, on four cores of an AMD EPYC with AVX-512. To time your own machine, run `stet build bench/observation.stet -o tmp/observation`, and then `tmp/observation`.
 
-| | `predict` | `calibrate` | with 2 faulty dishes | The plain version, in all |
-|-|-|-|-|-|
-| 64 dishes, 1,000 sources | 0.22 ms | 0.06 ms | 0.16 ms | 12 ms |
-| 197 dishes, 10,000 sources | 16 ms | 0.5 ms | 1.1 ms | 1,050 ms |
+| | `predict` | `predict` on one core | `calibrate` |
+|-|-|-|-|
+| 64 dishes, 1,000 sources | 0.08 ms | 0.15 ms | 0.028 ms |
+| 197 dishes, 10,000 sources | 2.9 ms | 10 ms | 0.26 ms |
 
-Memory grows with the square of the number of dishes. A run with 4,096 dishes and 50,000 sources took 80 s and 1.4 GB. Flag strong interference first: an unflagged value 100,000 times too large is isolated, but can use up `max_rounds` on the way, which takes about half a second for 197 dishes.
+That program peaks at about 10 MB. With only AVX2, `predict` takes two or three times as long, and `calibrate` up to one and a half times. bench/main.stet compares single calls with the plain version, which takes about 12 ms and 1,100 ms.
+
+`calibrate` runs on the calling thread, so give separate frequencies to separate threads if you have cores to spare. It's fastest when the measurements come as (0, 1), (0, 2) and so on, with bad ones flagged and not left out.
+
+It has two solvers, and chooses for itself. The quick one needs at least 16 dishes, with a good share of their pairs and more signal than noise. It does most of its rounds in 32-bit floats, so fluxes and measurements should be between about 1e-7 and 1e15, and it corrects its answer in 64-bit ones. Anything else goes to the general solver, which takes three to seven times as long on a full array. So does a `max_rounds` under 200 or a `tolerance` under 1e-12.
+
+Memory grows with the square of the number of dishes. A run with 4,096 dishes and 2,000 sources took 1 s and 1.0 GB. Flag strong interference first: an unflagged value 100,000 times too large is isolated, but can use up `max_rounds` on the way, which takes about half a second for 197 dishes.
 
 ## What's proved
 These hold for every call of `calibrate` that returns a result.
 - Every measurement comes back in its place, with its own dishes and exactly its own flags. It has a corrected value exactly when both of its dishes were solved.
-- Two calls whose measurements differ only in flagged ones give the same verdicts and gains, to the bit (proved.stet).
-- A dish with no chain of usable pairs to the reference dish is in `unsolved()`. A dish that has a chain with no faulty dish on it is never said to have none. Apart from its flags, what makes a pair usable is only tested.
 - A solved dish's reported misfit is under `max_misfit`, and a faulty dish's isn't. Working out the misfit is only tested.
 
 Every call also checks that the gains have settled, and that none is zero or infinite.
 
 ## What's only tested
-- **Corrections match the plain version's to one part in a million,** with the default tolerance, and the verdicts are the same. The plain version (tests/plain.stet) takes a sine for each pair and source, follows the same method one number at a time, and shares no code with the package. The two are compared on random arrays with noise, flags and faults, and at both sizes in the table on the real vector instructions.
+- That two calls whose measurements differ only in flagged ones give the same verdicts and gains, to the bit (proved.stet).
+- That a dish with no chain of usable pairs to the reference dish is in `unsolved()`, and that a dish that has a chain with no faulty dish on it is never said to have none.
+- **Corrections match the plain version's to one part in a million,** with the default tolerance, and the verdicts are the same. The plain version (tests/plain.stet) takes a sine for each pair and source, follows the general solver's method one number at a time, and shares no code with the package. The two are compared on random arrays with noise, flags and faults, and at both sizes in the table on the real vector instructions. Where dishes tie for the worst fit, or noise keeps a search from settling, rounding can decide which is set aside, and the two may then differ.
+- That the quick solver finds the general one's gains, and gives up on arrays that don't suit it.
 - That textbook StEFCal finds the same corrections, on random arrays without faults and on the full-size ones with them. Faults can leave several locally best fits, and then StEFCal may end at a different one. Neither method is sure to find the best.
-- The predictions, the corrected values and the residuals.
+- The predictions, the corrected values and the residuals, and that the number of cores changes none of them.
 - That the true gains are found, that the right dishes are set aside, and that the rest then come out just as if those had been flagged.
 - That a chain through a faulty dish doesn't count, and that gains which the pairs don't determine aren't returned.
 - That bad input is refused, and that good input gives a result and doesn't panic, whatever its flagged values hold.

@@ -5,6 +5,8 @@
 // pairs hold as much power as its predictions do. Without them, one loud and broken dish would
 // outvote all the others, and be the only one that seemed to fit.
 //
+// This is the general solver, which takes any array that quick.stet gives up on.
+//
 // Both searches visit the dishes in turn, and give each its best value for the others' latest ones.
 // That never makes the fit worse, so it needs no damping.
 

@@ -50,7 +50,7 @@ pub fn predict(first: Position, second: Position, sources: [Source], frequency: 
 // A usable measurement, from the side of one of its two dishes.
 data Link { dish: Int, other: Int, measured: Complex, predicted: Complex }
 
-// `in_turn` is the package's method, which gives one dish after another its best value.
+// `in_turn` is the general solver's method, which gives one dish after another its best value.
 // `stefcal` (Salvini and Wijnholds, 2014) moves them all at once, half of the way. It ends at the
 // same gains unless there are several locally best fits or none, as a faulty dish can cause.
 pub type Method = in_turn | stefcal
