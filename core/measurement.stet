@@ -2,6 +2,7 @@
 
 import ./complex { Complex }
 import ./problem { Problem }
+import ./rules
 import ./sky { Prediction }
 
 // What the dishes at two positions in the list of dishes measured. The bits of `flags` mean
@@ -18,6 +19,8 @@ pub fn check(measurements: [Measurement], dish_count: Size) {
     every each in measurements { each.is_within(dish_count) }
   }
 
+  claim succeeds == every each in measurements { rules.is_valid(each, dish_count) }
+
   for at, measurement in measurements {
     if not measurement.is_within(dish_count) { fail Problem.no_such_dish(at) }
     if measurement.flags == 0 and not measurement.value.power().is_finite() {
@@ -28,8 +31,11 @@ pub fn check(measurements: [Measurement], dish_count: Size) {
 
 // A dish that's paired with itself mostly measures its own noise. An exact zero comes from a dead
 // dish or a lost packet, and has no phase to pass along a chain. A value so small that its square
-// loses digits counts as zero. sums.stet has this rule too, and its tests compare the two.
+// loses digits counts as zero. sums.stet has this rule too, and is held to the same definition.
 pub fn Measurement.is_usable(self, prediction: Prediction) -> Bool {
+  claim result == rules.is_usable(self, prediction)
+  claim never panics
+
   @flags == 0
     and @is_within(prediction.dish_count)
     and @first != @second

@@ -8,6 +8,7 @@ import ./phasors { Group }
 import ./problem { Problem }
 import ./products
 import ./rows { ComplexRow, Triangle, lanes }
+import ./rules
 
 const speed_of_light = 299_792_458.0
 
@@ -33,6 +34,11 @@ pub type Prediction {
 // of flux * exp(-2 pi i (u l + v m + w (n - 1))). There (u, v, w) is first's position minus
 // second's in wavelengths, and n is sqrt(1 - l^2 - m^2).
 pub fn predict(dishes: [Position], sources: [Source], frequency: F64) -> Prediction {
+  claim if succeeds {
+    result.dish_count == dishes.size
+      and identical(result.faintest_power, rules.faintest_power(sources))
+  }
+
   if not (frequency.is_finite() and frequency > 0.0) { fail Problem.bad_frequency }
   if dishes.find_where(dish => not dish.is_valid()) is some(at) { fail Problem.bad_position(at) }
   if sources.find_where(source => not source.is_valid()) is some(at) { fail Problem.bad_source(at) }
@@ -50,6 +56,8 @@ pub fn predict(dishes: [Position], sources: [Source], frequency: F64) -> Predict
 // What one pair should see. Swapping the dishes gives the conjugate.
 pub fn Prediction.at(self, first: Int, second: Int) -> Complex {
   require 0 <= first < @dish_count, 0 <= second < @dish_count
+
+  claim never panics
 
   if first <= second { return rows.complex_at(@row(first), first, second) }
   rows.complex_at(@row(second), second, first).conjugate()

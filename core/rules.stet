@@ -1,0 +1,32 @@
+// What the words in SPEC.md and NOTES.md mean, for claims to use. A slip in a helper that these
+// shared with the code would change the claims too, so they call only the public `Prediction.at`.
+
+import ./complex { Complex }
+import ./measurement { Measurement }
+import ./sky { Prediction, Source }
+
+pub spec fn power(value: Complex) -> F64 { value.re * value.re + value.im * value.im }
+
+// A pair should see something if its predicted power is over this.
+pub spec fn faintest_power(sources: [Source]) -> F64 {
+  amplitude = sources.sum(source => source.flux.abs() * 1e-6)
+  max(amplitude * amplitude, F64.smallest_normal())
+}
+
+pub spec fn has_real_dishes(pair: Measurement, dish_count: Int) -> Bool {
+  0 <= pair.first < dish_count and 0 <= pair.second < dish_count
+}
+
+// Whether a call has to accept the measurement. A flagged one may hold anything.
+pub spec fn is_valid(pair: Measurement, dish_count: Int) -> Bool {
+  has_real_dishes(pair, dish_count) and (pair.flags != 0 or power(pair.value).is_finite())
+}
+
+// It isn't flagged, joins two different dishes, measured something, and should see something.
+pub spec fn is_usable(pair: Measurement, prediction: Prediction) -> Bool {
+  pair.flags == 0
+    and has_real_dishes(pair, prediction.dish_count)
+    and pair.first != pair.second
+    and power(pair.value) >= F64.smallest_normal()
+    and power(prediction.at(pair.first, pair.second)) > prediction.faintest_power
+}
