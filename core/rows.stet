@@ -39,7 +39,7 @@ pub data ComplexRow { re: Row, im: Row }
 
 // Half of a dish-by-dish matrix. A block holds one dish's pairs with a group of dishes, and a dish
 // has blocks for its own group and each later one.
-pub type Triangle<Block: Plain> { pub readonly group_count: Size, blocks: List<Block> }
+pub type Triangle<Block: Plain> { pub readonly group_count: Size, pub readonly blocks: List<Block> }
   where blocks.size == lanes * group_count * (group_count + 1) / 2
 
 // The last group's spare lanes get rows too.
@@ -58,6 +58,12 @@ pub inline fn Triangle.row(self, dish: Size) -> edit [Block] {
 // The block that holds a pair, which is in the lane `second % lanes`.
 pub inline fn Triangle.block(self, first: Size, second: Size) -> edit Block {
   @row(first)[second / lanes - first / lanes]
+}
+
+// Where in a Triangle's blocks a pair is.
+pub spec fn place_of(group_count: Int, first: Int, second: Int) -> Int {
+  group = first / lanes
+  first * (group_count - group) + lanes / 2 * group * (group + 1) + second / lanes - group
 }
 
 // A pair's number, from the blocks of its earlier dish.

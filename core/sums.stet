@@ -1,8 +1,11 @@
 // Adds up the usable measurements of each pair. The solvers see no others, and only these sums.
 
+import ./complex { Complex }
 import ./measurement { Measurement }
 import ./rows { ComplexRow, Row, Triangle, lanes, plus_totals, row_of, total }
+import ./rules
 import ./sky { Prediction }
+import ./totals { are_sums_of, totals_in }
 
 // Totals over one dish's measurements with a group of dishes, which have a lane each.
 pub data Block {
@@ -44,11 +47,19 @@ pub const no_powers = Powers { predicted: [0.0; lanes], measured: [0.0; lanes] }
 // fill a block in that way are a run, and are added at once. Any others are added one by one. Both
 // ways have to round alike, or leaving out a flagged measurement could change a gain's last bit.
 pub simd fn add_up(measurements: [Measurement], prediction: Prediction) -> Sums {
+  claim succeeds == every each in measurements { rules.is_valid(each, prediction.dish_count) }
+  claim if succeeds { are_sums_of(result, measurements, prediction) }
+  claim never panics
+  claim terminates
+
   dish_count = prediction.dish_count
   var sums = Triangle.filled(dish_count.ceil_div(lanes), empty_block)
   var total_power = [0.0; lanes], at: Size = 0
   while at < measurements.size {
     decreases measurements.size - at
+    invariant at <= measurements.size
+    invariant are_sums_of(sums, measurements[..at], prediction)
+    invariant are_valid_if_finite(measurements[..at], dish_count, total_power)
 
     each = measurements[at]
     if not each.is_within(dish_count) { break }
@@ -58,12 +69,38 @@ pub simd fn add_up(measurements: [Measurement], prediction: Prediction) -> Sums 
       edit blocks = sums.row(first)[skipped..]
       var second: Size = each.second
       for offset, predicted in prediction.row(first)[skipped..] {
+        invariant start <= at <= measurements.size
+        invariant first < second <= dish_count
+        invariant second
+          == if offset == 0 {
+            each.second
+          } else {
+            min(dish_count, (each.second / lanes + offset) * lanes)
+          }
+
+        invariant are_sums_of(sums, measurements[..at], prediction)
+        invariant are_valid_if_finite(measurements[..at], dish_count, total_power)
+
         lead = second % lanes
         end = min(lanes, dish_count - second + lead)
         window = measurements.slice(at - lead, at - lead + lanes) else break
         if not is_run(window, lead, end, first, second - lead) { break }
+        spec before = sums
+        spec power_before = total_power
         power = blocks[offset].add_run(window, lead, end, predicted, prediction.faintest_power)
         for k in 0..lanes { total_power[k] += power[k] }
+        proof totals.run_is_added(
+          before, sums, measurements, prediction, at, end, first, second, predicted,
+        )
+        prove every k in 0..lanes {
+          if total_power[k].is_finite() { power_before[k].is_finite() and power[k].is_finite() }
+        }
+
+        prove every k in lead..end {
+          if power[k].is_finite() { rules.is_valid(window[k], dish_count) }
+        }
+
+        prove every i in at..at + end - lead { identical(measurements[i], window[i - at + lead]) }
         at += end - lead
         second += end - lead
       }
@@ -83,6 +120,16 @@ pub simd fn add_up(measurements: [Measurement], prediction: Prediction) -> Sums 
   sums
 }
 
+// A run's values aren't tested one by one, since a bad one would show in the total of their powers.
+spec fn are_valid_if_finite(
+  measurements: [Measurement],
+  dish_count: Int,
+  total_power: Row,
+) -> Bool {
+  (any power in total_power { not power.is_finite() })
+    or every each in measurements { rules.is_valid(each, dish_count) }
+}
+
 // A cheap first look, so that a list in some other order doesn't pay for a search at every step.
 inline fn may_start_run(measurements: [Measurement], at: Size) -> Bool {
   measurements.get(at + 1) is some(next) and next.first == measurements[at].first
@@ -97,6 +144,12 @@ inline fn is_run(
   group_start: Size,
 ) -> Bool {
   require window.size == lanes, end <= lanes
+
+  claim if result {
+    every k in lead..end {
+      window[k].first == first and window[k].second == group_start + k
+    }
+  }
 
   var differences = 0
   if end - lead == lanes {
@@ -125,6 +178,12 @@ inline fn Block.add_run(
 ) -> Row {
   require window.size == lanes
 
+  claim every k in lead..min(end, lanes) {
+    if window[k].flags == 0 { identical(result[k], rules.power(window[k].value)) }
+  }
+
+  claim totals.has_run_added(self, old self, window, lead, end, predicted, faintest_power)
+
   var re = [0.0; lanes], im = [0.0; lanes], power = [0.0; lanes]
   var flags = [u32(0); lanes], wide_flags = [0; lanes]
   for k in 0..lanes { re[k] = window[k].value.re }
@@ -142,10 +201,19 @@ inline fn Block.add_run(
   for k in 0..lanes {
     seen_power = seen_re[k] * seen_re[k] + seen_im[k] * seen_im[k]
     is_usable = (power[k] >= F64.smallest_normal()) & (seen_power > faintest_power)
-    cross_re[k] += if is_usable { re[k] * seen_re[k] + im[k] * seen_im[k] } else { 0.0 }
-    cross_im[k] += if is_usable { im[k] * seen_re[k] - re[k] * seen_im[k] } else { 0.0 }
-    predicted_power[k] += if is_usable { seen_power } else { 0.0 }
-    measured_power[k] += if is_usable { power[k] } else { 0.0 }
+
+    // An unusable lane keeps its very bits, which adding zero doesn't always do.
+    new_re = cross_re[k] + (re[k] * seen_re[k] + im[k] * seen_im[k])
+    new_im = cross_im[k] + (im[k] * seen_re[k] - re[k] * seen_im[k])
+    cross_re[k] = if is_usable { new_re } else { cross_re[k] }
+    cross_im[k] = if is_usable { new_im } else { cross_im[k] }
+    predicted_power[k] = if is_usable {
+      predicted_power[k] + seen_power
+    } else {
+      predicted_power[k]
+    }
+
+    measured_power[k] = if is_usable { measured_power[k] + power[k] } else { measured_power[k] }
   }
 
   (@cross_re, @cross_im) = (cross_re, cross_im)
@@ -155,9 +223,27 @@ inline fn Block.add_run(
 
 // Adds a measurement if it's usable.
 inline fn add_one(edit sums: Sums, pair: Measurement, prediction: Prediction) {
+  proved require rules.is_valid(pair, prediction.dish_count)
+  proved require sums.group_count == prediction.dish_count.ceil_div(lanes)
+
+  claim sums.group_count == (old sums).group_count and sums.blocks.size == (old sums).blocks.size
+  claim every place, block in sums.blocks {
+    every lane in 0..lanes {
+      identical(
+        totals_in(block, lane),
+        totals_in((old sums).blocks[place], lane).after(pair, prediction, place, lane),
+      )
+    }
+  }
+
   (first, second) = (min(pair.first, pair.second), max(pair.first, pair.second))
   value = if pair.first < pair.second { pair.value } else { pair.value.conjugate() }
   predicted = rows.complex_at(prediction.row(first), first, second)
+  proof square_ignores_sign(pair.value.im)
+  proof square_ignores_sign(predicted.im)
+  prove identical(value.power(), rules.power(pair.value))
+  prove identical(predicted, prediction.at(first, second))
+  prove identical(predicted.power(), rules.power(prediction.at(pair.first, pair.second)))
   if pair.flags != 0 or first == second or value.power() < F64.smallest_normal() { return }
   if not (predicted.power() > prediction.faintest_power) { return }
 
@@ -168,6 +254,8 @@ inline fn add_one(edit sums: Sums, pair: Measurement, prediction: Prediction) {
   block.predicted_power[second % lanes] += predicted.power()
   block.measured_power[second % lanes] += value.power()
 }
+
+proof fn square_ignores_sign(x: F64) { claim identical(-x * -x, x * x) }
 
 // All of a dish's pairs with a group of dishes, from its own side, whichever rows they're in.
 pub inline fn pairs_of(sums: Sums, dish: Size, group: Size) -> Block {
