@@ -66,6 +66,16 @@ pub fn calibrate(
     }
   }
 
+  // That comes from its own value and its own two dishes' gains, and its residual from its own
+  // pair's prediction.
+  claim if succeeds {
+    every at, given in measurements {
+      if result.measurements[at].corrected is some(corrected) {
+        corrected.comes_from(given, result.dishes, prediction)
+      }
+    }
+  }
+
   // A dish with no chain of usable pairs to the reference is unsolved, and no other is said to lack
   // one.
   spec usable = measurements.filter(each => each.is_usable(prediction))

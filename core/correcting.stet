@@ -3,6 +3,7 @@
 import ./complex { Complex }
 import ./measurement { Measurement }
 import ./rows { ComplexRow }
+import ./rules
 import ./sky { Prediction }
 import ./verdicts { Verdict }
 
@@ -20,6 +21,21 @@ pub data Calibrated {
 // The residual is the error that remains, which is the corrected value minus the predicted one.
 pub data Corrected { value: Complex, residual: Complex }
 
+// A corrected value comes from its own measurement and its own two dishes' gains, and its residual
+// from its own pair's prediction.
+pub spec fn Corrected.comes_from(
+  self,
+  given: Measurement,
+  verdicts: [Verdict],
+  prediction: Prediction,
+) -> Bool {
+  rules.has_real_dishes(given, min(verdicts.size, prediction.dish_count))
+    and verdicts[given.first] is :solved(first)
+    and verdicts[given.second] is :solved(second)
+    and identical(@value, rules.without_gains(given.value, first.gain, second.gain))
+    and identical(@residual, rules.difference(@value, prediction.at(given.first, given.second)))
+}
+
 // All that correcting needs to know about a dish. It's worked out once, and not for each pair.
 type Dish { is_solved: Bool, correction: Complex, predictions: [ComplexRow] }
 
@@ -28,6 +44,11 @@ pub simd fn correct(
   verdicts: [Verdict],
   prediction: Prediction,
 ) -> List<Calibrated> {
+  proved require verdicts.size == prediction.dish_count
+  proved require every each in measurements { rules.has_real_dishes(each, prediction.dish_count) }
+
+  claim never panics
+
   dishes = List.filled_by(verdicts.size, dish => Dish {
     is_solved: verdicts[dish] is :solved(_),
     correction: verdicts[dish].correction() else Complex { re: 0.0, im: 0.0 },

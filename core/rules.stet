@@ -30,3 +30,22 @@ pub spec fn is_usable(pair: Measurement, prediction: Prediction) -> Bool {
     and power(pair.value) >= F64.smallest_normal()
     and power(prediction.at(pair.first, pair.second)) > prediction.faintest_power
 }
+
+pub spec fn conjugate(value: Complex) -> Complex { Complex { re: value.re, im: -value.im } }
+
+pub spec fn difference(a: Complex, b: Complex) -> Complex {
+  Complex { re: a.re - b.re, im: a.im - b.im }
+}
+
+pub spec fn product(a: Complex, b: Complex) -> Complex {
+  Complex { re: (-b.im).mul_add(a.im, a.re * b.re), im: a.re.mul_add(b.im, a.im * b.re) }
+}
+
+pub spec fn inverse(gain: Complex) -> Complex {
+  Complex { re: gain.re * (1.0 / power(gain)), im: -gain.im * (1.0 / power(gain)) }
+}
+
+// value / (first_gain * conjugate(second_gain)), with each of its roundings.
+pub spec fn without_gains(value: Complex, first_gain: Complex, second_gain: Complex) -> Complex {
+  product(product(inverse(first_gain), value), conjugate(inverse(second_gain)))
+}

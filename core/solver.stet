@@ -12,6 +12,7 @@
 
 import ./complex { Complex }
 import ./rows { Row, lanes, total }
+import ./rules
 import ./sums { Block, Sums, Votes, empty_block }
 
 // The whole dish-by-dish matrix, which has each pair in the rows of both of its dishes.
@@ -29,7 +30,11 @@ fn Effort.settled_step(self, round: Int) -> F64 { @tolerance / F64(round + 1) }
 pub data Solution { gain: Complex, misfit: F64 }
 
 // What to multiply the dish's signal by, which is 1 / gain.
-pub fn Solution.correction(self) -> Complex { @gain.conjugate().scaled(1.0 / @gain.power()) }
+pub fn Solution.correction(self) -> Complex {
+  claim identical(result, rules.inverse(@gain))
+
+  @gain.conjugate().scaled(1.0 / @gain.power())
+}
 
 // Rounding can take a perfect fit's unexplained share of power just below zero.
 internal inline fn misfit_of(unexplained: F64) -> F64 {

@@ -65,3 +65,25 @@ test "flags come back exactly, and flagged values change nothing" (
   seen.measurements.retain(each => each.flags == 0)
   expect result.dishes == seen.calibrate().dishes
 }
+
+test "the gains turn each corrected value back, for pairs that are swapped or of one dish too" {
+  var rng = random.new(4)
+  var seen = observe(edit rng, each(6, 19), noise: 0.3)
+  for edit pair in seen.measurements {
+    if rng.chance(0.5) {
+      pair = Measurement { first: pair.second, second: pair.first, value: plain.mirror(pair.value) }
+    }
+  }
+
+  seen.measurements.push(Measurement { first: 5, second: 5, value: Complex { re: 90.0, im: 0.0 } })
+  rng.shuffle(edit seen.measurements)
+  result = seen.calibrate()
+  for at, Measurement { first, second, value, .. } in seen.measurements {
+    ideal = plain.predict(seen.dishes[first], seen.dishes[second], seen.sources, frequency)
+    expect result.dishes[first] is :solved(a)
+      and result.dishes[second] is :solved(b)
+      and result.measurements[at].corrected is some(corrected)
+      and simulation.is_near(plain.distort(a.gain, b.gain, corrected.value), value, 1e-14)
+      and plain.distance(plain.add(ideal, corrected.residual), corrected.value) < 1e-8
+  }
+}
