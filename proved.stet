@@ -1,13 +1,14 @@
 // Rules that compare two calls. This file is only here for its claims.
 
-import ./core/rules { power, product }
-import ./dishcal { Measurement, Options, Prediction, Solution, calibrate }
+import ./core/correcting
+import ./core/rules { power, product, unflagged }
+import ./core/sums { add_up }
+import ./core/totals
+import ./core/verdicts { judge }
+import ./dishcal { Measurement, Options, Prediction, Solution, Verdict, calibrate }
 
-spec fn unflagged(measurements: [Measurement]) -> [Measurement] {
-  measurements.filter(each => each.flags == 0)
-}
-
-// Changing, adding or removing flagged measurements changes no verdict and no gain, by even a bit.
+// If a call returns, changing, adding or removing flagged measurements can't make it fail, panic or
+// hang, and changes no verdict and no gain, by even a bit. Their dishes only have to exist.
 pub proof fn flagged_measurements_are_ignored(
   prediction: Prediction,
   a: [Measurement],
@@ -15,11 +16,66 @@ pub proof fn flagged_measurements_are_ignored(
   options: Options,
 ) {
   require identical(unflagged(a), unflagged(b))
+  require every each in b { rules.has_real_dishes(each, prediction.dish_count) }
 
-  tested claim if calibrate(prediction, a, options) returns from_a
-      and calibrate(prediction, b, options) returns from_b {
-    identical(from_a.dishes, from_b.dishes)
+  claim if calibrate(prediction, a, options) returns from_a {
+    calibrate(prediction, b, options) returns _
+      and identical(calibrate(prediction, b, options).dishes, from_a.dishes)
   }
+
+  // Nor can it change why a call fails, unless that's a bad measurement, whose place may move.
+  claim if (every each in a { rules.is_valid(each, prediction.dish_count) })
+      and calibrate(prediction, a, options) fails problem {
+    calibrate(prediction, b, options) fails problem
+  }
+
+  verdicts_ignore_flagged(prediction, a, b, options)
+  if judge(a, prediction, options) returns dishes {
+    prove judge(b, prediction, options) returns _
+    prove identical(judge(b, prediction, options), dishes)
+    correcting_returns(b, dishes, prediction)
+    prove calibrate(prediction, b, options) returns _
+  }
+}
+
+proof fn verdicts_ignore_flagged(
+  prediction: Prediction,
+  a: [Measurement],
+  b: [Measurement],
+  options: Options,
+) {
+  require identical(unflagged(a), unflagged(b))
+  require every each in b { rules.has_real_dishes(each, prediction.dish_count) }
+
+  claim if judge(a, prediction, options) returns from_a {
+    judge(b, prediction, options) returns _ and identical(judge(b, prediction, options), from_a)
+  }
+
+  claim if (every each in a { rules.is_valid(each, prediction.dish_count) })
+      and judge(a, prediction, options) fails problem {
+    judge(b, prediction, options) fails problem
+  }
+
+  only_unflagged_are_usable(prediction, a)
+  only_unflagged_are_usable(prediction, b)
+  if add_up(a, prediction) returns of_a {
+    prove every each in unflagged(a) { rules.is_valid(each, prediction.dish_count) }
+    prove every each in b { rules.is_valid(each, prediction.dish_count) }
+    totals.sums_ignore_flagged(a, b, of_a, add_up(b, prediction), prediction)
+  }
+}
+
+proof fn correcting_returns(all: [Measurement], dishes: [Verdict], prediction: Prediction) {
+  require dishes.size == prediction.dish_count
+  require every each in all { rules.has_real_dishes(each, prediction.dish_count) }
+
+  claim correcting.correct(all, dishes, prediction) returns _
+}
+
+proof fn only_unflagged_are_usable(prediction: Prediction, all: [Measurement]) {
+  claim identical(rules.usable(all, prediction), rules.usable(unflagged(all), prediction))
+
+  if all.size > 0 { only_unflagged_are_usable(prediction, all[..all.size - 1]) }
 }
 
 // calibrate's claims give a formula for a correction. This says that it does undo the gain.

@@ -2,7 +2,7 @@
 
 import ./complex { Complex }
 import ./measurement { Measurement }
-import ./rows { ComplexRow }
+import ./rows { ComplexRow, lanes }
 import ./rules
 import ./sky { Prediction }
 import ./verdicts { Verdict }
@@ -48,12 +48,18 @@ pub simd fn correct(
   proved require every each in measurements { rules.has_real_dishes(each, prediction.dish_count) }
 
   claim never panics
+  claim terminates
 
   dishes = List.filled_by(verdicts.size, dish => Dish {
     is_solved: verdicts[dish] is :solved(_),
     correction: verdicts[dish].correction() else Complex { re: 0.0, im: 0.0 },
     predictions: prediction.row(dish),
   })
+
+  // proved.stet needs this to show that the call returns.
+  prove every dish, own in dishes {
+    own.predictions.size == prediction.dish_count.ceil_div(lanes) - dish / lanes
+  }
 
   measurements.map(each => Calibrated {
     first: each.first,

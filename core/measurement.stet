@@ -44,5 +44,8 @@ pub fn Measurement.is_usable(self, prediction: Prediction) -> Bool {
 }
 
 pub fn usable(measurements: [Measurement], prediction: Prediction) -> List<Measurement> {
+  claim identical(result, rules.usable(measurements, prediction))
+  claim never panics
+
   measurements.filter(each => each.is_usable(prediction))
 }

@@ -47,6 +47,8 @@ internal fn is_worth_trying(prediction: Prediction, effort: Effort) -> Bool {
 // Fits all the dishes that have a pair in the coarse matrix, or returns none. A rough fit is enough
 // to show that a dish is clearly faulty.
 internal fn examine(exact: Sums, matrix: Coarse, options: Options) -> Finding? {
+  claim if result is some(:culprit(culprit)) { culprit.misfit >= options.max_misfit }
+
   var balance = Balance.start(matrix, exact.group_count)
   if balance.dish_count < least_dishes { return none }
 

@@ -31,6 +31,14 @@ pub spec fn is_usable(pair: Measurement, prediction: Prediction) -> Bool {
     and power(prediction.at(pair.first, pair.second)) > prediction.faintest_power
 }
 
+pub spec fn unflagged(measurements: [Measurement]) -> [Measurement] {
+  measurements.filter(each => each.flags == 0)
+}
+
+pub spec fn usable(measurements: [Measurement], prediction: Prediction) -> [Measurement] {
+  measurements.filter(each => is_usable(each, prediction))
+}
+
 pub spec fn conjugate(value: Complex) -> Complex { Complex { re: value.re, im: -value.im } }
 
 pub spec fn difference(a: Complex, b: Complex) -> Complex {

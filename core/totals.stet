@@ -204,3 +204,47 @@ proof fn run_meets_a_lane_once(
     run_meets_a_lane_once(measurements, prediction, at, count - 1, first, second, place, lane)
   }
 }
+
+// Lists that differ only in their flagged measurements have the same sums, to the bit.
+pub proof fn sums_ignore_flagged(
+  a: [Measurement],
+  b: [Measurement],
+  of_a: Sums,
+  of_b: Sums,
+  prediction: Prediction,
+) {
+  require identical(rules.unflagged(a), rules.unflagged(b))
+  require are_sums_of(of_a, a, prediction), are_sums_of(of_b, b, prediction)
+
+  claim identical(of_a, of_b)
+
+  prove every place, block in of_a.blocks {
+    every lane in 0..lanes {
+      identical(totals_in(block, lane), totals_in(of_b.blocks[place], lane))
+    }
+  } by {
+    totals_ignore_flagged(a, prediction, place, lane)
+    totals_ignore_flagged(b, prediction, place, lane)
+  }
+
+  prove every place, block in of_a.blocks { identical(block, of_b.blocks[place]) } by {
+    lanes_make_a_block(block, of_b.blocks[place])
+  }
+}
+
+proof fn lanes_make_a_block(a: Block, b: Block) {
+  require every lane in 0..lanes { identical(totals_in(a, lane), totals_in(b, lane)) }
+
+  claim identical(a, b)
+}
+
+proof fn totals_ignore_flagged(all: [Measurement], prediction: Prediction, place: Int, lane: Int) {
+  claim identical(
+    totals_of(all, prediction, place, lane),
+    totals_of(rules.unflagged(all), prediction, place, lane),
+  )
+
+  if all.size > 0 {
+    totals_ignore_flagged(all[..all.size - 1], prediction, place, lane)
+  }
+}

@@ -44,8 +44,7 @@ internal type Finding = fit(Fit) | culprit(Culprit) | ambiguous(List<Size>)
 // The dish that fits worst, and the number of linked dishes that it's the worst of.
 internal data Culprit { dish: Size, misfit: F64, linked_count: Size }
 
-// A faulty dish makes its partners fit badly too, so only the worst dish is set aside each time,
-// and the rest are then solved afresh.
+// The solvers are given only the sums and the usable pairs, so they never see a flagged value.
 pub fn judge(
   measurements: [Measurement],
   prediction: Prediction,
@@ -57,81 +56,117 @@ pub fn judge(
   }
 
   exact = sums.add_up(measurements, prediction)
+  var inquiry = Inquiry.start(exact, prediction, options)
+  inquiry.go_on_quickly(exact)
+  if not inquiry.is_over {
+    inquiry.finish(measurement.usable(measurements, prediction), exact)
+  }
+
+  take inquiry.verdicts
+}
+
+// A faulty dish makes its partners fit badly too, so only the worst dish is set aside each time,
+// and the rest are then solved afresh.
+type Inquiry {
+  options: Options,
+  verdicts: List<Verdict>,
+
+  // This is none if the quick solver isn't worth trying.
+  coarse: Coarse?,
+  linked_at_first: Size,
+  faulty_count: Size = 0,
+  is_over: Bool = false,
+}
+  claim 0 <= @options.reference < @verdicts.size and @options.max_misfit > 0.0
+  claim every verdict in @verdicts { verdict.is_earned(@options.max_misfit) }
+
+fn Inquiry.start(exact: Sums, prediction: Prediction, options: Options) -> Inquiry {
   options.check(prediction.dish_count)
-  var coarse = if quick.is_worth_trying(prediction, options.effort()) {
-    some(Coarse.of(exact))
-  } else {
-    none
+  is_worth_trying = quick.is_worth_trying(prediction, options.effort())
+  Inquiry {
+    options,
+    verdicts: List.filled(prediction.dish_count, Verdict.unsolved(:no_chain)),
+    coarse: if is_worth_trying { some(Coarse.of(exact)) } else { none },
+    linked_at_first: prediction.dish_count,
   }
+}
 
-  var general: General? = none
-  var verdicts = List.filled(prediction.dish_count, Verdict.unsolved(:no_chain))
-  var faulty_count = 0, linked_at_first = prediction.dish_count
+// Goes on until it's over, or the quick solver gives up.
+fn Inquiry.go_on_quickly(edit self, exact: Sums) {
+  while not @is_over {
+    matrix = @coarse else return
+    finding = quick.examine(exact, matrix, @options) else return
+    @act_on(finding)
+  }
+}
 
-  while faulty_count < prediction.dish_count {
-    decreases prediction.dish_count - faulty_count
-    invariant every verdict in verdicts { verdict.is_earned(options.max_misfit) }
+// The general solver takes each look that the quick one gives up on.
+fn Inquiry.finish(edit self, take pairs: List<Measurement>, exact: Sums) {
+  proved require every pair in pairs { pair.is_within(@verdicts.size) }
 
-    found_quickly = if coarse is some(matrix) {
-      quick.examine(exact, matrix, options)
+  matrix = Matrix.of(exact, @verdicts.size)
+  while not @is_over {
+    if @faulty_count > 0 {
+      pairs.retain(
+        pair => @verdicts[pair.first] is not :faulty(_) and @verdicts[pair.second] is not :faulty(_)
+      )
+    }
+
+    linked = chains.follow(pairs, @verdicts.size, @options.reference)
+    finding: Finding = if linked.has_odd_loop {
+      :fit(matrix.fit(linked.dishes, @options.effort()))
     } else {
-      none
+      :ambiguous(linked.dishes)
     }
 
-    finding = found_quickly else {
-      if general is none { general = General.of(measurements, prediction, exact) }
-      edit array = general else panic("it was just made")
-      array.examine(verdicts, options)
-    }
-
-    culprit = match finding {
-      :culprit(found) => found
-      :fit(fit) => worst_of(fit, options.max_misfit) else {
-        record(edit verdicts, fit.dishes, referenced(fit).map(each => Verdict.solved(each)))
-        return verdicts
-      }
-      :ambiguous(dishes) => {
-        record(edit verdicts, dishes, dishes.map(_ => Verdict.unsolved(:ambiguous)))
-        return verdicts
-      }
-    }
-
-    // A few dishes will fit almost anything, so going on would end by trusting nonsense.
-    if faulty_count == 0 { linked_at_first = culprit.linked_count }
-    faulty_count += 1
-    if 2 * faulty_count >= linked_at_first { fail Problem.poor_fit }
-
-    verdicts[culprit.dish] = :faulty(culprit.misfit)
-    if culprit.dish == options.reference { return verdicts }
-    if edit coarse is some(matrix) { matrix.set_aside(culprit.dish) }
-  }
-
-  panic("fewer than half of the dishes are ever set aside")
-}
-
-// What solver.stet needs to fit any array. It's only made once the quick way has given up.
-type General { dish_count: Size, pairs: List<Measurement>, matrix: Matrix }
-  claim every pair in @pairs { pair.is_within(@dish_count) }
-
-fn General.of(measurements: [Measurement], prediction: Prediction, exact: Sums) -> General {
-  General {
-    dish_count: prediction.dish_count,
-    pairs: measurement.usable(measurements, prediction),
-    matrix: Matrix.of(exact, prediction.dish_count),
+    @act_on(finding)
+    @go_on_quickly(exact)
   }
 }
 
-// Leaves out the dishes that the verdicts call faulty.
-fn General.examine(edit self, verdicts: [Verdict], options: Options) -> Finding {
-  if verdicts.any(verdict => verdict is :faulty(_)) {
-    @pairs.retain(
-      pair => verdicts[pair.first] is not :faulty(_) and verdicts[pair.second] is not :faulty(_)
-    )
+// Sets one dish aside, or else gives all of the linked dishes their verdicts.
+fn Inquiry.act_on(edit self, finding: Finding) {
+  proved require if finding is :culprit(culprit) { culprit.misfit >= @options.max_misfit }
+
+  match finding {
+    :culprit(culprit) => @set_aside(culprit)
+    :fit(fit) => if worst_of(fit, @options.max_misfit) is some(culprit) {
+      @set_aside(culprit)
+    } else {
+      @conclude(fit.dishes, referenced(fit).map(each => Verdict.solved(each)))
+    }
+    :ambiguous(dishes) => @conclude(dishes, dishes.map(_ => Verdict.unsolved(:ambiguous)))
+  }
+}
+
+fn Inquiry.set_aside(edit self, culprit: Culprit) {
+  proved require culprit.misfit >= @options.max_misfit
+
+  // A few dishes will fit almost anything, so going on would end by trusting nonsense.
+  if @faulty_count == 0 { @linked_at_first = culprit.linked_count }
+  @faulty_count += 1
+  if 2 * @faulty_count >= @linked_at_first { fail Problem.poor_fit }
+
+  @verdicts[culprit.dish] = :faulty(culprit.misfit)
+  @is_over = culprit.dish == @options.reference
+  if edit @coarse is some(matrix) { matrix.set_aside(culprit.dish) }
+}
+
+// Gives each of the dishes the verdict that's at the same position in `reached`.
+fn Inquiry.conclude(edit self, dishes: [Size], reached: [Verdict]) {
+  require reached.size == dishes.size
+  proved require every verdict in reached { verdict.is_earned(@options.max_misfit) }
+
+  claim every dish, verdict in @verdicts {
+    if dishes.has(dish) {
+      any each in reached { identical(verdict, each) }
+    } else {
+      identical(verdict, (old @verdicts)[dish])
+    }
   }
 
-  linked = chains.follow(@pairs, @dish_count, options.reference)
-  if not linked.has_odd_loop { return :ambiguous(linked.dishes) }
-  :fit(@matrix.fit(linked.dishes, options.effort()))
+  for at, dish in dishes { @verdicts[dish] = reached[at] }
+  @is_over = true
 }
 
 // Returns none if every dish fits well enough.
@@ -141,21 +176,6 @@ fn worst_of(fit: Fit, max_misfit: F64) -> Culprit? {
   misfit = fit.solutions[at].misfit
   if misfit < max_misfit { return none }
   Culprit { dish: fit.dishes[at], misfit, linked_count: fit.dishes.size }
-}
-
-// Gives each of the dishes the verdict that's at the same position in `reached`.
-fn record(edit verdicts: [Verdict], dishes: [Size], reached: [Verdict]) {
-  require reached.size == dishes.size
-
-  claim every dish, verdict in verdicts {
-    if dishes.has(dish) {
-      any each in reached { identical(verdict, each) }
-    } else {
-      identical(verdict, (old verdicts)[dish])
-    }
-  }
-
-  for at, dish in dishes { verdicts[dish] = reached[at] }
 }
 
 fn Options.check(self, dish_count: Size) {
