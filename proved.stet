@@ -24,9 +24,9 @@ pub proof fn flagged_measurements_are_ignored(
   }
 
   // Nor can it change why a call fails, unless that's a bad measurement, whose place may move.
-  claim if (every each in a { rules.is_valid(each, prediction.dish_count) })
-      and calibrate(prediction, a, options) fails problem {
-    calibrate(prediction, b, options) fails problem
+  claim if calibrate(prediction, a, options) fails of_a
+      and calibrate(prediction, b, options) fails of_b {
+    of_a == of_b or any each in a { not rules.is_valid(each, prediction.dish_count) }
   }
 
   verdicts_ignore_flagged(prediction, a, b, options)
@@ -51,9 +51,8 @@ proof fn verdicts_ignore_flagged(
     judge(b, prediction, options) returns _ and identical(judge(b, prediction, options), from_a)
   }
 
-  claim if (every each in a { rules.is_valid(each, prediction.dish_count) })
-      and judge(a, prediction, options) fails problem {
-    judge(b, prediction, options) fails problem
+  claim if judge(a, prediction, options) fails of_a and judge(b, prediction, options) fails of_b {
+    of_a == of_b or any each in a { not rules.is_valid(each, prediction.dish_count) }
   }
 
   only_unflagged_are_usable(prediction, a)

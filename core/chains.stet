@@ -16,9 +16,36 @@ internal data Chains {
 
 // Whether no pair joins a dish in the set to one outside it, which is where the reference is. A
 // dish has no chain to the reference exactly if it's in such a set.
-pub spec fn is_cut_off(island: Set<Int>, pairs: [Measurement], reference: Int) -> Bool {
+pub spec fn is_cut_off(island: [Int], pairs: [Measurement], reference: Int) -> Bool {
   not island.has(reference)
     and every pair in pairs { island.has(pair.first) == island.has(pair.second) }
+}
+
+pub spec fn has_chain(dish: Int, pairs: [Measurement], reference: Int) -> Bool {
+  every island: List<Int> {
+    if is_cut_off(island, pairs, reference) { not island.has(dish) }
+  }
+}
+
+// Whether these are the dishes that have a chain to the reference, and all of them.
+pub spec fn are_the_linked(dishes: [Size], pairs: [Measurement], reference: Int) -> Bool {
+  dishes.has(reference)
+    and (every dish in dishes { has_chain(dish, pairs, reference) })
+    and every pair in pairs { dishes.has(pair.first) == dishes.has(pair.second) }
+}
+
+// Whether each pair among the dishes has one dish in `side`, and one outside it.
+pub spec fn splits(side: [Size], dishes: [Size], pairs: [Measurement]) -> Bool {
+  every pair in pairs {
+    if dishes.has(pair.first) and dishes.has(pair.second) {
+      side.has(pair.first) != side.has(pair.second)
+    }
+  }
+}
+
+// Some pairs among the dishes make an odd loop exactly if there's no way to split them.
+pub spec fn has_odd_loop_among(dishes: [Size], pairs: [Measurement]) -> Bool {
+  every side: List<Size> { not splits(side, dishes, pairs) }
 }
 
 // With few flags, this stops after the pairs of the first dish or two.
@@ -27,19 +54,8 @@ internal fn follow(pairs: [Measurement], dish_count: Size, reference: Int) -> Ch
   proved require every pair in pairs { pair.is_within(dish_count) }
 
   claim result.dishes.size >= 1 and result.dishes[0] == reference
-  claim every dish in result.dishes {
-    dish == reference or any pair in pairs { dish == pair.first or dish == pair.second }
-  }
-
-  claim every pair in pairs {
-    result.dishes.has(pair.first) == result.dishes.has(pair.second)
-  }
-
-  claim every island: Set<Int> {
-    if is_cut_off(island, pairs, reference) {
-      every dish in result.dishes { not island.has(dish) }
-    }
-  }
+  claim are_the_linked(result.dishes, pairs, reference)
+  claim result.has_odd_loop == has_odd_loop_among(result.dishes, pairs)
 
   var reach = List.filled(dish_count, Reach.unreached), dishes: List<Size> = [reference]
   reach[reference] = :even
@@ -49,6 +65,8 @@ internal fn follow(pairs: [Measurement], dish_count: Size, reference: Int) -> Ch
     invariant every dish in dishes { dish < dish_count and reach[dish] is not :unreached }
     invariant every dish, each in reach { each is :unreached or dishes.has(dish) }
     invariant dishes.size == reach.count(each => each is not :unreached)
+    invariant every dish in dishes { has_chain(dish, pairs, reference) }
+    invariant has_forced_sides(reach, dishes, pairs, reference)
 
     size_before = dishes.size
     for at, pair in pairs {
@@ -57,12 +75,21 @@ internal fn follow(pairs: [Measurement], dish_count: Size, reference: Int) -> Ch
       }
 
       invariant dishes.size == reach.count(each => each is not :unreached)
+      invariant every dish in dishes { has_chain(dish, pairs, reference) }
+      invariant has_forced_sides(reach, dishes, pairs, reference)
 
       (first, second) = (reach[pair.first], reach[pair.second])
       if (first is :unreached) == (second is :unreached) { continue }
       dish = if first is :unreached { pair.first } else { pair.second }
       reach[dish] = if first is :even or second is :even { :odd } else { :even }
+      spec before = dishes
       dishes.push(dish)
+      prove every side: List<Size> {
+        if splits(side, dishes, pairs) {
+          splits(side, before, pairs) and side.has(pair.first) != side.has(pair.second)
+        }
+      }
+
       if dishes.size == dish_count { break }
     }
 
@@ -73,5 +100,31 @@ internal fn follow(pairs: [Measurement], dish_count: Size, reference: Int) -> Ch
     reach[pair.first] is not :unreached and reach[pair.first] == reach[pair.second]
   })
 
+  spec odd_side = dishes.filter(dish => reach.get(dish) == :odd)
+  prove has_odd_loop or splits(odd_side, dishes, pairs)
   Chains { dishes, has_odd_loop }
+}
+
+// Any way to split the dishes has the even ones on the reference's side, and no others.
+spec fn has_forced_sides(
+  reach: [Reach],
+  dishes: [Size],
+  pairs: [Measurement],
+  reference: Int,
+) -> Bool {
+  every side: List<Size> {
+    if splits(side, dishes, pairs) {
+      every dish in dishes {
+        (side.has(dish) == side.has(reference)) == (reach.get(dish) == :even)
+      }
+    }
+  }
+}
+
+pub proof fn a_chain_ends_in_a_pair(dish: Size, pairs: [Measurement], reference: Int) {
+  require has_chain(dish, pairs, reference)
+
+  claim dish == reference or any pair in pairs { dish == pair.first or dish == pair.second }
+
+  prove not is_cut_off([dish], pairs, reference)
 }

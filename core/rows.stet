@@ -71,3 +71,35 @@ pub inline fn complex_at(row: [ComplexRow], first: Size, second: Size) -> Comple
   block = row[second / lanes - first / lanes]
   Complex { re: block.re[second % lanes], im: block.im[second % lanes] }
 }
+
+pub proof fn places_are_inside(group_count: Int, first: Int, second: Int) {
+  require 0 <= first <= second < lanes * group_count
+
+  claim 0 <= place_of(group_count, first, second) < lanes * group_count * (group_count + 1) / 2
+}
+
+// The pairs (a, b) and (c, d) share a lane of a block only if they're the same.
+pub proof fn places_differ(group_count: Int, a: Int, b: Int, c: Int, d: Int) {
+  require 0 <= a <= b < lanes * group_count, 0 <= c <= d < lanes * group_count
+
+  claim if place_of(group_count, a, b) == place_of(group_count, c, d) and b % lanes == d % lanes {
+    a == c and b == d
+  }
+
+  if a < c { rows_are_in_order(group_count, a, b, c) }
+  if c < a { rows_are_in_order(group_count, c, d, a) }
+}
+
+proof fn rows_are_in_order(group_count: Int, first: Int, second: Int, later: Int) {
+  require 0 <= first <= second < lanes * group_count, first < later < lanes * group_count
+  decreases later
+
+  claim place_of(group_count, first, second) < place_of(group_count, later, later)
+
+  prove place_of(group_count, later, later)
+      == place_of(group_count, later - 1, lanes * group_count) by {
+    cases later % lanes == 0
+  }
+
+  if first < later - 1 { rows_are_in_order(group_count, first, second, later - 1) }
+}

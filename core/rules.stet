@@ -4,6 +4,7 @@
 import ./complex { Complex }
 import ./measurement { Measurement }
 import ./sky { Prediction, Source }
+import ./verdicts { Verdict }
 
 pub spec fn power(value: Complex) -> F64 { value.re * value.re + value.im * value.im }
 
@@ -37,6 +38,21 @@ pub spec fn unflagged(measurements: [Measurement]) -> [Measurement] {
 
 pub spec fn usable(measurements: [Measurement], prediction: Prediction) -> [Measurement] {
   measurements.filter(each => is_usable(each, prediction))
+}
+
+pub spec fn has_pair(pairs: [Measurement], a: Int, b: Int) -> Bool {
+  any pair in pairs {
+    (pair.first == a and pair.second == b) or (pair.first == b and pair.second == a)
+  }
+}
+
+pub spec fn is_faulty(verdicts: [Verdict], dish: Int) -> Bool {
+  0 <= dish < verdicts.size and verdicts[dish] is :faulty(_)
+}
+
+// The pairs that have no faulty dish.
+pub spec fn sound_pairs(pairs: [Measurement], verdicts: [Verdict]) -> [Measurement] {
+  pairs.filter(pair => not is_faulty(verdicts, pair.first) and not is_faulty(verdicts, pair.second))
 }
 
 pub spec fn conjugate(value: Complex) -> Complex { Complex { re: value.re, im: -value.im } }

@@ -5,7 +5,7 @@ import ./measurement { Measurement }
 import ./rows { ComplexRow, Row, Triangle, lanes, plus_totals, row_of, total }
 import ./rules
 import ./sky { Prediction }
-import ./totals { are_sums_of, totals_in }
+import ./totals { are_sums_of, square_ignores_sign, totals_in }
 
 // Totals over one dish's measurements with a group of dishes, which have a lane each.
 pub data Block {
@@ -254,8 +254,6 @@ inline fn add_one(edit sums: Sums, pair: Measurement, prediction: Prediction) {
   block.predicted_power[second % lanes] += predicted.power()
   block.measured_power[second % lanes] += value.power()
 }
-
-proof fn square_ignores_sign(x: F64) { claim identical(-x * -x, x * x) }
 
 // All of a dish's pairs with a group of dishes, from its own side, whichever rows they're in.
 pub inline fn pairs_of(sums: Sums, dish: Size, group: Size) -> Block {

@@ -248,3 +248,88 @@ proof fn totals_ignore_flagged(all: [Measurement], prediction: Prediction, place
     totals_ignore_flagged(all[..all.size - 1], prediction, place, lane)
   }
 }
+
+// Whether two dishes' lane has some measured power exactly when they're one of the pairs.
+pub spec fn shows_pairs(sums: Sums, pairs: [Measurement], dish_count: Int) -> Bool {
+  sums.group_count == dish_count.ceil_div(lanes)
+    and (every pair in pairs { rules.has_real_dishes(pair, dish_count) })
+    and every second in 0..dish_count {
+      every first in 0..second + 1 {
+        has_power(sums, first, second) == rules.has_pair(pairs, first, second)
+      }
+    }
+}
+
+pub spec fn has_power(sums: Sums, first: Int, second: Int) -> Bool {
+  second >= 0
+    and sums.blocks.get(place_of(sums.group_count, first, second)) is some(block)
+    and block.measured_power[second % lanes] > 0.0
+}
+
+pub proof fn sums_show_pairs(sums: Sums, all: [Measurement], prediction: Prediction) {
+  require are_sums_of(sums, all, prediction)
+
+  claim shows_pairs(sums, rules.usable(all, prediction), prediction.dish_count)
+
+  prove every second in 0..prediction.dish_count {
+    every first in 0..second + 1 {
+      has_power(sums, first, second) == rules.has_pair(rules.usable(all, prediction), first, second)
+    }
+  } by {
+    rows.places_are_inside(sums.group_count, first, second)
+    totals_show_a_pair(all, prediction, first, second)
+    place = place_of(sums.group_count, first, second)
+    prove identical(
+      totals_in(sums.blocks[place], second % lanes),
+      totals_of(all, prediction, place, second % lanes),
+    )
+  }
+}
+
+proof fn totals_show_a_pair(all: [Measurement], prediction: Prediction, first: Int, second: Int) {
+  require 0 <= first <= second < prediction.dish_count
+
+  spec group_count = prediction.dish_count.ceil_div(lanes)
+  spec total =
+    totals_of(all, prediction, place_of(group_count, first, second), second % lanes).measured_power
+  claim total >= 0.0
+  claim (total > 0.0) == rules.has_pair(rules.usable(all, prediction), first, second)
+
+  if all.last() is some(last) {
+    rest = all[..all.size - 1]
+    totals_show_a_pair(rest, prediction, first, second)
+    (place, lane) = (place_of(group_count, first, second), second % lanes)
+    a_pair_leaves_power(totals_of(rest, prediction, place, lane), last, prediction, place, lane)
+    if rules.is_usable(last, prediction) {
+      rows.places_differ(
+        group_count,
+        first,
+        second,
+        min(last.first, last.second),
+        max(last.first, last.second),
+      )
+      prove counts_toward(last, prediction, place, lane) == rules.has_pair([last], first, second)
+      prove identical(rules.usable(all, prediction), rules.usable(rest, prediction) + [last])
+    } else {
+      prove identical(rules.usable(all, prediction), rules.usable(rest, prediction))
+    }
+  }
+}
+
+proof fn a_pair_leaves_power(
+  start: Totals,
+  pair: Measurement,
+  prediction: Prediction,
+  place: Int,
+  lane: Int,
+) {
+  require start.measured_power >= 0.0
+
+  claim if counts_toward(pair, prediction, place, lane) {
+    start.after(pair, prediction, place, lane).measured_power > 0.0
+  }
+
+  square_ignores_sign(pair.value.im)
+}
+
+pub proof fn square_ignores_sign(x: F64) { claim identical(-x * -x, x * x) }

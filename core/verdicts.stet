@@ -1,14 +1,17 @@
 // Reaches a verdict on each dish.
 
-import ./chains
+import ./chains { are_the_linked, has_chain, has_odd_loop_among }
 import ./coarse { Coarse }
 import ./complex { Complex }
+import ./links
 import ./measurement { Measurement }
 import ./problem { Problem }
 import ./quick
+import ./rules
 import ./sky { Prediction }
 import ./solver { Effort, Fit, Matrix, Solution }
 import ./sums { Sums }
+import ./totals { shows_pairs }
 
 pub data Options {
   // The dish whose phase is taken to be zero.
@@ -41,6 +44,18 @@ pub fn Verdict.correction(self) -> Complex? {
 // What one look at the dishes that are linked to the reference finds.
 internal type Finding = fit(Fit) | culprit(Culprit) | ambiguous(List<Size>)
 
+// Whether it's right about which dishes these pairs link to the reference, and about their odd
+// loops.
+internal spec fn Finding.suits(self, pairs: [Measurement], reference: Int) -> Bool {
+  match self {
+    :fit(fit) =>
+      are_the_linked(fit.dishes, pairs, reference) and has_odd_loop_among(fit.dishes, pairs)
+    :culprit(culprit) => has_chain(culprit.dish, pairs, reference)
+    :ambiguous(dishes) =>
+      are_the_linked(dishes, pairs, reference) and not has_odd_loop_among(dishes, pairs)
+  }
+}
+
 // The dish that fits worst, and the number of linked dishes that it's the worst of.
 internal data Culprit { dish: Size, misfit: F64, linked_count: Size }
 
@@ -56,7 +71,9 @@ pub fn judge(
   }
 
   exact = sums.add_up(measurements, prediction)
-  var inquiry = Inquiry.start(exact, prediction, options)
+  proof totals.sums_show_pairs(exact, measurements, prediction)
+  usable: ProofOnly<List<Measurement>> = proof_only(rules.usable(measurements, prediction))
+  var inquiry = Inquiry.start(exact, prediction, options, usable)
   inquiry.go_on_quickly(exact)
   if not inquiry.is_over {
     inquiry.finish(measurement.usable(measurements, prediction), exact)
@@ -69,6 +86,7 @@ pub fn judge(
 // and the rest are then solved afresh.
 type Inquiry {
   options: Options,
+  usable: ProofOnly<List<Measurement>>,
   verdicts: List<Verdict>,
 
   // This is none if the quick solver isn't worth trying.
@@ -78,13 +96,25 @@ type Inquiry {
   is_over: Bool = false,
 }
   claim 0 <= @options.reference < @verdicts.size and @options.max_misfit > 0.0
+  claim @is_over or @verdicts[@options.reference] is not :faulty(_)
   claim every verdict in @verdicts { verdict.is_earned(@options.max_misfit) }
+  claim every method {
+    identical(@options, old @options)
+      and identical(@usable, old @usable)
+      and @verdicts.size == (old @verdicts).size
+  }
 
-fn Inquiry.start(exact: Sums, prediction: Prediction, options: Options) -> Inquiry {
+fn Inquiry.start(
+  exact: Sums,
+  prediction: Prediction,
+  options: Options,
+  usable: ProofOnly<List<Measurement>>,
+) -> Inquiry {
   options.check(prediction.dish_count)
   is_worth_trying = quick.is_worth_trying(prediction, options.effort())
   Inquiry {
     options,
+    usable,
     verdicts: List.filled(prediction.dish_count, Verdict.unsolved(:no_chain)),
     coarse: if is_worth_trying { some(Coarse.of(exact)) } else { none },
     linked_at_first: prediction.dish_count,
@@ -93,9 +123,12 @@ fn Inquiry.start(exact: Sums, prediction: Prediction, options: Options) -> Inqui
 
 // Goes on until it's over, or the quick solver gives up.
 fn Inquiry.go_on_quickly(edit self, exact: Sums) {
+  proved require shows_pairs(exact, @usable, @verdicts.size)
+
   while not @is_over {
     matrix = @coarse else return
     finding = quick.examine(exact, matrix, @options) else return
+    if not links.confirms(finding, exact, @verdicts, @options.reference, @usable) { return }
     @act_on(finding)
   }
 }
@@ -103,6 +136,7 @@ fn Inquiry.go_on_quickly(edit self, exact: Sums) {
 // The general solver takes each look that the quick one gives up on.
 fn Inquiry.finish(edit self, take pairs: List<Measurement>, exact: Sums) {
   proved require every pair in pairs { pair.is_within(@verdicts.size) }
+  proved require shows_pairs(exact, @usable, @verdicts.size)
 
   matrix = Matrix.of(exact, @verdicts.size)
   while not @is_over {
@@ -126,6 +160,7 @@ fn Inquiry.finish(edit self, take pairs: List<Measurement>, exact: Sums) {
 
 // Sets one dish aside, or else gives all of the linked dishes their verdicts.
 fn Inquiry.act_on(edit self, finding: Finding) {
+  proved require not @is_over
   proved require if finding is :culprit(culprit) { culprit.misfit >= @options.max_misfit }
 
   match finding {
@@ -140,7 +175,7 @@ fn Inquiry.act_on(edit self, finding: Finding) {
 }
 
 fn Inquiry.set_aside(edit self, culprit: Culprit) {
-  proved require culprit.misfit >= @options.max_misfit
+  proved require not @is_over, culprit.misfit >= @options.max_misfit
 
   // A few dishes will fit almost anything, so going on would end by trusting nonsense.
   if @faulty_count == 0 { @linked_at_first = culprit.linked_count }
@@ -217,7 +252,7 @@ pub spec fn leaves_islands_unsolved(
   pairs: [Measurement],
   reference: Int,
 ) -> Bool {
-  every island: Set<Int> {
+  every island: List<Int> {
     if chains.is_cut_off(island, pairs, reference) {
       every dish, verdict in verdicts {
         if island.has(dish) { verdict is :unsolved(:no_chain) }

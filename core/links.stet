@@ -1,0 +1,144 @@
+// Checks the quick solver's word on which dishes are linked to the reference.
+//
+// That solver tells from rounded totals, and this looks up the pairs themselves. It only follows
+// chains of one or two pairs, which is all that the quick solver's arrays need.
+
+import ./chains { are_the_linked, has_chain, has_odd_loop_among }
+import ./measurement { Measurement }
+import ./rows { lanes }
+import ./rules { has_pair }
+import ./sums { Sums }
+import ./totals { shows_pairs }
+import ./verdicts { Finding, Verdict }
+
+// The usable pairs that have no faulty dish, as the sums show them.
+type Links {
+  exact: read Sums,
+  verdicts: [Verdict],
+  reference: Size,
+  usable: ProofOnly<List<Measurement>>,
+}
+  claim @reference < @verdicts.size and @verdicts[@reference] is not :faulty(_)
+  claim shows_pairs(@exact, @usable, @verdicts.size)
+
+// A finding that this turns down may still be right.
+internal fn confirms(
+  finding: Finding,
+  exact: Sums,
+  verdicts: [Verdict],
+  reference: Size,
+  usable: ProofOnly<List<Measurement>>,
+) -> Bool {
+  proved require reference < verdicts.size, verdicts[reference] is not :faulty(_)
+  proved require shows_pairs(exact, usable, verdicts.size)
+
+  claim if result {
+    finding.suits(rules.sound_pairs(usable, verdicts), reference)
+  }
+
+  links = Links { exact, verdicts, reference, usable }
+  match finding {
+    :culprit(culprit) => links.has_short_chain(culprit.dish)
+    :fit(fit) => links.has_triangle() and links.are_all_linked(fit.dishes)
+    :ambiguous(_) => false
+  }
+}
+
+spec fn Links.pairs(self) -> [Measurement] { rules.sound_pairs(@usable, @verdicts) }
+
+// Whether each of the dishes has a short chain, and no other dish has any pair.
+fn Links.are_all_linked(self, dishes: [Size]) -> Bool {
+  claim if result { are_the_linked(dishes, @pairs(), @reference) }
+
+  var is_listed = List.filled(@verdicts.size, false)
+  for at, dish in dishes {
+    invariant every other, listed in is_listed { listed == dishes[..at].has(other) }
+    invariant every done in dishes[..at] { has_chain(done, @pairs(), @reference) }
+
+    if not @has_short_chain(dish) { return false }
+    is_listed[dish] = true
+  }
+
+  for dish, listed in is_listed {
+    invariant every pair in @pairs() {
+      (pair.first >= dish or dishes.has(pair.first))
+        and (pair.second >= dish or dishes.has(pair.second))
+    }
+
+    if not listed and not @is_alone(dish) { return false }
+  }
+
+  is_listed[@reference]
+}
+
+inline fn Links.has_short_chain(self, dish: Size) -> Bool {
+  require dish < @verdicts.size
+
+  claim if result { has_chain(dish, @pairs(), @reference) }
+
+  dish == @reference or @are_paired(@reference, dish) or @has_go_between(dish)
+}
+
+// Whether the reference is in a loop of three pairs.
+fn Links.has_triangle(self) -> Bool {
+  claim if result {
+    every dishes: List<Size> {
+      if are_the_linked(dishes, @pairs(), @reference) { has_odd_loop_among(dishes, @pairs()) }
+    }
+  }
+
+  for dish in 0..@verdicts.size {
+    if @are_paired(@reference, dish) and @has_go_between(dish) { return true }
+  }
+
+  false
+}
+
+// Whether some partner of the reference is one of this dish's too.
+fn Links.has_go_between(self, dish: Size) -> Bool {
+  require dish < @verdicts.size
+
+  claim if result {
+    any other in 0..@verdicts.size {
+      has_pair(@pairs(), @reference, other) and has_pair(@pairs(), other, dish)
+    }
+  }
+
+  for other in 0..@verdicts.size {
+    if @are_paired(@reference, other) and @are_paired(other, dish) { return true }
+  }
+
+  false
+}
+
+fn Links.is_alone(self, dish: Size) -> Bool {
+  require dish < @verdicts.size
+
+  claim if result {
+    every pair in @pairs() { pair.first != dish and pair.second != dish }
+  }
+
+  if @verdicts[dish] is :faulty(_) { return true }
+  for other in 0..@verdicts.size {
+    invariant every done in 0..other { not has_pair(@pairs(), dish, done) }
+
+    if @are_paired(dish, other) { return false }
+  }
+
+  prove every pair in @pairs() {
+    has_pair(@pairs(), pair.first, pair.second) and has_pair(@pairs(), pair.second, pair.first)
+  }
+
+  true
+}
+
+inline fn Links.are_paired(self, a: Size, b: Size) -> Bool {
+  require a < @verdicts.size, b < @verdicts.size
+
+  claim result == has_pair(@pairs(), a, b)
+
+  (first, second) = (min(a, b), max(a, b))
+  @exact.block(first, second).measured_power[second % lanes] > 0.0
+    and @verdicts[a] is not :faulty(_)
+    and @verdicts[b] is not :faulty(_)
+}

@@ -1,0 +1,50 @@
+import ./complex { Complex }
+import ./sky { Position, Source }
+import ./solver { Fit }
+import ./verdicts { Culprit }
+
+// Whether a finding is confirmed for ten dishes with these pairs. The reference is dish 1.
+fn is_confirmed(finding: Finding, ends: [(Int, Int)], faulty: [Int] = []) -> Bool {
+  dishes = List.filled(10, Position { u: 0.0, v: 0.0, w: 0.0 })
+  prediction = sky.predict(dishes, [Source { l: 0.0, m: 0.0, flux: 1.0 }], 1e9)
+  pairs = ends.map(((first, second)) => Measurement {
+    first,
+    second,
+    value: Complex { re: 1.0, im: 0.0 },
+  })
+
+  so_far = List.filled_by(10, dish => if faulty.has(dish) {
+    Verdict.faulty(1.0)
+  } else {
+    :unsolved(:no_chain)
+  })
+
+  confirms(finding, sums.add_up(pairs, prediction), so_far, 1, proof_only(pairs))
+}
+
+fn fit_of(dishes: [Size]) -> Finding { :fit(Fit { dishes, solutions: [], has_settled: true }) }
+
+fn blaming(dish: Size) -> Finding { :culprit(Culprit { dish, misfit: 1.0, linked_count: 4 }) }
+
+const triangle_with_tail = [(0, 1), (9, 1), (0, 9), (9, 4)]
+
+test "a fit has to have exactly the linked dishes" {
+  expect is_confirmed(fit_of([1, 0, 4, 9]), triangle_with_tail)
+  expect not is_confirmed(fit_of([1, 0, 9]), triangle_with_tail)
+  expect not is_confirmed(fit_of([1, 0, 4, 9, 5]), triangle_with_tail)
+}
+
+test "a fit needs an odd loop" {
+  expect not is_confirmed(fit_of([1, 0, 4, 9]), [(0, 1), (9, 1), (0, 4), (9, 4)])
+}
+
+test "a culprit has to be linked" {
+  expect is_confirmed(blaming(each(0, 1, 4)), triangle_with_tail)
+  expect not is_confirmed(blaming(5), triangle_with_tail)
+}
+
+test "a faulty dish's pairs don't count" {
+  expect is_confirmed(fit_of([1, 0, 9]), triangle_with_tail, faulty: [4])
+  expect not is_confirmed(fit_of([1, 0, 4, 9]), triangle_with_tail, faulty: [4])
+  expect not is_confirmed(blaming(4), triangle_with_tail, faulty: [9])
+}

@@ -1,0 +1,19 @@
+import random
+import ../tests/simulation { frequency, observe }
+
+// If its findings were all turned down, every claim would still hold, and calls would only be slow.
+test "the quick solver finishes a full array by itself, with flags and faults" {
+  var rng = random.new(1)
+  var seen = observe(edit rng, 41, 1, noise: 0.5)
+  seen.break_dish(edit rng, 5, :only_hiss)
+  seen.break_dish(edit rng, 30, :drifting_phase)
+  flagged_share = each(0.0, 0.3)
+  seen.flag_where((first, second) => first == 17 or second == 17 or rng.chance(flagged_share))
+
+  prediction = sky.predict(seen.dishes, seen.sources, frequency)
+  exact = sums.add_up(seen.measurements, prediction)
+  usable: ProofOnly<List<Measurement>> = proof_only(rules.usable(seen.measurements, prediction))
+  var inquiry = Inquiry.start(exact, prediction, Options { reference: each(0, 22, 40) }, usable)
+  inquiry.go_on_quickly(exact)
+  expect inquiry.is_over and inquiry.verdicts.count(verdict => verdict is :solved(_)) == 38
+}
