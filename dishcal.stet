@@ -3,10 +3,12 @@
 
 pub module
 
+import ./core/chain_rules
 import ./core/complex
 import ./core/correcting
 import ./core/measurement
 import ./core/problem
+import ./core/rules
 import ./core/sky
 import ./core/solver
 import ./core/verdicts
@@ -78,13 +80,18 @@ pub fn calibrate(
 
   // A dish with no chain of usable pairs to the reference is unsolved, and no other is said to lack
   // one.
-  spec usable = measurements.filter(each => each.is_usable(prediction))
-  tested claim if succeeds {
-    verdicts.leaves_islands_unsolved(result.dishes, usable, options.reference)
+  spec usable = rules.usable(measurements, prediction)
+  claim if succeeds {
+    chain_rules.leaves_islands_unsolved(result.dishes, usable, options.reference)
   }
 
-  tested claim if succeeds {
-    verdicts.follows_every_chain(result.dishes, usable, options.reference)
+  claim if succeeds {
+    chain_rules.follows_every_chain(result.dishes, usable, options.reference)
+  }
+
+  // A chain through a faulty dish doesn't count.
+  claim if succeeds {
+    chain_rules.skips_faulty_dishes(result.dishes, usable, options.reference)
   }
 
   // A dish that fits too badly gets no correction, and one that fits isn't called faulty.

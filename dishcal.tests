@@ -1,8 +1,7 @@
 import random
 import ./tests/simulation
 
-// This also runs calibrate's claims about chains, on arrays that are large enough for either
-// solver.
+// These arrays are large enough for either solver.
 test "exactly the dishes with no chain to the reference are unsolved" (seed: u32) {
   var rng = random.new(seed)
   var seen = simulation.observe(edit rng, rng.between(12, 28), 1, noise: 0.1)

@@ -1,5 +1,6 @@
 // Reaches a verdict on each dish.
 
+import ./chain_rules { are_all_kept, are_still_open, stay_faulty }
 import ./chains { are_the_linked, has_chain, has_odd_loop_among }
 import ./coarse { Coarse }
 import ./complex { Complex }
@@ -7,7 +8,7 @@ import ./links
 import ./measurement { Measurement }
 import ./problem { Problem }
 import ./quick
-import ./rules
+import ./rules { sound_pairs }
 import ./sky { Prediction }
 import ./solver { Effort, Fit, Matrix, Solution }
 import ./sums { Sums }
@@ -70,6 +71,10 @@ pub fn judge(
     every verdict in result { verdict.is_earned(options.max_misfit) }
   }
 
+  claim if succeeds {
+    are_all_kept(result, rules.usable(measurements, prediction), options.reference)
+  }
+
   exact = sums.add_up(measurements, prediction)
   proof totals.sums_show_pairs(exact, measurements, prediction)
   usable: ProofOnly<List<Measurement>> = proof_only(rules.usable(measurements, prediction))
@@ -96,12 +101,18 @@ type Inquiry {
   is_over: Bool = false,
 }
   claim 0 <= @options.reference < @verdicts.size and @options.max_misfit > 0.0
-  claim @is_over or @verdicts[@options.reference] is not :faulty(_)
+  claim if @is_over {
+    are_all_kept(@verdicts, @usable, @options.reference)
+  } else {
+    are_still_open(@verdicts, @usable, @options.reference)
+  }
+  claim @faulty_count == @verdicts.count(verdict => verdict is :faulty(_))
   claim every verdict in @verdicts { verdict.is_earned(@options.max_misfit) }
   claim every method {
     identical(@options, old @options)
       and identical(@usable, old @usable)
       and @verdicts.size == (old @verdicts).size
+      and stay_faulty(old @verdicts, @verdicts)
   }
 
 fn Inquiry.start(
@@ -110,6 +121,8 @@ fn Inquiry.start(
   options: Options,
   usable: ProofOnly<List<Measurement>>,
 ) -> Inquiry {
+  proved require every pair in usable { rules.has_real_dishes(pair, prediction.dish_count) }
+
   options.check(prediction.dish_count)
   is_worth_trying = quick.is_worth_trying(prediction, options.effort())
   Inquiry {
@@ -135,17 +148,24 @@ fn Inquiry.go_on_quickly(edit self, exact: Sums) {
 
 // The general solver takes each look that the quick one gives up on.
 fn Inquiry.finish(edit self, take pairs: List<Measurement>, exact: Sums) {
-  proved require every pair in pairs { pair.is_within(@verdicts.size) }
+  proved require identical(pairs, @usable)
   proved require shows_pairs(exact, @usable, @verdicts.size)
+
+  claim if succeeds { @is_over }
 
   matrix = Matrix.of(exact, @verdicts.size)
   while not @is_over {
+    invariant every pair in pairs { rules.has_real_dishes(pair, @verdicts.size) }
+    invariant identical(sound_pairs(pairs, @verdicts), sound_pairs(@usable, @verdicts))
+
+    spec earlier = pairs
     if @faulty_count > 0 {
       pairs.retain(
         pair => @verdicts[pair.first] is not :faulty(_) and @verdicts[pair.second] is not :faulty(_)
       )
     }
 
+    prove identical(pairs, sound_pairs(earlier, @verdicts))
     linked = chains.follow(pairs, @verdicts.size, @options.reference)
     finding: Finding = if linked.has_odd_loop {
       :fit(matrix.fit(linked.dishes, @options.effort()))
@@ -153,14 +173,16 @@ fn Inquiry.finish(edit self, take pairs: List<Measurement>, exact: Sums) {
       :ambiguous(linked.dishes)
     }
 
+    spec before = @verdicts
     @act_on(finding)
     @go_on_quickly(exact)
+    proof chain_rules.sound_pairs_only_shrink(@usable, before, @verdicts)
   }
 }
 
 // Sets one dish aside, or else gives all of the linked dishes their verdicts.
 fn Inquiry.act_on(edit self, finding: Finding) {
-  proved require not @is_over
+  proved require not @is_over, finding.suits(sound_pairs(@usable, @verdicts), @options.reference)
   proved require if finding is :culprit(culprit) { culprit.misfit >= @options.max_misfit }
 
   match finding {
@@ -176,32 +198,47 @@ fn Inquiry.act_on(edit self, finding: Finding) {
 
 fn Inquiry.set_aside(edit self, culprit: Culprit) {
   proved require not @is_over, culprit.misfit >= @options.max_misfit
+  proved require has_chain(culprit.dish, sound_pairs(@usable, @verdicts), @options.reference)
+
+  proof chain_rules.a_sound_chain_is_a_chain(culprit.dish, @verdicts, @usable, @options.reference)
 
   // A few dishes will fit almost anything, so going on would end by trusting nonsense.
   if @faulty_count == 0 { @linked_at_first = culprit.linked_count }
-  @faulty_count += 1
-  if 2 * @faulty_count >= @linked_at_first { fail Problem.poor_fit }
+  if 2 * (@faulty_count + 1) >= @linked_at_first { fail Problem.poor_fit }
 
+  @faulty_count += 1
   @verdicts[culprit.dish] = :faulty(culprit.misfit)
   @is_over = culprit.dish == @options.reference
   if edit @coarse is some(matrix) { matrix.set_aside(culprit.dish) }
 }
 
-// Gives each of the dishes the verdict that's at the same position in `reached`.
+// Ends with a verdict on each of the linked dishes.
 fn Inquiry.conclude(edit self, dishes: [Size], reached: [Verdict]) {
   require reached.size == dishes.size
   proved require every verdict in reached { verdict.is_earned(@options.max_misfit) }
+  proved require every verdict in reached { verdict is :solved(_) | :unsolved(:ambiguous) }
+  proved require not @is_over,
+    are_the_linked(dishes, sound_pairs(@usable, @verdicts), @options.reference)
 
-  claim every dish, verdict in @verdicts {
+  spec before = @verdicts
+  record(edit @verdicts, dishes, reached)
+  proof chain_rules.the_last_look_keeps_them(before, @verdicts, dishes, @usable, @options.reference)
+  @is_over = true
+}
+
+// Gives each of the dishes the verdict that's at the same position in `reached`.
+fn record(edit verdicts: [Verdict], dishes: [Size], reached: [Verdict]) {
+  require reached.size == dishes.size
+
+  claim every dish, verdict in verdicts {
     if dishes.has(dish) {
       any each in reached { identical(verdict, each) }
     } else {
-      identical(verdict, (old @verdicts)[dish])
+      identical(verdict, (old verdicts)[dish])
     }
   }
 
-  for at, dish in dishes { @verdicts[dish] = reached[at] }
-  @is_over = true
+  for at, dish in dishes { verdicts[dish] = reached[at] }
 }
 
 // Returns none if every dish fits well enough.
@@ -245,29 +282,4 @@ pub spec fn Verdict.is_earned(self, max_misfit: F64) -> Bool {
     :faulty(misfit) => misfit >= max_misfit
     :unsolved(_) => true
   }
-}
-
-pub spec fn leaves_islands_unsolved(
-  verdicts: [Verdict],
-  pairs: [Measurement],
-  reference: Int,
-) -> Bool {
-  every island: List<Int> {
-    if chains.is_cut_off(island, pairs, reference) {
-      every dish, verdict in verdicts {
-        if island.has(dish) { verdict is :unsolved(:no_chain) }
-      }
-    }
-  }
-}
-
-// Unless the reference is faulty, it has a chain, and a pair of sound dishes passes a chain on.
-pub spec fn follows_every_chain(verdicts: [Verdict], pairs: [Measurement], reference: Int) -> Bool {
-  verdicts[reference] is :faulty(_)
-    or (verdicts[reference] is not :unsolved(:no_chain) and every pair in pairs {
-      verdicts[pair.first] is :faulty(_)
-        or verdicts[pair.second] is :faulty(_)
-        or (verdicts[pair.first] is :unsolved(:no_chain))
-          == (verdicts[pair.second] is :unsolved(:no_chain))
-    })
 }
