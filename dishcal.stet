@@ -94,6 +94,9 @@ pub fn calibrate(
     chain_rules.skips_faulty_dishes(result.dishes, usable, options.reference)
   }
 
+  // A linked dish is ambiguous only if the pairs can't determine its gain, and is otherwise solved.
+  claim if succeeds { chain_rules.solves_what_is_determined(result.dishes, usable) }
+
   // A dish that fits too badly gets no correction, and one that fits isn't called faulty.
   claim if succeeds {
     every verdict in result.dishes { verdict.is_earned(options.max_misfit) }

@@ -1,7 +1,9 @@
 // Rules that compare two calls. This file is only here for its claims.
 
+import ./core/chain_rules
+import ./core/chains
 import ./core/correcting
-import ./core/rules { power, product, unflagged }
+import ./core/rules { has_pair, power, product, unflagged }
 import ./core/sums { add_up }
 import ./core/totals
 import ./core/verdicts { judge }
@@ -75,6 +77,91 @@ proof fn only_unflagged_are_usable(prediction: Prediction, all: [Measurement]) {
   claim identical(rules.usable(all, prediction), rules.usable(unflagged(all), prediction))
 
   if all.size > 0 { only_unflagged_are_usable(prediction, all[..all.size - 1]) }
+}
+
+// calibrate's claims speak of chains in terms of sets. This takes one that's written out, as a list
+// of dishes from the reference on. If none of them is faulty, none is said to have no chain.
+pub proof fn a_sound_chain_is_followed(
+  prediction: Prediction,
+  measurements: [Measurement],
+  options: Options,
+  chain: [Int],
+) {
+  spec usable = rules.usable(measurements, prediction)
+
+  require chain.first() == options.reference
+  require every dish in chain { 0 <= dish < prediction.dish_count }
+  require every at in 1..chain.size { has_pair(usable, chain[at - 1], chain[at]) }
+
+  claim if calibrate(prediction, measurements, options) returns found
+      and every dish in chain { found.dishes[dish] is not :faulty(_) } {
+    every dish in chain { found.dishes[dish] is not :unsolved(:no_chain) }
+  }
+
+  if calibrate(prediction, measurements, options) returns found
+      and every dish in chain { found.dishes[dish] is not :faulty(_) } {
+    prove every at in 0..chain.size { found.dishes[chain[at]] is not :unsolved(:no_chain) }
+  }
+}
+
+spec fn is_full(pairs: [Measurement], dish_count: Int) -> Bool {
+  every a in 0..dish_count {
+    every b in 0..dish_count { a == b or has_pair(pairs, a, b) }
+  }
+}
+
+// If every pair is usable, and the reference and two other dishes aren't faulty, no dish is
+// unsolved.
+pub proof fn a_full_array_is_solved(
+  prediction: Prediction,
+  measurements: [Measurement],
+  options: Options,
+  one: Size,
+  another: Size,
+) {
+  spec usable = rules.usable(measurements, prediction)
+
+  require is_full(usable, prediction.dish_count)
+  require one < another < prediction.dish_count,
+    one != options.reference,
+    another != options.reference
+
+  claim if calibrate(prediction, measurements, options) returns found {
+    (any dish in [options.reference, one, another] { found.dishes[dish] is :faulty(_) })
+      or every verdict in found.dishes { verdict is not :unsolved(_) }
+  }
+
+  if calibrate(prediction, measurements, options) returns found
+      and every dish in [options.reference, one, another] { found.dishes[dish] is not :faulty(_) } {
+    a_triangle_is_enough(found.dishes, usable, options.reference, one, another)
+  }
+}
+
+proof fn a_triangle_is_enough(
+  dishes: [Verdict],
+  pairs: [Measurement],
+  reference: Int,
+  one: Int,
+  another: Int,
+) {
+  require is_full(pairs, dishes.size), chain_rules.are_all_kept(dishes, pairs, reference)
+  require 0 <= one < another < dishes.size, one != reference, another != reference
+  require dishes[reference] is not :faulty(_),
+    dishes[one] is not :faulty(_),
+    dishes[another] is not :faulty(_)
+
+  claim every verdict in dishes { verdict is not :unsolved(_) }
+
+  prove every dish, verdict in dishes { verdict is not :unsolved(:no_chain) } by {
+    prove dish == reference or has_pair(pairs, reference, dish)
+  }
+
+  linked = chain_rules.linked_in(dishes)
+  prove linked.has(reference), linked.has(one), linked.has(another)
+  prove has_pair(pairs, reference, one),
+    has_pair(pairs, reference, another),
+    has_pair(pairs, one, another)
+  prove chains.has_odd_loop_among(linked, pairs)
 }
 
 // calibrate's claims give a formula for a correction. This says that it does undo the gain.

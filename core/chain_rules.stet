@@ -1,6 +1,6 @@
 // What the verdicts have to say about chains of pairs, and why judge's do. Only claims use this.
 
-import ./chains { are_the_linked, has_chain }
+import ./chains { are_the_linked, has_chain, has_odd_loop_among, splits }
 import ./measurement { Measurement }
 import ./rules { is_faulty, sound_pairs }
 import ./verdicts { Verdict }
@@ -38,12 +38,32 @@ pub spec fn skips_faulty_dishes(verdicts: [Verdict], pairs: [Measurement], refer
   }
 }
 
+// The linked dishes are all solved if their pairs have an odd loop, and otherwise all ambiguous.
+pub spec fn solves_what_is_determined(verdicts: [Verdict], pairs: [Measurement]) -> Bool {
+  if has_odd_loop_among(linked_in(verdicts), pairs) {
+    every verdict in verdicts { verdict is not :unsolved(:ambiguous) }
+  } else {
+    every verdict in verdicts { verdict is not :solved(_) }
+  }
+}
+
+// The other rules here show that these are the dishes that sound pairs link to the reference.
+pub spec fn linked_in(verdicts: [Verdict]) -> [Int] {
+  claim every dish, verdict in verdicts {
+    result.has(dish) == (verdict is :solved(_) | :unsolved(:ambiguous))
+  }
+
+  range_list(0, verdicts.size)
+    .filter(dish => verdicts.get(dish) is some(:solved(_) | :unsolved(:ambiguous)))
+}
+
 pub spec fn are_all_kept(verdicts: [Verdict], pairs: [Measurement], reference: Int) -> Bool {
   0 <= reference < verdicts.size
     and (every pair in pairs { rules.has_real_dishes(pair, verdicts.size) })
     and leaves_islands_unsolved(verdicts, pairs, reference)
     and follows_every_chain(verdicts, pairs, reference)
     and skips_faulty_dishes(verdicts, pairs, reference)
+    and solves_what_is_determined(verdicts, pairs)
 }
 
 // Until the last look, all that's decided is that some linked dishes are faulty, and not the
@@ -76,6 +96,11 @@ pub proof fn a_sound_chain_is_a_chain(
   }
 }
 
+// The verdict that a linked dish should get.
+pub spec fn is_due(verdict: Verdict, has_odd_loop: Bool) -> Bool {
+  if has_odd_loop { verdict is :solved(_) } else { verdict is :unsolved(:ambiguous) }
+}
+
 // The last look gives a verdict to just the dishes that the sound pairs link to the reference.
 pub proof fn the_last_look_keeps_them(
   before: [Verdict],
@@ -88,7 +113,7 @@ pub proof fn the_last_look_keeps_them(
   require are_the_linked(linked, sound_pairs(pairs, before), reference)
   require every dish, verdict in verdicts {
     if linked.has(dish) {
-      verdict is :solved(_) | :unsolved(:ambiguous)
+      is_due(verdict, has_odd_loop_among(linked, sound_pairs(pairs, before)))
     } else {
       identical(verdict, before[dish])
     }
@@ -108,6 +133,12 @@ pub proof fn the_last_look_keeps_them(
   prove leaves_islands_unsolved(verdicts, pairs, reference)
   prove follows_every_chain(verdicts, pairs, reference)
   prove skips_faulty_dishes(verdicts, pairs, reference)
+  prove every dish in 0..verdicts.size { linked_in(verdicts).has(dish) == linked.has(dish) }
+  prove every side: List<Size> {
+    splits(side, linked_in(verdicts), pairs) == splits(side, linked, sound_pairs(pairs, before))
+  }
+
+  prove solves_what_is_determined(verdicts, pairs)
 }
 
 pub spec fn stay_faulty(before: [Verdict], verdicts: [Verdict]) -> Bool {

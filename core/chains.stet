@@ -35,7 +35,7 @@ pub spec fn are_the_linked(dishes: [Size], pairs: [Measurement], reference: Int)
 }
 
 // Whether each pair among the dishes has one dish in `side`, and one outside it.
-pub spec fn splits(side: [Size], dishes: [Size], pairs: [Measurement]) -> Bool {
+pub spec fn splits(side: [Size], dishes: [Int], pairs: [Measurement]) -> Bool {
   every pair in pairs {
     if dishes.has(pair.first) and dishes.has(pair.second) {
       side.has(pair.first) != side.has(pair.second)
@@ -44,7 +44,7 @@ pub spec fn splits(side: [Size], dishes: [Size], pairs: [Measurement]) -> Bool {
 }
 
 // Some pairs among the dishes make an odd loop exactly if there's no way to split them.
-pub spec fn has_odd_loop_among(dishes: [Size], pairs: [Measurement]) -> Bool {
+pub spec fn has_odd_loop_among(dishes: [Int], pairs: [Measurement]) -> Bool {
   every side: List<Size> { not splits(side, dishes, pairs) }
 }
 

@@ -1,6 +1,6 @@
 // Reaches a verdict on each dish.
 
-import ./chain_rules { are_all_kept, are_still_open, stay_faulty }
+import ./chain_rules { are_all_kept, are_still_open, is_due, stay_faulty }
 import ./chains { are_the_linked, has_chain, has_odd_loop_among }
 import ./coarse { Coarse }
 import ./complex { Complex }
@@ -216,9 +216,9 @@ fn Inquiry.set_aside(edit self, culprit: Culprit) {
 fn Inquiry.conclude(edit self, dishes: [Size], reached: [Verdict]) {
   require reached.size == dishes.size
   proved require every verdict in reached { verdict.is_earned(@options.max_misfit) }
-  proved require every verdict in reached { verdict is :solved(_) | :unsolved(:ambiguous) }
-  proved require not @is_over,
-    are_the_linked(dishes, sound_pairs(@usable, @verdicts), @options.reference)
+  spec pairs = sound_pairs(old @usable, old @verdicts)
+  proved require not @is_over, are_the_linked(dishes, pairs, @options.reference)
+  proved require every verdict in reached { is_due(verdict, has_odd_loop_among(dishes, pairs)) }
 
   spec before = @verdicts
   record(edit @verdicts, dishes, reached)
