@@ -102,6 +102,15 @@ pub fn calibrate(
     every verdict in result.dishes { verdict.is_earned(options.max_misfit) }
   }
 
+  // Bad input is always refused, and a refusal blames only what's really bad.
+  claim if succeeds {
+    rules.is_good_input(measurements, options, prediction.dish_count)
+  }
+
+  claim if fails found {
+    rules.is_fair(found, measurements, options, prediction.dish_count)
+  }
+
   dishes = verdicts.judge(measurements, prediction, options)
   Calibration { dishes, measurements: correcting.correct(measurements, dishes, prediction) }
 }

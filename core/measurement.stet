@@ -20,6 +20,7 @@ pub fn check(measurements: [Measurement], dish_count: Size) {
   }
 
   claim succeeds == every each in measurements { rules.is_valid(each, dish_count) }
+  claim if fails found { rules.blames_a_bad_one(found, measurements, dish_count) }
 
   for at, measurement in measurements {
     if not measurement.is_within(dish_count) { fail Problem.no_such_dish(at) }

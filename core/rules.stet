@@ -3,8 +3,9 @@
 
 import ./complex { Complex }
 import ./measurement { Measurement }
+import ./problem { OptionName, Problem }
 import ./sky { Prediction, Source }
-import ./verdicts { Verdict }
+import ./verdicts { Options, Verdict }
 
 pub spec fn power(value: Complex) -> F64 { value.re * value.re + value.im * value.im }
 
@@ -21,6 +22,43 @@ pub spec fn has_real_dishes(pair: Measurement, dish_count: Int) -> Bool {
 // Whether a call has to accept the measurement. A flagged one may hold anything.
 pub spec fn is_valid(pair: Measurement, dish_count: Int) -> Bool {
   has_real_dishes(pair, dish_count) and (pair.flags != 0 or power(pair.value).is_finite())
+}
+
+pub spec fn is_in_range(name: OptionName, options: Options, dish_count: Int) -> Bool {
+  match name {
+    :reference => 0 <= options.reference < dish_count
+    :max_misfit => 0.0 < options.max_misfit <= 1.0
+    :tolerance => 0.0 < options.tolerance < 1.0
+    :max_rounds => options.max_rounds >= 1
+  }
+}
+
+pub spec fn is_good_input(measurements: [Measurement], options: Options, dish_count: Int) -> Bool {
+  (every each in measurements { is_valid(each, dish_count) })
+    and every name: OptionName { is_in_range(name, options, dish_count) }
+}
+
+// Whether the problem names a measurement that isn't valid, and says what's wrong with it.
+pub spec fn blames_a_bad_one(found: Problem, measurements: [Measurement], dish_count: Int) -> Bool {
+  match found {
+    :no_such_dish(at) => measurements.get(at) is some(bad) and not has_real_dishes(bad, dish_count)
+    :bad_measurement(at) => measurements.get(at) is some(bad)
+      and has_real_dishes(bad, dish_count)
+      and not is_valid(bad, dish_count)
+    else => false
+  }
+}
+
+// Whether calibrate may fail in this way. A search can fail on input that's valid.
+pub spec fn is_fair(
+  found: Problem,
+  measurements: [Measurement],
+  options: Options,
+  dish_count: Int,
+) -> Bool {
+  found is :poor_fit | :not_settled | :out_of_range
+    or (found is :bad_option(name) and not is_in_range(name, options, dish_count))
+    or blames_a_bad_one(found, measurements, dish_count)
 }
 
 // It isn't flagged, joins two different dishes, measured something, and should see something.

@@ -48,6 +48,10 @@ pub const no_powers = Powers { predicted: [0.0; lanes], measured: [0.0; lanes] }
 // ways have to round alike, or leaving out a flagged measurement could change a gain's last bit.
 pub simd fn add_up(measurements: [Measurement], prediction: Prediction) -> Sums {
   claim succeeds == every each in measurements { rules.is_valid(each, prediction.dish_count) }
+  claim if fails found {
+    rules.blames_a_bad_one(found, measurements, prediction.dish_count)
+  }
+
   claim if succeeds { are_sums_of(result, measurements, prediction) }
   claim never panics
   claim terminates

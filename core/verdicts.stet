@@ -6,7 +6,7 @@ import ./coarse { Coarse }
 import ./complex { Complex }
 import ./links
 import ./measurement { Measurement }
-import ./problem { Problem }
+import ./problem { OptionName, Problem }
 import ./quick
 import ./rules { sound_pairs }
 import ./sky { Prediction }
@@ -75,6 +75,14 @@ pub fn judge(
     are_all_kept(result, rules.usable(measurements, prediction), options.reference)
   }
 
+  claim if succeeds {
+    rules.is_good_input(measurements, options, prediction.dish_count)
+  }
+
+  claim if fails found {
+    rules.is_fair(found, measurements, options, prediction.dish_count)
+  }
+
   exact = sums.add_up(measurements, prediction)
   proof totals.sums_show_pairs(exact, measurements, prediction)
   usable: ProofOnly<List<Measurement>> = proof_only(rules.usable(measurements, prediction))
@@ -138,6 +146,8 @@ fn Inquiry.start(
 fn Inquiry.go_on_quickly(edit self, exact: Sums) {
   proved require shows_pairs(exact, @usable, @verdicts.size)
 
+  claim if fails found { found is :poor_fit | :not_settled | :out_of_range }
+
   while not @is_over {
     matrix = @coarse else return
     finding = quick.examine(exact, matrix, @options) else return
@@ -152,6 +162,7 @@ fn Inquiry.finish(edit self, take pairs: List<Measurement>, exact: Sums) {
   proved require shows_pairs(exact, @usable, @verdicts.size)
 
   claim if succeeds { @is_over }
+  claim if fails found { found is :poor_fit | :not_settled | :out_of_range }
 
   matrix = Matrix.of(exact, @verdicts.size)
   while not @is_over {
@@ -251,6 +262,10 @@ fn worst_of(fit: Fit, max_misfit: F64) -> Culprit? {
 }
 
 fn Options.check(self, dish_count: Size) {
+  claim if succeeds {
+    every name: OptionName { rules.is_in_range(name, self, dish_count) }
+  }
+
   if not (0 <= @reference < dish_count) { fail Problem.bad_option(:reference) }
   if not (0.0 < @max_misfit <= 1.0) { fail Problem.bad_option(:max_misfit) }
   if not (0.0 < @tolerance < 1.0) { fail Problem.bad_option(:tolerance) }
