@@ -49,6 +49,12 @@ internal fn is_worth_trying(prediction: Prediction, effort: Effort) -> Bool {
 internal fn examine(exact: Sums, matrix: Coarse, options: Options) -> Finding? {
   claim if result is some(:culprit(culprit)) { culprit.misfit >= options.max_misfit }
 
+  // Nothing comes of a search that didn't settle. No test has an array on which only the last
+  // fails.
+  claim if result is not none {
+    Balance.settle never returned false and Search.settle never returned false
+  }
+
   var balance = Balance.start(matrix, exact.group_count)
   if balance.dish_count < least_dishes { return none }
 

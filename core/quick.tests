@@ -54,11 +54,12 @@ test "a clearly faulty dish is found from a rough fit, with its misfit" {
 test "it gives up on an island, a thin link, no odd loop, or a reference with no pairs" {
   var rng = random.new(4)
   var seen = observe(edit rng, 32)
-  shape = each(0..4)
+  shape = each(0..5)
   seen.flag_where((first, second) => match shape {
     0 => first < 29 and second >= 29
     1 => first < 16 and second >= 16 and (first, second) != (5, 20)
     2 => first % 2 == second % 2
+    3 => first < 24 and second >= 24 and (first, second) != (0, 30)
     else => first == 0
   })
 

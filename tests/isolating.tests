@@ -123,3 +123,13 @@ test "max_misfit draws the line" {
     :max_misfit
   )
 }
+
+test "dishes with no chain don't count toward the half that may be faulty" {
+  var rng = random.new(5)
+  var seen = observe(edit rng, 30)
+  seen.flag_where((_, second) => second >= 20)
+  for dish in 11..20 { seen.break_dish(edit rng, dish, :only_hiss) }
+  expect seen.calibrate().faulty().size == 9
+  seen.break_dish(edit rng, 10, :only_hiss)
+  expect seen.calibrate() fails :poor_fit
+}

@@ -1,0 +1,77 @@
+// A gain that's returned has to be the best one, on the arrays where a search could stop too soon.
+
+import dishcal { Options, Verdict }
+import random
+import ./plain
+import ./simulation { Observation, observe }
+
+fn are_within(found: [Verdict], best: [Verdict], tolerance: F64) -> Bool {
+  for dish, verdict in found {
+    is_same = match (verdict, best[dish]) {
+      (:solved(a), :solved(b)) => simulation.is_near(a.gain, b.gain, tolerance)
+      (:faulty(_), :faulty(_)) => true
+      else => verdict == best[dish]
+    }
+
+    if not is_same { return false }
+  }
+
+  true
+}
+
+test "however few rounds are allowed, a call fails or gives the settled gains" {
+  var rng = random.new(each(0..6))
+  var seen = observe(edit rng, 9, noise: 0.3)
+  seen.flag_where((_, _) => rng.chance(0.3))
+  best = seen.calibrate().dishes
+  for max_rounds in 1..100 {
+    result = seen.calibrate(Options { max_rounds }) catch problem {
+      expect problem == :not_settled
+      continue
+    }
+
+    expect result.dishes == best
+  }
+}
+
+// An array on the edge of what the quick solver can take. It has two clusters with few pairs
+// between them or few inside them, or numbers near the limits of 32-bit floats.
+fn marginal_array(seed: u32) -> Observation {
+  var rng = random.new(seed)
+  noise = if rng.chance(0.2) { 0.0 } else { 1.5 * rng.float() }
+  var seen = observe(edit rng, rng.between(16, 28), rng.between(1, 3), noise)
+  (split, kept_share, shape) =
+    (rng.below(seen.dishes.size), rng.float() * rng.float(), rng.below(4))
+  if shape < 2 {
+    seen.flag_where(
+      (first, second) => ((first < split) == (second < split)) == (shape == 0)
+        and not rng.chance(kept_share)
+    )
+  }
+
+  if rng.chance(0.3) { seen.break_dish(edit rng, 1, :drifting_phase) }
+  flux_unit = if shape == 2 { F64(10).pow(-24.0 * rng.float()) } else { 1.0 }
+  gain_unit = if shape == 3 { F64(10).pow(-13.0 * rng.float()) } else { 1.0 }
+  for edit source in seen.sources { source.flux *= flux_unit }
+  for edit each in seen.measurements {
+    each.value = plain.scale(each.value, flux_unit.sqrt())
+    for dish in [each.first, each.second] {
+      if dish >= split { each.value = plain.scale(each.value, gain_unit) }
+    }
+  }
+
+  seen
+}
+
+test "it matches the plain version on marginal arrays" (seed: u32) {
+  expect marginal_array(seed).matches_plain(Options { max_rounds: 500 })
+}
+
+// The quick solver has to give up on these. Its rough search doesn't settle on the first two, the
+// next two have values that are too small for it, and the last two have fluxes that are.
+test "gains are within the tolerance where the quick solver's wouldn't be" {
+  seen = marginal_array(each(1489, 4774, 122, 241, 1712, 2064))
+  found = seen.calibrate(Options { max_rounds: 500 }).dishes
+  best = seen.calibrate_plainly(Options { tolerance: 1e-11, max_rounds: 5000 })
+  expect simulation.agree(found, best) and are_within(found, best, 1e-9)
+}
