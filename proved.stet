@@ -1,8 +1,8 @@
-// Rules that compare two calls. This file is only here for its claims.
+// Rules that compare two calls, or that put calibrate's claims in other words. This file is only
+// here for its proofs.
 
 import ./core/chain_rules
 import ./core/chains
-import ./core/correcting
 import ./core/rules { has_pair, power, product, unflagged }
 import ./core/sums { add_up }
 import ./core/totals
@@ -32,12 +32,6 @@ pub proof fn flagged_measurements_are_ignored(
   }
 
   verdicts_ignore_flagged(prediction, a, b, options)
-  if judge(a, prediction, options) returns dishes {
-    prove judge(b, prediction, options) returns _
-    prove identical(judge(b, prediction, options), dishes)
-    correcting_returns(b, dishes, prediction)
-    prove calibrate(prediction, b, options) returns _
-  }
 }
 
 proof fn verdicts_ignore_flagged(
@@ -60,17 +54,8 @@ proof fn verdicts_ignore_flagged(
   only_unflagged_are_usable(prediction, a)
   only_unflagged_are_usable(prediction, b)
   if add_up(a, prediction) returns of_a {
-    prove every each in unflagged(a) { rules.is_valid(each, prediction.dish_count) }
-    prove every each in b { rules.is_valid(each, prediction.dish_count) }
     totals.sums_ignore_flagged(a, b, of_a, add_up(b, prediction), prediction)
   }
-}
-
-proof fn correcting_returns(all: [Measurement], dishes: [Verdict], prediction: Prediction) {
-  require dishes.size == prediction.dish_count
-  require every each in all { rules.has_real_dishes(each, prediction.dish_count) }
-
-  claim correcting.correct(all, dishes, prediction) returns _
 }
 
 proof fn only_unflagged_are_usable(prediction: Prediction, all: [Measurement]) {
@@ -96,11 +81,6 @@ pub proof fn a_sound_chain_is_followed(
   claim if calibrate(prediction, measurements, options) returns found
       and every dish in chain { found.dishes[dish] is not :faulty(_) } {
     every dish in chain { found.dishes[dish] is not :unsolved(:no_chain) }
-  }
-
-  if calibrate(prediction, measurements, options) returns found
-      and every dish in chain { found.dishes[dish] is not :faulty(_) } {
-    prove every at in 0..chain.size { found.dishes[chain[at]] is not :unsolved(:no_chain) }
   }
 }
 

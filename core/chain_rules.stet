@@ -89,11 +89,6 @@ pub proof fn a_sound_chain_is_a_chain(
   claim dish == reference or not is_faulty(verdicts, dish)
 
   chains.a_chain_ends_in_a_pair(dish, sound_pairs(pairs, verdicts), reference)
-  prove every island: List<Int> {
-    if chains.is_cut_off(island, pairs, reference) {
-      chains.is_cut_off(island, sound_pairs(pairs, verdicts), reference)
-    }
-  }
 }
 
 // The verdict that a linked dish should get.

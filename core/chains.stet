@@ -65,8 +65,10 @@ internal fn follow(pairs: [Measurement], dish_count: Size, reference: Int) -> Ch
     invariant every dish in dishes { dish < dish_count and reach[dish] is not :unreached }
     invariant every dish, each in reach { each is :unreached or dishes.has(dish) }
     invariant dishes.size == reach.count(each => each is not :unreached)
-    invariant every dish in dishes { has_chain(dish, pairs, reference) }
     invariant has_forced_sides(reach, dishes, pairs, reference)
+
+    // A dish is only ever reached from one that has a chain.
+    invariant every dish in dishes { has_chain(dish, pairs, reference) }
 
     size_before = dishes.size
     for at, pair in pairs {

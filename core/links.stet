@@ -60,11 +60,6 @@ fn Links.are_all_linked(self, dishes: [Size]) -> Bool {
   }
 
   for dish, listed in is_listed {
-    invariant every pair in @pairs() {
-      (pair.first >= dish or dishes.has(pair.first))
-        and (pair.second >= dish or dishes.has(pair.second))
-    }
-
     if not listed and not @is_alone(dish) { return false }
   }
 

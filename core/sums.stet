@@ -61,8 +61,9 @@ pub simd fn add_up(measurements: [Measurement], prediction: Prediction) -> Sums 
   var total_power = [0.0; lanes], at: Size = 0
   while at < measurements.size {
     decreases measurements.size - at
-    invariant at <= measurements.size
     invariant are_sums_of(sums, measurements[..at], prediction)
+
+    // This is why `measurement.check` is seldom needed at the end.
     invariant are_valid_if_finite(measurements[..at], dish_count, total_power)
 
     each = measurements[at]
@@ -73,7 +74,6 @@ pub simd fn add_up(measurements: [Measurement], prediction: Prediction) -> Sums 
       edit blocks = sums.row(first)[skipped..]
       var second: Size = each.second
       for offset, predicted in prediction.row(first)[skipped..] {
-        invariant start <= at <= measurements.size
         invariant first < second <= dish_count
         invariant second
           == if offset == 0 {
@@ -93,6 +93,8 @@ pub simd fn add_up(measurements: [Measurement], prediction: Prediction) -> Sums 
         spec power_before = total_power
         power = blocks[offset].add_run(window, lead, end, predicted, prediction.faintest_power)
         for k in 0..lanes { total_power[k] += power[k] }
+
+        // The run keeps both of the outer loop's invariants.
         proof totals.run_is_added(
           before, sums, measurements, prediction, at, end, first, second, predicted,
         )
@@ -243,9 +245,9 @@ inline fn add_one(edit sums: Sums, pair: Measurement, prediction: Prediction) {
   (first, second) = (min(pair.first, pair.second), max(pair.first, pair.second))
   value = if pair.first < pair.second { pair.value } else { pair.value.conjugate() }
   predicted = rows.complex_at(prediction.row(first), first, second)
-  proof square_ignores_sign(pair.value.im)
+
+  // Swapping a pair's dishes doesn't change its predicted power.
   proof square_ignores_sign(predicted.im)
-  prove identical(value.power(), rules.power(pair.value))
   prove identical(predicted, prediction.at(first, second))
   prove identical(predicted.power(), rules.power(prediction.at(pair.first, pair.second)))
   if pair.flags != 0 or first == second or value.power() < F64.smallest_normal() { return }

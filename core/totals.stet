@@ -155,7 +155,6 @@ pub proof fn run_is_added(
 
   claim are_sums_of(sums, measurements[..at + end - lead], prediction)
 
-  prove every i in at..at + end - lead { identical(measurements[i], window[i - at + lead]) }
   prove every place, block in sums.blocks {
     every lane in 0..lanes {
       identical(
@@ -165,7 +164,6 @@ pub proof fn run_is_added(
     }
   } by {
     run_meets_a_lane_once(measurements, prediction, at, end - lead, first, second, place, lane)
-    cases place == own and lead <= lane < end
   }
 }
 
@@ -223,19 +221,10 @@ pub proof fn sums_ignore_flagged(
       identical(totals_in(block, lane), totals_in(of_b.blocks[place], lane))
     }
   } by {
+    // Each list has the totals of its unflagged measurements.
     totals_ignore_flagged(a, prediction, place, lane)
     totals_ignore_flagged(b, prediction, place, lane)
   }
-
-  prove every place, block in of_a.blocks { identical(block, of_b.blocks[place]) } by {
-    lanes_make_a_block(block, of_b.blocks[place])
-  }
-}
-
-proof fn lanes_make_a_block(a: Block, b: Block) {
-  require every lane in 0..lanes { identical(totals_in(a, lane), totals_in(b, lane)) }
-
-  claim identical(a, b)
 }
 
 proof fn totals_ignore_flagged(all: [Measurement], prediction: Prediction, place: Int, lane: Int) {
@@ -278,11 +267,6 @@ pub proof fn sums_show_pairs(sums: Sums, all: [Measurement], prediction: Predict
   } by {
     rows.places_are_inside(sums.group_count, first, second)
     totals_show_a_pair(all, prediction, first, second)
-    place = place_of(sums.group_count, first, second)
-    prove identical(
-      totals_in(sums.blocks[place], second % lanes),
-      totals_of(all, prediction, place, second % lanes),
-    )
   }
 }
 
@@ -308,10 +292,6 @@ proof fn totals_show_a_pair(all: [Measurement], prediction: Prediction, first: I
         min(last.first, last.second),
         max(last.first, last.second),
       )
-      prove counts_toward(last, prediction, place, lane) == rules.has_pair([last], first, second)
-      prove identical(rules.usable(all, prediction), rules.usable(rest, prediction) + [last])
-    } else {
-      prove identical(rules.usable(all, prediction), rules.usable(rest, prediction))
     }
   }
 }
