@@ -111,6 +111,8 @@ pub fn calibrate(
     rules.is_fair(found, measurements, options, prediction.dish_count)
   }
 
+  claim terminates
+
   dishes = verdicts.judge(measurements, prediction, options)
   Calibration { dishes, measurements: correcting.correct(measurements, dishes, prediction) }
 }

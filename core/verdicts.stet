@@ -39,6 +39,8 @@ pub type Reason = no_chain | ambiguous
 
 // What to multiply the dish's signal by, or none if it wasn't solved.
 pub fn Verdict.correction(self) -> Complex? {
+  claim identical(result, if self is :solved(own) { some(rules.inverse(own.gain)) } else { none })
+
   if self is :solved(solution) { solution.correction() } else { none }
 }
 
@@ -142,13 +144,21 @@ fn Inquiry.start(
   }
 }
 
+// Each look sets a dish aside, or else is the last.
+spec fn Inquiry.looks_left(self) -> Int {
+  if @is_over { 0 } else { @verdicts.size - @faulty_count + 1 }
+}
+
 // Goes on until it's over, or the quick solver gives up.
 fn Inquiry.go_on_quickly(edit self, exact: Sums) {
   proved require shows_pairs(exact, @usable, @verdicts.size)
 
   claim if fails found { found is :poor_fit | :not_settled | :out_of_range }
+  claim if succeeds { @looks_left() <= (old self).looks_left() }
 
   while not @is_over {
+    decreases @looks_left()
+
     matrix = @coarse else return
     finding = quick.examine(exact, matrix, @options) else return
     if not links.confirms(finding, exact, @verdicts, @options.reference, @usable) { return }
@@ -166,6 +176,7 @@ fn Inquiry.finish(edit self, take pairs: List<Measurement>, exact: Sums) {
 
   matrix = Matrix.of(exact, @verdicts.size)
   while not @is_over {
+    decreases @looks_left()
     invariant every pair in pairs { rules.has_real_dishes(pair, @verdicts.size) }
     invariant identical(sound_pairs(pairs, @verdicts), sound_pairs(@usable, @verdicts))
 
@@ -195,6 +206,8 @@ fn Inquiry.finish(edit self, take pairs: List<Measurement>, exact: Sums) {
 fn Inquiry.act_on(edit self, finding: Finding) {
   proved require not @is_over, finding.suits(sound_pairs(@usable, @verdicts), @options.reference)
   proved require if finding is :culprit(culprit) { culprit.misfit >= @options.max_misfit }
+
+  claim if succeeds { @looks_left() < (old self).looks_left() }
 
   match finding {
     :culprit(culprit) => @set_aside(culprit)
