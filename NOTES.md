@@ -9,12 +9,14 @@
 - **One number for each pair** is read as one polarization, at one frequency and one moment. There are no weights.
 
 ## Rules that must always hold
-1. What's in a flagged measurement never changes any dish's correction or verdict.
+1. What's in a flagged measurement never changes any dish's correction or verdict, and never makes a call fail.
 2. Every measurement comes back in its place, with its own pair of dishes and exactly its own flags.
-3. A dish with no usable chain of pairs to the reference dish is reported as unsolved, and gets no correction.
+3. A dish with no usable chain of pairs to the reference dish is reported as unsolved, and gets no correction. A chain through a faulty dish doesn't count.
 4. A dish that fits too badly is never given a correction, and doesn't spoil the other dishes' corrections.
 5. With the default tolerance, corrections match the plain version's to within one part in a million.
 6. A call that can't find the answer says so. It never returns a gain that's zero, infinite or still moving.
+7. A dish that has a chain with no faulty dish on it is solved, unless the pairs among such dishes have no odd loop.
+8. A corrected value comes from its own measurement and its own two dishes' gains, and its residual from its own pair's prediction.
 
 ## Other rules
 - A pair is usable if it isn't flagged, joins two different dishes, measured something, and should see something.
@@ -25,5 +27,5 @@
 - Only whole dishes are set aside. One wild value that nobody flagged costs one of its two dishes.
 - A search that runs out of rounds can still show a dish to be faulty. Only the last search, whose gains are returned, has to settle.
 - Once the reference is found faulty, no more dishes are examined. So a wrong list of sources ends either that way or in `:poor_fit`.
-- A faulty dish's misfit is right to about six decimal places, whatever the tolerance.
+- A faulty dish's misfit is right to about six decimal places, however tight the tolerance. If the search that blamed it ran out of rounds, it's the misfit at that point, which can be off in the third place.
 - A flux may be negative.

@@ -58,7 +58,7 @@ A misfit isn't an error bar. A dish with few pairs fits well whatever it measure
 |-|-|-|
 | `reference` | 0 | The dish whose phase is zero. If it's faulty, the rest are unsolved, so call again with another. |
 | `max_misfit` | 0.3 | Keep it above the noise's share of a measurement. Raise it for faint sources, and lower it to catch milder faults. |
-| `tolerance` | 1e-9 | How near to its best value each gain should be, as a share of itself. |
+| `tolerance` | 1e-9 | How near to its best value each gain should be, as a share of itself. The search estimates that, and has been seen to miss by about twice as much. |
 | `max_rounds` | 100,000 | A full array needs about 20, and a long thin chain of pairs may need more than the default. |
 
 Both calls fail with a `Problem` that prints its reason. Apart from bad input, that's `:poor_fit` if half of the linked dishes would be faulty, `:not_settled` if the rounds run out, and `:out_of_range` if 64-bit floats can't hold the numbers. NOTES.md has the finer rules.
@@ -80,21 +80,43 @@ It has two solvers, and chooses for itself. The quick one needs at least 16 dish
 Memory grows with the square of the number of dishes. A run with 4,096 dishes and 2,000 sources took 1 s and 1.0 GB. Flag strong interference first: an unflagged value 100,000 times too large is isolated, but can use up `max_rounds` on the way, which takes about half a second for 197 dishes.
 
 ## What's proved
-These hold for every call of `calibrate` that returns a result.
-- Every measurement comes back in its place, with its own dishes and exactly its own flags. It has a corrected value exactly when both of its dishes were solved.
-- A solved dish's reported misfit is under `max_misfit`, and a faulty dish's isn't. Working out the misfit is only tested.
+These are about the public `calibrate`, whichever solver it uses. The claims are in dishcal.stet and proved.stet.
 
-Every call also checks that the gains have settled, and that none is zero or infinite.
+**Flagged measurements**
+- If a call returns a result, changing, adding or removing flagged measurements changes no verdict and no gain, by even a bit. Nor can it make the call fail or panic, whatever they hold, as long as their dishes exist.
+- Every measurement comes back in its place, with its own dishes and exactly its own flags.
+
+**Chains,** in every result
+- A dish with no chain of usable pairs to the reference dish is in `unsolved()`, as `:no_chain`, and has no correction.
+- A dish whose every chain passes through a faulty dish is too, unless it's faulty itself.
+- A dish that has a chain with no faulty dish on it is never said to have none. Those dishes are all solved if their usable pairs have an odd loop, and otherwise all `:ambiguous`. So if every pair is usable, and the reference and two other dishes aren't faulty, no dish is unsolved.
+
+**Values,** in every result
+- A measurement has a corrected value exactly when both of its dishes were solved. That's its own value times its first dish's correction and the conjugate of its second's, and its residual is that minus its own pair's prediction.
+- A correction times its gain is 1 to about 14 digits, for gains from 1e-12 to 1e12.
+- A solved dish's reported misfit is under `max_misfit`, and a faulty dish's isn't.
+
+**Failures**
+- A call with a bad measurement or option never returns a result, and a failure only names one that's really bad. Good input can only fail with `:poor_fit`, `:not_settled` or `:out_of_range`.
+- No call runs forever.
+
+### Where the proofs stop
+- They don't say that a gain or a misfit has the right value, and so they don't say which dishes are faulty. A version that always blamed the reference, or always failed with `:not_settled`, would keep them all.
+- They don't say that the solvers never panic.
+- They take the predictions as `Prediction.at` gives them. Apart from that, core/rules.stet defines "usable" without the package's code, and the code's three versions of that rule are each proved to follow it. So is `predict`'s limit on how faint a usable pair can be.
+
+## What's checked on every call
+- That the gains have settled, by the search's own estimate, and that none is zero or infinite. Otherwise the call fails.
+- That the quick solver is right about which dishes are linked, and that they have an odd loop. Otherwise the general solver decides. The rules about chains rest on the proofs of that check and of the general solver's search for chains.
 
 ## What's only tested
-- That two calls whose measurements differ only in flagged ones give the same verdicts and gains, to the bit (proved.stet).
-- That a dish with no chain of usable pairs to the reference dish is in `unsolved()`, and that a dish that has a chain with no faulty dish on it is never said to have none.
 - **Corrections match the plain version's to one part in a million,** with the default tolerance, and the verdicts are the same. The plain version (tests/plain.stet) takes a sine for each pair and source, follows the general solver's method one number at a time, and shares no code with the package. The two are compared on random arrays with noise, flags and faults, and at both sizes in the table on the real vector instructions. Where dishes tie for the worst fit, or noise keeps a search from settling, rounding can decide which is set aside, and the two may then differ.
 - That the quick solver finds the general one's gains, and gives up on arrays that don't suit it.
 - That textbook StEFCal finds the same corrections, on random arrays without faults and on the full-size ones with them. Faults can leave several locally best fits, and then StEFCal may end at a different one. Neither method is sure to find the best.
-- The predictions, the corrected values and the residuals, and that the number of cores changes none of them.
+- The predictions, and that the number of cores changes no answer.
 - That the true gains are found, that the right dishes are set aside, and that the rest then come out just as if those had been flagged.
-- That a chain through a faulty dish doesn't count, and that gains which the pairs don't determine aren't returned.
-- That bad input is refused, and that good input gives a result and doesn't panic, whatever its flagged values hold.
+- That too few rounds give a failure and never other gains, and that `:poor_fit` comes at half of the linked dishes.
+- That good input gives a result, and that values of any size give no panic, and no correction that leaves large residuals.
+- That `predict` refuses bad input.
 
 All of the test data is simulated.
