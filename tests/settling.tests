@@ -3,7 +3,7 @@
 import dishcal { Options, Verdict }
 import random
 import ./plain
-import ./simulation { Observation, observe }
+import ./simulation { Observation, observe, observe_double }
 
 fn are_within(found: [Verdict], best: [Verdict], tolerance: F64) -> Bool {
   for dish, verdict in found {
@@ -74,4 +74,20 @@ test "gains are within the tolerance where the quick solver's wouldn't be" {
   found = seen.calibrate(Options { max_rounds: 500 }).dishes
   best = seen.calibrate_plainly(Options { tolerance: 1e-11, max_rounds: 5000 })
   expect simulation.agree(found, best) and are_within(found, best, 1e-9)
+}
+
+// Only the faint pairs say whether the even dishes are loud and the odd ones quiet, or the reverse.
+test "gains that move too slowly to see aren't returned, by either solver" {
+  var rng = random.new(1)
+  seen = observe_double(edit rng, each(3, 20), alike: 3e-6, unlike: 1.0)
+  expect seen.calibrate(Options { max_rounds: 500 }) fails :not_settled
+}
+
+test "a loose tolerance is met where a single pair makes all of the odd loops" {
+  var rng = random.new(1)
+  var seen = observe(edit rng, 64)
+  seen.flag_where((first, second) => first % 2 == second % 2 and (first, second) != (0, 2))
+  result = seen.calibrate(Options { tolerance: 0.01 })
+  expect result.unsolved() == [] and result.faulty() == []
+  expect seen.is_recovered(result.dishes, 0.01)
 }

@@ -35,7 +35,7 @@ pub data Observation {
   measurements: List<Measurement>,
 }
 
-// Measures each pair once. The noise is in the units of flux, and comes before the gains.
+// Makes up the dishes, their gains and the sky, and measures each pair.
 pub fn observe(
   edit rng: Rng,
   dish_count: Size,
@@ -46,20 +46,49 @@ pub fn observe(
   sky = sources(edit rng, source_count)
   gains =
     List.filled_by(dish_count, _ => plain.polar(within(edit rng, 1.0).exp2(), within(edit rng, pi)))
-  var measurements = List<Measurement>()
-  for first in 0..dish_count {
-    for second in first + 1..dish_count {
-      clean = plain.predict(positions[first], positions[second], sky, frequency)
+  var seen = Observation { dishes: positions, sources: sky, gains, measurements: [] }
+  seen.measure(edit rng, noise)
+  seen
+}
+
+// Measures each pair once, afresh. The noise is in the units of flux, and comes before the gains.
+pub fn Observation.measure(edit self, edit rng: Rng, noise: F64 = 0.0) {
+  @measurements.clear()
+  for first in 0..@dishes.size {
+    for second in first + 1..@dishes.size {
+      clean = plain.predict(@dishes[first], @dishes[second], @sources, frequency)
       noisy = plain.add(clean, hiss(edit rng, noise))
-      measurements.push(Measurement {
+      @measurements.push(Measurement {
         first,
         second,
-        value: plain.distort(gains[first], gains[second], noisy),
+        value: plain.distort(@gains[first], @gains[second], noisy),
       })
     }
   }
+}
 
-  Observation { dishes: positions, sources: sky, gains, measurements }
+// Dishes in a row under two sources. Two even dishes or two odd ones should see a flux of `alike`,
+// and an even one with an odd one should see `unlike`.
+pub fn observe_double(
+  edit rng: Rng,
+  dish_count: Size,
+  alike: F64,
+  unlike: F64,
+  noise: F64 = 0.0,
+) -> Observation {
+  (l, wavelength) = (0.01, 299_792_458.0 / frequency)
+  var seen = observe(edit rng, dish_count)
+  for at, edit dish in seen.dishes {
+    dish = Position { u: F64(at) * wavelength / (2.0 * l), v: 0.0, w: 0.0 }
+  }
+
+  seen.sources = [
+    Source { l: 0.0, m: 0.0, flux: (alike + unlike) / 2.0 },
+    Source { l, m: 0.0, flux: (alike - unlike) / 2.0 },
+  ]
+
+  seen.measure(edit rng, noise)
+  seen
 }
 
 pub fn hiss(edit rng: Rng, size: F64) -> Complex {
