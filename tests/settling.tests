@@ -1,6 +1,6 @@
 // A gain that's returned has to be the best one, on the arrays where a search could stop too soon.
 
-import dishcal { Options, Verdict }
+import dishcal { Calibration, Options, Verdict }
 import random
 import ./plain
 import ./simulation { Observation, observe, observe_double }
@@ -90,4 +90,46 @@ test "a loose tolerance is met where a single pair makes all of the odd loops" {
   result = seen.calibrate(Options { tolerance: 0.01 })
   expect result.unsolved() == [] and result.faulty() == []
   expect seen.is_recovered(result.dishes, 0.01)
+}
+
+// Returns none if the call says that the gains didn't settle. No dish is blamed for the noise.
+fn settled(seen: Observation, tolerance: F64) -> Calibration? {
+  seen.calibrate(Options { tolerance, max_misfit: 1.0, max_rounds: 2000 }) catch :not_settled {
+    return none
+  }
+}
+
+test "however faint some pairs are, perfect measurements give the true gains or none" (seed: u32) {
+  var rng = random.new(seed)
+  faint = F64(10).pow(-5.9 * rng.float())
+  tolerance = F64(10).pow(-1.0 - 8.0 * rng.float())
+  (alike, unlike) = if rng.chance(0.5) { (faint, 1.0) } else { (1.0, faint) }
+  seen = observe_double(edit rng, rng.between(3, 26), alike, unlike)
+  match settled(seen, tolerance) {
+    some(result) => {
+      expect result.unsolved() == [] and result.faulty() == []
+      expect seen.is_recovered(result.dishes, tolerance)
+    }
+    none => expect faint < 0.2
+  }
+}
+
+// Turning one cluster changes no other pair, so the best fit leaves no phase error in the bridge.
+test "however faint the pair that bridges two noisy clusters, its phase is fitted" (seed: u32) {
+  var rng = random.new(seed)
+  faint = F64(10).pow(-5.9 * rng.float())
+  tolerance = F64(10).pow(-1.0 - 8.0 * rng.float())
+  var seen = observe_double(edit rng, rng.between(6, 12), alike: 1.0, unlike: faint)
+  seen.flag_where((first, second) => first % 2 != second % 2 and (first, second) != (0, 1))
+  for edit each in seen.measurements {
+    each.value = plain.multiply(each.value, plain.polar(1.0, 0.1 * rng.normal()))
+  }
+
+  match settled(seen, tolerance) {
+    some(result) => {
+      expect result.measurements[0].corrected is some(bridge)
+        and bridge.value.phase().abs() <= tolerance
+    }
+    none => expect faint < 0.5
+  }
 }
