@@ -10,6 +10,7 @@
 // taken as an anchor. Later rounds use the coarse matrix only for the small change since the
 // anchor, so its rounding no longer matters.
 
+import random
 import ./coarse { Coarse, CoarseRow }
 import ./complex { Complex }
 import ./rows { ComplexRow, Lane, Row, lanes, row_of, total }
@@ -25,6 +26,9 @@ const patience = 40
 
 // How near the coarse matrix alone can get, as a root-mean-square share.
 const rough_tolerance = 4e-7
+
+// Two rough searches have met when their weights differ by less than this share.
+const meeting_gap = 1e-5
 
 // Squared misfits that differ by less than this are too close to call from a rough fit.
 const rough_margin = 1e-4
@@ -76,6 +80,8 @@ internal fn examine(exact: Sums, matrix: Coarse, options: Options) -> Finding? {
     if not (misfit >= options.max_misfit) { return none }
     return :culprit(Culprit { dish: survey.worst_dish, misfit, linked_count: balance.dish_count })
   }
+
+  if not balance.is_firm(matrix) { return none }
 
   // A gain also takes on the reference's error, and one that explains little is small for its
   // weight. The weights add about a misfit times their root-mean-square error.
@@ -230,6 +236,33 @@ simd fn Balance.is_in_range(self) -> Bool {
   }
 
   total(misses) == 0.0
+}
+
+// Whether the weights soon come back after a random nudge. If they don't, only faint pairs tie some
+// dishes down, and their gains would move too slowly for the steps to show how wrong they are.
+simd fn Balance.is_firm(self, matrix: Coarse) -> Bool {
+  var twin = copy self, rng = random.new(1)
+  for edit group in twin.groups {
+    for edit weight in group.weight { weight *= 0.5 + rng.float() }
+  }
+
+  for _ in 0..patience {
+    twin.weigh(matrix)
+    _ = twin.step()
+    var misses = zeros
+    for at, group in @groups {
+      (own, theirs) = (group.weight, twin.groups[at].weight)
+      misses = row_of(k => if (theirs[k] - own[k]).abs() <= meeting_gap * own[k] {
+        misses[k]
+      } else {
+        1.0
+      })
+    }
+
+    if total(misses) == 0.0 { return true }
+  }
+
+  false
 }
 
 // The search for the gains.

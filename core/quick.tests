@@ -16,7 +16,7 @@ fn in_turn(seen: Observation, reference: Int = 0) -> Fit {
   (prediction, count) = (seen.prediction(), seen.dishes.size)
   linked = chains.follow(measurement.usable(seen.measurements, prediction), count, reference)
   matrix = Matrix.of(sums.add_up(seen.measurements, prediction), count)
-  matrix.fit(linked.dishes, Effort { tolerance: 1e-12, max_rounds: 200 })
+  matrix.fit(linked.dishes, Effort { tolerance: 1e-12, max_rounds: 200, max_misfit: 1.0 })
 }
 
 fn scale_dish(edit seen: Observation, dish: Int, factor: F64) {

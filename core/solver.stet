@@ -10,6 +10,7 @@
 // Both searches visit the dishes in turn, and give each its best value for the others' latest ones.
 // That never makes the fit worse, so it needs no damping.
 
+import random
 import ./complex { Complex }
 import ./rows { Row, lanes, total }
 import ./rules
@@ -18,8 +19,15 @@ import ./sums { Block, Sums, Votes, empty_block }
 // The whole dish-by-dish matrix, which has each pair in the rows of both of its dishes.
 internal type Matrix { group_count: Size, blocks: List<Block> }
 
+// The gains so far, in the order of the dishes that are being fitted, and the votes that they cast.
+type Guess { gains: List<Complex>, votes: List<Votes<F64>> }
+
+// How far apart two searches start, and how near they have to come, as shares of a gain.
+const nudge = 3e-4
+const meeting_gap = 1e-9
+
 // How long to search.
-internal data Effort { tolerance: F64, max_rounds: Int }
+internal data Effort { tolerance: F64, max_rounds: Int, max_misfit: F64 }
 
 // The largest relative step that counts as settled. A slow search is still far from its end when
 // its steps are small, so the tolerance has to cover as many rounds again.
@@ -62,20 +70,25 @@ inline fn Matrix.row(self, dish: Size) -> [Block] { @blocks[dish * @group_count.
 internal simd fn Matrix.fit(self, dishes: [Size], effort: Effort) -> Fit {
   var weights = List.filled(@group_count, [0.0; lanes])
   have_weights_settled = @balance(dishes, edit weights, effort)
-  var votes =
-    List.filled(@group_count, Votes { re: [0.0; lanes], im: [0.0; lanes], power: [0.0; lanes] })
-  var gains = @first_guesses(dishes, weights, edit votes)
-  have_gains_settled = @refine(dishes, weights, edit votes, edit gains, effort)
+  var guess = @first_guess(dishes, weights)
+  have_gains_settled = @refine(dishes, weights, edit guess, effort)
+  Fit {
+    dishes,
+    solutions: @solutions(dishes, weights, guess),
+    has_settled: have_weights_settled and have_gains_settled,
+  }
+}
 
+simd fn Matrix.solutions(self, dishes: [Size], weights: [Row], guess: Guess) -> List<Solution> {
   var solutions = List<Solution>()
   for at, dish in dishes {
-    (pull, stiffness) = weigh_votes(@row(dish), votes)
+    (pull, stiffness) = weigh_votes(@row(dish), guess.votes)
     explained = best_gain(pull, stiffness).times(pull.conjugate()).re
     unexplained = 1.0 - explained / measured_power(@row(dish), weights)
-    solutions.push(Solution { gain: gains[at], misfit: misfit_of(unexplained) })
+    solutions.push(Solution { gain: guess.gains[at], misfit: misfit_of(unexplained) })
   }
 
-  Fit { dishes, solutions, has_settled: have_weights_settled and have_gains_settled }
+  solutions
 }
 
 // Finds the weights, which start at zero, and returns whether they settled.
@@ -107,12 +120,9 @@ simd fn Matrix.balance(self, dishes: [Size], edit weights: [Row], effort: Effort
 // Takes each amplitude from the dish's weight, and each phase from the dishes before it. That's
 // exact for data without noise. Starting all the phases at zero could leave a ring of dishes stuck
 // with a whole extra turn spread around it.
-simd fn Matrix.first_guesses(
-  self,
-  dishes: [Size],
-  weights: [Row],
-  edit votes: [Votes<F64>],
-) -> List<Complex> {
+simd fn Matrix.first_guess(self, dishes: [Size], weights: [Row]) -> Guess {
+  var votes =
+    List.filled(@group_count, Votes { re: [0.0; lanes], im: [0.0; lanes], power: [0.0; lanes] })
   var gains = List<Complex>()
   for dish in dishes {
     weight = weights[dish / lanes][dish % lanes]
@@ -124,33 +134,76 @@ simd fn Matrix.first_guesses(
     gains.push(gain)
   }
 
-  gains
+  Guess { gains, votes }
 }
 
 // Improves the gains, and returns whether they settled.
+//
+// Small steps don't show that by themselves. Gains that only faint pairs tie down barely move,
+// however wrong they are. So a twin search starts from nudged gains, and the two have to meet.
 simd fn Matrix.refine(
   self,
   dishes: [Size],
   weights: [Row],
-  edit votes: [Votes<F64>],
-  edit gains: [Complex],
+  edit guess: Guess,
   effort: Effort,
 ) -> Bool {
+  var twin = guess.nudged(dishes, weights), are_apart = true
   for round in 0..effort.max_rounds {
-    settled_step = effort.settled_step(round)
-    var has_moved = false
-    for at, dish in dishes {
-      weight = weights[dish / lanes][dish % lanes]
-      (pull, stiffness) = weigh_votes(@row(dish), votes)
-      gain = best_gain(pull, stiffness)
-      cast_vote(edit votes, dish, weight, gain)
-
-      // A dish that fits has weight * |gain|^2 near 1, so this measures a relative step.
-      step = gain.minus(replace(edit gains[at], gain))
-      has_moved |= step.power() * weight > settled_step * settled_step
+    step = @improve(dishes, weights, edit guess)
+    if are_apart {
+      _ = @improve(dishes, weights, edit twin)
+      are_apart = guess.is_apart_from(twin, dishes, weights)
     }
 
-    if not has_moved { return true }
+    if step > effort.settled_step(round) { continue }
+    if not are_apart { return true }
+
+    // Gains that will only be used to blame a dish needn't wait, since the misfits barely change.
+    if @solutions(dishes, weights, guess).any(each => each.misfit >= effort.max_misfit) {
+      return true
+    }
+  }
+
+  false
+}
+
+// Does one round, and returns its largest relative step.
+inline fn Matrix.improve(self, dishes: [Size], weights: [Row], edit guess: Guess) -> F64 {
+  var largest = 0.0
+  for at, dish in dishes {
+    weight = weights[dish / lanes][dish % lanes]
+    (pull, stiffness) = weigh_votes(@row(dish), guess.votes)
+    gain = best_gain(pull, stiffness)
+    cast_vote(edit guess.votes, dish, weight, gain)
+
+    // A dish that fits has weight * |gain|^2 near 1, so this measures a relative step.
+    step = gain.minus(replace(edit guess.gains[at], gain)).power() * weight
+    if step > largest { largest = step }
+  }
+
+  largest.sqrt()
+}
+
+// The nudges are the same on every call. They're random so that they don't cancel in any cluster.
+fn Guess.nudged(self, dishes: [Size], weights: [Row]) -> Guess {
+  var twin = copy self, rng = random.new(1)
+  for at, dish in dishes {
+    factor = Complex { re: 1.0 + nudge * rng.float(), im: nudge * rng.float() }
+    twin.gains[at] = @gains[at].times(factor)
+    cast_vote(edit twin.votes, dish, weights[dish / lanes][dish % lanes], twin.gains[at])
+  }
+
+  twin
+}
+
+// Turning all the gains together changes no pair, so that doesn't count as a difference.
+fn Guess.is_apart_from(self, twin: Guess, dishes: [Size], weights: [Row]) -> Bool {
+  offset = @gains[0].times(twin.gains[0].conjugate())
+  turn = offset.scaled(1.0 / offset.amplitude())
+  for at, dish in dishes {
+    gap = @gains[at].minus(twin.gains[at].times(turn))
+    if gap.power() * weights[dish / lanes][dish % lanes] > meeting_gap * meeting_gap { return true }
   }
 
   false

@@ -285,7 +285,9 @@ fn Options.check(self, dish_count: Size) {
   if @max_rounds < 1 { fail Problem.bad_option(:max_rounds) }
 }
 
-fn Options.effort(self) -> Effort { Effort { tolerance: @tolerance, max_rounds: @max_rounds } }
+fn Options.effort(self) -> Effort {
+  Effort { tolerance: @tolerance, max_rounds: @max_rounds, max_misfit: @max_misfit }
+}
 
 // Turns all the gains together until the first, which is the reference's, has no phase.
 fn referenced(fit: Fit) -> List<Solution> {

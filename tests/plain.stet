@@ -3,6 +3,7 @@
 
 import dishcal { Complex, Measurement, Options, Position, Problem, Solution, Source, Verdict }
 import math { tau }
+import random
 
 pub fn polar(amplitude: F64, phase: F64) -> Complex {
   Complex { re: amplitude * phase.cos(), im: amplitude * phase.sin() }
@@ -204,20 +205,45 @@ fn Search.best_gains(self, weights: [F64]) -> (List<Complex>, Bool) {
     gains[dish] = polar(1.0 / weights[dish].sqrt(), phase)
   }
 
+  // The gains haven't settled until a search from nudged ones has met them.
+  var twin = copy gains, rng = random.new(1), are_apart = true
+  for dish in @linked {
+    twin[dish] =
+      multiply(gains[dish], Complex { re: 1.0 + 3e-4 * rng.float(), im: 3e-4 * rng.float() })
+  }
+
   for round in 1..=@options.max_rounds {
-    before = copy gains
-    var has_moved = false
-    for dish in @linked {
-      best = best_gain(@links_of[dish], weights, if @method is :in_turn { gains } else { before })
-      step = distance(best, before[dish]) * weights[dish].sqrt()
-      has_moved |= step * F64(round) > @options.tolerance
-      gains[dish] = if @method is :in_turn { best } else { scale(add(before[dish], best), 0.5) }
+    step = @improve(weights, edit gains)
+    if are_apart {
+      _ = @improve(weights, edit twin)
+      turn = polar(1.0, angle(gains[@options.reference]) - angle(twin[@options.reference]))
+      are_apart = @linked.any(
+        dish => distance(gains[dish], multiply(twin[dish], turn)) * weights[dish].sqrt() > 1e-9
+      )
     }
 
-    if not has_moved { return (gains, true) }
+    if step * F64(round) > @options.tolerance { continue }
+    if not are_apart
+        or @linked.any(dish => misfit_of(@links_of[dish], weights, gains) >= @options.max_misfit) {
+      return (gains, true)
+    }
   }
 
   (gains, false)
+}
+
+// Does one round, and returns its largest relative step.
+fn Search.improve(self, weights: [F64], edit gains: [Complex]) -> F64 {
+  before = copy gains
+  var largest = 0.0
+  for dish in @linked {
+    best = best_gain(@links_of[dish], weights, if @method is :in_turn { gains } else { before })
+    step = distance(best, before[dish]) * weights[dish].sqrt()
+    if step > largest { largest = step }
+    gains[dish] = if @method is :in_turn { best } else { scale(add(before[dish], best), 0.5) }
+  }
+
+  largest
 }
 
 // A dish's least-squares gain, given its partners'. It's zero while all of theirs are.
