@@ -133,3 +133,11 @@ test "however faint the pair that bridges two noisy clusters, its phase is fitte
     none => expect faint < 0.5
   }
 }
+
+test "a search that's cut short doesn't blame sound dishes for a loud one" {
+  var rng = random.new(1)
+  var seen = observe(edit rng, 19, noise: 0.3)
+  seen.break_dish(edit rng, 2, :loud_hiss)
+  expect seen.calibrate().faulty() == [2]
+  expect seen.calibrate(Options { max_rounds: each(1..6) }) fails :not_settled
+}
