@@ -3,7 +3,7 @@
 import dishcal { Calibration, Options, Verdict }
 import random
 import ./plain
-import ./simulation { Observation, observe, observe_double }
+import ./simulation { Fault, Observation, observe, observe_double }
 
 fn are_within(found: [Verdict], best: [Verdict], tolerance: F64) -> Bool {
   for dish, verdict in found {
@@ -140,4 +140,24 @@ test "a search that's cut short doesn't blame sound dishes for a loud one" {
   seen.break_dish(edit rng, 2, :loud_hiss)
   expect seen.calibrate().faulty() == [2]
   expect seen.calibrate(Options { max_rounds: each(1..6) }) fails :not_settled
+}
+
+test "however few rounds are allowed, only a dish with a bad measurement is blamed" (
+  seed: u32,
+  faults: [Fault; 2],
+) {
+  var rng = random.new(seed)
+  var seen = observe(edit rng, rng.between(16, 22), noise: 0.2)
+  var suspects = rng.sample(List.filled_by(seen.dishes.size, dish => dish), rng.below(3))
+  for at, dish in suspects { seen.break_dish(edit rng, dish, faults[at]) }
+  if rng.chance(0.5) {
+    edit wild = seen.measurements[rng.below(seen.measurements.size)]
+    wild.value.re = F64(10).pow(2.0 + 10.0 * rng.float())
+    suspects.extend([wild.first, wild.second])
+  }
+
+  for max_rounds in 1..20 {
+    result = seen.calibrate(Options { max_rounds }) catch :not_settled { continue }
+    expect result.faulty().all(dish => suspects.has(dish))
+  }
 }
