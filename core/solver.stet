@@ -12,6 +12,7 @@
 
 import random
 import ./complex { Complex }
+import ./problem { Problem }
 import ./rows { Row, lanes, total }
 import ./rules
 import ./sums { Block, Sums, Votes, empty_block }
@@ -25,6 +26,10 @@ type Guess { gains: List<Complex>, votes: List<Votes<F64>> }
 // How far apart two searches start, and how near they have to come, as shares of a gain.
 const nudge = 3e-4
 const meeting_gap = 1e-9
+
+// A search that has run out of rounds can still blame a dish, if its steps are under this share. A
+// wild value can keep the weights creeping for very long, while the same two dishes fit worst.
+const creeping_step = 0.01
 
 // How long to search.
 internal data Effort { tolerance: F64, max_rounds: Int, max_misfit: F64 }
@@ -66,7 +71,8 @@ internal simd fn Matrix.of(halves: Sums, dish_count: Size) -> Matrix {
 inline fn Matrix.row(self, dish: Size) -> [Block] { @blocks[dish * @group_count..][..@group_count] }
 
 // Fits the given dishes to the pairs among them, and ignores all other pairs. Each dish after the
-// first has to share a pair with one before it.
+// first has to share a pair with one before it. This fails if the rounds run out so soon that even
+// the misfits mean nothing.
 internal simd fn Matrix.fit(self, dishes: [Size], effort: Effort) -> Fit {
   var weights = List.filled(@group_count, [0.0; lanes])
   have_weights_settled = @balance(dishes, edit weights, effort)
@@ -102,18 +108,19 @@ simd fn Matrix.balance(self, dishes: [Size], edit weights: [Row], effort: Effort
     targets.push(target)
   }
 
+  var largest = 0.0
   for round in 0..effort.max_rounds {
-    settled_step = effort.settled_step(round)
-    var has_moved = false
+    largest = 0.0
     for at, dish in dishes {
       weight = targets[at] / measured_power(@row(dish), weights)
-      step = weight - replace(edit weights[dish / lanes][dish % lanes], weight)
-      has_moved |= step.abs() > settled_step * weight
+      step = (weight - replace(edit weights[dish / lanes][dish % lanes], weight)).abs() / weight
+      if step > largest { largest = step }
     }
 
-    if not has_moved { return true }
+    if largest <= effort.settled_step(round) { return true }
   }
 
+  if largest > creeping_step { fail Problem.not_settled }
   false
 }
 
@@ -148,7 +155,7 @@ simd fn Matrix.refine(
   edit guess: Guess,
   effort: Effort,
 ) -> Bool {
-  var twin = guess.nudged(dishes, weights), are_apart = true
+  var twin = guess.nudged(dishes, weights), are_apart = true, step = 0.0
   for round in 0..effort.max_rounds {
     step = @improve(dishes, weights, edit guess)
     if are_apart {
@@ -165,6 +172,7 @@ simd fn Matrix.refine(
     }
   }
 
+  if step > creeping_step { fail Problem.not_settled }
   false
 }
 

@@ -176,18 +176,21 @@ fn Search.balanced_weights(self) -> (List<F64>, Bool) {
   ones = List.filled(@links_of.size, 1.0)
   var weights = copy ones
   for dish in @linked { weights[dish] = best_weight(@links_of[dish], ones).sqrt() }
+  var largest = 0.0
   for round in 1..=@options.max_rounds {
     before = copy weights
-    var has_moved = false
+    largest = 0.0
     for dish in @linked {
       best = best_weight(@links_of[dish], if @method is :in_turn { weights } else { before })
-      has_moved |= (before[dish] / best - 1.0).abs() * F64(round) > @options.tolerance
+      step = (before[dish] / best - 1.0).abs()
+      if step > largest { largest = step }
       weights[dish] = if @method is :in_turn { best } else { (before[dish] * best).sqrt() }
     }
 
-    if not has_moved { return (weights, true) }
+    if largest * F64(round) <= @options.tolerance { return (weights, true) }
   }
 
+  if largest > 0.01 { fail Problem.not_settled }
   (weights, false)
 }
 
@@ -206,7 +209,7 @@ fn Search.best_gains(self, weights: [F64]) -> (List<Complex>, Bool) {
   }
 
   // The gains haven't settled until a search from nudged ones has met them.
-  var twin = copy gains, rng = random.new(1), are_apart = true
+  var twin = copy gains, rng = random.new(1), are_apart = true, step = 0.0
   for dish in @linked {
     twin[dish] =
       multiply(gains[dish], Complex { re: 1.0 + 3e-4 * rng.float(), im: 3e-4 * rng.float() })
@@ -229,6 +232,7 @@ fn Search.best_gains(self, weights: [F64]) -> (List<Complex>, Bool) {
     }
   }
 
+  if step > 0.01 { fail Problem.not_settled }
   (gains, false)
 }
 
