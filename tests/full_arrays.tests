@@ -107,3 +107,19 @@ test "gains that are still moving aren't returned" {
   var rng = random.new(5)
   expect observe(edit rng, 20, noise: 0.3).calibrate(Options { max_rounds: 3 }) fails :not_settled
 }
+
+// Without noise or a second source, a wild value's two dishes fit exactly as badly as each other.
+test "a dish that was set aside has no say in which of two tied dishes is blamed" {
+  var rng = random.new(each(0..6))
+  var seen = observe(edit rng, 24, 1)
+  seen.measurements[100].value = plain.multiply(seen.measurements[100].value, plain.polar(1.5, 2.5))
+  seen.break_dish(edit rng, 1, :only_hiss)
+  expect seen.matches_plain()
+}
+
+test "rounding has no say in which of a huge value's two dishes is blamed" {
+  var rng = random.new(each(0..20))
+  var seen = observe(edit rng, 17, 1, noise: 0.2)
+  seen.measurements[69].value = simulation.hiss(edit rng, 1e25)
+  expect seen.matches_plain(Options { reference: seen.measurements[69].second, max_rounds: 2000 })
+}
