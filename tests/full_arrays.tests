@@ -123,3 +123,21 @@ test "rounding has no say in which of a huge value's two dishes is blamed" {
   seen.measurements[69].value = simulation.hiss(edit rng, 1e25)
   expect seen.matches_plain(Options { reference: seen.measurements[69].second, max_rounds: 2000 })
 }
+
+test "it matches the plain version with wild values of any size, and other faults" (
+  seed: u32,
+  fault: Fault?,
+) {
+  var rng = random.new(seed)
+  noise = if rng.chance(0.5) { 0.0 } else { 0.2 }
+  var seen = observe(edit rng, rng.between(12, 24), rng.between(1, 2), noise)
+  if fault is some(kind) { seen.break_dish(edit rng, 1, kind) }
+  var reference = rng.below(seen.dishes.size)
+  for _ in 0..rng.between(1, 3) {
+    edit wild = seen.measurements[rng.below(seen.measurements.size)]
+    wild.value = simulation.hiss(edit rng, F64(10).pow(1.0 + 30.0 * rng.float().powi(3)))
+    if rng.chance(0.3) { reference = wild.second }
+  }
+
+  expect seen.matches_plain(Options { reference, max_rounds: 500 })
+}
