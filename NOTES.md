@@ -25,6 +25,7 @@
 - A measurement that's flagged or otherwise unusable is still corrected if both of its dishes were solved. No flag is ever added.
 - An unflagged value that's NaN, infinite or over about 1e154 fails the call. A flagged one may hold anything, but its dishes have to exist.
 - Only whole dishes are set aside. One wild value that nobody flagged costs one of its two dishes.
+- Dishes whose misfits are within a millionth of the worst are tied. The one with the lowest number is set aside, but never the reference while another is tied with it.
 - A search that runs out of rounds can still show a dish to be faulty, if its last steps were under 1%. Otherwise the call fails with `:not_settled`. Only the last search, whose gains are returned, has to settle.
 - Once the reference is found faulty, no more dishes are examined. So a wrong list of sources ends either that way or in `:poor_fit`.
 - A faulty dish's misfit is right to about six decimal places, however tight the tolerance. If the search that blamed it ran out of rounds, it's the misfit at that point, which can be off in the third place.

@@ -98,12 +98,6 @@ internal fn examine(exact: Sums, matrix: Coarse, options: Options) -> Finding? {
     search.anchor(balance, exact)
   }
 
-  // Two dishes that share a wild value can tie, and solver.stet settles which is blamed.
-  if survey.worst > limit - rough_margin {
-    last = search.survey(balance)
-    if last.worst - last.next < 1e-7 { return none }
-  }
-
   :fit(search.fit(balance, options.reference))
 }
 
@@ -401,6 +395,7 @@ inline fn Gains.unexplained(self, power: Row) -> Row {
 // The squares of the dishes' misfits, where `next` is the second worst.
 type Survey { worst_dish: Size, worst: F64, next: F64, best: F64, mean: F64 }
 
+// This has to come before any anchor, which gives a misfit to the dishes that were set aside too.
 simd fn Search.survey(self, balance: Balance) -> Survey {
   var worst = zeros, next = zeros, best = [1.0; lanes], sum = zeros, worst_group = [0; lanes]
   for at, group in @groups {

@@ -265,13 +265,24 @@ fn record(edit verdicts: [Verdict], dishes: [Size], reached: [Verdict]) {
   for at, dish in dishes { verdicts[dish] = reached[at] }
 }
 
-// Returns none if every dish fits well enough.
+// Misfits that are this close count as equal, or rounding would choose between them.
+const tie_margin = 1e-6
+
+// Returns none if every dish fits well enough. Of dishes that tie, as a wild value's two can, this
+// picks the one with the lowest number, but spares the reference, which all the others need.
 fn worst_of(fit: Fit, max_misfit: F64) -> Culprit? {
   if not fit.solutions.all(each => each.misfit.is_finite()) { fail Problem.out_of_range }
-  at = fit.solutions.find_max_by(each => each.misfit) else panic("the reference is linked")
-  misfit = fit.solutions[at].misfit
-  if misfit < max_misfit { return none }
-  Culprit { dish: fit.dishes[at], misfit, linked_count: fit.dishes.size }
+  worst = fit.solutions.max_by(each => each.misfit) else panic("the reference is linked")
+  if worst.misfit < max_misfit { return none }
+
+  var tied = List<Culprit>()
+  for at, Solution { misfit, .. } in fit.solutions {
+    if misfit >= max_misfit and misfit >= worst.misfit - tie_margin {
+      tied.push(Culprit { dish: fit.dishes[at], misfit, linked_count: fit.dishes.size })
+    }
+  }
+
+  tied.min_by(each => (each.dish == fit.dishes[0], each.dish)) else panic("the worst is among them")
 }
 
 fn Options.check(self, dish_count: Size) {

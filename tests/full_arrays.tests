@@ -121,7 +121,11 @@ test "rounding has no say in which of a huge value's two dishes is blamed" {
   var rng = random.new(each(0..20))
   var seen = observe(edit rng, 17, 1, noise: 0.2)
   seen.measurements[69].value = simulation.hiss(edit rng, 1e25)
-  expect seen.matches_plain(Options { reference: seen.measurements[69].second, max_rounds: 2000 })
+  (first, second) = (seen.measurements[69].first, seen.measurements[69].second)
+  (reference, blamed) = each((second, first), (first, second), (0, first))
+  options = Options { reference, max_rounds: 2000 }
+  expect seen.matches_plain(options)
+  expect seen.calibrate(options).faulty() == [blamed]
 }
 
 test "it matches the plain version with wild values of any size, and other faults" (

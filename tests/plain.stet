@@ -72,11 +72,18 @@ pub fn calibrate(
   loop {
     misfits =
       verdicts.map(verdict => if verdict is :solved(solution) { solution.misfit } else { 0.0 })
-    worst = misfits.find_max_by(misfit => misfit) else panic("there are no dishes")
-    if misfits[worst] < options.max_misfit {
+    largest = misfits.max() else panic("there are no dishes")
+    if largest < options.max_misfit {
       if not has_settled { fail Problem.not_settled }
       for dish, misfit in faulty { verdicts[dish] = :faulty(misfit) }
       return verdicts
+    }
+
+    // Of dishes that tie, the first is blamed, unless it's the reference.
+    var worst = options.reference
+    for dish, misfit in reverse misfits {
+      is_tied = misfit >= max(largest - 1e-6, options.max_misfit)
+      if is_tied and dish != options.reference { worst = dish }
     }
 
     faulty[worst] = misfits[worst]
