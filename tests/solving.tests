@@ -158,3 +158,13 @@ test "bad options and measurements are refused" {
   seen.measurements[2].value.re = F64.nan()
   expect seen.calibrate() fails :bad_measurement(2)
 }
+
+test "a placeholder for the position of a flagged first dish changes no gain" {
+  var rng = random.new(11)
+  var seen = observe(edit rng, 8, 1)
+  seen.dishes[0].u = 1e30
+  seen.flag_where((first, _) => first == 0)
+  result = seen.calibrate(Options { reference: 1 })
+  expect result.unsolved() == [0] and result.faulty() == []
+  expect seen.is_recovered(result.dishes, 1e-8, 1)
+}
