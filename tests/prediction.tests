@@ -63,6 +63,31 @@ test "a distant origin costs no precision" {
   expect worst_error(dishes, simulation.sources(edit rng, 3)) < 1e-10
 }
 
+test "a few stray dishes cost the other pairs no precision, wherever they're listed" (seed: u32) {
+  var rng = random.new(seed)
+  offset = each(0.0, 1e11)
+  var dishes = simulation.dishes(edit rng, 12).map(dish => Position { ..dish, u: dish.u + offset })
+  strays = List.filled_by(rng.between(1, 5), _ => rng.below(dishes.size))
+  for stray in strays {
+    size = F64(10).pow(40.0 * rng.float())
+    dishes[stray] = Position {
+      u: size * rng.normal(),
+      v: size * rng.normal(),
+      w: size * rng.normal(),
+    }
+  }
+
+  sources = simulation.sources(edit rng, 3)
+  prediction = predict(dishes, sources, frequency)
+  for first, a in dishes {
+    for second, b in dishes {
+      if strays.has(first) or strays.has(second) { continue }
+      expected = plain.predict(a, b, sources, frequency)
+      expect plain.distance(prediction.at(first, second), expected) < 1e-9
+    }
+  }
+}
+
 test "there may be no dishes or no sources" {
   expect predict([], [centered], frequency).dish_count == 0
   expect predict([origin, origin], [], frequency).at(0, 1) == Complex { re: 0.0, im: 0.0 }
