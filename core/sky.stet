@@ -77,21 +77,31 @@ fn Position.is_valid(self) -> Bool { @u.is_finite() and @v.is_finite() and @w.is
 
 fn Source.is_valid(self) -> Bool { @l * @l + @m * @m <= 1.0 and @flux.is_finite() }
 
-// Positions are taken from the first dish, since a distant origin, such as the center of the Earth,
-// would use up the phases' digits. Spare lanes sit at that dish, and their totals are never read.
+// Positions are taken from the middle of the array, since a distant origin, such as the center of
+// the Earth or a stray dish, would use up the phases' digits. Spare lanes sit in the middle, and
+// their totals are never read.
 fn grouped(dishes: [Position], frequency: F64) -> List<Group> {
+  if dishes.is_empty() { return [] }
+  middle = Position {
+    u: median(dishes.map(dish => dish.u)),
+    v: median(dishes.map(dish => dish.v)),
+    w: median(dishes.map(dish => dish.w)),
+  }
+
   empty = Group { u: [0.0; lanes], v: [0.0; lanes], w: [0.0; lanes] }
   waves_per_meter = frequency / speed_of_light
   var groups = List.filled(dishes.size.ceil_div(lanes), empty)
   for at, dish in dishes {
     edit group = groups[at / lanes]
-    group.u[at % lanes] = (dish.u - dishes[0].u) * waves_per_meter
-    group.v[at % lanes] = (dish.v - dishes[0].v) * waves_per_meter
-    group.w[at % lanes] = (dish.w - dishes[0].w) * waves_per_meter
+    group.u[at % lanes] = (dish.u - middle.u) * waves_per_meter
+    group.v[at % lanes] = (dish.v - middle.v) * waves_per_meter
+    group.w[at % lanes] = (dish.w - middle.w) * waves_per_meter
   }
 
   groups
 }
+
+fn median(numbers: [F64]) -> F64 { numbers.sorted()[numbers.size / 2] }
 
 simd fn can_all_be_squared(values: Triangle<ComplexRow>, dish_count: Size) -> Bool {
   // Zero times a power is zero, unless the power isn't finite.
