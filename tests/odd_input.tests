@@ -3,7 +3,7 @@
 import dishcal { Complex, Measurement, Options, Position, Source }
 import random { Rng }
 import ./plain
-import ./simulation { frequency, observe }
+import ./simulation { Observation, frequency, observe }
 
 // The claims and the plain version define chains and odd loops in quite different ways.
 test "every way to pair five dishes gets the plain version's verdicts" {
@@ -73,4 +73,23 @@ test "values of any size give sound corrections or an honest failure" (seed: u32
   for dish, verdict in result.dishes {
     if verdict is :solved(_) { expect (errors[dish] / powers[dish]).sqrt() < 0.4 }
   }
+}
+
+// Perfect measurements, where dish 3 has a scale of its own.
+fn with_one_odd_gain(edit rng: Rng, flux_unit: F64, own: F64, others: F64) -> Observation {
+  var seen = observe(edit rng, rng.between(5, 20))
+  for edit source in seen.sources { source.flux *= flux_unit }
+  for dish, edit gain in seen.gains {
+    gain = plain.scale(gain, if dish == 3 { own } else { others })
+  }
+
+  seen.measure(edit rng)
+  seen
+}
+
+test "a sound dish that's too quiet for 64-bit floats isn't called faulty" {
+  var rng = random.new(each(0..60))
+  seen = with_one_odd_gain(edit rng, flux_unit: 1e-20, own: 1e-143, others: 1e10)
+  result = seen.calibrate(Options { max_rounds: 500 }) catch :out_of_range { return }
+  expect result.faulty() == []
 }
