@@ -93,3 +93,18 @@ test "a sound dish that's too quiet for 64-bit floats isn't called faulty" {
   result = seen.calibrate(Options { max_rounds: 500 }) catch :out_of_range { return }
   expect result.faulty() == []
 }
+
+test "at the ends of the floats, perfect measurements give the true gains or :out_of_range" (
+  seed: u32,
+) {
+  var rng = random.new(seed)
+  flux_unit = F64(10).pow(100.0 * rng.float() - 50.0)
+
+  // A gain times a flux is what the solver squares.
+  edge = each(-166.0, 146.0) + 16.0 * rng.float()
+  own = F64(10).pow(edge) / flux_unit
+  seen = with_one_odd_gain(edit rng, flux_unit, own, others: F64(10).pow(-edge / 4.0))
+  result = seen.calibrate(Options { max_rounds: 500 }) catch :out_of_range { return }
+  expect result.dishes.all(verdict => verdict is :solved(solution) and solution.misfit < 1e-6)
+  expect seen.is_recovered(result.dishes, 1e-8)
+}
