@@ -246,6 +246,7 @@ inline fn weigh_votes(row: [Block], votes: [Votes<F64>]) -> (Complex, F64) {
   (Complex { re: total(re), im: total(im) }, total(stiffness))
 }
 
+// Fails where a float would lose digits, since the rounding would pass for a step or a misfit.
 inline fn measured_power(row: [Block], weights: [Row]) -> F64 {
   require weights.size == row.size
 
@@ -254,7 +255,9 @@ inline fn measured_power(row: [Block], weights: [Row]) -> F64 {
     for k in 0..lanes { power[k] += block.measured_power[k] * weights[at][k] }
   }
 
-  total(power)
+  sum = total(power)
+  if not (F64.smallest_normal() <= sum <= F64.max_value()) { fail Problem.out_of_range }
+  sum
 }
 
 inline fn predicted_power(row: [Block], weights: [Row]) -> F64 {

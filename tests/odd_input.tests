@@ -90,8 +90,7 @@ fn with_one_odd_gain(edit rng: Rng, flux_unit: F64, own: F64, others: F64) -> Ob
 test "a sound dish that's too quiet for 64-bit floats isn't called faulty" {
   var rng = random.new(each(0..60))
   seen = with_one_odd_gain(edit rng, flux_unit: 1e-20, own: 1e-143, others: 1e10)
-  result = seen.calibrate(Options { max_rounds: 500 }) catch :out_of_range { return }
-  expect result.faulty() == []
+  expect seen.calibrate() fails :out_of_range
 }
 
 test "at the ends of the floats, perfect measurements give the true gains or :out_of_range" (
@@ -104,7 +103,7 @@ test "at the ends of the floats, perfect measurements give the true gains or :ou
   edge = each(-166.0, 146.0) + 16.0 * rng.float()
   own = F64(10).pow(edge) / flux_unit
   seen = with_one_odd_gain(edit rng, flux_unit, own, others: F64(10).pow(-edge / 4.0))
-  result = seen.calibrate(Options { max_rounds: 500 }) catch :out_of_range { return }
+  result = seen.calibrate() catch :out_of_range { return }
   expect result.dishes.all(verdict => verdict is :solved(solution) and solution.misfit < 1e-6)
   expect seen.is_recovered(result.dishes, 1e-8)
 }
