@@ -66,6 +66,23 @@ test "it gives up on an island, a thin link, no odd loop, or a reference with no
   expect quickly(seen) is none
 }
 
+test "it doesn't start unless the reference's partners reach a sixteenth of each dish's pairs" {
+  var rng = random.new(6)
+  var seen = observe(edit rng, 64, 1)
+  partner_count = each(4, 5)
+  seen.flag_where((first, second) => first == 0 and second > partner_count)
+  expect (quickly(seen) is none) == (partner_count == 4)
+}
+
+// The coarse matrix alone would leave up to 2e-7.
+test "a perfect fit's misfits come from the exact sums" {
+  var rng = random.new(each(60..70))
+  var seen = observe(edit rng, 20)
+  seen.flag_where((_, _) => rng.chance(0.2))
+  :fit(found) = quickly(seen) else panic("it gave up")
+  expect found.solutions.all(each => each.misfit < 1e-7)
+}
+
 test "it gives up on a wild value, and on numbers that 32-bit floats can't hold" {
   var rng = random.new(5)
   var seen = observe(edit rng, 20, noise: 0.2), scaled = copy seen

@@ -108,6 +108,13 @@ test "gains that are still moving aren't returned" {
   expect observe(edit rng, 20, noise: 0.3).calibrate(Options { max_rounds: 3 }) fails :not_settled
 }
 
+test "a tolerance near the limit of 64-bit floats is left to the general solver" {
+  var rng = random.new(6)
+  seen = observe(edit rng, 20, noise: 0.3)
+  general = seen.calibrate(Options { tolerance: 1e-13, max_rounds: 199 })
+  expect seen.calibrate(Options { tolerance: 1e-13 }).dishes == general.dishes
+}
+
 // Without noise or a second source, a wild value's two dishes fit exactly as badly as each other.
 test "a dish that was set aside has no say in which of two tied dishes is blamed" {
   var rng = random.new(each(0..6))
