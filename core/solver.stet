@@ -74,6 +74,8 @@ inline fn Matrix.row(self, dish: Size) -> [Block] { @blocks[dish * @group_count.
 // first has to share a pair with one before it. This fails if the rounds run out so soon that even
 // the misfits mean nothing.
 internal simd fn Matrix.fit(self, dishes: [Size], effort: Effort) -> Fit {
+  claim if fails found { found is :not_settled | :out_of_range }
+
   var weights = List.filled(@group_count, [0.0; lanes])
   have_weights_settled = @balance(dishes, edit weights, effort)
   var guess = @first_guess(dishes, weights)
@@ -86,6 +88,8 @@ internal simd fn Matrix.fit(self, dishes: [Size], effort: Effort) -> Fit {
 }
 
 simd fn Matrix.solutions(self, dishes: [Size], weights: [Row], guess: Guess) -> List<Solution> {
+  claim if fails found { found is :out_of_range }
+
   var solutions = List<Solution>()
   for at, dish in dishes {
     (pull, stiffness) = weigh_votes(@row(dish), guess.votes)
@@ -99,6 +103,8 @@ simd fn Matrix.solutions(self, dishes: [Size], weights: [Row], guess: Guess) -> 
 
 // Finds the weights, which start at zero, and returns whether they settled.
 simd fn Matrix.balance(self, dishes: [Size], edit weights: [Row], effort: Effort) -> Bool {
+  claim if fails found { found is :not_settled | :out_of_range }
+
   var ones = copy weights
   for dish in dishes { ones[dish / lanes][dish % lanes] = 1.0 }
   var targets = List<F64>()
@@ -155,6 +161,8 @@ simd fn Matrix.refine(
   edit guess: Guess,
   effort: Effort,
 ) -> Bool {
+  claim if fails found { found is :not_settled | :out_of_range }
+
   var twin = guess.nudged(dishes, weights), are_apart = true, step = 0.0
   for round in 0..effort.max_rounds {
     step = @improve(dishes, weights, edit guess)

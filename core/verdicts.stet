@@ -271,6 +271,15 @@ const tie_margin = 1e-6
 // Returns none if every dish fits well enough. Of dishes that tie, as a wild value's two can, this
 // picks the one with the lowest number, but spares the reference, which all the others need.
 fn worst_of(fit: Fit, max_misfit: F64) -> Culprit? {
+  claim if succeeds {
+    match result {
+      some(culprit) => fit.dishes.has(culprit.dish) and culprit.misfit >= max_misfit
+      none => every each in fit.solutions { each.misfit < max_misfit }
+    }
+  }
+
+  claim if fails found { found is :out_of_range }
+
   if not fit.solutions.all(each => each.misfit.is_finite()) { fail Problem.out_of_range }
   worst = fit.solutions.max_by(each => each.misfit) else panic("the reference is linked")
   if worst.misfit < max_misfit { return none }
