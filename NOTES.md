@@ -4,7 +4,9 @@
 - **Is a chain to the reference dish enough to be solved?** SPEC.md only says that a dish without one is unsolved. If the linked dishes have no loop of an odd number of pairs (a line, a star or a square, say), every other dish could be twice as loud and the rest half as loud, with the same measurements. We report those dishes as unsolved too, and don't guess a gain.
 - **What if the reference dish is itself faulty?** It's listed as faulty. No chain to it is then usable, so the rest are unsolved, and the caller picks another reference. We never switch the reference unasked.
 - **What if too few pairs are left to tell which dish is faulty?** We still set aside the one that fits worst, and that may be a sound one. README.md says how often.
-- **Should a search that never settles be allowed to blame a dish?** It is now. On data that's nearly all noise, a change in the 13th digit of a measurement can then change which dishes are listed, or whether the call fails.
+- **Should a search that never settles be allowed to blame a dish?** It is now, if it's only creeping, since one wild value could otherwise fail the call. `max_rounds` can then decide which of that value's two dishes is blamed. On data that's nearly all noise, a change in the 13th digit of a measurement may change which dishes are listed, or whether the call fails.
+- **Should gains that are barely tied down fail the whole call?** They do now, with `:not_settled`. That happens when the only pairs that join two clusters, or close an odd loop, are a few hundred times fainter than the rest, and sooner in a large array. The alternatives are to report just those dishes as unsolved, or to add a slower solver that can finish them.
+- **How faint may a usable pair be?** We allow a millionth of the total flux. Rounding in so faint a prediction can put a dish that has no other pair 2e-5 from the plain version. A limit of 1e-4 would avoid that, and leave such a dish unsolved.
 - **How bad is "too badly to trust"?** SPEC.md gives no number. We use a misfit of 0.3 or more, which the caller can change.
 - **One number for each pair** is read as one polarization, at one frequency and one moment. There are no weights.
 
@@ -13,7 +15,7 @@
 2. Every measurement comes back in its place, with its own pair of dishes and exactly its own flags.
 3. A dish with no usable chain of pairs to the reference dish is reported as unsolved, and gets no correction. A chain through a faulty dish doesn't count.
 4. A dish that fits too badly is never given a correction, and doesn't spoil the other dishes' corrections.
-5. With the default tolerance, corrections match the plain version's to within one part in a million.
+5. With the default tolerance, corrections match the plain version's to within one part in a million, apart from the cases that README.md lists.
 6. A call that can't find the answer says so. It never returns a gain that's zero, infinite or still moving.
 7. A dish that has a chain with no faulty dish on it is solved, unless the pairs among such dishes have no odd loop.
 8. A corrected value comes from its own measurement and its own two dishes' gains, and its residual from its own pair's prediction.
@@ -28,5 +30,5 @@
 - Dishes whose misfits are within a millionth of the worst are tied. The one with the lowest number is set aside, but never the reference while another is tied with it.
 - A search that runs out of rounds can still show a dish to be faulty, if its last steps were under 1%. Otherwise the call fails with `:not_settled`. Only the last search, whose gains are returned, has to settle.
 - Once the reference is found faulty, no more dishes are examined. So a wrong list of sources ends either that way or in `:poor_fit`.
-- A faulty dish's misfit is right to about six decimal places, however tight the tolerance. If the search that blamed it ran out of rounds, it's the misfit at that point, which can be off in the third place.
+- A faulty dish's misfit is right to about six decimal places, however tight the tolerance. If the search that blamed it ran out of rounds, it's the misfit at that point, which can be off in the third place, or by more if `max_rounds` is small.
 - A flux may be negative.

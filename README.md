@@ -52,14 +52,14 @@ demo/main.stet is a larger example, with noise and a broken dish. Build it with 
 
 A dish's *misfit* is the root-mean-square error of its pairs as a share of their size, from 0 to 1. While any reaches `max_misfit`, the worst dish is set aside as faulty and the rest are solved again.
 
-A misfit isn't an error bar. A dish with few pairs fits well whatever it measures, and its partners can get the blame. In 3,000 simulations each, with two broken dishes and a tenth of the pairs flagged, exactly those two were listed in 89% of the runs with 8 dishes, 99.6% with 12, and all of them with 16, 24 or 64.
+A misfit isn't an error bar. A dish with few pairs fits well whatever it measures, and its partners can get the blame. In 3,000 simulations each, with two broken dishes and a tenth of the pairs flagged, exactly those two were listed in 89% of the runs with 8 dishes, 99.6% with 12, and all of them with 16, 24 or 64. With one broken dish among 64 and nine pairs in ten flagged, it got a correction in 3% of the runs.
 
 | Option | Default | |
 |-|-|-|
 | `reference` | 0 | The dish whose phase is zero. If it's faulty, the rest are unsolved, so call again with another. |
 | `max_misfit` | 0.3 | Keep it above the noise's share of a measurement. Raise it for faint sources, and lower it to catch milder faults. |
 | `tolerance` | 1e-9 | How near to its best value each gain should be, as a share of itself. The search estimates that, and has been seen to miss by about twice as much. |
-| `max_rounds` | 100,000 | A full array needs about 20, and a long thin chain of pairs may need more than the default. |
+| `max_rounds` | 100,000 | A full array needs about 20, and a long thin chain of pairs may need more than the default. So may an array that hangs on a few faint pairs, even without noise. |
 
 Both calls fail with a `Problem` that prints its reason. Apart from bad input, that's `:poor_fit` if half of the linked dishes would be faulty, `:not_settled` if the rounds run out, and `:out_of_range` if 64-bit floats can't hold the numbers. NOTES.md has the finer rules.
 
@@ -75,9 +75,9 @@ That program peaks at about 10 MB. With only AVX2, `predict` takes two or three 
 
 `calibrate` runs on the calling thread, so give separate frequencies to separate threads if you have cores to spare. It's fastest when the measurements come as (0, 1), (0, 2) and so on, with bad ones flagged and not left out.
 
-It has two solvers, and chooses for itself. The quick one needs at least 16 dishes, with a good share of their pairs and more signal than noise. It does most of its rounds in 32-bit floats, so fluxes and measurements should be between about 1e-7 and 1e15, and it corrects its answer in 64-bit ones. Anything else goes to the general solver, which takes three to seven times as long on a full array. So does a `max_rounds` under 200 or a `tolerance` under 1e-12.
+It has two solvers, and chooses for itself. The quick one needs at least 16 dishes, with a good share of their pairs and more signal than noise. It does most of its rounds in 32-bit floats, so fluxes and measurements should be between about 1e-7 and 1e15, and it corrects its answer in 64-bit ones. Anything else goes to the general solver, which takes three to eight times as long on a full array. So does a `max_rounds` under 200 or a `tolerance` under 1e-12.
 
-Memory grows with the square of the number of dishes. A run with 4,096 dishes and 2,000 sources took 1 s and 1.0 GB. Flag strong interference first: an unflagged value 100,000 times too large is isolated, but can use up `max_rounds` on the way, which takes about half a second for 197 dishes.
+Memory grows with the square of the number of dishes. A run with 4,096 dishes and 2,000 sources took 1 s and 1.0 GB. Flag strong interference first: an unflagged value 100,000 times too large is isolated, but can use up `max_rounds` on the way, which takes about half a second for each such value with 197 dishes.
 
 ## What's proved
 These are about the public `calibrate`, whichever solver it uses. The claims are in dishcal.stet and proved.stet.
@@ -106,16 +106,21 @@ These are about the public `calibrate`, whichever solver it uses. The claims are
 - They take the predictions as `Prediction.at` gives them. Apart from that, core/rules.stet defines "usable" without the package's code, and the code's three versions of that rule are each proved to follow it. So is `predict`'s limit on how faint a usable pair can be.
 
 ## What's checked on every call
-- That the gains have settled, by the search's own estimate, and that none is zero or infinite. Otherwise the call fails.
+- That the gains have settled, and that none is zero or infinite. Otherwise the call fails. Settling is an estimate: the steps have to be small, and a second search from a nudged start has to end in the same place.
 - That the quick solver is right about which dishes are linked, and that they have an odd loop. Otherwise the general solver decides. The rules about chains rest on the proofs of that check and of the general solver's search for chains.
 
 ## What's only tested
-- **Corrections match the plain version's to one part in a million,** with the default tolerance, and the verdicts are the same. The plain version (tests/plain.stet) takes a sine for each pair and source, follows the general solver's method one number at a time, and shares no code with the package. The two are compared on random arrays with noise, flags and faults, and at both sizes in the table on the real vector instructions. Where dishes tie for the worst fit, or noise keeps a search from settling, rounding can decide which is set aside, and the two may then differ.
+- **Corrections match the plain version's to one part in a million,** with the default tolerance, and the verdicts are the same. The plain version (tests/plain.stet) takes a sine for each pair and source, follows the general solver's method one number at a time, and shares no code with the package. The two are compared on random arrays with noise, flags, faults and wild values, and at both sizes in the table on the real vector instructions. The two may differ in these cases:
+  - A dish has only pairs that should see under about 1e-4 of the total flux. Rounding in their predictions then shows in its gain, by up to 2e-5 in our trials.
+  - Noise keeps a search from settling, or a misfit is within rounding of `max_misfit`. Rounding can then decide which dish is set aside.
+  - Wild values are over about 1e60, where the plain version can overflow.
 - That the quick solver finds the general one's gains, and gives up on arrays that don't suit it.
 - That textbook StEFCal finds the same corrections, on random arrays without faults and on the full-size ones with them. Faults can leave several locally best fits, and then StEFCal may end at a different one. Neither method is sure to find the best.
 - The predictions, and that the number of cores changes no answer.
 - That the true gains are found, that the right dishes are set aside, and that the rest then come out just as if those had been flagged.
-- That too few rounds give a failure and never other gains, and that `:poor_fit` comes at half of the linked dishes.
+- That gains which only faint pairs tie down are within the tolerance, or else the call fails.
+- That too few rounds give a failure and never other gains, if no dish is faulty. With faults among 16 or more dishes, that they never get a dish blamed whose measurements are all good.
+- That `:poor_fit` comes at half of the linked dishes.
 - That good input gives a result, and that values of any size give no panic, and no correction that leaves large residuals.
 - That `predict` refuses bad input.
 
