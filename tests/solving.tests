@@ -1,7 +1,7 @@
-import dishcal { Complex, Measurement, Options, Verdict }
+import dishcal { Complex, Measurement, Options, Position, Source, Verdict }
 import random
 import ./plain { Method }
-import ./simulation { agree, observe }
+import ./simulation { Observation, agree, observe }
 
 test "it finds the true gains, with a dish or two on either side of a full vector" {
   var rng = random.new(1)
@@ -167,4 +167,27 @@ test "a placeholder for the position of a flagged first dish changes no gain" {
   result = seen.calibrate(Options { reference: 1 })
   expect result.unsolved() == [0] and result.faulty() == []
   expect seen.is_recovered(result.dishes, 1e-8, 1)
+}
+
+test "absent dishes change no gain, however many there are and wherever they're listed" {
+  (absent_count, far, are_first) = (each(3, 4, 60), each(1e30, 1e12), each(false, true))
+  present = [0.0, 30.0, 110.0, 250.0].map(u => Position { u, v: 0.0, w: 0.0 })
+  absent = List.filled(absent_count, Position { u: far, v: far, w: far })
+  var seen = Observation {
+    dishes: if are_first { absent + present } else { present + absent },
+    sources: [Source { l: 0.0, m: 0.0, flux: 10.0 }, Source { l: 0.01, m: 0.0, flux: 5.0 }],
+    gains: List.filled(absent_count + 4, Complex { re: 1.0, im: 0.0 }),
+    measurements: [],
+  }
+
+  reference = if are_first { absent_count } else { 0 }
+  var rng = random.new(1)
+  seen.measure(edit rng)
+  seen.measurements.retain(each => each.first >= reference and each.second < reference + 4)
+  result = seen.calibrate(Options { reference })
+  expect seen.is_recovered(result.dishes, 1e-9, reference)
+  for dish, verdict in result.dishes {
+    is_present = reference <= dish < reference + 4
+    expect if is_present { verdict is :solved(_) } else { verdict is :unsolved(:no_chain) }
+  }
 }
