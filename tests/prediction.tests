@@ -1,5 +1,5 @@
 import dishcal { Complex, Position, Source, predict }
-import random
+import random { Rng }
 import ./plain
 import ./simulation { frequency }
 
@@ -84,6 +84,49 @@ test "a few stray dishes cost the other pairs no precision, wherever they're lis
       if strays.has(first) or strays.has(second) { continue }
       expected = plain.predict(a, b, sources, frequency)
       expect plain.distance(prediction.at(first, second), expected) < 1e-9
+    }
+  }
+}
+
+// Anything from a meter to the largest float, and often just far enough to cost a few digits.
+fn any_coordinate(edit rng: Rng) -> F64 {
+  size = match rng.below(5) {
+    0 => 0.0
+    1 => F64(10).pow(308.0 * rng.float())
+    2 => if rng.chance(0.2) { F64.max_value() } else { 0.0 }
+    else => F64(10).pow(14.0 * rng.float())
+  }
+
+  if rng.chance(0.5) { size } else { -size }
+}
+
+test "a pair's prediction is right wherever any number of other dishes are" (seed: u32) {
+  var rng = random.new(seed)
+  sites = List.filled_by(rng.between(1, 6), _ => Position {
+    u: any_coordinate(edit rng),
+    v: any_coordinate(edit rng),
+    w: any_coordinate(edit rng),
+  })
+
+  dishes = simulation.dishes(edit rng, rng.between(2, 30)).map(dish => {
+    site = sites[rng.below(sites.size)]
+    Position { u: site.u + dish.u, v: site.v + dish.v, w: site.w + dish.w }
+  })
+
+  width = F64(10).pow(3.0 * rng.float() - 2.0)
+  sources = simulation.sources(edit rng, [1, 2, 3, 50][rng.below(4)]).map(source => {
+    Source { l: source.l * width, m: source.m * width, flux: source.flux * rng.normal() }
+  })
+
+  prediction = predict(dishes, sources, frequency)
+  total_flux = sources.sum(source => source.flux.abs())
+  for first, a in dishes {
+    for second, b in dishes {
+      // Only a pair's own length may cost it digits, and a very long one has none left.
+      length = (a.u - b.u).hypot(a.v - b.v).hypot(a.w - b.w)
+      if length > 1e14 { continue }
+      error = plain.distance(prediction.at(first, second), plain.predict(a, b, sources, frequency))
+      expect error < (5e-11 + (4e-15 + 2e-14 * width) * length) * total_flux
     }
   }
 }
