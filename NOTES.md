@@ -19,6 +19,7 @@
 6. A call that can't find the answer says so. It never returns a gain that's zero, infinite or still moving.
 7. A dish that has a chain with no faulty dish on it is solved, unless the pairs among such dishes have no odd loop.
 8. A corrected value comes from its own measurement and its own two dishes' gains, and its residual from its own pair's prediction.
+9. Where one dish stands never spoils the prediction for two others.
 
 ## Other rules
 - A pair is usable if it isn't flagged, joins two different dishes, measured something, and should see something.
@@ -32,3 +33,4 @@
 - Once the reference is found faulty, no more dishes are examined. So a wrong list of sources ends either that way or in `:poor_fit`.
 - A faulty dish's misfit is right to about six decimal places, however tight the tolerance. If the search that blamed it ran out of rounds, it's the misfit at that point, which can be off in the third place, or by more if `max_rounds` is small.
 - A flux may be negative.
+- Any finite position is accepted, up to the largest float. A placeholder's own pairs get predictions whose phases mean nothing, so they should be flagged or left out.

@@ -1,6 +1,6 @@
 // Works out the phase at which each source reaches each dish, as a complex number.
 
-import ./rows { Row, lanes }
+import ./rows { ComplexRow, Row, lanes, row_of }
 import ./sky { Source }
 
 // Sources are taken in threes, which suits the matrix product, and a batch of those at a time,
@@ -80,6 +80,28 @@ pub simd fn Phasors.find(edit self, group: Group, sky: Batch) {
       (@re[trio][j % 3], @im[trio][j % 3], @re_plus_im[trio][j % 3]) = (re, im, re_plus_im)
     }
   }
+}
+
+// For each lane, adds up flux * exp(-2 pi i turns) over the sources.
+pub simd fn sum_fluxes(groups: [Group], sources: [Source]) -> List<ComplexRow> {
+  var totals = List.filled(groups.size, ComplexRow { re: [0.0; lanes], im: [0.0; lanes] })
+  var found = no_phasors
+  for some_sources in sources.chunks(batch_size) {
+    sky = Batch.of(some_sources)
+    for group, edit total in totals {
+      found.find(groups[group], sky)
+      var re = total.re, im = total.im
+      for at, source in some_sources {
+        factor = sky.amplitude[at].copysign(source.flux)
+        re = row_of(k => found.re[at / 3][at % 3][k].mul_add(factor, re[k]))
+        im = row_of(k => found.im[at / 3][at % 3][k].mul_add(factor, im[k]))
+      }
+
+      total = ComplexRow { re, im }
+    }
+  }
+
+  totals
 }
 
 // Takes the cosine and the sine of an angle, each times sqrt(2), which saves two multiplications.

@@ -1,12 +1,8 @@
 // Predicts what each pair of dishes should see.
-//
-// A pair's phase is the difference of its two dishes' phases. So a sine and a cosine are needed
-// only for each dish and source, and the sum over sources for all pairs is then a matrix product.
 
+import ./baselines
 import ./complex { Complex }
-import ./phasors { Group }
 import ./problem { Problem }
-import ./products
 import ./rows { ComplexRow, Triangle, lanes }
 import ./rules
 
@@ -43,14 +39,11 @@ pub fn predict(dishes: [Position], sources: [Source], frequency: F64) -> Predict
   if dishes.find_where(dish => not dish.is_valid()) is some(at) { fail Problem.bad_position(at) }
   if sources.find_where(source => not source.is_valid()) is some(at) { fail Problem.bad_source(at) }
 
-  values = products.sum_sources(grouped(dishes, frequency), sources)
-  if not can_all_be_squared(values, dishes.size) { fail Problem.out_of_range }
   faintest = sources.sum(source => source.flux.abs() * faintest_share)
-  Prediction {
-    dish_count: dishes.size,
-    values,
-    faintest_power: max(faintest * faintest, F64.smallest_normal()),
-  }
+  faintest_power = max(faintest * faintest, F64.smallest_normal())
+  values = baselines.predict_pairs(dishes, sources, frequency / speed_of_light, faintest_power)
+  if not can_all_be_squared(values, dishes.size) { fail Problem.out_of_range }
+  Prediction { dish_count: dishes.size, values, faintest_power }
 }
 
 // What one pair should see. Swapping the dishes gives the conjugate.
@@ -76,32 +69,6 @@ internal fn Prediction.has_signal(self, first: Int, second: Int) -> Bool {
 fn Position.is_valid(self) -> Bool { @u.is_finite() and @v.is_finite() and @w.is_finite() }
 
 fn Source.is_valid(self) -> Bool { @l * @l + @m * @m <= 1.0 and @flux.is_finite() }
-
-// Positions are taken from the middle of the array, since a distant origin, such as the center of
-// the Earth or a stray dish, would use up the phases' digits. Spare lanes sit in the middle, and
-// their totals are never read.
-fn grouped(dishes: [Position], frequency: F64) -> List<Group> {
-  if dishes.is_empty() { return [] }
-  middle = Position {
-    u: median(dishes.map(dish => dish.u)),
-    v: median(dishes.map(dish => dish.v)),
-    w: median(dishes.map(dish => dish.w)),
-  }
-
-  empty = Group { u: [0.0; lanes], v: [0.0; lanes], w: [0.0; lanes] }
-  waves_per_meter = frequency / speed_of_light
-  var groups = List.filled(dishes.size.ceil_div(lanes), empty)
-  for at, dish in dishes {
-    edit group = groups[at / lanes]
-    group.u[at % lanes] = (dish.u - middle.u) * waves_per_meter
-    group.v[at % lanes] = (dish.v - middle.v) * waves_per_meter
-    group.w[at % lanes] = (dish.w - middle.w) * waves_per_meter
-  }
-
-  groups
-}
-
-fn median(numbers: [F64]) -> F64 { numbers.sorted()[numbers.size / 2] }
 
 simd fn can_all_be_squared(values: Triangle<ComplexRow>, dish_count: Size) -> Bool {
   // Zero times a power is zero, unless the power isn't finite.
