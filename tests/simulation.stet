@@ -161,6 +161,10 @@ pub fn is_near(found: Complex, expected: Complex, share: F64) -> Bool {
   plain.distance(found, expected) <= share * plain.square(expected).sqrt()
 }
 
+pub fn has_unit_gain(verdict: Verdict) -> Bool {
+  verdict is :solved(solution) and is_near(solution.gain, Complex { re: 1.0, im: 0.0 }, 1e-8)
+}
+
 // Whether the package reached the plain version's verdicts, within the tolerance that README.md
 // states.
 pub fn agree(found: [Verdict], expected: [Verdict]) -> Bool {

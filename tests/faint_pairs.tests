@@ -1,0 +1,30 @@
+// Pairs for which the sources nearly cancel.
+
+import dishcal { Complex, Measurement, Options, Position, Source }
+import ./plain
+import ./simulation
+
+test "a dish that hangs on a faint pair is solved only if that sees over 1e-4 of the flux" {
+  (flux, bright, faint, is_usable) = each(
+    (1.000004, 2.000004, 0.000004, false),
+    (1.0001, 2.0001, 0.0001, false),
+    (1.0004, 2.0004, 0.0004, true),
+  )
+
+  meter_waves = 299_792_458.0
+  dishes = [0.0, 2.0, 4.0, 60_001.0].map(u => Position { u, v: 0.0, w: 0.0 })
+  sources = [Source { l: 0.0, m: 0.0, flux }, Source { l: 0.5, m: 0.0, flux: 1.0 }]
+  pairs = [(0, 1, bright), (0, 2, bright), (1, 2, bright), (2, 3, faint)].map(
+    ((first, second, re)) => Measurement { first, second, value: Complex { re, im: 0.0 } }
+  )
+
+  found = dishcal.calibrate(dishcal.predict(dishes, sources, meter_waves), pairs).dishes
+  expected = plain.calibrate(dishes, sources, meter_waves, pairs, Options {}, :in_turn)
+  expect simulation.agree(found, expected)
+  expect found[..3].all(simulation.has_unit_gain)
+  expect if is_usable {
+    simulation.has_unit_gain(found[3])
+  } else {
+    found[3] is :unsolved(:no_chain)
+  }
+}
