@@ -11,7 +11,7 @@ pub spec fn power(value: Complex) -> F64 { value.re * value.re + value.im * valu
 
 // A pair should see something if its predicted power is over this.
 pub spec fn faintest_power(sources: [Source]) -> F64 {
-  amplitude = sources.sum(source => source.flux.abs() * 1e-6)
+  amplitude = sources.sum(source => source.flux.abs() * 1e-4)
   max(amplitude * amplitude, F64.smallest_normal())
 }
 

@@ -1,6 +1,7 @@
 // Pairs for which the sources nearly cancel.
 
 import dishcal { Complex, Measurement, Options, Position, Source }
+import random
 import ./plain
 import ./simulation
 
@@ -27,4 +28,28 @@ test "a dish that hangs on a faint pair is solved only if that sees over 1e-4 of
   } else {
     found[3] is :unsolved(:no_chain)
   }
+}
+
+test "however faint a dish's only pair, it gets the plain version's correction or none" (
+  seed: u32,
+) {
+  var rng = random.new(seed)
+  share = F64(10).pow(if rng.chance(0.5) { -8.0 * rng.float() } else { 0.4 * rng.float() - 4.2 })
+  var seen = simulation.observe_double(edit rng, rng.between(5, 40), alike: 1.0, unlike: share)
+
+  // The sources still cancel for dish 1 at any odd number of steps, each of which is half a turn.
+  seen.dishes[1].u *= F64(2 * rng.below(30_000) + 1)
+  seen.measure(edit rng)
+  seen.flag_where(
+    (first, second) => (first % 2 == 1 or second % 2 == 1) and (first, second) != (1, 2)
+  )
+
+  // Absent dishes mustn't use up the few digits that the pair has to spare.
+  placeholder = Position { u: F64(10).pow(5.0 + 4.0 * rng.float()), v: 0.0, w: 0.0 }
+  seen.dishes.grow_by(rng.below(2 * seen.dishes.size), placeholder)
+
+  expect seen.matches_plain()
+  found = seen.calibrate().dishes
+  expect seen.is_recovered(found, 1e-6)
+  expect if share > 1e-4 { found[1] is :solved(_) } else { found[1] is :unsolved(:no_chain) }
 }
