@@ -6,7 +6,7 @@
 - **What if too few pairs are left to tell which dish is faulty?** We still set aside the one that fits worst, and that may be a sound one. README.md says how often.
 - **Should a search that never settles be allowed to blame a dish?** It is now, if it's only creeping, since one wild value could otherwise fail the call. `max_rounds` can then decide which of that value's two dishes is blamed. On data that's nearly all noise, a change in the 13th digit of a measurement may change which dishes are listed, or whether the call fails.
 - **Should gains that are barely tied down fail the whole call?** They do now, with `:not_settled`. That happens when the only pairs that join two clusters, or close an odd loop, are a few hundred times fainter than the rest, and sooner in a large array. The alternatives are to report just those dishes as unsolved, or to add a slower solver that can finish them.
-- **How faint may a usable pair be?** We allow a millionth of the total flux. Rounding in so faint a prediction can put a dish that has no other pair 2e-5 from the plain version. A limit of 1e-4 would avoid that, and leave such a dish unsolved.
+- **Does rule 5 have to hold on a baseline of any length?** A 64-bit float holds a phase to about 1e-16 of its size, in the plain version too, and no limit on faintness cures that. A dish that hung on one barely usable pair was within 5e-7 of the plain version with phases of up to 30,000 turns, as in the ticket's case. It was up to 1.2e-6 away at 100,000 turns, and 1e-5 at a million. 100,000 turns is a bright source 8 degrees off center, on 150 km at 1.4 GHz, and a pair that's ten times brighter allows ten times as many. Going further would take wider arithmetic in both versions, or a limit on faintness that rises with a pair's length. We've done neither.
 - **How bad is "too badly to trust"?** SPEC.md gives no number. We use a misfit of 0.3 or more, which the caller can change.
 - **One number for each pair** is read as one polarization, at one frequency and one moment. There are no weights.
 
@@ -15,7 +15,7 @@
 2. Every measurement comes back in its place, with its own pair of dishes and exactly its own flags.
 3. A dish with no usable chain of pairs to the reference dish is reported as unsolved, and gets no correction. A chain through a faulty dish doesn't count.
 4. A dish that fits too badly is never given a correction, and doesn't spoil the other dishes' corrections.
-5. With the default tolerance, corrections match the plain version's to within one part in a million, apart from the cases that README.md lists.
+5. With the default tolerance, corrections match the plain version's to within one part in a million, however faint the usable pairs. There are two exceptions. Rounding can decide which dish is set aside if noise keeps a search from settling, or a misfit is within rounding of `max_misfit`. And the plain version can overflow on wild values over about 1e60.
 6. A call that can't find the answer says so. It never returns a gain that's zero, infinite or still moving.
 7. A dish that has a chain with no faulty dish on it is solved, unless the pairs among such dishes have no odd loop.
 8. A corrected value comes from its own measurement and its own two dishes' gains, and its residual from its own pair's prediction.
@@ -24,7 +24,7 @@
 ## Other rules
 - A pair is usable if it isn't flagged, joins two different dishes, measured something, and should see something.
 - A measurement of zero, or under about 1e-154, counts as missing. So a dish that gives only zeros is unsolved, and one that gives only noise is faulty.
-- A pair should see something if its prediction is over a millionth of the sum of the fluxes' sizes, and over about 1e-154. With no sources, every dish is unsolved.
+- A pair should see something if its prediction is over 1e-4 of the sum of the fluxes' sizes, and over about 1e-154. With no sources, every dish is unsolved.
 - A measurement that's flagged or otherwise unusable is still corrected if both of its dishes were solved. No flag is ever added.
 - An unflagged value that's NaN, infinite or over about 1e154 fails the call. A flagged one may hold anything, but its dishes have to exist.
 - Only whole dishes are set aside. One wild value that nobody flagged costs one of its two dishes.

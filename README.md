@@ -111,7 +111,6 @@ These are about the public `calibrate`, whichever solver it uses. The claims are
 
 ## What's only tested
 - **Corrections match the plain version's to one part in a million,** with the default tolerance, and the verdicts are the same. The plain version (tests/plain.stet) takes a sine for each pair and source, follows the general solver's method one number at a time, and shares no code with the package. The two are compared on random arrays with noise, flags, faults and wild values, and at both sizes in the table on the real vector instructions. The two may differ in these cases:
-  - A dish has only pairs that should see under about 1e-4 of the total flux. Rounding in their predictions then shows in its gain, by up to 2e-5 in our trials.
   - Noise keeps a search from settling, or a misfit is within rounding of `max_misfit`. Rounding can then decide which dish is set aside.
   - Wild values are over about 1e60, where the plain version can overflow.
 - That the quick solver finds the general one's gains, and gives up on arrays that don't suit it.

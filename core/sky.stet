@@ -8,9 +8,9 @@ import ./rules
 
 const speed_of_light = 299_792_458.0
 
-// Where sources cancel to less than this share of their total flux, the phase of what's left is
-// mostly rounding error.
-const faintest_share = 1e-6
+// Where sources cancel to less than this share of their total flux, rounding in what's left could
+// move a gain by over one part in a million.
+const faintest_share = 1e-4
 
 // Where a dish is, in meters from any origin. The w axis points at the center of the field, and u
 // and v point east and north on the sky.

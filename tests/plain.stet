@@ -130,7 +130,7 @@ fn usable_links(
   frequency: F64,
   measurements: [Measurement],
 ) -> List<Link> {
-  faintest = max(1e-6 * sources.sum(source => source.flux.abs()), F64.smallest_normal().sqrt())
+  faintest = max(1e-4 * sources.sum(source => source.flux.abs()), F64.smallest_normal().sqrt())
   var links = List<Link>()
   for Measurement { first, second, value, flags } in measurements {
     if flags != 0 or first == second or square(value) < F64.smallest_normal() { continue }

@@ -79,8 +79,8 @@ test "gains are within the tolerance where the quick solver's wouldn't be" {
 // Only the faint pairs say whether the even dishes are loud and the odd ones quiet, or the reverse.
 test "gains that move too slowly to see aren't returned, by either solver" {
   var rng = random.new(1)
-  seen = observe_double(edit rng, each(3, 20), alike: 3e-6, unlike: 1.0)
-  expect seen.calibrate(Options { max_rounds: 500 }) fails :not_settled
+  seen = observe_double(edit rng, each(3, 20), alike: 1.1e-4, unlike: 1.0)
+  expect seen.calibrate(Options { tolerance: each(1e-9, 1e-6), max_rounds: 500 }) fails :not_settled
 }
 
 test "a loose tolerance is met where a single pair makes all of the odd loops" {
@@ -105,12 +105,16 @@ test "however faint some pairs are, perfect measurements give the true gains or 
   tolerance = F64(10).pow(-1.0 - 8.0 * rng.float())
   (alike, unlike) = if rng.chance(0.5) { (faint, 1.0) } else { (1.0, faint) }
   seen = observe_double(edit rng, rng.between(3, 26), alike, unlike)
+
+  // If the faint pairs are unusable, that leaves no odd loop, or else cuts off the odd dishes.
+  all = List.filled_by(seen.dishes.size, dish => dish)
+  lost = all.filter(dish => faint <= 1e-4 and (alike == faint or all.size < 5 or dish % 2 == 1))
   match settled(seen, tolerance) {
     some(result) => {
-      expect result.unsolved() == [] and result.faulty() == []
+      expect result.unsolved() == lost and result.faulty() == []
       expect seen.is_recovered(result.dishes, tolerance)
     }
-    none => expect faint < 0.2
+    none => expect 1e-4 < faint < 0.2
   }
 }
 
@@ -126,11 +130,12 @@ test "however faint the pair that bridges two noisy clusters, its phase is fitte
   }
 
   match settled(seen, tolerance) {
+    some(result) if faint <= 1e-4 => expect result.dishes[1] is :unsolved(:no_chain)
     some(result) => {
       expect result.measurements[0].corrected is some(bridge)
         and bridge.value.phase().abs() <= tolerance
     }
-    none => expect faint < 0.5
+    none => expect 1e-4 < faint < 0.5
   }
 }
 
