@@ -10,7 +10,7 @@ pub type Problem =
   | not_settled
   | out_of_range
 
-pub type OptionName = reference | max_misfit | tolerance | max_rounds
+pub type OptionName = reference | max_misfit | tolerance | max_rounds | min_partners
 
 Problem is Shown {
   fn text(self) -> Text {

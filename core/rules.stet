@@ -30,6 +30,7 @@ pub spec fn is_in_range(name: OptionName, options: Options, dish_count: Int) -> 
     :max_misfit => 0.0 < options.max_misfit <= 1.0
     :tolerance => 0.0 < options.tolerance < 1.0
     :max_rounds => options.max_rounds >= 1
+    :min_partners => options.min_partners >= 0
   }
 }
 

@@ -27,6 +27,11 @@ pub data Options {
 
   // A full array needs about 20 rounds, and a long thin chain of pairs can need many thousands.
   max_rounds: Int = 100_000,
+
+  // A dish with few partners fits whatever it measures, so one with fewer than this is left out.
+  // Its partners are the dishes that it shares a usable pair with, unless they're faulty or left
+  // out.
+  min_partners: Int = 0,
 }
 
 // A faulty dish comes with the misfit that it had when it was set aside.
@@ -35,7 +40,8 @@ pub type Verdict = solved(Solution) | faulty(F64) | unsolved(Reason)
 // `no_chain`: no chain of usable pairs leads to the reference dish.
 // `ambiguous`: one does, but those pairs have no odd loop, so they fit many amplitudes equally
 // well.
-pub type Reason = no_chain | ambiguous
+// `too_few_partners`: one does, but `min_partners` leaves out this dish, or a dish on each chain.
+pub type Reason = no_chain | ambiguous | too_few_partners
 
 // What to multiply the dish's signal by, or none if it wasn't solved.
 pub fn Verdict.correction(self) -> Complex? {
@@ -303,6 +309,7 @@ fn Options.check(self, dish_count: Size) {
   if not (0.0 < @max_misfit <= 1.0) { fail Problem.bad_option(:max_misfit) }
   if not (0.0 < @tolerance < 1.0) { fail Problem.bad_option(:tolerance) }
   if @max_rounds < 1 { fail Problem.bad_option(:max_rounds) }
+  if @min_partners < 0 { fail Problem.bad_option(:min_partners) }
 }
 
 fn Options.effort(self) -> Effort {

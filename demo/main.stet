@@ -46,6 +46,7 @@ fn describe(verdict: Verdict) -> Text {
     :faulty(misfit) => "faulty, misfit {misfit.to_fixed(3)}"
     :unsolved(:no_chain) => "unsolved, with no chain to the reference"
     :unsolved(:ambiguous) => "unsolved, with too few pairs to tell its gain"
+    :unsolved(:too_few_partners) => "unsolved, with too few partners to check it"
   }
 }
 
