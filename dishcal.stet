@@ -97,6 +97,11 @@ pub fn calibrate(
   // A linked dish is ambiguous only if the pairs can't determine its gain, and is otherwise solved.
   claim if succeeds { chain_rules.solves_what_is_determined(result.dishes, usable) }
 
+  // Every solved dish has at least `min_partners` solved partners.
+  claim if succeeds {
+    rules.all_have_partners(rules.solved_group(result.dishes), usable, options.min_partners)
+  }
+
   // A dish that fits too badly gets no correction, and one that fits isn't called faulty.
   claim if succeeds {
     every verdict in result.dishes { verdict.is_earned(options.max_misfit) }

@@ -94,6 +94,30 @@ pub spec fn sound_pairs(pairs: [Measurement], verdicts: [Verdict]) -> [Measureme
   pairs.filter(pair => not is_faulty(verdicts, pair.first) and not is_faulty(verdicts, pair.second))
 }
 
+// A group has a Bool for each dish, which says whether it's a member.
+pub spec fn is_in(group: [Bool], dish: Int) -> Bool { 0 <= dish < group.size and group[dish] }
+
+// How many of the group's members share one of the pairs with the dish.
+pub spec fn partner_count(dish: Int, group: [Bool], pairs: [Measurement]) -> Int {
+  claim result >= 0
+
+  if group.is_empty() { return 0 }
+  last = group.size - 1
+  is_partner = group[last] and has_pair(pairs, dish, last)
+  partner_count(dish, group[..last], pairs) + (if is_partner { 1 } else { 0 })
+}
+
+// Whether each member of the group has at least so many partners in it.
+pub spec fn all_have_partners(group: [Bool], pairs: [Measurement], min_partners: Int) -> Bool {
+  every dish, is_member in group {
+    if is_member { partner_count(dish, group, pairs) >= min_partners }
+  }
+}
+
+pub spec fn solved_group(verdicts: [Verdict]) -> [Bool] {
+  verdicts.map(verdict => verdict is :solved(_))
+}
+
 pub spec fn conjugate(value: Complex) -> Complex { Complex { re: value.re, im: -value.im } }
 
 pub spec fn difference(a: Complex, b: Complex) -> Complex {

@@ -10,9 +10,9 @@ test "every way to pair five dishes gets the plain version's verdicts" {
   set_time_limit(120s)
   var rng = random.new(1)
   var seen = observe(edit rng, 5, 1)
+  options = Options { reference: 2, min_partners: each(0..=4) }
   for pattern in 0..1024 {
     for at, edit each in seen.measurements { each.flags = u32((pattern >> at) & 1) }
-    options = Options { reference: 2 }
     found = seen.calibrate(options).dishes
     expect simulation.agree(found, seen.calibrate_plainly(options))
     expect seen.is_recovered(found, 1e-8, options.reference)

@@ -68,7 +68,7 @@ pub fn calibrate(
   var links = usable_links(dishes, sources, frequency, measurements)
   var (verdicts, has_settled) = judge(links, dishes.size, options, method)
   var faulty = Map<Int, F64>()
-  linked_count = verdicts.count(verdict => verdict is not :unsolved(:no_chain))
+  first_fit_size = verdicts.count(verdict => verdict is :solved(_))
   loop {
     misfits =
       verdicts.map(verdict => if verdict is :solved(solution) { solution.misfit } else { 0.0 })
@@ -87,7 +87,7 @@ pub fn calibrate(
     }
 
     faulty[worst] = misfits[worst]
-    if 2 * faulty.size >= linked_count { fail Problem.poor_fit }
+    if 2 * faulty.size >= first_fit_size { fail Problem.poor_fit }
     links.retain(link => link.dish != worst and link.other != worst)
     (verdicts, has_settled) = judge(links, dishes.size, options, method)
   }
@@ -95,16 +95,21 @@ pub fn calibrate(
 
 // Solves every dish that can be solved, however badly it fits, and says whether the search settled.
 fn judge(
-  links: [Link],
+  sound_links: [Link],
   dish_count: Size,
   options: Options,
   method: Method,
 ) -> (List<Verdict>, Bool) {
+  var verdicts = List.filled(dish_count, Verdict.unsolved(:no_chain))
+  for dish in linked_to(options.reference, sound_links) {
+    verdicts[dish] = :unsolved(:too_few_partners)
+  }
+
+  left_out = with_too_few_partners(sound_links, dish_count, options.min_partners)
+  if left_out.has(options.reference) { return (verdicts, true) }
+  links = sound_links.filter(link => not left_out.has(link.dish) and not left_out.has(link.other))
   linked = linked_to(options.reference, links)
-  var verdicts = List.filled_by(
-    dish_count,
-    dish => Verdict.unsolved(if linked.has(dish) { :ambiguous } else { :no_chain }),
-  )
+  for dish in linked { verdicts[dish] = :unsolved(:ambiguous) }
   if not walks_from(options.reference, links).has((options.reference, true)) {
     return (verdicts, true)
   }
@@ -122,6 +127,23 @@ fn judge(
   }
 
   (verdicts, have_weights_settled and have_gains_settled)
+}
+
+fn with_too_few_partners(links: [Link], dish_count: Size, min_partners: Int) -> Set<Int> {
+  var left_out = Set<Int>()
+  loop {
+    var partners = List.filled(dish_count, Set<Int>())
+    for link in links {
+      if not left_out.has(link.other) { partners[link.dish].add(link.other) }
+    }
+
+    size_before = left_out.size
+    for dish, own in partners {
+      if own.size < min_partners { left_out.add(dish) }
+    }
+
+    if left_out.size == size_before { return left_out }
+  }
 }
 
 fn usable_links(
