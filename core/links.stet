@@ -9,34 +9,32 @@ import ./rows { lanes }
 import ./rules { has_pair }
 import ./sums { Sums }
 import ./totals { shows_pairs }
-import ./verdicts { Finding, Verdict }
+import ./verdicts { Finding }
 
-// The usable pairs that have no faulty dish, as the sums show them.
+// The usable pairs among the kept dishes, as the sums show them.
 type Links {
   exact: read Sums,
-  verdicts: [Verdict],
+  is_kept: [Bool],
   reference: Size,
   usable: ProofOnly<List<Measurement>>,
 }
-  claim @reference < @verdicts.size and @verdicts[@reference] is not :faulty(_)
-  claim shows_pairs(@exact, @usable, @verdicts.size)
+  claim @reference < @is_kept.size and @is_kept[@reference]
+  claim shows_pairs(@exact, @usable, @is_kept.size)
 
 // A finding that this turns down may still be right.
 internal fn confirms(
   finding: Finding,
   exact: Sums,
-  verdicts: [Verdict],
+  is_kept: [Bool],
   reference: Size,
   usable: ProofOnly<List<Measurement>>,
 ) -> Bool {
-  proved require reference < verdicts.size, verdicts[reference] is not :faulty(_)
-  proved require shows_pairs(exact, usable, verdicts.size)
+  proved require reference < is_kept.size, is_kept[reference]
+  proved require shows_pairs(exact, usable, is_kept.size)
 
-  claim if result {
-    finding.suits(rules.sound_pairs(usable, verdicts), reference)
-  }
+  claim if result { finding.suits(rules.pairs_among(usable, is_kept), reference) }
 
-  links = Links { exact, verdicts, reference, usable }
+  links = Links { exact, is_kept, reference, usable }
   match finding {
     :culprit(culprit) => links.has_short_chain(culprit.dish)
     :fit(fit) => links.has_triangle() and links.are_all_linked(fit.dishes)
@@ -44,13 +42,13 @@ internal fn confirms(
   }
 }
 
-spec fn Links.pairs(self) -> [Measurement] { rules.sound_pairs(@usable, @verdicts) }
+spec fn Links.pairs(self) -> [Measurement] { rules.pairs_among(@usable, @is_kept) }
 
 // Whether each of the dishes has a short chain, and no other dish has any pair.
 fn Links.are_all_linked(self, dishes: [Size]) -> Bool {
   claim if result { are_the_linked(dishes, @pairs(), @reference) }
 
-  var is_listed = List.filled(@verdicts.size, false)
+  var is_listed = List.filled(@is_kept.size, false)
   for at, dish in dishes {
     invariant every other, listed in is_listed { listed == dishes[..at].has(other) }
     invariant every done in dishes[..at] { has_chain(done, @pairs(), @reference) }
@@ -67,7 +65,7 @@ fn Links.are_all_linked(self, dishes: [Size]) -> Bool {
 }
 
 inline fn Links.has_short_chain(self, dish: Size) -> Bool {
-  require dish < @verdicts.size
+  require dish < @is_kept.size
 
   claim if result { has_chain(dish, @pairs(), @reference) }
 
@@ -82,7 +80,7 @@ fn Links.has_triangle(self) -> Bool {
     }
   }
 
-  for dish in 0..@verdicts.size {
+  for dish in 0..@is_kept.size {
     if @are_paired(@reference, dish) and @has_go_between(dish) { return true }
   }
 
@@ -91,15 +89,15 @@ fn Links.has_triangle(self) -> Bool {
 
 // Whether some partner of the reference is one of this dish's too.
 fn Links.has_go_between(self, dish: Size) -> Bool {
-  require dish < @verdicts.size
+  require dish < @is_kept.size
 
   claim if result {
-    any other in 0..@verdicts.size {
+    any other in 0..@is_kept.size {
       has_pair(@pairs(), @reference, other) and has_pair(@pairs(), other, dish)
     }
   }
 
-  for other in 0..@verdicts.size {
+  for other in 0..@is_kept.size {
     if @are_paired(@reference, other) and @are_paired(other, dish) { return true }
   }
 
@@ -107,14 +105,14 @@ fn Links.has_go_between(self, dish: Size) -> Bool {
 }
 
 fn Links.is_alone(self, dish: Size) -> Bool {
-  require dish < @verdicts.size
+  require dish < @is_kept.size
 
   claim if result {
     every pair in @pairs() { pair.first != dish and pair.second != dish }
   }
 
-  if @verdicts[dish] is :faulty(_) { return true }
-  for other in 0..@verdicts.size {
+  if not @is_kept[dish] { return true }
+  for other in 0..@is_kept.size {
     invariant every done in 0..other { not has_pair(@pairs(), dish, done) }
 
     if @are_paired(dish, other) { return false }
@@ -128,12 +126,9 @@ fn Links.is_alone(self, dish: Size) -> Bool {
 }
 
 inline fn Links.are_paired(self, a: Size, b: Size) -> Bool {
-  require a < @verdicts.size, b < @verdicts.size
+  require a < @is_kept.size, b < @is_kept.size
 
   claim result == has_pair(@pairs(), a, b)
 
-  (first, second) = (min(a, b), max(a, b))
-  @exact.block(first, second).measured_power[second % lanes] > 0.0
-    and @verdicts[a] is not :faulty(_)
-    and @verdicts[b] is not :faulty(_)
+  sums.are_paired(@exact, a, b) and @is_kept[a] and @is_kept[b]
 }

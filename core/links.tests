@@ -13,13 +13,8 @@ fn is_confirmed(finding: Finding, ends: [(Int, Int)], faulty: [Int] = []) -> Boo
     value: Complex { re: 1.0, im: 0.0 },
   })
 
-  so_far = List.filled_by(10, dish => if faulty.has(dish) {
-    Verdict.faulty(1.0)
-  } else {
-    :unsolved(:no_chain)
-  })
-
-  confirms(finding, sums.add_up(pairs, prediction), so_far, 1, proof_only(pairs))
+  is_kept = List.filled_by(10, dish => not faulty.has(dish))
+  confirms(finding, sums.add_up(pairs, prediction), is_kept, 1, proof_only(pairs))
 }
 
 fn fit_of(dishes: [Size]) -> Finding { :fit(Fit { dishes, solutions: [], has_settled: true }) }

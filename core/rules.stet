@@ -97,6 +97,10 @@ pub spec fn sound_pairs(pairs: [Measurement], verdicts: [Verdict]) -> [Measureme
 // A group has a Bool for each dish, which says whether it's a member.
 pub spec fn is_in(group: [Bool], dish: Int) -> Bool { 0 <= dish < group.size and group[dish] }
 
+pub spec fn pairs_among(pairs: [Measurement], group: [Bool]) -> [Measurement] {
+  pairs.filter(pair => is_in(group, pair.first) and is_in(group, pair.second))
+}
+
 // How many of the group's members share one of the pairs with the dish.
 pub spec fn partner_count(dish: Int, group: [Bool], pairs: [Measurement]) -> Int {
   claim result >= 0

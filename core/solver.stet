@@ -68,6 +68,17 @@ internal simd fn Matrix.of(halves: Sums, dish_count: Size) -> Matrix {
   Matrix { group_count, blocks }
 }
 
+// A fit ignores the other dishes by giving them no weight, but that doesn't cancel a total that has
+// overflowed. So this takes a dish out of the others' rows.
+internal fn Matrix.leave_out(edit self, dish: Size) {
+  lane = dish % lanes
+  for at in dish / lanes..@blocks.size by @group_count {
+    edit block = @blocks[at]
+    (block.cross_re[lane], block.cross_im[lane]) = (0.0, 0.0)
+    (block.predicted_power[lane], block.measured_power[lane]) = (0.0, 0.0)
+  }
+}
+
 inline fn Matrix.row(self, dish: Size) -> [Block] { @blocks[dish * @group_count..][..@group_count] }
 
 // Fits the given dishes to the pairs among them, and ignores all other pairs. Each dish after the

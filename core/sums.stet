@@ -261,6 +261,12 @@ inline fn add_one(edit sums: Sums, pair: Measurement, prediction: Prediction) {
   block.measured_power[second % lanes] += value.power()
 }
 
+// Whether two dishes share a usable pair.
+pub inline fn are_paired(sums: Sums, a: Size, b: Size) -> Bool {
+  (first, second) = (min(a, b), max(a, b))
+  sums.block(first, second).measured_power[second % lanes] > 0.0
+}
+
 // All of a dish's pairs with a group of dishes, from its own side, whichever rows they're in.
 pub inline fn pairs_of(sums: Sums, dish: Size, group: Size) -> Block {
   if group > dish / lanes { return sums.block(dish, group * lanes) }

@@ -6,9 +6,10 @@ import ./coarse { Coarse }
 import ./complex { Complex }
 import ./links
 import ./measurement { Measurement }
+import ./partners { Roster }
 import ./problem { OptionName, Problem }
 import ./quick
-import ./rules { sound_pairs }
+import ./rules { pairs_among }
 import ./sky { Prediction }
 import ./solver { Effort, Fit, Matrix, Solution }
 import ./sums { Sums }
@@ -100,7 +101,12 @@ pub fn judge(
     inquiry.finish(measurement.usable(measurements, prediction), exact)
   }
 
-  take inquiry.verdicts
+  var verdicts = take inquiry.verdicts
+  if options.min_partners > 0 {
+    partners.mark_chained(edit verdicts, exact, options.reference)
+  }
+
+  verdicts
 }
 
 // A faulty dish makes its partners fit badly too, so only the worst dish is set aside each time,
@@ -109,12 +115,13 @@ type Inquiry {
   options: Options,
   usable: ProofOnly<List<Measurement>>,
   verdicts: List<Verdict>,
+  roster: Roster,
 
   // This is none if the quick solver isn't worth trying.
   coarse: Coarse?,
   linked_at_first: Size,
   faulty_count: Size = 0,
-  is_over: Bool = false,
+  is_over: Bool,
 }
   claim 0 <= @options.reference < @verdicts.size and @options.max_misfit > 0.0
   claim if @is_over {
@@ -141,11 +148,16 @@ fn Inquiry.start(
 
   options.check(prediction.dish_count)
   is_worth_trying = quick.is_worth_trying(prediction, options.effort())
+  var coarse = if is_worth_trying { some(Coarse.of(exact)) } else { none }
+  var roster = Roster(prediction.dish_count)
+  roster.thin_out(options.min_partners, edit coarse, exact)
   Inquiry {
     options,
     usable,
     verdicts: List.filled(prediction.dish_count, Verdict.unsolved(:no_chain)),
-    coarse: if is_worth_trying { some(Coarse.of(exact)) } else { none },
+    is_over: not roster.is_kept[options.reference],
+    roster,
+    coarse,
     linked_at_first: prediction.dish_count,
   }
 }
@@ -167,8 +179,8 @@ fn Inquiry.go_on_quickly(edit self, exact: Sums) {
 
     matrix = @coarse else return
     finding = quick.examine(exact, matrix, @options) else return
-    if not links.confirms(finding, exact, @verdicts, @options.reference, @usable) { return }
-    @act_on(finding)
+    if not links.confirms(finding, exact, @roster.is_kept, @options.reference, @usable) { return }
+    @act_on(finding, exact)
   }
 }
 
@@ -180,20 +192,22 @@ fn Inquiry.finish(edit self, take pairs: List<Measurement>, exact: Sums) {
   claim if succeeds { @is_over }
   claim if fails found { found is :poor_fit | :not_settled | :out_of_range }
 
-  matrix = Matrix.of(exact, @verdicts.size)
+  var matrix = Matrix.of(exact, @verdicts.size)
+  for dish, is_kept in @roster.is_kept {
+    if not is_kept { matrix.leave_out(dish) }
+  }
+
   while not @is_over {
     decreases @looks_left()
     invariant every pair in pairs { rules.has_real_dishes(pair, @verdicts.size) }
-    invariant identical(sound_pairs(pairs, @verdicts), sound_pairs(@usable, @verdicts))
+    invariant identical(pairs_among(pairs, @roster.is_kept), pairs_among(@usable, @roster.is_kept))
 
     spec earlier = pairs
-    if @faulty_count > 0 {
-      pairs.retain(
-        pair => @verdicts[pair.first] is not :faulty(_) and @verdicts[pair.second] is not :faulty(_)
-      )
+    if @roster.is_kept.has(false) {
+      pairs.retain(pair => @roster.is_kept[pair.first] and @roster.is_kept[pair.second])
     }
 
-    prove identical(pairs, sound_pairs(earlier, @verdicts))
+    prove identical(pairs, pairs_among(earlier, @roster.is_kept))
     linked = chains.follow(pairs, @verdicts.size, @options.reference)
     finding: Finding = if linked.has_odd_loop {
       :fit(matrix.fit(linked.dishes, @options.effort()))
@@ -202,23 +216,24 @@ fn Inquiry.finish(edit self, take pairs: List<Measurement>, exact: Sums) {
     }
 
     spec before = @verdicts
-    @act_on(finding)
+    @act_on(finding, exact)
     @go_on_quickly(exact)
     proof chain_rules.sound_pairs_only_shrink(@usable, before, @verdicts)
   }
 }
 
 // Sets one dish aside, or else gives all of the linked dishes their verdicts.
-fn Inquiry.act_on(edit self, finding: Finding) {
-  proved require not @is_over, finding.suits(sound_pairs(@usable, @verdicts), @options.reference)
+fn Inquiry.act_on(edit self, finding: Finding, exact: Sums) {
+  proved require not @is_over,
+    finding.suits(pairs_among(@usable, @roster.is_kept), @options.reference)
   proved require if finding is :culprit(culprit) { culprit.misfit >= @options.max_misfit }
 
   claim if succeeds { @looks_left() < (old self).looks_left() }
 
   match finding {
-    :culprit(culprit) => @set_aside(culprit)
+    :culprit(culprit) => @set_aside(culprit, exact)
     :fit(fit) => if worst_of(fit, @options.max_misfit) is some(culprit) {
-      @set_aside(culprit)
+      @set_aside(culprit, exact)
     } else {
       @conclude(fit.dishes, referenced(fit).map(each => Verdict.solved(each)))
     }
@@ -226,9 +241,9 @@ fn Inquiry.act_on(edit self, finding: Finding) {
   }
 }
 
-fn Inquiry.set_aside(edit self, culprit: Culprit) {
+fn Inquiry.set_aside(edit self, culprit: Culprit, exact: Sums) {
   proved require not @is_over, culprit.misfit >= @options.max_misfit
-  proved require has_chain(culprit.dish, sound_pairs(@usable, @verdicts), @options.reference)
+  proved require has_chain(culprit.dish, pairs_among(@usable, @roster.is_kept), @options.reference)
 
   proof chain_rules.a_sound_chain_is_a_chain(culprit.dish, @verdicts, @usable, @options.reference)
 
@@ -238,15 +253,16 @@ fn Inquiry.set_aside(edit self, culprit: Culprit) {
 
   @faulty_count += 1
   @verdicts[culprit.dish] = :faulty(culprit.misfit)
-  @is_over = culprit.dish == @options.reference
-  if edit @coarse is some(matrix) { matrix.set_aside(culprit.dish) }
+  @roster.remove(culprit.dish, edit @coarse, exact)
+  @roster.thin_out(@options.min_partners, edit @coarse, exact)
+  @is_over = not @roster.is_kept[@options.reference]
 }
 
 // Ends with a verdict on each of the linked dishes.
 fn Inquiry.conclude(edit self, dishes: [Size], reached: [Verdict]) {
   require reached.size == dishes.size
   proved require every verdict in reached { verdict.is_earned(@options.max_misfit) }
-  spec pairs = sound_pairs(old @usable, old @verdicts)
+  spec pairs = pairs_among(old @usable, old @roster.is_kept)
   proved require not @is_over, are_the_linked(dishes, pairs, @options.reference)
   proved require every verdict in reached { is_due(verdict, has_odd_loop_among(dishes, pairs)) }
 

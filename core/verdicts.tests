@@ -17,3 +17,17 @@ test "the quick solver finishes a full array by itself, with flags and faults" {
   inquiry.go_on_quickly(exact)
   expect inquiry.is_over and inquiry.verdicts.count(verdict => verdict is :solved(_)) == 38
 }
+
+test "the quick solver goes on by itself when dishes are left out, at the start or later" {
+  var rng = random.new(1)
+  var seen = observe(edit rng, 41, 1, noise: 0.5)
+  seen.break_dish(edit rng, 3, :only_hiss)
+  seen.flag_where((first, second) => (second == 39 and first > 0) or (second == 40 and first > 3))
+
+  prediction = sky.predict(seen.dishes, seen.sources, frequency)
+  exact = sums.add_up(seen.measurements, prediction)
+  usable: ProofOnly<List<Measurement>> = proof_only(rules.usable(seen.measurements, prediction))
+  var inquiry = Inquiry.start(exact, prediction, Options { min_partners: 4 }, usable)
+  inquiry.go_on_quickly(exact)
+  expect inquiry.is_over and inquiry.verdicts.count(verdict => verdict is :solved(_)) == 38
+}

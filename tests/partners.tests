@@ -109,12 +109,16 @@ test "an odd loop through a left-out dish doesn't count" {
   expect letters(calibrate(7, pairs, Options { min_partners: 3 })) == "aaaaaat"
 }
 
-test "what a left-out dish measured changes nothing, even if its total overflows" {
+test "what a left-out dish measured plays no part, even if its total overflows" {
   (last, options) = (each(5, 20), Options { min_partners: 2 })
   pairs = all_pairs(0, last - 1)
-  wild = List.filled(3, pair(1, last, each(1e-100, 1e30, 1e154)))
-  expect calibrate(last + 1, pairs + wild, options).dishes
-    == calibrate(last + 1, pairs + [pair(1, last)], options).dishes
+  expected = calibrate(last + 1, pairs + [pair(1, last)], options)
+  wild = pair(1, last, each(1e-100, 1e30))
+  expect calibrate(last + 1, pairs + [wild], options).dishes == expected.dishes
+
+  // The quick solver hands this one to the general solver, which rounds in its own way.
+  overflowing = List.filled(3, pair(1, last, 1e154))
+  expect letters(calibrate(last + 1, pairs + overflowing, options)) == letters(expected)
 }
 
 test "left-out dishes count neither as faulty nor toward the half that may be" {
