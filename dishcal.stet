@@ -97,6 +97,13 @@ pub fn calibrate(
   // A linked dish is ambiguous only if the pairs can't determine its gain, and is otherwise solved.
   claim if succeeds { chain_rules.solves_what_is_determined(result.dishes, usable) }
 
+  // Just the dishes that have to be are left out, and the rest are fitted if they're still linked.
+  claim if succeeds {
+    chain_rules.follows_min_partners(result.dishes, usable, options)
+  }
+
+  claim if succeeds and options.min_partners == 0 { chain_rules.leaves_none_out(result.dishes) }
+
   // Every solved dish has at least `min_partners` solved partners.
   claim if succeeds {
     rules.all_have_partners(rules.solved_group(result.dishes), usable, options.min_partners)

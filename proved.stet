@@ -91,7 +91,7 @@ spec fn is_full(pairs: [Measurement], dish_count: Int) -> Bool {
 }
 
 // If every pair is usable, and the reference and two other dishes aren't faulty, no dish is
-// unsolved.
+// unsolved, unless there are too few sound dishes to give each other `min_partners`.
 pub proof fn a_full_array_is_solved(
   prediction: Prediction,
   measurements: [Measurement],
@@ -108,12 +108,55 @@ pub proof fn a_full_array_is_solved(
 
   claim if calibrate(prediction, measurements, options) returns found {
     (any dish in [options.reference, one, another] { found.dishes[dish] is :faulty(_) })
+      or rules.sound_group(found.dishes).count(is_sound => is_sound) <= options.min_partners
       or every verdict in found.dishes { verdict is not :unsolved(_) }
   }
 
   if calibrate(prediction, measurements, options) returns found
-      and every dish in [options.reference, one, another] { found.dishes[dish] is not :faulty(_) } {
+      and every dish in [options.reference, one, another] { found.dishes[dish] is not :faulty(_) }
+      and rules.sound_group(found.dishes).count(is_sound => is_sound) > options.min_partners {
+    a_full_array_loses_no_dish(found.dishes, usable, options)
     a_triangle_is_enough(found.dishes, usable, options.reference, one, another)
+  }
+}
+
+proof fn a_full_array_loses_no_dish(dishes: [Verdict], pairs: [Measurement], options: Options) {
+  spec sound = rules.sound_group(dishes)
+
+  require is_full(pairs, dishes.size), chain_rules.follows_min_partners(dishes, pairs, options)
+  require rules.is_in(sound, options.reference),
+    sound.count(is_sound => is_sound) > options.min_partners
+  require dishes.size <= Size.max_items()
+
+  claim chain_rules.leaves_none_out(dishes)
+
+  prove every dish in 0..dishes.size {
+    rules.partner_count(dish, sound, pairs) >= options.min_partners
+  } by {
+    all_the_others_are_partners(dish, sound, pairs)
+  }
+
+  prove chain_rules.may_stay(sound, dishes, pairs, options.min_partners)
+  prove every kept: List<Bool> {
+    if rules.is_part_of(sound, kept) {
+      every dish, is_sound in sound {
+        if is_sound and dish != options.reference {
+          has_pair(pairs, options.reference, dish)
+            and chains.has_chain(dish, rules.pairs_among(pairs, kept), options.reference)
+        }
+      }
+    }
+  }
+}
+
+proof fn all_the_others_are_partners(dish: Size, group: [Bool], pairs: [Measurement]) {
+  require every other in 0..group.size { other == dish or has_pair(pairs, dish, other) }
+
+  spec itself = if dish < group.size { 1 } else { 0 }
+  claim rules.partner_count(dish, group, pairs) >= group.count(is_member => is_member) - itself
+
+  if group.size > 0 {
+    all_the_others_are_partners(dish, group[..group.size - 1], pairs)
   }
 }
 
@@ -124,7 +167,10 @@ proof fn a_triangle_is_enough(
   one: Int,
   another: Int,
 ) {
-  require is_full(pairs, dishes.size), chain_rules.are_all_kept(dishes, pairs, reference)
+  require is_full(pairs, dishes.size), 0 <= reference < dishes.size
+  require every pair in pairs { rules.has_real_dishes(pair, dishes.size) }
+  require chain_rules.follows_every_chain(dishes, pairs, reference)
+  require chain_rules.solves_what_is_determined(dishes, pairs), chain_rules.leaves_none_out(dishes)
   require 0 <= one < another < dishes.size, one != reference, another != reference
   require dishes[reference] is not :faulty(_),
     dishes[one] is not :faulty(_),

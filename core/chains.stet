@@ -1,6 +1,7 @@
 // Finds the dishes that a chain of pairs links to the reference dish.
 
 import ./measurement { Measurement }
+import ./rules
 
 // Whether the chain that reached a dish has an even or an odd number of pairs.
 type Reach = unreached | even | odd
@@ -129,4 +130,29 @@ pub proof fn a_chain_ends_in_a_pair(dish: Size, pairs: [Measurement], reference:
   claim dish == reference or any pair in pairs { dish == pair.first or dish == pair.second }
 
   prove not is_cut_off([dish], pairs, reference)
+}
+
+pub proof fn a_pair_extends_a_chain(dish: Int, other: Int, pairs: [Measurement], reference: Int) {
+  require has_chain(dish, pairs, reference), rules.has_pair(pairs, dish, other)
+
+  claim has_chain(other, pairs, reference)
+}
+
+pub proof fn no_other_dish_has_a_chain(
+  linked: [Size],
+  pairs: [Measurement],
+  reference: Int,
+  dish_count: Size,
+) {
+  require are_the_linked(linked, pairs, reference), dish_count <= Size.max_items()
+  require every pair in pairs { rules.has_real_dishes(pair, dish_count) }
+
+  claim every dish in 0..dish_count { linked.has(dish) or not has_chain(dish, pairs, reference) }
+
+  others = range_list(0, dish_count).filter(dish => not linked.has(dish))
+  prove every dish in 0..dish_count {
+    range_list(0, dish_count)[dish] == dish and others.has(dish) != linked.has(dish)
+  }
+
+  prove is_cut_off(others, pairs, reference)
 }

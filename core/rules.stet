@@ -97,6 +97,10 @@ pub spec fn sound_pairs(pairs: [Measurement], verdicts: [Verdict]) -> [Measureme
 // A group has a Bool for each dish, which says whether it's a member.
 pub spec fn is_in(group: [Bool], dish: Int) -> Bool { 0 <= dish < group.size and group[dish] }
 
+pub spec fn is_part_of(part: [Bool], group: [Bool]) -> Bool {
+  part.size == group.size and every dish, is_member in part { not is_member or group[dish] }
+}
+
 pub spec fn pairs_among(pairs: [Measurement], group: [Bool]) -> [Measurement] {
   pairs.filter(pair => is_in(group, pair.first) and is_in(group, pair.second))
 }
@@ -116,6 +120,10 @@ pub spec fn all_have_partners(group: [Bool], pairs: [Measurement], min_partners:
   every dish, is_member in group {
     if is_member { partner_count(dish, group, pairs) >= min_partners }
   }
+}
+
+pub spec fn sound_group(verdicts: [Verdict]) -> [Bool] {
+  verdicts.map(verdict => verdict is not :faulty(_))
 }
 
 pub spec fn solved_group(verdicts: [Verdict]) -> [Bool] {

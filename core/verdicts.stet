@@ -1,6 +1,6 @@
 // Reaches a verdict on each dish.
 
-import ./chain_rules { are_all_kept, are_still_open, is_due, stay_faulty }
+import ./chain_rules { are_fitted, are_still_open, are_the_kept, is_due }
 import ./chains { are_the_linked, has_chain, has_odd_loop_among }
 import ./coarse { Coarse }
 import ./complex { Complex }
@@ -81,7 +81,7 @@ pub fn judge(
   }
 
   claim if succeeds {
-    are_all_kept(result, rules.usable(measurements, prediction), options.reference)
+    chain_rules.all_hold(result, rules.usable(measurements, prediction), options)
   }
 
   claim if succeeds {
@@ -101,11 +101,15 @@ pub fn judge(
     inquiry.finish(measurement.usable(measurements, prediction), exact)
   }
 
+  spec fitted = inquiry.verdicts
+  spec kept = inquiry.roster.is_kept
+  proof chain_rules.a_kept_chain_is_sound(kept, fitted, usable, options)
   var verdicts = take inquiry.verdicts
   if options.min_partners > 0 {
-    partners.mark_chained(edit verdicts, exact, options.reference)
+    partners.mark_chained(edit verdicts, exact, options.reference, usable)
   }
 
+  proof chain_rules.marking_completes_them(fitted, verdicts, kept, usable, options)
   verdicts
 }
 
@@ -124,10 +128,12 @@ type Inquiry {
   is_over: Bool,
 }
   claim 0 <= @options.reference < @verdicts.size and @options.max_misfit > 0.0
+  claim identical(@roster.usable, @usable)
+  claim are_the_kept(@roster.is_kept, @verdicts, @usable, @options.min_partners)
   claim if @is_over {
-    are_all_kept(@verdicts, @usable, @options.reference)
+    are_fitted(@roster.is_kept, @verdicts, @usable, @options.reference)
   } else {
-    are_still_open(@verdicts, @usable, @options.reference)
+    are_still_open(@verdicts, @usable, @options.reference) and @roster.is_kept[@options.reference]
   }
   claim @faulty_count == @verdicts.count(verdict => verdict is :faulty(_))
   claim every verdict in @verdicts { verdict.is_earned(@options.max_misfit) }
@@ -135,7 +141,7 @@ type Inquiry {
     identical(@options, old @options)
       and identical(@usable, old @usable)
       and @verdicts.size == (old @verdicts).size
-      and stay_faulty(old @verdicts, @verdicts)
+      and rules.is_part_of(@roster.is_kept, old @roster.is_kept)
   }
 
 fn Inquiry.start(
@@ -144,17 +150,21 @@ fn Inquiry.start(
   options: Options,
   usable: ProofOnly<List<Measurement>>,
 ) -> Inquiry {
-  proved require every pair in usable { rules.has_real_dishes(pair, prediction.dish_count) }
+  proved require shows_pairs(exact, usable, prediction.dish_count)
 
   options.check(prediction.dish_count)
   is_worth_trying = quick.is_worth_trying(prediction, options.effort())
   var coarse = if is_worth_trying { some(Coarse.of(exact)) } else { none }
-  var roster = Roster(prediction.dish_count)
+  var roster = Roster(prediction.dish_count, usable)
   roster.thin_out(options.min_partners, edit coarse, exact)
+  verdicts = List.filled(prediction.dish_count, Verdict.unsolved(:no_chain))
+  proof chain_rules.nothing_is_fitted_without_the_reference(
+    roster.is_kept, verdicts, usable, options.reference,
+  )
   Inquiry {
     options,
     usable,
-    verdicts: List.filled(prediction.dish_count, Verdict.unsolved(:no_chain)),
+    verdicts,
     is_over: not roster.is_kept[options.reference],
     roster,
     coarse,
@@ -215,15 +225,16 @@ fn Inquiry.finish(edit self, take pairs: List<Measurement>, exact: Sums) {
       :ambiguous(linked.dishes)
     }
 
-    spec before = @verdicts
+    spec before = @roster.is_kept
     @act_on(finding, exact)
     @go_on_quickly(exact)
-    proof chain_rules.sound_pairs_only_shrink(@usable, before, @verdicts)
+    proof chain_rules.kept_pairs_only_shrink(@usable, before, @roster.is_kept)
   }
 }
 
 // Sets one dish aside, or else gives all of the linked dishes their verdicts.
 fn Inquiry.act_on(edit self, finding: Finding, exact: Sums) {
+  proved require shows_pairs(exact, @usable, @verdicts.size)
   proved require not @is_over,
     finding.suits(pairs_among(@usable, @roster.is_kept), @options.reference)
   proved require if finding is :culprit(culprit) { culprit.misfit >= @options.max_misfit }
@@ -242,10 +253,13 @@ fn Inquiry.act_on(edit self, finding: Finding, exact: Sums) {
 }
 
 fn Inquiry.set_aside(edit self, culprit: Culprit, exact: Sums) {
+  proved require shows_pairs(exact, @usable, @verdicts.size)
   proved require not @is_over, culprit.misfit >= @options.max_misfit
   proved require has_chain(culprit.dish, pairs_among(@usable, @roster.is_kept), @options.reference)
 
-  proof chain_rules.a_sound_chain_is_a_chain(culprit.dish, @verdicts, @usable, @options.reference)
+  proof chain_rules.a_kept_chain_is_a_chain(
+    culprit.dish, @roster.is_kept, @usable, @options.reference,
+  )
 
   // A few dishes will fit almost anything, so going on would end by trusting nonsense.
   if @faulty_count == 0 { @linked_at_first = culprit.linked_count }
@@ -256,6 +270,9 @@ fn Inquiry.set_aside(edit self, culprit: Culprit, exact: Sums) {
   @roster.remove(culprit.dish, edit @coarse, exact)
   @roster.thin_out(@options.min_partners, edit @coarse, exact)
   @is_over = not @roster.is_kept[@options.reference]
+  proof chain_rules.nothing_is_fitted_without_the_reference(
+    @roster.is_kept, @verdicts, @usable, @options.reference,
+  )
 }
 
 // Ends with a verdict on each of the linked dishes.
@@ -268,7 +285,12 @@ fn Inquiry.conclude(edit self, dishes: [Size], reached: [Verdict]) {
 
   spec before = @verdicts
   record(edit @verdicts, dishes, reached)
-  proof chain_rules.the_last_look_keeps_them(before, @verdicts, dishes, @usable, @options.reference)
+  proof chain_rules.the_last_look_fits_them(
+    before, @verdicts, @roster.is_kept, dishes, @usable, @options.reference,
+  )
+  proof chain_rules.same_faults_keep_the_same_dishes(
+    before, @verdicts, @roster.is_kept, @usable, @options.min_partners,
+  )
   @is_over = true
 }
 
