@@ -135,18 +135,6 @@ proof fn a_full_array_loses_no_dish(dishes: [Verdict], pairs: [Measurement], opt
   } by {
     all_the_others_are_partners(dish, sound, pairs)
   }
-
-  prove chain_rules.may_stay(sound, dishes, pairs, options.min_partners)
-  prove every kept: List<Bool> {
-    if rules.is_part_of(sound, kept) {
-      every dish, is_sound in sound {
-        if is_sound and dish != options.reference {
-          has_pair(pairs, options.reference, dish)
-            and chains.has_chain(dish, rules.pairs_among(pairs, kept), options.reference)
-        }
-      }
-    }
-  }
 }
 
 proof fn all_the_others_are_partners(dish: Size, group: [Bool], pairs: [Measurement]) {

@@ -3,7 +3,6 @@
 
 import ./chains { are_the_linked, has_chain, has_odd_loop_among, splits }
 import ./measurement { Measurement }
-import ./partners
 import ./rules { all_have_partners, is_faulty, is_in, pairs_among, sound_pairs }
 import ./verdicts { Options, Verdict }
 
@@ -49,7 +48,7 @@ pub spec fn solves_what_is_determined(verdicts: [Verdict], pairs: [Measurement])
   }
 }
 
-// The other rules here show that these are the dishes that sound pairs link to the reference.
+// The other rules here show that these are the dishes that kept pairs link to the reference.
 pub spec fn linked_in(verdicts: [Verdict]) -> [Int] {
   claim every dish, verdict in verdicts {
     result.has(dish) == (verdict is :solved(_) | :unsolved(:ambiguous))
@@ -228,6 +227,10 @@ pub proof fn nothing_is_fitted_without_the_reference(
   }
 }
 
+pub spec fn stay_faulty(before: [Verdict], verdicts: [Verdict]) -> Bool {
+  every dish, verdict in before { verdict is not :faulty(_) or is_faulty(verdicts, dish) }
+}
+
 pub spec fn have_same_faults(before: [Verdict], verdicts: [Verdict]) -> Bool {
   verdicts.size == before.size
     and every dish, verdict in verdicts { (verdict is :faulty(_)) == (before[dish] is :faulty(_)) }
@@ -257,10 +260,6 @@ pub proof fn same_faults_keep_the_same_dishes(
   require have_same_faults(before, verdicts), are_the_kept(kept, before, pairs, min_partners)
 
   claim are_the_kept(kept, verdicts, pairs, min_partners)
-
-  prove every group: List<Bool> {
-    may_stay(group, verdicts, pairs, min_partners) == may_stay(group, before, pairs, min_partners)
-  }
 }
 
 // Whether the only change is that some dishes with a sound chain now have too few partners.
@@ -314,14 +313,7 @@ pub proof fn marking_completes_them(
 
   claim all_hold(verdicts, pairs, options)
 
-  prove have_same_faults(before, verdicts)
-  prove leaves_islands_unsolved(verdicts, pairs, options.reference) by {
-    prove every island: List<Int> {
-      if chains.is_cut_off(island, pairs, options.reference) {
-        chains.is_cut_off(island, sound_pairs(pairs, before), options.reference)
-      }
-    }
-  }
+  prove leaves_islands_unsolved(verdicts, pairs, options.reference)
 
   prove skips_faulty_dishes(verdicts, pairs, options.reference) by {
     a_kept_chain_is_sound(kept, before, pairs, options)
@@ -332,15 +324,9 @@ pub proof fn marking_completes_them(
     prove every dish in 0..verdicts.size {
       linked_in(verdicts).has(dish) == linked_in(before).has(dish)
     }
-
-    prove every side: List<Size> {
-      splits(side, linked_in(verdicts), pairs) == splits(side, linked_in(before), pairs)
-    }
   }
 
   same_faults_keep_the_same_dishes(before, verdicts, kept, pairs, options.min_partners)
-  prove fits_the_kept(kept, verdicts, pairs, options.reference)
-  prove follows_min_partners(verdicts, pairs, options)
   kept_partners_are_solved_together(kept, verdicts, pairs, options)
   if options.min_partners <= 0 { every_sound_dish_may_stay(kept, verdicts, pairs, options) }
 }
@@ -365,11 +351,7 @@ proof fn kept_partners_are_solved_together(
   } by {
     prove every other, is_kept in kept {
       if is_kept and rules.has_pair(pairs, dish, other) { solved[other] }
-    } by {
-      chains.a_pair_extends_a_chain(dish, other, pairs_among(pairs, kept), options.reference)
     }
-
-    partners.counts_grow(dish, kept, solved, pairs)
   }
 }
 
@@ -386,7 +368,6 @@ proof fn every_sound_dish_may_stay(
   claim follows_every_chain(verdicts, pairs, options.reference)
 
   prove may_stay(rules.sound_group(verdicts), verdicts, pairs, options.min_partners)
-  prove every dish, verdict in verdicts { kept[dish] == (verdict is not :faulty(_)) }
 }
 
 pub proof fn kept_pairs_only_shrink(pairs: [Measurement], before: [Bool], kept: [Bool]) {

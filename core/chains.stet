@@ -154,5 +154,6 @@ pub proof fn no_other_dish_has_a_chain(
     range_list(0, dish_count)[dish] == dish and others.has(dish) != linked.has(dish)
   }
 
+  // The other dishes make an island.
   prove is_cut_off(others, pairs, reference)
 }

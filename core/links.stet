@@ -5,7 +5,6 @@
 
 import ./chains { are_the_linked, has_chain, has_odd_loop_among }
 import ./measurement { Measurement }
-import ./rows { lanes }
 import ./rules { has_pair }
 import ./sums { Sums }
 import ./totals { shows_pairs }

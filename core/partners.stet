@@ -48,10 +48,6 @@ internal fn Roster.remove(edit self, dish: Size, edit coarse: Coarse?, exact: Su
       @known_partners[done] <= partner_count(done, @is_kept, @usable)
     }
 
-    invariant every later in other..@is_kept.size {
-      @known_partners[later] == (old @known_partners)[later]
-    }
-
     proof one_dish_is_one_partner(other, dish, old @is_kept, @is_kept, @usable)
     if @known_partners[other] > 0 and sums.are_paired(exact, other, dish) {
       @known_partners[other] -= 1
@@ -71,13 +67,10 @@ internal fn Roster.thin_out(edit self, min_partners: Int, edit coarse: Coarse?, 
   var is_done = false
   while not is_done {
     decreases if is_done { 0 } else { @kept_count() + 1 }
-    invariant loses_only_the_thin(old @is_kept, @is_kept, @usable, min_partners)
-    invariant if is_done { all_have_partners(@is_kept, @usable, min_partners) }
 
     is_done = true
     spec count_before = @kept_count()
     for dish in 0..@is_kept.size {
-      invariant loses_only_the_thin(old @is_kept, @is_kept, @usable, min_partners)
       invariant @kept_count() <= count_before
       invariant if is_done {
         every done in 0..dish { not @is_kept[done] or @known_partners[done] >= min_partners }
@@ -159,7 +152,7 @@ internal fn mark_chained(
   }
 
   while not to_visit.is_empty() {
-    decreases to_visit.size + verdicts.count(verdict => verdict is :unsolved(:no_chain))
+    decreases visits_left(verdicts, to_visit)
     invariant are_marked(old verdicts, verdicts, usable, reference)
     invariant verdicts[reference] is not :unsolved(:no_chain)
     invariant are_sorted_out(verdicts, to_visit, unlinked)
@@ -167,12 +160,11 @@ internal fn mark_chained(
       to_visit.has(done) or passes_on_its_chain(done, verdicts, usable)
     }
 
-    spec work_before = to_visit.size + verdicts.count(verdict => verdict is :unsolved(:no_chain))
+    spec left_before = visits_left(verdicts, to_visit)
     dish = to_visit.pop() else break
     prove has_chain(dish, sound_pairs(usable, old verdicts), reference)
     for at, other in unlinked {
-      invariant to_visit.size + verdicts.count(verdict => verdict is :unsolved(:no_chain))
-        < work_before
+      invariant visits_left(verdicts, to_visit) < left_before
       invariant are_marked(old verdicts, verdicts, usable, reference)
       invariant verdicts[reference] is not :unsolved(:no_chain)
       invariant are_sorted_out(verdicts, to_visit, unlinked)
@@ -196,6 +188,10 @@ internal fn mark_chained(
       }
     }
   }
+}
+
+spec fn visits_left(verdicts: [Verdict], to_visit: [Size]) -> Int {
+  to_visit.size + verdicts.count(verdict => verdict is :unsolved(:no_chain))
 }
 
 spec fn is_chained(verdict: Verdict) -> Bool { not (verdict is :faulty(_) | :unsolved(:no_chain)) }
@@ -242,11 +238,12 @@ proof fn a_thin_dish_is_in_no_group(
   claim every group: List<Bool> {
     if is_part_of(group, kept) and all_have_partners(group, pairs, min_partners) { not group[dish] }
   } by {
+    // It has no more partners in a part of `kept` than in the whole.
     counts_grow(dish, group, kept, pairs)
   }
 }
 
-internal proof fn counts_grow(dish: Int, fewer: [Bool], more: [Bool], pairs: [Measurement]) {
+proof fn counts_grow(dish: Int, fewer: [Bool], more: [Bool], pairs: [Measurement]) {
   require fewer.size == more.size
   require every other, is_member in fewer {
     if is_member and has_pair(pairs, dish, other) { more[other] }

@@ -1,6 +1,6 @@
 // Reaches a verdict on each dish.
 
-import ./chain_rules { are_fitted, are_still_open, are_the_kept, is_due }
+import ./chain_rules { are_fitted, are_still_open, are_the_kept, is_due, stay_faulty }
 import ./chains { are_the_linked, has_chain, has_odd_loop_among }
 import ./coarse { Coarse }
 import ./complex { Complex }
@@ -141,6 +141,7 @@ type Inquiry {
     identical(@options, old @options)
       and identical(@usable, old @usable)
       and @verdicts.size == (old @verdicts).size
+      and stay_faulty(old @verdicts, @verdicts)
       and rules.is_part_of(@roster.is_kept, old @roster.is_kept)
   }
 
@@ -287,9 +288,6 @@ fn Inquiry.conclude(edit self, dishes: [Size], reached: [Verdict]) {
   record(edit @verdicts, dishes, reached)
   proof chain_rules.the_last_look_fits_them(
     before, @verdicts, @roster.is_kept, dishes, @usable, @options.reference,
-  )
-  proof chain_rules.same_faults_keep_the_same_dishes(
-    before, @verdicts, @roster.is_kept, @usable, @options.min_partners,
   )
   @is_over = true
 }
