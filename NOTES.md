@@ -1,7 +1,7 @@
 # Notes
 
 ## Open questions
-- **Does rule 5 have to hold on a baseline of any length?** A 64-bit float holds a phase to about 1e-16 of its size, in the plain version too, and no limit on faintness cures that. A dish that hung on one barely usable pair was within 5e-7 of the plain version with phases of up to 30,000 turns, as in the ticket's case. It was up to 1.2e-6 away at 100,000 turns, and 1e-5 at a million. 100,000 turns is a bright source 8 degrees off center, on 150 km at 1.4 GHz, and a pair that's ten times brighter allows ten times as many. Going further would take wider arithmetic in both versions, or a limit on faintness that rises with a pair's length. We've done neither.
+- **Does rule 5 have to hold on a baseline of any length?** A 64-bit float holds a phase to about 1e-16 of its size, in the plain version too, and no limit on faintness cures that. A dish that hung on one barely usable pair was within 5e-7 of the plain version with phases of up to 30,000 turns. It was up to 1.2e-6 away at 100,000 turns, and 1e-5 at a million. 100,000 turns is a bright source 8 degrees off center, on 150 km at 1.4 GHz, and a pair that's ten times brighter allows ten times as many. Going further would take wider arithmetic in both versions, or a limit on faintness that rises with a pair's length. We've done neither.
 
 ## Rules that must always hold
 1. What's in a flagged measurement never changes any dish's correction or verdict, and never makes a call fail.
@@ -26,6 +26,7 @@
 - At the start, and again after each faulty dish is set aside, every dish with fewer than `min_partners` partners that are neither faulty nor left out is left out, until there's no such dish. Its pairs play no part in any later fit. A faulty dish stays faulty.
 - A chain may pass through a left-out dish, so `:no_chain` is only for a dish that has none even then. One that has a chain is `:too_few_partners` if it's left out, or if each of its chains has a left-out dish on it. The reference gets no exception, and if it's left out, the call succeeds with no dish solved.
 - The dishes that remain need a loop of an odd number of pairs among them, or they're all `:ambiguous`. In a line, a star or a square, every other dish could be twice as loud and the rest half as loud, with the same measurements.
+- A dish fits too badly to trust at a misfit of 0.3 or more, unless the caller changes `max_misfit`.
 - `:poor_fit` comes when half of the dishes in the first fit would be faulty. Left-out dishes don't count as faulty.
 - The reference is never switched unasked. If it's faulty, it's listed as faulty, and the rest have no chain.
 - Only whole dishes are set aside. One wild value that nobody flagged costs one of its two dishes, which may be the reference.
@@ -36,4 +37,4 @@
 - Once the reference is found faulty, no more dishes are examined. So a wrong list of sources ends either that way or in `:poor_fit`.
 - A faulty dish's misfit is right to about six decimal places, however tight the tolerance. If the search that blamed it ran out of rounds, it's the misfit at that point, which can be off in the third place, or by more if `max_rounds` is small.
 - A flux may be negative.
-- Any finite position is accepted, up to the largest float. A placeholder's own pairs get predictions whose phases mean nothing, so they should be flagged or left out.
+- Any finite position is accepted, up to the largest float. A placeholder's own pairs get predictions whose phases mean nothing, so their measurements should be flagged or omitted.

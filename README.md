@@ -40,7 +40,7 @@ faulty: [], unsolved: [3]
 
 demo/main.stet is a larger example, with noise and a broken dish. Build it with `stet build demo/main.stet -o tmp/demo`, and run `tmp/demo`.
 
-**`predict(dishes, sources, frequency)`** works out what each pair should see. Positions are (u, v, w) in meters, with w toward the center of the field, and the frequency is in hertz. A source is a point at the direction cosines (l, m). The pair (p, q) sees the sum of `flux * exp(-2 pi i (u l + v m + w (n - 1)))`, where (u, v, w) is p's position minus q's, in wavelengths. If your correlator has the opposite sign, negate the positions.
+**`predict(dishes, sources, frequency)`** works out what each pair should see. Positions are (u, v, w) in meters, with w toward the center of the field, and the frequency is in hertz. A source is a point at the direction cosines (l, m). The pair (p, q) sees the sum of `flux * exp(-2 pi i (u l + v m + w (n - 1)))`, where (u, v, w) is p's position minus q's, in wavelengths. If your correlator has the opposite sign, negate the positions. A pair's prediction is right wherever the other dishes are, so a subarray may give any number of absent dishes a finite placeholder position.
 
 **`calibrate(prediction, measurements, options)`** fits `measured = gain[p] * predicted * conjugate(gain[q])` by least squares, with each dish weighted so that a loud one has no more say than a quiet one. A measurement is flagged if any bit of its `flags` is set. A pair may be missing, swapped or repeated.
 
@@ -54,14 +54,19 @@ A dish's *misfit* is the root-mean-square error of its pairs as a share of their
 
 A misfit isn't an error bar. A dish with few pairs fits well whatever it measures, and its partners can get the blame. In 3,000 simulations each, with two broken dishes and a tenth of the pairs flagged, exactly those two were listed in 89% of the runs with 8 dishes, 99.6% with 12, and all of them with 16, 24 or 64. With one broken dish among 64 and nine pairs in ten flagged, it got a correction in 3% of the runs.
 
+**For a large array, set `min_partners` to 4.** A dish's *partners* are the other dishes with which it shares a usable pair. A dish with fewer than `min_partners` of them, not counting faulty or left-out ones, is left out. It's unsolved as `:too_few_partners`, as is a dish that's only linked through left-out ones. A dish with no chain to the reference at all is still `:no_chain`.
+
+The rule only counts pairs, so it can't catch a broken dish that has enough partners and happens to fit them, or a fault that looks just like a gain. Nor does it stop a sound dish from being blamed, and it leaves out sound dishes as readily as dead ones. In 3,000 simulations each, a dead dish among 64 was trusted every time with one pair left, in 9% of the runs with two, and in 0.7% with three. A setting of 4 stopped all of those, but not the one run in which it fitted four pairs. With nine pairs in ten flagged, that setting cost about ten dishes, and in a sixth of the runs the reference, and so all of them.
+
 | Option | Default | |
 |-|-|-|
 | `reference` | 0 | The dish whose phase is zero. If it's faulty, the rest are unsolved, so call again with another. |
 | `max_misfit` | 0.3 | Keep it above the noise's share of a measurement. Raise it for faint sources, and lower it to catch milder faults. |
 | `tolerance` | 1e-9 | How near to its best value each gain should be, as a share of itself. The search estimates that, and has been seen to miss by about twice as much. |
 | `max_rounds` | 100,000 | A full array needs about 20, and a long thin chain of pairs may need more than the default. So may an array that hangs on a few faint pairs, even without noise. |
+| `min_partners` | 0 | How many partners a dish needs. 0 leaves no dish out. The reference gets no exception, so choose one that has many. |
 
-Both calls fail with a `Problem` that prints its reason. Apart from bad input, that's `:poor_fit` if half of the linked dishes would be faulty, `:not_settled` if the rounds run out, and `:out_of_range` if 64-bit floats can't hold the numbers. NOTES.md has the finer rules.
+Both calls fail with a `Problem` that prints its reason. Apart from bad input, that's `:poor_fit` if half of the dishes in the first fit would be faulty, `:not_settled` if the rounds run out, and `:out_of_range` if 64-bit floats can't hold the numbers. NOTES.md has the finer rules.
 
 ## Speed
 Both the sum over sources and the dish-by-dish updates are vector code. bench/observation.stet times two whole observations, with a prediction and 8 sets of measurements at each frequency. Each set has noise, flags and two faulty dishes. These are its times for a call, on four cores of an AMD EPYC with AVX-512. To time your own machine, run `stet build bench/observation.stet -o tmp/observation`, and then `tmp/observation`.
@@ -72,6 +77,8 @@ Both the sum over sources and the dish-by-dish updates are vector code. bench/ob
 | 197 dishes, 10,000 sources | 2.9 ms | 10 ms | 0.26 ms |
 
 That program peaks at about 10 MB. With only AVX2, `predict` takes two or three times as long, and `calibrate` up to one and a half times. bench/main.stet compares single calls with the plain version, which takes about 12 ms and 1,100 ms.
+
+With `min_partners` at 4, `calibrate` takes up to a tenth longer. `predict` works a pair out again, on one thread, if it's far from the middle of the array for its length. With half of the dishes at a placeholder, it takes up to ten times as long. A wide array under bright sources that are tens of degrees off center can take two or three times as long.
 
 `calibrate` runs on the calling thread, so give separate frequencies to separate threads if you have cores to spare. It's fastest when the measurements come as (0, 1), (0, 2) and so on, with bad ones flagged and not left out.
 
@@ -89,7 +96,12 @@ These are about the public `calibrate`, whichever solver it uses. The claims are
 **Chains,** in every result
 - A dish with no chain of usable pairs to the reference dish is in `unsolved()`, as `:no_chain`, and has no correction.
 - A dish whose every chain passes through a faulty dish is too, unless it's faulty itself.
-- A dish that has a chain with no faulty dish on it is never said to have none. Those dishes are all solved if their usable pairs have an odd loop, and otherwise all `:ambiguous`. So if every pair is usable, and the reference and two other dishes aren't faulty, no dish is unsolved.
+- A dish that has a chain with no faulty dish on it is never said to have none. It's `:too_few_partners` exactly if it's left out, or each such chain has a left-out dish on it.
+- The dishes that remain are all solved if the usable pairs among them have an odd loop, and otherwise all `:ambiguous`. So no dish is unsolved if every pair is usable, and the dishes that aren't faulty include the reference, and number at least three and more than `min_partners`.
+
+**Partners,** in every result
+- Every solved dish has at least `min_partners` solved partners.
+- No dish is left out needlessly. Those that are kept are the largest group with no faulty dish in which each has that many partners. With `min_partners` at 0, no dish is `:too_few_partners`.
 
 **Values,** in every result
 - A measurement has a corrected value exactly when both of its dishes were solved. That's its own value times its first dish's correction and the conjugate of its second's, and its residual is that minus its own pair's prediction.
@@ -110,16 +122,19 @@ These are about the public `calibrate`, whichever solver it uses. The claims are
 - That the quick solver is right about which dishes are linked, and that they have an odd loop. Otherwise the general solver decides. The rules about chains rest on the proofs of that check and of the general solver's search for chains.
 
 ## What's only tested
-- **Corrections match the plain version's to one part in a million,** with the default tolerance, and the verdicts are the same. The plain version (tests/plain.stet) takes a sine for each pair and source, follows the general solver's method one number at a time, and shares no code with the package. The two are compared on random arrays with noise, flags, faults and wild values, and at both sizes in the table on the real vector instructions. The two may differ in these cases:
+- **Corrections match the plain version's to one part in a million,** with the default tolerance and however faint the usable pairs, and the verdicts are the same. The plain version (tests/plain.stet) takes a sine for each pair and source, follows the general solver's method one number at a time, and shares no code with the package. The two are compared on random arrays with noise, flags, faults, wild values, faint pairs and any `min_partners`, and at both sizes in the table on the real vector instructions. The two may differ in these cases:
   - Noise keeps a search from settling, or a misfit is within rounding of `max_misfit`. Rounding can then decide which dish is set aside.
   - Wild values are over about 1e60, where the plain version can overflow.
+
+  Both versions also round a phase to about 1e-16 of its size. On the faintest pairs, that reaches one part in a million at about 100,000 turns, which NOTES.md has as an open question.
 - That the quick solver finds the general one's gains, and gives up on arrays that don't suit it.
 - That textbook StEFCal finds the same corrections, on random arrays without faults and on the full-size ones with them. Faults can leave several locally best fits, and then StEFCal may end at a different one. Neither method is sure to find the best.
-- The predictions, and that the number of cores changes no answer.
+- The predictions, that no dish's position spoils another pair's, and that the number of cores changes no answer.
 - That the true gains are found, that the right dishes are set aside, and that the rest then come out just as if those had been flagged.
 - That gains which only faint pairs tie down are within the tolerance, or else the call fails.
 - That too few rounds give a failure and never other gains, if no dish is faulty. With faults among 16 or more dishes, that they never get a dish blamed whose measurements are all good.
-- That `:poor_fit` comes at half of the linked dishes.
+- That a left-out dish's pairs play no part in a later fit.
+- That `:poor_fit` comes at half of the dishes in the first fit.
 - That good input gives a result, and that values of any size give no panic, and no correction that leaves large residuals.
 - That `predict` refuses bad input.
 
