@@ -3,6 +3,7 @@
 
 import ./chains { are_the_linked, has_chain, has_odd_loop_among, splits }
 import ./measurement { Measurement }
+import ./partners
 import ./rules { all_have_partners, is_faulty, is_in, pairs_among, sound_pairs }
 import ./verdicts { Options, Verdict }
 
@@ -351,7 +352,13 @@ proof fn kept_partners_are_solved_together(
   } by {
     prove every other, is_kept in kept {
       if is_kept and rules.has_pair(pairs, dish, other) { solved[other] }
+    } by {
+      // A kept partner has a chain by way of this dish.
+      chains.a_pair_extends_a_chain(dish, other, pairs_among(pairs, kept), options.reference)
     }
+
+    // So each partner that counts among the kept dishes counts among the solved ones.
+    partners.counts_grow(dish, kept, solved, pairs)
   }
 }
 

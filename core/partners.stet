@@ -176,6 +176,9 @@ internal fn mark_chained(
         verdicts[done] is not :unsolved(:no_chain) or not has_pair(usable, dish, done)
       }
 
+      // The sums have a pair in the row of its earlier dish.
+      prove totals.has_power(exact, min(dish, other), max(dish, other))
+        == has_pair(usable, dish, other)
       if verdicts[other] is :unsolved(:no_chain) and sums.are_paired(exact, dish, other) {
         proof chains.a_pair_extends_a_chain(
           dish,
@@ -243,7 +246,7 @@ proof fn a_thin_dish_is_in_no_group(
   }
 }
 
-proof fn counts_grow(dish: Int, fewer: [Bool], more: [Bool], pairs: [Measurement]) {
+internal proof fn counts_grow(dish: Int, fewer: [Bool], more: [Bool], pairs: [Measurement]) {
   require fewer.size == more.size
   require every other, is_member in fewer {
     if is_member and has_pair(pairs, dish, other) { more[other] }
