@@ -1,19 +1,23 @@
 # Notes
 
 ## Open questions
-- **Does rule 5 have to hold on a baseline of any length?** A 64-bit float holds a phase to about 1e-16 of its size, in the plain version too, and no limit on faintness cures that. A dish that hung on one barely usable pair was within 5e-7 of the plain version with phases of up to 30,000 turns. It was up to 1.2e-6 away at 100,000 turns, and 1e-5 at a million. 100,000 turns is a bright source 8 degrees off center, on 150 km at 1.4 GHz, and a pair that's ten times brighter allows ten times as many. Going further would take wider arithmetic in both versions, or a limit on faintness that rises with a pair's length. We've done neither.
+- **Which dish is the worst, when several have lost more than their quarter?** We take the one that's furthest over its quarter, and let misfits only break ties. One wild value gives a sound dish a misfit near 1, so going by misfit would blame it before the broken partner that pushed it over.
 
 ## Rules that must always hold
-1. What's in a flagged measurement never changes any dish's correction or verdict, and never makes a call fail.
+1. What's in a flagged measurement never changes any dish's correction or verdict, or which measurements are outliers, and never makes a call fail.
 2. Every measurement comes back in its place, with its own pair of dishes and exactly its own flags.
-3. A dish with no usable chain of pairs to the reference dish is reported as unsolved, and gets no correction. A chain through a faulty dish doesn't count.
+3. A dish with no usable chain of pairs to the reference dish is reported as unsolved, and gets no correction. A chain through a faulty dish or an outlier doesn't count.
 4. A dish that fits too badly is never given a correction, and doesn't spoil the other dishes' corrections.
-5. With the default tolerance, corrections match the plain version's to within one part in a million, however faint the usable pairs. There are two exceptions. Rounding can decide which dish is set aside if noise keeps a search from settling, or a misfit is within rounding of `max_misfit`. And the plain version can overflow on wild values over about 1e60.
+5. With the default tolerance, corrections match the plain version's to within one part in a million, however faint the usable pairs. There are three exceptions. Rounding can decide what's set aside if noise keeps a search from settling, or a misfit or a residual is within rounding of its limit. The plain version can overflow on wild values over about 1e60. And both versions round very large phases, which on the faintest pairs reaches one part in a million at about 100,000 turns.
 6. A call that can't find the answer says so. It never returns a gain that's zero, infinite or still moving.
 7. A dish that has a chain with no faulty or left-out dish on it is solved, unless the pairs among such dishes have no odd loop.
 8. A corrected value comes from its own measurement and its own two dishes' gains, and its residual from its own pair's prediction.
 9. Where one dish stands never spoils the prediction for two others.
 10. Every solved dish has at least `min_partners` solved partners.
+11. Flagging the outliers and the faulty dishes' measurements, and calling again without `max_residual`, solves the same dishes with the same gains, to one part in a million at the default tolerance.
+12. No measurement that shaped the gains has a residual over `max_residual`.
+13. At most a quarter of a solved dish's usable measurements with solved dishes are outliers.
+14. An outlier is usable, and neither of its dishes is faulty. There are none if the reference is faulty, or `max_residual` is infinite.
 
 ## Other rules
 - A pair has one number: one polarization, at one frequency and one moment. There are no weights.
@@ -29,12 +33,16 @@
 - A dish fits too badly to trust at a misfit of 0.3 or more, unless the caller changes `max_misfit`.
 - `:poor_fit` comes when half of the dishes in the first fit would be faulty. Left-out dishes don't count as faulty.
 - The reference is never switched unasked. If it's faulty, it's listed as faulty, and the rest have no chain.
-- Only whole dishes are set aside. One wild value that nobody flagged costs one of its two dishes, which may be the reference.
+- Without `max_residual`, only whole dishes are set aside. One wild value that nobody flagged costs one of its two dishes, which may be the reference.
 - However few pairs are left, the dish that fits worst is the one that's set aside, though it may be a sound one.
 - Dishes whose misfits are within a millionth of the worst are tied. The one with the lowest number is set aside, but never the reference while another is tied with it.
 - A search that runs out of rounds can still show a dish to be faulty, if its last steps were under 1%. Otherwise the call fails with `:not_settled`. Only the last search, whose gains are returned, has to settle. So `max_rounds` can decide which of a wild value's two dishes is blamed.
 - Gains that are barely tied down fail the whole call with `:not_settled`. That happens when the only pairs that join two clusters, or close an odd loop, are a few hundred times fainter than the rest, and sooner in a large array.
 - Once the reference is found faulty, no more dishes are examined. So a wrong list of sources ends either that way or in `:poor_fit`.
 - A faulty dish's misfit is right to about six decimal places, however tight the tolerance. If the search that blamed it ran out of rounds, it's the misfit at that point, which can be off in the third place, or by more if `max_rounds` is small.
+- `max_residual` has to be over zero. Its default is infinity, which changes no answer.
+- A usable measurement between two solved dishes is an outlier if its residual is over `max_residual`. Otherwise it isn't, unless it kept going in and out. Each copy of a repeated pair is judged by itself.
+- An outlier counts as missing for solved dishes' gains and misfits, and for chains, odd loops and partners. It stays an outlier if that leaves one of its dishes unsolved.
+- A dish that would lose more than its quarter is faulty, and the rest are judged afresh without it. Its misfit counts the measurements that it would have lost, and may be under `max_misfit`.
 - A flux may be negative.
 - Any finite position is accepted, up to the largest float. A placeholder's own pairs get predictions whose phases mean nothing, so their measurements should be flagged or omitted.

@@ -125,8 +125,7 @@ These are about the public `calibrate`, whichever solver it uses. The claims are
 - **Corrections match the plain version's to one part in a million,** with the default tolerance and however faint the usable pairs, and the verdicts are the same. The plain version (tests/plain.stet) takes a sine for each pair and source, follows the general solver's method one number at a time, and shares no code with the package. The two are compared on random arrays with noise, flags, faults, wild values, faint pairs and any `min_partners`, and at both sizes in the table on the real vector instructions. The two may differ in these cases:
   - Noise keeps a search from settling, or a misfit is within rounding of `max_misfit`. Rounding can then decide which dish is set aside.
   - Wild values are over about 1e60, where the plain version can overflow.
-
-  Both versions also round a phase to about 1e-16 of its size. On the faintest pairs, that reaches one part in a million at about 100,000 turns, which NOTES.md has as an open question.
+  - Phases are very large. Both versions round one to about 1e-16 of its size, and on the faintest pairs that reaches one part in a million at about 100,000 turns.
 - That the quick solver finds the general one's gains, and gives up on arrays that don't suit it.
 - That textbook StEFCal finds the same corrections, on random arrays without faults and on the full-size ones with them. Faults can leave several locally best fits, and then StEFCal may end at a different one. Neither method is sure to find the best.
 - The predictions, that no dish's position spoils another pair's, and that the number of cores changes no answer.
