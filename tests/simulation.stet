@@ -116,6 +116,33 @@ pub fn Observation.break_dish(edit self, edit rng: Rng, dish: Int, fault: Fault)
   }
 }
 
+// Adds interference of any phase to one measurement. Like the noise, it comes before the gains.
+pub fn Observation.hit(edit self, edit rng: Rng, at: Int, size: F64) {
+  edit pair = @measurements[at]
+  burst = plain.polar(size, within(edit rng, pi))
+  pair.value = plain.add(pair.value, plain.distort(@gains[pair.first], @gains[pair.second], burst))
+}
+
+// Hits a share of the measurements, with sizes that are spread evenly in their logarithm, and
+// returns their places.
+pub fn Observation.interfere(
+  edit self,
+  edit rng: Rng,
+  share: F64,
+  least: F64,
+  most: F64,
+) -> List<Int> {
+  var places = List<Int>()
+  for at in 0..@measurements.size {
+    if not rng.chance(share) { continue }
+    size = least * (most / least).pow(rng.float())
+    @hit(edit rng, at, size)
+    places.push(at)
+  }
+
+  places
+}
+
 pub fn Observation.calibrate(self, options: Options = Options {}) -> Calibration {
   dishcal.calibrate(dishcal.predict(@dishes, @sources, frequency), @measurements, options)
 }
