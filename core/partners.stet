@@ -35,6 +35,14 @@ internal fn Roster.new(dish_count: Size, usable: ProofOnly<List<Measurement>>) -
 
 spec fn Roster.kept_count(self) -> Int { @is_kept.count(is_kept => is_kept) }
 
+internal fn Roster.kept_pairs(self, pairs: [Measurement]) -> List<Measurement> {
+  proved require every pair in pairs { rules.has_real_dishes(pair, @is_kept.size) }
+
+  claim identical(result, rules.pairs_among(pairs, @is_kept))
+
+  pairs.filter(pair => @is_kept[pair.first] and @is_kept[pair.second])
+}
+
 // Takes a dish off the roster, and out of the quick solver's matrix.
 internal fn Roster.remove(edit self, dish: Size, edit coarse: Coarse?, exact: Sums) {
   proved require dish < @is_kept.size, shows_pairs(exact, @usable, @is_kept.size)

@@ -66,6 +66,14 @@ internal spec fn Finding.suits(self, pairs: [Measurement], reference: Int) -> Bo
   }
 }
 
+fn Finding.blames(self, max_misfit: F64) -> Culprit? {
+  match self {
+    :culprit(culprit) => culprit
+    :fit(fit) => worst_of(fit, max_misfit)
+    :ambiguous(_) => none
+  }
+}
+
 // The dish that fits worst, and the number of linked dishes that it's the worst of.
 internal data Culprit { dish: Size, misfit: F64, linked_count: Size }
 
@@ -101,16 +109,31 @@ pub fn judge(
     inquiry.finish(measurement.usable(measurements, prediction), exact)
   }
 
-  spec fitted = inquiry.verdicts
-  spec kept = inquiry.roster.is_kept
-  proof chain_rules.a_kept_chain_is_sound(kept, fitted, usable, options)
-  var verdicts = take inquiry.verdicts
-  if options.min_partners > 0 {
-    partners.mark_chained(edit verdicts, exact, options.reference, usable)
+  inquiry.final_verdicts(exact)
+}
+
+internal type FirstLook = culprit(Culprit) | verdicts(List<Verdict>)
+
+// The first dish that `judge` would set aside, or its verdicts if there's none.
+internal fn look_once(
+  pairs: [Measurement],
+  exact: Sums,
+  prediction: Prediction,
+  options: Options,
+) -> FirstLook {
+  proved require shows_pairs(exact, pairs, prediction.dish_count)
+
+  var inquiry = Inquiry.start(exact, prediction, options, proof_only(pairs))
+  if not inquiry.is_over {
+    finding = inquiry.quick_finding(exact) else {
+      inquiry.general_finding(inquiry.roster.kept_pairs(pairs), inquiry.matrix(exact))
+    }
+
+    if finding.blames(options.max_misfit) is some(culprit) { return :culprit(culprit) }
+    inquiry.act_on(finding, exact)
   }
 
-  proof chain_rules.marking_completes_them(fitted, verdicts, kept, usable, options)
-  verdicts
+  :verdicts(inquiry.final_verdicts(exact))
 }
 
 // A faulty dish makes its partners fit badly too, so only the worst dish is set aside each time,
@@ -188,11 +211,21 @@ fn Inquiry.go_on_quickly(edit self, exact: Sums) {
   while not @is_over {
     decreases @looks_left()
 
-    matrix = @coarse else return
-    finding = quick.examine(exact, matrix, @options) else return
-    if not links.confirms(finding, exact, @roster.is_kept, @options.reference, @usable) { return }
+    finding = @quick_finding(exact) else return
     @act_on(finding, exact)
   }
+}
+
+fn Inquiry.quick_finding(self, exact: Sums) -> Finding? {
+  proved require not @is_over, shows_pairs(exact, @usable, @verdicts.size)
+
+  matrix = @coarse else return none
+  finding = try quick.examine(exact, matrix, @options)
+  if not links.confirms(finding, exact, @roster.is_kept, @options.reference, @usable) {
+    return none
+  }
+
+  finding
 }
 
 // The general solver takes each look that the quick one gives up on.
@@ -203,11 +236,7 @@ fn Inquiry.finish(edit self, take pairs: List<Measurement>, exact: Sums) {
   claim if succeeds { @is_over }
   claim if fails found { found is :poor_fit | :not_settled | :out_of_range }
 
-  var matrix = Matrix.of(exact, @verdicts.size)
-  for dish, is_kept in @roster.is_kept {
-    if not is_kept { matrix.leave_out(dish) }
-  }
-
+  matrix = @matrix(exact)
   while not @is_over {
     decreases @looks_left()
     invariant every pair in pairs { rules.has_real_dishes(pair, @verdicts.size) }
@@ -219,18 +248,31 @@ fn Inquiry.finish(edit self, take pairs: List<Measurement>, exact: Sums) {
     }
 
     prove identical(pairs, pairs_among(earlier, @roster.is_kept))
-    linked = chains.follow(pairs, @verdicts.size, @options.reference)
-    finding: Finding = if linked.has_odd_loop {
-      :fit(matrix.fit(linked.dishes, @options.effort()))
-    } else {
-      :ambiguous(linked.dishes)
-    }
-
+    finding = @general_finding(pairs, matrix)
     spec before = @roster.is_kept
     @act_on(finding, exact)
     @go_on_quickly(exact)
     proof chain_rules.kept_pairs_only_shrink(@usable, before, @roster.is_kept)
   }
+}
+
+// The general solver's matrix, without the dishes that are already gone.
+fn Inquiry.matrix(self, exact: Sums) -> Matrix {
+  var matrix = Matrix.of(exact, @verdicts.size)
+  for dish, is_kept in @roster.is_kept {
+    if not is_kept { matrix.leave_out(dish) }
+  }
+
+  matrix
+}
+
+// Takes the usable pairs among the kept dishes.
+fn Inquiry.general_finding(self, pairs: [Measurement], matrix: Matrix) -> Finding {
+  proved require every pair in pairs { rules.has_real_dishes(pair, @verdicts.size) }
+
+  linked = chains.follow(pairs, @verdicts.size, @options.reference)
+  if not linked.has_odd_loop { return :ambiguous(linked.dishes) }
+  :fit(matrix.fit(linked.dishes, @options.effort()))
 }
 
 // Sets one dish aside, or else gives all of the linked dishes their verdicts.
@@ -290,6 +332,20 @@ fn Inquiry.conclude(edit self, dishes: [Size], reached: [Verdict]) {
     before, @verdicts, @roster.is_kept, dishes, @usable, @options.reference,
   )
   @is_over = true
+}
+
+// The verdicts, once the dishes with too few partners are told from those with no chain.
+fn Inquiry.final_verdicts(self, exact: Sums) -> List<Verdict> {
+  proved require @is_over, shows_pairs(exact, @usable, @verdicts.size)
+
+  proof chain_rules.a_kept_chain_is_sound(@roster.is_kept, @verdicts, @usable, @options)
+  var verdicts = copy @verdicts
+  if @options.min_partners > 0 {
+    partners.mark_chained(edit verdicts, exact, @options.reference, @usable)
+  }
+
+  proof chain_rules.marking_completes_them(@verdicts, verdicts, @roster.is_kept, @usable, @options)
+  verdicts
 }
 
 // Gives each of the dishes the verdict that's at the same position in `reached`.

@@ -31,3 +31,20 @@ test "the quick solver goes on by itself when dishes are left out, at the start 
   inquiry.go_on_quickly(exact)
   expect inquiry.is_over and inquiry.verdicts.count(verdict => verdict is :solved(_)) == 38
 }
+
+test "one look finds the faulty dish, or else all of the verdicts, with either solver" {
+  var rng = random.new(1)
+  var seen = observe(edit rng, each(9, 41), 1, noise: 0.5)
+  is_broken = each(false, true)
+  if is_broken { seen.break_dish(edit rng, 3, :only_hiss) }
+  seen.flag_where((first, second) => first == 8 or (second == 8 and first > 0))
+
+  (prediction, options) =
+    (sky.predict(seen.dishes, seen.sources, frequency), Options { min_partners: 2 })
+  expected = judge(seen.measurements, prediction, options)
+  pairs = measurement.usable(seen.measurements, prediction)
+  match look_once(pairs, sums.add_up(pairs, prediction), prediction, options) {
+    :culprit(culprit) => expect culprit.dish == 3 and expected[3] == :faulty(culprit.misfit)
+    :verdicts(found) => expect not is_broken and found == expected
+  }
+}
