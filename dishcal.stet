@@ -9,6 +9,7 @@ import ./core/correcting
 import ./core/measurement
 import ./core/problem
 import ./core/rules
+import ./core/sifting
 import ./core/sky
 import ./core/solver
 import ./core/verdicts
@@ -125,8 +126,28 @@ pub fn calibrate(
 
   claim terminates
 
-  dishes = verdicts.judge(measurements, prediction, options)
-  Calibration { dishes, measurements: correcting.correct(measurements, dishes, prediction) }
+  if options.max_residual == F64.infinity() {
+    dishes = verdicts.judge(measurements, prediction, options)
+    return Calibration {
+      dishes,
+      measurements: correcting.correct(measurements, dishes, prediction),
+    }
+  }
+
+  judgment = sifting.judge(measurements, prediction, options)
+  var calibrated = correcting.correct(measurements, judgment.dishes, prediction)
+  judgment.mark(edit calibrated, measurements, prediction)
+  Calibration { dishes: judgment.dishes, measurements: calibrated }
+}
+
+// The places of the measurements that were set aside as outliers, in rising order.
+pub fn Calibration.outliers(self) -> List<Int> {
+  var places = List<Int>()
+  for at, each in @measurements {
+    if each.is_outlier { places.push(at) }
+  }
+
+  places
 }
 
 // The dishes that fit too badly to trust, in rising order.

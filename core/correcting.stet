@@ -13,8 +13,11 @@ pub data Calibrated {
   second: Int,
   flags: u32,
 
-  // This is none unless both dishes were solved. A flagged value is corrected like any other, in
-  // case its flag is lifted later.
+  // Whether it was left out of the fit because of `max_residual`.
+  is_outlier: Bool = false,
+
+  // This is none unless both dishes were solved. An outlier is corrected like any other value, and
+  // so is a flagged one, in case its flag is lifted later.
   corrected: Corrected?,
 }
 

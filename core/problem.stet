@@ -10,7 +10,7 @@ pub type Problem =
   | not_settled
   | out_of_range
 
-pub type OptionName = reference | max_misfit | tolerance | max_rounds | min_partners
+pub type OptionName = reference | max_misfit | tolerance | max_rounds | min_partners | max_residual
 
 Problem is Shown {
   fn text(self) -> Text {

@@ -31,6 +31,7 @@ pub spec fn is_in_range(name: OptionName, options: Options, dish_count: Int) -> 
     :tolerance => 0.0 < options.tolerance < 1.0
     :max_rounds => options.max_rounds >= 1
     :min_partners => options.min_partners >= 0
+    :max_residual => options.max_residual > 0.0
   }
 }
 

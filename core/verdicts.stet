@@ -33,6 +33,10 @@ pub data Options {
   // Its partners are the dishes that it shares a usable pair with, unless they're faulty or left
   // out.
   min_partners: Int = 0,
+
+  // A measurement whose residual is larger than this, in the fluxes' units, is set aside as an
+  // outlier. About five times the noise of a corrected measurement suits most arrays.
+  max_residual: F64 = F64.infinity(),
 }
 
 // A faulty dish comes with the misfit that it had when it was set aside.
@@ -364,7 +368,7 @@ fn record(edit verdicts: [Verdict], dishes: [Size], reached: [Verdict]) {
 }
 
 // Misfits that are this close count as equal, or rounding would choose between them.
-const tie_margin = 1e-6
+internal const tie_margin = 1e-6
 
 // Returns none if every dish fits well enough. Of dishes that tie, as a wild value's two can, this
 // picks the one with the lowest number, but spares the reference, which all the others need.
@@ -392,7 +396,7 @@ fn worst_of(fit: Fit, max_misfit: F64) -> Culprit? {
   tied.min_by(each => (each.dish == fit.dishes[0], each.dish)) else panic("the worst is among them")
 }
 
-fn Options.check(self, dish_count: Size) {
+internal fn Options.check(self, dish_count: Size) {
   claim if succeeds {
     every name: OptionName { rules.is_in_range(name, self, dish_count) }
   }
@@ -402,6 +406,7 @@ fn Options.check(self, dish_count: Size) {
   if not (0.0 < @tolerance < 1.0) { fail Problem.bad_option(:tolerance) }
   if @max_rounds < 1 { fail Problem.bad_option(:max_rounds) }
   if @min_partners < 0 { fail Problem.bad_option(:min_partners) }
+  if not (@max_residual > 0.0) { fail Problem.bad_option(:max_residual) }
 }
 
 fn Options.effort(self) -> Effort {

@@ -1,44 +1,9 @@
 // Dishes that have too few partners for anything to check them.
 
-import dishcal { Calibration, Complex, Measurement, Options, Position, Source }
+import dishcal { Measurement, Options }
 import random { Rng }
-import ./simulation { Fault, Observation, frequency, has_unit_gain, observe }
-
-fn pair(first: Int, second: Int, re: F64 = 10.0, im: F64 = 0.0) -> Measurement {
-  Measurement { first, second, value: Complex { re, im } }
-}
-
-fn all_pairs(lowest: Int, highest: Int) -> List<Measurement> {
-  var pairs = List<Measurement>()
-  for first in lowest..highest {
-    for second in first + 1..=highest { pairs.push(pair(first, second)) }
-  }
-
-  pairs
-}
-
-// Every pair should see 10.
-fn calibrate(dish_count: Size, pairs: [Measurement], options: Options) -> Calibration {
-  dishes = List.filled_by(dish_count, dish => Position { u: 30.0 * F64(dish), v: 0.0, w: 0.0 })
-  sources = [Source { l: 0.0, m: 0.0, flux: 10.0 }]
-  dishcal.calibrate(dishcal.predict(dishes, sources, frequency), pairs, options)
-}
-
-// A letter for each dish: 1 for a gain of 1, and otherwise the first of its verdict or reason.
-fn letters(result: Calibration) -> Text {
-  var text = ""
-  for verdict in result.dishes {
-    text.add(match verdict {
-      :solved(_) => if has_unit_gain(verdict) { "1" } else { "s" }
-      :faulty(_) => "f"
-      :unsolved(:no_chain) => "n"
-      :unsolved(:ambiguous) => "a"
-      :unsolved(:too_few_partners) => "t"
-    })
-  }
-
-  text
-}
+import ./by_hand { all_pairs, calibrate, letters, pair }
+import ./simulation { Fault, Observation, observe }
 
 // Dish 5 is dead, and has one pair left, which comes four times. Dish 6 has none.
 fn with_dead_dish() -> List<Measurement> {

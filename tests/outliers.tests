@@ -1,0 +1,113 @@
+// Small arrays with stray interference, whose right answers can be seen by eye.
+
+import dishcal { Complex, Measurement, Options }
+import ./by_hand { all_pairs, calibrate, letters, pair }
+import ./simulation { is_near }
+
+const strict = Options { max_residual: 1.0 }
+
+// Each pair of the dishes measures 10, apart from the changed ones.
+fn array_with(dish_count: Size, changed: [Measurement]) -> List<Measurement> {
+  var pairs = all_pairs(0, dish_count - 1)
+  for each in changed { pairs[place_of(pairs, each.first, each.second)] = each }
+  pairs
+}
+
+fn place_of(pairs: [Measurement], first: Int, second: Int) -> Int {
+  pairs.find_where(each => each.first == first and each.second == second) else panic("no such pair")
+}
+
+test "a wild value is set aside, and no longer costs a dish" {
+  wild = each(1000.0, 1e12, -10.0, 0.001)
+  pairs = array_with(9, [pair(0, 5, wild)])
+  result = calibrate(9, pairs, strict)
+  expect letters(result) == "111111111" and result.outliers() == [4]
+  expect result.measurements[4].is_outlier and result.measurements[4].flags == 0
+  expect result.measurements[4].corrected is some(corrected)
+    and is_near(corrected.value, Complex { re: wild, im: 0.0 }, 1e-8)
+    and is_near(corrected.residual, Complex { re: wild - 10.0, im: 0.0 }, 1e-8)
+
+  without = calibrate(9, pairs, Options {})
+  expect letters(without) == "11111f111" and without.outliers() == []
+}
+
+test "max_residual draws the line" {
+  pairs = array_with(9, [pair(2, 5, 13.0)])
+  result = calibrate(9, pairs, strict)
+  expect letters(result) == "111111111" and result.outliers() == [place_of(pairs, 2, 5)]
+
+  lenient = calibrate(9, pairs, Options { max_residual: each(4.0, F64.max_value()) })
+  expect lenient == calibrate(9, pairs, Options {}) and lenient.outliers() == []
+  for dish, verdict in lenient.dishes {
+    gain = Complex { re: if dish is 2 | 5 { 1.036 } else { 0.995 }, im: 0.0 }
+    expect verdict is :solved(own) and is_near(own.gain, gain, 1e-3)
+  }
+}
+
+test "a max_residual that isn't over zero is refused by name" {
+  max_residual = each(0.0, -1.0, F64.nan(), -F64.infinity())
+  expect calibrate(9, all_pairs(0, 8), Options { max_residual }) fails problem
+    and problem == :bad_option(:max_residual)
+    and "{problem}" == "the option max_residual is outside its range"
+}
+
+test "a wild copy of a pair goes by itself, and what's unusable is never an outlier" {
+  turned = [0, 1, 2].map(dish => pair(dish, 3, 0.0, -20.0))
+    + [4, 5, 6, 7, 8].map(dish => pair(3, dish, 0.0, 20.0))
+  pairs = array_with(9, turned + [Measurement { ..pair(1, 2, 1e9), flags: 4 }])
+    + [pair(6, 3, 500.0), pair(4, 4, 1e6)]
+  result = calibrate(9, pairs, strict)
+  expect letters(result) == "111s11111" and result.outliers() == [36]
+  expect result.dishes[3] is :solved(own) and is_near(own.gain, Complex { re: 0.0, im: 2.0 }, 1e-8)
+  expect result.measurements[36].corrected is some(corrected)
+    and is_near(corrected.value, Complex { re: 0.0, im: 250.0 }, 1e-8)
+  expect calibrate(9, [pair(1, 7, 0.0)] + pairs, strict).outliers() == [37]
+}
+
+test "a dish may lose a quarter of its measurements, and no more" {
+  pairs = array_with(9, [pair(1, 8, 100.0), pair(2, 8, 100.0)])
+  result = calibrate(9, pairs, strict)
+  expect letters(result) == "111111111"
+  expect result.outliers() == [place_of(pairs, 1, 8), place_of(pairs, 2, 8)]
+
+  worse = calibrate(9, array_with(9, [1, 2, 3].map(dish => pair(dish, 8, 100.0))), strict)
+  expect letters(worse) == "11111111f" and worse.outliers() == []
+}
+
+fn alternating(dish: Int, even: F64, odd: F64) -> List<Measurement> {
+  List.filled_by(dish, other => pair(other, dish, if other % 2 == 0 { even } else { odd }))
+}
+
+test "a dish that would lose more is faulty, even with a misfit under max_misfit" {
+  pairs = array_with(9, alternating(8, 12.0, 8.0))
+  result = calibrate(9, pairs, strict)
+  expect letters(result) == "11111111f" and result.outliers() == []
+  expect result.dishes[8] is :faulty(misfit) and 0.17 < misfit < 0.2
+  expect letters(calibrate(9, pairs, Options {})) == "sssssssss"
+}
+
+test "a faulty dish's measurements aren't outliers, and a faulty reference leaves none" {
+  pairs = array_with(10, alternating(9, 10.0, -10.0) + [pair(0, 5, 1000.0)])
+  result = calibrate(10, pairs, strict)
+  expect letters(result) == "111111111f" and result.outliers() == [4]
+
+  lost = calibrate(10, pairs, Options { ..strict, reference: 9 })
+  expect letters(lost) == "nnnnnnnnnf" and lost.outliers() == []
+}
+
+test "an outlier is no partner, and stays an outlier if that leaves its dish out" {
+  pairs = all_pairs(0, 8) + [0, 1, 2, 3].map(dish => pair(dish, 9)) + [pair(4, 9, 100.0)]
+  enough = calibrate(10, pairs, Options { ..strict, min_partners: 4 })
+  expect letters(enough) == "1111111111" and enough.outliers() == [40]
+
+  too_few = calibrate(10, pairs, Options { ..strict, min_partners: 5 })
+  expect letters(too_few) == "111111111t" and too_few.outliers() == [40]
+  expect too_few.measurements[40].corrected is none
+}
+
+test "a broken dish goes before the sound one that it pushed over its quarter" {
+  pairs = array_with(10, alternating(9, 13.0, 7.0) + [pair(1, 2, 1e6), pair(1, 4, -1e6)])
+  result = calibrate(10, pairs, strict)
+  expect letters(result) == "111111111f"
+  expect result.outliers() == [place_of(pairs, 1, 2), place_of(pairs, 1, 4)]
+}
