@@ -111,3 +111,35 @@ test "a broken dish goes before the sound one that it pushed over its quarter" {
   expect letters(result) == "111111111f"
   expect result.outliers() == [place_of(pairs, 1, 2), place_of(pairs, 1, 4)]
 }
+
+// While it's in, it shrinks its dishes' gains, and that takes its residual from 20 to over 21.
+test "a measurement that would keep going in and out stays out" {
+  pairs = array_with(9, [pair(0, 5, -10.0)])
+  result = calibrate(9, pairs, Options { max_residual: 21.0, max_misfit: 1.0 })
+  expect letters(result) == "111111111" and result.outliers() == [4]
+}
+
+test "a dish that only just fits isn't lost to a wild value elsewhere" {
+  pairs = array_with(9, alternating(8, 10.9, 9.1) + [pair(0, 5, 1000.0)])
+  result = calibrate(9, pairs, strict)
+  expect letters(result) == "sssssssss" and result.outliers() == [4]
+}
+
+test "outliers make no chain" {
+  pairs = all_pairs(0, 4) + all_pairs(5, 9) + [pair(1, 5, 13.0), pair(2, 6, 7.0)]
+  result = calibrate(10, pairs, Options { max_residual: 0.5 })
+  expect letters(result) == "11111nnnnn" and result.outliers() == [20, 21]
+}
+
+test "outliers make no odd loop" {
+  pairs = all_pairs(0, 9).filter(each => each.first % 2 != each.second % 2)
+    + [pair(1, 3, 13.0), pair(5, 7, 7.0)]
+  result = calibrate(10, pairs, strict)
+  expect letters(result) == "aaaaaaaaaa" and result.outliers() == [25, 26]
+}
+
+test "with too few pairs to show what's wild, a dish goes, but not the reference" {
+  pairs = all_pairs(0, 4) + [pair(1, 5), pair(2, 5), pair(0, 5, 100.0)]
+  result = calibrate(6, pairs, strict)
+  expect letters(result) == "11111f" and result.outliers() == []
+}

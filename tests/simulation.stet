@@ -143,6 +143,34 @@ pub fn Observation.interfere(
   places
 }
 
+// An array for either solver with a little of every trouble, and options for it. The limit may be
+// too low for the noise, or so high that only misfits show the faults.
+pub fn observe_through_interference(edit rng: Rng) -> (Observation, Options) {
+  var seen = observe(edit rng, rng.between(3, 24), rng.between(1, 4), noise: 0.14)
+  for _ in 0..rng.below(10) {
+    Measurement { first, second, value, .. } = seen.measurements[rng.below(seen.measurements.size)]
+    again =
+      plain.add(value, plain.distort(seen.gains[first], seen.gains[second], hiss(edit rng, 0.1)))
+    seen.measurements.push(Measurement { first: second, second: first, value: plain.mirror(again) })
+  }
+
+  flagged_share = 0.7 * rng.float().powi(2)
+  seen.flag_where((_, _) => rng.chance(flagged_share))
+  for _ in 0..rng.below(3) {
+    seen.break_dish(edit rng, rng.below(seen.dishes.size), Fault.all[rng.below(Fault.all.size)])
+  }
+
+  _ = seen.interfere(edit rng, 0.1 * rng.float(), 0.5, [3.0, 1e6][rng.below(2)])
+  options = Options {
+    reference: rng.below(seen.dishes.size),
+    max_rounds: 1000,
+    min_partners: rng.below(6),
+    max_residual: [0.35, 0.5, 1.0, 1.0, 3.0, 20.0][rng.below(6)],
+  }
+
+  (seen, options)
+}
+
 pub fn Observation.calibrate(self, options: Options = Options {}) -> Calibration {
   dishcal.calibrate(dishcal.predict(@dishes, @sources, frequency), @measurements, options)
 }
