@@ -12,6 +12,10 @@ import ./solver
 // The most rounds to do, and the most steps to take toward one median. A full array needs a few.
 const patience = 50
 
+// In a small array, a search can get stuck if it starts from a dish that has a wild value. So there
+// are searches from one dish after another, until they've been through this many dishes in all.
+const dishes_to_search = 160
+
 // A gain is at rest when its votes' net pull is under this share of their say.
 const resting_pull = 0.02
 
@@ -55,10 +59,15 @@ inline fn Link.cast(self, gains: [Polar]) -> Vote {
   }
 }
 
-internal type Consensus { links: List<List<Link>>, gains: List<Polar> }
+internal type Consensus {
+  links: List<List<Link>>,
+  gains: List<Polar>,
 
-// The pairs have to be usable. Only those among the dishes count, and they have to give each dish a
-// chain to the first.
+  // The places of the measurements whose residuals are over the limit under these gains.
+  internal readonly suspects: List<Size>,
+}
+
+// The pairs have to be usable. Only those among the dishes count, and they have to link them all.
 internal fn Consensus.new(
   dishes: [Size],
   pairs: [Measurement],
@@ -66,16 +75,15 @@ internal fn Consensus.new(
   max_residual: F64,
 ) -> Consensus {
   links = links_among(dishes, pairs, prediction, max_residual)
-  depths = depths_from(dishes[0], links)
-  order = dishes.sorted_by(dish => (depths[dish], dish))
-  var consensus = Consensus { gains: List.filled(links.size, one), links }
-  consensus.spread(order, depths)
-  consensus.close_odd_loops(depths)
-  for _ in 0..patience {
-    if not consensus.improve(order) { break }
-  }
+  starts = dishes.sorted_by(dish => (-links[dish].size, dish))
+  tries = starts.first_items(dishes_to_search.ceil_div(dishes.size)).map(start => {
+    var search = Search { links, gains: List.filled(links.size, one) }
+    search.run(dishes, start)
+    (search.suspects(max_residual), search.gains)
+  })
 
-  consensus
+  (suspects, gains) = tries.min_by(each => each.0.size) else panic("there's a dish to start from")
+  Consensus { links, gains, suspects }
 }
 
 fn links_among(
@@ -122,8 +130,20 @@ fn depths_from(start: Size, links: [List<Link>]) -> List<Int> {
   depths
 }
 
+type Search { links: [List<Link>], gains: List<Polar> }
+
+fn Search.run(edit self, dishes: [Size], start: Size) {
+  depths = depths_from(start, @links)
+  order = dishes.sorted_by(dish => (depths[dish], dish))
+  @spread(order, depths)
+  @close_odd_loops(depths)
+  for _ in 0..patience {
+    if not @improve(order) { break }
+  }
+}
+
 // Gives each dish the median vote of its partners that are nearer to the start.
-fn Consensus.spread(edit self, order: [Size], depths: [Int]) {
+fn Search.spread(edit self, order: [Size], depths: [Int]) {
   for dish in order[1..] {
     nearer = @links[dish].filter(link => depths[link.partner] < depths[dish])
     first = nearer.min_by(link => link.partner) else panic("each dish has a chain")
@@ -133,7 +153,7 @@ fn Consensus.spread(edit self, order: [Size], depths: [Int]) {
 
 // Spreading leaves the dishes at even depths too loud by some factor, and the rest too quiet by it.
 // Rounds would be slow to mend that in a thin array, so the pairs within a depth vote on it.
-fn Consensus.close_odd_loops(edit self, depths: [Int]) {
+fn Search.close_odd_loops(edit self, depths: [Int]) {
   signs = depths.map(depth => if depth % 2 == 0 { 1.0 } else { -1.0 })
   var votes = List<Vote>()
   for dish, own in @links {
@@ -150,7 +170,7 @@ fn Consensus.close_odd_loops(edit self, depths: [Int]) {
 }
 
 // Gives each dish in turn the median of all of its votes, and returns whether any moved.
-fn Consensus.improve(edit self, order: [Size]) -> Bool {
+fn Search.improve(edit self, order: [Size]) -> Bool {
   var has_any_moved = false
   for dish in order {
     found = median(@links[dish].map(link => link.cast(@gains)), @gains[dish])
@@ -192,8 +212,7 @@ fn median(votes: [Vote], start: Polar) -> Median {
   Median { gain, has_moved: stiffness * gain.distance(start) > least_pull }
 }
 
-// The places of the measurements whose residuals are over the limit under these gains.
-internal fn Consensus.suspects(self, max_residual: F64) -> List<Size> {
+fn Search.suspects(self, max_residual: F64) -> List<Size> {
   var places = List<Size>()
   for dish, gain in @gains {
     for link in @links[dish] {

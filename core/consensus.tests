@@ -8,7 +8,7 @@ fn consensus_of(seen: Observation, max_residual: F64) -> Consensus {
 }
 
 fn suspects_of(seen: Observation, max_residual: F64) -> List<Int> {
-  consensus_of(seen, max_residual).suspects(max_residual).map(place => Int(place)).sorted()
+  consensus_of(seen, max_residual).suspects.map(place => Int(place)).sorted()
 }
 
 test "just the hit measurements are suspects, whatever units each dish has" (seed: u32) {
@@ -19,6 +19,15 @@ test "just the hit measurements are suspects, whatever units each dish has" (see
   seen.measure(edit rng, noise)
   hit = seen.interfere(edit rng, 0.05, 10.0, each(100.0, 1e80))
   expect suspects_of(seen, 8.0 * noise) == hit
+}
+
+// A single search from dish 0 used to get stuck on a fifth of these.
+test "one wild value among five dishes is found, however low the limit" (seed: u32) {
+  var rng = random.new(seed)
+  var seen = observe(edit rng, 5, 1)
+  at = each(0..10)
+  seen.hit(edit rng, at, each(30.0, 1e6, 1e150))
+  expect suspects_of(seen, each(1.0, 1e-6)) == [at]
 }
 
 test "a ring without noise has no suspects, however low the limit" (seed: u32) {

@@ -67,7 +67,7 @@ fn sift(pairs: [Measurement], exact: Sums, prediction: Prediction, options: Opti
 
   linked = linked_dishes(pairs, exact, prediction.dish_count, options)
   rough = Consensus(linked, pairs, prediction, options.max_residual)
-  for place in rough.suspects(options.max_residual) { is_outlier[place] = true }
+  for place in rough.suspects { is_outlier[place] = true }
 
   // A dish that disagrees with most of its pairs is beyond saving, and would only slow the fits.
   var is_linked = List.filled(prediction.dish_count, false)

@@ -131,11 +131,19 @@ test "outliers make no chain" {
   expect letters(result) == "11111nnnnn" and result.outliers() == [20, 21]
 }
 
-test "outliers make no odd loop" {
-  pairs = all_pairs(0, 9).filter(each => each.first % 2 != each.second % 2)
-    + [pair(1, 3, 13.0), pair(5, 7, 7.0)]
-  result = calibrate(10, pairs, strict)
-  expect letters(result) == "aaaaaaaaaa" and result.outliers() == [25, 26]
+fn odd_with_even() -> List<Measurement> {
+  all_pairs(0, 9).filter(each => each.first % 2 != each.second % 2)
+}
+
+test "an outlier can cost the only odd loops" {
+  pairs = odd_with_even() + [0, 1, 2, 3].map(dish => pair(dish, 10)) + [pair(4, 10, 100.0)]
+  result = calibrate(11, pairs, Options { ..strict, min_partners: 5 })
+  expect letters(result) == "aaaaaaaaaat" and result.outliers() == [29]
+}
+
+test "of two odd loops that disagree, one may be believed" {
+  result = calibrate(10, odd_with_even() + [pair(1, 3, 13.0), pair(5, 7, 7.0)], strict)
+  expect letters(result) == "ssssssssss" and result.outliers() == [26]
 }
 
 test "with too few pairs to show what's wild, a dish goes, but not the reference" {
