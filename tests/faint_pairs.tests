@@ -21,7 +21,7 @@ test "a dish that hangs on a faint pair is solved only if that sees over 1e-4 of
 
   found = dishcal.calibrate(dishcal.predict(dishes, sources, meter_waves), pairs).dishes
   expected = plain.calibrate(dishes, sources, meter_waves, pairs, Options {}, :in_turn)
-  expect simulation.agree(found, expected)
+  expect simulation.agree(found, expected.verdicts)
   expect found[..3].all(simulation.has_unit_gain)
   expect if is_usable {
     simulation.has_unit_gain(found[3])

@@ -38,6 +38,26 @@ test "the rules for outliers hold with any limit, flags, faults and repeated pai
   expect audit.breach(seen, options, result) is none
 }
 
+test "it finds the plain version's outliers and verdicts" (seed: u32) {
+  var rng = random.new(seed)
+  (seen, options) = simulation.observe_through_interference(edit rng)
+  expect seen.matches_plain(options)
+}
+
+// Round numbers give exact ties, which rounding mustn't be left to break.
+test "it makes the plain version's choice where few pairs leave several answers" (seed: u32) {
+  var rng = random.new(seed)
+  var seen = observe(edit rng, rng.between(4, 9), 1)
+  (seen.sources[0].l, seen.sources[0].m) = (0.0, 0.0)
+  for edit each in seen.measurements {
+    re = if rng.chance(0.15) { [13.0, 100.0, -10.0, 0.5][rng.below(4)] } else { 10.0 }
+    each.value = Complex { re, im: 0.0 }
+  }
+
+  seen.flag_where((_, _) => rng.chance(0.15))
+  expect seen.matches_plain(Options { max_residual: 1.0, max_rounds: 1000 })
+}
+
 test "the rest are judged just as if the faulty dishes had been flagged" (seed: u32) {
   var rng = random.new(seed)
   var (seen, options) = simulation.observe_through_interference(edit rng)

@@ -1,6 +1,8 @@
 // The plain version, which follows the textbook formulas. It shares the package's data types, and
 // must call none of its code, not even its complex arithmetic.
 
+part plain_outliers
+
 import dishcal { Complex, Measurement, Options, Position, Problem, Solution, Source, Verdict }
 import math { tau }
 import random
@@ -49,7 +51,7 @@ pub fn predict(first: Position, second: Position, sources: [Source], frequency: 
 }
 
 // A usable measurement, from the side of one of its two dishes.
-data Link { dish: Int, other: Int, measured: Complex, predicted: Complex }
+data Link { place: Int, dish: Int, other: Int, measured: Complex, predicted: Complex }
 
 // `in_turn` is the general solver's method, which gives one dish after another its best value.
 // `stefcal` (Salvini and Wijnholds, 2014) moves them all at once, half of the way. It ends at the
@@ -64,33 +66,42 @@ pub fn calibrate(
   measurements: [Measurement],
   options: Options,
   method: Method,
-) -> List<Verdict> {
+) -> Answer {
   var links = usable_links(dishes, sources, frequency, measurements)
+  if options.max_residual.is_finite() {
+    return calibrate_with_limit(links, dishes.size, options, method)
+  }
+
   var (verdicts, has_settled) = judge(links, dishes.size, options, method)
   var faulty = Map<Int, F64>()
   first_fit_size = verdicts.count(verdict => verdict is :solved(_))
-  loop {
-    misfits =
-      verdicts.map(verdict => if verdict is :solved(solution) { solution.misfit } else { 0.0 })
-    largest = misfits.max() else panic("there are no dishes")
-    if largest < options.max_misfit {
-      if not has_settled { fail Problem.not_settled }
-      for dish, misfit in faulty { verdicts[dish] = :faulty(misfit) }
-      return verdicts
-    }
-
-    // Of dishes that tie, the first is blamed, unless it's the reference.
-    var worst = options.reference
-    for dish, misfit in reverse misfits {
-      is_tied = misfit >= max(largest - 1e-6, options.max_misfit)
-      if is_tied and dish != options.reference { worst = dish }
-    }
-
-    faulty[worst] = misfits[worst]
+  while worst_misfit(verdicts, options) is some((worst, misfit)) {
+    faulty[worst] = misfit
     if 2 * faulty.size >= first_fit_size { fail Problem.poor_fit }
     links.retain(link => link.dish != worst and link.other != worst)
     (verdicts, has_settled) = judge(links, dishes.size, options, method)
   }
+
+  if not has_settled { fail Problem.not_settled }
+  for dish, misfit in faulty { verdicts[dish] = :faulty(misfit) }
+  Answer { verdicts, outliers: [] }
+}
+
+// The dish to blame and its misfit, if any fits too badly.
+fn worst_misfit(verdicts: [Verdict], options: Options) -> (Int, F64)? {
+  misfits =
+    verdicts.map(verdict => if verdict is :solved(solution) { solution.misfit } else { 0.0 })
+  largest = misfits.max() else panic("there are no dishes")
+  if largest < options.max_misfit { return none }
+
+  // Of dishes that tie, the first is blamed, unless it's the reference.
+  var worst = options.reference
+  for dish, misfit in reverse misfits {
+    is_tied = misfit >= max(largest - 1e-6, options.max_misfit)
+    if is_tied and dish != options.reference { worst = dish }
+  }
+
+  (worst, misfits[worst])
 }
 
 // Solves every dish that can be solved, however badly it fits, and says whether the search settled.
@@ -154,12 +165,13 @@ fn usable_links(
 ) -> List<Link> {
   faintest = max(1e-4 * sources.sum(source => source.flux.abs()), F64.smallest_normal().sqrt())
   var links = List<Link>()
-  for Measurement { first, second, value, flags } in measurements {
+  for place, Measurement { first, second, value, flags } in measurements {
     if flags != 0 or first == second or square(value) < F64.smallest_normal() { continue }
     predicted = predict(dishes[first], dishes[second], sources, frequency)
     if square(predicted).sqrt() <= faintest { continue }
-    links.push(Link { dish: first, other: second, measured: value, predicted })
+    links.push(Link { place, dish: first, other: second, measured: value, predicted })
     links.push(Link {
+      place,
       dish: second,
       other: first,
       measured: mirror(value),

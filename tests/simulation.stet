@@ -180,11 +180,15 @@ pub fn Observation.calibrate_plainly(
   options: Options = Options {},
   method: Method = :in_turn,
 ) -> List<Verdict> {
+  @plain_answer(options, method).verdicts
+}
+
+fn Observation.plain_answer(self, options: Options, method: Method) -> plain.Answer {
   plain.calibrate(@dishes, @sources, frequency, @measurements, options, method)
 }
 
-// Whether both versions reach the same verdicts, or both fail in the same way. StEFCal takes more
-// rounds, so it gets more when it has an answer to match.
+// Whether both versions reach the same verdicts and outliers, or both fail in the same way. StEFCal
+// takes more rounds, so it gets more when it has an answer to match.
 pub fn Observation.matches_plain(
   self,
   options: Options = Options {},
@@ -196,7 +200,8 @@ pub fn Observation.matches_plain(
   }
 
   max_rounds = if method is :stefcal { 30 * options.max_rounds } else { options.max_rounds }
-  agree(result.dishes, @calibrate_plainly(Options { ..options, max_rounds }, method))
+  expected = @plain_answer(Options { ..options, max_rounds }, method)
+  agree(result.dishes, expected.verdicts) and result.outliers() == expected.outliers
 }
 
 // Whether each solved dish's gain is within some share of its true one.
