@@ -1,9 +1,12 @@
 // Times the package on full-size arrays, and checks its answers against the plain version's.
 
-import dishcal
+import dishcal { Options }
 import random
 import extra/timing
 import ../tests/simulation { Observation, frequency }
+
+// This is five times the noise, whose two parts are each 0.2.
+const sifted = Options { max_residual: 1.4 }
 
 // Returns whether the answers were right.
 fn run(name: Str, dish_count: Size, source_count: Size) -> Bool {
@@ -13,13 +16,17 @@ fn run(name: Str, dish_count: Size, source_count: Size) -> Bool {
   broken.break_dish(edit rng, 5, :loud_hiss)
   broken.break_dish(edit rng, 41, :drifting_phase)
   broken.flag_where((_, _) => rng.chance(0.1))
+  var spoiled = copy healthy
+  hit = spoiled.interfere(edit rng, 0.05, 10.0, 1e6)
+  var battered = copy broken
+  _ = battered.interfere(edit rng, 0.05, 10.0, 1e6)
 
   start = Clock.monotonic()
   expected = healthy.calibrate_plainly()
   plain_time = Clock.monotonic() - start
 
   Console.print("{name}: {dish_count} dishes and {source_count} sources")
-  Console.print(times(healthy, broken))
+  Console.print(times(healthy, broken, spoiled, battered))
   Console.print("The plain version takes {plain_time.ms()} ms to predict and calibrate.\n")
 
   result = broken.calibrate()
@@ -30,12 +37,22 @@ fn run(name: Str, dish_count: Size, source_count: Size) -> Bool {
     and result.faulty() == [5, 41]
     and result.unsolved() == []
     and broken.is_recovered(result.dishes, 0.02)
+    and healthy.calibrate(sifted) == healthy.calibrate()
+    and spoiled.calibrate(sifted).outliers() == hit
+    and battered.calibrate(sifted).faulty() == [5, 41]
+    and battered.matches_plain(sifted)
 }
 
-fn times(healthy: Observation, broken: Observation) -> Text {
+fn times(
+  healthy: Observation,
+  broken: Observation,
+  spoiled: Observation,
+  battered: Observation,
+) -> Text {
   prediction = dishcal.predict(healthy.dishes, healthy.sources, frequency)
   frequencies = timing.inputs([frequency])
   (good, bad) = (timing.inputs([healthy.measurements]), timing.inputs([broken.measurements]))
+  (hit, worst) = (timing.inputs([spoiled.measurements]), timing.inputs([battered.measurements]))
   report = timing.run(timing.Options { time_per_case: 300ms, rounds: 15 }, (edit bench) => {
     bench.time(
       "predict",
@@ -47,6 +64,13 @@ fn times(healthy: Observation, broken: Observation) -> Text {
       "calibrate, 2 faulty",
       bad,
       measurements => dishcal.calibrate(prediction, measurements),
+    )
+    bench.time("max_residual", good, each => dishcal.calibrate(prediction, each, sifted))
+    bench.time("max_residual, 5% hit", hit, each => dishcal.calibrate(prediction, each, sifted))
+    bench.time(
+      "max_residual, 5% hit, 2 faulty",
+      worst,
+      each => dishcal.calibrate(prediction, each, sifted),
     )
   })
 

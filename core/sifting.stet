@@ -163,9 +163,12 @@ fn settle(
   }
 }
 
-// A residual that has overflowed to NaN is over any limit.
+// A residual that has overflowed to NaN is over any limit. The sum of its parts is at least its
+// amplitude, and much quicker to find.
 inline fn is_over(pair: Calibrated, max_residual: F64) -> Bool {
-  pair.corrected is some(corrected) and not (corrected.residual.amplitude() <= max_residual)
+  residual = pair.corrected?.residual else return false
+  not (residual.re.abs() + residual.im.abs() <= max_residual
+    or residual.amplitude() <= max_residual)
 }
 
 // Marks the outliers among the calibrated versions of the measurements that were judged.
