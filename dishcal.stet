@@ -10,6 +10,7 @@ import ./core/measurement
 import ./core/problem
 import ./core/rules
 import ./core/sifting
+import ./core/sifting_rules
 import ./core/sky
 import ./core/solver
 import ./core/verdicts
@@ -86,33 +87,84 @@ pub fn calibrate(
     chain_rules.leaves_islands_unsolved(result.dishes, usable, options.reference)
   }
 
+  // From here on, an outlier counts as missing.
   claim if succeeds {
-    chain_rules.follows_every_chain(result.dishes, usable, options.reference)
+    chain_rules.follows_every_chain(
+      result.dishes,
+      rules.trusted(measurements, result.measurements, prediction),
+      options.reference,
+    )
   }
 
   // A chain through a faulty dish doesn't count.
   claim if succeeds {
-    chain_rules.skips_faulty_dishes(result.dishes, usable, options.reference)
+    chain_rules.skips_faulty_dishes(
+      result.dishes,
+      rules.trusted(measurements, result.measurements, prediction),
+      options.reference,
+    )
   }
 
   // A linked dish is ambiguous only if the pairs can't determine its gain, and is otherwise solved.
-  claim if succeeds { chain_rules.solves_what_is_determined(result.dishes, usable) }
+  claim if succeeds {
+    chain_rules.solves_what_is_determined(
+      result.dishes,
+      rules.trusted(measurements, result.measurements, prediction),
+    )
+  }
 
   // Just the dishes that have to be are left out, and the rest are fitted if they're still linked.
   claim if succeeds {
-    chain_rules.follows_min_partners(result.dishes, usable, options)
+    chain_rules.follows_min_partners(
+      result.dishes,
+      rules.trusted(measurements, result.measurements, prediction),
+      options,
+    )
   }
 
   claim if succeeds and options.min_partners == 0 { chain_rules.leaves_none_out(result.dishes) }
 
   // Every solved dish has at least `min_partners` solved partners.
   claim if succeeds {
-    rules.all_have_partners(rules.solved_group(result.dishes), usable, options.min_partners)
+    rules.all_have_partners(
+      rules.solved_group(result.dishes),
+      rules.trusted(measurements, result.measurements, prediction),
+      options.min_partners,
+    )
   }
 
-  // A dish that fits too badly gets no correction, and one that fits isn't called faulty.
+  // A dish that fits too badly gets no correction, and one that fits isn't called faulty, unless
+  // `max_residual` may be the reason.
+  spec has_limit = options.max_residual != F64.infinity()
   claim if succeeds {
-    every verdict in result.dishes { verdict.is_earned(options.max_misfit) }
+    every verdict in result.dishes {
+      verdict.is_earned(options.max_misfit) or (has_limit and verdict is :faulty(_))
+    }
+  }
+
+  // Only a usable measurement with no faulty dish can be an outlier, and none can without a limit.
+  claim if succeeds {
+    every at, given in measurements {
+      if result.measurements[at].is_outlier {
+        has_limit and rules.may_be_an_outlier(given, result.dishes, prediction)
+      }
+    }
+  }
+
+  // Any other usable measurement between solved dishes has a residual within the limit.
+  claim if succeeds and has_limit {
+    every pair in rules.trusted(measurements, result.measurements, prediction) {
+      not rules.is_over(pair, result.dishes, prediction, options.max_residual)
+    }
+  }
+
+  // No dish is rescued by throwing away more than a quarter of what it measured.
+  claim if succeeds {
+    rules.keep_their_quarters(
+      result.dishes,
+      rules.outliers(measurements, result.measurements),
+      usable,
+    )
   }
 
   // Bad input is always refused, and a refusal blames only what's really bad.
@@ -128,20 +180,26 @@ pub fn calibrate(
 
   if options.max_residual == F64.infinity() {
     dishes = verdicts.judge(measurements, prediction, options)
-    return Calibration {
-      dishes,
-      measurements: correcting.correct(measurements, dishes, prediction),
-    }
+    calibrated = correcting.correct(measurements, dishes, prediction)
+    proof sifting_rules.without_outliers_all_are_trusted(measurements, calibrated, prediction)
+    return Calibration { dishes, measurements: calibrated }
   }
 
   judgment = sifting.judge(measurements, prediction, options)
   var calibrated = correcting.correct(measurements, judgment.dishes, prediction)
   judgment.mark(edit calibrated, measurements, prediction)
+  proof sifting_rules.a_sifted_call_keeps_the_rules(
+    calibrated, judgment, measurements, prediction, options,
+  )
   Calibration { dishes: judgment.dishes, measurements: calibrated }
 }
 
 // The places of the measurements that were set aside as outliers, in rising order.
 pub fn Calibration.outliers(self) -> List<Int> {
+  claim every at, each in @measurements { result.has(at) == each.is_outlier }
+  claim every at in result { 0 <= at < @measurements.size }
+  claim every at in 1..result.size { result[at - 1] < result[at] }
+
   var places = List<Int>()
   for at, each in @measurements {
     if each.is_outlier { places.push(at) }

@@ -4,6 +4,8 @@
 import ./core/chain_rules
 import ./core/chains
 import ./core/rules { has_pair, power, product, unflagged }
+import ./core/sifting
+import ./core/sifting_rules
 import ./core/sums { add_up }
 import ./core/totals
 import ./core/verdicts { judge }
@@ -25,6 +27,12 @@ pub proof fn flagged_measurements_are_ignored(
       and identical(calibrate(prediction, b, options).dishes, from_a.dishes)
   }
 
+  // Nor does it change which measurements are outliers.
+  claim if calibrate(prediction, a, options) returns from_a
+      and calibrate(prediction, b, options) returns from_b {
+    identical(rules.outliers(a, from_a.measurements), rules.outliers(b, from_b.measurements))
+  }
+
   // Nor can it change why a call fails, unless that's a bad measurement, whose place may move.
   claim if calibrate(prediction, a, options) fails of_a
       and calibrate(prediction, b, options) fails of_b {
@@ -32,6 +40,98 @@ pub proof fn flagged_measurements_are_ignored(
   }
 
   verdicts_ignore_flagged(prediction, a, b, options)
+  sifting_ignores_flagged(prediction, a, b, options)
+  only_unflagged_are_usable(prediction, a)
+  only_unflagged_are_usable(prediction, b)
+  outliers_come_from_the_judgment(prediction, a, options)
+  outliers_come_from_the_judgment(prediction, b, options)
+  judged_verdicts_are_returned(prediction, a, options)
+  judged_verdicts_are_returned(prediction, b, options)
+  if calibrate(prediction, a, options) returns _ {
+    if options.max_residual == F64.infinity() {
+      prove judge(a, prediction, options) returns _
+      prove judge(b, prediction, options) returns _
+    } else {
+      prove sifting.judge(a, prediction, options) returns _
+      prove sifting.judge(b, prediction, options) returns _
+    }
+
+    prove calibrate(prediction, b, options) returns _
+  }
+}
+
+proof fn judged_verdicts_are_returned(
+  prediction: Prediction,
+  all: [Measurement],
+  options: Options,
+) {
+  claim if options.max_residual == F64.infinity()
+      and judge(all, prediction, options) returns dishes {
+    calibrate(prediction, all, options) returns found and identical(found.dishes, dishes)
+  }
+
+  claim if options.max_residual != F64.infinity()
+      and sifting.judge(all, prediction, options) returns judgment {
+    calibrate(prediction, all, options) returns found and identical(found.dishes, judgment.dishes)
+  }
+}
+
+proof fn outliers_come_from_the_judgment(
+  prediction: Prediction,
+  all: [Measurement],
+  options: Options,
+) {
+  claim if calibrate(prediction, all, options) returns found {
+    if options.max_residual == F64.infinity() {
+      rules.outliers(all, found.measurements).is_empty()
+    } else {
+      sifting.judge(all, prediction, options) returns judgment
+        and identical(
+          rules.outliers(all, found.measurements),
+          sifting_rules.marked(
+            rules.sound_pairs(rules.usable(all, prediction), judgment.dishes),
+            judgment.is_outlier,
+            true,
+          ),
+        )
+    }
+  }
+
+  if calibrate(prediction, all, options) returns found {
+    if options.max_residual == F64.infinity() {
+      sifting_rules.without_outliers_all_are_trusted(all, found.measurements, prediction)
+    } else if sifting.judge(all, prediction, options) returns judgment {
+      sifting_rules.marks_pick_the_same_pairs(
+        found.measurements, judgment, all, all.size, prediction,
+      )
+    }
+  }
+}
+
+proof fn sifting_ignores_flagged(
+  prediction: Prediction,
+  a: [Measurement],
+  b: [Measurement],
+  options: Options,
+) {
+  require identical(unflagged(a), unflagged(b))
+  require every each in b { rules.has_real_dishes(each, prediction.dish_count) }
+
+  claim if sifting.judge(a, prediction, options) returns from_a {
+    sifting.judge(b, prediction, options) returns _
+      and identical(sifting.judge(b, prediction, options), from_a)
+  }
+
+  claim if sifting.judge(a, prediction, options) fails of_a
+      and sifting.judge(b, prediction, options) fails of_b {
+    of_a == of_b or any each in a { not rules.is_valid(each, prediction.dish_count) }
+  }
+
+  only_unflagged_are_usable(prediction, a)
+  only_unflagged_are_usable(prediction, b)
+  if add_up(a, prediction) returns of_a {
+    totals.sums_ignore_flagged(a, b, of_a, add_up(b, prediction), prediction)
+  }
 }
 
 proof fn verdicts_ignore_flagged(
@@ -65,20 +165,25 @@ proof fn only_unflagged_are_usable(prediction: Prediction, all: [Measurement]) {
 }
 
 // calibrate's claims speak of chains in terms of sets. This takes one that's written out, as a list
-// of dishes from the reference on. If none of them is faulty, none is said to have no chain.
+// of dishes from the reference on. If it has no faulty dish and needs no outlier, none of its
+// dishes is said to have no chain.
 pub proof fn a_sound_chain_is_followed(
   prediction: Prediction,
   measurements: [Measurement],
   options: Options,
   chain: [Int],
 ) {
-  spec usable = rules.usable(measurements, prediction)
-
   require chain.first() == options.reference
   require every dish in chain { 0 <= dish < prediction.dish_count }
-  require every at in 1..chain.size { has_pair(usable, chain[at - 1], chain[at]) }
 
   claim if calibrate(prediction, measurements, options) returns found
+      and (every at in 1..chain.size {
+        has_pair(
+          rules.trusted(measurements, found.measurements, prediction),
+          chain[at - 1],
+          chain[at],
+        )
+      })
       and every dish in chain { found.dishes[dish] is not :faulty(_) } {
     every dish in chain { found.dishes[dish] is not :unsolved(:no_chain) }
   }
@@ -90,8 +195,9 @@ spec fn is_full(pairs: [Measurement], dish_count: Int) -> Bool {
   }
 }
 
-// If every pair is usable, and the reference and two other dishes aren't faulty, no dish is
-// unsolved, unless there are too few sound dishes to give each other `min_partners`.
+// If every pair has a usable measurement that isn't an outlier, and the reference and two other
+// dishes aren't faulty, no dish is unsolved, unless there are too few sound dishes to give each
+// other `min_partners`.
 pub proof fn a_full_array_is_solved(
   prediction: Prediction,
   measurements: [Measurement],
@@ -99,24 +205,30 @@ pub proof fn a_full_array_is_solved(
   one: Size,
   another: Size,
 ) {
-  spec usable = rules.usable(measurements, prediction)
-
-  require is_full(usable, prediction.dish_count)
   require one < another < prediction.dish_count,
     one != options.reference,
     another != options.reference
 
   claim if calibrate(prediction, measurements, options) returns found {
     (any dish in [options.reference, one, another] { found.dishes[dish] is :faulty(_) })
+      or not is_full(
+        rules.trusted(measurements, found.measurements, prediction),
+        prediction.dish_count,
+      )
       or rules.sound_group(found.dishes).count(is_sound => is_sound) <= options.min_partners
       or every verdict in found.dishes { verdict is not :unsolved(_) }
   }
 
   if calibrate(prediction, measurements, options) returns found
       and every dish in [options.reference, one, another] { found.dishes[dish] is not :faulty(_) }
+      and is_full(
+        rules.trusted(measurements, found.measurements, prediction),
+        prediction.dish_count,
+      )
       and rules.sound_group(found.dishes).count(is_sound => is_sound) > options.min_partners {
-    a_full_array_loses_no_dish(found.dishes, usable, options)
-    a_triangle_is_enough(found.dishes, usable, options.reference, one, another)
+    trusted = rules.trusted(measurements, found.measurements, prediction)
+    a_full_array_loses_no_dish(found.dishes, trusted, options)
+    a_triangle_is_enough(found.dishes, trusted, options.reference, one, another)
   }
 }
 

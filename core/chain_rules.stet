@@ -112,9 +112,18 @@ pub spec fn leaves_none_out(verdicts: [Verdict]) -> Bool {
 }
 
 pub spec fn all_hold(verdicts: [Verdict], pairs: [Measurement], options: Options) -> Bool {
+  hold_for_sound_dishes(verdicts, pairs, options)
+    and leaves_islands_unsolved(verdicts, pairs, options.reference)
+}
+
+// All of the rules, except that a faulty dish has a chain too.
+pub spec fn hold_for_sound_dishes(
+  verdicts: [Verdict],
+  pairs: [Measurement],
+  options: Options,
+) -> Bool {
   0 <= options.reference < verdicts.size
     and (every pair in pairs { rules.has_real_dishes(pair, verdicts.size) })
-    and leaves_islands_unsolved(verdicts, pairs, options.reference)
     and follows_every_chain(verdicts, pairs, options.reference)
     and skips_faulty_dishes(verdicts, pairs, options.reference)
     and solves_what_is_determined(verdicts, pairs)

@@ -2,6 +2,7 @@
 // shared with the code would change the claims too, so they call only the public `Prediction.at`.
 
 import ./complex { Complex }
+import ./correcting { Calibrated }
 import ./measurement { Measurement }
 import ./problem { OptionName, Problem }
 import ./sky { Prediction, Source }
@@ -78,6 +79,85 @@ pub spec fn unflagged(measurements: [Measurement]) -> [Measurement] {
 
 pub spec fn usable(measurements: [Measurement], prediction: Prediction) -> [Measurement] {
   measurements.filter(each => is_usable(each, prediction))
+}
+
+spec fn is_outlier(returned: [Calibrated], at: Int) -> Bool {
+  0 <= at < returned.size and returned[at].is_outlier
+}
+
+// The measurements that came back as outliers.
+pub spec fn outliers(all: [Measurement], returned: [Calibrated]) -> [Measurement] {
+  last = all.last() else return []
+  rest = outliers(all[..all.size - 1], returned)
+  if is_outlier(returned, all.size - 1) { rest + [last] } else { rest }
+}
+
+// The usable measurements that didn't.
+pub spec fn trusted(
+  all: [Measurement],
+  returned: [Calibrated],
+  prediction: Prediction,
+) -> [Measurement] {
+  claim result.size <= all.size
+  claim every pair in result {
+    is_usable(pair, prediction) and any each in all { identical(pair, each) }
+  }
+
+  last = all.last() else return []
+  rest = trusted(all[..all.size - 1], returned, prediction)
+  if is_usable(last, prediction) and not is_outlier(returned, all.size - 1) {
+    rest + [last]
+  } else {
+    rest
+  }
+}
+
+pub spec fn may_be_an_outlier(
+  pair: Measurement,
+  verdicts: [Verdict],
+  prediction: Prediction,
+) -> Bool {
+  is_usable(pair, prediction)
+    and not is_faulty(verdicts, pair.first)
+    and not is_faulty(verdicts, pair.second)
+}
+
+// Whether both of the pair's dishes are solved, and its residual is NaN or over the limit. A
+// residual is within the limit if its amplitude is, or the sum of its parts' sizes, which is no
+// less.
+pub spec fn is_over(
+  pair: Measurement,
+  verdicts: [Verdict],
+  prediction: Prediction,
+  limit: F64,
+) -> Bool {
+  if not has_real_dishes(pair, min(verdicts.size, prediction.dish_count)) { return false }
+  (:solved(first), :solved(second)) =
+    (verdicts[pair.first], verdicts[pair.second]) else return false
+  Complex { re, im } = difference(
+    without_gains(pair.value, first.gain, second.gain),
+    prediction.at(pair.first, pair.second),
+  )
+  not (re.hypot(im) <= limit or re.abs() + im.abs() <= limit)
+}
+
+pub spec fn measurement_count(dish: Int, pairs: [Measurement]) -> Int {
+  pairs.count(pair => pair.first == dish or pair.second == dish)
+}
+
+// Whether at most a quarter of each solved dish's pairs with solved dishes are lost.
+pub spec fn keep_their_quarters(
+  verdicts: [Verdict],
+  lost: [Measurement],
+  pairs: [Measurement],
+) -> Bool {
+  solved = solved_group(verdicts)
+  every dish, is_solved in solved {
+    if is_solved {
+      4 * measurement_count(dish, pairs_among(lost, solved))
+        <= measurement_count(dish, pairs_among(pairs, solved))
+    }
+  }
 }
 
 pub spec fn has_pair(pairs: [Measurement], a: Int, b: Int) -> Bool {

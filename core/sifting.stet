@@ -8,18 +8,22 @@ import ./losses
 import ./measurement { Measurement }
 import ./partners { Roster }
 import ./problem { Problem }
+import ./chain_rules
+import ./totals { shows_pairs }
+import ./rules { sound_pairs }
+import ./sifting_rules { are_a_sound_fit, are_usable, is_sifted, marked }
 import ./sky { Prediction }
 import ./sums { Sums }
-import ./chains
+import ./chains { has_chain }
 import ./coarse { Coarse }
-import ./verdicts { Culprit, Options, Verdict, look_once }
+import ./verdicts { Culprit, FirstLook, Options, Verdict, look_once }
 
 // Wild values can keep a fit of all the measurements creeping for very long, so it gets no more
 // rounds than this.
 const trial_rounds = 200
 
 // A measurement that has been let back in this often is borderline, and stays out the next time.
-const most_returns = 2
+const most_returns: u8 = 2
 
 // `is_outlier` has an item for each usable measurement that has no faulty dish.
 pub data Judgment { dishes: List<Verdict>, is_outlier: List<Bool> }
@@ -28,7 +32,20 @@ type Sifted = culprit(Culprit) | judgment(Judgment)
 
 // Only the sums and the usable pairs are passed on, so nothing else here sees a flagged value.
 pub fn judge(measurements: [Measurement], prediction: Prediction, options: Options) -> Judgment {
+  claim if succeeds {
+    is_sifted(result, rules.usable(measurements, prediction), prediction, options)
+  }
+
+  claim if succeeds {
+    rules.is_good_input(measurements, options, prediction.dish_count)
+  }
+
+  claim if fails found {
+    rules.is_fair(found, measurements, options, prediction.dish_count)
+  }
+
   exact = sums.add_up(measurements, prediction)
+  proof totals.sums_show_pairs(exact, measurements, prediction)
   options.check(prediction.dish_count)
   judge_usable(measurement.usable(measurements, prediction), exact, prediction, options)
 }
@@ -40,28 +57,92 @@ fn judge_usable(
   prediction: Prediction,
   options: Options,
 ) -> Judgment {
-  var culprits = List<Culprit>()
+  proved require are_ready(pairs, exact, prediction, options)
+
+  claim if succeeds { is_sifted(result, old pairs, prediction, options) }
+  claim if fails found { found is :poor_fit | :not_settled | :out_of_range }
+
+  spec usable = pairs
+  var dishes = List.filled(prediction.dish_count, Verdict.unsolved(:no_chain))
+  var faulty_count: Size = 0, linked_at_first: Size = 0
   loop {
+    decreases (Int(faulty_count == 0), linked_at_first - faulty_count)
+    invariant faulty_count <= linked_at_first
+    invariant are_ready(pairs, exact, prediction, options)
+    invariant identical(pairs, sound_pairs(usable, dishes))
+    invariant sifting_rules.faults_have_chains(dishes, usable, options.reference)
+
+    spec before = dishes
     match sift(pairs, exact, prediction, options) {
       :judgment(found) => {
-        var judgment = found
-        for culprit in culprits { judgment.dishes[culprit.dish] = :faulty(culprit.misfit) }
+        for dish, edit verdict in dishes {
+          if verdict is not :faulty(_) { verdict = found.dishes[dish] }
+        }
+
+        spec fitted = found
+        judgment = Judgment { dishes, is_outlier: found.is_outlier }
+        proof chain_rules.same_faults_keep_the_same_pairs(before, judgment.dishes, usable)
+        proof sifting_rules.faults_change_no_limit(fitted, judgment, usable, prediction, options)
         return judgment
       }
       :culprit(culprit) => {
-        culprits.push(culprit)
-        if 2 * culprits.size >= culprits[0].linked_count { fail Problem.poor_fit }
-        pairs.retain(pair => pair.first != culprit.dish and pair.second != culprit.dish)
-        exact = sums.add_up(pairs, prediction)
+        if faulty_count == 0 { linked_at_first = culprit.linked_count }
+        if 2 * (faulty_count + 1) >= linked_at_first { fail Problem.poor_fit }
+        faulty_count += 1
+        dishes[culprit.dish] = :faulty(culprit.misfit)
+        proof sifting_rules.more_pairs_keep_a_chain(culprit.dish, pairs, usable, options.reference)
+        proof sifting_rules.one_more_fault(usable, before, dishes)
+        pairs.retain(pair => is_sound(pair, dishes))
+        exact = add_up_usable(pairs, prediction)
       }
     }
   }
 }
 
+inline fn is_sound(pair: Measurement, dishes: [Verdict]) -> Bool {
+  dishes[pair.first] is not :faulty(_) and dishes[pair.second] is not :faulty(_)
+}
+
+// Whether the options are good, and these are the sums of usable pairs.
+spec fn are_ready(
+  pairs: [Measurement],
+  exact: Sums,
+  prediction: Prediction,
+  options: Options,
+) -> Bool {
+  are_usable(pairs, prediction)
+    and rules.is_good_input(pairs, options, prediction.dish_count)
+    and shows_pairs(exact, pairs, prediction.dish_count)
+}
+
+fn add_up_usable(pairs: [Measurement], prediction: Prediction) -> Sums {
+  proved require are_usable(pairs, prediction)
+
+  claim succeeds and shows_pairs(result, pairs, prediction.dish_count)
+
+  exact = sums.add_up(pairs, prediction)
+  proof totals.sums_show_pairs(exact, pairs, prediction)
+  prove identical(rules.usable(pairs, prediction), pairs)
+  exact
+}
+
 // Finds the worst faulty dish, or else the outliers and the verdicts without them.
 fn sift(pairs: [Measurement], exact: Sums, prediction: Prediction, options: Options) -> Sifted {
+  proved require are_ready(pairs, exact, prediction, options)
+
+  claim if succeeds {
+    match result {
+      :culprit(culprit) => has_chain(culprit.dish, pairs, options.reference)
+      :judgment(found) => sifting_rules.keeps_its_limits(found, pairs, prediction, options)
+        and are_a_sound_fit(found.dishes, marked(pairs, found.is_outlier, false), options)
+    }
+  }
+
+  claim if fails found { found is :not_settled | :out_of_range }
+
   var is_outlier = List.filled(pairs.size, false)
   if fit_all(pairs, exact, prediction, options) is some(dishes) {
+    proof sifting_rules.without_marks_all_are_kept(pairs, is_outlier)
     return :judgment(Judgment { dishes, is_outlier })
   }
 
@@ -92,6 +173,13 @@ fn sift(pairs: [Measurement], exact: Sums, prediction: Prediction, options: Opti
         if is_solved[dish] { lost[dish] = loss }
       }
 
+      proof sifting_rules.solved_dishes_are_linked(
+        linked,
+        dishes,
+        marked(pairs, is_outlier, false),
+        pairs,
+        options,
+      )
       if losses.worst_of(linked, lost, rough) is some(culprit) { return :culprit(culprit) }
       :judgment(Judgment { dishes, is_outlier })
     }
@@ -105,6 +193,18 @@ fn fit_all(
   prediction: Prediction,
   options: Options,
 ) -> List<Verdict>? {
+  proved require are_ready(pairs, exact, prediction, options)
+
+  claim if succeeds and result is some(dishes) {
+    dishes.size == prediction.dish_count
+      and are_a_sound_fit(dishes, pairs, options)
+      and every pair in pairs {
+        not rules.is_over(pair, dishes, prediction, options.max_residual)
+      }
+  }
+
+  claim if fails found { found is :not_settled | :out_of_range }
+
   brief = Options { ..options, max_rounds: min(options.max_rounds, trial_rounds) }
   look = look_once(pairs, exact, prediction, brief) catch :not_settled | :out_of_range {
     return none
@@ -122,6 +222,11 @@ fn linked_dishes(
   dish_count: Size,
   options: Options,
 ) -> List<Size> {
+  proved require shows_pairs(exact, pairs, dish_count)
+
+  claim every dish in result { has_chain(dish, pairs, options.reference) }
+  claim sifting_rules.covers_any_fit(result, dish_count, pairs, options)
+
   var roster = Roster(dish_count, proof_only(pairs)), no_matrix: Coarse? = none
   roster.thin_out(options.min_partners, edit no_matrix, exact)
   chains.follow(roster.kept_pairs(pairs), dish_count, options.reference).dishes
@@ -134,33 +239,87 @@ fn settle(
   edit is_outlier: [Bool],
   prediction: Prediction,
   options: Options,
-) -> verdicts.FirstLook {
+) -> FirstLook {
+  proved require are_usable(pairs, prediction), is_outlier.size == pairs.size
+  proved require rules.is_good_input(pairs, options, prediction.dish_count)
+
+  claim if succeeds {
+    match result {
+      :culprit(culprit) => has_chain(culprit.dish, pairs, options.reference)
+      :verdicts(dishes) => dishes.size == prediction.dish_count
+        and are_a_sound_fit(dishes, marked(pairs, is_outlier, false), options)
+        and every at, pair in pairs {
+          is_outlier[at] or not rules.is_over(pair, dishes, prediction, options.max_residual)
+        }
+    }
+  }
+
+  claim if fails found { found is :not_settled | :out_of_range }
+
   var returns_left = List.filled(pairs.size, most_returns)
   loop {
-    var trusted = List<Measurement>()
-    for at, pair in pairs {
-      if not is_outlier[at] { trusted.push(pair) }
-    }
+    decreases moves_left(is_outlier, returns_left)
 
-    look = look_once(trusted, sums.add_up(trusted, prediction), prediction, options)
+    trusted = without_outliers(pairs, is_outlier)
+    look = look_once(trusted, add_up_usable(trusted, prediction), prediction, options)
     :verdicts(dishes) = look else return look
-    var has_changed = false
-    for at, each in correcting.correct(pairs, dishes, prediction) {
-      if each.corrected is none or is_over(each, options.max_residual) == is_outlier[at] {
-        continue
-      }
+    calibrated = correcting.correct(pairs, dishes, prediction)
+    if not reconsider(calibrated, options.max_residual, edit is_outlier, edit returns_left) {
+      return look
+    }
+  }
+}
 
-      if is_outlier[at] {
-        if returns_left[at] == 0 { continue }
-        returns_left[at] -= 1
-      }
+fn without_outliers(pairs: [Measurement], is_outlier: [Bool]) -> List<Measurement> {
+  claim identical(result, marked(pairs, is_outlier, false))
 
-      is_outlier[at] = not is_outlier[at]
-      has_changed = true
+  var trusted = List<Measurement>()
+  for at, pair in pairs {
+    invariant identical(trusted, marked(pairs[..at], is_outlier, false))
+
+    if not is_outlier[at] { trusted.push(pair) }
+  }
+
+  trusted
+}
+
+// Moves each corrected pair to the side that its residual calls for, and returns whether any moved.
+fn reconsider(
+  calibrated: [Calibrated],
+  max_residual: F64,
+  edit is_outlier: [Bool],
+  edit returns_left: [u8],
+) -> Bool {
+  require is_outlier.size == calibrated.size, returns_left.size == calibrated.size
+
+  spec moves_before = moves_left(old is_outlier, old returns_left)
+  claim every at, each in calibrated { is_outlier[at] or not is_over(each, max_residual) }
+  claim if result {
+    moves_left(is_outlier, returns_left) < moves_before
+  } else {
+    identical(is_outlier, old is_outlier)
+  }
+
+  var has_any_moved = false
+  for at, each in calibrated {
+    invariant moves_left(is_outlier, returns_left) + Int(has_any_moved) <= moves_before
+    invariant has_any_moved or identical(is_outlier, old is_outlier)
+
+    if each.corrected is none or is_over(each, max_residual) == is_outlier[at] { continue }
+    if is_outlier[at] {
+      if returns_left[at] == 0 { continue }
+      returns_left[at] -= 1
     }
 
-    if not has_changed { return look }
+    is_outlier[at] = not is_outlier[at]
+    has_any_moved = true
   }
+
+  has_any_moved
+}
+
+spec fn moves_left(is_outlier: [Bool], returns_left: [u8]) -> Int {
+  is_outlier.count(is_out => not is_out) + 2 * returns_left.sum()
 }
 
 // A residual that has overflowed to NaN is over any limit. The sum of its parts is at least its
@@ -178,11 +337,31 @@ pub fn Judgment.mark(
   measurements: [Measurement],
   prediction: Prediction,
 ) {
+  proved require calibrated.size == measurements.size, @dishes.size == prediction.dish_count
+  proved require every each in calibrated { not each.is_outlier }
+  proved require @is_outlier.size
+    == sound_pairs(rules.usable(measurements, prediction), @dishes).size
+
+  claim sifting_rules.shows_the_marks(calibrated, self, measurements, prediction)
+  claim every at, each in calibrated {
+    identical(Calibrated { ..each, is_outlier: false }, (old calibrated)[at])
+  }
+
+  claim never panics
+  claim terminates
+
   if not @is_outlier.has(true) { return }
   var judged_count = 0
   for at, each in measurements {
-    if not each.is_usable(prediction) { continue }
-    if @dishes[each.first] is :faulty(_) or @dishes[each.second] is :faulty(_) { continue }
+    invariant judged_count
+      == sound_pairs(rules.usable(measurements[..at], prediction), @dishes).size
+    invariant every place, returned in calibrated {
+      returned.is_outlier
+        == (place < at and sifting_rules.has_a_mark(place, self, measurements, prediction))
+    }
+
+    if not (each.is_usable(prediction) and is_sound(each, @dishes)) { continue }
+    proof sifting_rules.a_start_has_no_more_judged(measurements, at + 1, @dishes, prediction)
     calibrated[at].is_outlier = @is_outlier[judged_count]
     judged_count += 1
   }

@@ -10,6 +10,7 @@ import ./partners { Roster }
 import ./problem { OptionName, Problem }
 import ./quick
 import ./rules { pairs_among }
+import ./sifting_rules { are_a_sound_fit }
 import ./sky { Prediction }
 import ./solver { Effort, Fit, Matrix, Solution }
 import ./sums { Sums }
@@ -70,14 +71,6 @@ internal spec fn Finding.suits(self, pairs: [Measurement], reference: Int) -> Bo
   }
 }
 
-fn Finding.blames(self, max_misfit: F64) -> Culprit? {
-  match self {
-    :culprit(culprit) => culprit
-    :fit(fit) => worst_of(fit, max_misfit)
-    :ambiguous(_) => none
-  }
-}
-
 // The dish that fits worst, and the number of linked dishes that it's the worst of.
 internal data Culprit { dish: Size, misfit: F64, linked_count: Size }
 
@@ -126,6 +119,17 @@ internal fn look_once(
   options: Options,
 ) -> FirstLook {
   proved require shows_pairs(exact, pairs, prediction.dish_count)
+  proved require rules.is_good_input(pairs, options, prediction.dish_count)
+
+  claim if succeeds {
+    match result {
+      :culprit(culprit) => has_chain(culprit.dish, pairs, options.reference)
+      :verdicts(found) =>
+        found.size == prediction.dish_count and are_a_sound_fit(found, pairs, options)
+    }
+  }
+
+  claim if fails found { found is :not_settled | :out_of_range }
 
   var inquiry = Inquiry.start(exact, prediction, options, proof_only(pairs))
   if not inquiry.is_over {
@@ -133,10 +137,10 @@ internal fn look_once(
       inquiry.general_finding(inquiry.roster.kept_pairs(pairs), inquiry.matrix(exact))
     }
 
-    if finding.blames(options.max_misfit) is some(culprit) { return :culprit(culprit) }
-    inquiry.act_on(finding, exact)
+    if inquiry.conclude_or_blame(finding) is some(culprit) { return :culprit(culprit) }
   }
 
+  prove inquiry.faulty_count == 0
   :verdicts(inquiry.final_verdicts(exact))
 }
 
@@ -288,15 +292,37 @@ fn Inquiry.act_on(edit self, finding: Finding, exact: Sums) {
 
   claim if succeeds { @looks_left() < (old self).looks_left() }
 
+  if @conclude_or_blame(finding) is some(culprit) { @set_aside(culprit, exact) }
+}
+
+// Returns the dish that fits worst if any fits too badly, and otherwise ends the inquiry.
+fn Inquiry.conclude_or_blame(edit self, finding: Finding) -> Culprit? {
+  spec pairs = pairs_among(old @usable, old @roster.is_kept)
+  proved require not @is_over, finding.suits(pairs, @options.reference)
+  proved require if finding is :culprit(culprit) { culprit.misfit >= @options.max_misfit }
+
+  claim @faulty_count == old @faulty_count
+  claim if succeeds {
+    match result {
+      some(culprit) => identical(self, old self)
+        and culprit.misfit >= @options.max_misfit
+        and has_chain(culprit.dish, pairs, @options.reference)
+      none => @is_over
+    }
+  }
+
+  claim if fails found { found is :not_settled | :out_of_range }
+
   match finding {
-    :culprit(culprit) => @set_aside(culprit, exact)
-    :fit(fit) => if worst_of(fit, @options.max_misfit) is some(culprit) {
-      @set_aside(culprit, exact)
-    } else {
+    :culprit(culprit) => return culprit
+    :fit(fit) => {
+      if worst_of(fit, @options.max_misfit) is some(culprit) { return culprit }
       @conclude(fit.dishes, referenced(fit).map(each => Verdict.solved(each)))
     }
     :ambiguous(dishes) => @conclude(dishes, dishes.map(_ => Verdict.unsolved(:ambiguous)))
   }
+
+  none
 }
 
 fn Inquiry.set_aside(edit self, culprit: Culprit, exact: Sums) {
@@ -341,6 +367,9 @@ fn Inquiry.conclude(edit self, dishes: [Size], reached: [Verdict]) {
 // The verdicts, once the dishes with too few partners are told from those with no chain.
 fn Inquiry.final_verdicts(self, exact: Sums) -> List<Verdict> {
   proved require @is_over, shows_pairs(exact, @usable, @verdicts.size)
+
+  claim chain_rules.all_hold(result, @usable, @options)
+  claim chain_rules.are_marked(@verdicts, result, @usable, @options.reference)
 
   proof chain_rules.a_kept_chain_is_sound(@roster.is_kept, @verdicts, @usable, @options)
   var verdicts = copy @verdicts
