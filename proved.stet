@@ -41,23 +41,15 @@ pub proof fn flagged_measurements_are_ignored(
 
   verdicts_ignore_flagged(prediction, a, b, options)
   sifting_ignores_flagged(prediction, a, b, options)
+
+  // The two judgments are of the same list, so their marks pick the same measurements.
   only_unflagged_are_usable(prediction, a)
   only_unflagged_are_usable(prediction, b)
   outliers_come_from_the_judgment(prediction, a, options)
   outliers_come_from_the_judgment(prediction, b, options)
+
   judged_verdicts_are_returned(prediction, a, options)
   judged_verdicts_are_returned(prediction, b, options)
-  if calibrate(prediction, a, options) returns _ {
-    if options.max_residual == F64.infinity() {
-      prove judge(a, prediction, options) returns _
-      prove judge(b, prediction, options) returns _
-    } else {
-      prove sifting.judge(a, prediction, options) returns _
-      prove sifting.judge(b, prediction, options) returns _
-    }
-
-    prove calibrate(prediction, b, options) returns _
-  }
 }
 
 proof fn judged_verdicts_are_returned(

@@ -2,20 +2,20 @@
 //
 // Every fit is an ordinary one, of a list that lacks the outliers and the faulty dishes' pairs.
 
+import ./chain_rules
+import ./chains { has_chain }
+import ./coarse { Coarse }
 import ./consensus { Consensus }
 import ./correcting { Calibrated }
 import ./losses
 import ./measurement { Measurement }
 import ./partners { Roster }
 import ./problem { Problem }
-import ./chain_rules
-import ./totals { shows_pairs }
 import ./rules { sound_pairs }
 import ./sifting_rules { are_a_sound_fit, are_usable, is_sifted, marked }
 import ./sky { Prediction }
 import ./sums { Sums }
-import ./chains { has_chain }
-import ./coarse { Coarse }
+import ./totals { shows_pairs }
 import ./verdicts { Culprit, FirstLook, Options, Verdict, look_once }
 
 // Wild values can keep a fit of all the measurements creeping for very long, so it gets no more
@@ -150,9 +150,10 @@ fn sift(pairs: [Measurement], exact: Sums, prediction: Prediction, options: Opti
   rough = Consensus(linked, pairs, prediction, options.max_residual)
   for place in rough.suspects { is_outlier[place] = true }
 
-  // A dish that disagrees with most of its pairs is beyond saving, and would only slow the fits.
   var is_linked = List.filled(prediction.dish_count, false)
   for dish in linked { is_linked[dish] = true }
+
+  // A dish that disagrees with most of its pairs is beyond saving, and would only slow the fits.
   suspected = losses.within(is_linked, pairs, is_outlier)
   if losses.worst_of(linked, suspected, rough) is some(culprit)
       and suspected[culprit.dish].is_most() {
@@ -161,6 +162,7 @@ fn sift(pairs: [Measurement], exact: Sums, prediction: Prediction, options: Opti
 
   match settle(pairs, edit is_outlier, prediction, options) {
     :culprit(Culprit { dish, misfit, .. }) => {
+      // A faulty dish has no outliers, so its misfit has to count what the fit left out.
       has_lost_any = losses.within(is_linked, pairs, is_outlier)[dish].outliers > 0
       whole_misfit = if has_lost_any { max(misfit, rough.misfit(dish)) } else { misfit }
       :culprit(Culprit { dish, misfit: whole_misfit, linked_count: linked.size })
@@ -275,8 +277,6 @@ fn without_outliers(pairs: [Measurement], is_outlier: [Bool]) -> List<Measuremen
 
   var trusted = List<Measurement>()
   for at, pair in pairs {
-    invariant identical(trusted, marked(pairs[..at], is_outlier, false))
-
     if not is_outlier[at] { trusted.push(pair) }
   }
 
@@ -303,7 +303,6 @@ fn reconsider(
   var has_any_moved = false
   for at, each in calibrated {
     invariant moves_left(is_outlier, returns_left) + Int(has_any_moved) <= moves_before
-    invariant has_any_moved or identical(is_outlier, old is_outlier)
 
     if each.corrected is none or is_over(each, max_residual) == is_outlier[at] { continue }
     if is_outlier[at] {

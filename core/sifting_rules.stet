@@ -289,14 +289,10 @@ proof fn faults_can_be_put_back(
         and is_faulty(verdicts, dish) == is_faulty(verdicts, options.reference)
     }
   } by {
-    more_pairs_keep_a_chain(dish, sound_pairs(sound, fit), sound, options.reference)
     a_sound_chain_has_sound_ends(dish, verdicts, pairs, options.reference)
   }
 
-  prove chain_rules.follows_every_chain(verdicts, pairs, options.reference)
-  prove chain_rules.skips_faulty_dishes(verdicts, pairs, options.reference)
   if not is_faulty(verdicts, options.reference) { odd_loops_are_the_same(fit, verdicts, pairs) }
-  prove chain_rules.solves_what_is_determined(verdicts, pairs)
 
   prove every kept: List<Bool> {
     if are_the_kept(kept, fit, sound, options.min_partners)
@@ -375,13 +371,15 @@ proof fn the_sound_part_is_kept(
   claim chain_rules.follows_min_partners(verdicts, pairs, options)
 
   part = range_list(0, kept.size).map(dish => is_in(kept, dish) and not is_faulty(verdicts, dish))
-  prove is_sound_part(part, kept, verdicts)
+
+  // The sound part may stay, since none of its partners was faulty.
   prove every dish, is_member in part {
     if is_member { partner_count(dish, part, pairs) >= options.min_partners }
   } by {
     a_sound_dish_keeps_its_partners(dish, pairs, verdicts, part, kept)
   }
 
+  // No larger group may, or the fit would have kept it.
   prove every group: List<Bool> {
     if may_stay(group, verdicts, pairs, options.min_partners) {
       may_stay(group, fit, sound, options.min_partners)
@@ -394,9 +392,7 @@ proof fn the_sound_part_is_kept(
     }
   }
 
-  prove are_the_kept(part, verdicts, pairs, options.min_partners)
   sound_dishes_keep_their_pairs(pairs, verdicts, part, kept)
-  prove fits_the_kept(part, verdicts, pairs, options.reference)
 }
 
 pub proof fn one_more_fault(pairs: [Measurement], before: [Verdict], verdicts: [Verdict]) {
