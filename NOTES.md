@@ -2,6 +2,7 @@
 
 ## Open questions
 - **Which dish is the worst, when several have lost more than their quarter?** We take the one that's furthest over its quarter, and let misfits only break ties. One wild value gives a sound dish a misfit near 1, so going by misfit would blame it before the broken partner that pushed it over.
+- **Does the quarter apply to a dish that its outliers would leave unsolved?** We say that it does, or a dead dish could lose every measurement and be `:no_chain`. Its quarter is then of its measurements with all the dishes that were in the fit before any outlier went.
 
 ## Rules that must always hold
 1. What's in a flagged measurement never changes any dish's correction or verdict, or which measurements are outliers, and never makes a call fail.
@@ -41,8 +42,12 @@
 - Once the reference is found faulty, no more dishes are examined. So a wrong list of sources ends either that way or in `:poor_fit`.
 - A faulty dish's misfit is right to about six decimal places, however tight the tolerance. If the search that blamed it ran out of rounds, it's the misfit at that point, which can be off in the third place, or by more if `max_rounds` is small.
 - `max_residual` has to be over zero. Its default is infinity, which changes no answer.
-- A usable measurement between two solved dishes is an outlier if its residual is over `max_residual`. Otherwise it isn't, unless it kept going in and out. Each copy of a repeated pair is judged by itself.
+- A usable measurement between two solved dishes is an outlier if its residual is over `max_residual`. Otherwise it isn't, unless it has been let back in twice and gone out again. Each copy of a repeated pair is judged by itself.
 - An outlier counts as missing for solved dishes' gains and misfits, and for chains, odd loops and partners. It stays an outlier if that leaves one of its dishes unsolved.
 - A dish that would lose more than its quarter is faulty, and the rest are judged afresh without it. Its misfit counts the measurements that it would have lost, and may be under `max_misfit`.
+- Of dishes that are equally far over their quarters, the reference is spared, and then the worst misfit goes. A dish that's furthest over, and disagrees with more than half of its measurements, goes before any fit. Otherwise one that reaches `max_misfit` without its outliers goes first.
+- The misfit of a faulty dish that would have had outliers is taken against its partners' rough gains, so it's only a guide.
+- An outlier with an unsolved dish has no residual, so it keeps the standing that it had when that dish last had a gain, which may have been a rough one.
+- With `max_residual`, each fit whose residuals decide the outliers has to settle, or the call fails with `:not_settled`.
 - A flux may be negative.
 - Any finite position is accepted, up to the largest float. A placeholder's own pairs get predictions whose phases mean nothing, so their measurements should be flagged or omitted.

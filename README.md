@@ -1,6 +1,6 @@
 # dishcal
 
-A Stet package that works out each radio dish's gain and phase error from the signals of all dish pairs, and isolates the faulty dishes. It returns the corrected measurements, the errors that remain, and a verdict on each dish. It reaches nothing outside itself. A large prediction uses up to four threads, and its answer is the same on any number of cores.
+A Stet package that works out each radio dish's gain and phase error from the signals of all dish pairs, and isolates the faulty dishes. It returns the corrected measurements, the errors that remain, and a verdict on each dish. It can also set aside stray interference that nobody flagged. It reaches nothing outside itself. A large prediction uses up to four threads, and its answer is the same on any number of cores.
 
 ## Using it
 Add it to your program with `stet add PATH/TO/THIS/FOLDER radio/dishcal`.
@@ -47,8 +47,9 @@ demo/main.stet is a larger example, with noise and a broken dish. Build it with 
 | In the result | What it is |
 |-|-|
 | `dishes[d]` | `:solved(solution)`, `:faulty(misfit)` or `:unsolved(reason)`. A solution has a `gain`, a `misfit` and a `correction()`, which is 1 / gain. |
-| `measurements[i]` | The measurement's dishes and flags, and `corrected`, which has the corrected `value` and its `residual` from the prediction. `corrected` is none unless both dishes were solved. |
+| `measurements[i]` | The measurement's dishes and flags, `is_outlier`, and `corrected`, which has the corrected `value` and its `residual` from the prediction. `corrected` is none unless both dishes were solved. |
 | `faulty()`, `unsolved()` | Those dishes' numbers. |
+| `outliers()` | The places of the measurements that `max_residual` set aside, in rising order. |
 
 A dish's *misfit* is the root-mean-square error of its pairs as a share of their size, from 0 to 1. While any reaches `max_misfit`, the worst dish is set aside as faulty and the rest are solved again.
 
@@ -58,6 +59,19 @@ A misfit isn't an error bar. A dish with few pairs fits well whatever it measure
 
 The rule only counts pairs, so it can't catch a broken dish that has enough partners and happens to fit them, or a fault that looks just like a gain. Nor does it stop a sound dish from being blamed, and it leaves out sound dishes as readily as dead ones. In 3,000 simulations each, a dead dish among 64 was trusted every time with one pair left, in 9% of the runs with two, and in 0.7% with three. A setting of 4 stopped all of those, but not the one run in which it fitted four pairs. With nine pairs in ten flagged, that setting cost about ten dishes, and in a sixth of the runs the reference, and so all of them.
 
+**To keep dishes through stray interference, set `max_residual`** to about five times the root-mean-square noise of a corrected measurement. Without it, a wild value costs one of its two dishes. With it, a usable measurement between two solved dishes is an *outlier* if its residual is larger than that. A borderline one that keeps going in and out of the fit stays out. An outlier counts as missing for gains, misfits, chains, odd loops and partners, and stays an outlier if that leaves a dish unsolved. It keeps its own flags, and is still corrected if both of its dishes are solved.
+
+At most a quarter of a solved dish's usable measurements with solved dishes may be outliers. A dish that would need more is faulty. Its misfit counts all of its measurements, and may be under `max_misfit`. A faulty dish's measurements are never outliers, and there are none at all if the reference is faulty.
+
+If the setting is too low, good measurements become outliers, and then sound dishes become faulty. With 64 dishes, twice the noise cost 2% of the measurements, and 1.2 times the noise cost 20 dishes. At the noise or below, the reference is found faulty or the call fails with `:poor_fit`. If it's too high, interference under it stays in the fit, and can still cost a dish.
+
+**With few pairs, the majority is believed, and it can be wrong.** If a fit of all the measurements settles within 200 rounds and keeps to both limits, it stands. Otherwise each dish starts from the gain that most of its partners agree on, and the measurements that disagree are the first to go. The dish that's furthest over its quarter is blamed first. So:
+- A dish with fewer than four measurements can't lose any, and one wild value still costs a dish.
+- A wild value that no other pair contradicts, such as the only link to a dish or a cluster, goes unnoticed and spoils their gains. Of two such links that disagree, or two odd loops, the wild one may be believed.
+- The search isn't sure to find the answer with the fewest outliers. When dishes have only about six partners, it sometimes blames a sound one.
+
+In 3,000 simulations each, with 5% of a full array's pairs hit, every dish was solved and just the hits were outliers in 93% to 95% of the runs with 9 or 16 dishes, where chance often takes a dish over its quarter. That rose to 98% with 24, 99.8% with 32, and all of them with 64. Two dead dishes among those 64 were also told from the hits every time.
+
 | Option | Default | |
 |-|-|-|
 | `reference` | 0 | The dish whose phase is zero. If it's faulty, the rest are unsolved, so call again with another. |
@@ -65,6 +79,7 @@ The rule only counts pairs, so it can't catch a broken dish that has enough part
 | `tolerance` | 1e-9 | How near to its best value each gain should be, as a share of itself. The search estimates that, and has been seen to miss by about twice as much. |
 | `max_rounds` | 100,000 | A full array needs about 20, and a long thin chain of pairs may need more than the default. So may an array that hangs on a few faint pairs, even without noise. |
 | `min_partners` | 0 | How many partners a dish needs. 0 leaves no dish out. The reference gets no exception, so choose one that has many. |
+| `max_residual` | infinity | The largest size of residual to accept, in the fluxes' units. It has to be over zero. Infinity sets no measurement aside. |
 
 Both calls fail with a `Problem` that prints its reason. Apart from bad input, that's `:poor_fit` if half of the dishes in the first fit would be faulty, `:not_settled` if the rounds run out, and `:out_of_range` if 64-bit floats can't hold the numbers. NOTES.md has the finer rules.
 
@@ -80,33 +95,48 @@ That program peaks at about 10 MB. With only AVX2, `predict` takes two or three 
 
 With `min_partners` at 4, `calibrate` takes up to a tenth longer. `predict` works a pair out again, on one thread, if it's far from the middle of the array for its length. With half of the dishes at a placeholder, it takes up to ten times as long. A wide array under bright sources that are tens of degrees off center can take two or three times as long.
 
+These times for `calibrate` come from bench/main.stet, on a slower and busier Intel Xeon. The hits are from 10 to 1e6 on a signal of about 10. Other sizes, up to 1e150, took at most 1.7 times as long.
+
+| | Clean, without `max_residual` | Clean, with it | 5% of the pairs hit | And two faulty dishes |
+|-|-|-|-|-|
+| 64 dishes | 0.031 ms | 0.047 ms | 1.3 ms | 3.3 ms |
+| 197 dishes | 0.46 ms | 0.80 ms | 13 ms | 47 ms |
+
+Each faulty dish starts the search for outliers again, which adds 10 to 15 ms with 197 dishes. So a `max_residual` that's too low can take a third of a second there.
+
 `calibrate` runs on the calling thread, so give separate frequencies to separate threads if you have cores to spare. It's fastest when the measurements come as (0, 1), (0, 2) and so on, with bad ones flagged and not left out.
 
 It has two solvers, and chooses for itself. The quick one needs at least 16 dishes, with a good share of their pairs and more signal than noise. It does most of its rounds in 32-bit floats, so fluxes and measurements should be between about 1e-7 and 1e15, and it corrects its answer in 64-bit ones. Anything else goes to the general solver, which takes three to eight times as long on a full array. So does a `max_rounds` under 200 or a `tolerance` under 1e-12.
 
-Memory grows with the square of the number of dishes. A run with 4,096 dishes and 2,000 sources took 1 s and 1.0 GB. Flag strong interference first: an unflagged value 100,000 times too large is isolated, but can use up `max_rounds` on the way, which takes about half a second for each such value with 197 dishes.
+Memory grows with the square of the number of dishes. A run with 4,096 dishes and 2,000 sources took 1 s and 1.0 GB. With `max_residual` and 5% of the pairs hit, that many dishes took 27 s and 3 GB on the Xeon. Without it, flag strong interference first: an unflagged value 100,000 times too large is isolated, but can use up `max_rounds` on the way, which takes about half a second for each such value with 197 dishes.
 
 ## What's proved
 These are about the public `calibrate`, whichever solver it uses. The claims are in dishcal.stet and proved.stet.
 
 **Flagged measurements**
-- If a call returns a result, changing, adding or removing flagged measurements changes no verdict and no gain, by even a bit. Nor can it make the call fail or panic, whatever they hold, as long as their dishes exist.
+- If a call returns a result, changing, adding or removing flagged measurements changes no verdict and no gain, by even a bit, and leaves the same measurements as outliers. Nor can it make the call fail or panic, whatever they hold, as long as their dishes exist.
 - Every measurement comes back in its place, with its own dishes and exactly its own flags.
 
-**Chains,** in every result
-- A dish with no chain of usable pairs to the reference dish is in `unsolved()`, as `:no_chain`, and has no correction.
+**Outliers,** in every result
+- A usable measurement between two solved dishes is an outlier if its residual is over `max_residual`.
+- At most a quarter of a solved dish's usable measurements with solved dishes are outliers.
+- An outlier is usable, and neither of its dishes is faulty. There are none if `max_residual` is infinite.
+- `outliers()` lists just the places of those that say they're outliers, in rising order.
+
+**Chains,** in every result, with outliers counted as missing
+- A dish with no chain of usable pairs to the reference dish is in `unsolved()`, as `:no_chain`, and has no correction. One whose chains all need an outlier is too, unless it's faulty.
 - A dish whose every chain passes through a faulty dish is too, unless it's faulty itself.
 - A dish that has a chain with no faulty dish on it is never said to have none. It's `:too_few_partners` exactly if it's left out, or each such chain has a left-out dish on it.
 - The dishes that remain are all solved if the usable pairs among them have an odd loop, and otherwise all `:ambiguous`. So no dish is unsolved if every pair is usable, and the dishes that aren't faulty include the reference, and number at least three and more than `min_partners`.
 
-**Partners,** in every result
+**Partners,** in every result, with outliers counted as missing
 - Every solved dish has at least `min_partners` solved partners.
 - No dish is left out needlessly. Those that are kept are the largest group with no faulty dish in which each has that many partners. With `min_partners` at 0, no dish is `:too_few_partners`.
 
 **Values,** in every result
 - A measurement has a corrected value exactly when both of its dishes were solved. That's its own value times its first dish's correction and the conjugate of its second's, and its residual is that minus its own pair's prediction.
 - A correction times its gain is 1 to about 14 digits, for gains from 1e-12 to 1e12.
-- A solved dish's reported misfit is under `max_misfit`, and a faulty dish's isn't.
+- A solved dish's reported misfit is under `max_misfit`. Without `max_residual`, a faulty dish's isn't.
 
 **Failures**
 - A call with a bad measurement or option never returns a result, and a failure only names one that's really bad. Good input can only fail with `:poor_fit`, `:not_settled` or `:out_of_range`.
@@ -114,7 +144,8 @@ These are about the public `calibrate`, whichever solver it uses. The claims are
 
 ### Where the proofs stop
 - They don't say that a gain or a misfit has the right value, and so they don't say which dishes are faulty. A version that always blamed the reference, or always failed with `:not_settled`, would keep them all.
-- They don't say that the solvers never panic.
+- They don't say that an outlier deserves to be one, or that the gains owe nothing to it.
+- They don't say that the solvers, or the search for outliers, never panic.
 - They take the predictions as `Prediction.at` gives them. Apart from that, core/rules.stet defines "usable" without the package's code, and the code's three versions of that rule are each proved to follow it. So is `predict`'s limit on how faint a usable pair can be.
 
 ## What's checked on every call
@@ -122,14 +153,16 @@ These are about the public `calibrate`, whichever solver it uses. The claims are
 - That the quick solver is right about which dishes are linked, and that they have an odd loop. Otherwise the general solver decides. The rules about chains rest on the proofs of that check and of the general solver's search for chains.
 
 ## What's only tested
-- **Corrections match the plain version's to one part in a million,** with the default tolerance and however faint the usable pairs, and the verdicts are the same. The plain version (tests/plain.stet) takes a sine for each pair and source, follows the general solver's method one number at a time, and shares no code with the package. The two are compared on random arrays with noise, flags, faults, wild values, faint pairs and any `min_partners`, and at both sizes in the table on the real vector instructions. The two may differ in these cases:
-  - Noise keeps a search from settling, or a misfit is within rounding of `max_misfit`. Rounding can then decide which dish is set aside.
+- **Corrections match the plain version's to one part in a million,** with the default tolerance and however faint the usable pairs, and the verdicts and outliers are the same. The plain version (tests/plain.stet) takes a sine for each pair and source, follows the general solver's method one number at a time, and shares no code with the package. The two are compared on random arrays with noise, flags, faults, wild values, faint pairs, any `min_partners` and a range of `max_residual`, and at both sizes in the table on the real vector instructions. The two may differ in these cases:
+  - Noise keeps a search from settling, or a misfit or a residual is within rounding of its limit. Rounding can then decide what's set aside.
   - Wild values are over about 1e60, where the plain version can overflow.
   - Phases are very large. Both versions round one to about 1e-16 of its size, and on the faintest pairs that reaches one part in a million at about 100,000 turns.
 - That the quick solver finds the general one's gains, and gives up on arrays that don't suit it.
 - That textbook StEFCal finds the same corrections, on random arrays without faults and on the full-size ones with them. Faults can leave several locally best fits, and then StEFCal may end at a different one. Neither method is sure to find the best.
 - The predictions, that no dish's position spoils another pair's, and that the number of cores changes no answer.
 - That the true gains are found, that the right dishes are set aside, and that the rest then come out just as if those had been flagged.
+- That flagging the outliers and the faulty dishes' measurements, and calling again without `max_residual`, solves the same dishes with the same gains.
+- That the right measurements are outliers, that one within the limit only stays out if it's borderline, and that a faulty reference leaves none.
 - That gains which only faint pairs tie down are within the tolerance, or else the call fails.
 - That too few rounds give a failure and never other gains, if no dish is faulty. With faults among 16 or more dishes, that they never get a dish blamed whose measurements are all good.
 - That a left-out dish's pairs play no part in a later fit.
