@@ -1,11 +1,13 @@
 # Notes
 
 ## Open questions
-- **Which dish is the worst, when several have lost more than their quarter?** We take the one that's furthest over its quarter, and let misfits only break ties. One wild value gives a sound dish a misfit near 1, so going by misfit would blame it before the broken partner that pushed it over.
-- **Does the quarter apply to a dish that its outliers would leave unsolved?** We say that it does, or a dead dish could lose every measurement and be `:no_chain`. Its quarter is then of its measurements with all the dishes that were in the fit before any outlier went.
+- **Which measurements count toward a dish's rank for `choose_reference`?** The ticket counts all that it has with other dishes. We leave out the flagged ones, since they'd otherwise pick the reference, and so change every correction, against SPEC.md and rule 1.
+- **Should zeros and pairs that should see nothing be left out of the rank too?** We count them, as the ticket says, since no rule that must hold forbids it. But five dishes that give only unflagged zeros can then use up all five tries. Counting only usable measurements would stop that.
 
 ## Rules that must always hold
-1. What's in a flagged measurement never changes any dish's correction or verdict, or which measurements are outliers, and never makes a call fail.
+Here and below, the reference is the dish that the result names. Calling again means with that dish as `reference`, and `choose_reference` off.
+
+1. What's in a flagged measurement, or whether it's there at all, never changes the reference, any dish's correction or verdict, or which measurements are outliers, and never makes a call fail.
 2. Every measurement comes back in its place, with its own pair of dishes and exactly its own flags.
 3. A dish with no usable chain of pairs to the reference dish is reported as unsolved, and gets no correction. A chain through a faulty dish or an outlier doesn't count.
 4. A dish that fits too badly is never given a correction, and doesn't spoil the other dishes' corrections.
@@ -19,11 +21,13 @@
 12. No measurement that shaped the gains has a residual over `max_residual`.
 13. At most a quarter of a solved dish's usable measurements with solved dishes are outliers.
 14. An outlier is usable, and neither of its dishes is faulty. There are none if the reference is faulty, or `max_residual` is infinite.
+15. With `choose_reference`, the result is exactly that of a call with the option off and the chosen dish as `reference`. Without it, the result names `reference`.
+16. The chosen dish is solved, unless none of those tried would be.
 
 ## Other rules
 - A pair has one number: one polarization, at one frequency and one moment. There are no weights.
 - A pair is usable if it isn't flagged, joins two different dishes, measured something, and should see something.
-- A measurement of zero, or under about 1e-154, counts as missing. So a dish that gives only zeros is unsolved, and one that gives only noise is faulty.
+- A measurement of zero, or under about 1e-154, counts as missing, except in a dish's rank. So a dish that gives only zeros is unsolved, and one that gives only noise is faulty.
 - A pair should see something if its prediction is over 1e-4 of the sum of the fluxes' sizes, and over about 1e-154. With no sources, every dish is unsolved.
 - A measurement that's flagged or otherwise unusable is still corrected if both of its dishes were solved. No flag is ever added.
 - An unflagged value that's NaN, infinite or over about 1e154 fails the call. A flagged one may hold anything, but its dishes have to exist.
@@ -34,6 +38,9 @@
 - A dish fits too badly to trust at a misfit of 0.3 or more, unless the caller changes `max_misfit`.
 - `:poor_fit` comes when half of the dishes in the first fit would be faulty. Left-out dishes don't count as faulty.
 - The reference is never switched unasked. If it's faulty, it's listed as faulty, and the rest have no chain.
+- A dish's rank comes from how many unflagged measurements it has with other dishes, usable or not, with each copy of a pair counted. Most come first, and then the lower number.
+- `choose_reference` tries at most five dishes, in the order of their ranks and each afresh, and chooses the first that's solved itself, or else the first of all. A try that fails fails the call, even if a later dish would have been solved.
+- Bad input is refused with the same problem whether `choose_reference` is on or off. That includes a `reference` that's out of range.
 - Without `max_residual`, only whole dishes are set aside. One wild value that nobody flagged costs one of its two dishes, which may be the reference.
 - However few pairs are left, the dish that fits worst is the one that's set aside, though it may be a sound one.
 - Dishes whose misfits are within a millionth of the worst are tied. The one with the lowest number is set aside, but never the reference while another is tied with it.
