@@ -35,6 +35,9 @@ pub data Calibration {
 
   // Each measurement, in the order that they were given.
   measurements: List<Calibrated>,
+
+  // The dish that was the reference, whether or not it was solved.
+  reference: Int,
 }
 
 // Predicts what every pair of dishes should see of the sources, at a frequency in hertz.
@@ -182,7 +185,7 @@ pub fn calibrate(
     dishes = verdicts.judge(measurements, prediction, options)
     calibrated = correcting.correct(measurements, dishes, prediction)
     proof sifting_rules.without_outliers_all_are_trusted(measurements, calibrated, prediction)
-    return Calibration { dishes, measurements: calibrated }
+    return Calibration { dishes, measurements: calibrated, reference: options.reference }
   }
 
   judgment = sifting.judge(measurements, prediction, options)
@@ -191,7 +194,7 @@ pub fn calibrate(
   proof sifting_rules.a_sifted_call_keeps_the_rules(
     calibrated, judgment, measurements, prediction, options,
   )
-  Calibration { dishes: judgment.dishes, measurements: calibrated }
+  Calibration { dishes: judgment.dishes, measurements: calibrated, reference: options.reference }
 }
 
 // The places of the measurements that were set aside as outliers, in rising order.

@@ -16,6 +16,17 @@ pub fn all_pairs(lowest: Int, highest: Int) -> List<Measurement> {
   pairs
 }
 
+// Each pair of the dishes measures 10, apart from the changed ones.
+pub fn array_with(dish_count: Size, changed: [Measurement]) -> List<Measurement> {
+  var pairs = all_pairs(0, dish_count - 1)
+  for each in changed { pairs[place_of(pairs, each.first, each.second)] = each }
+  pairs
+}
+
+pub fn place_of(pairs: [Measurement], first: Int, second: Int) -> Int {
+  pairs.find_where(each => each.first == first and each.second == second) else panic("no such pair")
+}
+
 // Every pair should see 10.
 pub fn calibrate(dish_count: Size, pairs: [Measurement], options: Options) -> Calibration {
   dishes = List.filled_by(dish_count, dish => Position { u: 30.0 * F64(dish), v: 0.0, w: 0.0 })

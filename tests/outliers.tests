@@ -1,21 +1,10 @@
 // Small arrays with stray interference, whose right answers can be seen by eye.
 
 import dishcal { Complex, Measurement, Options }
-import ./by_hand { all_pairs, calibrate, letters, pair }
+import ./by_hand { all_pairs, array_with, calibrate, letters, pair, place_of }
 import ./simulation { is_near }
 
 const strict = Options { max_residual: 1.0 }
-
-// Each pair of the dishes measures 10, apart from the changed ones.
-fn array_with(dish_count: Size, changed: [Measurement]) -> List<Measurement> {
-  var pairs = all_pairs(0, dish_count - 1)
-  for each in changed { pairs[place_of(pairs, each.first, each.second)] = each }
-  pairs
-}
-
-fn place_of(pairs: [Measurement], first: Int, second: Int) -> Int {
-  pairs.find_where(each => each.first == first and each.second == second) else panic("no such pair")
-}
 
 test "a wild value is set aside, and no longer costs a dish" {
   wild = each(1000.0, 1e12, -10.0, 0.001)
