@@ -4,12 +4,12 @@
 pub module
 
 import ./core/chain_rules
+import ./core/choosing { Attempt }
 import ./core/complex
 import ./core/correcting
 import ./core/measurement
 import ./core/problem
 import ./core/rules
-import ./core/sifting
 import ./core/sifting_rules
 import ./core/sky
 import ./core/solver
@@ -181,20 +181,18 @@ pub fn calibrate(
 
   claim terminates
 
+  Attempt { reference, judgment } = choosing.judge(measurements, prediction, options)
+  var calibrated = correcting.correct(measurements, judgment.dishes, prediction)
   if options.max_residual == F64.infinity() {
-    dishes = verdicts.judge(measurements, prediction, options)
-    calibrated = correcting.correct(measurements, dishes, prediction)
     proof sifting_rules.without_outliers_all_are_trusted(measurements, calibrated, prediction)
-    return Calibration { dishes, measurements: calibrated, reference: options.reference }
+  } else {
+    judgment.mark(edit calibrated, measurements, prediction)
+    proof sifting_rules.a_sifted_call_keeps_the_rules(
+      calibrated, judgment, measurements, prediction, options,
+    )
   }
 
-  judgment = sifting.judge(measurements, prediction, options)
-  var calibrated = correcting.correct(measurements, judgment.dishes, prediction)
-  judgment.mark(edit calibrated, measurements, prediction)
-  proof sifting_rules.a_sifted_call_keeps_the_rules(
-    calibrated, judgment, measurements, prediction, options,
-  )
-  Calibration { dishes: judgment.dishes, measurements: calibrated, reference: options.reference }
+  Calibration { dishes: judgment.dishes, measurements: calibrated, reference }
 }
 
 // The places of the measurements that were set aside as outliers, in rising order.

@@ -17,7 +17,7 @@ import ./sums { Sums }
 import ./totals { shows_pairs }
 
 pub data Options {
-  // The dish whose phase is taken to be zero.
+  // The dish whose phase is taken to be zero. It has to exist, even with `choose_reference`.
   reference: Int = 0,
 
   // A dish is faulty if its misfit is this or more. Noise alone gives a misfit of about the noise's
@@ -38,6 +38,10 @@ pub data Options {
   // A measurement whose residual is larger than this, in the fluxes' units, is set aside as an
   // outlier. About five times the noise of a corrected measurement suits most arrays.
   max_residual: F64 = F64.infinity(),
+
+  // Whether to choose the reference, in place of `reference`. Up to five dishes are tried, starting
+  // with those that have the most unflagged measurements with others, until one comes out solved.
+  choose_reference: Bool = false,
 }
 
 // A faulty dish comes with the misfit that it had when it was set aside.
