@@ -21,7 +21,7 @@ pub fn breach(seen: Observation, options: Options, result: Calibration) -> Breac
     has_fault = faulty.has(each.first) or faulty.has(each.second)
     if each.is_outlier or has_fault { flagged.measurements[at].flags = 1 }
     if has_fault
-        or faulty.has(options.reference)
+        or faulty.has(result.reference)
         or not is_usable(seen.measurements[at], prediction, seen.sources) {
       if each.is_outlier { return :barred_outlier(at) }
       continue
@@ -36,7 +36,13 @@ pub fn breach(seen: Observation, options: Options, result: Calibration) -> Breac
     }
   }
 
-  without_limit = Options { ..options, max_residual: F64.infinity() }
+  without_limit = Options {
+    ..options,
+    reference: result.reference,
+    choose_reference: false,
+    max_residual: F64.infinity(),
+  }
+
   again = flagged.calibrate(without_limit)
   for dish, verdict in result.dishes {
     if 4 * lost[dish] > counts[dish] { return :over_its_quarter(dish) }

@@ -67,24 +67,51 @@ pub fn calibrate(
   options: Options,
   method: Method,
 ) -> Answer {
-  var links = usable_links(dishes, sources, frequency, measurements)
-  if options.max_residual.is_finite() {
-    return calibrate_with_limit(links, dishes.size, options, method)
+  links = usable_links(dishes, sources, frequency, measurements)
+  if not options.choose_reference { return calibrate_links(links, dishes.size, options, method) }
+
+  var tried = List<Answer>()
+  for reference in ranked(dishes.size, measurements).first_items(5) {
+    answer = calibrate_links(links, dishes.size, Options { ..options, reference }, method)
+    if answer.verdicts[reference] is :solved(_) { return answer }
+    tried.push(answer)
   }
 
-  var (verdicts, has_settled) = judge(links, dishes.size, options, method)
+  tried[0]
+}
+
+fn ranked(dish_count: Size, measurements: [Measurement]) -> List<Int> {
+  unflagged = measurements.filter(each => each.flags == 0)
+  List
+    .filled_by(dish_count, dish => Int(dish))
+    .sorted_by(
+      dish => (-unflagged.count(each => (each.first == dish) != (each.second == dish)), dish)
+    )
+}
+
+fn calibrate_links(
+  take links: List<Link>,
+  dish_count: Size,
+  options: Options,
+  method: Method,
+) -> Answer {
+  if options.max_residual.is_finite() {
+    return calibrate_with_limit(links, dish_count, options, method)
+  }
+
+  var (verdicts, has_settled) = judge(links, dish_count, options, method)
   var faulty = Map<Int, F64>()
   first_fit_size = verdicts.count(verdict => verdict is :solved(_))
   while worst_misfit(verdicts, options) is some((worst, misfit)) {
     faulty[worst] = misfit
     if 2 * faulty.size >= first_fit_size { fail Problem.poor_fit }
     links.retain(link => link.dish != worst and link.other != worst)
-    (verdicts, has_settled) = judge(links, dishes.size, options, method)
+    (verdicts, has_settled) = judge(links, dish_count, options, method)
   }
 
   if not has_settled { fail Problem.not_settled }
   for dish, misfit in faulty { verdicts[dish] = :faulty(misfit) }
-  Answer { verdicts, outliers: [] }
+  Answer { verdicts, outliers: [], reference: options.reference }
 }
 
 // The dish to blame and its misfit, if any fits too badly.

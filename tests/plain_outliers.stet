@@ -3,7 +3,7 @@
 part of plain
 
 // Outliers are places in the list of measurements, in rising order.
-pub data Answer { verdicts: List<Verdict>, outliers: List<Int> }
+pub data Answer { verdicts: List<Verdict>, outliers: List<Int>, reference: Int }
 
 data Blame { dish: Int, misfit: F64, fit_size: Int }
 
@@ -36,7 +36,9 @@ fn calibrate_with_limit(
 type Sifting { links: [Link], dish_count: Size, options: Options, method: Method }
 
 fn Sifting.outcome(self) -> Outcome {
-  if @clean_fit() is some(verdicts) { return :answer(Answer { verdicts, outliers: [] }) }
+  if @clean_fit() is some(verdicts) {
+    return :answer(Answer { verdicts, outliers: [], reference: @options.reference })
+  }
 
   rough = @rough_gains()
   var outliers = rough.suspects()
@@ -76,7 +78,11 @@ fn Sifting.outcome(self) -> Outcome {
       )
     )
     if rough.worst(counted, outliers) is some(blame) { return :blame(blame) }
-    return :answer(Answer { verdicts, outliers: outliers.keys().sorted() })
+    return :answer(Answer {
+      verdicts,
+      outliers: outliers.keys().sorted(),
+      reference: @options.reference,
+    })
   }
 }
 

@@ -187,8 +187,8 @@ fn Observation.plain_answer(self, options: Options, method: Method) -> plain.Ans
   plain.calibrate(@dishes, @sources, frequency, @measurements, options, method)
 }
 
-// Whether both versions reach the same verdicts and outliers, or both fail in the same way. StEFCal
-// takes more rounds, so it gets more when it has an answer to match.
+// Whether both versions reach the same reference, verdicts and outliers, or both fail in the same
+// way. StEFCal takes more rounds, so it gets more when it has an answer to match.
 pub fn Observation.matches_plain(
   self,
   options: Options = Options {},
@@ -201,7 +201,9 @@ pub fn Observation.matches_plain(
 
   max_rounds = if method is :stefcal { 30 * options.max_rounds } else { options.max_rounds }
   expected = @plain_answer(Options { ..options, max_rounds }, method)
-  agree(result.dishes, expected.verdicts) and result.outliers() == expected.outliers
+  agree(result.dishes, expected.verdicts)
+    and result.outliers() == expected.outliers
+    and result.reference == expected.reference
 }
 
 // Whether each solved dish's gain is within some share of its true one.
