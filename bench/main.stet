@@ -7,6 +7,7 @@ import ../tests/simulation { Observation, frequency }
 
 // This is five times the noise, whose two parts are each 0.2.
 const sifted = Options { max_residual: 1.4 }
+const choosing = Options { choose_reference: true }
 
 // Returns whether the answers were right.
 fn run(name: Str, dish_count: Size, source_count: Size) -> Bool {
@@ -41,6 +42,7 @@ fn run(name: Str, dish_count: Size, source_count: Size) -> Bool {
     and spoiled.calibrate(sifted).outliers() == hit
     and battered.calibrate(sifted).faulty() == [5, 41]
     and battered.matches_plain(sifted)
+    and broken.matches_plain(choosing)
 }
 
 fn times(
@@ -64,6 +66,12 @@ fn times(
       "calibrate, 2 faulty",
       bad,
       measurements => dishcal.calibrate(prediction, measurements),
+    )
+    bench.time("choose_reference", good, each => dishcal.calibrate(prediction, each, choosing))
+    bench.time(
+      "choose_reference, 2 faulty",
+      bad,
+      each => dishcal.calibrate(prediction, each, choosing),
     )
     bench.time("max_residual", good, each => dishcal.calibrate(prediction, each, sifted))
     bench.time("max_residual, 5% hit", hit, each => dishcal.calibrate(prediction, each, sifted))
