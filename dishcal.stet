@@ -56,6 +56,12 @@ pub fn calibrate(
     result.dishes.size == prediction.dish_count and result.measurements.size == measurements.size
   }
 
+  // The reference exists, and is never switched unasked. proved.stet says which one is chosen.
+  claim if succeeds {
+    0 <= result.reference < prediction.dish_count
+      and (options.choose_reference or result.reference == options.reference)
+  }
+
   // Each measurement comes back in its place, with its own dishes and flags.
   claim if succeeds {
     every at, given in measurements {
@@ -87,7 +93,7 @@ pub fn calibrate(
   // one.
   spec usable = rules.usable(measurements, prediction)
   claim if succeeds {
-    chain_rules.leaves_islands_unsolved(result.dishes, usable, options.reference)
+    chain_rules.leaves_islands_unsolved(result.dishes, usable, result.reference)
   }
 
   // From here on, an outlier counts as missing.
@@ -95,7 +101,7 @@ pub fn calibrate(
     chain_rules.follows_every_chain(
       result.dishes,
       rules.trusted(measurements, result.measurements, prediction),
-      options.reference,
+      result.reference,
     )
   }
 
@@ -104,7 +110,7 @@ pub fn calibrate(
     chain_rules.skips_faulty_dishes(
       result.dishes,
       rules.trusted(measurements, result.measurements, prediction),
-      options.reference,
+      result.reference,
     )
   }
 
@@ -121,7 +127,7 @@ pub fn calibrate(
     chain_rules.follows_min_partners(
       result.dishes,
       rules.trusted(measurements, result.measurements, prediction),
-      options,
+      rules.naming(result.reference, options),
     )
   }
 
@@ -188,7 +194,11 @@ pub fn calibrate(
   } else {
     judgment.mark(edit calibrated, measurements, prediction)
     proof sifting_rules.a_sifted_call_keeps_the_rules(
-      calibrated, judgment, measurements, prediction, options,
+      calibrated,
+      judgment,
+      measurements,
+      prediction,
+      rules.naming(reference, options),
     )
   }
 

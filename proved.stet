@@ -3,16 +3,18 @@
 
 import ./core/chain_rules
 import ./core/chains
-import ./core/rules { has_pair, power, product, unflagged }
+import ./core/choosing { Attempt, attempt, choose }
+import ./core/ranking
+import ./core/rules { has_pair, naming, power, product, unflagged }
 import ./core/sifting
 import ./core/sifting_rules
 import ./core/sums { add_up }
 import ./core/totals
 import ./core/verdicts { judge }
-import ./dishcal { Measurement, Options, Prediction, Solution, Verdict, calibrate }
+import ./dishcal { Measurement, OptionName, Options, Prediction, Solution, Verdict, calibrate }
 
 // If a call returns, changing, adding or removing flagged measurements can't make it fail, panic or
-// hang, and changes no verdict and no gain, by even a bit. Their dishes only have to exist.
+// hang, and changes no reference, verdict or gain, by even a bit. Their dishes only have to exist.
 pub proof fn flagged_measurements_are_ignored(
   prediction: Prediction,
   a: [Measurement],
@@ -25,6 +27,7 @@ pub proof fn flagged_measurements_are_ignored(
   claim if calibrate(prediction, a, options) returns from_a {
     calibrate(prediction, b, options) returns _
       and identical(calibrate(prediction, b, options).dishes, from_a.dishes)
+      and calibrate(prediction, b, options).reference == from_a.reference
   }
 
   // Nor does it change which measurements are outliers.
@@ -39,8 +42,7 @@ pub proof fn flagged_measurements_are_ignored(
     of_a == of_b or any each in a { not rules.is_valid(each, prediction.dish_count) }
   }
 
-  verdicts_ignore_flagged(prediction, a, b, options)
-  sifting_ignores_flagged(prediction, a, b, options)
+  choosing_ignores_flagged(prediction, a, b, options)
 
   // The two judgments are of the same list, so their marks pick the same measurements.
   only_unflagged_are_usable(prediction, a)
@@ -57,14 +59,26 @@ proof fn judged_verdicts_are_returned(
   all: [Measurement],
   options: Options,
 ) {
-  claim if options.max_residual == F64.infinity()
-      and judge(all, prediction, options) returns dishes {
-    calibrate(prediction, all, options) returns found and identical(found.dishes, dishes)
+  claim if choosing.judge(all, prediction, options) returns chosen {
+    calibrate(prediction, all, options) returns found
+      and identical(found.dishes, chosen.judgment.dishes)
+      and found.reference == chosen.reference
+  }
+}
+
+proof fn a_call_ends_as_its_judgment_does(
+  prediction: Prediction,
+  all: [Measurement],
+  options: Options,
+) {
+  claim if calibrate(prediction, all, options) returns found {
+    choosing.judge(all, prediction, options) returns chosen
+      and identical(found.dishes, chosen.judgment.dishes)
+      and found.reference == chosen.reference
   }
 
-  claim if options.max_residual != F64.infinity()
-      and sifting.judge(all, prediction, options) returns judgment {
-    calibrate(prediction, all, options) returns found and identical(found.dishes, judgment.dishes)
+  claim if calibrate(prediction, all, options) fails problem {
+    choosing.judge(all, prediction, options) fails own and own == problem
   }
 }
 
@@ -77,7 +91,7 @@ proof fn outliers_come_from_the_judgment(
     if options.max_residual == F64.infinity() {
       rules.outliers(all, found.measurements).is_empty()
     } else {
-      sifting.judge(all, prediction, options) returns judgment
+      choosing.judge(all, prediction, options) returns Attempt { judgment, .. }
         and identical(
           rules.outliers(all, found.measurements),
           sifting_rules.marked(
@@ -89,15 +103,149 @@ proof fn outliers_come_from_the_judgment(
     }
   }
 
+  a_call_ends_as_its_judgment_does(prediction, all, options)
   if calibrate(prediction, all, options) returns found {
     if options.max_residual == F64.infinity() {
       sifting_rules.without_outliers_all_are_trusted(all, found.measurements, prediction)
-    } else if sifting.judge(all, prediction, options) returns judgment {
+    } else if choosing.judge(all, prediction, options) returns chosen {
       sifting_rules.marks_pick_the_same_pairs(
-        found.measurements, judgment, all, all.size, prediction,
+        found.measurements, chosen.judgment, all, all.size, prediction,
       )
     }
   }
+}
+
+proof fn choosing_ignores_flagged(
+  prediction: Prediction,
+  a: [Measurement],
+  b: [Measurement],
+  options: Options,
+) {
+  require identical(unflagged(a), unflagged(b))
+  require every each in b { rules.has_real_dishes(each, prediction.dish_count) }
+
+  claim if choosing.judge(a, prediction, options) returns from_a {
+    choosing.judge(b, prediction, options) returns _
+      and identical(choosing.judge(b, prediction, options), from_a)
+  }
+
+  claim if choosing.judge(a, prediction, options) fails of_a
+      and choosing.judge(b, prediction, options) fails of_b {
+    of_a == of_b or any each in a { not rules.is_valid(each, prediction.dish_count) }
+  }
+
+  an_attempt_ignores_flagged(prediction, a, b, options, options.reference)
+  if options.choose_reference
+      and (every name: OptionName { rules.is_in_range(name, options, prediction.dish_count) })
+      and every each in a { rules.has_real_dishes(each, prediction.dish_count) } {
+    ranking.ignores_flagged(a, b, prediction.dish_count)
+    dishes = ranking.candidates(a, prediction.dish_count)
+    the_candidates_are_tried(prediction, a, options, dishes)
+    the_candidates_are_tried(prediction, b, options, dishes)
+    the_tries_ignore_flagged(prediction, a, b, options, dishes)
+  }
+}
+
+proof fn the_candidates_are_tried(
+  prediction: Prediction,
+  all: [Measurement],
+  options: Options,
+  dishes: [Int],
+) {
+  require options.choose_reference
+  require every name: OptionName { rules.is_in_range(name, options, prediction.dish_count) }
+  require identical(dishes, ranking.candidates(all, prediction.dish_count))
+
+  claim if choose(dishes, all, prediction, options) returns chosen {
+    choosing.judge(all, prediction, options) returns own and identical(own, chosen)
+  }
+
+  claim if choosing.judge(all, prediction, options) returns own {
+    choose(dishes, all, prediction, options) returns chosen and identical(own, chosen)
+  }
+
+  claim if choosing.judge(all, prediction, options) fails own {
+    choose(dishes, all, prediction, options) fails problem and own == problem
+  }
+}
+
+proof fn the_tries_ignore_flagged(
+  prediction: Prediction,
+  a: [Measurement],
+  b: [Measurement],
+  options: Options,
+  dishes: [Int],
+) {
+  require every each in a { rules.has_real_dishes(each, prediction.dish_count) }
+  require identical(unflagged(a), unflagged(b))
+  require every each in b { rules.has_real_dishes(each, prediction.dish_count) }
+
+  claim if choose(dishes, a, prediction, options) returns from_a {
+    choose(dishes, b, prediction, options) returns _
+      and identical(choose(dishes, b, prediction, options), from_a)
+  }
+
+  claim if choose(dishes, a, prediction, options) fails of_a
+      and choose(dishes, b, prediction, options) fails of_b {
+    of_a == of_b or any each in a { not rules.is_valid(each, prediction.dish_count) }
+  }
+
+  prove every dish in dishes {
+    if attempt(dish, a, prediction, options) returns from_a {
+      attempt(dish, b, prediction, options) returns _
+        and identical(attempt(dish, b, prediction, options), from_a)
+    }
+  } by {
+    an_attempt_ignores_flagged(prediction, a, b, options, dish)
+  }
+
+  prove every dish in dishes {
+    if attempt(dish, a, prediction, options) fails of_a
+        and attempt(dish, b, prediction, options) fails of_b {
+      of_a == of_b or any each in a { not rules.is_valid(each, prediction.dish_count) }
+    }
+  } by {
+    an_attempt_ignores_flagged(prediction, a, b, options, dish)
+  }
+
+  prove every dish in dishes {
+    if attempt(dish, b, prediction, options) returns _ {
+      attempt(dish, a, prediction, options) returns _
+    }
+  } by {
+    an_attempt_ignores_flagged(prediction, b, a, options, dish)
+  }
+
+  // So the second list gets through as many tries as the first.
+  prove every passes in 0..dishes.size {
+    if choose.given(dishes, a, prediction, options).reaches(passes) {
+      choose.given(dishes, b, prediction, options).reaches(passes)
+    }
+  }
+}
+
+proof fn an_attempt_ignores_flagged(
+  prediction: Prediction,
+  a: [Measurement],
+  b: [Measurement],
+  options: Options,
+  dish: Int,
+) {
+  require identical(unflagged(a), unflagged(b))
+  require every each in b { rules.has_real_dishes(each, prediction.dish_count) }
+
+  claim if attempt(dish, a, prediction, options) returns from_a {
+    attempt(dish, b, prediction, options) returns _
+      and identical(attempt(dish, b, prediction, options), from_a)
+  }
+
+  claim if attempt(dish, a, prediction, options) fails of_a
+      and attempt(dish, b, prediction, options) fails of_b {
+    of_a == of_b or any each in a { not rules.is_valid(each, prediction.dish_count) }
+  }
+
+  verdicts_ignore_flagged(prediction, a, b, naming(dish, options))
+  sifting_ignores_flagged(prediction, a, b, naming(dish, options))
 }
 
 proof fn sifting_ignores_flagged(
@@ -156,6 +304,137 @@ proof fn only_unflagged_are_usable(prediction: Prediction, all: [Measurement]) {
   if all.size > 0 { only_unflagged_are_usable(prediction, all[..all.size - 1]) }
 }
 
+// Every result is exactly that of a call which names its reference, with `choose_reference` off.
+pub proof fn naming_the_reference_changes_nothing(
+  prediction: Prediction,
+  all: [Measurement],
+  options: Options,
+) {
+  claim if calibrate(prediction, all, options) returns found {
+    calibrate(prediction, all, naming(found.reference, options)) returns _
+      and identical(calibrate(prediction, all, naming(found.reference, options)), found)
+  }
+
+  if calibrate(prediction, all, options) returns found {
+    a_call_ends_as_its_judgment_does(prediction, all, options)
+    prove attempt(found.reference, all, prediction, options) returns _
+      and identical(
+        attempt(found.reference, all, prediction, options),
+        choosing.judge(all, prediction, options),
+      )
+    an_attempt_is_a_call(prediction, all, options, found.reference)
+    one_judgment_gives_one_result(prediction, all, options, naming(found.reference, options))
+  }
+}
+
+proof fn one_judgment_gives_one_result(
+  prediction: Prediction,
+  all: [Measurement],
+  a: Options,
+  b: Options,
+) {
+  require identical(a.max_residual, b.max_residual)
+
+  claim if calibrate(prediction, all, a) returns from_a
+      and calibrate(prediction, all, b) returns from_b
+      and identical(choosing.judge(all, prediction, a), choosing.judge(all, prediction, b)) {
+    identical(from_a, from_b)
+  }
+}
+
+// The candidates are tried in turn until one is solved or a try fails, and if neither happens, the
+// first is chosen. `ranking.candidates` claims which dishes they are.
+pub proof fn the_first_solved_candidate_is_chosen(
+  prediction: Prediction,
+  all: [Measurement],
+  options: Options,
+) {
+  require options.choose_reference, rules.is_good_input(all, options, prediction.dish_count)
+
+  spec candidates = ranking.candidates(all, prediction.dish_count)
+  claim if calibrate(prediction, all, options) returns found {
+    if found.dishes[found.reference] is :solved(_) {
+      any at, dish in candidates {
+        dish == found.reference and none_would_be_solved(candidates[..at], prediction, all, options)
+      }
+    } else {
+      candidates.first() == found.reference
+        and none_would_be_solved(candidates, prediction, all, options)
+    }
+  }
+
+  claim if calibrate(prediction, all, options) fails problem {
+    any at, dish in candidates {
+      attempt(dish, all, prediction, options) fails own
+        and own == problem
+        and none_would_be_solved(candidates[..at], prediction, all, options)
+    }
+  }
+
+  a_call_ends_as_its_judgment_does(prediction, all, options)
+  the_candidates_are_tried(prediction, all, options, candidates)
+  the_tries_are_calls(prediction, all, options, candidates)
+}
+
+proof fn the_tries_are_calls(
+  prediction: Prediction,
+  all: [Measurement],
+  options: Options,
+  dishes: [Int],
+) {
+  claim every count in 0..dishes.size + 1 {
+    if choosing.are_passed_over(dishes[..count], all, prediction, options) {
+      none_would_be_solved(dishes[..count], prediction, all, options)
+    }
+  }
+
+  prove every dish in dishes {
+    if attempt(dish, all, prediction, options) returns own {
+      calibrate(prediction, all, naming(dish, options)) returns _
+        and identical(calibrate(prediction, all, naming(dish, options)).dishes, own.judgment.dishes)
+        and own.reference == dish
+    }
+  } by {
+    an_attempt_is_a_call(prediction, all, options, dish)
+  }
+}
+
+// Whether a call that names any of these dishes succeeds, but doesn't solve that dish.
+spec fn none_would_be_solved(
+  dishes: [Int],
+  prediction: Prediction,
+  all: [Measurement],
+  options: Options,
+) -> Bool {
+  all.size <= Size.max_items() and every dish in dishes {
+    0 <= dish < prediction.dish_count
+      and calibrate(prediction, all, naming(dish, options)) returns _
+      and calibrate(prediction, all, naming(dish, options)).dishes[dish] is not :solved(_)
+  }
+}
+
+// A try ends just as a call that names its dish does.
+pub proof fn an_attempt_is_a_call(
+  prediction: Prediction,
+  all: [Measurement],
+  options: Options,
+  dish: Int,
+) {
+  spec named = naming(dish, options)
+  claim if attempt(dish, all, prediction, options) returns own {
+    choosing.judge(all, prediction, named) returns _
+      and identical(choosing.judge(all, prediction, named), own)
+      and calibrate(prediction, all, named) returns _
+      and identical(calibrate(prediction, all, named).dishes, own.judgment.dishes)
+  }
+
+  claim if attempt(dish, all, prediction, options) fails own {
+    calibrate(prediction, all, named) fails problem and problem == own
+  }
+
+  judged_verdicts_are_returned(prediction, all, named)
+}
+
 // calibrate's claims speak of chains in terms of sets. This takes one that's written out, as a list
 // of dishes from the reference on. If it has no faulty dish and needs no outlier, none of its
 // dishes is said to have no chain.
@@ -165,10 +444,10 @@ pub proof fn a_sound_chain_is_followed(
   options: Options,
   chain: [Int],
 ) {
-  require chain.first() == options.reference
   require every dish in chain { 0 <= dish < prediction.dish_count }
 
   claim if calibrate(prediction, measurements, options) returns found
+      and chain.first() == found.reference
       and (every at in 1..chain.size {
         has_pair(
           rules.trusted(measurements, found.measurements, prediction),
@@ -197,12 +476,11 @@ pub proof fn a_full_array_is_solved(
   one: Size,
   another: Size,
 ) {
-  require one < another < prediction.dish_count,
-    one != options.reference,
-    another != options.reference
+  require one < another < prediction.dish_count
 
   claim if calibrate(prediction, measurements, options) returns found {
-    (any dish in [options.reference, one, another] { found.dishes[dish] is :faulty(_) })
+    [one, another].has(found.reference)
+      or (any dish in [found.reference, one, another] { found.dishes[dish] is :faulty(_) })
       or not is_full(
         rules.trusted(measurements, found.measurements, prediction),
         prediction.dish_count,
@@ -212,15 +490,16 @@ pub proof fn a_full_array_is_solved(
   }
 
   if calibrate(prediction, measurements, options) returns found
-      and every dish in [options.reference, one, another] { found.dishes[dish] is not :faulty(_) }
+      and not [one, another].has(found.reference)
+      and every dish in [found.reference, one, another] { found.dishes[dish] is not :faulty(_) }
       and is_full(
         rules.trusted(measurements, found.measurements, prediction),
         prediction.dish_count,
       )
       and rules.sound_group(found.dishes).count(is_sound => is_sound) > options.min_partners {
     trusted = rules.trusted(measurements, found.measurements, prediction)
-    a_full_array_loses_no_dish(found.dishes, trusted, options)
-    a_triangle_is_enough(found.dishes, trusted, options.reference, one, another)
+    a_full_array_loses_no_dish(found.dishes, trusted, naming(found.reference, options))
+    a_triangle_is_enough(found.dishes, trusted, found.reference, one, another)
   }
 }
 

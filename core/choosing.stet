@@ -2,7 +2,9 @@
 
 import ./measurement { Measurement }
 import ./ranking
+import ./rules
 import ./sifting { Judgment }
+import ./sifting_rules
 import ./sky { Prediction }
 import ./verdicts { Options }
 
@@ -14,6 +16,33 @@ fn Attempt.is_solved(self) -> Bool { @judgment.dishes[@reference] is :solved(_) 
 
 // Returns the attempt whose reference was named or chosen.
 pub fn judge(measurements: [Measurement], prediction: Prediction, options: Options) -> Attempt {
+  claim if succeeds {
+    attempt(result.reference, measurements, prediction, options) returns _
+      and identical(attempt(result.reference, measurements, prediction, options), result)
+  }
+
+  claim if succeeds { result.judgment.dishes.size == prediction.dish_count }
+  claim if succeeds and options.max_residual != F64.infinity() {
+    sifting_rules.is_sifted(
+      result.judgment,
+      rules.usable(measurements, prediction),
+      prediction,
+      rules.naming(result.reference, options),
+    )
+  }
+
+  claim if succeeds {
+    options.choose_reference or result.reference == options.reference
+  }
+
+  claim if succeeds {
+    rules.is_good_input(measurements, options, prediction.dish_count)
+  }
+
+  claim if fails found {
+    rules.is_fair(found, measurements, options, prediction.dish_count)
+  }
+
   if not options.choose_reference {
     return attempt(options.reference, measurements, prediction, options)
   }
@@ -25,22 +54,79 @@ pub fn judge(measurements: [Measurement], prediction: Prediction, options: Optio
   }
 
   candidates = ranking.candidates(measurements, prediction.dish_count)
+  choose(candidates, measurements, prediction, options)
+}
+
+// The first of the candidates' attempts that's solved, or else the first of all.
+pub fn choose(
+  candidates: [Int],
+  measurements: [Measurement],
+  prediction: Prediction,
+  options: Options,
+) -> Attempt {
+  claim if succeeds {
+    attempt(result.reference, measurements, prediction, options) returns _
+      and identical(attempt(result.reference, measurements, prediction, options), result)
+  }
+
+  claim if succeeds and result.is_solved() {
+    any at, dish in candidates {
+      dish == result.reference
+        and are_passed_over(candidates[..at], measurements, prediction, options)
+    }
+  }
+
+  claim if succeeds and not result.is_solved() {
+    candidates.first() == result.reference
+      and are_passed_over(candidates, measurements, prediction, options)
+  }
+
+  claim if fails found {
+    any at, dish in candidates {
+      attempt(dish, measurements, prediction, options) fails own
+        and own == found
+        and are_passed_over(candidates[..at], measurements, prediction, options)
+    }
+  }
+
   first = attempt(candidates[0], measurements, prediction, options)
   if first.is_solved() { return first }
-  for dish in candidates[1..] {
-    later = attempt(dish, measurements, prediction, options)
+  for at in 1..candidates.size {
+    invariant are_passed_over(candidates[..at], measurements, prediction, options)
+
+    later = attempt(candidates[at], measurements, prediction, options)
     if later.is_solved() { return later }
   }
 
   first
 }
 
-fn attempt(
+// Whether each dish's attempt succeeds, but doesn't solve that dish.
+pub spec fn are_passed_over(
+  dishes: [Int],
+  measurements: [Measurement],
+  prediction: Prediction,
+  options: Options,
+) -> Bool {
+  measurements.size <= Size.max_items() and every dish in dishes {
+    0 <= dish < prediction.dish_count
+      and attempt(dish, measurements, prediction, options) returns _
+      and not attempt(dish, measurements, prediction, options).is_solved()
+  }
+}
+
+pub fn attempt(
   reference: Int,
   measurements: [Measurement],
   prediction: Prediction,
   options: Options,
 ) -> Attempt {
+  claim if succeeds {
+    result.reference == reference
+      and 0 <= reference < prediction.dish_count
+      and result.judgment.dishes.size == prediction.dish_count
+  }
+
   named = Options { ..options, reference, choose_reference: false }
   judgment = if options.max_residual == F64.infinity() {
     Judgment { dishes: verdicts.judge(measurements, prediction, named), is_outlier: [] }

@@ -1,13 +1,29 @@
 // Ranks the dishes as references.
 
 import ./measurement { Measurement }
+import ./rules
 
 const most_tries = 5
 
-// The dishes to try, best first. The sort is stable, so a tie goes to the lower number.
+// The dishes to try, best first.
 pub fn candidates(measurements: [Measurement], dish_count: Size) -> List<Int> {
-  counts = count_measurements(measurements, dish_count)
-  var dishes = List.filled_by(dish_count, dish => Int(dish))
+  require dish_count <= Size.max_items()
+
+  claim result.size == min(most_tries, dish_count)
+  claim every dish in result { 0 <= dish < dish_count }
+  claim if every each in measurements { rules.has_real_dishes(each, dish_count) } {
+    rules.are_the_candidates(result, measurements, dish_count)
+  }
+
+  claim never panics
+  claim terminates
+
+  best_of(count_measurements(measurements, dish_count))
+}
+
+// The sort is stable, so a tie goes to the lower number.
+fn best_of(counts: [Int]) -> List<Int> {
+  var dishes = List.filled_by(counts.size, dish => Int(dish))
   dishes.sort_by_int(dish => -counts[dish])
   dishes.truncate(most_tries)
   dishes
@@ -16,8 +32,24 @@ pub fn candidates(measurements: [Measurement], dish_count: Size) -> List<Int> {
 // How many measurements each dish has with other dishes. A flagged one can't count, since the
 // reference shapes every correction.
 fn count_measurements(measurements: [Measurement], dish_count: Size) -> List<Int> {
+  require dish_count <= Size.max_items()
+
+  claim result.size == dish_count
+  claim every count in result { 0 <= count <= measurements.size }
+  claim if every each in measurements { rules.has_real_dishes(each, dish_count) } {
+    every dish, count in result { count == rules.standing(dish, measurements) }
+  }
+
+  claim never panics
+  claim terminates
+
   var counts = List.filled(dish_count, 0)
-  for each in measurements {
+  for at, each in measurements {
+    invariant every total in counts { 0 <= total <= at }
+    invariant if every pair in measurements { rules.has_real_dishes(pair, dish_count) } {
+      every dish, total in counts { total == rules.standing(dish, measurements[..at]) }
+    }
+
     // The first try refuses a dish that doesn't exist.
     if not each.is_within(dish_count) { continue }
     count = Int((each.flags == 0) & (each.first != each.second))
@@ -26,4 +58,16 @@ fn count_measurements(measurements: [Measurement], dish_count: Size) -> List<Int
   }
 
   counts
+}
+
+pub proof fn ignores_flagged(a: [Measurement], b: [Measurement], dish_count: Size) {
+  require dish_count <= Size.max_items()
+  require identical(rules.unflagged(a), rules.unflagged(b))
+  require every each in a { rules.has_real_dishes(each, dish_count) }
+  require every each in b { rules.has_real_dishes(each, dish_count) }
+
+  claim candidates(b, dish_count) returns _
+    and identical(candidates(a, dish_count), candidates(b, dish_count))
+
+  prove identical(count_measurements(a, dish_count), count_measurements(b, dish_count))
 }

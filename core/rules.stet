@@ -145,6 +145,37 @@ pub spec fn measurement_count(dish: Int, pairs: [Measurement]) -> Int {
   pairs.count(pair => pair.first == dish or pair.second == dish)
 }
 
+// How many unflagged measurements the dish has with other dishes.
+pub spec fn standing(dish: Int, measurements: [Measurement]) -> Int {
+  unflagged(measurements).count(pair => (pair.first == dish) != (pair.second == dish))
+}
+
+pub spec fn outranks(dish: Int, other: Int, measurements: [Measurement]) -> Bool {
+  (own, theirs) = (standing(dish, measurements), standing(other, measurements))
+  own > theirs or (own == theirs and dish < other)
+}
+
+// Whether these are the five dishes that rank highest, in order, or all of them if there are fewer.
+pub spec fn are_the_candidates(
+  dishes: [Int],
+  measurements: [Measurement],
+  dish_count: Int,
+) -> Bool {
+  dishes.size == min(5, dish_count)
+    and (every dish in dishes { 0 <= dish < dish_count })
+    and (every at in 1..dishes.size { outranks(dishes[at - 1], dishes[at], measurements) })
+    and every other in 0..dish_count {
+      dishes.has(other) or every dish in dishes { outranks(dish, other, measurements) }
+    }
+}
+
+// The options of a call that names its reference.
+pub spec fn naming(reference: Int, options: Options) -> Options {
+  require Int.min_value() <= reference <= Int.max_value()
+
+  Options { ..options, reference, choose_reference: false }
+}
+
 // Whether at most a quarter of each solved dish's pairs with solved dishes are lost.
 pub spec fn keep_their_quarters(
   verdicts: [Verdict],
