@@ -6,11 +6,9 @@ import ./core/chains
 import ./core/choosing { Attempt, attempt, choose }
 import ./core/ranking
 import ./core/rules { has_pair, naming, power, product, unflagged }
-import ./core/sifting
 import ./core/sifting_rules
 import ./core/sums { add_up }
 import ./core/totals
-import ./core/verdicts { judge }
 import ./dishcal { Measurement, OptionName, Options, Prediction, Solution, Verdict, calibrate }
 
 // If a call returns, changing, adding or removing flagged measurements can't make it fail, panic or
@@ -103,7 +101,6 @@ proof fn outliers_come_from_the_judgment(
     }
   }
 
-  a_call_ends_as_its_judgment_does(prediction, all, options)
   if calibrate(prediction, all, options) returns found {
     if options.max_residual == F64.infinity() {
       sifting_rules.without_outliers_all_are_trusted(all, found.measurements, prediction)
@@ -141,7 +138,6 @@ proof fn choosing_ignores_flagged(
     ranking.ignores_flagged(a, b, prediction.dish_count)
     dishes = ranking.candidates(a, prediction.dish_count)
     the_candidates_are_tried(prediction, a, options, dishes)
-    the_candidates_are_tried(prediction, b, options, dishes)
     the_tries_ignore_flagged(prediction, a, b, options, dishes)
   }
 }
@@ -244,53 +240,6 @@ proof fn an_attempt_ignores_flagged(
     of_a == of_b or any each in a { not rules.is_valid(each, prediction.dish_count) }
   }
 
-  verdicts_ignore_flagged(prediction, a, b, naming(dish, options))
-  sifting_ignores_flagged(prediction, a, b, naming(dish, options))
-}
-
-proof fn sifting_ignores_flagged(
-  prediction: Prediction,
-  a: [Measurement],
-  b: [Measurement],
-  options: Options,
-) {
-  require identical(unflagged(a), unflagged(b))
-  require every each in b { rules.has_real_dishes(each, prediction.dish_count) }
-
-  claim if sifting.judge(a, prediction, options) returns from_a {
-    sifting.judge(b, prediction, options) returns _
-      and identical(sifting.judge(b, prediction, options), from_a)
-  }
-
-  claim if sifting.judge(a, prediction, options) fails of_a
-      and sifting.judge(b, prediction, options) fails of_b {
-    of_a == of_b or any each in a { not rules.is_valid(each, prediction.dish_count) }
-  }
-
-  only_unflagged_are_usable(prediction, a)
-  only_unflagged_are_usable(prediction, b)
-  if add_up(a, prediction) returns of_a {
-    totals.sums_ignore_flagged(a, b, of_a, add_up(b, prediction), prediction)
-  }
-}
-
-proof fn verdicts_ignore_flagged(
-  prediction: Prediction,
-  a: [Measurement],
-  b: [Measurement],
-  options: Options,
-) {
-  require identical(unflagged(a), unflagged(b))
-  require every each in b { rules.has_real_dishes(each, prediction.dish_count) }
-
-  claim if judge(a, prediction, options) returns from_a {
-    judge(b, prediction, options) returns _ and identical(judge(b, prediction, options), from_a)
-  }
-
-  claim if judge(a, prediction, options) fails of_a and judge(b, prediction, options) fails of_b {
-    of_a == of_b or any each in a { not rules.is_valid(each, prediction.dish_count) }
-  }
-
   only_unflagged_are_usable(prediction, a)
   only_unflagged_are_usable(prediction, b)
   if add_up(a, prediction) returns of_a {
@@ -313,32 +262,6 @@ pub proof fn naming_the_reference_changes_nothing(
   claim if calibrate(prediction, all, options) returns found {
     calibrate(prediction, all, naming(found.reference, options)) returns _
       and identical(calibrate(prediction, all, naming(found.reference, options)), found)
-  }
-
-  if calibrate(prediction, all, options) returns found {
-    a_call_ends_as_its_judgment_does(prediction, all, options)
-    prove attempt(found.reference, all, prediction, options) returns _
-      and identical(
-        attempt(found.reference, all, prediction, options),
-        choosing.judge(all, prediction, options),
-      )
-    an_attempt_is_a_call(prediction, all, options, found.reference)
-    one_judgment_gives_one_result(prediction, all, options, naming(found.reference, options))
-  }
-}
-
-proof fn one_judgment_gives_one_result(
-  prediction: Prediction,
-  all: [Measurement],
-  a: Options,
-  b: Options,
-) {
-  require identical(a.max_residual, b.max_residual)
-
-  claim if calibrate(prediction, all, a) returns from_a
-      and calibrate(prediction, all, b) returns from_b
-      and identical(choosing.judge(all, prediction, a), choosing.judge(all, prediction, b)) {
-    identical(from_a, from_b)
   }
 }
 
@@ -387,16 +310,6 @@ proof fn the_tries_are_calls(
       none_would_be_solved(dishes[..count], prediction, all, options)
     }
   }
-
-  prove every dish in dishes {
-    if attempt(dish, all, prediction, options) returns own {
-      calibrate(prediction, all, naming(dish, options)) returns _
-        and identical(calibrate(prediction, all, naming(dish, options)).dishes, own.judgment.dishes)
-        and own.reference == dish
-    }
-  } by {
-    an_attempt_is_a_call(prediction, all, options, dish)
-  }
 }
 
 // Whether a call that names any of these dishes succeeds, but doesn't solve that dish.
@@ -431,8 +344,6 @@ pub proof fn an_attempt_is_a_call(
   claim if attempt(dish, all, prediction, options) fails own {
     calibrate(prediction, all, named) fails problem and problem == own
   }
-
-  judged_verdicts_are_returned(prediction, all, named)
 }
 
 // calibrate's claims speak of chains in terms of sets. This takes one that's written out, as a list

@@ -14,7 +14,7 @@ test "flagged measurements are ignored" (seed: u32, junk: F64) {
 
   prediction = dishcal.predict(seen.dishes, seen.sources, frequency)
   kept = seen.measurements.filter(each => each.flags == 0)
-  options = Options { max_rounds: each(3, 100_000) }
+  options = Options { max_rounds: each(3, 100_000), choose_reference: each(false, true) }
   expected = calibrate(prediction, kept, options) catch problem {
     expect calibrate(prediction, seen.measurements, options) fails other and other == problem
     return

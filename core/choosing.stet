@@ -92,6 +92,7 @@ pub fn choose(
   first = attempt(candidates[0], measurements, prediction, options)
   if first.is_solved() { return first }
   for at in 1..candidates.size {
+    // Each earlier candidate has had its try.
     invariant are_passed_over(candidates[..at], measurements, prediction, options)
 
     later = attempt(candidates[at], measurements, prediction, options)

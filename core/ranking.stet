@@ -45,7 +45,6 @@ fn count_measurements(measurements: [Measurement], dish_count: Size) -> List<Int
 
   var counts = List.filled(dish_count, 0)
   for at, each in measurements {
-    invariant every total in counts { 0 <= total <= at }
     invariant if every pair in measurements { rules.has_real_dishes(pair, dish_count) } {
       every dish, total in counts { total == rules.standing(dish, measurements[..at]) }
     }
