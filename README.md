@@ -1,6 +1,6 @@
 # dishcal
 
-A Stet package that works out each radio dish's gain and phase error from the signals of all dish pairs, and isolates the faulty dishes. It returns the corrected measurements, the errors that remain, and a verdict on each dish. It can also set aside stray interference that nobody flagged. It reaches nothing outside itself. A large prediction uses up to four threads, and its answer is the same on any number of cores.
+A Stet package that works out each radio dish's gain and phase error from the signals of all dish pairs, and isolates the faulty dishes. It returns the corrected measurements, the errors that remain, and a verdict on each dish. It can also set aside stray interference that nobody flagged, and choose its own reference dish. It reaches nothing outside itself. A large prediction uses up to four threads, and its answer is the same on any number of cores.
 
 ## Using it
 Add it to your program with `stet add PATH/TO/THIS/FOLDER radio/dishcal`.
@@ -48,6 +48,7 @@ demo/main.stet is a larger example, with noise and a broken dish. Build it with 
 |-|-|
 | `dishes[d]` | `:solved(solution)`, `:faulty(misfit)` or `:unsolved(reason)`. A solution has a `gain`, a `misfit` and a `correction()`, which is 1 / gain. |
 | `measurements[i]` | The measurement's dishes and flags, `is_outlier`, and `corrected`, which has the corrected `value` and its `residual` from the prediction. `corrected` is none unless both dishes were solved. |
+| `reference` | The dish that was the reference, whether you named it or `choose_reference` chose it. |
 | `faulty()`, `unsolved()` | Those dishes' numbers. |
 | `outliers()` | The places of the measurements that `max_residual` set aside, in rising order. |
 
@@ -72,14 +73,22 @@ If the setting is too low, good measurements become outliers, and then sound dis
 
 In 3,000 simulations each, with 5% of a full array's pairs hit, every dish was solved and just the hits were outliers in 93% to 95% of the runs with 9 or 16 dishes, where chance often takes a dish over its quarter. That rose to 98% with 24, 99.8% with 32, and all of them with 64. Two dead dishes among those 64 were also told from the hits every time.
 
+**If you can't know which dishes are sound, set `choose_reference`.** The dishes are ranked by how many unflagged measurements each has with other dishes, most first. Each copy of a repeated pair counts, and in a tie the lower number comes first. They're tried as the reference in that order, each afresh, and the first that comes out solved itself is chosen. The result is exactly that of a call that names it, and "the reference" on this page then means that dish.
+
+- **At most five dishes are tried.** If none of those is solved, the first is chosen and no dish is solved, even if a sixth would have been.
+- If a try fails, the call fails with that problem.
+- A measurement counts toward a rank even if it's unusable, so flag those of a dish that gives only zeros, or it may use up a try.
+- The choice doesn't look for the most solved dishes. If the array is in separate clusters, it may be in a small one.
+
 | Option | Default | |
 |-|-|-|
-| `reference` | 0 | The dish whose phase is zero. If it's faulty, the rest are unsolved, so call again with another. |
+| `reference` | 0 | The dish whose phase is zero. If it's faulty, the rest are unsolved, so name another or set `choose_reference`. |
 | `max_misfit` | 0.3 | Keep it above the noise's share of a measurement. Raise it for faint sources, and lower it to catch milder faults. |
 | `tolerance` | 1e-9 | How near to its best value each gain should be, as a share of itself. The search estimates that, and has been seen to miss by about twice as much. |
 | `max_rounds` | 100,000 | A full array needs about 20, and a long thin chain of pairs may need more than the default. So may an array that hangs on a few faint pairs, even without noise. |
 | `min_partners` | 0 | How many partners a dish needs. 0 leaves no dish out. The reference gets no exception, so choose one that has many. |
 | `max_residual` | infinity | The largest size of residual to accept, in the fluxes' units. It has to be over zero. Infinity sets no measurement aside. |
+| `choose_reference` | false | Whether to try up to five dishes as the reference. `reference` then plays no part, but still has to be in range. |
 
 Both calls fail with a `Problem` that prints its reason. Apart from bad input, that's `:poor_fit` if half of the dishes in the first fit would be faulty, `:not_settled` if the rounds run out, and `:out_of_range` if 64-bit floats can't hold the numbers. NOTES.md has the finer rules.
 
@@ -104,6 +113,8 @@ These times for `calibrate` come from bench/main.stet, on a slower and busier In
 
 Each faulty dish starts the search for outliers again, which adds 10 to 15 ms with 197 dishes. So a `max_residual` that's too low can take a third of a second there.
 
+With `choose_reference`, a call whose first dish is solved takes up to a fifth longer than one that names it, or 1.4 times as long with 31 copies of each pair. A try that finds its reference faulty can cost several ordinary calls. With the first four dishes dead, a call on the EPYC took 0.6 ms with 64 dishes, 2.3 ms with 197 and 4.4 s with 4,096.
+
 `calibrate` runs on the calling thread, so give separate frequencies to separate threads if you have cores to spare. It's fastest when the measurements come as (0, 1), (0, 2) and so on, with bad ones flagged and not left out.
 
 It has two solvers, and chooses for itself. The quick one needs at least 16 dishes, with a good share of their pairs and more signal than noise. It does most of its rounds in 32-bit floats, so fluxes and measurements should be between about 1e-7 and 1e15, and it corrects its answer in 64-bit ones. Anything else goes to the general solver, which takes three to eight times as long on a full array. So does a `max_rounds` under 200 or a `tolerance` under 1e-12.
@@ -111,11 +122,18 @@ It has two solvers, and chooses for itself. The quick one needs at least 16 dish
 Memory grows with the square of the number of dishes. A run with 4,096 dishes and 2,000 sources took 1 s and 1.0 GB. With `max_residual` and 5% of the pairs hit, that many dishes took 27 s and 3 GB on the Xeon. Without it, flag strong interference first: an unflagged value 100,000 times too large is isolated, but can use up `max_rounds` on the way, which takes about half a second for each such value with 197 dishes.
 
 ## What's proved
-These are about the public `calibrate`, whichever solver it uses. The claims are in dishcal.stet and proved.stet.
+These are about the public `calibrate`, whichever solver it uses. The claims are in dishcal.stet, proved.stet and core/ranking.stet.
 
 **Flagged measurements**
-- If a call returns a result, changing, adding or removing flagged measurements changes no verdict and no gain, by even a bit, and leaves the same measurements as outliers. Nor can it make the call fail or panic, whatever they hold, as long as their dishes exist.
+- If a call returns a result, changing, adding or removing flagged measurements changes no verdict and no gain, by even a bit, and leaves the same reference and the same outliers. Nor can it make the call fail or panic, whatever they hold, as long as their dishes exist.
 - Every measurement comes back in its place, with its own dishes and exactly its own flags.
+
+**The reference**
+- Every result names a dish that exists, which is `reference` unless `choose_reference` is on.
+- A result is the same, to the bit, as that of a call with `choose_reference` off and that dish as `reference`.
+- The dishes to try are the five that rank highest, in order, or all of them if there are fewer.
+- The chosen dish is the first of those that a call which named it would solve. If none would, it's the first of them.
+- No try that fails is passed over. If good input fails, the problem is that of a try, and no earlier one was solved.
 
 **Outliers,** in every result
 - A usable measurement between two solved dishes is an outlier if its residual is over `max_residual`.
@@ -153,7 +171,7 @@ These are about the public `calibrate`, whichever solver it uses. The claims are
 - That the quick solver is right about which dishes are linked, and that they have an odd loop. Otherwise the general solver decides. The rules about chains rest on the proofs of that check and of the general solver's search for chains.
 
 ## What's only tested
-- **Corrections match the plain version's to one part in a million,** with the default tolerance and however faint the usable pairs, and the verdicts and outliers are the same. The plain version (tests/plain.stet) takes a sine for each pair and source, follows the general solver's method one number at a time, and shares no code with the package. The two are compared on random arrays with noise, flags, faults, wild values, faint pairs, any `min_partners` and a range of `max_residual`, and at both sizes in the table on the real vector instructions. The two may differ in these cases:
+- **Corrections match the plain version's to one part in a million,** with the default tolerance and however faint the usable pairs, and the reference, verdicts and outliers are the same. The plain version (tests/plain.stet) takes a sine for each pair and source, follows the general solver's method one number at a time, and shares no code with the package. The two are compared on random arrays with noise, flags, faults, wild values, faint pairs, any `min_partners` and a range of `max_residual`, and at both sizes in the table on the real vector instructions. The two may differ in these cases:
   - Noise keeps a search from settling, or a misfit or a residual is within rounding of its limit. Rounding can then decide what's set aside.
   - Wild values are over about 1e60, where the plain version can overflow.
   - Phases are very large. Both versions round one to about 1e-16 of its size, and on the faintest pairs that reaches one part in a million at about 100,000 turns.
@@ -165,6 +183,7 @@ These are about the public `calibrate`, whichever solver it uses. The claims are
 - That the right measurements are outliers, that one within the limit only stays out if it's borderline, and that a faulty reference leaves none.
 - That gains which only faint pairs tie down are within the tolerance, or else the call fails.
 - That too few rounds give a failure and never other gains, if no dish is faulty. With faults among 16 or more dishes, that they never get a dish blamed whose measurements are all good.
+- That bad input is refused with the same problem whether `choose_reference` is on or off.
 - That a left-out dish's pairs play no part in a later fit.
 - That `:poor_fit` comes at half of the dishes in the first fit.
 - That good input gives a result, and that values of any size give no panic, and no correction that leaves large residuals.
