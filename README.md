@@ -124,6 +124,8 @@ Memory grows with the square of the number of dishes. A run with 4,096 dishes an
 ## What's proved
 These are about the public `calibrate`, whichever solver it uses. The claims are in dishcal.stet, proved.stet and core/ranking.stet.
 
+A measurement is *usable* if it isn't flagged, joins two different dishes, isn't zero, and should see over 1e-4 of the total flux. A *chain* is a path of usable pairs from a dish to the reference. An *odd loop* is a closed path with an odd number of pairs, such as a triangle.
+
 **Flagged measurements**
 - If a call returns a result, changing, adding or removing flagged measurements changes no verdict and no gain, by even a bit, and leaves the same reference and the same outliers. Nor can it make the call fail or panic, whatever they hold, as long as their dishes exist.
 - Every measurement comes back in its place, with its own dishes and exactly its own flags.
@@ -132,8 +134,8 @@ These are about the public `calibrate`, whichever solver it uses. The claims are
 - Every result names a dish that exists, which is `reference` unless `choose_reference` is on.
 - A result is the same, to the bit, as that of a call with `choose_reference` off and that dish as `reference`.
 - The dishes to try are the five that rank highest, in order, or all of them if there are fewer.
-- The chosen dish is the first of those that a call which named it would solve. If none would, it's the first of them.
-- No try that fails is passed over. If good input fails, the problem is that of a try, and no earlier one was solved.
+- The chosen dish is the first of those that comes out solved when it's the reference. If none does, it's the one that ranks highest.
+- If a try fails before a dish has been chosen, the call fails with that problem. Good input fails in no other way.
 
 **Outliers,** in every result
 - A usable measurement between two solved dishes is an outlier if its residual is over `max_residual`.
@@ -141,11 +143,12 @@ These are about the public `calibrate`, whichever solver it uses. The claims are
 - An outlier is usable, and neither of its dishes is faulty. There are none if `max_residual` is infinite.
 - `outliers()` lists just the places of those that say they're outliers, in rising order.
 
-**Chains,** in every result, with outliers counted as missing
-- A dish with no chain of usable pairs to the reference dish is in `unsolved()`, as `:no_chain`, and has no correction. One whose chains all need an outlier is too, unless it's faulty.
-- A dish whose every chain passes through a faulty dish is too, unless it's faulty itself.
-- A dish that has a chain with no faulty dish on it is never said to have none. It's `:too_few_partners` exactly if it's left out, or each such chain has a left-out dish on it.
-- The dishes that remain are all solved if the usable pairs among them have an odd loop, and otherwise all `:ambiguous`. So no dish is unsolved if every pair is usable, and the dishes that aren't faulty include the reference, and number at least three and more than `min_partners`.
+**Chains,** in every result
+- A dish with no chain is in `unsolved()`, as `:no_chain`, and has no correction.
+- If each of a dish's chains needs an outlier or passes through a faulty dish, it's either `:no_chain` or faulty itself.
+- A dish that has a chain with no outlier and no faulty dish on it is never `:no_chain`. It's `:too_few_partners` exactly if `min_partners` leaves out that dish, or a dish on each such chain.
+- The dishes that remain are all solved if their usable pairs with each other, without the outliers, have an odd loop. Otherwise they're all `:ambiguous`.
+- If every pair has a usable measurement that isn't an outlier, each dish is either solved or faulty. That needs a reference that isn't faulty, and enough dishes that aren't: at least three, and more than `min_partners`.
 
 **Partners,** in every result, with outliers counted as missing
 - Every solved dish has at least `min_partners` solved partners.
@@ -161,10 +164,10 @@ These are about the public `calibrate`, whichever solver it uses. The claims are
 - No call runs forever.
 
 ### Where the proofs stop
-- They don't say that a gain or a misfit has the right value, and so they don't say which dishes are faulty. A version that always blamed the reference, or always failed with `:not_settled`, would keep them all.
-- They don't say that an outlier deserves to be one, or that the gains owe nothing to it.
+- They don't say that a gain or a misfit has the right value, and so they don't say which dishes are faulty. A version that always blamed the reference, or always failed with `:not_settled`, would keep them all. Where some pairs should see tens of times as much as others, the wrong dishes can indeed be blamed or trusted, even with no pair missing (see REVIEWS.md).
+- They don't say that an outlier deserves to be one, or that outliers and faulty dishes have no effect on the gains.
 - They don't say that the solvers, or the search for outliers, never panic.
-- They take the predictions as `Prediction.at` gives them. Apart from that, core/rules.stet defines "usable" without the package's code, and the code's three versions of that rule are each proved to follow it. So is `predict`'s limit on how faint a usable pair can be.
+- They don't say that the predictions are right. They take them as `Prediction.at` gives them, both for residuals and to tell which pairs are usable.
 
 ## What's checked on every call
 - That the gains have settled, and that none is zero or infinite. Otherwise the call fails. Settling is an estimate: the steps have to be small, and a second search from a nudged start has to end in the same place.
