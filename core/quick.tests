@@ -1,11 +1,11 @@
 import random { Rng }
 import ../tests/plain
-import ../tests/simulation { Fault, Observation, frequency, observe }
+import ../tests/simulation { Fault, Observation, observe }
 import ./chains
 import ./measurement
 import ./solver { Matrix }
 
-fn Observation.prediction(self) -> Prediction { sky.predict(@dishes, @sources, frequency) }
+fn Observation.prediction(self) -> Prediction { sky.predict(@dishes, @sources, @frequency) }
 
 fn quickly(seen: Observation, options: Options = Options {}) -> Finding? {
   exact = sums.add_up(seen.measurements, seen.prediction())

@@ -2,7 +2,7 @@
 
 import dishcal { Calibration, Measurement, Options, Prediction, Source }
 import ./plain
-import ./simulation { Observation, frequency, is_near }
+import ./simulation { Observation, is_near }
 
 pub type Breach =
   | needless_outlier(Int)
@@ -13,7 +13,7 @@ pub type Breach =
 
 // The first rule that the result breaks, if any.
 pub fn breach(seen: Observation, options: Options, result: Calibration) -> Breach? {
-  prediction = dishcal.predict(seen.dishes, seen.sources, frequency)
+  prediction = dishcal.predict(seen.dishes, seen.sources, seen.frequency)
   faulty = result.faulty()
   var flagged = copy seen, counts = List.filled(seen.dishes.size, 0), lost = copy counts
   var borderline = List<Int>()

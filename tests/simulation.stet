@@ -33,6 +33,7 @@ pub data Observation {
   sources: List<Source>,
   gains: List<Complex>,
   measurements: List<Measurement>,
+  frequency: F64 = frequency,
 }
 
 // Makes up the dishes, their gains and the sky, and measures each pair.
@@ -56,7 +57,7 @@ pub fn Observation.measure(edit self, edit rng: Rng, noise: F64 = 0.0) {
   @measurements.clear()
   for first in 0..@dishes.size {
     for second in first + 1..@dishes.size {
-      clean = plain.predict(@dishes[first], @dishes[second], @sources, frequency)
+      clean = plain.predict(@dishes[first], @dishes[second], @sources, @frequency)
       noisy = plain.add(clean, hiss(edit rng, noise))
       @measurements.push(Measurement {
         first,
@@ -172,7 +173,7 @@ pub fn observe_through_interference(edit rng: Rng) -> (Observation, Options) {
 }
 
 pub fn Observation.calibrate(self, options: Options = Options {}) -> Calibration {
-  dishcal.calibrate(dishcal.predict(@dishes, @sources, frequency), @measurements, options)
+  dishcal.calibrate(dishcal.predict(@dishes, @sources, @frequency), @measurements, options)
 }
 
 pub fn Observation.calibrate_plainly(
@@ -184,7 +185,7 @@ pub fn Observation.calibrate_plainly(
 }
 
 fn Observation.plain_answer(self, options: Options, method: Method) -> plain.Answer {
-  plain.calibrate(@dishes, @sources, frequency, @measurements, options, method)
+  plain.calibrate(@dishes, @sources, @frequency, @measurements, options, method)
 }
 
 // Whether both versions reach the same reference, verdicts and outliers, or both fail in the same

@@ -1,0 +1,52 @@
+// Made-up arrays under an extended source, where short pairs should see far more than long ones.
+
+import dishcal { Complex, Measurement, Position, Source }
+import math { tau }
+import ./plain
+import ./simulation { Observation }
+
+// At this frequency, positions are in wavelengths.
+const meter_waves = 299_792_458.0
+
+// Every gain is 1, and each pair measures just what it should see.
+pub fn perfect(dishes: [Position], sources: [Source]) -> Observation {
+  prediction = dishcal.predict(dishes, sources, meter_waves)
+  var measurements = List<Measurement>()
+  for first in 0..dishes.size {
+    for second in first + 1..dishes.size {
+      measurements.push(Measurement { first, second, value: prediction.at(first, second) })
+    }
+  }
+
+  gains = dishes.map(_ => Complex { re: 1.0, im: 0.0 })
+  Observation { dishes, sources, gains, measurements, frequency: meter_waves }
+}
+
+// A Gaussian patch with a flux of 56.5. A pair sees half of it at 620 m, and almost none past 2 km.
+pub fn patch() -> List<Source> {
+  var sources = List<Source>()
+  for j in -10..=10 {
+    for k in -10..=10 {
+      flux = (-F64(j * j + k * k) / 18.0).exp()
+      sources.push(Source { l: F64(j) / 10_000.0, m: F64(k) / 10_000.0, flux })
+    }
+  }
+
+  sources
+}
+
+fn toward(turns: F64, distance: F64) -> Position {
+  Position { u: distance * (tau * turns).cos(), v: distance * (tau * turns).sin(), w: 0.0 }
+}
+
+// A ring under the patch. Each measurement is off by just `noise`.
+pub fn ring(dish_count: Size, radius: F64, noise: F64 = 0.0) -> Observation {
+  dishes = List.filled_by(dish_count, dish => toward(F64(dish) / F64(dish_count), radius))
+  var seen = perfect(dishes, patch())
+  for edit each in seen.measurements {
+    phase = F64(each.first.pow(2) + each.second.pow(3))
+    each.value = plain.add(each.value, plain.polar(noise, phase))
+  }
+
+  seen
+}
