@@ -2,8 +2,9 @@
 
 import dishcal { Complex, Measurement, Position, Source }
 import math { tau }
+import random { Rng }
 import ./plain
-import ./simulation { Observation }
+import ./simulation { Observation, hiss }
 
 // At this frequency, positions are in wavelengths.
 const meter_waves = 299_792_458.0
@@ -49,4 +50,35 @@ pub fn ring(dish_count: Size, radius: F64, noise: F64 = 0.0) -> Observation {
   }
 
   seen
+}
+
+pub type Layout = ring | three_arms | grid
+
+// Dishes under the patch, in any order, with neighbors about `spacing` apart.
+pub fn laid_out(edit rng: Rng, layout: Layout, dish_count: Size, spacing: F64) -> Observation {
+  var dishes = List.filled_by(dish_count, dish => match layout {
+    :ring => toward(F64(dish) / F64(dish_count), spacing * F64(dish_count) / tau)
+    :three_arms => toward(F64(dish % 3) / 3.0, spacing * (F64(dish / 3) + 0.6))
+    :grid => Position { u: spacing * F64(dish % 6), v: spacing * F64(dish / 6), w: 0.0 }
+  })
+
+  for edit dish in dishes {
+    dish.u += 0.05 * spacing * rng.normal()
+    dish.v += 0.05 * spacing * rng.normal()
+  }
+
+  if rng.chance(0.5) { rng.shuffle(edit dishes) }
+  perfect(dishes, patch())
+}
+
+// Gives a perfect observation noise of some root-mean-square size, and then drawn gains.
+pub fn roughen(edit rng: Rng, edit seen: Observation, noise: F64) {
+  for edit gain in seen.gains {
+    gain = plain.polar((2.0 * rng.float() - 1.0).exp2(), tau * rng.float())
+  }
+
+  for edit each in seen.measurements {
+    noisy = plain.add(each.value, hiss(edit rng, noise * F64(0.5).sqrt()))
+    each.value = plain.distort(seen.gains[each.first], seen.gains[each.second], noisy)
+  }
 }

@@ -1,7 +1,8 @@
 // Under an extended source, short pairs see far more than long ones, and the faintest mostly noise.
 
 import dishcal { Calibration, Options }
-import ./extended { ring }
+import random { Rng }
+import ./extended { Layout, ring }
 import ./simulation { Observation }
 
 // Whether just these dishes are faulty, and the rest have gains within a share of the true ones.
@@ -22,4 +23,21 @@ test "a ring's phases are right with any reference, and the measurements either 
 test "a ring is solved though most of its pairs should see less than the noise" {
   seen = ring(64, 3000.0, 1.0)
   expect is_right(seen.calibrate(), seen, 0.05)
+}
+
+// Neighbors should see from 30 to 50, and the noise, which is returned too, is from 0.01 to 1.
+fn sound_array(edit rng: Rng, layout: Layout) -> (Observation, F64) {
+  (dish_count, spacing) = (rng.between(24, 40), 250.0 + 350.0 * rng.float())
+  var seen = extended.laid_out(edit rng, layout, dish_count, spacing)
+  noise = F64(0.01).pow(rng.float())
+  extended.roughen(edit rng, edit seen, noise)
+  if rng.chance(0.5) { rng.shuffle(edit seen.measurements) }
+  (seen, noise)
+}
+
+test "a sound array's gains are near the true ones, whatever the reference and order" (seed: u32) {
+  var rng = random.new(seed)
+  (seen, noise) = sound_array(edit rng, each(Layout.all))
+  reference = rng.below(seen.dishes.size)
+  expect is_right(seen.calibrate(Options { reference }), seen, 0.5 * noise)
 }
