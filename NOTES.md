@@ -23,6 +23,7 @@ Here and below, the reference is the dish that the result names. Calling again m
 14. An outlier is usable, and neither of its dishes is faulty. There are none if the reference is faulty, or `max_residual` is infinite.
 15. With `choose_reference`, the result is exactly that of a call with the option off and the chosen dish as `reference`. Without it, the result names `reference`.
 16. The chosen dish is solved, unless none of those tried would be.
+17. On a sound array with mild noise, solved gains are near the true ones, up to a common phase, whatever the reference and the order of the measurements.
 
 ## Other rules
 - A pair has one number: one polarization, at one frequency and one moment. There are no weights.

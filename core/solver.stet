@@ -31,6 +31,9 @@ const meeting_gap = 1e-9
 // wild value can keep the weights creeping for very long, while the same two dishes fit worst.
 const creeping_step = 0.01
 
+// One predicted power only beats another by this factor, or rounding would choose between them.
+internal const brighter = 1.000001
+
 // How long to search.
 internal data Effort { tolerance: F64, max_rounds: Int, max_misfit: F64 }
 
@@ -81,9 +84,8 @@ internal fn Matrix.leave_out(edit self, dish: Size) {
 
 inline fn Matrix.row(self, dish: Size) -> [Block] { @blocks[dish * @group_count..][..@group_count] }
 
-// Fits the given dishes to the pairs among them, and ignores all other pairs. Each dish after the
-// first has to share a pair with one before it. This fails if the rounds run out so soon that even
-// the misfits mean nothing.
+// Fits the given dishes to the pairs among them, and ignores all other pairs. Those pairs have to
+// link them all. This fails if the rounds run out so soon that even the misfits mean nothing.
 internal simd fn Matrix.fit(self, dishes: [Size], effort: Effort) -> Fit {
   claim if fails found { found is :not_settled | :out_of_range }
 
@@ -147,18 +149,40 @@ simd fn Matrix.balance(self, dishes: [Size], edit weights: [Row], effort: Effort
 simd fn Matrix.first_guess(self, dishes: [Size], weights: [Row]) -> Guess {
   var votes =
     List.filled(@group_count, Votes { re: [0.0; lanes], im: [0.0; lanes], power: [0.0; lanes] })
-  var gains = List<Complex>()
-  for dish in dishes {
+  var gains = List.filled(dishes.size, Complex { re: 0.0, im: 0.0 })
+  for at in @firmest_first(dishes) {
+    dish = dishes[at]
     weight = weights[dish / lanes][dish % lanes]
     (pull, stiffness) = weigh_votes(@row(dish), votes)
     toward = best_gain(pull, stiffness)
     direction = if toward.power() > 0.0 { toward } else { Complex { re: 1.0, im: 0.0 } }
     gain = direction.scaled(1.0 / (direction.power() * weight).sqrt())
     cast_vote(edit votes, dish, weight, gain)
-    gains.push(gain)
+    gains[at] = gain
   }
 
   Guess { gains, votes }
+}
+
+// The dishes' places in the list, ordered so that each is the one that should see the most with
+// those before it. A phase that came from faint pairs could be mere noise, and a few of those can
+// put an extra turn into a ring too.
+simd fn Matrix.firmest_first(self, dishes: [Size]) -> List<Size> {
+  var waiting: List<Size> = List.filled_by(dishes.size, at => at), order = List<Size>()
+  var powers = List.filled(dishes.size, 0.0), most = 0.0
+  for _ in dishes {
+    next = waiting.find_where(at => powers[at] * brighter >= most) else panic("one has the most")
+    placed = waiting.remove(next)
+    order.push(placed)
+    row = @row(dishes[placed])
+    most = 0.0
+    for at in waiting {
+      powers[at] += row[dishes[at] / lanes].predicted_power[dishes[at] % lanes]
+      if powers[at] > most { most = powers[at] }
+    }
+  }
+
+  order
 }
 
 // Improves the gains, and returns whether they settled.

@@ -268,10 +268,20 @@ fn best_weight(links: [Link], weights: [F64]) -> F64 {
     / links.sum(link => square(link.measured) * weights[link.other])
 }
 
-// Each dish starts at the phase that suits the dishes before it.
+fn power_with_started(links: [Link], gains: [Complex]) -> F64 {
+  links.sum(link => if square(gains[link.other]) > 0.0 { square(link.predicted) } else { 0.0 })
+}
+
+// Each dish starts at the phase that suits the dishes before it. The next to start is always the
+// one that should see the most with those.
 fn Search.best_gains(self, weights: [F64]) -> (List<Complex>, Bool) {
   var gains = List.filled(weights.size, Complex { re: 0.0, im: 0.0 })
-  for dish in @linked {
+  var waiting = copy @linked
+  while not waiting.is_empty() {
+    powers = waiting.map(dish => power_with_started(@links_of[dish], gains))
+    most = powers.max() else panic("a dish is waiting")
+    next = powers.find_where(power => 1.000001 * power >= most) else panic("one has the most")
+    dish = waiting.remove(next)
     phase = angle(best_gain(@links_of[dish], weights, gains))
     gains[dish] = polar(1.0 / weights[dish].sqrt(), phase)
   }
