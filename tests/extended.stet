@@ -71,6 +71,24 @@ pub fn laid_out(edit rng: Rng, layout: Layout, dish_count: Size, spacing: F64) -
   perfect(dishes, patch())
 }
 
+// Each dish is in the cluster with the given number, from 0 to 99. Two dishes of one cluster should
+// see 100 * flux + 1, and every other pair should see 1.
+pub fn clustered(clusters: [Int], flux: F64) -> Observation {
+  dishes = List.filled_by(clusters.size, dish => Position {
+    u: 100.0 * F64(clusters[dish]),
+    v: 15.0 * F64(clusters[..dish].count(each => each == clusters[dish])),
+    w: 0.0,
+  })
+
+  line = List.filled_by(100, k => Source { l: F64(k) / 10_000.0, m: 0.0, flux })
+  perfect(dishes, line + [Source { l: 0.0, m: 0.0, flux: 1.0 }])
+}
+
+// The first few of 64 dishes are one cluster, and each of the rest stands alone.
+pub fn core(core_size: Size, flux: F64) -> Observation {
+  clustered(List.filled_by(64, dish => max(dish - core_size + 1, 0)), flux)
+}
+
 // Gives a perfect observation noise of some root-mean-square size, and then drawn gains.
 pub fn roughen(edit rng: Rng, edit seen: Observation, noise: F64) {
   for edit gain in seen.gains {

@@ -2,7 +2,8 @@
 
 import dishcal { Calibration, Options }
 import random { Rng }
-import ./extended { Layout, ring }
+import ./extended { Layout, core, ring }
+import ./plain
 import ./simulation { Observation }
 
 // Whether just these dishes are faulty, and the rest have gains within a share of the true ones.
@@ -40,4 +41,26 @@ test "a sound array's gains are near the true ones, whatever the reference and o
   (seen, noise) = sound_array(edit rng, each(Layout.all))
   reference = rng.below(seen.dishes.size)
   expect is_right(seen.calibrate(Options { reference }), seen, 0.5 * noise)
+}
+
+// Dish 1's pair with dish x is turned by x squared radians. If it's dead, that pair's size is 1.
+fn with_dish_1_broken(take seen: Observation, is_dead: Bool) -> Observation {
+  for edit each in seen.measurements {
+    if each.first != 1 and each.second != 1 { continue }
+    turn = plain.polar(1.0, F64((each.first + each.second - 1).pow(2)))
+    each.value = if is_dead { turn } else { plain.multiply(each.value, turn) }
+  }
+
+  seen
+}
+
+test "a dish with scrambled phases can't hide behind its one bright pair" {
+  seen = with_dish_1_broken(core(2, each(0.29, 0.99)), is_dead: false)
+  expect is_right(seen.calibrate(), seen, 1e-8, faulty: [1])
+}
+
+test "a dead dish in a core costs no other dish" {
+  (core_size, flux, reference) = each((48, 0.49, 0), (48, 0.49, 63), (32, 0.29, 0), (3, 0.49, 0))
+  seen = with_dish_1_broken(core(core_size, flux), is_dead: true)
+  expect is_right(seen.calibrate(Options { reference }), seen, 1e-8, faulty: [1])
 }
