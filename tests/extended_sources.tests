@@ -1,10 +1,10 @@
 // Under an extended source, short pairs see far more than long ones, and the faintest mostly noise.
 
-import dishcal { Calibration, Options }
+import dishcal { Calibration, Options, Position, Source }
 import random { Rng }
 import ./extended { Layout, core, ring }
 import ./plain
-import ./simulation { Observation }
+import ./simulation { Fault, Observation }
 
 // Whether just these dishes are faulty, and the rest have gains within a share of the true ones.
 fn is_right(result: Calibration, seen: Observation, share: F64, faulty: [Int] = []) -> Bool {
@@ -63,4 +63,46 @@ test "a dead dish in a core costs no other dish" {
   (core_size, flux, reference) = each((48, 0.49, 0), (48, 0.49, 63), (32, 0.29, 0), (3, 0.49, 0))
   seen = with_dish_1_broken(core(core_size, flux), is_dead: true)
   expect is_right(seen.calibrate(Options { reference }), seen, 1e-8, faulty: [1])
+}
+
+type Shape = one_core | small_clusters | scattered
+
+// Every pair should see about 1 or more, and the brightest up to 100. The noise is at most 0.05.
+fn clear_array(edit rng: Rng, shape: Shape) -> Observation {
+  count = rng.between(32, 48)
+  var seen = match shape {
+    :one_core => {
+      size = rng.between(4, count - 1)
+      extended.clustered(List.filled_by(count, dish => max(dish - size + 1, 0)), rng.float())
+    }
+    :small_clusters => {
+      size = rng.between(2, 6)
+      extended.clustered(List.filled_by(count, dish => dish / size), 0.5 * rng.float())
+    }
+    :scattered => {
+      dishes = List.filled_by(count, _ => {
+        reach = if rng.chance(0.7) { 500.0 } else { 4000.0 }
+        Position { u: reach * rng.normal(), v: reach * rng.normal(), w: 0.0 }
+      })
+
+      extended.perfect(dishes, extended.patch() + [Source { l: 0.0, m: 0.0, flux: 1.0 }])
+    }
+  }
+
+  noise = if rng.chance(0.2) { 0.0 } else { 0.05 * rng.float() }
+  extended.roughen(edit rng, edit seen, noise)
+  seen
+}
+
+test "with every pair well above the noise, a broken dish is faulty and no other is" (
+  seed: u32,
+  shape: Shape,
+  fault: Fault,
+) {
+  var rng = random.new(seed)
+  var seen = clear_array(edit rng, shape)
+  all = List.filled_by(seen.dishes.size, dish => dish)
+  [broken, reference] = rng.sample(all, 2) else panic("too few dishes")
+  seen.break_dish(edit rng, broken, fault)
+  expect is_right(seen.calibrate(Options { reference }), seen, 0.05, faulty: [broken])
 }
