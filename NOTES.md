@@ -24,6 +24,7 @@ Here and below, the reference is the dish that the result names. Calling again m
 15. With `choose_reference`, the result is exactly that of a call with the option off and the chosen dish as `reference`. Without it, the result names `reference`.
 16. The chosen dish is solved, unless none of those tried would be.
 17. On a sound array with mild noise, solved gains are near the true ones, up to a common phase, whatever the reference and the order of the measurements.
+18. Under an extended source, in a large array whose pairs are all usable and well above the noise, one dead or scrambled dish is faulty, and no other is.
 
 ## Other rules
 - A pair has one number: one polarization, at one frequency and one moment. There are no weights.
@@ -37,6 +38,9 @@ Here and below, the reference is the dish that the result names. Calling again m
 - A chain may pass through a left-out dish, so `:no_chain` is only for a dish that has none even then. One that has a chain is `:too_few_partners` if it's left out, or if each of its chains has a left-out dish on it. The reference gets no exception, and if it's left out, the call succeeds with no dish solved.
 - The dishes that remain need a loop of an odd number of pairs among them, or they're all `:ambiguous`. In a line, a star or a square, every other dish could be twice as loud and the rest half as loud, with the same measurements.
 - A dish fits too badly to trust at a misfit of 0.3 or more, unless the caller changes `max_misfit`.
+- Whether to level the pairs, and the noise, are worked out afresh for each fit, from the usable pairs among its dishes. Copies of a pair count once for both.
+- The noise is a median over loops of four dishes, each of which is followed by its brightest partner that's left. So a leveled misfit can depend a little on how the dishes are numbered. With fewer than nine such loops, there's no leveled fit.
+- If the leveled fit shows a faulty dish, the ordinary one isn't made. The worst dish and its misfit then come from the leveled fit alone.
 - `:poor_fit` comes when half of the dishes in the first fit would be faulty. Left-out dishes don't count as faulty.
 - The reference is never switched unasked. If it's faulty, it's listed as faulty, and the rest have no chain.
 - A dish's rank comes from how many unflagged measurements it has with other dishes, usable or not, with each copy of a pair counted. Most come first, and then the lower number.

@@ -42,7 +42,8 @@ internal data Effort { tolerance: F64, max_rounds: Int, max_misfit: F64 }
 fn Effort.settled_step(self, round: Int) -> F64 { @tolerance / F64(round + 1) }
 
 // A dish's misfit is the root-mean-square error of its pairs as a share of their own size. It's 0
-// if the gains explain them fully, and 1 if they explain nothing.
+// if the gains explain them fully, and 1 if they explain nothing. Where some pairs should see far
+// more than others, it's also taken with the pairs leveled, and the larger one counts.
 pub data Solution { gain: Complex, misfit: F64 }
 
 // What to multiply the dish's signal by, which is 1 / gain.
@@ -59,6 +60,24 @@ internal inline fn misfit_of(unexplained: F64) -> F64 {
 
 // There's a solution for each of the dishes, in the same order. The reference comes first.
 internal data Fit { dishes: List<Size>, solutions: List<Solution>, has_settled: Bool }
+
+internal fn Fit.is_within(self, max_misfit: F64) -> Bool {
+  @solutions.all(each => each.misfit < max_misfit)
+}
+
+// Gives each dish its misfit from another fit of the same dishes, where that's larger.
+internal fn Fit.with_worse_misfits(self, other: Fit) -> Fit {
+  require other.dishes == @dishes
+
+  claim identical(result.dishes, @dishes)
+
+  var solutions = copy @solutions
+  for at, Solution { misfit, .. } in other.solutions {
+    if misfit > solutions[at].misfit { solutions[at].misfit = misfit }
+  }
+
+  Fit { ..self, solutions }
+}
 
 internal simd fn Matrix.of(halves: Sums, dish_count: Size) -> Matrix {
   group_count = halves.group_count

@@ -4,6 +4,7 @@ import ./chain_rules { are_fitted, are_still_open, are_the_kept, is_due, stay_fa
 import ./chains { are_the_linked, has_chain, has_odd_loop_among }
 import ./coarse { Coarse }
 import ./complex { Complex }
+import ./leveling
 import ./links
 import ./measurement { Measurement }
 import ./partners { Roster }
@@ -138,7 +139,7 @@ internal fn look_once(
   var inquiry = Inquiry.start(exact, prediction, options, proof_only(pairs))
   if not inquiry.is_over {
     finding = inquiry.quick_finding(exact) else {
-      inquiry.general_finding(inquiry.roster.kept_pairs(pairs), inquiry.matrix(exact))
+      inquiry.general_finding(inquiry.roster.kept_pairs(pairs), inquiry.matrix(exact), exact)
     }
 
     if inquiry.conclude_or_blame(finding) is some(culprit) { return :culprit(culprit) }
@@ -151,6 +152,7 @@ internal fn look_once(
 // A faulty dish makes its partners fit badly too, so only the worst dish is set aside each time,
 // and the rest are then solved afresh.
 type Inquiry {
+  prediction: read Prediction,
   options: Options,
   usable: ProofOnly<List<Measurement>>,
   verdicts: List<Verdict>,
@@ -198,6 +200,7 @@ fn Inquiry.start(
     roster.is_kept, verdicts, usable, options.reference,
   )
   Inquiry {
+    prediction,
     options,
     usable,
     verdicts,
@@ -232,12 +235,28 @@ fn Inquiry.quick_finding(self, exact: Sums) -> Finding? {
   proved require not @is_over, shows_pairs(exact, @usable, @verdicts.size)
 
   matrix = @coarse else return none
-  finding = try quick.examine(exact, matrix, @options)
+  finding = match leveling.level(exact, @prediction, @roster.is_kept) {
+    some(leveled) => try examine_both(leveled, exact, matrix, @options)
+    none => try quick.examine(exact, matrix, @options)
+  }
+
   if not links.confirms(finding, exact, @roster.is_kept, @options.reference, @usable) {
     return none
   }
 
   finding
+}
+
+// The leveled fit comes first, since a faulty dish can make the ordinary one blame sound dishes.
+fn examine_both(leveled: Sums, exact: Sums, matrix: Coarse, options: Options) -> Finding? {
+  claim if result is some(:culprit(culprit)) { culprit.misfit >= options.max_misfit }
+
+  first = try quick.examine(leveled, Coarse.of(leveled), options)
+  :fit(leveled_fit) = first else return first
+  if not leveled_fit.is_within(options.max_misfit) { return first }
+  second = try quick.examine(exact, matrix, options)
+  :fit(fit) = second else return second
+  :fit(fit.with_worse_misfits(leveled_fit))
 }
 
 // The general solver takes each look that the quick one gives up on.
@@ -260,7 +279,7 @@ fn Inquiry.finish(edit self, take pairs: List<Measurement>, exact: Sums) {
     }
 
     prove identical(pairs, pairs_among(earlier, @roster.is_kept))
-    finding = @general_finding(pairs, matrix)
+    finding = @general_finding(pairs, matrix, exact)
     spec before = @roster.is_kept
     @act_on(finding, exact)
     @go_on_quickly(exact)
@@ -279,12 +298,28 @@ fn Inquiry.matrix(self, exact: Sums) -> Matrix {
 }
 
 // Takes the usable pairs among the kept dishes.
-fn Inquiry.general_finding(self, pairs: [Measurement], matrix: Matrix) -> Finding {
+fn Inquiry.general_finding(self, pairs: [Measurement], matrix: Matrix, exact: Sums) -> Finding {
   proved require every pair in pairs { rules.has_real_dishes(pair, @verdicts.size) }
 
   linked = chains.follow(pairs, @verdicts.size, @options.reference)
   if not linked.has_odd_loop { return :ambiguous(linked.dishes) }
-  :fit(matrix.fit(linked.dishes, @options.effort()))
+  :fit(@general_fit(linked.dishes, matrix, exact))
+}
+
+// As with the quick solver, any leveled fit comes first.
+fn Inquiry.general_fit(self, dishes: [Size], matrix: Matrix, exact: Sums) -> Fit {
+  claim if succeeds { identical(result.dishes, dishes) }
+  claim if fails found { found is :not_settled | :out_of_range }
+
+  var is_fitted = List.filled(@verdicts.size, false)
+  for dish in dishes { is_fitted[dish] = true }
+  effort = @options.effort()
+  leveled = leveling.level(exact, @prediction, is_fitted) else return matrix.fit(dishes, effort)
+
+  // Only this fit's misfits are used, so it never has to wait for gains that are barely tied down.
+  leveled_fit = Matrix.of(leveled, @verdicts.size).fit(dishes, Effort { ..effort, max_misfit: 0.0 })
+  if not leveled_fit.is_within(@options.max_misfit) { return leveled_fit }
+  matrix.fit(dishes, effort).with_worse_misfits(leveled_fit)
 }
 
 // Sets one dish aside, or else gives all of the linked dishes their verdicts.

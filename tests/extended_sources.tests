@@ -27,9 +27,8 @@ test "a ring is solved though most of its pairs should see less than the noise" 
 }
 
 // Neighbors should see from 30 to 50, and the noise, which is returned too, is from 0.01 to 1.
-fn sound_array(edit rng: Rng, layout: Layout) -> (Observation, F64) {
-  (dish_count, spacing) = (rng.between(24, 40), 250.0 + 350.0 * rng.float())
-  var seen = extended.laid_out(edit rng, layout, dish_count, spacing)
+fn sound_array(edit rng: Rng, layout: Layout, count: Size) -> (Observation, F64) {
+  var seen = extended.laid_out(edit rng, layout, count, 250.0 + 350.0 * rng.float())
   noise = F64(0.01).pow(rng.float())
   extended.roughen(edit rng, edit seen, noise)
   if rng.chance(0.5) { rng.shuffle(edit seen.measurements) }
@@ -38,7 +37,7 @@ fn sound_array(edit rng: Rng, layout: Layout) -> (Observation, F64) {
 
 test "a sound array's gains are near the true ones, whatever the reference and order" (seed: u32) {
   var rng = random.new(seed)
-  (seen, noise) = sound_array(edit rng, each(Layout.all))
+  (seen, noise) = sound_array(edit rng, each(Layout.all), rng.between(24, 40))
   reference = rng.below(seen.dishes.size)
   expect is_right(seen.calibrate(Options { reference }), seen, 0.5 * noise)
 }
@@ -68,8 +67,7 @@ test "a dead dish in a core costs no other dish" {
 type Shape = one_core | small_clusters | scattered
 
 // Every pair should see about 1 or more, and the brightest up to 100. The noise is at most 0.05.
-fn clear_array(edit rng: Rng, shape: Shape) -> Observation {
-  count = rng.between(32, 48)
+fn clear_array(edit rng: Rng, shape: Shape, count: Size) -> Observation {
   var seen = match shape {
     :one_core => {
       size = rng.between(4, count - 1)
@@ -100,9 +98,39 @@ test "with every pair well above the noise, a broken dish is faulty and no other
   fault: Fault,
 ) {
   var rng = random.new(seed)
-  var seen = clear_array(edit rng, shape)
+  var seen = clear_array(edit rng, shape, rng.between(32, 48))
   all = List.filled_by(seen.dishes.size, dish => dish)
   [broken, reference] = rng.sample(all, 2) else panic("too few dishes")
   seen.break_dish(edit rng, broken, fault)
   expect is_right(seen.calibrate(Options { reference }), seen, 0.05, faulty: [broken])
+}
+
+test "where each pair should see the same, a misfit is the plain share of error" {
+  var seen = core(64, 0.29)
+  for edit each in seen.measurements {
+    if each.second == 63 and each.first < 21 { each.value = plain.scale(each.value, -1.0) }
+  }
+
+  // A gain of a third explains a ninth of the power.
+  expect seen.calibrate().dishes[63] is :faulty(misfit)
+    and misfit.is_near(F64(8.0 / 9.0).sqrt(), 0.003)
+}
+
+test "it matches the plain version with any flags, copies and fault" (
+  seed: u32,
+  fault: Fault?,
+  shape: Shape?,
+) {
+  var rng = random.new(seed)
+  var seen = if shape is some(kind) {
+    clear_array(edit rng, kind, rng.between(12, 24))
+  } else {
+    sound_array(edit rng, Layout.all[rng.below(3)], rng.between(12, 24)).0
+  }
+
+  if fault is some(kind) { seen.break_dish(edit rng, rng.below(seen.dishes.size), kind) }
+  seen.measurements.extend(rng.sample(seen.measurements, rng.below(20)))
+  flagged_share = 0.2 * rng.float()
+  seen.flag_where((_, _) => rng.chance(flagged_share))
+  expect seen.matches_plain(Options { reference: rng.below(seen.dishes.size), max_rounds: 2000 })
 }

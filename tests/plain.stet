@@ -1,7 +1,7 @@
 // The plain version, which follows the textbook formulas. It shares the package's data types, and
 // must call none of its code, not even its complex arithmetic.
 
-part plain_outliers
+part plain_leveling, plain_outliers
 
 import dishcal { Complex, Measurement, Options, Position, Problem, Solution, Source, Verdict }
 import math { tau }
@@ -153,18 +153,32 @@ fn judge(
   }
 
   links_of = List.filled_by(dish_count, dish => links.filter(link => link.dish == dish))
-  search = Search { linked, links_of, options, method }
-  (weights, have_weights_settled) = search.balanced_weights()
-  (gains, have_gains_settled) = search.best_gains(weights)
-  turn = polar(1.0, -angle(gains[options.reference]))
-  for dish in linked {
-    verdicts[dish] = :solved(Solution {
-      gain: multiply(gains[dish], turn),
-      misfit: misfit_of(search.links_of[dish], weights, gains),
-    })
+  var leveled_misfits = List.filled(dish_count, 0.0)
+  if leveled(linked, links_of) is some(scaled) {
+    // Nothing waits for these gains.
+    search = Search {
+      linked,
+      links_of: scaled,
+      options: Options { ..options, max_misfit: 0.0 },
+      method,
+    }
+
+    (solutions, has_settled) = search.solutions()
+    for at, dish in linked {
+      verdicts[dish] = :solved(solutions[at])
+      leveled_misfits[dish] = solutions[at].misfit
+    }
+
+    if worst_misfit(verdicts, options) is not none { return (verdicts, has_settled) }
   }
 
-  (verdicts, have_weights_settled and have_gains_settled)
+  (solutions, has_settled) = Search { linked, links_of, options, method }.solutions()
+  for at, dish in linked {
+    misfit = max(solutions[at].misfit, leveled_misfits[dish])
+    verdicts[dish] = :solved(Solution { ..solutions[at], misfit })
+  }
+
+  (verdicts, has_settled)
 }
 
 fn with_too_few_partners(links: [Link], dish_count: Size, min_partners: Int) -> Set<Int> {
@@ -238,6 +252,19 @@ fn linked_to(start: Int, links: [Link]) -> List<Int> {
 }
 
 type Search { linked: List<Int>, links_of: List<List<Link>>, options: Options, method: Method }
+
+// A solution for each linked dish, and whether the search settled.
+fn Search.solutions(self) -> (List<Solution>, Bool) {
+  (weights, have_weights_settled) = @balanced_weights()
+  (gains, have_gains_settled) = @best_gains(weights)
+  turn = polar(1.0, -angle(gains[@options.reference]))
+  solutions = @linked.map(dish => Solution {
+    gain: multiply(gains[dish], turn),
+    misfit: misfit_of(@links_of[dish], weights, gains),
+  })
+
+  (solutions, have_weights_settled and have_gains_settled)
+}
 
 // The weights with which each dish's measurements hold as much power as its predictions.
 fn Search.balanced_weights(self) -> (List<F64>, Bool) {
