@@ -1,7 +1,8 @@
 // Under an extended source, short pairs see far more than long ones, and the faintest mostly noise.
 
-import dishcal { Calibration, Options, Position, Source }
+import dishcal { Calibration, Complex, Options, Position, Source }
 import random { Rng }
+import ./by_hand
 import ./extended { Layout, core, ring }
 import ./plain
 import ./simulation { Fault, Observation }
@@ -133,4 +134,26 @@ test "it matches the plain version with any flags, copies and fault" (
   flagged_share = 0.2 * rng.float()
   seen.flag_where((_, _) => rng.chance(flagged_share))
   expect seen.matches_plain(Options { reference: rng.below(seen.dishes.size), max_rounds: 2000 })
+}
+
+test "the advised max_residual changes nothing in a clean ring" {
+  (dish_count, radius, noise, share) = each(
+    (64, 4000.0, 0.01, 0.004),
+    (32, 4000.0, 0.01, 0.004),
+    (128, 10_000.0, 0.01, 0.004),
+    (32, 3000.0, 0.1, 0.02),
+  )
+
+  seen = ring(dish_count, radius, noise)
+  result = seen.calibrate(Options { max_residual: 5.0 * noise })
+  expect is_right(result, seen, share) and result.outliers() == []
+  expect result == seen.calibrate()
+}
+
+test "a wild value in a ring is its only outlier" {
+  var seen = ring(64, 4000.0, 0.01)
+  wild = by_hand.place_of(seen.measurements, 5, 7)
+  seen.measurements[wild].value = Complex { re: 1000.0, im: 0.0 }
+  result = seen.calibrate(Options { max_residual: 0.05 })
+  expect is_right(result, seen, 0.004) and result.outliers() == [wild]
 }
