@@ -69,6 +69,14 @@ pub fn breach(seen: Observation, options: Options, result: Calibration) -> Breac
   none
 }
 
+// The size of the largest residual that a usable measurement has, if any has one.
+pub fn largest_residual(seen: Observation, result: Calibration) -> F64? {
+  prediction = dishcal.predict(seen.dishes, seen.sources, seen.frequency)
+  places = List.filled_by(seen.measurements.size, at => at)
+  usable = places.filter(at => is_usable(seen.measurements[at], prediction, seen.sources))
+  usable.filter_map(at => residual_size(result, at)).max()
+}
+
 fn residual_size(result: Calibration, at: Int) -> F64? {
   residual = try result.measurements[at].corrected?.residual
   residual.re.hypot(residual.im)

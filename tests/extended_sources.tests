@@ -2,6 +2,7 @@
 
 import dishcal { Calibration, Complex, Options, Position, Source }
 import random { Rng }
+import ./audit
 import ./by_hand
 import ./extended { Layout, core, ring }
 import ./plain
@@ -156,4 +157,47 @@ test "a wild value in a ring is its only outlier" {
   seen.measurements[wild].value = Complex { re: 1000.0, im: 0.0 }
   result = seen.calibrate(Options { max_residual: 0.05 })
   expect is_right(result, seen, 0.004) and result.outliers() == [wild]
+}
+
+test "a max_residual that's just over every residual changes nothing" (seed: u32, layout: Layout?) {
+  var rng = random.new(seed)
+  seen = if layout is some(kind) {
+    sound_array(edit rng, kind, rng.between(16, 32)).0
+  } else {
+    // A thin band is slow to settle even under point sources.
+    var band = simulation.observe(edit rng, 30, 2, noise: 0.2)
+    band.flag_where((first, second) => second - first > 2)
+    band
+  }
+
+  reference = rng.below(seen.dishes.size)
+  expected = seen.calibrate(Options { reference })
+  expect expected.faulty() == []
+  largest = audit.largest_residual(seen, expected) else panic("nothing was solved")
+  result = seen.calibrate(Options { reference, max_residual: 1.0001 * largest })
+  expect simulation.agree(result.dishes, expected.dishes) and result.outliers() == []
+}
+
+test "a wild value on any bright pair of a sound array is its only outlier" (
+  seed: u32,
+  layout: Layout,
+) {
+  var rng = random.new(seed)
+  var (seen, noise) = sound_array(edit rng, layout, rng.between(24, 32))
+  wild = hit_a_bright_pair(edit rng, edit seen)
+  options = Options { reference: rng.below(seen.dishes.size), max_residual: 5.0 * noise }
+  result = seen.calibrate(options)
+  expect is_right(result, seen, noise) and result.outliers() == [wild]
+}
+
+// Returns the place of the measurement.
+fn hit_a_bright_pair(edit rng: Rng, edit seen: Observation) -> Int {
+  places = List.filled_by(seen.measurements.size, at => at)
+  prediction = dishcal.predict(seen.dishes, seen.sources, seen.frequency)
+  sizes = seen.measurements.map(each => prediction.at(each.first, each.second).amplitude())
+  bright = places.filter(at => sizes[at] > 1.0)
+  place = bright[rng.below(bright.size)]
+  size = F64(10).pow(3.0 + 3.0 * rng.float())
+  seen.hit(edit rng, place, size)
+  place
 }
