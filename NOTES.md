@@ -25,6 +25,7 @@ Here and below, the reference is the dish that the result names. Calling again m
 16. The chosen dish is solved, unless none of those tried would be.
 17. On a sound array with mild noise, solved gains are near the true ones, up to a common phase, whatever the reference and the order of the measurements.
 18. Under an extended source, in a large array whose pairs are all usable and well above the noise, one dead or scrambled dish is faulty, and no other is.
+19. If a call finds no faulty dish, a `max_residual` that's above every usable measurement's residual changes no verdict or gain, beyond the tolerance, and gives no outlier.
 
 ## Other rules
 - A pair has one number: one polarization, at one frequency and one moment. There are no weights.

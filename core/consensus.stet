@@ -19,6 +19,9 @@ const dishes_to_search = 160
 // A gain is at rest when its votes' net pull is under this share of their say.
 const resting_pull = 0.02
 
+// A value is wild if it's over this many times the largest that `max_residual` would accept.
+const wildness = 10.0
+
 // A complex number, as the logarithm of its amplitude and a direction. In this form no value
 // overflows, and a dish's units change no distance.
 data Polar { level: F64, turn: Complex }
@@ -224,6 +227,17 @@ fn Search.suspects(self, max_residual: F64) -> List<Size> {
   }
 
   places
+}
+
+internal fn Consensus.has_wild_value(self, max_residual: F64) -> Bool {
+  for dish, gain in @gains {
+    for link in @links[dish] {
+      size = (link.cast(@gains).gain.level - gain.level).exp() * link.predicted_size
+      if size > wildness * (link.predicted_size + max_residual) { return true }
+    }
+  }
+
+  false
 }
 
 // The misfit that a dish has with all of its measurements, given its partners' rough gains.

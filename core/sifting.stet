@@ -19,8 +19,11 @@ import ./totals { shows_pairs }
 import ./verdicts { Culprit, FirstLook, Options, Verdict, look_once }
 
 // Wild values can keep a fit of all the measurements creeping for very long, so it gets no more
-// rounds than this.
+// rounds than this until the rough gains have shown that there are none.
 const trial_rounds = 200
+
+// The misfits of a fit that was cut short may still fall, by less than this.
+const misfit_doubt = 0.05
 
 // A measurement that has been let back in this often is borderline, and stays out the next time.
 const most_returns: u8 = 2
@@ -29,6 +32,9 @@ const most_returns: u8 = 2
 pub data Judgment { dishes: List<Verdict>, is_outlier: List<Bool> }
 
 type Sifted = culprit(Culprit) | judgment(Judgment)
+
+// Whether a fit of all of the pairs keeps to both limits. More rounds may tell, if it's undecided.
+type Trial = clean(List<Verdict>) | spoiled | undecided
 
 // Only the sums and the usable pairs are passed on, so nothing else here sees a flagged value.
 pub fn judge(measurements: [Measurement], prediction: Prediction, options: Options) -> Judgment {
@@ -141,13 +147,21 @@ fn sift(pairs: [Measurement], exact: Sums, prediction: Prediction, options: Opti
   claim if fails found { found is :not_settled | :out_of_range }
 
   var is_outlier = List.filled(pairs.size, false)
-  if fit_all(pairs, exact, prediction, options) is some(dishes) {
-    proof sifting_rules.without_marks_all_are_kept(pairs, is_outlier)
-    return :judgment(Judgment { dishes, is_outlier })
-  }
+  proof sifting_rules.without_marks_all_are_kept(pairs, is_outlier)
+  brief = Options { ..options, max_rounds: min(options.max_rounds, trial_rounds) }
+  trial = fit_all(pairs, exact, prediction, brief)
+  if trial is :clean(dishes) { return :judgment(Judgment { dishes, is_outlier }) }
 
   linked = linked_dishes(pairs, exact, prediction.dish_count, options)
   rough = Consensus(linked, pairs, prediction, options.max_residual)
+
+  // A clean array can be slow to settle too, and mustn't lose what only rough gains suspect.
+  if trial is :undecided
+      and not (rough.suspects.is_empty() or rough.has_wild_value(options.max_residual))
+      and fit_all(pairs, exact, prediction, options) is :clean(dishes) {
+    return :judgment(Judgment { dishes, is_outlier })
+  }
+
   for place in rough.suspects { is_outlier[place] = true }
 
   var is_linked = List.filled(prediction.dish_count, false)
@@ -188,16 +202,10 @@ fn sift(pairs: [Measurement], exact: Sums, prediction: Prediction, options: Opti
   }
 }
 
-// The verdicts from a fit of all of the pairs, if it soon shows that nothing needs to be set aside.
-fn fit_all(
-  pairs: [Measurement],
-  exact: Sums,
-  prediction: Prediction,
-  options: Options,
-) -> List<Verdict>? {
+fn fit_all(pairs: [Measurement], exact: Sums, prediction: Prediction, options: Options) -> Trial {
   proved require are_ready(pairs, exact, prediction, options)
 
-  claim if succeeds and result is some(dishes) {
+  claim if succeeds and result is :clean(dishes) {
     dishes.size == prediction.dish_count
       and are_a_sound_fit(dishes, pairs, options)
       and every pair in pairs {
@@ -205,16 +213,24 @@ fn fit_all(
       }
   }
 
-  claim if fails found { found is :not_settled | :out_of_range }
+  claim never fails
 
-  brief = Options { ..options, max_rounds: min(options.max_rounds, trial_rounds) }
-  look = look_once(pairs, exact, prediction, brief) catch :not_settled | :out_of_range {
-    return none
+  look = look_once(pairs, exact, prediction, options) catch problem {
+    return if problem is :not_settled { :undecided } else { :spoiled }
   }
 
-  :verdicts(dishes) = look else return none
-  calibrated = correcting.correct(pairs, dishes, prediction)
-  if calibrated.any(each => is_over(each, options.max_residual)) { none } else { dishes }
+  match look {
+    :culprit(culprit) => if culprit.misfit < options.max_misfit + misfit_doubt {
+      :undecided
+    } else {
+      :spoiled
+    }
+    :verdicts(dishes) => {
+      calibrated = correcting.correct(pairs, dishes, prediction)
+      is_spoiled = calibrated.any(each => is_over(each, options.max_residual))
+      if is_spoiled { :spoiled } else { :clean(dishes) }
+    }
+  }
 }
 
 // The dishes that a fit of all of the pairs takes in. The reference comes first.

@@ -36,11 +36,11 @@ fn calibrate_with_limit(
 type Sifting { links: [Link], dish_count: Size, options: Options, method: Method }
 
 fn Sifting.outcome(self) -> Outcome {
-  if @clean_fit() is some(verdicts) {
+  rough = @rough_gains()
+  if @clean_fit(rough.has_wild_value()) is some(verdicts) {
     return :answer(Answer { verdicts, outliers: [], reference: @options.reference })
   }
 
-  rough = @rough_gains()
   var outliers = rough.suspects()
   if rough.worst(rough.links_of, outliers) is some(blame) {
     own = rough.links_of[blame.dish]
@@ -86,10 +86,11 @@ fn Sifting.outcome(self) -> Outcome {
   }
 }
 
-// The verdicts from all of the links, if 200 rounds show that nothing is wrong.
-fn Sifting.clean_fit(self) -> List<Verdict>? {
-  brief = Options { ..@options, max_rounds: min(@options.max_rounds, 200) }
-  (verdicts, has_settled) = judge(@links, @dish_count, brief, @method) catch :not_settled {
+// The verdicts from all of the links, if nothing is wrong with them.
+fn Sifting.clean_fit(self, is_brief: Bool) -> List<Verdict>? {
+  max_rounds = if is_brief { min(@options.max_rounds, 200) } else { @options.max_rounds }
+  limited = Options { ..@options, max_rounds }
+  (verdicts, has_settled) = judge(@links, @dish_count, limited, @method) catch :not_settled {
     return none
   }
 
@@ -227,6 +228,14 @@ fn Rough.suspects(self) -> Set<Int> {
     own => own.filter(link => link.residual(gains[link.dish], gains[link.other]) > @limit)
   )
   Set.of(over.map(link => link.place))
+}
+
+fn Rough.has_wild_value(self) -> Bool {
+  gains = @gains()
+  @links_of.any(own => own.any(link => {
+    corrected = divide(divide(link.measured, gains[link.dish]), mirror(gains[link.other]))
+    square(corrected).sqrt() > 10.0 * (link.brightness() + @limit)
+  }))
 }
 
 fn Rough.misfit(self, dish: Int) -> F64 {
