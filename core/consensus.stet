@@ -5,9 +5,10 @@
 // kind of median of those votes. A vote that's far away pulls no harder for being farther.
 
 import ./complex { Complex }
+import ./leveling { contrast }
 import ./measurement { Measurement }
 import ./sky { Prediction }
-import ./solver
+import ./solver { brighter }
 
 // The most rounds to do, and the most steps to take toward one median. A full array needs a few.
 const patience = 50
@@ -48,7 +49,7 @@ inline fn Link.new(place: Size, pair: Measurement, predicted: Complex, max_resid
   vote = Vote {
     gain: Polar { level: (size / predicted_size).ln(), turn },
     slack: (max_residual / predicted_size).clamp(F64.epsilon(), 0.25),
-    say: (predicted_size / max_residual).clamp(F64.epsilon(), 1.0),
+    say: (predicted_size / max_residual).clamp(F64.epsilon(), 1.0).powi(2),
   }
 
   Link { place, partner: pair.second, predicted_size, vote }
@@ -81,7 +82,7 @@ internal fn Consensus.new(
   starts = dishes.sorted_by(dish => (-links[dish].size, dish))
   tries = starts.first_items(dishes_to_search.ceil_div(dishes.size)).map(start => {
     var search = Search { links, gains: List.filled(links.size, one) }
-    search.run(dishes, start)
+    search.run(Route.from(start, links))
     (search.suspects(max_residual), search.gains)
   })
 
@@ -117,51 +118,68 @@ fn links_among(
   links
 }
 
-// How many dishes are on each dish's shortest chain to the start, or 0 if it has none.
-fn depths_from(start: Size, links: [List<Link>]) -> List<Int> {
-  var depths = List.filled(links.size, 0)
-  depths[start] = 1
-  for depth in 1..links.size {
-    for dish, own in links {
-      if depths[dish] != depth { continue }
-      for link in own {
-        if depths[link.partner] == 0 { depths[link.partner] = depth + 1 }
+// The order in which gains spread from a start. Each dish has the opposite sign to that of its
+// brightest partner among those that were reached before it.
+type Route { order: List<Size>, signs: List<F64> }
+
+// Goes outward a layer at a time. A link may be mere noise, so it isn't followed while it's faint
+// beside another that leads to a new dish.
+fn Route.from(start: Size, links: [List<Link>]) -> Route {
+  var order = List<Size>(), layer: List<Size> = [start], is_reached = List.filled(links.size, false)
+  var signs = List.filled(links.size, 1.0), sizes = List.filled(links.size, 0.0)
+  for _ in links {
+    order.extend(layer)
+    for dish in layer { (is_reached[dish], sizes[dish]) = (true, 0.0) }
+    for dish in layer {
+      for Link { partner, predicted_size, .. } in links[dish] {
+        if is_reached[partner] or predicted_size <= sizes[partner] * brighter { continue }
+        (sizes[partner], signs[partner]) = (predicted_size, -signs[dish])
       }
     }
+
+    brightest = sizes.max() else panic("the start is a dish")
+    layer.clear()
+    for dish, size in sizes {
+      if size * contrast * brighter > brightest { layer.push(dish) }
+    }
+
+    if layer.is_empty() { break }
   }
 
-  depths
+  Route { order, signs }
 }
 
 type Search { links: [List<Link>], gains: List<Polar> }
 
-fn Search.run(edit self, dishes: [Size], start: Size) {
-  depths = depths_from(start, @links)
-  order = dishes.sorted_by(dish => (depths[dish], dish))
-  @spread(order, depths)
-  @close_odd_loops(depths)
+fn Search.run(edit self, route: Route) {
+  @spread(route)
+  @close_odd_loops(route.signs)
   for _ in 0..patience {
-    if not @improve(order) { break }
+    if not @improve(route.order) { break }
   }
 }
 
-// Gives each dish the median vote of its partners that are nearer to the start.
-fn Search.spread(edit self, order: [Size], depths: [Int]) {
-  for dish in order[1..] {
-    nearer = @links[dish].filter(link => depths[link.partner] < depths[dish])
-    first = nearer.min_by(link => link.partner) else panic("each dish has a chain")
-    @gains[dish] = median(nearer.map(link => link.cast(@gains)), first.cast(@gains).gain).gain
+// Gives each dish the median vote of its earlier partners that have the opposite sign.
+fn Search.spread(edit self, route: Route) {
+  var has_gain = List.filled(@gains.size, false)
+  has_gain[route.order[0]] = true
+  for dish in route.order[1..] {
+    earlier = @links[dish].filter(
+      link => has_gain[link.partner] and route.signs[link.partner] != route.signs[dish]
+    )
+    first = earlier.min_by(link => link.partner) else panic("each dish has a chain")
+    @gains[dish] = median(earlier.map(link => link.cast(@gains)), first.cast(@gains).gain).gain
+    has_gain[dish] = true
   }
 }
 
-// Spreading leaves the dishes at even depths too loud by some factor, and the rest too quiet by it.
-// Rounds would be slow to mend that in a thin array, so the pairs within a depth vote on it.
-fn Search.close_odd_loops(edit self, depths: [Int]) {
-  signs = depths.map(depth => if depth % 2 == 0 { 1.0 } else { -1.0 })
+// Spreading leaves the dishes of one sign too loud by some factor, and the rest too quiet by it.
+// Rounds would be slow to mend that in a thin array, so the pairs within a sign vote on it.
+fn Search.close_odd_loops(edit self, signs: [F64]) {
   var votes = List<Vote>()
   for dish, own in @links {
     for link in own {
-      if link.partner < dish or depths[link.partner] != depths[dish] { continue }
+      if link.partner < dish or signs[link.partner] != signs[dish] { continue }
       level = signs[dish] * (link.cast(@gains).gain.level - @gains[dish].level)
       votes.push(Vote { ..link.vote, gain: Polar { ..one, level } })
     }
@@ -215,18 +233,27 @@ fn median(votes: [Vote], start: Polar) -> Median {
   Median { gain, has_moved: stiffness * gain.distance(start) > least_pull }
 }
 
+// A rough gain is only as sharp as its dish's usual pair can make it, so a far brighter pair isn't
+// held to the limit yet. Once it was left out, the others could never fit it well enough to return.
 fn Search.suspects(self, max_residual: F64) -> List<Size> {
+  blurs = @links.map(own => mean_slack(own) / contrast)
   var places = List<Size>()
   for dish, gain in @gains {
     for link in @links[dish] {
       if link.partner < dish { continue }
       vote = link.cast(@gains).gain
-      error = vote.turn.scaled((vote.level - gain.level).exp()).minus(gain.turn)
-      if not (error.amplitude() * link.predicted_size <= max_residual) { places.push(link.place) }
+      error = vote.turn.scaled((vote.level - gain.level).exp()).minus(gain.turn).amplitude()
+      is_within = error * link.predicted_size <= max_residual
+        or error <= max(blurs[dish], blurs[link.partner])
+      if not is_within { places.push(link.place) }
     }
   }
 
   places
+}
+
+fn mean_slack(own: [Link]) -> F64 {
+  own.sum(link => link.vote.say * link.vote.slack) / own.sum(link => link.vote.say)
 }
 
 internal fn Consensus.has_wild_value(self, max_residual: F64) -> Bool {

@@ -190,6 +190,13 @@ test "a wild value on any bright pair of a sound array is its only outlier" (
   expect is_right(result, seen, noise) and result.outliers() == [wild]
 }
 
+test "it finds the plain version's outliers" (seed: u32, layout: Layout) {
+  var rng = random.new(seed)
+  var (seen, noise) = sound_array(edit rng, layout, rng.between(12, 20))
+  for _ in 0..rng.between(1, 3) { _ = hit_a_bright_pair(edit rng, edit seen) }
+  expect seen.matches_plain(Options { max_residual: 5.0 * noise, max_rounds: 2000 })
+}
+
 // Returns the place of the measurement.
 fn hit_a_bright_pair(edit rng: Rng, edit seen: Observation) -> Int {
   places = List.filled_by(seen.measurements.size, at => at)

@@ -145,23 +145,30 @@ fn Sifting.rough_gains(self) -> Rough {
 }
 
 fn Rough.search_from(edit self, start: Int) {
-  // Each layer of dishes takes its gains from the one before it.
-  var order: List<Int> = [start], layer: List<Int> = [start], signs = List.filled(@points.size, 0.0)
+  // Each layer takes its gains from the dishes before it. A dish joins once its brightest link to
+  // those is at least a fifth of the brightest that any has.
+  var order: List<Int> = [start], signs = List.filled(@points.size, 0.0)
   signs[start] = 1.0
   while order.size < @linked.size {
-    next = @linked.sorted()
-      .filter(dish => not order.has(dish) and @links_of[dish].any(link => layer.has(link.other)))
-    for dish in next {
-      back = @links_of[dish].filter(link => layer.has(link.other)).sorted_by(link => link.other)
-      @points[dish] = @median(back, back.map(link => @vote(link)), @vote(back[0])).0
-      signs[dish] = -signs[layer[0]]
+    var best = Map<Int, Link>()
+    for link in order.flat_map(dish => @links_of[dish].filter(each => signs[each.other] == 0.0)) {
+      to_beat = best.get(link.other)?.brightness() else 0.0
+      if link.brightness() > 1.000001 * to_beat { best[link.other] = link }
     }
 
-    order += next
-    layer = next
+    leads = best.values().sorted_by(link => link.other)
+    brightest = leads.map(link => link.brightness()).max() else panic("the rest are linked")
+    for lead in leads.filter(link => 5.000005 * link.brightness() > brightest) {
+      back = @links_of[lead.other]
+        .filter(link => signs[link.other] == signs[lead.dish])
+        .sorted_by(link => link.other)
+      @points[lead.other] = @median(back, back.map(link => @vote(link)), @vote(back[0])).0
+      signs[lead.other] = -signs[lead.dish]
+      order.push(lead.other)
+    }
   }
 
-  // The links within layers say how much louder every other layer should be.
+  // The links within each sign say how much louder the dishes of one should be.
   level_links = @links_of.flat_map(own => own.filter(link => signs[link.dish] == signs[link.other]))
   if not level_links.is_empty() {
     votes = level_links.map(
@@ -196,7 +203,7 @@ fn Rough.median(self, links: [Link], votes: [Point], start: Point) -> (Point, Bo
   shares = links.map(link => @limit / square(link.predicted).sqrt())
   says = List.filled_by(links.size, at => {
     copies = @links_of[links[at].dish].count(link => link.other == links[at].other)
-    min(1.0 / shares[at], 1.0) / F64(copies)
+    min(1.0 / shares[at], 1.0).powi(2) / F64(copies)
   })
 
   var center = start, least_step = 0.0
@@ -224,10 +231,20 @@ fn Rough.gains(self) -> List<Complex> {
 
 fn Rough.suspects(self) -> Set<Int> {
   gains = @gains()
-  over = @links_of.flat_map(
-    own => own.filter(link => link.residual(gains[link.dish], gains[link.other]) > @limit)
-  )
+  blurs = @links_of.map(own => @blur(own))
+  over = @links_of.flat_map(own => own.filter(link => {
+    allowed = max(@limit, link.brightness() * max(blurs[link.dish], blurs[link.other]))
+    link.residual(gains[link.dish], gains[link.other]) > allowed
+  }))
+
   Set.of(over.map(link => link.place))
+}
+
+// The share of itself by which any of a dish's measurements may be off without being a suspect.
+fn Rough.blur(self, own: [Link]) -> F64 {
+  shares = own.map(link => @limit / link.brightness())
+  shares.sum(share => min(share, 0.25) / max(share, 1.0).powi(2))
+    / shares.sum(share => 5.0 / max(share, 1.0).powi(2))
 }
 
 fn Rough.has_wild_value(self) -> Bool {
