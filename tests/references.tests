@@ -1,7 +1,8 @@
 // Small arrays whose right reference can be seen by eye.
 
-import dishcal { Calibration, Complex, Measurement, Options }
+import dishcal { Calibration, Complex, Measurement, Options, Position, Source }
 import ./by_hand { all_pairs, array_with, calibrate, letters, pair }
+import ./extended
 import ./simulation { is_near }
 
 const choosing = Options { choose_reference: true }
@@ -60,6 +61,26 @@ test "a flagged measurement has no say in the choice" {
   result = calibrate(9, with_dish_3_turned() + [flagged], choosing)
   expect result.reference == 0
   expect result.dishes == calibrate(9, with_dish_3_turned(), choosing).dishes
+}
+
+test "dishes that give only zeros don't use up the tries" {
+  var pairs = all_pairs(0, 63)
+  for edit each in pairs {
+    if each.second >= 59 { each.value.re = 0.0 }
+    if each.first <= 57 and each.second == each.first + 1 { each.flags = 1 }
+  }
+
+  result = calibrate(64, pairs, choosing)
+  expect result.reference == 0 and letters(result) == "1".repeat(59) + "nnnnn"
+}
+
+test "pairs that should see nothing don't raise a rank" {
+  dishes = [1, 3, 5, 0, 2, 4, 6, 8, 10].map(u => Position { u: F64(u), v: 0.0, w: 0.0 })
+  var seen = extended.perfect(dishes, [0.0, 0.5].map(l => Source { l, m: 0.0, flux: 1.0 }))
+  for edit each in seen.measurements { each.value = Complex { re: 2.0, im: 0.0 } }
+  result = seen.calibrate(choosing)
+  expect result.reference == 3 and letters(result) == "nnn111111"
+  expect seen.matches_plain(choosing)
 }
 
 test "a faulty dish is passed over" {
