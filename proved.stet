@@ -135,8 +135,8 @@ proof fn choosing_ignores_flagged(
   if options.choose_reference
       and (every name: OptionName { rules.is_in_range(name, options, prediction.dish_count) })
       and every each in a { rules.has_real_dishes(each, prediction.dish_count) } {
-    ranking.ignores_flagged(a, b, prediction.dish_count)
-    dishes = ranking.candidates(a, prediction.dish_count)
+    ranking.ignores_flagged(a, b, prediction)
+    dishes = ranking.candidates(a, prediction)
     the_candidates_are_tried(prediction, a, options, dishes)
     the_tries_ignore_flagged(prediction, a, b, options, dishes)
   }
@@ -150,7 +150,7 @@ proof fn the_candidates_are_tried(
 ) {
   require options.choose_reference
   require every name: OptionName { rules.is_in_range(name, options, prediction.dish_count) }
-  require identical(dishes, ranking.candidates(all, prediction.dish_count))
+  require identical(dishes, ranking.candidates(all, prediction))
 
   claim if choose(dishes, all, prediction, options) returns chosen {
     choosing.judge(all, prediction, options) returns own and identical(own, chosen)
@@ -274,7 +274,7 @@ pub proof fn the_first_solved_candidate_is_chosen(
 ) {
   require options.choose_reference, rules.is_good_input(all, options, prediction.dish_count)
 
-  spec candidates = ranking.candidates(all, prediction.dish_count)
+  spec candidates = ranking.candidates(all, prediction)
   claim if calibrate(prediction, all, options) returns found {
     if found.dishes[found.reference] is :solved(_) {
       any at, dish in candidates {

@@ -53,7 +53,7 @@ pub fn judge(measurements: [Measurement], prediction: Prediction, options: Optio
     fail problem
   }
 
-  candidates = ranking.candidates(measurements, prediction.dish_count)
+  candidates = ranking.candidates(measurements, prediction)
   choose(candidates, measurements, prediction, options)
 }
 

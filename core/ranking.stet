@@ -2,23 +2,33 @@
 
 import ./measurement { Measurement }
 import ./rules
+import ./sky { Prediction }
 
 const most_tries = 5
 
 // The dishes to try, best first.
-pub fn candidates(measurements: [Measurement], dish_count: Size) -> List<Int> {
-  require dish_count <= Size.max_items()
+pub fn candidates(measurements: [Measurement], prediction: Prediction) -> List<Int> {
+  require prediction.dish_count <= Size.max_items()
 
-  claim result.size == min(most_tries, dish_count)
-  claim every dish in result { 0 <= dish < dish_count }
-  claim if every each in measurements { rules.has_real_dishes(each, dish_count) } {
-    rules.are_the_candidates(result, measurements, dish_count)
+  claim result.size == min(most_tries, prediction.dish_count)
+  claim every dish in result { 0 <= dish < prediction.dish_count }
+
+  spec usable = rules.usable(measurements, prediction)
+  claim rules.are_the_candidates(result, usable, prediction.dish_count)
+
+  // No try is spent on a dish that has nothing usable, while one that has goes untried.
+  claim every dish in result {
+    every other in 0..prediction.dish_count {
+      result.has(other)
+        or rules.measurement_count(dish, usable) > 0
+        or rules.measurement_count(other, usable) == 0
+    }
   }
 
   claim never panics
   claim terminates
 
-  best_of(count_measurements(measurements, dish_count))
+  best_of(count_measurements(measurements, prediction.dish_count))
 }
 
 // The sort is stable, so a tie goes to the lower number.
@@ -59,14 +69,17 @@ fn count_measurements(measurements: [Measurement], dish_count: Size) -> List<Int
   counts
 }
 
-pub proof fn ignores_flagged(a: [Measurement], b: [Measurement], dish_count: Size) {
-  require dish_count <= Size.max_items()
+pub proof fn ignores_flagged(a: [Measurement], b: [Measurement], prediction: Prediction) {
+  require prediction.dish_count <= Size.max_items()
   require identical(rules.unflagged(a), rules.unflagged(b))
-  require every each in a { rules.has_real_dishes(each, dish_count) }
-  require every each in b { rules.has_real_dishes(each, dish_count) }
+  require every each in a { rules.has_real_dishes(each, prediction.dish_count) }
+  require every each in b { rules.has_real_dishes(each, prediction.dish_count) }
 
-  claim candidates(b, dish_count) returns _
-    and identical(candidates(a, dish_count), candidates(b, dish_count))
+  claim candidates(b, prediction) returns _
+    and identical(candidates(a, prediction), candidates(b, prediction))
 
-  prove identical(count_measurements(a, dish_count), count_measurements(b, dish_count))
+  prove identical(
+    count_measurements(a, prediction.dish_count),
+    count_measurements(b, prediction.dish_count),
+  )
 }

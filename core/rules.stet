@@ -150,22 +150,18 @@ pub spec fn standing(dish: Int, measurements: [Measurement]) -> Int {
   unflagged(measurements).count(pair => (pair.first == dish) != (pair.second == dish))
 }
 
-pub spec fn outranks(dish: Int, other: Int, measurements: [Measurement]) -> Bool {
-  (own, theirs) = (standing(dish, measurements), standing(other, measurements))
+pub spec fn outranks(dish: Int, other: Int, pairs: [Measurement]) -> Bool {
+  (own, theirs) = (measurement_count(dish, pairs), measurement_count(other, pairs))
   own > theirs or (own == theirs and dish < other)
 }
 
 // Whether these are the five dishes that rank highest, in order, or all of them if there are fewer.
-pub spec fn are_the_candidates(
-  dishes: [Int],
-  measurements: [Measurement],
-  dish_count: Int,
-) -> Bool {
+pub spec fn are_the_candidates(dishes: [Int], pairs: [Measurement], dish_count: Int) -> Bool {
   dishes.size == min(5, dish_count)
     and (every dish in dishes { 0 <= dish < dish_count })
-    and (every at in 1..dishes.size { outranks(dishes[at - 1], dishes[at], measurements) })
+    and (every at in 1..dishes.size { outranks(dishes[at - 1], dishes[at], pairs) })
     and every other in 0..dish_count {
-      dishes.has(other) or every dish in dishes { outranks(dish, other, measurements) }
+      dishes.has(other) or every dish in dishes { outranks(dish, other, pairs) }
     }
 }
 
