@@ -1,8 +1,7 @@
 # Notes
 
 ## Open questions
-- **Which measurements count toward a dish's rank for `choose_reference`?** The ticket counts all that it has with other dishes. We leave out the flagged ones, since they'd otherwise pick the reference, and so change every correction, against SPEC.md and rule 1.
-- **Should zeros and pairs that should see nothing be left out of the rank too?** We count them, as the ticket says, since no rule that must hold forbids it. But five dishes that give only unflagged zeros can then use up all five tries. Counting only usable measurements would stop that.
+None.
 
 ## Rules that must always hold
 Here and below, the reference is the dish that the result names. Calling again means with that dish as `reference`, and `choose_reference` off.
@@ -30,7 +29,7 @@ Here and below, the reference is the dish that the result names. Calling again m
 ## Other rules
 - A pair has one number: one polarization, at one frequency and one moment. There are no weights.
 - A pair is usable if it isn't flagged, joins two different dishes, measured something, and should see something.
-- A measurement of zero, or under about 1e-154, counts as missing, except in a dish's rank. So a dish that gives only zeros is unsolved, and one that gives only noise is faulty.
+- A measurement of zero, or under about 1e-154, counts as missing. So a dish that gives only zeros is unsolved, and one that gives only noise is faulty.
 - A pair should see something if its prediction is over 1e-4 of the sum of the fluxes' sizes, and over about 1e-154. With no sources, every dish is unsolved.
 - A measurement that's flagged or otherwise unusable is still corrected if both of its dishes were solved. No flag is ever added.
 - An unflagged value that's NaN, infinite or over about 1e154 fails the call. A flagged one may hold anything, but its dishes have to exist.
@@ -44,7 +43,7 @@ Here and below, the reference is the dish that the result names. Calling again m
 - If the leveled fit shows a faulty dish, the ordinary one isn't made. The worst dish and its misfit then come from the leveled fit alone.
 - `:poor_fit` comes when half of the dishes in the first fit would be faulty. Left-out dishes don't count as faulty.
 - The reference is never switched unasked. If it's faulty, it's listed as faulty, and the rest have no chain.
-- A dish's rank comes from how many unflagged measurements it has with other dishes, usable or not, with each copy of a pair counted. Most come first, and then the lower number.
+- A dish's rank comes from how many usable measurements it has, with each copy of a pair counted. Most come first, and then the lower number.
 - `choose_reference` tries at most five dishes, in the order of their ranks and each afresh, and chooses the first that's solved itself, or else the first of all. A try that fails fails the call, even if a later dish would have been solved.
 - Bad input is refused with the same problem whether `choose_reference` is on or off. That includes a `reference` that's out of range.
 - Without `max_residual`, only whole dishes are set aside. One wild value that nobody flagged costs one of its two dishes, which may be the reference.

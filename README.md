@@ -73,11 +73,10 @@ If the setting is too low, good measurements become outliers, and then sound dis
 
 In 3,000 simulations each, with 5% of a full array's pairs hit, every dish was solved and just the hits were outliers in 93% to 95% of the runs with 9 or 16 dishes, where chance often takes a dish over its quarter. That rose to 98% with 24, 99.8% with 32, and all of them with 64. Two dead dishes among those 64 were also told from the hits every time.
 
-**If you can't know which dishes are sound, set `choose_reference`.** The dishes are ranked by how many unflagged measurements each has with other dishes, most first. Each copy of a repeated pair counts, and in a tie the lower number comes first. They're tried as the reference in that order, each afresh, and the first that comes out solved itself is chosen. The result is exactly that of a call that names it, and "the reference" on this page then means that dish.
+**If you can't know which dishes are sound, set `choose_reference`.** The dishes are ranked by how many usable measurements each has, most first. Each copy of a repeated pair counts, and in a tie the lower number comes first. They're tried as the reference in that order, each afresh, and the first that comes out solved itself is chosen. The result is exactly that of a call that names it, and "the reference" on this page then means that dish.
 
 - **At most five dishes are tried.** If none of those is solved, the first is chosen and no dish is solved, even if a sixth would have been.
 - If a try fails, the call fails with that problem.
-- A measurement counts toward a rank even if it's unusable, so flag those of a dish that gives only zeros, or it may use up a try.
 - The choice doesn't look for the most solved dishes. If the array is in separate clusters, it may be in a small one.
 
 | Option | Default | |

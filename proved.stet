@@ -135,7 +135,9 @@ proof fn choosing_ignores_flagged(
   if options.choose_reference
       and (every name: OptionName { rules.is_in_range(name, options, prediction.dish_count) })
       and every each in a { rules.has_real_dishes(each, prediction.dish_count) } {
-    ranking.ignores_flagged(a, b, prediction)
+    only_unflagged_are_usable(prediction, a)
+    only_unflagged_are_usable(prediction, b)
+    ranking.ignores_unusable(a, b, prediction)
     dishes = ranking.candidates(a, prediction)
     the_candidates_are_tried(prediction, a, options, dishes)
     the_tries_ignore_flagged(prediction, a, b, options, dishes)

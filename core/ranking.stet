@@ -28,7 +28,7 @@ pub fn candidates(measurements: [Measurement], prediction: Prediction) -> List<I
   claim never panics
   claim terminates
 
-  best_of(count_measurements(measurements, prediction.dish_count))
+  best_of(count_usable(measurements, prediction))
 }
 
 // The sort is stable, so a tie goes to the lower number.
@@ -39,47 +39,39 @@ fn best_of(counts: [Int]) -> List<Int> {
   dishes
 }
 
-// How many measurements each dish has with other dishes. A flagged one can't count, since the
-// reference shapes every correction.
-fn count_measurements(measurements: [Measurement], dish_count: Size) -> List<Int> {
-  require dish_count <= Size.max_items()
+// How many usable measurements each dish has.
+fn count_usable(measurements: [Measurement], prediction: Prediction) -> List<Int> {
+  require prediction.dish_count <= Size.max_items()
 
-  claim result.size == dish_count
+  claim result.size == prediction.dish_count
   claim every count in result { 0 <= count <= measurements.size }
-  claim if every each in measurements { rules.has_real_dishes(each, dish_count) } {
-    every dish, count in result { count == rules.standing(dish, measurements) }
+  claim every dish, count in result {
+    count == rules.measurement_count(dish, rules.usable(measurements, prediction))
   }
 
   claim never panics
   claim terminates
 
-  var counts = List.filled(dish_count, 0)
+  var counts = List.filled(prediction.dish_count, 0)
   for at, each in measurements {
-    invariant if every pair in measurements { rules.has_real_dishes(pair, dish_count) } {
-      every dish, total in counts { total == rules.standing(dish, measurements[..at]) }
+    invariant every dish, count in counts {
+      count == rules.measurement_count(dish, rules.usable(measurements[..at], prediction))
     }
 
-    // The first try refuses a dish that doesn't exist.
-    if not each.is_within(dish_count) { continue }
-    count = Int((each.flags == 0) & (each.first != each.second))
-    counts[each.first] += count
-    counts[each.second] += count
+    if not each.is_usable(prediction) { continue }
+    counts[each.first] += 1
+    counts[each.second] += 1
   }
 
   counts
 }
 
-pub proof fn ignores_flagged(a: [Measurement], b: [Measurement], prediction: Prediction) {
+pub proof fn ignores_unusable(a: [Measurement], b: [Measurement], prediction: Prediction) {
   require prediction.dish_count <= Size.max_items()
-  require identical(rules.unflagged(a), rules.unflagged(b))
-  require every each in a { rules.has_real_dishes(each, prediction.dish_count) }
-  require every each in b { rules.has_real_dishes(each, prediction.dish_count) }
+  require identical(rules.usable(a, prediction), rules.usable(b, prediction))
 
   claim candidates(b, prediction) returns _
     and identical(candidates(a, prediction), candidates(b, prediction))
 
-  prove identical(
-    count_measurements(a, prediction.dish_count),
-    count_measurements(b, prediction.dish_count),
-  )
+  prove identical(count_usable(a, prediction), count_usable(b, prediction))
 }

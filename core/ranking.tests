@@ -30,4 +30,6 @@ test "a flagged measurement doesn't count, nor does a dish with itself or with n
   expect ranked([ignored], 4) == [0, 1, 2, 3]
 }
 
-test "an unflagged zero counts" { expect ranked([pair(2, 3, 0.0)], 4) == [2, 3, 0, 1] }
+test "a zero doesn't count, nor does a value that's too small to square" {
+  expect ranked([pair(2, 3, each(0.0, 1e-160))], 4) == [0, 1, 2, 3]
+}

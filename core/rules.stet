@@ -145,11 +145,6 @@ pub spec fn measurement_count(dish: Int, pairs: [Measurement]) -> Int {
   pairs.count(pair => pair.first == dish or pair.second == dish)
 }
 
-// How many unflagged measurements the dish has with other dishes.
-pub spec fn standing(dish: Int, measurements: [Measurement]) -> Int {
-  unflagged(measurements).count(pair => (pair.first == dish) != (pair.second == dish))
-}
-
 pub spec fn outranks(dish: Int, other: Int, pairs: [Measurement]) -> Bool {
   (own, theirs) = (measurement_count(dish, pairs), measurement_count(other, pairs))
   own > theirs or (own == theirs and dish < other)

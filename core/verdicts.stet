@@ -41,7 +41,7 @@ pub data Options {
   max_residual: F64 = F64.infinity(),
 
   // Whether to choose the reference, in place of `reference`. Up to five dishes are tried, starting
-  // with those that have the most unflagged measurements with others, until one comes out solved.
+  // with those that have the most usable measurements, until one comes out solved.
   choose_reference: Bool = false,
 }
 

@@ -71,7 +71,7 @@ pub fn calibrate(
   if not options.choose_reference { return calibrate_links(links, dishes.size, options, method) }
 
   var tried = List<Answer>()
-  for reference in ranked(dishes.size, measurements).first_items(5) {
+  for reference in ranked(dishes.size, links).first_items(5) {
     answer = calibrate_links(links, dishes.size, Options { ..options, reference }, method)
     if answer.verdicts[reference] is :solved(_) { return answer }
     tried.push(answer)
@@ -80,13 +80,9 @@ pub fn calibrate(
   tried[0]
 }
 
-fn ranked(dish_count: Size, measurements: [Measurement]) -> List<Int> {
-  unflagged = measurements.filter(each => each.flags == 0)
-  List
-    .filled_by(dish_count, dish => Int(dish))
-    .sorted_by(
-      dish => (-unflagged.count(each => (each.first == dish) != (each.second == dish)), dish)
-    )
+fn ranked(dish_count: Size, links: [Link]) -> List<Int> {
+  all = List.filled_by(dish_count, dish => Int(dish))
+  all.sorted_by(dish => (-links.count(link => link.dish == dish), dish))
 }
 
 fn calibrate_links(
