@@ -140,3 +140,12 @@ test "with too few pairs to show what's wild, a dish goes, but not the reference
   result = calibrate(6, pairs, strict)
   expect letters(result) == "11111f" and result.outliers() == []
 }
+
+test "a poor fit names max_residual among its suspects" {
+  pairs = array_with(4, [pair(1, 2, 10.0, 1.0), pair(2, 3, 10.0, 1.0), pair(1, 3, 10.0, -1.0)])
+  expect letters(calibrate(4, pairs, Options {})) == "1111"
+  expect calibrate(4, pairs, Options { max_residual: 0.1 }) fails problem
+    and problem == :poor_fit
+    and "{problem}"
+      == "half of the dishes would be faulty, so suspect the sources, the noise, max_misfit or max_residual"
+}
