@@ -21,7 +21,7 @@ Problem is Shown {
       :no_such_dish(at) => "measurement {at} names a dish that isn't in the list"
       :bad_measurement(at) => "measurement {at} isn't flagged, but is too large or not a number"
       :bad_option(option) => "the option {option.name} is outside its range"
-      :poor_fit => "half of the dishes reach max_misfit, so suspect the sources or the noise"
+      :poor_fit => "half of the dishes would be faulty, so suspect the sources, the noise, max_misfit or max_residual"
       :not_settled => "the gains were still moving after max_rounds rounds"
       :out_of_range => "the numbers are too large or too small for 64-bit floats to work with"
     }
