@@ -20,8 +20,9 @@ const dishes_to_search = 160
 // A gain is at rest when its votes' net pull is under this share of their say.
 const resting_pull = 0.02
 
-// A value is wild if it's over this many times the largest that `max_residual` would accept.
-const wildness = 10.0
+// A value is wild if it's over this many times the largest that `max_residual` would accept. Where
+// only noise closes the odd loops, rough gains can make a good value look ten times too large.
+const wildness = 30.0
 
 // A complex number, as the logarithm of its amplitude and a direction. In this form no value
 // overflows, and a dish's units change no distance.

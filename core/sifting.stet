@@ -22,9 +22,6 @@ import ./verdicts { Culprit, FirstLook, Options, Verdict, look_once }
 // rounds than this until the rough gains have shown that there are none.
 const trial_rounds = 200
 
-// The misfits of a fit that was cut short may still fall, by less than this.
-const misfit_doubt = 0.05
-
 // A measurement that has been let back in this often is borderline, and stays out the next time.
 const most_returns: u8 = 2
 
@@ -220,11 +217,7 @@ fn fit_all(pairs: [Measurement], exact: Sums, prediction: Prediction, options: O
   }
 
   match look {
-    :culprit(culprit) => if culprit.misfit < options.max_misfit + misfit_doubt {
-      :undecided
-    } else {
-      :spoiled
-    }
+    :culprit(culprit) => if culprit.has_settled { :spoiled } else { :undecided }
     :verdicts(dishes) => {
       calibrated = correcting.correct(pairs, dishes, prediction)
       is_spoiled = calibrated.any(each => is_over(each, options.max_residual))

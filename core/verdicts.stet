@@ -76,8 +76,9 @@ internal spec fn Finding.suits(self, pairs: [Measurement], reference: Int) -> Bo
   }
 }
 
-// The dish that fits worst, and the number of linked dishes that it's the worst of.
-internal data Culprit { dish: Size, misfit: F64, linked_count: Size }
+// The dish that fits worst, and the number of linked dishes that it's the worst of. If the search
+// hadn't settled, a longer one might have cleared it.
+internal data Culprit { dish: Size, misfit: F64, linked_count: Size, has_settled: Bool = true }
 
 // The solvers are given only the sums and the usable pairs, so they never see a flagged value.
 pub fn judge(
@@ -457,7 +458,12 @@ fn worst_of(fit: Fit, max_misfit: F64) -> Culprit? {
   var tied = List<Culprit>()
   for at, Solution { misfit, .. } in fit.solutions {
     if misfit >= max_misfit and misfit >= worst.misfit - tie_margin {
-      tied.push(Culprit { dish: fit.dishes[at], misfit, linked_count: fit.dishes.size })
+      tied.push(Culprit {
+        dish: fit.dishes[at],
+        misfit,
+        linked_count: fit.dishes.size,
+        has_settled: fit.has_settled,
+      })
     }
   }
 

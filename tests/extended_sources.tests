@@ -178,6 +178,28 @@ test "a max_residual that's just over every residual changes nothing" (seed: u32
   expect simulation.agree(result.dishes, expected.dishes) and result.outliers() == []
 }
 
+// A long random search found these, whose dishes have few pairs and units of their own. Rough gains
+// make a good value look large in the first two, and 200 rounds make the last look faulty.
+test "a max_residual over every residual changes nothing where a first look misleads" {
+  seed = each(2259, 3104, 3139)
+  var rng = random.new(seed)
+  layout = Layout.all[seed % 3]
+  _ = sound_array(edit rng, layout, rng.between(12, 40))  // That search drew this first.
+  var seen = extended.laid_out(edit rng, layout, rng.between(12, 40), 600.0 + 700.0 * rng.float())
+  extended.roughen(edit rng, edit seen, F64(seed % 17) * 0.03)
+  flagged_share = 0.6 * rng.float()
+  seen.flag_where((_, _) => rng.chance(flagged_share))
+  span = [0.0, 4.0, 30.0][rng.below(3)]
+  units = seen.dishes.map(_ => F64(10).pow(span * (rng.float() - 0.5)))
+  for edit each in seen.measurements {
+    each.value = plain.scale(each.value, units[each.first] * units[each.second])
+  }
+
+  expected = seen.calibrate()
+  largest = audit.largest_residual(seen, expected) else panic("nothing was solved")
+  expect seen.calibrate(Options { max_residual: 1.0001 * largest }) == expected
+}
+
 test "a wild value on any bright pair of a sound array is its only outlier" (
   seed: u32,
   layout: Layout,

@@ -251,7 +251,7 @@ fn Rough.has_wild_value(self) -> Bool {
   gains = @gains()
   @links_of.any(own => own.any(link => {
     corrected = divide(divide(link.measured, gains[link.dish]), mirror(gains[link.other]))
-    square(corrected).sqrt() > 10.0 * (link.brightness() + @limit)
+    square(corrected).sqrt() > 30.0 * (link.brightness() + @limit)
   }))
 }
 
