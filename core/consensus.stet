@@ -237,7 +237,7 @@ fn median(votes: [Vote], start: Polar) -> Median {
 // A rough gain is only as sharp as its dish's usual pair can make it, so a far brighter pair isn't
 // held to the limit yet. Once it was left out, the others could never fit it well enough to return.
 fn Search.suspects(self, max_residual: F64) -> List<Size> {
-  blurs = @links.map(own => mean_slack(own) / contrast)
+  blurs = @links.map(own => mean_slack(own) / 2.0)
   var places = List<Size>()
   for dish, gain in @gains {
     for link in @links[dish] {

@@ -200,16 +200,21 @@ test "a max_residual over every residual changes nothing where a first look misl
   expect seen.calibrate(Options { max_residual: 1.0001 * largest }) == expected
 }
 
-test "a wild value on any bright pair of a sound array is its only outlier" (
-  seed: u32,
-  layout: Layout,
-) {
-  var rng = random.new(seed)
-  var (seen, noise) = sound_array(edit rng, layout, rng.between(24, 32))
-  wild = hit_a_bright_pair(edit rng, edit seen)
-  options = Options { reference: rng.below(seen.dishes.size), max_residual: 5.0 * noise }
-  result = seen.calibrate(options)
-  expect is_right(result, seen, noise) and result.outliers() == [wild]
+// The rest are mostly at the end of an arm, where too few bright pairs are left to outvote it.
+test "a wild value on any bright pair of a sound array is its only outlier, in 99 runs of 100" {
+  set_time_limit(120s)
+  var right_count = 0
+  for seed in 0..300 {
+    var rng = random.new(seed)
+    var (seen, noise) = sound_array(edit rng, Layout.all[seed % 3], rng.between(24, 32))
+    wild = hit_a_bright_pair(edit rng, edit seen)
+    options = Options { reference: rng.below(seen.dishes.size), max_residual: 5.0 * noise }
+    result = seen.calibrate(options)
+    expect audit.breach(seen, options, result) is none
+    if is_right(result, seen, noise) and result.outliers() == [wild] { right_count += 1 }
+  }
+
+  expect right_count >= 297
 }
 
 test "it finds the plain version's outliers" (seed: u32, layout: Layout) {

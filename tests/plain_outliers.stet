@@ -198,14 +198,15 @@ fn Rough.vote(self, link: Link) -> Point {
   point_at(level, angle(link.measured) - angle(link.predicted) + phase_of(theirs))
 }
 
+fn Rough.say(self, link: Link) -> F64 {
+  copies = @links_of[link.dish].count(each => each.other == link.other)
+  min(link.brightness() / @limit, 1.0).powi(2) / F64(copies)
+}
+
 // Returns Huber's estimate from the links' votes, and whether that's far from the start.
 fn Rough.median(self, links: [Link], votes: [Point], start: Point) -> (Point, Bool) {
   shares = links.map(link => @limit / square(link.predicted).sqrt())
-  says = List.filled_by(links.size, at => {
-    copies = @links_of[links[at].dish].count(link => link.other == links[at].other)
-    min(1.0 / shares[at], 1.0).powi(2) / F64(copies)
-  })
-
+  says = links.map(link => @say(link))
   var center = start, least_step = 0.0
   for _ in 0..50 {
     weights = List.filled_by(
@@ -242,9 +243,8 @@ fn Rough.suspects(self) -> Set<Int> {
 
 // The share of itself by which any of a dish's measurements may be off without being a suspect.
 fn Rough.blur(self, own: [Link]) -> F64 {
-  shares = own.map(link => @limit / link.brightness())
-  shares.sum(share => min(share, 0.25) / max(share, 1.0).powi(2))
-    / shares.sum(share => 5.0 / max(share, 1.0).powi(2))
+  own.sum(link => @say(link) * min(@limit / link.brightness(), 0.25))
+    / own.sum(link => 2.0 * @say(link))
 }
 
 fn Rough.has_wild_value(self) -> Bool {
