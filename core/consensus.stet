@@ -20,9 +20,11 @@ const dishes_to_search = 160
 // A gain is at rest when its votes' net pull is under this share of their say.
 const resting_pull = 0.02
 
-// A value is wild if it's over this many times the largest that `max_residual` would accept. Where
-// only noise closes the odd loops, rough gains can make a good value look ten times too large.
+// A value is wild if it's over this many times the largest that `max_residual` would accept.
 const wildness = 30.0
+
+// Where only noise closes the odd loops, rough gains can make a faint pair's noise look far larger.
+const faint_wildness = 1000.0
 
 // A complex number, as the logarithm of its amplitude and a direction. In this form no value
 // overflows, and a dish's units change no distance.
@@ -258,10 +260,13 @@ fn mean_slack(own: [Link]) -> F64 {
 }
 
 internal fn Consensus.has_wild_value(self, max_residual: F64) -> Bool {
-  for dish, gain in @gains {
-    for link in @links[dish] {
-      size = (link.cast(@gains).gain.level - gain.level).exp() * link.predicted_size
-      if size > wildness * (link.predicted_size + max_residual) { return true }
+  for dish, own in @links {
+    brightest = own.map(link => link.predicted_size).max() else continue
+    faint = min(max_residual, brightest / contrast)
+    for link in own {
+      size = (link.cast(@gains).gain.level - @gains[dish].level).exp() * link.predicted_size
+      factor = if link.predicted_size < faint { faint_wildness } else { wildness }
+      if size > factor * (link.predicted_size + max_residual) { return true }
     }
   }
 

@@ -179,9 +179,9 @@ test "a max_residual that's just over every residual changes nothing" (seed: u32
 }
 
 // A long random search found these, whose dishes have few pairs and units of their own. Rough gains
-// make a good value look large in the first two, and 200 rounds make the last look faulty.
+// make a good value look large in the first three, and 200 rounds make the last look faulty.
 test "a max_residual over every residual changes nothing where a first look misleads" {
-  seed = each(2259, 3104, 3139)
+  seed = each(2259, 3104, 5574, 3139)
   var rng = random.new(seed)
   layout = Layout.all[seed % 3]
   _ = sound_array(edit rng, layout, rng.between(12, 40))  // That search drew this first.

@@ -251,7 +251,9 @@ fn Rough.has_wild_value(self) -> Bool {
   gains = @gains()
   @links_of.any(own => own.any(link => {
     corrected = divide(divide(link.measured, gains[link.dish]), mirror(gains[link.other]))
-    square(corrected).sqrt() > 30.0 * (link.brightness() + @limit)
+    is_faint =
+      link.brightness() < @limit and own.any(each => each.brightness() > 5.0 * link.brightness())
+    square(corrected).sqrt() > (if is_faint { 1000.0 } else { 30.0 }) * (link.brightness() + @limit)
   }))
 }
 
