@@ -3,6 +3,7 @@
 import dishcal { Options }
 import random
 import extra/timing
+import ../tests/extended
 import ../tests/simulation { Observation, frequency }
 
 // This is five times the noise, whose two parts are each 0.2.
@@ -85,8 +86,40 @@ fn times(
   report.text()
 }
 
+// Times 64 dishes under an extended source, and returns whether the answers were right.
+fn run_extended() -> Bool {
+  var rng = random.new(1)
+  ring = extended.ring(64, 4000.0, 0.01)
+  var spoiled = copy ring, core = extended.core(48, 0.49)
+  spoiled.hit(edit rng, 1, 1000.0)
+  extended.roughen(edit rng, edit core, 0.01)
+  core.break_dish(edit rng, 1, :only_hiss)
+  limited = Options { max_residual: 0.05 }
+
+  cases = [
+    ("ring", ring, Options {}),
+    ("ring, max_residual", ring, limited),
+    ("ring, max_residual, 1 hit", spoiled, limited),
+    ("core, 1 faulty", core, Options {}),
+  ]
+
+  report = timing.run(timing.Options { time_per_case: 300ms, rounds: 15 }, (edit bench) => {
+    for (name, seen, options) in cases {
+      prediction = dishcal.predict(seen.dishes, seen.sources, seen.frequency)
+      inputs = timing.inputs([seen.measurements])
+      bench.time(name, inputs, each => dishcal.calibrate(prediction, each, options))
+    }
+  })
+
+  Console.print("An extended source: 64 dishes\n{report.text()}\n")
+  ring.calibrate(limited) == ring.calibrate()
+    and spoiled.calibrate(limited).outliers() == [1]
+    and core.calibrate().faulty() == [1]
+    and cases.all(((_, seen, options)) => seen.matches_plain(options))
+}
+
 fn main() -> u8 {
-  are_right = [run("MeerKAT", 64, 1000), run("SKA-Mid", 197, 10_000)]
+  are_right = [run("MeerKAT", 64, 1000), run("SKA-Mid", 197, 10_000), run_extended()]
   if are_right.has(false) {
     Log.line("the package's answers were wrong")
     return 1
