@@ -1,7 +1,7 @@
 # Notes
 
 ## Open questions
-None.
+- **May rule 19 have one exception, for speed?** With `max_residual`, the fit of all the measurements is given up after 200 rounds if it hasn't settled and the rough gains make some value over 30 times as large as the limit allows, or 1,000 times on a faint pair. Without that, one wild value would use up `max_rounds`. Rough gains that are that wrong on a clean array would break the rule. We know of no such array.
 
 ## Rules that must always hold
 Here and below, the reference is the dish that the result names. Calling again means with that dish as `reference`, and `choose_reference` off.

@@ -54,6 +54,14 @@ demo/main.stet is a larger example, with noise and a broken dish. Build it with 
 
 A dish's *misfit* is the root-mean-square error of its pairs as a share of their size, from 0 to 1. While any reaches `max_misfit`, the worst dish is set aside as faulty and the rest are solved again.
 
+**Where some pairs should see far more than others, a misfit is also taken with the pairs leveled, and the larger one counts.** Otherwise a few bright pairs would decide it. Leveling scales the pairs so that each counts alike, except that one fades out if it should see under 20 times the noise, and isn't a dish's brightest. It's done when most of some dish's pairs should see under a fifth of what the array's brightest does, as they do under an extended source. The leveled pairs get a fit of their own, which is judged first and shapes no gain.
+
+An extended source has these limits:
+- **A dense core under an extended source often fails with `:not_settled`, even without noise.** Its bright pairs leave the gains barely tied to those of the outer dishes.
+- Leveling tells the noise from loops of four dishes. That takes twelve dishes with all of their pairs, or more if some are unusable, and no more than about a sixth of them broken. With fewer loops nothing is leveled, so a broken dish may be trusted, or sound ones blamed.
+- That can also happen to a dish with only a few pairs above the noise. In 900 simulations each, of 24 to 80 dishes with one dead or scrambled, just that one was faulty in all of them when every pair saw 100 times the noise, in all but one at 10 times, and in all but five at 5 times.
+- A usable pair may hold mostly noise. If only such pairs join a dish or a cluster to the rest, or close the odd loops, the gains that they decide are as wrong as they are, and no misfit need show it. Heavy noise can also leave several locally best fits. The search starts from the brightest pairs, and isn't sure to find the best.
+
 A misfit isn't an error bar. A dish with few pairs fits well whatever it measures, and its partners can get the blame. In 3,000 simulations each, with two broken dishes and a tenth of the pairs flagged, exactly those two were listed in 89% of the runs with 8 dishes, 99.6% with 12, and all of them with 16, 24 or 64. With one broken dish among 64 and nine pairs in ten flagged, it got a correction in 3% of the runs.
 
 **For a large array, set `min_partners` to 4.** A dish's *partners* are the other dishes with which it shares a usable pair. A dish with fewer than `min_partners` of them, not counting faulty or left-out ones, is left out. It's unsolved as `:too_few_partners`, as is a dish that's only linked through left-out ones. A dish with no chain to the reference at all is still `:no_chain`.
@@ -66,10 +74,11 @@ At most a quarter of a solved dish's usable measurements with solved dishes may 
 
 If the setting is too low, good measurements become outliers, and then sound dishes become faulty. With 64 dishes, twice the noise cost 2% of the measurements, and 1.2 times the noise cost 20 dishes. At the noise or below, the reference is found faulty or the call fails with `:poor_fit`. If it's too high, interference under it stays in the fit, and can still cost a dish.
 
-**With few pairs, the majority is believed, and it can be wrong.** If a fit of all the measurements settles within 200 rounds and keeps to both limits, it stands. Otherwise each dish starts from the gain that most of its partners agree on, and the measurements that disagree are the first to go. The dish that's furthest over its quarter is blamed first. So:
+**With few pairs, the majority is believed, and it can be wrong.** If a fit of all the measurements keeps to both limits, it stands, so a `max_residual` over every residual changes nothing. Otherwise each dish starts from the gain that most of its partners agree on, and the measurements that disagree are the first to go. The dish that's furthest over its quarter is blamed first. So:
 - A dish with fewer than four measurements can't lose any, and one wild value still costs a dish.
 - A wild value that no other pair contradicts, such as the only link to a dish or a cluster, goes unnoticed and spoils their gains. Of two such links that disagree, or two odd loops, the wild one may be believed.
 - The search isn't sure to find the answer with the fewest outliers. When dishes have only about six partners, it sometimes blames a sound one.
+- Under an extended source, only the pairs above the noise can outvote a wild value. In 8,000 rings, grids and three-armed arrays of 24 to 32 dishes, one wild value cost a good measurement, a dish or the call in 0.6%.
 
 In 3,000 simulations each, with 5% of a full array's pairs hit, every dish was solved and just the hits were outliers in 93% to 95% of the runs with 9 or 16 dishes, where chance often takes a dish over its quarter. That rose to 98% with 24, 99.8% with 32, and all of them with 64. Two dead dishes among those 64 were also told from the hits every time.
 
@@ -110,15 +119,19 @@ These times for `calibrate` come from bench/main.stet, on a slower and busier In
 | 64 dishes | 0.031 ms | 0.047 ms | 1.3 ms | 3.3 ms |
 | 197 dishes | 0.46 ms | 0.80 ms | 13 ms | 47 ms |
 
+Under an extended source, a call may make two fits, and need a thousand rounds or more. With 64 dishes on the Xeon, a ring takes 5 ms, or 7 ms with `max_residual`, and a core with a dead dish takes 0.08 ms. With 4,096 dishes and one dead, a call took 6 s.
+
 Each faulty dish starts the search for outliers again, which adds 10 to 15 ms with 197 dishes. So a `max_residual` that's too low can take a third of a second there.
 
-With `choose_reference`, a call whose first dish is solved takes up to a fifth longer than one that names it, or 1.4 times as long with 31 copies of each pair. A try that finds its reference faulty can cost several ordinary calls. With the first four dishes dead, a call on the EPYC took 0.6 ms with 64 dishes, 2.3 ms with 197 and 4.4 s with 4,096.
+With `choose_reference`, a call whose first dish is solved takes up to a fifth longer than one that names it, or 1.5 times as long with 31 copies of each pair. A try that finds its reference faulty can cost several ordinary calls. With the first four dishes dead, a call on the EPYC took 0.6 ms with 64 dishes, 2.3 ms with 197 and 4.4 s with 4,096.
 
 `calibrate` runs on the calling thread, so give separate frequencies to separate threads if you have cores to spare. It's fastest when the measurements come as (0, 1), (0, 2) and so on, with bad ones flagged and not left out.
 
 It has two solvers, and chooses for itself. The quick one needs at least 16 dishes, with a good share of their pairs and more signal than noise. It does most of its rounds in 32-bit floats, so fluxes and measurements should be between about 1e-7 and 1e15, and it corrects its answer in 64-bit ones. Anything else goes to the general solver, which takes three to eight times as long on a full array. So does a `max_rounds` under 200 or a `tolerance` under 1e-12.
 
 Memory grows with the square of the number of dishes. A run with 4,096 dishes and 2,000 sources took 1 s and 1.0 GB. With `max_residual` and 5% of the pairs hit, that many dishes took 27 s and 3 GB on the Xeon. Without it, flag strong interference first: an unflagged value 100,000 times too large is isolated, but can use up `max_rounds` on the way, which takes about half a second for each such value with 197 dishes.
+
+**With thousands of dishes, a call can take a minute or more** if there are dead dishes under `max_residual`, or a wild value without it.
 
 ## What's proved
 These are about the public `calibrate`, whichever solver it uses. The claims are in dishcal.stet, proved.stet and core/ranking.stet.
@@ -132,7 +145,7 @@ A measurement is *usable* if it isn't flagged, joins two different dishes, isn't
 **The reference**
 - Every result names a dish that exists, which is `reference` unless `choose_reference` is on.
 - A result is the same, to the bit, as that of a call with `choose_reference` off and that dish as `reference`.
-- The dishes to try are the five that rank highest, in order, or all of them if there are fewer.
+- The dishes to try are the five that rank highest by their usable measurements, in order, or all of them if there are fewer.
 - The chosen dish is the first of those that comes out solved when it's the reference. If none does, it's the one that ranks highest.
 - If a try fails before a dish has been chosen, the call fails with that problem. Good input fails in no other way.
 
@@ -163,7 +176,7 @@ A measurement is *usable* if it isn't flagged, joins two different dishes, isn't
 - No call runs forever.
 
 ### Where the proofs stop
-- They don't say that a gain or a misfit has the right value, and so they don't say which dishes are faulty. A version that always blamed the reference, or always failed with `:not_settled`, would keep them all. Where some pairs should see tens of times as much as others, the wrong dishes can indeed be blamed or trusted, even with no pair missing (see REVIEWS.md).
+- They don't say that a gain or a misfit has the right value, and so they don't say which dishes are faulty. A version that always blamed the reference, or always failed with `:not_settled`, would keep them all.
 - They don't say that an outlier deserves to be one, or that outliers and faulty dishes have no effect on the gains.
 - They don't say that the solvers, or the search for outliers, never panic.
 - They don't say that the predictions are right. They take them as `Prediction.at` gives them, both for residuals and to tell which pairs are usable.
@@ -173,7 +186,7 @@ A measurement is *usable* if it isn't flagged, joins two different dishes, isn't
 - That the quick solver is right about which dishes are linked, and that they have an odd loop. Otherwise the general solver decides. The rules about chains rest on the proofs of that check and of the general solver's search for chains.
 
 ## What's only tested
-- **Corrections match the plain version's to one part in a million,** with the default tolerance and however faint the usable pairs, and the reference, verdicts and outliers are the same. The plain version (tests/plain.stet) takes a sine for each pair and source, follows the general solver's method one number at a time, and shares no code with the package. The two are compared on random arrays with noise, flags, faults, wild values, faint pairs, any `min_partners` and a range of `max_residual`, and at both sizes in the table on the real vector instructions. The two may differ in these cases:
+- **Corrections match the plain version's to one part in a million,** with the default tolerance and however faint the usable pairs, and the reference, verdicts and outliers are the same. The plain version (tests/plain.stet) takes a sine for each pair and source, follows the general solver's method one number at a time, and shares no code with the package. The two are compared on random arrays with noise, flags, faults, wild values, faint pairs, extended sources, any `min_partners` and a range of `max_residual`, and at both sizes in the table on the real vector instructions. The two may differ in these cases:
   - Noise keeps a search from settling, or a misfit or a residual is within rounding of its limit. Rounding can then decide what's set aside.
   - Wild values are over about 1e60, where the plain version can overflow.
   - Phases are very large. Both versions round one to about 1e-16 of its size, and on the faintest pairs that reaches one part in a million at about 100,000 turns.
@@ -181,6 +194,8 @@ A measurement is *usable* if it isn't flagged, joins two different dishes, isn't
 - That textbook StEFCal finds the same corrections, on random arrays without faults and on the full-size ones with them. Faults can leave several locally best fits, and then StEFCal may end at a different one. Neither method is sure to find the best.
 - The predictions, that no dish's position spoils another pair's, and that the number of cores changes no answer.
 - That the true gains are found, that the right dishes are set aside, and that the rest then come out just as if those had been flagged.
+- That under an extended source, a sound array with mild noise gets gains near the true ones, with any reference and order. And that one dead or scrambled dish is the only faulty one, in a large array whose pairs are all well above the noise.
+- That a `max_residual` over every usable measurement's residual changes nothing, if no dish is faulty.
 - That flagging the outliers and the faulty dishes' measurements, and calling again without `max_residual`, solves the same dishes with the same gains.
 - That the right measurements are outliers, that one within the limit only stays out if it's borderline, and that a faulty reference leaves none.
 - That gains which only faint pairs tie down are within the tolerance, or else the call fails.

@@ -1,5 +1,7 @@
 # Reviews
 
+Bugs 1 to 4 below have since been mended, as has the ranking of dishes that give only zeros.
+
 ## 2027-01-08, at 8d59b9e
 
 I called the package from programs of my own, mostly on input built from known gains.
