@@ -58,7 +58,7 @@ A dish's *misfit* is the root-mean-square error of its pairs as a share of their
 
 An extended source has these limits:
 - **A dense core under an extended source often fails with `:not_settled`, even without noise.** Its bright pairs leave the gains barely tied to those of the outer dishes.
-- Leveling tells the noise from loops of four dishes. That takes twelve dishes with all of their pairs, or more if some are unusable, and no more than about a sixth of them broken. With fewer loops nothing is leveled, so a broken dish may be trusted, or sound ones blamed.
+- Leveling tells the noise from loops of four dishes. That takes twelve dishes with all of their pairs, or more if some are unusable, and no more than about an eighth of them broken. Otherwise a broken dish may be trusted, or sound ones blamed.
 - That can also happen to a dish with only a few pairs above the noise. In 900 simulations each, of 24 to 80 dishes with one dead or scrambled, just that one was faulty in all of them when every pair saw 100 times the noise, in all but one at 10 times, and in all but five at 5 times.
 - A usable pair may hold mostly noise. If only such pairs join a dish or a cluster to the rest, or close the odd loops, the gains that they decide are as wrong as they are, and no misfit need show it. Heavy noise can also leave several locally best fits. The search starts from the brightest pairs, and isn't sure to find the best.
 
