@@ -135,6 +135,7 @@ proof fn choosing_ignores_flagged(
   if options.choose_reference
       and (every name: OptionName { rules.is_in_range(name, options, prediction.dish_count) })
       and every each in a { rules.has_real_dishes(each, prediction.dish_count) } {
+    // Both lists have the same usable measurements, and so the same ranks.
     only_unflagged_are_usable(prediction, a)
     only_unflagged_are_usable(prediction, b)
     ranking.ignores_unusable(a, b, prediction)

@@ -72,6 +72,4 @@ pub proof fn ignores_unusable(a: [Measurement], b: [Measurement], prediction: Pr
 
   claim candidates(b, prediction) returns _
     and identical(candidates(a, prediction), candidates(b, prediction))
-
-  prove identical(count_usable(a, prediction), count_usable(b, prediction))
 }
