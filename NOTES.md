@@ -1,8 +1,5 @@
 # Notes
 
-## Open questions
-- **May rule 19 have one exception, for speed?** With `max_residual`, the fit of all the measurements is given up after 200 rounds if it hasn't settled and the rough gains make some value over 30 times as large as the limit allows, or 1,000 times on a faint pair. Without that, one wild value would use up `max_rounds`. Rough gains that are that wrong on a clean array would break the rule. We know of no such array.
-
 ## Rules that must always hold
 Here and below, the reference is the dish that the result names. Calling again means with that dish as `reference`, and `choose_reference` off.
 
@@ -24,7 +21,7 @@ Here and below, the reference is the dish that the result names. Calling again m
 16. The chosen dish is solved, unless none of those tried would be.
 17. On a sound array with mild noise, solved gains are near the true ones, up to a common phase, whatever the reference and the order of the measurements.
 18. Under an extended source, in a large array whose pairs are all usable and well above the noise, one dead or scrambled dish is faulty, and no other is.
-19. If a call finds no faulty dish, a `max_residual` that's above every usable measurement's residual changes no verdict or gain, beyond the tolerance, and gives no outlier.
+19. If a call finds no faulty dish, a `max_residual` that's above every usable measurement's residual changes no verdict or gain, beyond the tolerance, and gives no outlier. There's one exception, for speed. The fit of all the measurements is given up if it hasn't settled after 200 rounds and the rough gains make some value over 30 times as large as the limit allows, or 1,000 times on a faint pair.
 
 ## Other rules
 - A pair has one number: one polarization, at one frequency and one moment. There are no weights.

@@ -74,7 +74,7 @@ At most a quarter of a solved dish's usable measurements with solved dishes may 
 
 If the setting is too low, good measurements become outliers, and then sound dishes become faulty. With 64 dishes, twice the noise cost 2% of the measurements, and 1.2 times the noise cost 20 dishes. At the noise or below, the reference is found faulty or the call fails with `:poor_fit`. If it's too high, interference under it stays in the fit, and can still cost a dish.
 
-**With few pairs, the majority is believed, and it can be wrong.** If a fit of all the measurements keeps to both limits, it stands, so a `max_residual` over every residual changes nothing. Otherwise each dish starts from the gain that most of its partners agree on, and the measurements that disagree are the first to go. The dish that's furthest over its quarter is blamed first. So:
+**With few pairs, the majority is believed, and it can be wrong.** If a fit of all the measurements keeps to both limits, it stands, so a `max_residual` over every residual changes nothing, with one exception. That fit is given up if it hasn't settled after 200 rounds and rough gains make some value over 30 times as large as the limit allows, or 1,000 times on a faint pair. If it doesn't stand, each dish starts from the gain that most of its partners agree on, and the measurements that disagree are the first to go. The dish that's furthest over its quarter is blamed first. So:
 - A dish with fewer than four measurements can't lose any, and one wild value still costs a dish.
 - A wild value that no other pair contradicts, such as the only link to a dish or a cluster, goes unnoticed and spoils their gains. Of two such links that disagree, or two odd loops, the wild one may be believed.
 - The search isn't sure to find the answer with the fewest outliers. When dishes have only about six partners, it sometimes blames a sound one.
@@ -195,7 +195,7 @@ A measurement is *usable* if it isn't flagged, joins two different dishes, isn't
 - The predictions, that no dish's position spoils another pair's, and that the number of cores changes no answer.
 - That the true gains are found, that the right dishes are set aside, and that the rest then come out just as if those had been flagged.
 - That under an extended source, a sound array with mild noise gets gains near the true ones, with any reference and order. And that one dead or scrambled dish is the only faulty one, in a large array whose pairs are all well above the noise.
-- That a `max_residual` over every usable measurement's residual changes nothing, if no dish is faulty.
+- That a `max_residual` over every usable measurement's residual changes nothing, if no dish is faulty, apart from the exception above.
 - That flagging the outliers and the faulty dishes' measurements, and calling again without `max_residual`, solves the same dishes with the same gains.
 - That the right measurements are outliers, that one within the limit only stays out if it's borderline, and that a faulty reference leaves none.
 - That gains which only faint pairs tie down are within the tolerance, or else the call fails.
