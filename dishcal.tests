@@ -19,7 +19,7 @@ test "exactly the dishes with no chain to the reference are unsolved" (seed: u32
     has_hanger and (first == hanger or second == hanger) and first + second - hanger != host
   })
 
-  result = calibrate(predict(seen.dishes, seen.sources, simulation.frequency), seen.measurements)
+  result = calibrate(seen.prediction(), seen.measurements)
   expect result.unsolved() == island and result.faulty() == []
   expect island.all(dish => result.dishes[dish] == :unsolved(:no_chain))
 }

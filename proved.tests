@@ -1,5 +1,5 @@
 import random
-import ./tests/simulation { frequency }
+import ./tests/simulation
 
 // Generated lists seldom agree in their unflagged measurements, so this makes some that do.
 test "flagged measurements are ignored" (seed: u32, junk: F64) {
@@ -12,7 +12,7 @@ test "flagged measurements are ignored" (seed: u32, junk: F64) {
     }
   }
 
-  prediction = dishcal.predict(seen.dishes, seen.sources, frequency)
+  prediction = seen.prediction()
   kept = seen.measurements.filter(each => each.flags == 0)
   options = Options { max_rounds: each(3, 100_000), choose_reference: each(false, true) }
   expected = calibrate(prediction, kept, options) catch problem {

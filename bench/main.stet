@@ -105,7 +105,7 @@ fn run_extended() -> Bool {
 
   report = timing.run(timing.Options { time_per_case: 300ms, rounds: 15 }, (edit bench) => {
     for (name, seen, options) in cases {
-      prediction = dishcal.predict(seen.dishes, seen.sources, seen.frequency)
+      prediction = seen.prediction()
       inputs = timing.inputs([seen.measurements])
       bench.time(name, inputs, each => dishcal.calibrate(prediction, each, options))
     }

@@ -1,10 +1,9 @@
 import random
-import ../tests/simulation { Observation, frequency, observe }
+import ../tests/simulation { Observation, observe }
 
 fn consensus_of(seen: Observation, max_residual: F64) -> Consensus {
   dishes: List<Size> = List.filled_by(seen.dishes.size, dish => dish)
-  prediction = sky.predict(seen.dishes, seen.sources, frequency)
-  Consensus(dishes, seen.measurements, prediction, max_residual)
+  Consensus(dishes, seen.measurements, seen.prediction(), max_residual)
 }
 
 fn suspects_of(seen: Observation, max_residual: F64) -> List<Int> {

@@ -1,3 +1,4 @@
+import ../tests/simulation { meter_waves }
 import ./sky { Position, Source }
 
 const good = Measurement { first: 0, second: 1, value: Complex { re: 1.0, im: 0.0 } }
@@ -7,7 +8,7 @@ fn three_dishes() -> Prediction {
   sky.predict(
     [0.0, 0.25, 1.0].map(u => Position { u, v: 0.0, w: 0.0 }),
     [0.0, 0.5].map(l => Source { l, m: 0.0, flux: 1.0 }),
-    299_792_458.0,
+    meter_waves,
   )
 }
 

@@ -3,7 +3,7 @@ import ../tests/extended
 import ../tests/simulation { Fault, Observation }
 
 fn noise_in(seen: Observation) -> F64? {
-  prediction = sky.predict(seen.dishes, seen.sources, seen.frequency)
+  prediction = seen.prediction()
   estimate(sums.add_up(seen.measurements, prediction), prediction, seen.dishes.map(_ => true))
 }
 

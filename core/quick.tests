@@ -5,8 +5,6 @@ import ./chains
 import ./measurement
 import ./solver { Matrix }
 
-fn Observation.prediction(self) -> Prediction { sky.predict(@dishes, @sources, @frequency) }
-
 fn quickly(seen: Observation, options: Options = Options {}) -> Finding? {
   exact = sums.add_up(seen.measurements, seen.prediction())
   examine(exact, Coarse.of(exact), options)

@@ -1,4 +1,5 @@
 import random { Rng }
+import ../tests/simulation { meter_waves }
 import ./complex { Complex }
 import ./sky { Position, Source }
 
@@ -7,7 +8,7 @@ fn line_of_dishes(count: Size) -> Prediction {
   sky.predict(
     List.filled_by(count, dish => Position { u: 0.25 * F64(dish), v: 0.0, w: 0.0 }),
     [0.0, 0.5].map(l => Source { l, m: 0.0, flux: 1.0 }),
-    299_792_458.0,
+    meter_waves,
   )
 }
 

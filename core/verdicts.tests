@@ -1,5 +1,5 @@
 import random
-import ../tests/simulation { frequency, observe }
+import ../tests/simulation { observe }
 
 // If its findings were all turned down, every claim would still hold, and calls would only be slow.
 test "the quick solver finishes a full array by itself, with flags and faults" {
@@ -10,7 +10,7 @@ test "the quick solver finishes a full array by itself, with flags and faults" {
   flagged_share = each(0.0, 0.3)
   seen.flag_where((first, second) => first == 17 or second == 17 or rng.chance(flagged_share))
 
-  prediction = sky.predict(seen.dishes, seen.sources, frequency)
+  prediction = seen.prediction()
   exact = sums.add_up(seen.measurements, prediction)
   usable: ProofOnly<List<Measurement>> = proof_only(rules.usable(seen.measurements, prediction))
   var inquiry = Inquiry.start(exact, prediction, Options { reference: each(0, 22, 40) }, usable)
@@ -24,7 +24,7 @@ test "the quick solver goes on by itself when dishes are left out, at the start 
   seen.break_dish(edit rng, 3, :only_hiss)
   seen.flag_where((first, second) => (second == 39 and first > 0) or (second == 40 and first > 3))
 
-  prediction = sky.predict(seen.dishes, seen.sources, frequency)
+  prediction = seen.prediction()
   exact = sums.add_up(seen.measurements, prediction)
   usable: ProofOnly<List<Measurement>> = proof_only(rules.usable(seen.measurements, prediction))
   var inquiry = Inquiry.start(exact, prediction, Options { min_partners: 4 }, usable)
@@ -39,8 +39,7 @@ test "one look finds the faulty dish, or else all of the verdicts, with either s
   if is_broken { seen.break_dish(edit rng, 3, :only_hiss) }
   seen.flag_where((first, second) => first == 8 or (second == 8 and first > 0))
 
-  (prediction, options) =
-    (sky.predict(seen.dishes, seen.sources, frequency), Options { min_partners: 2 })
+  (prediction, options) = (seen.prediction(), Options { min_partners: 2 })
   expected = judge(seen.measurements, prediction, options)
   pairs = measurement.usable(seen.measurements, prediction)
   match look_once(pairs, sums.add_up(pairs, prediction), prediction, options) {

@@ -13,7 +13,7 @@ pub type Breach =
 
 // The first rule that the result breaks, if any.
 pub fn breach(seen: Observation, options: Options, result: Calibration) -> Breach? {
-  prediction = dishcal.predict(seen.dishes, seen.sources, seen.frequency)
+  prediction = seen.prediction()
   faulty = result.faulty()
   var flagged = copy seen, counts = List.filled(seen.dishes.size, 0), lost = copy counts
   var borderline = List<Int>()
@@ -71,7 +71,7 @@ pub fn breach(seen: Observation, options: Options, result: Calibration) -> Breac
 
 // The size of the largest residual that a usable measurement has, if any has one.
 pub fn largest_residual(seen: Observation, result: Calibration) -> F64? {
-  prediction = dishcal.predict(seen.dishes, seen.sources, seen.frequency)
+  prediction = seen.prediction()
   places = List.filled_by(seen.measurements.size, at => at)
   usable = places.filter(at => is_usable(seen.measurements[at], prediction, seen.sources))
   usable.filter_map(at => residual_size(result, at)).max()

@@ -1,15 +1,14 @@
 import dishcal { Complex, Measurement }
 import random
 import ./plain
-import ./simulation { frequency, observe }
+import ./simulation { observe }
 
 test "corrected values are what perfect dishes would have seen, flagged or not" {
   var rng = random.new(1)
   var seen = observe(edit rng, 9)
   seen.flag_where((first, second) => first + second == 7)
   for each in seen.calibrate().measurements {
-    ideal =
-      plain.predict(seen.dishes[each.first], seen.dishes[each.second], seen.sources, frequency)
+    ideal = seen.predict_plainly(each.first, each.second)
     expect each.corrected is some(corrected)
       and plain.distance(corrected.value, ideal) < 1e-8
       and plain.square(corrected.residual).sqrt() < 1e-8
@@ -24,7 +23,7 @@ test "values and residuals match the plain version on noisy data" {
   result = seen.calibrate()
   for at, Measurement { first, second, value, .. } in seen.measurements {
     expected = plain.divide(value, plain.multiply(gains[first], plain.mirror(gains[second])))
-    ideal = plain.predict(seen.dishes[first], seen.dishes[second], seen.sources, frequency)
+    ideal = seen.predict_plainly(first, second)
     expect result.measurements[at].corrected is some(corrected)
       and plain.distance(corrected.value, expected) < 1e-6
       and plain.distance(plain.add(ideal, corrected.residual), expected) < 1e-6
@@ -79,7 +78,7 @@ test "the gains turn each corrected value back, for pairs that are swapped or of
   rng.shuffle(edit seen.measurements)
   result = seen.calibrate()
   for at, Measurement { first, second, value, .. } in seen.measurements {
-    ideal = plain.predict(seen.dishes[first], seen.dishes[second], seen.sources, frequency)
+    ideal = seen.predict_plainly(first, second)
     expect result.dishes[first] is :solved(a)
       and result.dishes[second] is :solved(b)
       and result.measurements[at].corrected is some(corrected)

@@ -4,10 +4,7 @@ import dishcal { Complex, Measurement, Position, Source }
 import math { tau }
 import random { Rng }
 import ./plain
-import ./simulation { Observation, hiss }
-
-// At this frequency, positions are in wavelengths.
-const meter_waves = 299_792_458.0
+import ./simulation { Observation, hiss, meter_waves }
 
 // Every gain is 1, and each pair measures just what it should see.
 pub fn perfect(dishes: [Position], sources: [Source]) -> Observation {

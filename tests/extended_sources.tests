@@ -227,7 +227,7 @@ test "it finds the plain version's outliers" (seed: u32, layout: Layout) {
 // Returns the place of the measurement.
 fn hit_a_bright_pair(edit rng: Rng, edit seen: Observation) -> Int {
   places = List.filled_by(seen.measurements.size, at => at)
-  prediction = dishcal.predict(seen.dishes, seen.sources, seen.frequency)
+  prediction = seen.prediction()
   sizes = seen.measurements.map(each => prediction.at(each.first, each.second).amplitude())
   bright = places.filter(at => sizes[at] > 1.0)
   place = bright[rng.below(bright.size)]

@@ -3,7 +3,7 @@
 import dishcal { Complex, Measurement, Options, Position, Source }
 import random
 import ./plain
-import ./simulation
+import ./simulation { meter_waves }
 
 test "a dish that hangs on a faint pair is solved only if that sees over 1e-4 of the flux" {
   (flux, bright, faint, is_usable) = each(
@@ -12,7 +12,6 @@ test "a dish that hangs on a faint pair is solved only if that sees over 1e-4 of
     (1.0004, 2.0004, 0.0004, true),
   )
 
-  meter_waves = 299_792_458.0
   dishes = [0.0, 2.0, 4.0, 60_001.0].map(u => Position { u, v: 0.0, w: 0.0 })
   sources = [Source { l: 0.0, m: 0.0, flux }, Source { l: 0.5, m: 0.0, flux: 1.0 }]
   pairs = [(0, 1, bright), (0, 2, bright), (1, 2, bright), (2, 3, faint)].map(

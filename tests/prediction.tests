@@ -1,13 +1,10 @@
 import dishcal { Complex, Position, Source, predict }
 import random { Rng }
 import ./plain
-import ./simulation { frequency }
+import ./simulation { frequency, meter_waves }
 
 const origin = Position { u: 0.0, v: 0.0, w: 0.0 }
 const centered = Source { l: 0.0, m: 0.0, flux: 2.0 }
-
-// At this frequency a wavelength is one meter.
-const meter_waves = 299_792_458.0
 
 // The largest difference from the plain version in any pair, as a share of the total flux.
 fn worst_error(dishes: [Position], sources: [Source]) -> F64 {

@@ -1,11 +1,14 @@
 // Made-up telescopes and skies, for the tests and the benchmark.
 
-import dishcal { Calibration, Complex, Measurement, Options, Position, Source, Verdict }
+import dishcal { Calibration, Complex, Measurement, Options, Position, Prediction, Source, Verdict }
 import math { pi }
 import random { Rng }
 import ./plain { Method }
 
 pub const frequency = 1.4e9
+
+// At this frequency a wavelength is one meter.
+pub const meter_waves = 299_792_458.0
 
 fn within(edit rng: Rng, limit: F64) -> F64 { (2.0 * rng.float() - 1.0) * limit }
 
@@ -57,7 +60,7 @@ pub fn Observation.measure(edit self, edit rng: Rng, noise: F64 = 0.0) {
   @measurements.clear()
   for first in 0..@dishes.size {
     for second in first + 1..@dishes.size {
-      clean = plain.predict(@dishes[first], @dishes[second], @sources, @frequency)
+      clean = @predict_plainly(first, second)
       noisy = plain.add(clean, hiss(edit rng, noise))
       @measurements.push(Measurement {
         first,
@@ -77,7 +80,7 @@ pub fn observe_double(
   unlike: F64,
   noise: F64 = 0.0,
 ) -> Observation {
-  (l, wavelength) = (0.01, 299_792_458.0 / frequency)
+  (l, wavelength) = (0.01, meter_waves / frequency)
   var seen = observe(edit rng, dish_count)
   for at, edit dish in seen.dishes {
     dish = Position { u: F64(at) * wavelength / (2.0 * l), v: 0.0, w: 0.0 }
@@ -172,8 +175,15 @@ pub fn observe_through_interference(edit rng: Rng) -> (Observation, Options) {
   (seen, options)
 }
 
+pub fn Observation.prediction(self) -> Prediction { dishcal.predict(@dishes, @sources, @frequency) }
+
+// What the plain version says that a pair should see.
+pub fn Observation.predict_plainly(self, first: Int, second: Int) -> Complex {
+  plain.predict(@dishes[first], @dishes[second], @sources, @frequency)
+}
+
 pub fn Observation.calibrate(self, options: Options = Options {}) -> Calibration {
-  dishcal.calibrate(dishcal.predict(@dishes, @sources, @frequency), @measurements, options)
+  dishcal.calibrate(@prediction(), @measurements, options)
 }
 
 pub fn Observation.calibrate_plainly(
