@@ -2,7 +2,7 @@
 
 import dishcal { Calibration, Measurement, Options, Prediction, Source }
 import ./plain
-import ./simulation { Observation, is_near }
+import ./simulation { Observation, is_same_verdict }
 
 pub type Breach =
   | needless_outlier(Int)
@@ -46,10 +46,9 @@ pub fn breach(seen: Observation, options: Options, result: Calibration) -> Breac
   again = flagged.calibrate(without_limit)
   for dish, verdict in result.dishes {
     if 4 * lost[dish] > counts[dish] { return :over_its_quarter(dish) }
-    is_same = match (verdict, again.dishes[dish]) {
-      (:solved(a), :solved(b)) => is_near(a.gain, b.gain, 1e-6) and a.misfit.is_near(b.misfit, 1e-6)
-      (:faulty(_), :unsolved(_)) => true
-      else => verdict == again.dishes[dish]
+    is_same = match verdict {
+      :faulty(_) => again.dishes[dish] is :unsolved(_)
+      else => is_same_verdict(verdict, again.dishes[dish])
     }
 
     if not is_same { return :changed_by_flagging(dish) }

@@ -1,23 +1,9 @@
 // A gain that's returned has to be the best one, on the arrays where a search could stop too soon.
 
-import dishcal { Calibration, Options, Verdict }
+import dishcal { Calibration, Options }
 import random
 import ./plain
 import ./simulation { Fault, Observation, observe, observe_double }
-
-fn are_within(found: [Verdict], best: [Verdict], tolerance: F64) -> Bool {
-  for dish, verdict in found {
-    is_same = match (verdict, best[dish]) {
-      (:solved(a), :solved(b)) => simulation.is_near(a.gain, b.gain, tolerance)
-      (:faulty(_), :faulty(_)) => true
-      else => verdict == best[dish]
-    }
-
-    if not is_same { return false }
-  }
-
-  true
-}
 
 test "however few rounds are allowed, a call fails or gives the settled gains" {
   var rng = random.new(each(0..6))
@@ -73,7 +59,7 @@ test "gains are within the tolerance where the quick solver's wouldn't be" {
   seen = marginal_array(each(1489, 4774, 122, 241, 1712, 2064))
   found = seen.calibrate(Options { max_rounds: 500 }).dishes
   best = seen.calibrate_plainly(Options { tolerance: 1e-11, max_rounds: 5000 })
-  expect simulation.agree(found, best) and are_within(found, best, 1e-9)
+  expect simulation.agree(found, best, gain_share: 1e-9)
 }
 
 // Only the faint pairs say whether the even dishes are loud and the odd ones quiet, or the reverse.

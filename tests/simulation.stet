@@ -238,22 +238,24 @@ pub fn has_unit_gain(verdict: Verdict) -> Bool {
   verdict is :solved(solution) and is_near(solution.gain, Complex { re: 1.0, im: 0.0 }, 1e-8)
 }
 
-// Whether the package reached the plain version's verdicts, within the tolerance that README.md
-// states.
-pub fn agree(found: [Verdict], expected: [Verdict]) -> Bool {
+// Whether two lists have the same verdict on each dish.
+pub fn agree(found: [Verdict], expected: [Verdict], gain_share: F64 = 1e-6) -> Bool {
   if found.size != expected.size { return false }
   for dish, verdict in found {
-    is_same = match (verdict, expected[dish]) {
-      (:solved(a), :solved(b)) => {
-        correction = plain.divide(Complex { re: 1.0, im: 0.0 }, b.gain)
-        is_near(a.correction(), correction, 1e-6) and a.misfit.is_near(b.misfit, 1e-6)
-      }
-      (:faulty(a), :faulty(b)) => a.is_near(b, 1e-6)
-      else => verdict == expected[dish]
-    }
-
-    if not is_same { return false }
+    if not is_same_verdict(verdict, expected[dish], gain_share) { return false }
   }
 
   true
+}
+
+// Corrections and misfits have to be within the tolerance that README.md states, and gains within
+// `gain_share`.
+pub fn is_same_verdict(found: Verdict, expected: Verdict, gain_share: F64 = 1e-6) -> Bool {
+  match (found, expected) {
+    (:solved(a), :solved(b)) => is_near(a.gain, b.gain, gain_share)
+      and is_near(a.correction(), plain.divide(Complex { re: 1.0, im: 0.0 }, b.gain), 1e-6)
+      and a.misfit.is_near(b.misfit, 1e-6)
+    (:faulty(a), :faulty(b)) => a.is_near(b, 1e-6)
+    else => found == expected
+  }
 }
