@@ -1,7 +1,7 @@
 // Helpers for tests whose measurements are written out by hand.
 
 import dishcal { Calibration, Complex, Measurement, Options, Position, Source }
-import ./simulation { frequency, has_unit_gain }
+import ./simulation { frequency, has_unit_gain, is_near }
 
 pub fn pair(first: Int, second: Int, re: F64 = 10.0, im: F64 = 0.0) -> Measurement {
   Measurement { first, second, value: Complex { re, im } }
@@ -23,6 +23,12 @@ pub fn array_with(dish_count: Size, changed: [Measurement]) -> List<Measurement>
   pairs
 }
 
+// Dish 3 has twice the gain of the others, and is a quarter of a turn ahead of them.
+pub fn with_dish_3_turned() -> List<Measurement> {
+  before = [0, 1, 2].map(dish => pair(dish, 3, 0.0, -20.0))
+  array_with(9, before + [4, 5, 6, 7, 8].map(dish => pair(3, dish, 0.0, 20.0)))
+}
+
 pub fn place_of(pairs: [Measurement], first: Int, second: Int) -> Int {
   pairs.find_where(each => each.first == first and each.second == second) else panic("no such pair")
 }
@@ -32,6 +38,10 @@ pub fn calibrate(dish_count: Size, pairs: [Measurement], options: Options) -> Ca
   dishes = List.filled_by(dish_count, dish => Position { u: 30.0 * F64(dish), v: 0.0, w: 0.0 })
   sources = [Source { l: 0.0, m: 0.0, flux: 10.0 }]
   dishcal.calibrate(dishcal.predict(dishes, sources, frequency), pairs, options)
+}
+
+pub fn has_gain(result: Calibration, dish: Int, re: F64, im: F64) -> Bool {
+  result.dishes[dish] is :solved(own) and is_near(own.gain, Complex { re, im }, 1e-8)
 }
 
 // A letter for each dish: 1 for a gain of 1, and otherwise the first of its verdict or reason.

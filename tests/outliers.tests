@@ -1,7 +1,7 @@
 // Small arrays with stray interference, whose right answers can be seen by eye.
 
 import dishcal { Complex, Measurement, Options }
-import ./by_hand { all_pairs, array_with, calibrate, letters, pair, place_of }
+import ./by_hand { all_pairs, array_with, calibrate, has_gain, letters, pair, place_of }
 import ./simulation { is_near }
 
 const strict = Options { max_residual: 1.0 }
@@ -41,13 +41,11 @@ test "a max_residual that isn't over zero is refused by name" {
 }
 
 test "a wild copy of a pair goes by itself, and what's unusable is never an outlier" {
-  turned = [0, 1, 2].map(dish => pair(dish, 3, 0.0, -20.0))
-    + [4, 5, 6, 7, 8].map(dish => pair(3, dish, 0.0, 20.0))
-  pairs = array_with(9, turned + [Measurement { ..pair(1, 2, 1e9), flags: 4 }])
-    + [pair(6, 3, 500.0), pair(4, 4, 1e6)]
+  var pairs = by_hand.with_dish_3_turned() + [pair(6, 3, 500.0), pair(4, 4, 1e6)]
+  pairs[place_of(pairs, 1, 2)] = Measurement { ..pair(1, 2, 1e9), flags: 4 }
   result = calibrate(9, pairs, strict)
   expect letters(result) == "111s11111" and result.outliers() == [36]
-  expect result.dishes[3] is :solved(own) and is_near(own.gain, Complex { re: 0.0, im: 2.0 }, 1e-8)
+  expect has_gain(result, 3, 0.0, 2.0)
   expect result.measurements[36].corrected is some(corrected)
     and is_near(corrected.value, Complex { re: 0.0, im: 250.0 }, 1e-8)
   expect calibrate(9, [pair(1, 7, 0.0)] + pairs, strict).outliers() == [37]

@@ -1,21 +1,10 @@
 // Small arrays whose right reference can be seen by eye.
 
 import dishcal { Calibration, Complex, Measurement, Options, Position, Source }
-import ./by_hand { all_pairs, array_with, calibrate, letters, pair }
+import ./by_hand { all_pairs, array_with, calibrate, has_gain, letters, pair, with_dish_3_turned }
 import ./extended
-import ./simulation { is_near }
 
 const choosing = Options { choose_reference: true }
-
-// Dish 3 has twice the gain of the others, and is a quarter of a turn ahead of them.
-fn with_dish_3_turned() -> List<Measurement> {
-  before = [0, 1, 2].map(dish => pair(dish, 3, 0.0, -20.0))
-  array_with(9, before + [4, 5, 6, 7, 8].map(dish => pair(3, dish, 0.0, 20.0)))
-}
-
-fn has_gain(result: Calibration, dish: Int, re: F64, im: F64) -> Bool {
-  result.dishes[dish] is :solved(own) and is_near(own.gain, Complex { re, im }, 1e-8)
-}
 
 fn is_referred_to_dish_3(result: Calibration) -> Bool {
   result.reference == 3
