@@ -10,6 +10,19 @@ import ../tests/simulation { Observation, frequency }
 const sifted = Options { max_residual: 1.4 }
 const choosing = Options { choose_reference: true }
 
+const timing_options = timing.Options { time_per_case: 300ms, rounds: 15 }
+
+// A call of `calibrate` to time, with its name.
+type Case = (Str, Observation, Options)
+
+fn time_cases(edit bench: timing.Bench, cases: [Case]) {
+  for (name, seen, options) in cases {
+    prediction = seen.prediction()
+    inputs = timing.inputs([seen.measurements])
+    bench.time(name, inputs, each => dishcal.calibrate(prediction, each, options))
+  }
+}
+
 // Returns whether the answers were right.
 fn run(name: Str, dish_count: Size, source_count: Size) -> Bool {
   var rng = random.new(1)
@@ -27,8 +40,27 @@ fn run(name: Str, dish_count: Size, source_count: Size) -> Bool {
   expected = healthy.calibrate_plainly()
   plain_time = Clock.monotonic() - start
 
+  cases = [
+    ("calibrate", healthy, Options {}),
+    ("calibrate, 2 faulty", broken, Options {}),
+    ("choose_reference", healthy, choosing),
+    ("choose_reference, 2 faulty", broken, choosing),
+    ("max_residual", healthy, sifted),
+    ("max_residual, 5% hit", spoiled, sifted),
+    ("max_residual, 5% hit, 2 faulty", battered, sifted),
+  ]
+
+  report = timing.run(timing_options, (edit bench) => {
+    bench.time(
+      "predict",
+      timing.inputs([frequency]),
+      hertz => dishcal.predict(healthy.dishes, healthy.sources, hertz).at(0, 1),
+    )
+    time_cases(edit bench, cases)
+  })
+
   Console.print("{name}: {dish_count} dishes and {source_count} sources")
-  Console.print(times(healthy, broken, spoiled, battered))
+  Console.print(report.text())
   Console.print("The plain version takes {plain_time.ms()} ms to predict and calibrate.\n")
 
   result = broken.calibrate()
@@ -44,46 +76,6 @@ fn run(name: Str, dish_count: Size, source_count: Size) -> Bool {
     and battered.calibrate(sifted).faulty() == [5, 41]
     and battered.matches_plain(sifted)
     and broken.matches_plain(choosing)
-}
-
-fn times(
-  healthy: Observation,
-  broken: Observation,
-  spoiled: Observation,
-  battered: Observation,
-) -> Text {
-  prediction = dishcal.predict(healthy.dishes, healthy.sources, frequency)
-  frequencies = timing.inputs([frequency])
-  (good, bad) = (timing.inputs([healthy.measurements]), timing.inputs([broken.measurements]))
-  (hit, worst) = (timing.inputs([spoiled.measurements]), timing.inputs([battered.measurements]))
-  report = timing.run(timing.Options { time_per_case: 300ms, rounds: 15 }, (edit bench) => {
-    bench.time(
-      "predict",
-      frequencies,
-      hertz => dishcal.predict(healthy.dishes, healthy.sources, hertz).at(0, 1),
-    )
-    bench.time("calibrate", good, measurements => dishcal.calibrate(prediction, measurements))
-    bench.time(
-      "calibrate, 2 faulty",
-      bad,
-      measurements => dishcal.calibrate(prediction, measurements),
-    )
-    bench.time("choose_reference", good, each => dishcal.calibrate(prediction, each, choosing))
-    bench.time(
-      "choose_reference, 2 faulty",
-      bad,
-      each => dishcal.calibrate(prediction, each, choosing),
-    )
-    bench.time("max_residual", good, each => dishcal.calibrate(prediction, each, sifted))
-    bench.time("max_residual, 5% hit", hit, each => dishcal.calibrate(prediction, each, sifted))
-    bench.time(
-      "max_residual, 5% hit, 2 faulty",
-      worst,
-      each => dishcal.calibrate(prediction, each, sifted),
-    )
-  })
-
-  report.text()
 }
 
 // Times 64 dishes under an extended source, and returns whether the answers were right.
@@ -103,14 +95,7 @@ fn run_extended() -> Bool {
     ("core, 1 faulty", core, Options {}),
   ]
 
-  report = timing.run(timing.Options { time_per_case: 300ms, rounds: 15 }, (edit bench) => {
-    for (name, seen, options) in cases {
-      prediction = seen.prediction()
-      inputs = timing.inputs([seen.measurements])
-      bench.time(name, inputs, each => dishcal.calibrate(prediction, each, options))
-    }
-  })
-
+  report = timing.run(timing_options, (edit bench) => time_cases(edit bench, cases))
   Console.print("An extended source: 64 dishes\n{report.text()}\n")
   ring.calibrate(limited) == ring.calibrate()
     and spoiled.calibrate(limited).outliers() == [1]
