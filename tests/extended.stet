@@ -97,3 +97,12 @@ pub fn roughen(edit rng: Rng, edit seen: Observation, noise: F64) {
     each.value = plain.distort(seen.gains[each.first], seen.gains[each.second], noisy)
   }
 }
+
+// Neighbors should see from 30 to 50, and the noise, which is returned too, is from 0.01 to 1.
+pub fn sound_array(edit rng: Rng, layout: Layout, count: Size) -> (Observation, F64) {
+  var seen = laid_out(edit rng, layout, count, 250.0 + 350.0 * rng.float())
+  noise = F64(0.01).pow(rng.float())
+  roughen(edit rng, edit seen, noise)
+  if rng.chance(0.5) { rng.shuffle(edit seen.measurements) }
+  (seen, noise)
+}

@@ -230,6 +230,13 @@ pub fn Observation.is_recovered(self, verdicts: [Verdict], share: F64, reference
   true
 }
 
+// Whether just these dishes are faulty, and the rest have gains within a share of the true ones.
+pub fn is_right(result: Calibration, seen: Observation, share: F64, faulty: [Int] = []) -> Bool {
+  result.faulty() == faulty
+    and result.unsolved() == []
+    and seen.is_recovered(result.dishes, share, result.reference)
+}
+
 pub fn is_near(found: Complex, expected: Complex, share: F64) -> Bool {
   plain.distance(found, expected) <= share * plain.square(expected).sqrt()
 }
