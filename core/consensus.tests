@@ -20,7 +20,7 @@ test "just the hit measurements are suspects, whatever units each dish has" (see
   expect suspects_of(seen, 8.0 * noise) == hit
 }
 
-// A single search from dish 0 used to get stuck on a fifth of these.
+// These need searches from several dishes, since one from dish 0 gets stuck on a fifth of them.
 test "one wild value among five dishes is found, however low the limit" (seed: u32) {
   var rng = random.new(seed)
   var seen = observe(edit rng, 5, 1)

@@ -50,8 +50,8 @@ fn hard_case(seed: Int, has_wild_value: Bool) -> (Observation, Options) {
   (seen, Options { reference: rng.below(count), max_rounds: 3000, max_misfit })
 }
 
-// A long random search found these in a draft of the quick solver. It ended at another best fit on
-// the first two, stopped too soon on the third, and broke a tie the other way on the last.
+// The quick solver's search can end at another best fit on the first two, stop too soon on the
+// third, and break a tie the other way on the last.
 test "it matches the plain version where the quick solver could go astray" {
   (seed, has_wild_value) = each((49, false), (609, false), (21_573, true), (35_473, true))
   (seen, options) = hard_case(seed, has_wild_value)
@@ -73,7 +73,7 @@ test "perfect measurements give the true gains, in any units" {
   expect seen.is_recovered(result.dishes, 1e-9)
 }
 
-test "max_misfit draws the line" {
+test "in a large array, max_misfit draws the line" {
   var rng = random.new(2)
   var seen = observe(edit rng, 24, noise: 0.2)
   seen.break_dish(edit rng, 3, :drifting_phase)
@@ -94,7 +94,7 @@ test "once a wild value's dish is set aside, the rest come out as if it had been
     == seen.calibrate(options).dishes.map(each => each.correction())
 }
 
-test "a chain can't pass through a faulty dish" {
+test "in a large array, a chain can't pass through a faulty dish" {
   var rng = random.new(4)
   var seen = observe(edit rng, 24)
   seen.break_dish(edit rng, 4, :drifting_phase)
@@ -103,7 +103,7 @@ test "a chain can't pass through a faulty dish" {
   expect result.faulty() == [4] and result.unsolved() == [23]
 }
 
-test "gains that are still moving aren't returned" {
+test "in a large array, gains that are still moving aren't returned" {
   var rng = random.new(5)
   expect observe(edit rng, 20, noise: 0.3).calibrate(Options { max_rounds: 3 }) fails :not_settled
 }

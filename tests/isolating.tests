@@ -45,7 +45,7 @@ fn battered_array(seed: u32) -> Observation {
   seen
 }
 
-// A long random search found these. StEFCal ends elsewhere on each of them.
+// The method decides the answer on each of these, and StEFCal ends elsewhere.
 test "it matches the plain version where faults leave several best fits, or none" {
   seen = battered_array(each(133, 179, 443, 598, 748))
   expect seen.matches_plain(Options { max_rounds: 2000 })

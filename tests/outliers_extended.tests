@@ -49,13 +49,15 @@ test "a max_residual that's just over every residual changes nothing" (seed: u32
   expect simulation.agree(result.dishes, expected.dishes) and result.outliers() == []
 }
 
-// A long random search found these, whose dishes have few pairs and units of their own. Rough gains
-// make a good value look large in the first three, and 200 rounds make the last look faulty.
+// These dishes have few pairs, and units of their own. Rough gains make a good value look large in
+// the first three arrays, and 200 rounds make a dish look faulty in the last.
 test "a max_residual over every residual changes nothing where a first look misleads" {
-  seed = each(2259, 3104, 5574, 3139)
+  // Each array starts part of the way through its seed's numbers.
+  (seed, start) = each((2259, 593), (3104, 1044), (5574, 294), (3139, 1362))
   var rng = random.new(seed)
+  for _ in 0..start { _ = rng.next() }
+
   layout = Layout.all[seed % 3]
-  _ = sound_array(edit rng, layout, rng.between(12, 40))  // That search drew this first.
   var seen = extended.laid_out(edit rng, layout, rng.between(12, 40), 600.0 + 700.0 * rng.float())
   extended.roughen(edit rng, edit seen, F64(seed % 17) * 0.03)
   flagged_share = 0.6 * rng.float()

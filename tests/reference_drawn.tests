@@ -40,8 +40,8 @@ test "the result is exactly that of a call that names the chosen dish" (seed: u3
   expect result == seen.calibrate(named)
 }
 
-// About one seed in 13,000, such as 23484, meets rule 5's first exception, with the option on or
-// off. The rough gains never come to rest, so rounding moves a faulty dish's misfit by about 1e-5.
+// On about one seed in 13,000, such as 23484, rounding parts the two versions as README.md allows.
+// The rough gains never come to rest, so a faulty dish's misfit moves by about 1e-5.
 test "it makes the plain version's choice, or fails as that does" (seed: u32) {
   var rng = random.new(seed)
   (seen, options) = observe_with_bad_favorites(edit rng)

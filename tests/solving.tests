@@ -22,8 +22,8 @@ test "it matches the plain version on noisy data with flags" (seed: u32) {
   expect seen.matches_plain(Options { reference }, each(Method.all))
 }
 
-// The test above found this. The only odd loop has a faint pair that's mostly noise,
-// so the fit keeps improving as some gains grow and their partners' shrink.
+// The only odd loop has a faint pair that's mostly noise, so the fit keeps improving as some gains
+// grow and their partners' shrink.
 test "neither version gives an answer where there's no best one" {
   var rng = random.new(4_285_241_691)
   var seen = observe(edit rng, rng.between(1, 14), rng.between(1, 6), noise: 0.3)
@@ -84,7 +84,7 @@ test "a ring of dishes doesn't get stuck with an extra turn of phase" (seed: u32
   expect seen.is_recovered(result.dishes, 1e-8)
 }
 
-// The plain version used to start every phase at zero, and got stuck on these.
+// A search that starts every phase at zero gets stuck on these.
 test "it matches the plain version on a noisy ring" {
   var rng = random.new(each(11, 29, 53))
   dish_count = rng.between(5, 25)
