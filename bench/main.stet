@@ -82,7 +82,7 @@ fn run(name: Str, dish_count: Size, source_count: Size) -> Bool {
 fn run_extended() -> Bool {
   var rng = random.new(1)
   ring = extended.ring(64, 4000.0, 0.01)
-  var spoiled = copy ring, core = extended.core(48, 0.49)
+  var spoiled = copy ring, core = extended.core(64, 48, 0.49)
   spoiled.hit(edit rng, 1, 1000.0)
   extended.roughen(edit rng, edit core, 0.01)
   core.break_dish(edit rng, 1, :only_hiss)

@@ -1,7 +1,8 @@
 // Helpers for tests whose measurements are written out by hand.
 
 import dishcal { Calibration, Complex, Measurement, Options, Position, Source }
-import ./simulation { frequency, has_unit_gain, is_near }
+import ./extended
+import ./simulation { Observation, has_unit_gain, is_near }
 
 pub fn pair(first: Int, second: Int, re: F64 = 10.0, im: F64 = 0.0) -> Measurement {
   Measurement { first, second, value: Complex { re, im } }
@@ -33,11 +34,15 @@ pub fn place_of(pairs: [Measurement], first: Int, second: Int) -> Int {
   pairs.find_where(each => each.first == first and each.second == second) else panic("no such pair")
 }
 
+// Dishes in a row under one point source, so that each pair measures just its flux.
+pub fn flat(dish_count: Size, flux: F64 = 10.0) -> Observation {
+  dishes = List.filled_by(dish_count, dish => Position { u: 100.0 * F64(dish), v: 0.0, w: 0.0 })
+  extended.perfect(dishes, [Source { l: 0.0, m: 0.0, flux }])
+}
+
 // Every pair should see 10.
 pub fn calibrate(dish_count: Size, pairs: [Measurement], options: Options) -> Calibration {
-  dishes = List.filled_by(dish_count, dish => Position { u: 30.0 * F64(dish), v: 0.0, w: 0.0 })
-  sources = [Source { l: 0.0, m: 0.0, flux: 10.0 }]
-  dishcal.calibrate(dishcal.predict(dishes, sources, frequency), pairs, options)
+  dishcal.calibrate(flat(dish_count).prediction(), pairs, options)
 }
 
 pub fn has_gain(result: Calibration, dish: Int, re: F64, im: F64) -> Bool {

@@ -81,9 +81,25 @@ pub fn clustered(clusters: [Int], flux: F64) -> Observation {
   perfect(dishes, line + [Source { l: 0.0, m: 0.0, flux: 1.0 }])
 }
 
-// The first few of 64 dishes are one cluster, and each of the rest stands alone.
-pub fn core(core_size: Size, flux: F64) -> Observation {
-  clustered(List.filled_by(64, dish => max(dish - core_size + 1, 0)), flux)
+// The first few dishes are one cluster, and each of the rest stands alone.
+pub fn core(dish_count: Size, core_size: Size, flux: F64) -> Observation {
+  clustered(List.filled_by(dish_count, dish => max(dish - core_size + 1, 0)), flux)
+}
+
+pub type Damage = dead | scrambled
+
+// The dish's pair with dish x is turned by x squared radians. If it's dead, that pair's size is 1.
+pub fn with_damage(take seen: Observation, dish: Int, damage: Damage) -> Observation {
+  for edit each in seen.measurements {
+    if each.first != dish and each.second != dish { continue }
+    turn = plain.polar(1.0, F64((each.first + each.second - dish).pow(2)))
+    each.value = match damage {
+      :dead => turn
+      :scrambled => plain.multiply(each.value, turn)
+    }
+  }
+
+  seen
 }
 
 // Gives a perfect observation noise of some root-mean-square size, and then drawn gains.

@@ -2,7 +2,8 @@
 
 import dishcal { Options, Position, Source }
 import random { Rng }
-import ./extended { Layout, core, ring, sound_array }
+import ./by_hand { letters }
+import ./extended { Layout, core, ring, sound_array, with_damage }
 import ./plain
 import ./simulation { Fault, Observation, is_right }
 
@@ -26,26 +27,38 @@ test "a sound array's gains are near the true ones, whatever the reference and o
   expect is_right(seen.calibrate(Options { reference }), seen, 0.5 * noise)
 }
 
-// Dish 1's pair with dish x is turned by x squared radians. If it's dead, that pair's size is 1.
-fn with_dish_1_broken(take seen: Observation, is_dead: Bool) -> Observation {
-  for edit each in seen.measurements {
-    if each.first != 1 and each.second != 1 { continue }
-    turn = plain.polar(1.0, F64((each.first + each.second - 1).pow(2)))
-    each.value = if is_dead { turn } else { plain.multiply(each.value, turn) }
-  }
-
-  seen
-}
-
 test "a dish with scrambled phases can't hide behind its one bright pair" {
-  seen = with_dish_1_broken(core(2, each(0.29, 0.99)), is_dead: false)
+  seen = with_damage(core(64, 2, each(0.29, 0.99)), 1, :scrambled)
   expect is_right(seen.calibrate(), seen, 1e-8, faulty: [1])
 }
 
 test "a dead dish in a core costs no other dish" {
   (core_size, flux, reference) = each((48, 0.49, 0), (48, 0.49, 63), (32, 0.29, 0), (3, 0.49, 0))
-  seen = with_dish_1_broken(core(core_size, flux), is_dead: true)
+  seen = with_damage(core(64, core_size, flux), 1, :dead)
   expect is_right(seen.calibrate(Options { reference }), seen, 1e-8, faulty: [1])
+}
+
+test "twelve dishes are enough to level a scrambled dish's pairs" {
+  result = with_damage(core(12, 2, 0.99), 1, :scrambled).calibrate()
+  expect letters(result) == "1f1111111111"
+  expect result.dishes[1] is :faulty(misfit) and (misfit - 0.9674).abs() <= 1e-4
+}
+
+test "a scrambled dish is faulty though its one bright pair is flagged and holds NaN" {
+  var seen = with_damage(core(16, 2, 0.99), 1, :scrambled)
+  seen.measurements[0].value.re = F64.nan()
+  seen.measurements[0].flags = 1 << 31
+  result = seen.calibrate()
+  expect letters(result) == "1f11111111111111"
+  expect result.dishes[1] is :faulty(misfit) and (misfit - 0.9458).abs() <= 1e-4
+  expect result.measurements[0].flags == 1 << 31 and result.measurements[0].corrected is none
+}
+
+test "a dead dish in a core is passed over as the reference" {
+  seen = with_damage(core(16, 8, 0.49), 0, :dead)
+  result = seen.calibrate(Options { choose_reference: true, min_partners: 4 })
+  expect result.reference == 1 and letters(result) == "f111111111111111"
+  expect result.dishes[0] is :faulty(misfit) and (misfit - 0.9130).abs() <= 1e-4
 }
 
 type Shape = one_core | small_clusters | scattered
@@ -55,7 +68,7 @@ fn clear_array(edit rng: Rng, shape: Shape, count: Size) -> Observation {
   var seen = match shape {
     :one_core => {
       size = rng.between(4, count - 1)
-      extended.clustered(List.filled_by(count, dish => max(dish - size + 1, 0)), rng.float())
+      core(count, size, rng.float())
     }
     :small_clusters => {
       size = rng.between(2, 6)
@@ -90,7 +103,7 @@ test "with every pair well above the noise, a broken dish is faulty and no other
 }
 
 test "where each pair should see the same, a misfit is the plain share of error" {
-  var seen = core(64, 0.29)
+  var seen = core(64, 64, 0.29)
   for edit each in seen.measurements {
     if each.second == 63 and each.first < 21 { each.value = plain.scale(each.value, -1.0) }
   }

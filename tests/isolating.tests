@@ -1,5 +1,6 @@
 import dishcal { Complex, Options }
 import random
+import ./by_hand { flat, letters }
 import ./plain
 import ./simulation { Fault, Observation, observe }
 
@@ -110,6 +111,23 @@ test "just under half of the dishes may be faulty" {
   expect seen.calibrate().faulty() == [11, 12, 13, 14, 15, 16, 17, 18, 19]
   seen.break_dish(edit rng, 10, :only_hiss)
   expect seen.calibrate() fails :poor_fit
+}
+
+// Of 13 dishes, all but the first few have phases that no gain explains.
+fn partly_scrambled(sound_count: Int) -> Observation {
+  var seen = flat(13)
+  for edit each in seen.measurements {
+    phase = F64(each.first * (each.first.pow(2) + each.second.pow(3)))
+    if each.second >= sound_count { each.value = plain.polar(10.0, phase) }
+  }
+
+  seen
+}
+
+test "six of 13 dishes may be faulty and seven may not, with or without max_residual" {
+  options = each(Options {}, Options { max_residual: 1.0 })
+  expect letters(partly_scrambled(7).calibrate(options)) == "1111111ffffff"
+  expect partly_scrambled(6).calibrate(options) fails :poor_fit
 }
 
 test "max_misfit draws the line" {

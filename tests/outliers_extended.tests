@@ -4,7 +4,7 @@ import dishcal { Complex, Options }
 import random { Rng }
 import ./audit
 import ./by_hand
-import ./extended { Layout, ring, sound_array }
+import ./extended { Layout, core, ring, sound_array, with_damage }
 import ./plain
 import ./simulation { Observation, is_right }
 
@@ -28,6 +28,14 @@ test "a wild value in a ring is its only outlier" {
   seen.measurements[wild].value = Complex { re: 1000.0, im: 0.0 }
   result = seen.calibrate(Options { max_residual: 0.05 })
   expect is_right(result, seen, 0.004) and result.outliers() == [wild]
+}
+
+test "a wild value is told from a dead dish in a core" {
+  var seen = with_damage(core(16, 8, 0.49), 1, :dead)
+  wild = by_hand.place_of(seen.measurements, 9, 12)
+  seen.measurements[wild].value = Complex { re: 1000.0, im: 0.0 }
+  result = seen.calibrate(Options { max_residual: 0.1 })
+  expect by_hand.letters(result) == "1f11111111111111" and result.outliers() == [wild]
 }
 
 test "a max_residual that's just over every residual changes nothing" (seed: u32, layout: Layout?) {

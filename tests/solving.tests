@@ -1,5 +1,6 @@
 import dishcal { Complex, Measurement, Options, Position, Source, Verdict }
 import random
+import ./by_hand { flat, has_gain, letters }
 import ./plain { Method }
 import ./simulation { Observation, agree, observe }
 
@@ -11,6 +12,16 @@ test "it finds the true gains, with a dish or two on either side of a full vecto
   expect result.unsolved() == []
   expect seen.is_recovered(result.dishes, 1e-9, reference)
   expect result.dishes[reference] is :solved(own) and own.gain.im == 0.0 and own.gain.re > 0.0
+}
+
+test "a negative flux isn't taken for a phase error" {
+  var seen = flat(4, flux: -10.0)
+  for edit each in seen.measurements {
+    if each.second == 3 { each.value = Complex { re: 0.0, im: -20.0 } }
+  }
+
+  result = seen.calibrate()
+  expect letters(result) == "111s" and has_gain(result, 3, 0.0, -2.0)
 }
 
 test "it matches the plain version on noisy data with flags" (seed: u32) {
