@@ -7,12 +7,12 @@ import ./core/chain_rules
 import ./core/choosing { Attempt }
 import ./core/complex
 import ./core/correcting
+import ./core/fits
 import ./core/measurement
 import ./core/problem
 import ./core/rules
 import ./core/sifting_rules
 import ./core/sky
-import ./core/solver
 import ./core/verdicts
 
 pub type Complex = complex.Complex
@@ -25,7 +25,7 @@ pub type Options = verdicts.Options
 pub type OptionName = problem.OptionName
 pub type Verdict = verdicts.Verdict
 pub type Reason = verdicts.Reason
-pub type Solution = solver.Solution
+pub type Solution = fits.Solution
 pub type Calibrated = correcting.Calibrated
 pub type Corrected = correcting.Corrected
 

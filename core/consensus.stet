@@ -4,11 +4,11 @@
 // Given its partner's gain, each measurement votes for a gain for its dish, and the dish takes a
 // kind of median of those votes. A vote that's far away pulls no harder for being farther.
 
+import ./brightness { contrast, rounding_margin }
 import ./complex { Complex }
-import ./leveling { contrast }
+import ./fits { misfit_of }
 import ./measurement { Measurement }
 import ./sky { Prediction }
-import ./solver { brighter }
 
 // The most rounds to do, and the most steps to take toward one median. A full array needs a few.
 const patience = 50
@@ -135,7 +135,7 @@ fn Route.from(start: Size, links: [List<Link>]) -> Route {
     for dish in layer { (is_reached[dish], sizes[dish]) = (true, 0.0) }
     for dish in layer {
       for Link { partner, predicted_size, .. } in links[dish] {
-        if is_reached[partner] or predicted_size <= sizes[partner] * brighter { continue }
+        if is_reached[partner] or predicted_size <= sizes[partner] * rounding_margin { continue }
         (sizes[partner], signs[partner]) = (predicted_size, -signs[dish])
       }
     }
@@ -143,7 +143,7 @@ fn Route.from(start: Size, links: [List<Link>]) -> Route {
     brightest = sizes.max() else panic("the start is a dish")
     layer.clear()
     for dish, size in sizes {
-      if size * contrast * brighter > brightest { layer.push(dish) }
+      if size * contrast * rounding_margin > brightest { layer.push(dish) }
     }
 
     if layer.is_empty() { break }
@@ -291,5 +291,5 @@ internal fn Consensus.misfit(self, dish: Size) -> F64 {
     measured_power += measured * measured
   }
 
-  solver.misfit_of(1.0 - Complex { re, im }.power() / (predicted_power * measured_power))
+  misfit_of(1.0 - Complex { re, im }.power() / (predicted_power * measured_power))
 }

@@ -4,14 +4,11 @@
 // can then hide behind one bright pair, which any gain explains. And a dead dish gets the weight
 // that its bright pairs call for, with which its noise drowns its partners' faint ones.
 
+import ./brightness { contrast, rounding_margin }
 import ./noise
 import ./rows { Row, Triangle, lanes, row_of, total }
 import ./sky { Prediction }
-import ./solver
 import ./sums { Block, Sums, empty_block }
-
-// A pair is faint beside one that should see over this many times as much.
-internal const contrast = 5.0
 
 // A pair has a full say if it should see this many times the noise. That leaves room for sound
 // dishes that are a few times noisier than the rest.
@@ -60,7 +57,7 @@ simd fn Pairs.are_uneven(self) -> Bool {
     })
   }
 
-  faint = largest(most) / (contrast * contrast * solver.brighter)
+  faint = largest(most) / (contrast * contrast * rounding_margin)
   least.any(power => power < faint) and @has_dish_mostly_under(faint)
 }
 

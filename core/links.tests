@@ -1,6 +1,6 @@
 import ./complex { Complex }
+import ./fits { Fit }
 import ./sky { Position, Source }
-import ./solver { Fit }
 import ./verdicts { Culprit }
 
 // Whether a finding is confirmed for ten dishes with these pairs. The reference is dish 1.

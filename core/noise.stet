@@ -2,10 +2,10 @@
 //
 // Around a loop of four dishes the gains cancel, so whatever is left is noise.
 
+import ./brightness { rounding_margin }
 import ./complex { Complex }
 import ./rows { lanes }
 import ./sky { Prediction }
-import ./solver { brighter }
 import ./sums { Sums, are_paired }
 
 // A broken dish is in up to four of the loops, and they have to be outvoted.
@@ -41,7 +41,9 @@ fn lined_up(exact: Sums, prediction: Prediction, is_kept: [Bool]) -> List<Size> 
     next = 0
     for at, dish in waiting {
       power = prediction.at(last, dish).power()
-      if power > most * brighter and are_paired(exact, last, dish) { (next, most) = (at, power) }
+      if power > most * rounding_margin and are_paired(exact, last, dish) {
+        (next, most) = (at, power)
+      }
     }
   }
 

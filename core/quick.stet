@@ -1,5 +1,5 @@
-// Finds the same fit as solver.stet does, many times faster, for an array that has most of its
-// pairs. It gives up on any other, and that one is left to solver.stet.
+// Finds the same fit as general.stet does, many times faster, for an array that has most of its
+// pairs. It gives up on any other, and that one is left to general.stet.
 //
 // All the dishes move at once, so a round is a product of the matrix with a vector. Where a dish
 // has many partners their errors average out, and a round gains about a digit. The one error that
@@ -13,9 +13,9 @@
 import random
 import ./coarse { Coarse, CoarseRow }
 import ./complex { Complex }
+import ./fits { Effort, Fit, Solution, misfit_of }
 import ./rows { ComplexRow, Lane, Row, lanes, row_of, total }
 import ./sky { Prediction }
-import ./solver { Effort, Fit, Solution }
 import ./sums { Pulls, Sums, Votes, no_pulls }
 import ./verdicts { Culprit, Finding, Options }
 
@@ -40,7 +40,7 @@ const zeros = [0.0; lanes]
 const coarse_zeros = [F32(0); lanes]
 
 // With very few rounds or a very tight tolerance, the answer may be that the gains don't settle,
-// and solver.stet decides that.
+// and general.stet decides that.
 internal fn is_worth_trying(prediction: Prediction, effort: Effort) -> Bool {
   prediction.dish_count >= least_dishes
     and prediction.faintest_power >= least_power
@@ -434,7 +434,7 @@ simd fn Search.exact_misfit(self, balance: Balance, exact: Sums, dish: Size) -> 
   }
 
   pull = Complex { re: total(re), im: total(im) }
-  solver.misfit_of(1.0 - pull.power() / (total(stiffness) * total(power)))
+  misfit_of(1.0 - pull.power() / (total(stiffness) * total(power)))
 }
 
 simd fn Search.fit(self, balance: Balance, reference: Size) -> Fit {
@@ -443,7 +443,7 @@ simd fn Search.fit(self, balance: Balance, reference: Size) -> Fit {
   solutions.reserve(balance.dish_count)
   for at, group in @groups {
     unexplained = group.unexplained(balance.groups[at].power)
-    misfits = row_of(k => solver.misfit_of(unexplained[k]))
+    misfits = row_of(k => misfit_of(unexplained[k]))
     for k, weight in balance.groups[at].weight {
       if weight == 0.0 { continue }
       dishes.push(at * lanes + k)

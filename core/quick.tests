@@ -2,8 +2,8 @@ import random { Rng }
 import ../tests/plain
 import ../tests/simulation { Fault, Observation, observe }
 import ./chains
+import ./general { Matrix }
 import ./measurement
-import ./solver { Matrix }
 
 fn quickly(seen: Observation, options: Options = Options {}) -> Finding? {
   exact = sums.add_up(seen.measurements, seen.prediction())

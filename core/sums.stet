@@ -1,6 +1,5 @@
 // Adds up the usable measurements of each pair. The solvers see no others, and only these sums.
 
-import ./complex { Complex }
 import ./measurement { Measurement }
 import ./rows { ComplexRow, Row, Triangle, lanes, plus_totals, row_of, total }
 import ./rules

@@ -4,6 +4,8 @@ import ./chain_rules { are_fitted, are_still_open, are_the_kept, is_due, stay_fa
 import ./chains { are_the_linked, has_chain, has_odd_loop_among }
 import ./coarse { Coarse }
 import ./complex { Complex }
+import ./fits { Effort, Fit, Solution }
+import ./general { Matrix }
 import ./leveling
 import ./links
 import ./measurement { Measurement }
@@ -13,7 +15,6 @@ import ./quick
 import ./rules { pairs_among }
 import ./sifting_rules { are_a_sound_fit }
 import ./sky { Prediction }
-import ./solver { Effort, Fit, Matrix, Solution }
 import ./sums { Sums }
 import ./totals { shows_pairs }
 
@@ -357,7 +358,7 @@ fn Inquiry.conclude_or_blame(edit self, finding: Finding) -> Culprit? {
     :culprit(culprit) => return culprit
     :fit(fit) => {
       if worst_of(fit, @options.max_misfit) is some(culprit) { return culprit }
-      @conclude(fit.dishes, referenced(fit).map(each => Verdict.solved(each)))
+      @conclude(fit.dishes, fit.referenced().map(each => Verdict.solved(each)))
     }
     :ambiguous(dishes) => @conclude(dishes, dishes.map(_ => Verdict.unsolved(:ambiguous)))
   }
@@ -486,20 +487,6 @@ internal fn Options.check(self, dish_count: Size) {
 fn Options.effort(self) -> Effort {
   Effort { tolerance: @tolerance, max_rounds: @max_rounds, max_misfit: @max_misfit }
 }
-
-// Turns all the gains together until the first, which is the reference's, has no phase.
-fn referenced(fit: Fit) -> List<Solution> {
-  reference = fit.solutions[0].gain
-  amplitude = reference.amplitude()
-  turn = reference.conjugate().scaled(1.0 / amplitude)
-  var solutions = fit.solutions.map(each => Solution { ..each, gain: each.gain.times(turn) })
-  solutions[0].gain = Complex { re: amplitude, im: 0.0 }
-  if not solutions.all(each => is_invertible(each.gain)) { fail Problem.out_of_range }
-  if not fit.has_settled { fail Problem.not_settled }
-  solutions
-}
-
-fn is_invertible(gain: Complex) -> Bool { F64.smallest_normal() <= gain.power() <= F64.max_value() }
 
 // A solved dish fits within the limit and has a gain that can be divided by, and a faulty one
 // doesn't fit.

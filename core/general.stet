@@ -11,11 +11,12 @@
 // That never makes the fit worse, so it needs no damping.
 
 import random
+import ./brightness { rounding_margin }
 import ./complex { Complex }
+import ./fits { Effort, Fit, Solution, misfit_of }
 import ./problem { Problem }
 import ./rows { Row, lanes, total }
-import ./rules
-import ./sums { Block, Sums, Votes, empty_block }
+import ./sums { Block, Sums, Votes }
 
 // The whole dish-by-dish matrix, which has each pair in the rows of both of its dishes.
 internal type Matrix { group_count: Size, blocks: List<Block> }
@@ -30,54 +31,6 @@ const meeting_gap = 1e-9
 // A search that has run out of rounds can still blame a dish, if its steps are under this share. A
 // wild value can keep the weights creeping for very long, while the same two dishes fit worst.
 const creeping_step = 0.01
-
-// One predicted power only beats another by this factor, or rounding would choose between them.
-internal const brighter = 1.000001
-
-// How long to search.
-internal data Effort { tolerance: F64, max_rounds: Int, max_misfit: F64 }
-
-// The largest relative step that counts as settled. A slow search is still far from its end when
-// its steps are small, so the tolerance has to cover as many rounds again.
-fn Effort.settled_step(self, round: Int) -> F64 { @tolerance / F64(round + 1) }
-
-// A dish's misfit is the root-mean-square error of its pairs as a share of their own size. It's 0
-// if the gains explain them fully, and 1 if they explain nothing. Where some pairs should see far
-// more than others, it's also taken with the pairs leveled, and the larger one counts.
-pub data Solution { gain: Complex, misfit: F64 }
-
-// What to multiply the dish's signal by, which is 1 / gain.
-pub fn Solution.correction(self) -> Complex {
-  claim identical(result, rules.inverse(@gain))
-
-  @gain.conjugate().scaled(1.0 / @gain.power())
-}
-
-// Rounding can take a perfect fit's unexplained share of power just below zero.
-internal inline fn misfit_of(unexplained: F64) -> F64 {
-  if unexplained < 0.0 { 0.0 } else { unexplained.sqrt() }
-}
-
-// There's a solution for each of the dishes, in the same order. The reference comes first.
-internal data Fit { dishes: List<Size>, solutions: List<Solution>, has_settled: Bool }
-
-internal fn Fit.is_within(self, max_misfit: F64) -> Bool {
-  @solutions.all(each => each.misfit < max_misfit)
-}
-
-// Gives each dish its misfit from another fit of the same dishes, where that's larger.
-internal fn Fit.with_worse_misfits(self, other: Fit) -> Fit {
-  require other.dishes == @dishes
-
-  claim identical(result.dishes, @dishes)
-
-  var solutions = copy @solutions
-  for at, Solution { misfit, .. } in other.solutions {
-    if misfit > solutions[at].misfit { solutions[at].misfit = misfit }
-  }
-
-  Fit { ..self, solutions }
-}
 
 internal simd fn Matrix.of(halves: Sums, dish_count: Size) -> Matrix {
   group_count = halves.group_count
@@ -190,7 +143,8 @@ simd fn Matrix.firmest_first(self, dishes: [Size]) -> List<Size> {
   var waiting: List<Size> = List.filled_by(dishes.size, at => at), order = List<Size>()
   var powers = List.filled(dishes.size, 0.0), most = 0.0
   for _ in dishes {
-    next = waiting.find_where(at => powers[at] * brighter >= most) else panic("one has the most")
+    next =
+      waiting.find_where(at => powers[at] * rounding_margin >= most) else panic("one has the most")
     placed = waiting.remove(next)
     order.push(placed)
     row = @row(dishes[placed])
