@@ -9,6 +9,7 @@ import ./core/complex
 import ./core/correcting
 import ./core/fits
 import ./core/measurement
+import ./core/options
 import ./core/problem
 import ./core/rules
 import ./core/sifting_rules
@@ -21,7 +22,7 @@ pub type Position = sky.Position
 pub type Source = sky.Source
 pub type Prediction = sky.Prediction
 pub type Measurement = measurement.Measurement
-pub type Options = verdicts.Options
+pub type Options = options.Options
 pub type OptionName = problem.OptionName
 pub type Verdict = verdicts.Verdict
 pub type Reason = verdicts.Reason

@@ -3,9 +3,10 @@
 
 import ./chains { are_the_linked, has_chain, has_odd_loop_among, splits }
 import ./measurement { Measurement }
+import ./options { Options }
 import ./partners
 import ./rules { all_have_partners, is_faulty, is_in, pairs_among, sound_pairs }
-import ./verdicts { Options, Verdict }
+import ./verdicts { Verdict }
 
 pub spec fn leaves_islands_unsolved(
   verdicts: [Verdict],

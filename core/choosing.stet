@@ -1,12 +1,13 @@
 // Settles which dish is the reference, and judges the dishes against it.
 
+import ./inquiry
 import ./measurement { Measurement }
+import ./options { Options }
 import ./ranking
 import ./rules
 import ./sifting { Judgment }
 import ./sifting_rules
 import ./sky { Prediction }
-import ./verdicts { Options }
 
 // What comes of taking one dish as the reference. Without `max_residual`, the judgment has no
 // marks.
@@ -130,7 +131,7 @@ pub fn attempt(
 
   named = Options { ..options, reference, choose_reference: false }
   judgment = if options.max_residual == F64.infinity() {
-    Judgment { dishes: verdicts.judge(measurements, prediction, named), is_outlier: [] }
+    Judgment { dishes: inquiry.judge(measurements, prediction, named), is_outlier: [] }
   } else {
     sifting.judge(measurements, prediction, named)
   }

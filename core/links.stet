@@ -5,10 +5,10 @@
 
 import ./chains { are_the_linked, has_chain, has_odd_loop_among }
 import ./measurement { Measurement }
+import ./reports { Finding }
 import ./rules { has_pair }
 import ./sums { Sums }
 import ./totals { shows_pairs }
-import ./verdicts { Finding }
 
 // The usable pairs among the kept dishes, as the sums show them.
 type Links {

@@ -1,7 +1,7 @@
+import ./blame { Culprit }
 import ./complex { Complex }
 import ./fits { Fit }
 import ./sky { Position, Source }
-import ./verdicts { Culprit }
 
 // Whether a finding is confirmed for ten dishes with these pairs. The reference is dish 1.
 fn is_confirmed(finding: Finding, ends: [(Int, Int)], faulty: [Int] = []) -> Bool {

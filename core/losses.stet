@@ -1,10 +1,10 @@
 // Finds the dishes that would lose more than a quarter of their measurements as outliers.
 
+import ./blame { Culprit, tie_margin }
 import ./consensus { Consensus }
 import ./measurement { Measurement }
 import ./rules { measurement_count, pairs_among }
 import ./sifting_rules { marked }
-import ./verdicts { Culprit, tie_margin }
 
 // How many measurements a dish has, and how many of them are outliers.
 internal data Loss { measurements: Size = 0, outliers: Size = 0 }

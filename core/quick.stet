@@ -11,13 +11,15 @@
 // anchor, so its rounding no longer matters.
 
 import random
+import ./blame { Culprit }
 import ./coarse { Coarse, CoarseRow }
 import ./complex { Complex }
 import ./fits { Effort, Fit, Solution, misfit_of }
+import ./options { Options }
+import ./reports { Finding }
 import ./rows { ComplexRow, Lane, Row, lanes, row_of, total }
 import ./sky { Prediction }
 import ./sums { Pulls, Sums, Votes, no_pulls }
-import ./verdicts { Culprit, Finding, Options }
 
 const least_dishes = 16
 

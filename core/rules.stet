@@ -4,9 +4,10 @@
 import ./complex { Complex }
 import ./correcting { Calibrated }
 import ./measurement { Measurement }
+import ./options { Options }
 import ./problem { OptionName, Problem }
 import ./sky { Prediction, Source }
-import ./verdicts { Options, Verdict }
+import ./verdicts { Verdict }
 
 pub spec fn power(value: Complex) -> F64 { value.re * value.re + value.im * value.im }
 

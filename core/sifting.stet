@@ -2,13 +2,16 @@
 //
 // Every fit is an ordinary one, of a list that lacks the outliers and the faulty dishes' pairs.
 
+import ./blame { Culprit }
 import ./chain_rules
 import ./chains { has_chain }
 import ./coarse { Coarse }
 import ./consensus { Consensus }
 import ./correcting { Calibrated }
+import ./inquiry { FirstLook, look_once }
 import ./losses
 import ./measurement { Measurement }
+import ./options { Options }
 import ./partners { Roster }
 import ./problem { Problem }
 import ./rules { sound_pairs }
@@ -16,7 +19,7 @@ import ./sifting_rules { are_a_sound_fit, are_usable, is_sifted, marked }
 import ./sky { Prediction }
 import ./sums { Sums }
 import ./totals { shows_pairs }
-import ./verdicts { Culprit, FirstLook, Options, Verdict, look_once }
+import ./verdicts { Verdict }
 
 // Wild values can keep a fit of all the measurements creeping for very long, so it gets no more
 // rounds than this until the rough gains have shown that there are none.

@@ -1,0 +1,42 @@
+// Decides which dish a bad fit is blamed on.
+
+import ./fits { Fit, Solution }
+import ./problem { Problem }
+
+// The dish that fits worst, and the number of linked dishes that it's the worst of. If the search
+// hadn't settled, a longer one might have cleared it.
+internal data Culprit { dish: Size, misfit: F64, linked_count: Size, has_settled: Bool = true }
+
+// Misfits that are this close count as equal, or rounding would choose between them.
+internal const tie_margin = 1e-6
+
+// Returns none if every dish fits well enough. Of dishes that tie, as a wild value's two can, this
+// picks the one with the lowest number, but spares the reference, which all the others need.
+internal fn worst_of(fit: Fit, max_misfit: F64) -> Culprit? {
+  claim if succeeds {
+    match result {
+      some(culprit) => fit.dishes.has(culprit.dish) and culprit.misfit >= max_misfit
+      none => every each in fit.solutions { each.misfit < max_misfit }
+    }
+  }
+
+  claim if fails found { found is :out_of_range }
+
+  if not fit.solutions.all(each => each.misfit.is_finite()) { fail Problem.out_of_range }
+  worst = fit.solutions.max_by(each => each.misfit) else panic("the reference is linked")
+  if worst.misfit < max_misfit { return none }
+
+  var tied = List<Culprit>()
+  for at, Solution { misfit, .. } in fit.solutions {
+    if misfit >= max_misfit and misfit >= worst.misfit - tie_margin {
+      tied.push(Culprit {
+        dish: fit.dishes[at],
+        misfit,
+        linked_count: fit.dishes.size,
+        has_settled: fit.has_settled,
+      })
+    }
+  }
+
+  tied.min_by(each => (each.dish == fit.dishes[0], each.dish)) else panic("the worst is among them")
+}
