@@ -1,4 +1,4 @@
-// Decides which dish a bad fit is blamed on.
+// Decides which dish a bad fit is blamed on, and when too many have been blamed.
 
 import ./fits { Fit, Solution }
 import ./problem { Problem }
@@ -39,4 +39,17 @@ internal fn worst_of(fit: Fit, max_misfit: F64) -> Culprit? {
   }
 
   tied.min_by(each => (each.dish == fit.dishes[0], each.dish)) else panic("the worst is among them")
+}
+
+// How many dishes have been found faulty, out of how many were in the first fit.
+internal type FaultTally { internal readonly count: Size, internal readonly linked_at_first: Size }
+
+internal fn FaultTally.new() -> FaultTally { FaultTally { count: 0, linked_at_first: 0 } }
+
+// Fails if that would make half of the dishes faulty. A few dishes will fit almost anything, so
+// going on would end by trusting nonsense.
+internal fn FaultTally.add(edit self, culprit: Culprit) {
+  if @count == 0 { @linked_at_first = culprit.linked_count }
+  if 2 * (@count + 1) >= @linked_at_first { fail Problem.poor_fit }
+  @count += 1
 }

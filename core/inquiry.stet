@@ -1,6 +1,6 @@
 // Reaches a verdict on each dish.
 
-import ./blame { Culprit }
+import ./blame { Culprit, FaultTally }
 import ./chain_rules { are_fitted, are_still_open, are_the_kept, is_due, stay_faulty }
 import ./chains { are_the_linked, has_chain, has_odd_loop_among }
 import ./coarse { Coarse }
@@ -11,7 +11,6 @@ import ./links
 import ./measurement { Measurement }
 import ./options { Options }
 import ./partners { Roster }
-import ./problem { Problem }
 import ./quick
 import ./reports { Finding }
 import ./rules { pairs_among }
@@ -87,7 +86,7 @@ internal fn look_once(
     if inquiry.conclude_or_blame(finding) is some(culprit) { return :culprit(culprit) }
   }
 
-  prove inquiry.faulty_count == 0
+  prove inquiry.faults.count == 0
   :verdicts(inquiry.final_verdicts(exact))
 }
 
@@ -102,8 +101,7 @@ type Inquiry {
 
   // This is none if the quick solver isn't worth trying.
   coarse: Coarse?,
-  linked_at_first: Size,
-  faulty_count: Size = 0,
+  faults: FaultTally,
   is_over: Bool,
 }
   claim 0 <= @options.reference < @verdicts.size and @options.max_misfit > 0.0
@@ -114,7 +112,7 @@ type Inquiry {
   } else {
     are_still_open(@verdicts, @usable, @options.reference) and @roster.is_kept[@options.reference]
   }
-  claim @faulty_count == @verdicts.count(verdict => verdict is :faulty(_))
+  claim @faults.count == @verdicts.count(verdict => verdict is :faulty(_))
   claim every verdict in @verdicts { verdict.is_earned(@options.max_misfit) }
   claim every method {
     identical(@options, old @options)
@@ -149,13 +147,13 @@ fn Inquiry.start(
     is_over: not roster.is_kept[options.reference],
     roster,
     coarse,
-    linked_at_first: prediction.dish_count,
+    faults: FaultTally(),
   }
 }
 
 // Each look sets a dish aside, or else is the last.
 spec fn Inquiry.looks_left(self) -> Int {
-  if @is_over { 0 } else { @verdicts.size - @faulty_count + 1 }
+  if @is_over { 0 } else { @verdicts.size - @faults.count + 1 }
 }
 
 // Goes on until it's over, or the quick solver gives up.
@@ -282,7 +280,7 @@ fn Inquiry.conclude_or_blame(edit self, finding: Finding) -> Culprit? {
   proved require not @is_over, finding.suits(pairs, @options.reference)
   proved require if finding is :culprit(culprit) { culprit.misfit >= @options.max_misfit }
 
-  claim @faulty_count == old @faulty_count
+  claim @faults.count == old @faults.count
   claim if succeeds {
     match result {
       some(culprit) => identical(self, old self)
@@ -315,11 +313,7 @@ fn Inquiry.set_aside(edit self, culprit: Culprit, exact: Sums) {
     culprit.dish, @roster.is_kept, @usable, @options.reference,
   )
 
-  // A few dishes will fit almost anything, so going on would end by trusting nonsense.
-  if @faulty_count == 0 { @linked_at_first = culprit.linked_count }
-  if 2 * (@faulty_count + 1) >= @linked_at_first { fail Problem.poor_fit }
-
-  @faulty_count += 1
+  @faults.add(culprit)
   @verdicts[culprit.dish] = :faulty(culprit.misfit)
   @roster.remove(culprit.dish, edit @coarse, exact)
   @roster.thin_out(@options.min_partners, edit @coarse, exact)

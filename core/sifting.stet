@@ -2,7 +2,7 @@
 //
 // Every fit is an ordinary one, of a list that lacks the outliers and the faulty dishes' pairs.
 
-import ./blame { Culprit }
+import ./blame { Culprit, FaultTally }
 import ./chain_rules
 import ./chains { has_chain }
 import ./coarse { Coarse }
@@ -13,7 +13,6 @@ import ./losses
 import ./measurement { Measurement }
 import ./options { Options }
 import ./partners { Roster }
-import ./problem { Problem }
 import ./rules { sound_pairs }
 import ./sifting_rules { are_a_sound_fit, are_usable, is_sifted, marked }
 import ./sky { Prediction }
@@ -70,10 +69,10 @@ fn judge_usable(
 
   spec usable = pairs
   var dishes = List.filled(prediction.dish_count, Verdict.unsolved(:no_chain))
-  var faulty_count: Size = 0, linked_at_first: Size = 0
+  var faults = FaultTally()
   loop {
-    decreases (Int(faulty_count == 0), linked_at_first - faulty_count)
-    invariant faulty_count <= linked_at_first
+    decreases (Int(faults.count == 0), faults.linked_at_first - faults.count)
+    invariant faults.count <= faults.linked_at_first
     invariant are_ready(pairs, exact, prediction, options)
     invariant identical(pairs, sound_pairs(usable, dishes))
     invariant sifting_rules.faults_have_chains(dishes, usable, options.reference)
@@ -92,9 +91,7 @@ fn judge_usable(
         return judgment
       }
       :culprit(culprit) => {
-        if faulty_count == 0 { linked_at_first = culprit.linked_count }
-        if 2 * (faulty_count + 1) >= linked_at_first { fail Problem.poor_fit }
-        faulty_count += 1
+        faults.add(culprit)
         dishes[culprit.dish] = :faulty(culprit.misfit)
         proof sifting_rules.more_pairs_keep_a_chain(culprit.dish, pairs, usable, options.reference)
         proof sifting_rules.one_more_fault(usable, before, dishes)
