@@ -188,12 +188,12 @@ pub fn calibrate(
 
   claim terminates
 
-  Attempt { reference, judgment } = choosing.judge(measurements, prediction, options)
+  Attempt { reference, judgment } = choosing.final_attempt(measurements, prediction, options)
   var calibrated = correcting.correct(measurements, judgment.dishes, prediction)
   if options.max_residual == F64.infinity() {
     proof sifting_rules.without_outliers_all_are_trusted(measurements, calibrated, prediction)
   } else {
-    judgment.mark(edit calibrated, measurements, prediction)
+    judgment.mark_outliers(edit calibrated, measurements, prediction)
     proof sifting_rules.a_sifted_call_keeps_the_rules(
       calibrated,
       judgment,

@@ -57,7 +57,7 @@ proof fn judged_verdicts_are_returned(
   all: [Measurement],
   options: Options,
 ) {
-  claim if choosing.judge(all, prediction, options) returns chosen {
+  claim if choosing.final_attempt(all, prediction, options) returns chosen {
     calibrate(prediction, all, options) returns found
       and identical(found.dishes, chosen.judgment.dishes)
       and found.reference == chosen.reference
@@ -70,13 +70,13 @@ proof fn a_call_ends_as_its_judgment_does(
   options: Options,
 ) {
   claim if calibrate(prediction, all, options) returns found {
-    choosing.judge(all, prediction, options) returns chosen
+    choosing.final_attempt(all, prediction, options) returns chosen
       and identical(found.dishes, chosen.judgment.dishes)
       and found.reference == chosen.reference
   }
 
   claim if calibrate(prediction, all, options) fails problem {
-    choosing.judge(all, prediction, options) fails own and own == problem
+    choosing.final_attempt(all, prediction, options) fails own and own == problem
   }
 }
 
@@ -89,7 +89,7 @@ proof fn outliers_come_from_the_judgment(
     if options.max_residual == F64.infinity() {
       rules.outliers(all, found.measurements).is_empty()
     } else {
-      choosing.judge(all, prediction, options) returns Attempt { judgment, .. }
+      choosing.final_attempt(all, prediction, options) returns Attempt { judgment, .. }
         and identical(
           rules.outliers(all, found.measurements),
           sifting_rules.marked(
@@ -104,7 +104,7 @@ proof fn outliers_come_from_the_judgment(
   if calibrate(prediction, all, options) returns found {
     if options.max_residual == F64.infinity() {
       sifting_rules.without_outliers_all_are_trusted(all, found.measurements, prediction)
-    } else if choosing.judge(all, prediction, options) returns chosen {
+    } else if choosing.final_attempt(all, prediction, options) returns chosen {
       sifting_rules.marks_pick_the_same_pairs(
         found.measurements, chosen.judgment, all, all.size, prediction,
       )
@@ -121,13 +121,13 @@ proof fn choosing_ignores_flagged(
   require identical(unflagged(a), unflagged(b))
   require every each in b { rules.has_real_dishes(each, prediction.dish_count) }
 
-  claim if choosing.judge(a, prediction, options) returns from_a {
-    choosing.judge(b, prediction, options) returns _
-      and identical(choosing.judge(b, prediction, options), from_a)
+  claim if choosing.final_attempt(a, prediction, options) returns from_a {
+    choosing.final_attempt(b, prediction, options) returns _
+      and identical(choosing.final_attempt(b, prediction, options), from_a)
   }
 
-  claim if choosing.judge(a, prediction, options) fails of_a
-      and choosing.judge(b, prediction, options) fails of_b {
+  claim if choosing.final_attempt(a, prediction, options) fails of_a
+      and choosing.final_attempt(b, prediction, options) fails of_b {
     of_a == of_b or any each in a { not rules.is_valid(each, prediction.dish_count) }
   }
 
@@ -156,14 +156,14 @@ proof fn the_candidates_are_tried(
   require identical(dishes, ranking.candidates(all, prediction))
 
   claim if choose(dishes, all, prediction, options) returns chosen {
-    choosing.judge(all, prediction, options) returns own and identical(own, chosen)
+    choosing.final_attempt(all, prediction, options) returns own and identical(own, chosen)
   }
 
-  claim if choosing.judge(all, prediction, options) returns own {
+  claim if choosing.final_attempt(all, prediction, options) returns own {
     choose(dishes, all, prediction, options) returns chosen and identical(own, chosen)
   }
 
-  claim if choosing.judge(all, prediction, options) fails own {
+  claim if choosing.final_attempt(all, prediction, options) fails own {
     choose(dishes, all, prediction, options) fails problem and own == problem
   }
 }
@@ -338,8 +338,8 @@ pub proof fn an_attempt_is_a_call(
 ) {
   spec named = naming(dish, options)
   claim if attempt(dish, all, prediction, options) returns own {
-    choosing.judge(all, prediction, named) returns _
-      and identical(choosing.judge(all, prediction, named), own)
+    choosing.final_attempt(all, prediction, named) returns _
+      and identical(choosing.final_attempt(all, prediction, named), own)
       and calibrate(prediction, all, named) returns _
       and identical(calibrate(prediction, all, named).dishes, own.judgment.dishes)
   }

@@ -7,6 +7,10 @@ import ./problem { Problem }
 // hadn't settled, a longer one might have cleared it.
 internal data Culprit { dish: Size, misfit: F64, linked_count: Size, has_settled: Bool = true }
 
+// What comes of judging a fit. Either one dish has to go, or they're all cleared and there's an
+// answer.
+internal type Ruling<Answer> = culprit(Culprit) | cleared(Answer)
+
 // Misfits that are this close count as equal, or rounding would choose between them.
 internal const tie_margin = 1e-6
 

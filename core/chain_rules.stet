@@ -1,4 +1,4 @@
-// What the verdicts have to say about chains and partners, and why judge's do. Only claims use
+// What the verdicts have to say about chains and partners, and why an inquiry's do. Only claims use
 // this.
 
 import ./chains { are_the_linked, has_chain, has_odd_loop_among, splits }
@@ -274,7 +274,7 @@ pub proof fn same_faults_keep_the_same_dishes(
 }
 
 // Whether the only change is that some dishes with a sound chain now have too few partners.
-pub spec fn are_marked(
+pub spec fn only_explains_left_out(
   before: [Verdict],
   verdicts: [Verdict],
   pairs: [Measurement],
@@ -306,7 +306,7 @@ pub proof fn a_kept_chain_is_sound(
   }
 }
 
-pub proof fn marking_completes_them(
+pub proof fn explaining_completes_them(
   before: [Verdict],
   verdicts: [Verdict],
   kept: List<Bool>,
@@ -315,7 +315,7 @@ pub proof fn marking_completes_them(
 ) {
   require are_fitted(kept, before, pairs, options.reference), kept.size <= Size.max_items()
   require are_the_kept(kept, before, pairs, options.min_partners)
-  require are_marked(before, verdicts, pairs, options.reference)
+  require only_explains_left_out(before, verdicts, pairs, options.reference)
   require if options.min_partners > 0 {
     follows_every_chain(verdicts, pairs, options.reference)
   } else {

@@ -1,11 +1,12 @@
 // Settles which dish is the reference, and judges the dishes against it.
 
 import ./inquiry
+import ./judgments { Judgment }
 import ./measurement { Measurement }
 import ./options { Options }
 import ./ranking
 import ./rules
-import ./sifting { Judgment }
+import ./sifting
 import ./sifting_rules
 import ./sky { Prediction }
 
@@ -16,7 +17,11 @@ pub data Attempt { reference: Int, judgment: Judgment }
 fn Attempt.is_solved(self) -> Bool { @judgment.dishes[@reference] is :solved(_) }
 
 // Returns the attempt whose reference was named or chosen.
-pub fn judge(measurements: [Measurement], prediction: Prediction, options: Options) -> Attempt {
+pub fn final_attempt(
+  measurements: [Measurement],
+  prediction: Prediction,
+  options: Options,
+) -> Attempt {
   claim if succeeds {
     attempt(result.reference, measurements, prediction, options) returns _
       and identical(attempt(result.reference, measurements, prediction, options), result)
@@ -131,9 +136,9 @@ pub fn attempt(
 
   named = Options { ..options, reference, choose_reference: false }
   judgment = if options.max_residual == F64.infinity() {
-    Judgment { dishes: inquiry.judge(measurements, prediction, named), is_outlier: [] }
+    Judgment { dishes: inquiry.judge_dishes(measurements, prediction, named), is_outlier: [] }
   } else {
-    sifting.judge(measurements, prediction, named)
+    sifting.judge_with_outliers(measurements, prediction, named)
   }
 
   Attempt { reference, judgment }

@@ -1,6 +1,6 @@
 // Reaches a verdict on each dish.
 
-import ./blame { Culprit, FaultTally }
+import ./blame { Culprit, FaultTally, Ruling }
 import ./chain_rules { are_fitted, are_still_open, are_the_kept, is_due, stay_faulty }
 import ./chains { are_the_linked, has_chain, has_odd_loop_among }
 import ./coarse { Coarse }
@@ -12,7 +12,7 @@ import ./measurement { Measurement }
 import ./options { Options }
 import ./partners { Roster }
 import ./quick
-import ./reports { Finding }
+import ./reports { SolverReport }
 import ./rules { pairs_among }
 import ./sifting_rules { are_a_sound_fit }
 import ./sky { Prediction }
@@ -21,7 +21,7 @@ import ./totals { shows_pairs }
 import ./verdicts { Verdict }
 
 // The solvers are given only the sums and the usable pairs, so they never see a flagged value.
-pub fn judge(
+pub fn judge_dishes(
   measurements: [Measurement],
   prediction: Prediction,
   options: Options,
@@ -55,22 +55,20 @@ pub fn judge(
   inquiry.final_verdicts(exact)
 }
 
-internal type FirstLook = culprit(Culprit) | verdicts(List<Verdict>)
-
-// The first dish that `judge` would set aside, or its verdicts if there's none.
+// The first dish that `judge_dishes` would set aside, or its verdicts if there's none.
 internal fn look_once(
   pairs: [Measurement],
   exact: Sums,
   prediction: Prediction,
   options: Options,
-) -> FirstLook {
+) -> Ruling<List<Verdict>> {
   proved require shows_pairs(exact, pairs, prediction.dish_count)
   proved require rules.is_good_input(pairs, options, prediction.dish_count)
 
   claim if succeeds {
     match result {
       :culprit(culprit) => has_chain(culprit.dish, pairs, options.reference)
-      :verdicts(found) =>
+      :cleared(found) =>
         found.size == prediction.dish_count and are_a_sound_fit(found, pairs, options)
     }
   }
@@ -79,15 +77,15 @@ internal fn look_once(
 
   var inquiry = Inquiry.start(exact, prediction, options, proof_only(pairs))
   if not inquiry.is_over {
-    finding = inquiry.quick_finding(exact) else {
-      inquiry.general_finding(inquiry.roster.kept_pairs(pairs), inquiry.matrix(exact), exact)
+    report = inquiry.quick_report(exact) else {
+      inquiry.general_report(inquiry.roster.kept_pairs(pairs), inquiry.matrix(exact), exact)
     }
 
-    if inquiry.conclude_or_blame(finding) is some(culprit) { return :culprit(culprit) }
+    if inquiry.conclude_or_blame(report) is some(culprit) { return :culprit(culprit) }
   }
 
   prove inquiry.faults.count == 0
-  :verdicts(inquiry.final_verdicts(exact))
+  :cleared(inquiry.final_verdicts(exact))
 }
 
 // A faulty dish makes its partners fit badly too, so only the worst dish is set aside each time,
@@ -166,29 +164,27 @@ fn Inquiry.go_on_quickly(edit self, exact: Sums) {
   while not @is_over {
     decreases @looks_left()
 
-    finding = @quick_finding(exact) else return
-    @act_on(finding, exact)
+    report = @quick_report(exact) else return
+    @act_on(report, exact)
   }
 }
 
-fn Inquiry.quick_finding(self, exact: Sums) -> Finding? {
+fn Inquiry.quick_report(self, exact: Sums) -> SolverReport? {
   proved require not @is_over, shows_pairs(exact, @usable, @verdicts.size)
 
   matrix = @coarse else return none
-  finding = match leveling.level(exact, @prediction, @roster.is_kept) {
+  report = match leveling.level(exact, @prediction, @roster.is_kept) {
     some(leveled) => try examine_both(leveled, exact, matrix, @options)
     none => try quick.examine(exact, matrix, @options)
   }
 
-  if not links.confirms(finding, exact, @roster.is_kept, @options.reference, @usable) {
-    return none
-  }
+  if not links.confirms(report, exact, @roster.is_kept, @options.reference, @usable) { return none }
 
-  finding
+  report
 }
 
 // The leveled fit comes first, since a faulty dish can make the ordinary one blame sound dishes.
-fn examine_both(leveled: Sums, exact: Sums, matrix: Coarse, options: Options) -> Finding? {
+fn examine_both(leveled: Sums, exact: Sums, matrix: Coarse, options: Options) -> SolverReport? {
   claim if result is some(:culprit(culprit)) { culprit.misfit >= options.max_misfit }
 
   first = try quick.examine(leveled, Coarse.of(leveled), options)
@@ -219,9 +215,9 @@ fn Inquiry.finish(edit self, take pairs: List<Measurement>, exact: Sums) {
     }
 
     prove identical(pairs, pairs_among(earlier, @roster.is_kept))
-    finding = @general_finding(pairs, matrix, exact)
+    report = @general_report(pairs, matrix, exact)
     spec before = @roster.is_kept
-    @act_on(finding, exact)
+    @act_on(report, exact)
     @go_on_quickly(exact)
     proof chain_rules.kept_pairs_only_shrink(@usable, before, @roster.is_kept)
   }
@@ -238,7 +234,7 @@ fn Inquiry.matrix(self, exact: Sums) -> Matrix {
 }
 
 // Takes the usable pairs among the kept dishes.
-fn Inquiry.general_finding(self, pairs: [Measurement], matrix: Matrix, exact: Sums) -> Finding {
+fn Inquiry.general_report(self, pairs: [Measurement], matrix: Matrix, exact: Sums) -> SolverReport {
   proved require every pair in pairs { rules.has_real_dishes(pair, @verdicts.size) }
 
   linked = chains.follow(pairs, @verdicts.size, @options.reference)
@@ -263,22 +259,22 @@ fn Inquiry.general_fit(self, dishes: [Size], matrix: Matrix, exact: Sums) -> Fit
 }
 
 // Sets one dish aside, or else gives all of the linked dishes their verdicts.
-fn Inquiry.act_on(edit self, finding: Finding, exact: Sums) {
+fn Inquiry.act_on(edit self, report: SolverReport, exact: Sums) {
   proved require shows_pairs(exact, @usable, @verdicts.size)
   proved require not @is_over,
-    finding.suits(pairs_among(@usable, @roster.is_kept), @options.reference)
-  proved require if finding is :culprit(culprit) { culprit.misfit >= @options.max_misfit }
+    report.suits(pairs_among(@usable, @roster.is_kept), @options.reference)
+  proved require if report is :culprit(culprit) { culprit.misfit >= @options.max_misfit }
 
   claim if succeeds { @looks_left() < (old self).looks_left() }
 
-  if @conclude_or_blame(finding) is some(culprit) { @set_aside(culprit, exact) }
+  if @conclude_or_blame(report) is some(culprit) { @set_aside(culprit, exact) }
 }
 
 // Returns the dish that fits worst if any fits too badly, and otherwise ends the inquiry.
-fn Inquiry.conclude_or_blame(edit self, finding: Finding) -> Culprit? {
+fn Inquiry.conclude_or_blame(edit self, report: SolverReport) -> Culprit? {
   spec pairs = pairs_among(old @usable, old @roster.is_kept)
-  proved require not @is_over, finding.suits(pairs, @options.reference)
-  proved require if finding is :culprit(culprit) { culprit.misfit >= @options.max_misfit }
+  proved require not @is_over, report.suits(pairs, @options.reference)
+  proved require if report is :culprit(culprit) { culprit.misfit >= @options.max_misfit }
 
   claim @faults.count == old @faults.count
   claim if succeeds {
@@ -292,7 +288,7 @@ fn Inquiry.conclude_or_blame(edit self, finding: Finding) -> Culprit? {
 
   claim if fails found { found is :not_settled | :out_of_range }
 
-  match finding {
+  match report {
     :culprit(culprit) => return culprit
     :fit(fit) => {
       if blame.worst_of(fit, @options.max_misfit) is some(culprit) { return culprit }
@@ -344,15 +340,17 @@ fn Inquiry.final_verdicts(self, exact: Sums) -> List<Verdict> {
   proved require @is_over, shows_pairs(exact, @usable, @verdicts.size)
 
   claim chain_rules.all_hold(result, @usable, @options)
-  claim chain_rules.are_marked(@verdicts, result, @usable, @options.reference)
+  claim chain_rules.only_explains_left_out(@verdicts, result, @usable, @options.reference)
 
   proof chain_rules.a_kept_chain_is_sound(@roster.is_kept, @verdicts, @usable, @options)
   var verdicts = copy @verdicts
   if @options.min_partners > 0 {
-    partners.mark_chained(edit verdicts, exact, @options.reference, @usable)
+    partners.explain_left_out(edit verdicts, exact, @options.reference, @usable)
   }
 
-  proof chain_rules.marking_completes_them(@verdicts, verdicts, @roster.is_kept, @usable, @options)
+  proof chain_rules.explaining_completes_them(
+    @verdicts, verdicts, @roster.is_kept, @usable, @options,
+  )
   verdicts
 }
 

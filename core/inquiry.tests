@@ -1,7 +1,7 @@
 import random
 import ../tests/simulation { observe }
 
-// If its findings were all turned down, every claim would still hold, and calls would only be slow.
+// If its reports were all turned down, every claim would still hold, and calls would only be slow.
 test "the quick solver finishes a full array by itself, with flags and faults" {
   var rng = random.new(1)
   var seen = observe(edit rng, 41, 1, noise: 0.5)
@@ -40,10 +40,10 @@ test "one look finds the faulty dish, or else all of the verdicts, with either s
   seen.flag_where((first, second) => first == 8 or (second == 8 and first > 0))
 
   (prediction, options) = (seen.prediction(), Options { min_partners: 2 })
-  expected = judge(seen.measurements, prediction, options)
+  expected = judge_dishes(seen.measurements, prediction, options)
   pairs = measurement.usable(seen.measurements, prediction)
   match look_once(pairs, sums.add_up(pairs, prediction), prediction, options) {
     :culprit(culprit) => expect culprit.dish == 3 and expected[3] == :faulty(culprit.misfit)
-    :verdicts(found) => expect not is_broken and found == expected
+    :cleared(found) => expect not is_broken and found == expected
   }
 }

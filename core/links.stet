@@ -5,7 +5,7 @@
 
 import ./chains { are_the_linked, has_chain, has_odd_loop_among }
 import ./measurement { Measurement }
-import ./reports { Finding }
+import ./reports { SolverReport }
 import ./rules { has_pair }
 import ./sums { Sums }
 import ./totals { shows_pairs }
@@ -20,9 +20,9 @@ type Links {
   claim @reference < @is_kept.size and @is_kept[@reference]
   claim shows_pairs(@exact, @usable, @is_kept.size)
 
-// A finding that this turns down may still be right.
+// A report that this turns down may still be right.
 internal fn confirms(
-  finding: Finding,
+  report: SolverReport,
   exact: Sums,
   is_kept: [Bool],
   reference: Size,
@@ -31,10 +31,10 @@ internal fn confirms(
   proved require reference < is_kept.size, is_kept[reference]
   proved require shows_pairs(exact, usable, is_kept.size)
 
-  claim if result { finding.suits(rules.pairs_among(usable, is_kept), reference) }
+  claim if result { report.suits(rules.pairs_among(usable, is_kept), reference) }
 
   links = Links { exact, is_kept, reference, usable }
-  match finding {
+  match report {
     :culprit(culprit) => links.has_short_chain(culprit.dish)
     :fit(fit) => links.has_triangle() and links.are_all_linked(fit.dishes)
     :ambiguous(_) => false

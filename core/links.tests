@@ -3,8 +3,8 @@ import ./complex { Complex }
 import ./fits { Fit }
 import ./sky { Position, Source }
 
-// Whether a finding is confirmed for ten dishes with these pairs. The reference is dish 1.
-fn is_confirmed(finding: Finding, ends: [(Int, Int)], faulty: [Int] = []) -> Bool {
+// Whether a report is confirmed for ten dishes with these pairs. The reference is dish 1.
+fn is_confirmed(report: SolverReport, ends: [(Int, Int)], faulty: [Int] = []) -> Bool {
   dishes = List.filled(10, Position { u: 0.0, v: 0.0, w: 0.0 })
   prediction = sky.predict(dishes, [Source { l: 0.0, m: 0.0, flux: 1.0 }], 1e9)
   pairs = ends.map(((first, second)) => Measurement {
@@ -14,12 +14,12 @@ fn is_confirmed(finding: Finding, ends: [(Int, Int)], faulty: [Int] = []) -> Boo
   })
 
   is_kept = List.filled_by(10, dish => not faulty.has(dish))
-  confirms(finding, sums.add_up(pairs, prediction), is_kept, 1, proof_only(pairs))
+  confirms(report, sums.add_up(pairs, prediction), is_kept, 1, proof_only(pairs))
 }
 
-fn fit_of(dishes: [Size]) -> Finding { :fit(Fit { dishes, solutions: [], has_settled: true }) }
+fn fit_of(dishes: [Size]) -> SolverReport { :fit(Fit { dishes, solutions: [], has_settled: true }) }
 
-fn blaming(dish: Size) -> Finding { :culprit(Culprit { dish, misfit: 1.0, linked_count: 4 }) }
+fn blaming(dish: Size) -> SolverReport { :culprit(Culprit { dish, misfit: 1.0, linked_count: 4 }) }
 
 const triangle_with_tail = [(0, 1), (9, 1), (0, 9), (9, 4)]
 

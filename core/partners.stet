@@ -1,6 +1,6 @@
 // Leaves out the dishes that have too few partners for anything to check them.
 
-import ./chain_rules { are_marked }
+import ./chain_rules { only_explains_left_out }
 import ./chains { has_chain }
 import ./coarse { Coarse }
 import ./measurement { Measurement }
@@ -124,7 +124,7 @@ fn count_partners(
 
 // The fits only follow chains of kept dishes. This follows the ones that pass through left-out
 // dishes too, and changes `:no_chain` to `:too_few_partners` wherever one leads.
-internal fn mark_chained(
+internal fn explain_left_out(
   edit verdicts: [Verdict],
   exact: Sums,
   reference: Size,
@@ -133,7 +133,7 @@ internal fn mark_chained(
   proved require reference < verdicts.size, shows_pairs(exact, usable, verdicts.size)
   proved require chain_rules.skips_faulty_dishes(verdicts, usable, reference)
 
-  claim are_marked(old verdicts, verdicts, usable, reference)
+  claim only_explains_left_out(old verdicts, verdicts, usable, reference)
   claim chain_rules.follows_every_chain(verdicts, usable, reference)
 
   if verdicts[reference] is :unsolved(:no_chain) {
@@ -161,7 +161,7 @@ internal fn mark_chained(
 
   while not to_visit.is_empty() {
     decreases visits_left(verdicts, to_visit)
-    invariant are_marked(old verdicts, verdicts, usable, reference)
+    invariant only_explains_left_out(old verdicts, verdicts, usable, reference)
     invariant verdicts[reference] is not :unsolved(:no_chain)
     invariant are_sorted_out(verdicts, to_visit, unlinked)
     invariant every done in 0..verdicts.size {
@@ -173,7 +173,7 @@ internal fn mark_chained(
     prove has_chain(dish, sound_pairs(usable, old verdicts), reference)
     for at, other in unlinked {
       invariant visits_left(verdicts, to_visit) < left_before
-      invariant are_marked(old verdicts, verdicts, usable, reference)
+      invariant only_explains_left_out(old verdicts, verdicts, usable, reference)
       invariant verdicts[reference] is not :unsolved(:no_chain)
       invariant are_sorted_out(verdicts, to_visit, unlinked)
       invariant every done in 0..verdicts.size {

@@ -16,7 +16,7 @@ import ./coarse { Coarse, CoarseRow }
 import ./complex { Complex }
 import ./fits { Effort, Fit, Solution, misfit_of }
 import ./options { Options }
-import ./reports { Finding }
+import ./reports { SolverReport }
 import ./rows { ComplexRow, Lane, Row, lanes, row_of, total }
 import ./sky { Prediction }
 import ./sums { Pulls, Sums, Votes, no_pulls }
@@ -52,7 +52,7 @@ internal fn is_worth_trying(prediction: Prediction, effort: Effort) -> Bool {
 
 // Fits all the dishes that have a pair in the coarse matrix, or returns none. A rough fit is enough
 // to show that a dish is clearly faulty.
-internal fn examine(exact: Sums, matrix: Coarse, options: Options) -> Finding? {
+internal fn examine(exact: Sums, matrix: Coarse, options: Options) -> SolverReport? {
   claim if result is some(:culprit(culprit)) { culprit.misfit >= options.max_misfit }
 
   // Nothing comes of a search that didn't settle. No test has an array on which only the last

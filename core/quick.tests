@@ -5,7 +5,7 @@ import ./chains
 import ./general { Matrix }
 import ./measurement
 
-fn quickly(seen: Observation, options: Options = Options {}) -> Finding? {
+fn quickly(seen: Observation, options: Options = Options {}) -> SolverReport? {
   exact = sums.add_up(seen.measurements, seen.prediction())
   examine(exact, Coarse.of(exact), options)
 }

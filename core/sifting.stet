@@ -2,13 +2,14 @@
 //
 // Every fit is an ordinary one, of a list that lacks the outliers and the faulty dishes' pairs.
 
-import ./blame { Culprit, FaultTally }
+import ./blame { Culprit, FaultTally, Ruling }
 import ./chain_rules
 import ./chains { has_chain }
 import ./coarse { Coarse }
 import ./consensus { Consensus }
 import ./correcting { Calibrated }
-import ./inquiry { FirstLook, look_once }
+import ./inquiry { look_once }
+import ./judgments { Judgment, is_sound }
 import ./losses
 import ./measurement { Measurement }
 import ./options { Options }
@@ -27,16 +28,15 @@ const trial_rounds = 200
 // A measurement that has been let back in this often is borderline, and stays out the next time.
 const most_returns: u8 = 2
 
-// `is_outlier` has an item for each usable measurement that has no faulty dish.
-pub data Judgment { dishes: List<Verdict>, is_outlier: List<Bool> }
-
-type Sifted = culprit(Culprit) | judgment(Judgment)
-
 // Whether a fit of all of the pairs keeps to both limits. More rounds may tell, if it's undecided.
-type Trial = clean(List<Verdict>) | spoiled | undecided
+type Cleanliness = clean(List<Verdict>) | spoiled | undecided
 
 // Only the sums and the usable pairs are passed on, so nothing else here sees a flagged value.
-pub fn judge(measurements: [Measurement], prediction: Prediction, options: Options) -> Judgment {
+pub fn judge_with_outliers(
+  measurements: [Measurement],
+  prediction: Prediction,
+  options: Options,
+) -> Judgment {
   claim if succeeds {
     is_sifted(result, rules.usable(measurements, prediction), prediction, options)
   }
@@ -52,11 +52,11 @@ pub fn judge(measurements: [Measurement], prediction: Prediction, options: Optio
   exact = sums.add_up(measurements, prediction)
   proof totals.sums_show_pairs(exact, measurements, prediction)
   options.check(prediction.dish_count)
-  judge_usable(measurement.usable(measurements, prediction), exact, prediction, options)
+  sift_until_cleared(measurement.usable(measurements, prediction), exact, prediction, options)
 }
 
 // Sets aside one faulty dish at a time, and sifts the others' pairs afresh.
-fn judge_usable(
+fn sift_until_cleared(
   take pairs: List<Measurement>,
   take exact: Sums,
   prediction: Prediction,
@@ -79,7 +79,7 @@ fn judge_usable(
 
     spec before = dishes
     match sift(pairs, exact, prediction, options) {
-      :judgment(found) => {
+      :cleared(found) => {
         for dish, edit verdict in dishes {
           if verdict is not :faulty(_) { verdict = found.dishes[dish] }
         }
@@ -100,10 +100,6 @@ fn judge_usable(
       }
     }
   }
-}
-
-inline fn is_sound(pair: Measurement, dishes: [Verdict]) -> Bool {
-  dishes[pair.first] is not :faulty(_) and dishes[pair.second] is not :faulty(_)
 }
 
 // Whether the options are good, and these are the sums of usable pairs.
@@ -130,13 +126,18 @@ fn add_up_usable(pairs: [Measurement], prediction: Prediction) -> Sums {
 }
 
 // Finds the worst faulty dish, or else the outliers and the verdicts without them.
-fn sift(pairs: [Measurement], exact: Sums, prediction: Prediction, options: Options) -> Sifted {
+fn sift(
+  pairs: [Measurement],
+  exact: Sums,
+  prediction: Prediction,
+  options: Options,
+) -> Ruling<Judgment> {
   proved require are_ready(pairs, exact, prediction, options)
 
   claim if succeeds {
     match result {
       :culprit(culprit) => has_chain(culprit.dish, pairs, options.reference)
-      :judgment(found) => sifting_rules.keeps_its_limits(found, pairs, prediction, options)
+      :cleared(found) => sifting_rules.keeps_its_limits(found, pairs, prediction, options)
         and are_a_sound_fit(found.dishes, marked(pairs, found.is_outlier, false), options)
     }
   }
@@ -147,7 +148,7 @@ fn sift(pairs: [Measurement], exact: Sums, prediction: Prediction, options: Opti
   proof sifting_rules.without_marks_all_are_kept(pairs, is_outlier)
   brief = Options { ..options, max_rounds: min(options.max_rounds, trial_rounds) }
   trial = fit_all(pairs, exact, prediction, brief)
-  if trial is :clean(dishes) { return :judgment(Judgment { dishes, is_outlier }) }
+  if trial is :clean(dishes) { return :cleared(Judgment { dishes, is_outlier }) }
 
   linked = linked_dishes(pairs, exact, prediction.dish_count, options)
   rough = Consensus(linked, pairs, prediction, options.max_residual)
@@ -156,7 +157,7 @@ fn sift(pairs: [Measurement], exact: Sums, prediction: Prediction, options: Opti
   if trial is :undecided
       and not (rough.suspects.is_empty() or rough.has_wild_value(options.max_residual))
       and fit_all(pairs, exact, prediction, options) is :clean(dishes) {
-    return :judgment(Judgment { dishes, is_outlier })
+    return :cleared(Judgment { dishes, is_outlier })
   }
 
   for place in rough.suspects { is_outlier[place] = true }
@@ -178,7 +179,7 @@ fn sift(pairs: [Measurement], exact: Sums, prediction: Prediction, options: Opti
       whole_misfit = if has_lost_any { max(misfit, rough.misfit(dish)) } else { misfit }
       :culprit(Culprit { dish, misfit: whole_misfit, linked_count: linked.size })
     }
-    :verdicts(dishes) => {
+    :cleared(dishes) => {
       // A dish can't escape its quarter by losing so much that it's unsolved.
       var lost = losses.within(is_linked, pairs, is_outlier)
       is_solved = dishes.map(verdict => verdict is :solved(_))
@@ -194,12 +195,17 @@ fn sift(pairs: [Measurement], exact: Sums, prediction: Prediction, options: Opti
         options,
       )
       if losses.worst_of(linked, lost, rough) is some(culprit) { return :culprit(culprit) }
-      :judgment(Judgment { dishes, is_outlier })
+      :cleared(Judgment { dishes, is_outlier })
     }
   }
 }
 
-fn fit_all(pairs: [Measurement], exact: Sums, prediction: Prediction, options: Options) -> Trial {
+fn fit_all(
+  pairs: [Measurement],
+  exact: Sums,
+  prediction: Prediction,
+  options: Options,
+) -> Cleanliness {
   proved require are_ready(pairs, exact, prediction, options)
 
   claim if succeeds and result is :clean(dishes) {
@@ -218,7 +224,7 @@ fn fit_all(pairs: [Measurement], exact: Sums, prediction: Prediction, options: O
 
   match look {
     :culprit(culprit) => if culprit.has_settled { :spoiled } else { :undecided }
-    :verdicts(dishes) => {
+    :cleared(dishes) => {
       calibrated = correcting.correct(pairs, dishes, prediction)
       is_spoiled = calibrated.any(each => is_over(each, options.max_residual))
       if is_spoiled { :spoiled } else { :clean(dishes) }
@@ -250,14 +256,14 @@ fn settle(
   edit is_outlier: [Bool],
   prediction: Prediction,
   options: Options,
-) -> FirstLook {
+) -> Ruling<List<Verdict>> {
   proved require are_usable(pairs, prediction), is_outlier.size == pairs.size
   proved require rules.is_good_input(pairs, options, prediction.dish_count)
 
   claim if succeeds {
     match result {
       :culprit(culprit) => has_chain(culprit.dish, pairs, options.reference)
-      :verdicts(dishes) => dishes.size == prediction.dish_count
+      :cleared(dishes) => dishes.size == prediction.dish_count
         and are_a_sound_fit(dishes, marked(pairs, is_outlier, false), options)
         and every at, pair in pairs {
           is_outlier[at] or not rules.is_over(pair, dishes, prediction, options.max_residual)
@@ -273,7 +279,7 @@ fn settle(
 
     trusted = without_outliers(pairs, is_outlier)
     look = look_once(trusted, add_up_usable(trusted, prediction), prediction, options)
-    :verdicts(dishes) = look else return look
+    :cleared(dishes) = look else return look
     calibrated = correcting.correct(pairs, dishes, prediction)
     if not reconsider(calibrated, options.max_residual, edit is_outlier, edit returns_left) {
       return look
@@ -336,41 +342,4 @@ inline fn is_over(pair: Calibrated, max_residual: F64) -> Bool {
   residual = pair.corrected?.residual else return false
   not (residual.re.abs() + residual.im.abs() <= max_residual
     or residual.amplitude() <= max_residual)
-}
-
-// Marks the outliers among the calibrated versions of the measurements that were judged.
-pub fn Judgment.mark(
-  self,
-  edit calibrated: [Calibrated],
-  measurements: [Measurement],
-  prediction: Prediction,
-) {
-  proved require calibrated.size == measurements.size, @dishes.size == prediction.dish_count
-  proved require every each in calibrated { not each.is_outlier }
-  proved require @is_outlier.size
-    == sound_pairs(rules.usable(measurements, prediction), @dishes).size
-
-  claim sifting_rules.shows_the_marks(calibrated, self, measurements, prediction)
-  claim every at, each in calibrated {
-    identical(Calibrated { ..each, is_outlier: false }, (old calibrated)[at])
-  }
-
-  claim never panics
-  claim terminates
-
-  if not @is_outlier.has(true) { return }
-  var judged_count = 0
-  for at, each in measurements {
-    invariant judged_count
-      == sound_pairs(rules.usable(measurements[..at], prediction), @dishes).size
-    invariant every place, returned in calibrated {
-      returned.is_outlier
-        == (place < at and sifting_rules.has_a_mark(place, self, measurements, prediction))
-    }
-
-    if not (each.is_usable(prediction) and is_sound(each, @dishes)) { continue }
-    proof sifting_rules.a_start_has_no_more_judged(measurements, at + 1, @dishes, prediction)
-    calibrated[at].is_outlier = @is_outlier[judged_count]
-    judged_count += 1
-  }
 }

@@ -4,10 +4,10 @@
 import ./chain_rules { are_the_kept, fits_the_kept, may_stay }
 import ./chains { has_chain }
 import ./correcting { Calibrated }
+import ./judgments { Judgment }
 import ./measurement { Measurement }
 import ./options { Options }
 import ./rules { is_faulty, is_in, pairs_among, partner_count, sound_pairs }
-import ./sifting { Judgment }
 import ./sky { Prediction }
 import ./verdicts { Verdict }
 
