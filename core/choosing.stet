@@ -1,6 +1,6 @@
 // Settles which dish is the reference, and judges the dishes against it.
 
-import ./inquiry
+import ./judging
 import ./judgments { Judgment }
 import ./measurement { Measurement }
 import ./options { Options }
@@ -136,7 +136,7 @@ pub fn attempt(
 
   named = Options { ..options, reference, choose_reference: false }
   judgment = if options.max_residual == F64.infinity() {
-    Judgment { dishes: inquiry.judge_dishes(measurements, prediction, named), is_outlier: [] }
+    Judgment { dishes: judging.judge_dishes(measurements, prediction, named), is_outlier: [] }
   } else {
     sifting.judge_with_outliers(measurements, prediction, named)
   }

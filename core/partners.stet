@@ -2,7 +2,6 @@
 
 import ./chain_rules { only_explains_left_out }
 import ./chains { has_chain }
-import ./coarse { Coarse }
 import ./measurement { Measurement }
 import ./rules { all_have_partners, has_pair, is_part_of, partner_count, sound_pairs }
 import ./sums { Sums }
@@ -43,8 +42,7 @@ internal fn Roster.kept_pairs(self, pairs: [Measurement]) -> List<Measurement> {
   pairs.filter(pair => @is_kept[pair.first] and @is_kept[pair.second])
 }
 
-// Takes a dish off the roster, and out of the quick solver's matrix.
-internal fn Roster.remove(edit self, dish: Size, edit coarse: Coarse?, exact: Sums) {
+internal fn Roster.remove(edit self, dish: Size, exact: Sums) {
   proved require dish < @is_kept.size, shows_pairs(exact, @usable, @is_kept.size)
 
   claim every other, is_kept in @is_kept { is_kept == (other != dish and (old @is_kept)[other]) }
@@ -61,12 +59,10 @@ internal fn Roster.remove(edit self, dish: Size, edit coarse: Coarse?, exact: Su
       @known_partners[other] -= 1
     }
   }
-
-  if edit coarse is some(matrix) { matrix.set_aside(dish) }
 }
 
 // Removes dishes until each that's kept has enough kept partners.
-internal fn Roster.thin_out(edit self, min_partners: Int, edit coarse: Coarse?, exact: Sums) {
+internal fn Roster.thin_out(edit self, min_partners: Int, exact: Sums) {
   proved require shows_pairs(exact, @usable, @is_kept.size)
 
   claim all_have_partners(@is_kept, @usable, min_partners)
@@ -90,7 +86,7 @@ internal fn Roster.thin_out(edit self, min_partners: Int, edit coarse: Coarse?, 
       @known_partners[dish] = count_partners(dish, @is_kept, exact, min_partners, @usable)
       if @known_partners[dish] < min_partners {
         proof a_thin_dish_is_in_no_group(dish, @is_kept, @usable, min_partners)
-        @remove(dish, edit coarse, exact)
+        @remove(dish, exact)
         is_done = false
       }
     }

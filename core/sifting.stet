@@ -5,10 +5,9 @@
 import ./blame { Culprit, FaultTally, Ruling }
 import ./chain_rules
 import ./chains { has_chain }
-import ./coarse { Coarse }
 import ./consensus { Consensus }
 import ./correcting { Calibrated }
-import ./inquiry { look_once }
+import ./judging { look_once }
 import ./judgments { Judgment, is_sound }
 import ./losses
 import ./measurement { Measurement }
@@ -244,8 +243,8 @@ fn linked_dishes(
   claim every dish in result { has_chain(dish, pairs, options.reference) }
   claim sifting_rules.covers_any_fit(result, dish_count, pairs, options)
 
-  var roster = Roster(dish_count, proof_only(pairs)), no_matrix: Coarse? = none
-  roster.thin_out(options.min_partners, edit no_matrix, exact)
+  var roster = Roster(dish_count, proof_only(pairs))
+  roster.thin_out(options.min_partners, exact)
   chains.follow(roster.kept_pairs(pairs), dish_count, options.reference).dishes
 }
 

@@ -14,7 +14,8 @@ test "the quick solver finishes a full array by itself, with flags and faults" {
   exact = sums.add_up(seen.measurements, prediction)
   usable: ProofOnly<List<Measurement>> = proof_only(rules.usable(seen.measurements, prediction))
   var inquiry = Inquiry.start(exact, prediction, Options { reference: each(0, 22, 40) }, usable)
-  inquiry.go_on_quickly(exact)
+  var quick = QuickSolver(inquiry, exact)
+  go_on_quickly(edit inquiry, edit quick, exact)
   expect inquiry.is_over and inquiry.verdicts.count(verdict => verdict is :solved(_)) == 38
 }
 
@@ -28,7 +29,8 @@ test "the quick solver goes on by itself when dishes are left out, at the start 
   exact = sums.add_up(seen.measurements, prediction)
   usable: ProofOnly<List<Measurement>> = proof_only(rules.usable(seen.measurements, prediction))
   var inquiry = Inquiry.start(exact, prediction, Options { min_partners: 4 }, usable)
-  inquiry.go_on_quickly(exact)
+  var quick = QuickSolver(inquiry, exact)
+  go_on_quickly(edit inquiry, edit quick, exact)
   expect inquiry.is_over and inquiry.verdicts.count(verdict => verdict is :solved(_)) == 38
 }
 
