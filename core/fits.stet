@@ -5,7 +5,14 @@ import ./problem { Problem }
 import ./rules
 
 // How long to search.
-internal data Effort { tolerance: F64, max_rounds: Int, max_misfit: F64 }
+internal data Effort {
+  tolerance: F64,
+  max_rounds: Int,
+  max_misfit: F64,
+
+  // A fit whose misfits are all that's used needn't wait for gains that are barely tied down.
+  needs_gains: Bool = true,
+}
 
 // The largest relative step that counts as settled. A slow search is still far from its end when
 // its steps are small, so the tolerance has to cover as many rounds again.

@@ -180,7 +180,7 @@ simd fn Matrix.refine(
     }
 
     if step > effort.settled_step(round) { continue }
-    if not are_apart { return true }
+    if not are_apart or not effort.needs_gains { return true }
 
     // Gains that will only be used to blame a dish needn't wait, since the misfits barely change.
     if @solutions(dishes, weights, guess).any(each => each.misfit >= effort.max_misfit) {

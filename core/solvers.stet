@@ -47,25 +47,23 @@ internal fn QuickSolver.report(edit self, inquiry: Inquiry, exact: Sums) -> Solv
     }
   }
 
-  report = match leveling.level(exact, inquiry.prediction, is_kept) {
-    some(leveled) => try examine_both(leveled, exact, matrix, options)
-    none => try quick.examine(exact, matrix, options)
+  report = leveled_first(
+    leveling.level(exact, inquiry.prediction, is_kept),
+    options.max_misfit,
+    leveled => examine_quickly(leveled, Coarse.of(leveled), options),
+    () => examine_quickly(exact, matrix, options),
+  ) catch GaveUp {} {
+    return none
   }
 
   if not links.confirms(report, exact, is_kept, options.reference, inquiry.usable) { return none }
   report
 }
 
-// The leveled fit comes first, since a faulty dish can make the ordinary one blame sound dishes.
-fn examine_both(leveled: Sums, exact: Sums, matrix: Coarse, options: Options) -> SolverReport? {
-  claim if result is some(:culprit(culprit)) { culprit.misfit >= options.max_misfit }
+type GaveUp {}
 
-  first = try quick.examine(leveled, Coarse.of(leveled), options)
-  :fit(leveled_fit) = first else return first
-  if not leveled_fit.is_within(options.max_misfit) { return first }
-  second = try quick.examine(exact, matrix, options)
-  :fit(fit) = second else return second
-  :fit(fit.with_worse_misfits(leveled_fit))
+fn examine_quickly(pair_sums: Sums, matrix: Coarse, options: Options) -> SolverReport {
+  quick.examine(pair_sums, matrix, options) else fail GaveUp {}
 }
 
 // The matrix lacks the dishes that had gone when it was made.
@@ -101,12 +99,29 @@ internal fn GeneralSolver.report(
 
   var is_linked = List.filled(dish_count, false)
   for dish in linked.dishes { is_linked[dish] = true }
-  leveled = leveling.level(exact, inquiry.prediction, is_linked)
-    else return :fit(@matrix.fit(linked.dishes, effort))
+  for_misfits = Effort { ..effort, needs_gains: false }
+  leveled_first(
+    leveling.level(exact, inquiry.prediction, is_linked),
+    effort.max_misfit,
+    leveled => :fit(Matrix.of(leveled, dish_count).fit(linked.dishes, for_misfits)),
+    () => :fit(@matrix.fit(linked.dishes, effort)),
+  )
+}
 
-  // Only this fit's misfits are used, so it never has to wait for gains that are barely tied down.
-  leveled_fit =
-    Matrix.of(leveled, dish_count).fit(linked.dishes, Effort { ..effort, max_misfit: 0.0 })
-  if not leveled_fit.is_within(effort.max_misfit) { return :fit(leveled_fit) }
-  :fit(@matrix.fit(linked.dishes, effort).with_worse_misfits(leveled_fit))
+// If there are leveled sums, their fit comes first, since a faulty dish can make the ordinary one
+// blame sound dishes. If that clears them all, the ordinary fit gives the gains, and each dish gets
+// the worse of its two misfits.
+inline fn leveled_first<E>(
+  leveled_sums: Sums?,
+  max_misfit: F64,
+  fit_leveled: fn(Sums) -> SolverReport fails E,
+  fit_ordinary: fn() -> SolverReport fails E,
+) -> SolverReport fails E {
+  leveled = leveled_sums else return fit_ordinary()
+  first = fit_leveled(leveled)
+  :fit(leveled_fit) = first else return first
+  if not leveled_fit.is_within(max_misfit) { return first }
+  second = fit_ordinary()
+  :fit(fit) = second else return second
+  :fit(fit.with_worse_misfits(leveled_fit))
 }
