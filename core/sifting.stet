@@ -2,19 +2,19 @@
 //
 // Every fit is an ordinary one, of a list that lacks the outliers and the faulty dishes' pairs.
 
-import ./blame { Culprit, FaultTally, Ruling }
+import ./blame { FaultTally, Ruling }
 import ./chain_rules
 import ./chains { has_chain }
 import ./consensus { Consensus }
 import ./correcting { Calibrated }
 import ./judging { look_once }
 import ./judgments { Judgment, is_sound }
-import ./losses
+import ./losses { LossCheck }
 import ./measurement { Measurement }
 import ./options { Options }
 import ./partners { Roster }
 import ./rules { sound_pairs }
-import ./sifting_rules { are_a_sound_fit, are_usable, is_sifted, marked }
+import ./sifting_rules { are_a_sound_fit, are_usable, is_a_sound_ruling, is_sifted, marked }
 import ./sky { Prediction }
 import ./sums { Sums }
 import ./totals { shows_pairs }
@@ -22,13 +22,13 @@ import ./verdicts { Verdict }
 
 // Wild values can keep a fit of all the measurements creeping for very long, so it gets no more
 // rounds than this until the rough gains have shown that there are none.
-const trial_rounds = 200
+const brief_rounds = 200
 
 // A measurement that has been let back in this often is borderline, and stays out the next time.
 const most_returns: u8 = 2
 
 // Whether a fit of all of the pairs keeps to both limits. More rounds may tell, if it's undecided.
-type Cleanliness = clean(List<Verdict>) | spoiled | undecided
+type Cleanliness = clean(Judgment) | spoiled | undecided
 
 // Only the sums and the usable pairs are passed on, so nothing else here sees a flagged value.
 pub fn judge_with_outliers(
@@ -124,7 +124,8 @@ fn add_up_usable(pairs: [Measurement], prediction: Prediction) -> Sums {
   exact
 }
 
-// Finds the worst faulty dish, or else the outliers and the verdicts without them.
+// Finds the worst faulty dish, or else the outliers and the verdicts without them. A fit of all of
+// the pairs stands if it's clean, and otherwise rough gains show which pairs to suspect.
 fn sift(
   pairs: [Measurement],
   exact: Sums,
@@ -133,67 +134,61 @@ fn sift(
 ) -> Ruling<Judgment> {
   proved require are_ready(pairs, exact, prediction, options)
 
-  claim if succeeds {
-    match result {
-      :culprit(culprit) => has_chain(culprit.dish, pairs, options.reference)
-      :cleared(found) => sifting_rules.keeps_its_limits(found, pairs, prediction, options)
-        and are_a_sound_fit(found.dishes, marked(pairs, found.is_outlier, false), options)
-    }
-  }
-
+  claim if succeeds { is_a_sound_ruling(result, pairs, prediction, options) }
   claim if fails found { found is :not_settled | :out_of_range }
 
-  var is_outlier = List.filled(pairs.size, false)
-  proof sifting_rules.without_marks_all_are_kept(pairs, is_outlier)
-  brief = Options { ..options, max_rounds: min(options.max_rounds, trial_rounds) }
-  trial = fit_all(pairs, exact, prediction, brief)
-  if trial is :clean(dishes) { return :cleared(Judgment { dishes, is_outlier }) }
+  briefly = Options { ..options, max_rounds: min(options.max_rounds, brief_rounds) }
+  brief = fit_all(pairs, exact, prediction, briefly)
+  if brief is :clean(judgment) { return :cleared(judgment) }
 
   linked = linked_dishes(pairs, exact, prediction.dish_count, options)
   rough = Consensus(linked, pairs, prediction, options.max_residual)
-
-  // A clean array can be slow to settle too, and mustn't lose what only rough gains suspect.
-  if trial is :undecided
-      and not (rough.suspects.is_empty() or rough.has_wild_value(options.max_residual))
-      and fit_all(pairs, exact, prediction, options) is :clean(dishes) {
-    return :cleared(Judgment { dishes, is_outlier })
+  if brief is :undecided and deserves_all_rounds(rough, options.max_residual) {
+    if fit_all(pairs, exact, prediction, options) is :clean(judgment) { return :cleared(judgment) }
   }
 
+  sift_suspects(pairs, linked, rough, prediction, options)
+}
+
+// Whether to make an undecided fit of all of the pairs again, with all of `max_rounds`. A clean
+// array can be slow to settle too, and mustn't lose what only rough gains suspect.
+fn deserves_all_rounds(rough: Consensus, max_residual: F64) -> Bool {
+  // With no suspects, that's the first fit that `sift_suspects` makes anyway.
+  if rough.suspects.is_empty() { return false }
+
+  // This is the one exception to the rule that a limit over every residual changes nothing. A wild
+  // value would use up all of the rounds, so the rough gains are believed if they show one.
+  not rough.has_wild_value(max_residual)
+}
+
+// Takes the suspects as the first outliers, and lets fits without them decide the rest.
+fn sift_suspects(
+  pairs: [Measurement],
+  linked: [Size],
+  rough: Consensus,
+  prediction: Prediction,
+  options: Options,
+) -> Ruling<Judgment> {
+  proved require are_usable(pairs, prediction)
+  proved require rules.is_good_input(pairs, options, prediction.dish_count)
+  proved require every dish in linked { has_chain(dish, pairs, options.reference) }
+  proved require sifting_rules.covers_any_fit(linked, prediction.dish_count, pairs, options)
+
+  claim if succeeds { is_a_sound_ruling(result, pairs, prediction, options) }
+  claim if fails found { found is :not_settled | :out_of_range }
+
+  var is_outlier = List.filled(pairs.size, false)
   for place in rough.suspects { is_outlier[place] = true }
 
-  var is_linked = List.filled(prediction.dish_count, false)
-  for dish in linked { is_linked[dish] = true }
-
-  // A dish that disagrees with most of its pairs is beyond saving, and would only slow the fits.
-  suspected = losses.within(is_linked, pairs, is_outlier)
-  if losses.worst_of(linked, suspected, rough) is some(culprit)
-      and suspected[culprit.dish].is_most() {
-    return :culprit(culprit)
-  }
+  check = LossCheck(pairs, linked, rough, prediction.dish_count)
+  if check.beyond_saving(is_outlier) is some(culprit) { return :culprit(culprit) }
 
   match settle(pairs, edit is_outlier, prediction, options) {
-    :culprit(Culprit { dish, misfit, .. }) => {
-      // A faulty dish has no outliers, so its misfit has to count what the fit left out.
-      has_lost_any = losses.within(is_linked, pairs, is_outlier)[dish].outliers > 0
-      whole_misfit = if has_lost_any { max(misfit, rough.misfit(dish)) } else { misfit }
-      :culprit(Culprit { dish, misfit: whole_misfit, linked_count: linked.size })
-    }
+    :culprit(culprit) => :culprit(check.with_outliers_counted(culprit, is_outlier))
     :cleared(dishes) => {
-      // A dish can't escape its quarter by losing so much that it's unsolved.
-      var lost = losses.within(is_linked, pairs, is_outlier)
-      is_solved = dishes.map(verdict => verdict is :solved(_))
-      for dish, loss in losses.within(is_solved, pairs, is_outlier) {
-        if is_solved[dish] { lost[dish] = loss }
-      }
-
-      proof sifting_rules.solved_dishes_are_linked(
-        linked,
-        dishes,
-        marked(pairs, is_outlier, false),
-        pairs,
-        options,
-      )
-      if losses.worst_of(linked, lost, rough) is some(culprit) { return :culprit(culprit) }
+      spec trusted = marked(pairs, is_outlier, false)
+      proof sifting_rules.solved_dishes_are_linked(linked, dishes, trusted, pairs, options)
+      if check.over_its_quarter(dishes, is_outlier) is some(culprit) { return :culprit(culprit) }
       :cleared(Judgment { dishes, is_outlier })
     }
   }
@@ -207,12 +202,9 @@ fn fit_all(
 ) -> Cleanliness {
   proved require are_ready(pairs, exact, prediction, options)
 
-  claim if succeeds and result is :clean(dishes) {
-    dishes.size == prediction.dish_count
-      and are_a_sound_fit(dishes, pairs, options)
-      and every pair in pairs {
-        not rules.is_over(pair, dishes, prediction, options.max_residual)
-      }
+  claim if succeeds and result is :clean(judgment) {
+    is_a_sound_ruling(:cleared(judgment), pairs, prediction, options)
+      and identical(marked(pairs, judgment.is_outlier, false), pairs)
   }
 
   claim never fails
@@ -225,8 +217,10 @@ fn fit_all(
     :culprit(culprit) => if culprit.has_settled { :spoiled } else { :undecided }
     :cleared(dishes) => {
       calibrated = correcting.correct(pairs, dishes, prediction)
-      is_spoiled = calibrated.any(each => is_over(each, options.max_residual))
-      if is_spoiled { :spoiled } else { :clean(dishes) }
+      if calibrated.any(each => is_over(each, options.max_residual)) { return :spoiled }
+      is_outlier = List.filled(pairs.size, false)
+      proof sifting_rules.without_marks_all_are_kept(pairs, is_outlier)
+      :clean(Judgment { dishes, is_outlier })
     }
   }
 }

@@ -1,6 +1,7 @@
 // What a sifting has to find, and why its rules still hold once the faulty dishes and the unusable
 // measurements are put back. Only claims use this.
 
+import ./blame { Ruling }
 import ./chain_rules { are_the_kept, fits_the_kept, may_stay }
 import ./chains { has_chain }
 import ./correcting { Calibrated }
@@ -42,6 +43,21 @@ pub spec fn keeps_its_limits(
     and every pair in marked(pairs, judgment.is_outlier, false) {
       not rules.is_over(pair, judgment.dishes, prediction, options.max_residual)
     }
+}
+
+// Whether a ruling on these pairs blames a linked dish, or else keeps to every rule with none
+// faulty.
+internal spec fn is_a_sound_ruling(
+  ruling: Ruling<Judgment>,
+  pairs: [Measurement],
+  prediction: Prediction,
+  options: Options,
+) -> Bool {
+  match ruling {
+    :culprit(culprit) => has_chain(culprit.dish, pairs, options.reference)
+    :cleared(found) => keeps_its_limits(found, pairs, prediction, options)
+      and are_a_sound_fit(found.dishes, marked(pairs, found.is_outlier, false), options)
+  }
 }
 
 // Whether the only change is that some dishes are now faulty.
