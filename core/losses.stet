@@ -52,6 +52,7 @@ internal fn LossCheck.with_outliers_counted(self, culprit: Culprit, is_outlier: 
 // The dish that's furthest over its quarter under these verdicts. A solved dish counts only its
 // pairs with solved dishes, and another can't escape by having lost so much that it's unsolved.
 internal fn LossCheck.over_its_quarter(self, dishes: [Verdict], is_outlier: [Bool]) -> Culprit? {
+  proved require dishes.size == @is_linked.size
   proved require every dish, verdict in dishes { verdict is not :solved(_) or @linked.has(dish) }
 
   claim match result {
