@@ -1,9 +1,9 @@
 # dishcal
 
-A Stet package that works out each radio dish's gain and phase error from the signals of all dish pairs, and isolates the faulty dishes. It returns the corrected measurements, the errors that remain, and a verdict on each dish. It can also set aside stray interference that nobody flagged, and choose its own reference dish. It reaches nothing outside itself. A large prediction uses up to four threads, and its answer is the same on any number of cores.
+Every pair of dishes in a radio telescope measures a complex number, which both dishes' electronics distort. This Stet package takes those measurements and a list of known sky sources, and works out each dish's gain and phase error. It returns the corrected measurements, the errors that remain, and the dishes that fit too badly to trust. It reaches nothing outside itself.
 
-## Using it
-Add it to your program with `stet add PATH/TO/THIS/FOLDER radio/dishcal`.
+## Calibrating an array
+Add the package to your program with `stet add PATH/TO/THIS/FOLDER radio/dishcal`. Then put this in src/main.stet, and run it with `stet run`.
 
 ```stet
 import radio/dishcal { Complex, Measurement, Options, Position, Source }
@@ -38,172 +38,120 @@ dish 2: gain 1.0 at 90 degrees
 faulty: [], unsolved: [3]
 ```
 
-demo/main.stet is a larger example, with noise and a broken dish. Build it with `stet build demo/main.stet -o tmp/demo`, and run `tmp/demo`.
+Dish 3 is unsolved because its only measurement is flagged. demo/main.stet is a larger example, with noise and a broken dish, which you can run from this folder with `stet run demo/main.stet`.
 
-**`predict(dishes, sources, frequency)`** works out what each pair should see. Positions are (u, v, w) in meters, with w toward the center of the field, and the frequency is in hertz. A source is a point at the direction cosines (l, m). The pair (p, q) sees the sum of `flux * exp(-2 pi i (u l + v m + w (n - 1)))`, where (u, v, w) is p's position minus q's, in wavelengths. If your correlator has the opposite sign, negate the positions. A pair's prediction is right wherever the other dishes are, so a subarray may give any number of absent dishes a finite placeholder position.
+**`predict(dishes, sources, frequency)`** works out what each pair should see. Positions are (u, v, w) in meters, with w toward the center of the field, and the frequency is in hertz. A source is a point at the direction cosines (l, m). The pair (p, q) sees the sum of `flux * exp(-2 pi i (u l + v m + w (n - 1)))`, where (u, v, w) is p's position minus q's, in wavelengths. If your correlator has the opposite sign, negate the positions. Absent dishes may have any finite placeholder position, if you flag or omit their measurements.
 
-**`calibrate(prediction, measurements, options)`** fits `measured = gain[p] * predicted * conjugate(gain[q])` by least squares, with each dish weighted so that a loud one has no more say than a quiet one. A measurement is flagged if any bit of its `flags` is set. A pair may be missing, swapped or repeated.
+**`calibrate(prediction, measurements, options)`** fits `measured = gain[p] * predicted * conjugate(gain[q])` by least squares, weighted so that a loud dish has no more say than a quiet one. A pair may be missing, swapped or repeated. A measurement is flagged if any bit of its `flags` is set. It's *usable* if it isn't flagged, joins two different dishes, isn't zero, and should see over 1e-4 of the total flux. Only usable measurements shape the gains.
 
-| In the result | What it is |
-|-|-|
-| `dishes[d]` | `:solved(solution)`, `:faulty(misfit)` or `:unsolved(reason)`. A solution has a `gain`, a `misfit` and a `correction()`, which is 1 / gain. |
-| `measurements[i]` | The measurement's dishes and flags, `is_outlier`, and `corrected`, which has the corrected `value` and its `residual` from the prediction. `corrected` is none unless both dishes were solved. |
-| `reference` | The dish that was the reference, whether you named it or `choose_reference` chose it. |
-| `faulty()`, `unsolved()` | Those dishes' numbers. |
-| `outliers()` | The places of the measurements that `max_residual` set aside, in rising order. |
+### Reading the result
+`result.dishes` has one of three verdicts for each dish.
 
-A dish's *misfit* is the root-mean-square error of its pairs as a share of their size, from 0 to 1. While any reaches `max_misfit`, the worst dish is set aside as faulty and the rest are solved again.
+- **`:solved(solution)`** gives its `gain`, its `correction()`, which is 1 / gain, and its `misfit`. A misfit is the root-mean-square error of the dish's pairs as a share of their size, from 0 to 1.
+- **`:faulty(misfit)`** means that it fits too badly to trust. While any misfit reaches `max_misfit`, the worst dish is set aside and the rest are solved again.
+- **`:unsolved(reason)`** means that its gain can't be worked out. With `:no_chain`, it has no *chain*, which is a path of usable pairs to the reference dish. With `:ambiguous`, the linked dishes have no *odd loop* of pairs, such as a triangle, so many gains fit equally well. With `:too_few_partners`, `min_partners` left it out.
 
-**Where some pairs should see far more than others, a misfit is also taken with the pairs leveled, and the larger one counts.** Otherwise a few bright pairs would decide it. Leveling scales the pairs so that each counts alike, except that one fades out if it should see under 20 times the noise, and isn't a dish's brightest. It's done when most of some dish's pairs should see under a fifth of what the array's brightest does, as they do under an extended source. The leveled pairs get a fit of their own, which is judged first and shapes no gain.
+`result.faulty()` and `result.unsolved()` list those dishes, and `result.reference` is the dish whose phase is zero.
 
-An extended source has these limits:
-- **A dense core under an extended source often fails with `:not_settled`, even without noise.** Its bright pairs leave the gains barely tied to those of the outer dishes.
-- Leveling tells the noise from loops of four dishes. That takes twelve dishes with all of their pairs, or more if some are unusable, and no more than about an eighth of them broken. Otherwise a broken dish may be trusted, or sound ones blamed.
-- That can also happen to a dish with only a few pairs above the noise. In 900 simulations each, of 24 to 80 dishes with one dead or scrambled, just that one was faulty in all of them when every pair saw 100 times the noise, in all but one at 10 times, and in all but five at 5 times.
-- A usable pair may hold mostly noise. If only such pairs join a dish or a cluster to the rest, or close the odd loops, the gains that they decide are as wrong as they are, and no misfit need show it. Heavy noise can also leave several locally best fits. The search starts from the brightest pairs, and isn't sure to find the best.
+`result.measurements` has each measurement in its place, with its own dishes and flags. If both dishes were solved, `corrected` has the corrected `value` and its `residual` from the prediction. `is_outlier` says whether `max_residual` set it aside, and `result.outliers()` lists those places.
 
-A misfit isn't an error bar. A dish with few pairs fits well whatever it measures, and its partners can get the blame. In 3,000 simulations each, with two broken dishes and a tenth of the pairs flagged, exactly those two were listed in 89% of the runs with 8 dishes, 99.6% with 12, and all of them with 16, 24 or 64. With one broken dish among 64 and nine pairs in ten flagged, it got a correction in 3% of the runs.
+Both calls can fail with a `Problem` that prints its reason. Apart from bad input, that's `:poor_fit` if half of the dishes in the first fit would be faulty, `:not_settled` if the rounds run out, and `:out_of_range` if 64-bit floats can't hold the numbers.
 
-**For a large array, set `min_partners` to 4.** A dish's *partners* are the other dishes with which it shares a usable pair. A dish with fewer than `min_partners` of them, not counting faulty or left-out ones, is left out. It's unsolved as `:too_few_partners`, as is a dish that's only linked through left-out ones. A dish with no chain to the reference at all is still `:no_chain`.
-
-The rule only counts pairs, so it can't catch a broken dish that has enough partners and happens to fit them, or a fault that looks just like a gain. Nor does it stop a sound dish from being blamed, and it leaves out sound dishes as readily as dead ones. In 3,000 simulations each, a dead dish among 64 was trusted every time with one pair left, in 9% of the runs with two, and in 0.7% with three. A setting of 4 stopped all of those, but not the one run in which it fitted four pairs. With nine pairs in ten flagged, that setting cost about ten dishes, and in a sixth of the runs the reference, and so all of them.
-
-**To keep dishes through stray interference, set `max_residual`** to about five times the root-mean-square noise of a corrected measurement. Without it, a wild value costs one of its two dishes. With it, a usable measurement between two solved dishes is an *outlier* if its residual is larger than that. A borderline one that keeps going in and out of the fit stays out. An outlier counts as missing for gains, misfits, chains, odd loops and partners, and stays an outlier if that leaves a dish unsolved. It keeps its own flags, and is still corrected if both of its dishes are solved.
-
-At most a quarter of a solved dish's usable measurements with solved dishes may be outliers. A dish that would need more is faulty. Its misfit counts all of its measurements, and may be under `max_misfit`. A faulty dish's measurements are never outliers, and there are none at all if the reference is faulty.
-
-If the setting is too low, good measurements become outliers, and then sound dishes become faulty. With 64 dishes, twice the noise cost 2% of the measurements, and 1.2 times the noise cost 20 dishes. At the noise or below, the reference is found faulty or the call fails with `:poor_fit`. If it's too high, interference under it stays in the fit, and can still cost a dish.
-
-**With few pairs, the majority is believed, and it can be wrong.** If a fit of all the measurements keeps to both limits, it stands, so a `max_residual` over every residual changes nothing, with one exception. That fit is given up if it hasn't settled after 200 rounds and rough gains make some value over 30 times as large as the limit allows, or 1,000 times on a faint pair. If it doesn't stand, each dish starts from the gain that most of its partners agree on, and the measurements that disagree are the first to go. The dish that's furthest over its quarter is blamed first. So:
-- A dish with fewer than four measurements can't lose any, and one wild value still costs a dish.
-- A wild value that no other pair contradicts, such as the only link to a dish or a cluster, goes unnoticed and spoils their gains. Of two such links that disagree, or two odd loops, the wild one may be believed.
-- The search isn't sure to find the answer with the fewest outliers. When dishes have only about six partners, it sometimes blames a sound one.
-- Under an extended source, only the pairs above the noise can outvote a wild value. In 8,000 rings, grids and three-armed arrays of 24 to 32 dishes, one wild value cost a good measurement, a dish or the call in 0.6%.
-
-In 3,000 simulations each, with 5% of a full array's pairs hit, every dish was solved and just the hits were outliers in 93% to 95% of the runs with 9 or 16 dishes, where chance often takes a dish over its quarter. That rose to 98% with 24, 99.8% with 32, and all of them with 64. Two dead dishes among those 64 were also told from the hits every time.
-
-**If you can't know which dishes are sound, set `choose_reference`.** The dishes are ranked by how many usable measurements each has, most first. Each copy of a repeated pair counts, and in a tie the lower number comes first. They're tried as the reference in that order, each afresh, and the first that comes out solved itself is chosen. The result is exactly that of a call that names it, and "the reference" on this page then means that dish.
-
-- **At most five dishes are tried.** If none of those is solved, the first is chosen and no dish is solved, even if a sixth would have been.
-- If a try fails, the call fails with that problem.
-- The choice doesn't look for the most solved dishes. If the array is in separate clusters, it may be in a small one.
-
-| Option | Default | |
+## Options
+| Option | Default | When to set it |
 |-|-|-|
-| `reference` | 0 | The dish whose phase is zero. If it's faulty, the rest are unsolved, so name another or set `choose_reference`. |
-| `max_misfit` | 0.3 | Keep it above the noise's share of a measurement. Raise it for faint sources, and lower it to catch milder faults. |
-| `tolerance` | 1e-9 | How near to its best value each gain should be, as a share of itself. The search estimates that, and has been seen to miss by about twice as much. |
-| `max_rounds` | 100,000 | A full array needs about 20, and a long thin chain of pairs may need more than the default. So may an array that hangs on a few faint pairs, even without noise. |
-| `min_partners` | 0 | How many partners a dish needs. 0 leaves no dish out. The reference gets no exception, so choose one that has many. |
-| `max_residual` | infinity | The largest size of residual to accept, in the fluxes' units. It has to be over zero. Infinity sets no measurement aside. |
-| `choose_reference` | false | Whether to try up to five dishes as the reference. `reference` then plays no part, but still has to be in range. |
+| `reference` | 0 | Name a sound dish with many pairs. If it's faulty or left out, no dish is solved. |
+| `choose_reference` | false | Turn it on if you can't know which dishes are sound. |
+| `max_misfit` | 0.3 | Raise it for faint sources, and lower it to catch milder faults. Keep it above the noise's share of a measurement. |
+| `min_partners` | 0 | Set it to 4 for a large array, so that a dish with too few pairs to check it isn't trusted. |
+| `max_residual` | infinity | To keep dishes through stray interference, set it to about five times the root-mean-square noise of a corrected measurement, in the fluxes' units. |
+| `tolerance` | 1e-9 | It says how near each gain should be to its best value, as a share of itself. Loosen it if you need fewer digits. |
+| `max_rounds` | 100,000 | A full array needs about 20. Raise it for a long thin chain of pairs, or an array that hangs on a few faint ones. |
 
-Both calls fail with a `Problem` that prints its reason. Apart from bad input, that's `:poor_fit` if half of the dishes in the first fit would be faulty, `:not_settled` if the rounds run out, and `:out_of_range` if 64-bit floats can't hold the numbers. NOTES.md has the finer rules.
+**`choose_reference`** ranks the dishes by their number of usable measurements, with the lower dish first in a tie. It tries up to five in that order, and chooses the first that comes out solved. The result is exactly that of a call that names that dish. `reference` then plays no part, but still has to be in range.
+
+**`min_partners`** leaves out each dish that has too few *partners*, which are the dishes that it shares a usable pair with, unless they're faulty or left out. A dish that's only linked through left-out ones is `:too_few_partners` too.
+
+**`max_residual`** makes a usable measurement between solved dishes an *outlier* if its residual is larger than that. An outlier counts as missing, but keeps its flags, and is still corrected if both of its dishes are solved. A dish that would lose over a quarter of its usable measurements with solved dishes is faulty, even if its misfit is under `max_misfit`.
+
+If no dish is faulty, a `max_residual` over every usable measurement's residual changes nothing, with one exception. The search for outliers starts from rough gains, on which most of each dish's partners agree. For speed, the fit of all the measurements is given up if it hasn't settled after 200 rounds and those gains make some value over 30 times as large as the limit allows, or 1,000 times on a faint pair. We know of no clean array whose answer this changes.
+
+## Known limits
+**Few pairs, or many faults**
+- A misfit isn't an error bar. A dish with few pairs fits well whatever it measures, and its partners can get the blame. Exactly the two broken dishes were found in 89% of simulations with 8 dishes, 99.6% with 12, and all with 16 or more. Heavy flagging brings the same risk to a large array.
+- `min_partners` only counts pairs. It can't catch a broken dish that happens to fit enough partners, or a fault that looks just like a gain, and it doesn't keep a sound dish from being blamed. It leaves out sound dishes too: with nine pairs in ten flagged, a setting of 4 cost about ten of 64 dishes, and in a sixth of the runs the reference.
+- If a quarter or more of the dishes are stuck or flip their signs, the verdicts can be wrong.
+- Faults or heavy noise can leave several locally best fits, and the search isn't sure to find the best. It also only estimates that it's within `tolerance`, and has missed by about twice as much.
+
+**Interference**
+- Without `max_residual`, a wild value costs one of its two dishes, which may be the reference.
+- If `max_residual` is too high, interference under it stays in the fit, and can still cost a dish. If it's too low, good measurements become outliers, and then sound dishes become faulty. Twice the noise cost 2% of the measurements, and 1.2 times cost 20 of 64 dishes. At the noise or below, the reference is found faulty or the call fails with `:poor_fit`.
+- A dish with fewer than four measurements can't lose any, so one wild value still costs a dish. In a small array, chance can also take a dish over its quarter. With 5% of the pairs hit, about 6% of simulations went wrong with 9 or 16 dishes, and none with 64.
+- A wild value that no other pair contradicts, such as the only link to a dish or a cluster, spoils their gains unnoticed. `min_partners` at 4 stops that for a lone dish. Of two links or odd loops that disagree, the wild one may be believed.
+- The majority is believed, and with few pairs it can be wrong. The search isn't sure to find the fewest outliers, and with about six partners for each dish, it sometimes blames a sound one.
+
+**Choosing the reference**
+- If none of the five dishes is solved, the first is chosen and no dish is solved, even if a sixth would have been. If a try fails, the call fails with that problem.
+- The choice doesn't look for the most solved dishes. In an array of separate clusters, it may fall in a tiny one, especially if that one's pairs are repeated, since each copy counts.
+
+**Extended sources**
+
+Under an extended source, short pairs see far more than long ones. So that a few bright pairs don't decide a misfit, it's also taken with the pairs *leveled* to count alike, and the larger one counts. That shapes no gain.
+- A dense core often fails the whole call with `:not_settled`, even without noise, since its gains are barely tied to those of the outer dishes. One pair that's a thousand times as bright as the rest can be enough.
+- Leveling has to tell the noise. That takes twelve dishes with all of their pairs, or more if some are unusable, and no more than about an eighth of them broken. Otherwise a broken dish may be trusted, or sound ones blamed.
+- That can also happen to a dish with few pairs well above the noise. With the faintest pairs at five times the noise, it did in 5 of 900 simulations.
+- A usable pair may hold mostly noise. If only such pairs join a dish or a cluster to the rest, or close the odd loops, the gains are as wrong as they are, and no misfit need show it.
+- Only pairs above the noise can outvote a wild value. In arrays of about 30 dishes, one wild value cost a good measurement, a dish or the call in 0.6% of simulations, even with `max_residual`.
+
+**Large arrays**
+- Memory grows with the square of the number of dishes. A run with 4,096 took 1 GB, or 3 GB and half a minute with `max_residual` and 5% of the pairs hit.
+- Without `max_residual`, each very wild value can use up `max_rounds`. That took half a second with 197 dishes, and two minutes with 2,048. Flag strong interference first, set `max_residual`, or lower `max_rounds`.
+- With `max_residual`, each faulty dish starts the search for outliers again, so dead dishes or too low a setting are slow. With about 40 of 2,048 dishes dead, a call took over a minute. Flag the dishes that you know are dead.
 
 ## Speed
-Both the sum over sources and the dish-by-dish updates are vector code. bench/observation.stet times two whole observations, with a prediction and 8 sets of measurements at each frequency. Each set has noise, flags and two faulty dishes. These are its times for a call, on four cores of an AMD EPYC with AVX-512. To time your own machine, run `stet build bench/observation.stet -o tmp/observation`, and then `tmp/observation`.
+Both the sum over sources and the dish-by-dish updates are vector code. These are the times for a call with noise, flags and two faulty dishes, on four cores of an AMD EPYC with AVX-512. To time your own machine, run `stet build bench/observation.stet -o tmp/observation`, and then `tmp/observation`. bench/main.stet times the options.
 
-| | `predict` | `predict` on one core | `calibrate` |
-|-|-|-|-|
-| 64 dishes, 1,000 sources | 0.08 ms | 0.15 ms | 0.028 ms |
-| 197 dishes, 10,000 sources | 2.9 ms | 10 ms | 0.26 ms |
+| | `predict` | `calibrate` |
+|-|-|-|
+| 64 dishes, 1,000 sources | 0.08 ms | 0.028 ms |
+| 197 dishes, 10,000 sources | 2.9 ms | 0.26 ms |
 
-That program peaks at about 10 MB. With only AVX2, `predict` takes two or three times as long, and `calibrate` up to one and a half times. bench/main.stet compares single calls with the plain version, which takes about 12 ms and 1,100 ms.
+`predict` uses up to four threads. It takes two or three times as long with only AVX2, or for a wide array under bright sources far off center, and up to ten times with half of the dishes at a placeholder.
 
-With `min_partners` at 4, `calibrate` takes up to a tenth longer. `predict` works a pair out again, on one thread, if it's far from the middle of the array for its length. With half of the dishes at a placeholder, it takes up to ten times as long. A wide array under bright sources that are tens of degrees off center can take two or three times as long.
-
-These times for `calibrate` come from bench/main.stet, on a slower and busier Intel Xeon. The hits are from 10 to 1e6 on a signal of about 10. Other sizes, up to 1e150, took at most 1.7 times as long.
-
-| | Clean, without `max_residual` | Clean, with it | 5% of the pairs hit | And two faulty dishes |
-|-|-|-|-|-|
-| 64 dishes | 0.031 ms | 0.047 ms | 1.3 ms | 3.3 ms |
-| 197 dishes | 0.46 ms | 0.80 ms | 13 ms | 47 ms |
-
-Under an extended source, a call may make two fits, and need a thousand rounds or more. With 64 dishes on the Xeon, a ring takes 5 ms, or 7 ms with `max_residual`, and a core with a dead dish takes 0.08 ms. With 4,096 dishes and one dead, a call took 6 s.
-
-Each faulty dish starts the search for outliers again, which adds 10 to 15 ms with 197 dishes. So a `max_residual` that's too low can take a third of a second there.
-
-With `choose_reference`, a call whose first dish is solved takes up to a fifth longer than one that names it, or 1.5 times as long with 31 copies of each pair. A try that finds its reference faulty can cost several ordinary calls. With the first four dishes dead, a call on the EPYC took 0.6 ms with 64 dishes, 2.3 ms with 197 and 4.4 s with 4,096.
-
-`calibrate` runs on the calling thread, so give separate frequencies to separate threads if you have cores to spare. It's fastest when the measurements come as (0, 1), (0, 2) and so on, with bad ones flagged and not left out.
-
-It has two solvers, and chooses for itself. The quick one needs at least 16 dishes, with a good share of their pairs and more signal than noise. It does most of its rounds in 32-bit floats, so fluxes and measurements should be between about 1e-7 and 1e15, and it corrects its answer in 64-bit ones. Anything else goes to the general solver, which takes three to eight times as long on a full array. So does a `max_rounds` under 200 or a `tolerance` under 1e-12.
-
-Memory grows with the square of the number of dishes. A run with 4,096 dishes and 2,000 sources took 1 s and 1.0 GB. With `max_residual` and 5% of the pairs hit, that many dishes took 27 s and 3 GB on the Xeon. Without it, flag strong interference first: an unflagged value 100,000 times too large is isolated, but can use up `max_rounds` on the way, which takes about half a second for each such value with 197 dishes.
-
-**With thousands of dishes, a call can take a minute or more** if there are dead dishes under `max_residual`, or a wild value without it.
+`calibrate` runs on the calling thread, so give separate frequencies to separate threads. It's fastest when the measurements come as (0, 1), (0, 2) and so on, with bad ones flagged and not left out. These things slow it down:
+- With only AVX2, or with `min_partners` or `choose_reference`, it takes up to one and a half times as long. Each try that finds its reference faulty can cost several more calls.
+- With `max_residual`, it takes up to twice as long on a clean array, about 40 times with 5% of the pairs hit, and 100 times with two faulty dishes too.
+- Under an extended source, it can need a thousand rounds, and take over 100 times as long.
+- It has two solvers, and chooses for itself. The quick one needs at least 16 dishes with a good share of their pairs, more signal than noise, values from about 1e-7 to 1e15, a `max_rounds` of at least 200 and a `tolerance` of at least 1e-12. The general one takes three to eight times as long on a full array.
 
 ## What's proved
-These are about the public `calibrate`, whichever solver it uses. The claims are in dishcal.stet, proved.stet and core/ranking.stet.
+These hold for `calibrate`, whichever solver it uses. The claims are in dishcal.stet, proved.stet and core/ranking.stet.
 
-A measurement is *usable* if it isn't flagged, joins two different dishes, isn't zero, and should see over 1e-4 of the total flux. A *chain* is a path of usable pairs from a dish to the reference. An *odd loop* is a closed path with an odd number of pairs, such as a triangle.
+- **Flags.** If a call returns a result, changing, adding or removing flagged measurements changes no verdict or gain by even a bit, and leaves the same reference and outliers. Nor can it make the call fail or panic, as long as their dishes exist. Every measurement comes back in its place, with its own dishes and exactly its own flags.
+- **Chains.** A dish with no chain is `:no_chain`, and has no correction. If each of its chains needs an outlier or a faulty dish, it's `:no_chain` or faulty itself. A dish with a chain that needs neither is never `:no_chain`, and it's `:too_few_partners` exactly if `min_partners` leaves out that dish, or a dish on each such chain.
+- **Odd loops.** The dishes that remain are all solved if their usable pairs, without the outliers, have an odd loop. Otherwise they're all `:ambiguous`. So if every pair has a usable measurement that isn't an outlier, no dish is unsolved, as long as the dishes that aren't faulty include the reference, and number at least three and more than `min_partners`.
+- **Partners.** With outliers counted as missing, every solved dish has at least `min_partners` solved partners. The dishes that are kept are the largest group with no faulty dish in which each has that many, so a setting of 0 leaves none out.
+- **Values.** A measurement is corrected exactly when both of its dishes are solved. Its corrected value is its own times its first dish's correction and the conjugate of its second's, and its residual is that minus its pair's prediction. A correction times its gain is 1 to about 14 digits, for gains from 1e-12 to 1e12.
+- **Misfits.** A solved dish's reported misfit is under `max_misfit`. Without `max_residual`, a faulty dish's isn't.
+- **Outliers.** A usable measurement between solved dishes is an outlier if its residual is over `max_residual`, and no solved dish loses over a quarter of such measurements. An outlier is usable, and has no faulty dish. There are none without `max_residual`, and `outliers()` lists just their places, in rising order.
+- **The reference.** A result names a dish that exists, which is `reference` unless `choose_reference` is on, and it's the same to the bit as that of a call that names that dish. A chosen dish is the first of the five highest in rank that comes out solved, or else the highest. A try that fails before then fails the call with its problem, and good input fails in no other way.
+- **Failures.** A bad measurement or option never gives a result, and a failure only names one that's really bad. Good input can only fail with `:poor_fit`, `:not_settled` or `:out_of_range`. No call runs forever.
 
-**Flagged measurements**
-- If a call returns a result, changing, adding or removing flagged measurements changes no verdict and no gain, by even a bit, and leaves the same reference and the same outliers. Nor can it make the call fail or panic, whatever they hold, as long as their dishes exist.
-- Every measurement comes back in its place, with its own dishes and exactly its own flags.
+The proofs don't say that a prediction, a gain or a misfit has the right value, and so they don't say which dishes are faulty, or that an outlier deserves to be one. A version that always blamed the reference, or always failed with `:not_settled`, would keep them all. Nor do they rule out a panic in the solvers or the search for outliers.
 
-**The reference**
-- Every result names a dish that exists, which is `reference` unless `choose_reference` is on.
-- A result is the same, to the bit, as that of a call with `choose_reference` off and that dish as `reference`.
-- The dishes to try are the five that rank highest by their usable measurements, in order, or all of them if there are fewer.
-- The chosen dish is the first of those that comes out solved when it's the reference. If none does, it's the one that ranks highest.
-- If a try fails before a dish has been chosen, the call fails with that problem. Good input fails in no other way.
-
-**Outliers,** in every result
-- A usable measurement between two solved dishes is an outlier if its residual is over `max_residual`.
-- At most a quarter of a solved dish's usable measurements with solved dishes are outliers.
-- An outlier is usable, and neither of its dishes is faulty. There are none if `max_residual` is infinite.
-- `outliers()` lists just the places of those that say they're outliers, in rising order.
-
-**Chains,** in every result
-- A dish with no chain is in `unsolved()`, as `:no_chain`, and has no correction.
-- If each of a dish's chains needs an outlier or passes through a faulty dish, it's either `:no_chain` or faulty itself.
-- A dish that has a chain with no outlier and no faulty dish on it is never `:no_chain`. It's `:too_few_partners` exactly if `min_partners` leaves out that dish, or a dish on each such chain.
-- The dishes that remain are all solved if their usable pairs with each other, without the outliers, have an odd loop. Otherwise they're all `:ambiguous`.
-- If every pair has a usable measurement that isn't an outlier, each dish is either solved or faulty. That needs a reference that isn't faulty, and enough dishes that aren't: at least three, and more than `min_partners`.
-
-**Partners,** in every result, with outliers counted as missing
-- Every solved dish has at least `min_partners` solved partners.
-- No dish is left out needlessly. Those that are kept are the largest group with no faulty dish in which each has that many partners. With `min_partners` at 0, no dish is `:too_few_partners`.
-
-**Values,** in every result
-- A measurement has a corrected value exactly when both of its dishes were solved. That's its own value times its first dish's correction and the conjugate of its second's, and its residual is that minus its own pair's prediction.
-- A correction times its gain is 1 to about 14 digits, for gains from 1e-12 to 1e12.
-- A solved dish's reported misfit is under `max_misfit`. Without `max_residual`, a faulty dish's isn't.
-
-**Failures**
-- A call with a bad measurement or option never returns a result, and a failure only names one that's really bad. Good input can only fail with `:poor_fit`, `:not_settled` or `:out_of_range`.
-- No call runs forever.
-
-### Where the proofs stop
-- They don't say that a gain or a misfit has the right value, and so they don't say which dishes are faulty. A version that always blamed the reference, or always failed with `:not_settled`, would keep them all.
-- They don't say that an outlier deserves to be one, or that outliers and faulty dishes have no effect on the gains.
-- They don't say that the solvers, or the search for outliers, never panic.
-- They don't say that the predictions are right. They take them as `Prediction.at` gives them, both for residuals and to tell which pairs are usable.
-
-## What's checked on every call
-- That the gains have settled, and that none is zero or infinite. Otherwise the call fails. Settling is an estimate: the steps have to be small, and a second search from a nudged start has to end in the same place.
-- That the quick solver is right about which dishes are linked, and that they have an odd loop. Otherwise the general solver decides. The rules about chains rest on the proofs of that check and of the general solver's search for chains.
+Two things are checked on every call. The gains have to have settled, by an estimate, and be neither zero nor infinite, or the call fails. And the quick solver has to be right about the chains and the odd loop, or the general solver decides. The rules about chains rest on the proofs of that check and of the general solver's search for chains.
 
 ## What's only tested
-- **Corrections match the plain version's to one part in a million,** with the default tolerance and however faint the usable pairs, and the reference, verdicts and outliers are the same. The plain version (tests/plain.stet) takes a sine for each pair and source, follows the general solver's method one number at a time, and shares no code with the package. The two are compared on random arrays with noise, flags, faults, wild values, faint pairs, extended sources, any `min_partners` and a range of `max_residual`, and at both sizes in the table on the real vector instructions. The two may differ in these cases:
-  - Noise keeps a search from settling, or a misfit or a residual is within rounding of its limit. Rounding can then decide what's set aside.
-  - Wild values are over about 1e60, where the plain version can overflow.
-  - Phases are very large. Both versions round one to about 1e-16 of its size, and on the faintest pairs that reaches one part in a million at about 100,000 turns.
-- That the quick solver finds the general one's gains, and gives up on arrays that don't suit it.
-- That textbook StEFCal finds the same corrections, on random arrays without faults and on the full-size ones with them. Faults can leave several locally best fits, and then StEFCal may end at a different one. Neither method is sure to find the best.
-- The predictions, that no dish's position spoils another pair's, and that the number of cores changes no answer.
-- That the true gains are found, that the right dishes are set aside, and that the rest then come out just as if those had been flagged.
-- That under an extended source, a sound array with mild noise gets gains near the true ones, with any reference and order. And that one dead or scrambled dish is the only faulty one, in a large array whose pairs are all well above the noise.
-- That a `max_residual` over every usable measurement's residual changes nothing, if no dish is faulty, apart from the exception above.
-- That flagging the outliers and the faulty dishes' measurements, and calling again without `max_residual`, solves the same dishes with the same gains.
-- That the right measurements are outliers, that one within the limit only stays out if it's borderline, and that a faulty reference leaves none.
-- That gains which only faint pairs tie down are within the tolerance, or else the call fails.
-- That too few rounds give a failure and never other gains, if no dish is faulty. With faults among 16 or more dishes, that they never get a dish blamed whose measurements are all good.
-- That bad input is refused with the same problem whether `choose_reference` is on or off.
-- That a left-out dish's pairs play no part in a later fit.
-- That `:poor_fit` comes at half of the dishes in the first fit.
-- That good input gives a result, and that values of any size give no panic, and no correction that leaves large residuals.
-- That `predict` refuses bad input.
+All of the test data is simulated. `stet test --scripts` runs the tests, which check these things:
 
-All of the test data is simulated.
+- **Corrections match a plain version's to one part in a million** at the default tolerance, however faint the usable pairs, with the same reference, verdicts and outliers. That version, tests/plain.stet, shares no code with the package. The two may differ where noise keeps a search from settling, a misfit or a residual is within rounding of its limit, a wild value is over about 1e60, or a faint pair's phases reach about 100,000 turns.
+- The quick solver finds the general one's gains, and gives up on arrays that don't suit it. Textbook StEFCal finds them too, unless faults leave several locally best fits.
+- The predictions are right wherever the other dishes stand, the number of cores changes no answer, and `predict` refuses bad input.
+- The true gains are found, and the right dishes are faulty. That includes sound arrays under an extended source, and large ones with one dead or scrambled dish whose pairs are all well above the noise.
+- Outliers, faulty dishes and left-out dishes play no part in the other dishes' gains.
+- The right measurements are outliers, one within the limit only stays out if it keeps going in and out of the fit, and a faulty reference leaves none. A `max_residual` over every residual changes nothing, as described above.
+- Gains that only faint pairs tie down are within the tolerance, or else the call fails. With no faulty dish, too few rounds give a failure and never other gains. With faults among 16 or more dishes, they never get a dish blamed whose measurements are all good.
+- `:poor_fit` comes at half of the dishes in the first fit, and bad input gets the same problem with `choose_reference` on or off.
+- Good input gives a result. Values of any size give no panic, and no correction that leaves large residuals.
+
+NOTES.md has the finer rules, and AGENTS.md has a map of the code.
