@@ -244,7 +244,7 @@ proof fn an_attempt_ignores_flagged(
   }
 
   only_unflagged_are_usable(prediction, a)
-  only_unflagged_are_usable(prediction, b)
+  only_unflagged_are_usable(prediction, b)  // So both lists have the same usable pairs.
   if add_up(a, prediction) returns of_a {
     totals.sums_ignore_flagged(a, b, of_a, add_up(b, prediction), prediction)
   }

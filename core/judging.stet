@@ -95,7 +95,6 @@ fn go_on_quickly(edit inquiry: Inquiry, edit quick: QuickSolver, exact: Sums) {
 
   while not inquiry.is_over {
     decreases inquiry.looks_left()
-    invariant inquiry.continues(old inquiry)
 
     report = quick.report(inquiry, exact) else return
     inquiry.act_on(report, exact)

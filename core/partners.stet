@@ -169,9 +169,6 @@ internal fn explain_left_out(
     prove has_chain(dish, sound_pairs(usable, old verdicts), reference)
     for at, other in unlinked {
       invariant visits_left(verdicts, to_visit) < left_before
-      invariant only_explains_left_out(old verdicts, verdicts, usable, reference)
-      invariant verdicts[reference] is not :unsolved(:no_chain)
-      invariant are_sorted_out(verdicts, to_visit, unlinked)
       invariant every done in 0..verdicts.size {
         done == dish or to_visit.has(done) or passes_on_its_chain(done, verdicts, usable)
       }
@@ -184,6 +181,7 @@ internal fn explain_left_out(
       prove totals.has_power(exact, min(dish, other), max(dish, other))
         == has_pair(usable, dish, other)
       if verdicts[other] is :unsolved(:no_chain) and sums.are_paired(exact, dish, other) {
+        // The other dish has a chain by way of this one.
         proof chains.a_pair_extends_a_chain(
           dish,
           other,

@@ -97,10 +97,7 @@ proof fn rows_are_in_order(group_count: Int, first: Int, second: Int, later: Int
   claim place_of(group_count, first, second) < place_of(group_count, later, later)
 
   // Each row starts where the one before it ends.
-  prove place_of(group_count, later, later)
-      == place_of(group_count, later - 1, lanes * group_count) by {
-    cases later % lanes == 0
-  }
+  prove place_of(group_count, later, later) == place_of(group_count, later - 1, lanes * group_count)
 
   if first < later - 1 { rows_are_in_order(group_count, first, second, later - 1) }
 }

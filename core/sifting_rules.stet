@@ -402,6 +402,7 @@ proof fn the_sound_part_is_kept(
       may_stay(group, fit, sound, options.min_partners)
     }
   } by {
+    // Such a group has no faulty dish, so its members keep their partners among the sound pairs.
     prove every dish, is_member in group {
       if is_member { partner_count(dish, group, sound) >= options.min_partners }
     } by {
