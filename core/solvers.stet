@@ -60,6 +60,7 @@ internal fn QuickSolver.report(edit self, inquiry: Inquiry, exact: Sums) -> Solv
   report
 }
 
+// As a failure, giving up passes straight through `leveled_first`.
 type GaveUp {}
 
 fn examine_quickly(pair_sums: Sums, matrix: Coarse, options: Options) -> SolverReport {
@@ -89,6 +90,13 @@ internal fn GeneralSolver.report(
 
   claim if succeeds {
     result.suits(pairs, inquiry.options.reference) and result is not :culprit(_)
+  }
+
+  claim if succeeds and result is :fit(fit) {
+    identical(
+      fit.dishes,
+      chains.follow(pairs, inquiry.verdicts.size, inquiry.options.reference).dishes,
+    )
   }
 
   claim if fails found { found is :not_settled | :out_of_range }
